@@ -1,0 +1,73 @@
+// The totals that a scanner keeps, and what a deck should bring them to.
+import ./deck { Deck, Marks, Sheet }
+
+// The name of one total.
+pub type Total = sheets | contest(name: Text, choice: Choice)
+
+// An overvote is a contest with more marks than it allows.
+pub type Choice = candidate(Text) | blank | overvote
+
+pub type Totals = Map<Total, Size>
+
+pub fn Total.label(self) -> Text {
+  match self {
+    :sheets => "Sheets counted"
+    :contest(name, :candidate(candidate)) => "{name}: {candidate}"
+    :contest(name, :blank) => "{name}: left blank"
+    :contest(name, :overvote) => "{name}: too many choices"
+  }
+}
+
+fn counts_as(marks: Marks, choice: Choice) -> Bool {
+  match choice {
+    :candidate(name) => marks.candidates.size <= marks.vote_for and marks.candidates.has(name)
+    :blank => marks.candidates.is_empty()
+    :overvote => marks.candidates.size > marks.vote_for
+  }
+}
+
+// Every contest is counted in exactly one way: as a blank, as an overvote, or for each of the
+// candidates that are marked. Nobody gets a vote without a mark.
+claim every marks: Marks {
+  every name: Text {
+    (counts_as(marks, :blank) == (marks.candidates.size == 0))
+      and (counts_as(marks, :overvote) == (marks.candidates.size > marks.vote_for))
+      and counts_as(marks, :candidate(name))
+        == (marks.candidates.has(name) and not counts_as(marks, :overvote))
+  }
+}
+
+// Whether feeding this sheet adds one to that total. It never adds more.
+pub fn adds_to(sheet: Sheet, total: Total) -> Bool {
+  match total {
+    :sheets => true
+    :contest(name, choice) => sheet.marks.get(name) is some(marks) and counts_as(marks, choice)
+  }
+}
+
+// Every total that a scanner has to report for this deck, including those that stay at zero.
+fn required(stack: Deck) -> List<Total> {
+  var names: List<Total> = [:sheets]
+  for name, contest in stack.contests {
+    for candidate in contest.candidates { names.push(:contest(name, :candidate(candidate))) }
+    names.push(:contest(name, :blank))
+    names.push(:contest(name, :overvote))
+  }
+
+  names
+}
+
+// A deck together with the totals that it should produce.
+pub type Expected { pub readonly sheets: List<Sheet>, pub readonly totals: Totals }
+  claim every total, count in @totals { count == @sheets.count(sheet => adds_to(sheet, total)) }
+
+pub fn Expected.new(stack: Deck) -> Expected {
+  claim result.sheets == stack.sheets
+
+  var totals = Totals()
+  for total in required(stack) {
+    totals[total] = stack.sheets.count(sheet => adds_to(sheet, total))
+  }
+
+  Expected { sheets: stack.sheets, totals }
+}
