@@ -1,6 +1,7 @@
 // A small election that the other tests share.
 import ./ballot
 import ./deck { Deck }
+import ./totals { Expected }
 
 pub const north_ballot = """
   contest,vote_for,candidate
@@ -33,3 +34,20 @@ pub fn parse_deck(text: Str) -> Deck {
     else => "contest,vote_for,candidate\nMayor,1,Ada\nMayor,1,Zed"
   }))
 }
+
+// What a scanner that works reports for north_deck.
+pub const north_result = """
+  contest,choice,count
+  ,(sheets),5
+  Mayor,Ada,2
+  Mayor,Ben,1
+  Mayor,(blank),1
+  Mayor,(overvote),1
+  Council,Cy,2
+  Council,Di,1
+  Council,Ed,0
+  Council,(blank),2
+  Council,(overvote),1
+  """
+
+pub fn north_expected() -> Expected { Expected.new(parse_deck(north_deck)) }
