@@ -1,0 +1,185 @@
+// Where one scanner stands in its test, and how it got there. There are no ports here, so the
+// caller says what time it is.
+import ./totals { Expected }
+import ./verdict { Report, Verdict, matches_exactly }
+
+// A file's SHA-256, in hex.
+pub type Digest = Text
+
+// Definition files, by their paths in the warehouse's folder.
+pub type Digests = Map<Text, Digest>
+
+// What a scanner is tested against. `basis` has the deck and the ballots that it was made from.
+pub data Plan { basis: Digests, expected: Expected }
+
+// A change of definitions leaves a scanner `withdrawn` if it had passed, and otherwise `outdated`.
+pub table Standing | is_judged: Bool {
+  untested         | false
+  passed           | true
+  mismatch         | true
+  unreadable       | true
+  ordered          | false
+  withdrawn        | false
+  outdated         | false
+}
+
+pub type Event =
+  | judged(run: Size, digest: Digest, verdict: Verdict)
+  | withdrawn(Change)
+  | outdated(Change)
+  | ordered(next_run: Int)
+  | acknowledged(findings: Size)
+
+pub data Change { files: List<Text>, next_run: Int }
+
+pub data Entry { time: Moment, event: Event }
+
+pub type Scanner {
+  pub readonly standing: Standing = :untested,
+  // The definitions as this scanner last saw them. It's empty until they've been valid once.
+  pub readonly basis: Digests = Map(),
+  // The highest run that has been judged or set aside, and the file that it was judged on.
+  pub readonly last_run: Size = 0,
+  last_digest: Digest = "",
+  pub readonly history: List<Entry> = [],
+}
+  // A run that has stopped counting never counts again.
+  claim every method {
+    every run: Size {
+      if not (old self).counts(run) { not @counts(run) }
+    }
+  }
+  // The history only grows.
+  claim every method {
+    @history.size >= (old @history).size and @history[..(old @history).size] == old @history
+  }
+
+pub fn Scanner.new() -> Scanner { Scanner {} }
+
+pub fn Scanner.next_run(self) -> Int { @last_run + 1 }
+
+// The latest run goes on counting, so that its file is judged again if it changes.
+pub fn Scanner.counts(self, run: Size) -> Bool {
+  run > @last_run or (run == @last_run and @standing.is_judged)
+}
+
+pub fn Scanner.read_run(
+  edit self,
+  plan: Plan,
+  run: Size,
+  digest: Digest,
+  report: Report,
+  now: Moment,
+) {
+  require @counts(run)
+  require plan.basis == @basis
+  claim (@standing is :passed) == matches_exactly(plan.expected, report)
+
+  outcome = verdict.judge(plan.expected, report)
+  @standing = match outcome {
+    :exact => :passed
+    :mismatch(_) => :mismatch
+    :unreadable(_) => :unreadable
+  }
+
+  (@last_run, @last_digest) = (run, digest)
+  @history.push(Entry { time: now, event: :judged(run, digest, outcome) })
+}
+
+pub fn Scanner.has_read(self, run: Size, digest: Digest) -> Bool {
+  run == @last_run and digest == @last_digest
+}
+
+// Catches up with the definitions. `files` has all those that can be read now, and `planned` is the
+// basis of this scanner's plan, if that's valid. After a change, no run up to `newest_run` counts,
+// since it may have been made before the change.
+pub fn Scanner.follow_definitions(
+  edit self,
+  files: Digests,
+  planned: Digests?,
+  newest_run: Size,
+  now: Moment,
+) {
+  claim if is_changed(old @basis, files, planned) {
+    @standing is not :passed and every run: Size {
+      if run <= newest_run { not @counts(run) }
+    }
+  } else {
+    @standing == old @standing and @last_run == old @last_run
+  }
+
+  claim if planned is some(basis) { @basis == basis }
+
+  changed = changed_files(@basis, files, planned)
+  @basis = planned else updated(@basis, files)
+  if changed.is_empty() or (not @standing.is_judged and newest_run <= @last_run) { return }
+
+  @last_run = max(@last_run, newest_run)
+  change = Change { files: changed, next_run: @next_run() }
+  had_passed = @standing is :passed
+  @standing = if had_passed { :withdrawn } else { :outdated }
+  event: Event = if had_passed { :withdrawn(change) } else { :outdated(change) }
+  @history.push(Entry { time: now, event })
+}
+
+// A file that the scanner depended on has other contents, or the scanner has another plan.
+pub spec fn is_changed(basis: Digests, files: Digests, planned: Digests?) -> Bool {
+  (any path, digest in basis { files.get(path) is some(current) and current != digest })
+    or (planned is some(other) and not basis.is_empty() and other != basis)
+}
+
+fn changed_files(basis: Digests, files: Digests, planned: Digests?) -> List<Text> {
+  claim result.is_empty() == not is_changed(basis, files, planned)
+
+  edited = basis.keys().filter(path => files.has(path) and files.get(path) != basis.get(path))
+  if edited.is_empty() and planned is some(other) and not basis.is_empty() and other != basis {
+    return ["the scanner's deck"]
+  }
+
+  edited
+}
+
+// A file that can't be read keeps its digest, since it may come back unchanged.
+fn updated(basis: Digests, files: Digests) -> Digests {
+  Map.of_pairs(basis.map((path, digest) => (path, files.get(path) else digest)))
+}
+
+// Returns false if the scanner hasn't been run yet, or a fresh run is already ordered.
+pub fn Scanner.order_run(edit self, now: Moment) -> Bool {
+  claim @standing is not :passed
+  claim result == (old self).can_order_run()
+  claim if result { not @counts(old @last_run) }
+
+  if not @can_order_run() { return false }
+  @standing = :ordered
+  @history.push(Entry { time: now, event: :ordered(@next_run()) })
+  true
+}
+
+pub fn Scanner.can_order_run(self) -> Bool { @standing is not :untested | :ordered }
+
+fn Event.is_finding(self) -> Bool {
+  match self {
+    :judged(_, _, outcome) => outcome is not :exact
+    :withdrawn(_) | :outdated(_) => true
+    :ordered(_) | :acknowledged(_) => false
+  }
+}
+
+// The findings that nobody has acknowledged yet.
+pub fn Scanner.open_findings(self) -> Size {
+  since = @history.find_last_where(entry => entry.event is :acknowledged(_)) else 0
+  @history[since..].count(entry => entry.event.is_finding())
+}
+
+// Returns how many findings were acknowledged.
+pub fn Scanner.acknowledge(edit self, now: Moment) -> Size {
+  claim @standing == old @standing
+
+  findings = @open_findings()
+  if findings > 0 {
+    @history.push(Entry { time: now, event: :acknowledged(findings) })
+  }
+
+  findings
+}
