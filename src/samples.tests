@@ -1,4 +1,5 @@
 // A small election that the other tests share.
+import io
 import ./ballot
 import ./deck { Deck }
 import ./totals { Expected }
@@ -51,3 +52,19 @@ pub const north_result = """
   """
 
 pub fn north_expected() -> Expected { Expected.new(parse_deck(north_deck)) }
+
+// Makes a folder in which N1 and N2 take the north deck, and S1 a deck of the south ballot.
+pub fn make_warehouse() -> io.Folder {
+  folder = io.Folder.open_or_create("warehouse")
+  for name in ["ballots", "decks", "results"] { folder.make_folders(name) }
+  for (path, text) in warehouse_files { folder.save(path, text) }
+  folder
+}
+
+pub const warehouse_files: [(Str, Str); 5] = [
+  ("scanners.csv", "scanner,deck\nN1,north\nN2,north\nS1,south\n"),
+  ("ballots/north.csv", north_ballot),
+  ("ballots/south.csv", south_ballot),
+  ("decks/north.csv", north_deck),
+  ("decks/south.csv", "sheet,ballot,Mayor\n1,south,Ada\n"),
+]

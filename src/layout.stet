@@ -1,0 +1,26 @@
+// Where each file is in the warehouse's folder.
+
+pub const roster = "scanners.csv"
+pub const ballots = "ballots"
+pub const decks = "decks"
+pub const results = "results"
+
+pub fn ballot(name: Str) -> Text { "{ballots}/{name}.csv" }
+
+pub fn deck(name: Str) -> Text { "{decks}/{name}.csv" }
+
+pub fn result_file(scanner: Str, run: Int) -> Text { "{results}/{scanner}.run{run}.csv" }
+
+// Returns the scanner and the run that a result file is for. A run has only one spelling, so two
+// files can't both claim it.
+pub fn parse_result_name(name: Str) -> (Text, Size)? {
+  (scanner, suffix) = (try name.strip_suffix(".csv")).cut('.')
+  digits = try (try suffix).strip_prefix("run")
+  if digits.starts_with("0") { return none }
+  (Text(scanner), try Size.of(try digits.parse_digits(10)))
+}
+
+expect parse_result_name("S-01.run12.csv") == ("S-01", 12)
+
+expect parse_result_name(each("a.csv", "a.run.csv", "a.run0.csv", "a.run01.csv", "a.run1.tmp"))
+  is none

@@ -1,0 +1,94 @@
+// Follows the files in the warehouse's folder.
+//
+// Each look reads the files themselves, since an edit can keep a file's size and time.
+import codec
+import io
+import sha256
+import ./layout
+import ./scanner { Digest, Digests }
+
+pub data File { bytes: List<u8>, digest: Digest }
+
+// A file has settled once two looks in a row agree, so one that's half copied isn't judged.
+pub type Content = settled(Frozen<File>) | changing | unreadable(reason: Text)
+
+// By path.
+pub type Files = Map<Text, Content>
+
+pub data RunFile { run: Size, content: Content }
+
+pub data Look {
+  definitions: Files = Map(),
+  // Each scanner's runs, oldest first.
+  runs: Map<Text, List<RunFile>> = Map(),
+  // The names in results/ that don't say which scanner and run they're for.
+  strays: List<Text> = [],
+}
+
+pub fn Look.digests(self) -> Digests {
+  var digests = Digests()
+  for path, content in @definitions {
+    if content is :settled(file) { digests[path] = file.digest }
+  }
+
+  digests
+}
+
+pub type Watch { previous: Map<Text, Frozen<File>> = Map() }
+
+pub fn Watch.new() -> Watch { Watch {} }
+
+// Leaves out the runs that no longer count. It fails if a folder can't be listed.
+pub fn Watch.look(edit self, folder: io.Folder, counts: fn(Str, Size) -> Bool) -> Look {
+  earlier = replace(edit @previous, Map())
+  var look = Look {}
+  for path in definition_paths(folder) { look.definitions[path] = @read(folder, path, earlier) }
+
+  // The results come second, so a look that sees a changed ballot sees every run from before it.
+  for name in visible_names(folder, layout.results) {
+    (id, run) = layout.parse_result_name(name) else {
+      look.strays.push(name)
+      continue
+    }
+
+    if counts(id, run) {
+      content = @read(folder, layout.result_file(id, run), earlier)
+      look.runs.get_or_insert(id, []).push(RunFile { run, content })
+    }
+  }
+
+  for _, edit files in look.runs { files.sort_by(file => file.run) }
+  look
+}
+
+fn Watch.read(
+  edit self,
+  folder: io.Folder,
+  path: Str,
+  earlier: Map<Text, Frozen<File>>,
+) -> Content {
+  bytes = folder.read(path) catch e { return :unreadable(e.unquoted()) }
+  if earlier.get(path) is some(file) and file.bytes == bytes {
+    @previous[path] = file
+    return :settled(file)
+  }
+
+  @previous[path] = Frozen.of(File { digest: codec.hex(sha256.sha256(bytes)), bytes })
+  :changing
+}
+
+fn definition_paths(folder: io.Folder) -> List<Text> {
+  var paths: List<Text> = [layout.roster]
+  for parent in [layout.ballots, layout.decks] {
+    for name in visible_names(folder, parent) {
+      if name.ends_with(".csv") { paths.push("{parent}/{name}") }
+    }
+  }
+
+  paths
+}
+
+// Editors and copying tools keep their temporary files under names that begin with a dot.
+fn visible_names(folder: io.Folder, parent: Str) -> List<Text> {
+  folder.list_names(parent).filter(name => not name.starts_with("."))
+}
