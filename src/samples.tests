@@ -3,6 +3,7 @@ import io
 import ./ballot
 import ./deck { Deck }
 import ./totals { Expected }
+import ./watch { Content, File, Files }
 
 pub const north_ballot = """
   contest,vote_for,candidate
@@ -68,3 +69,12 @@ pub const warehouse_files: [(Str, Str); 5] = [
   ("decks/north.csv", north_deck),
   ("decks/south.csv", "sheet,ballot,Mayor\n1,south,Ada\n"),
 ]
+
+// A file's text stands in for its digest.
+pub fn settled(text: Str) -> Content {
+  :settled(Frozen.of(File { bytes: copy text.bytes, digest: text }))
+}
+
+pub fn sample_files() -> Files {
+  Map.of(warehouse_files, ((path, text)) => (Text(path), settled(text)))
+}
