@@ -3,7 +3,7 @@ import io
 import ./ballot
 import ./deck { Deck }
 import ./totals { Expected }
-import ./watch { Content, File, Files }
+import ./watch { Content, File, Files, Look, RunFile }
 
 pub const north_ballot = """
   contest,vote_for,candidate
@@ -77,4 +77,25 @@ pub fn settled(text: Str) -> Content {
 
 pub fn sample_files() -> Files {
   Map.of(warehouse_files, ((path, text)) => (Text(path), settled(text)))
+}
+
+pub fn swapped_result() -> Text {
+  north_result.replace("Ada,2", "Ada,1").replace("Ben,1", "Ben,2")
+}
+
+pub const south_result = """
+  contest,choice,count
+  ,(sheets),1
+  Mayor,Ada,1
+  Mayor,Ben,0
+  Mayor,(blank),0
+  Mayor,(overvote),0
+  """
+
+// A look at the sample warehouse, in which these scanners have each had one run.
+pub fn look_with(results: [(Str, Str)]) -> Look {
+  Look {
+    definitions: sample_files(),
+    runs: Map.of(results, ((id, text)) => (Text(id), [RunFile { run: 1, content: settled(text) }])),
+  }
 }

@@ -1,0 +1,119 @@
+// All the scanners, kept in step with the warehouse's folder. There are no ports here.
+import ./definitions { Hold, Roster }
+import ./layout
+import ./scanner { Digests, Scanner }
+import ./station { Setup, Station }
+import ./watch { Files, Look }
+
+pub type Wall {
+  // This includes scanners that have left the roster, since they may come back.
+  pub readonly stations: Map<Text, Station>,
+  // The last roster that could be read.
+  pub readonly roster: Roster = Map(),
+  // What keeps every scanner from being judged.
+  pub readonly trouble: Hold? = none,
+  // The names in results/ that belong to no scanner on the roster.
+  pub readonly strays: List<Text> = [],
+  // By deck.
+  setups: Map<Text, Setup> = Map(),
+}
+
+pub fn Wall.new(scanners: Map<Text, Scanner>) -> Wall {
+  Wall { stations: Map.of_pairs(scanners.map((id, scanner) => (id, Station.new(scanner)))) }
+}
+
+pub fn Wall.counts(self, id: Str, run: Size) -> Bool {
+  if @stations.get(id) is some(known) { known.scanner.counts(run) } else { true }
+}
+
+pub fn Wall.follow(edit self, look: Look, now: Moment) {
+  // Every scanner that depended on a file that has changed is left without a pass.
+  claim every id, before in old @stations {
+    if scanner.is_changed(before.scanner.basis, look.digests(), none) {
+      @stations.get(id) is some(after) and after.scanner.standing is not :passed
+    }
+  }
+
+  digests = look.digests()
+  @read_roster(look.definitions)
+  @setups = setups_for(@roster, look.definitions, digests, @setups)
+  @strays = strays(look, @roster)
+  spec earlier = @stations
+  for id, edit station in @stations {
+    invariant every other, before in earlier {
+      @stations.get(other) is some(after)
+        and if _rest.has(other) {
+          after.scanner == before.scanner
+        } else {
+          not scanner.is_changed(before.scanner.basis, digests, none)
+            or after.scanner.standing is not :passed
+        }
+    }
+
+    setup: Setup = if @trouble is some(hold) {
+      :held(hold)
+    } else if @roster.get(id) is some(deck) {
+      station.deck = deck
+      @setups[deck]
+    } else {
+      :held(:broken("it's no longer in {layout.roster}"))
+    }
+
+    station.follow(id, setup, digests, look.runs.get(id) else [], now)
+  }
+}
+
+// For when the folder can't be looked at.
+pub fn Wall.hold_all(edit self, hold: Hold) {
+  @trouble = hold
+  for _, edit station in @stations { station.setup = :held(hold) }
+}
+
+fn Wall.read_roster(edit self, files: Files) {
+  claim every id, before in old @stations { @stations.get(id) == some(before) }
+
+  @roster = definitions.read_roster(files) catch hold {
+    @trouble = hold
+    return
+  }
+
+  @trouble = none
+  for id, _ in @roster {
+    if not @stations.has(id) { @stations[id] = Station.new(Scanner.new()) }
+  }
+}
+
+// A plan is kept for as long as the files that it was made from stay the same.
+fn setups_for(
+  roster: Roster,
+  files: Files,
+  digests: Digests,
+  earlier: Map<Text, Setup>,
+) -> Map<Text, Setup> {
+  var setups = Map<Text, Setup>()
+  for _, deck in roster {
+    if setups.has(deck) { continue }
+    setups[deck] = match earlier.get(deck) {
+      some(:ready(plan)) if plan.basis.all((path, digest) => digests.get(path) == some(digest)) =>
+        :ready(plan)
+      else => read_setup(files, deck)
+    }
+  }
+
+  setups
+}
+
+fn read_setup(files: Files, deck: Str) -> Setup {
+  :ready(Frozen.of(definitions.read_plan(files, deck) catch hold { return :held(hold) }))
+}
+
+fn strays(look: Look, roster: Roster) -> List<Text> {
+  var names = look.strays.map(name => "{layout.results}/{name}")
+  for id, files in look.runs {
+    if not roster.has(id) {
+      names.extend(files.map(file => layout.result_file(id, file.run)))
+    }
+  }
+
+  names
+}
