@@ -1,0 +1,16 @@
+contest,choice,count
+,(sheets),7
+Mayor,Ada Okafor,3
+Mayor,Ben Ruiz,1
+Mayor,Cora Lind,1
+Mayor,(blank),1
+Mayor,(overvote),1
+Council,Dev Shah,4
+Council,Eli Novak,3
+Council,Fay Chen,2
+Council,(blank),1
+Council,(overvote),1
+Library levy,Yes,3
+Library levy,No,2
+Library levy,(blank),1
+Library levy,(overvote),1
