@@ -166,11 +166,18 @@ fn Event.is_finding(self) -> Bool {
   }
 }
 
-// The findings that nobody has acknowledged yet.
-pub fn Scanner.open_findings(self) -> Size {
-  since = @history.find_last_where(entry => entry.event is :acknowledged(_)) else 0
-  @history[since..].count(entry => entry.event.is_finding())
+// Where the history has findings that nobody has acknowledged yet.
+pub fn Scanner.open_finding_positions(self) -> List<Size> {
+  var positions = List<Size>()
+  for at, entry in @history {
+    if entry.event is :acknowledged(_) { positions.clear() }
+    if entry.event.is_finding() { positions.push(at) }
+  }
+
+  positions
 }
+
+pub fn Scanner.open_findings(self) -> Size { @open_finding_positions().size }
 
 // Returns how many findings were acknowledged.
 pub fn Scanner.acknowledge(edit self, now: Moment) -> Size {

@@ -1,11 +1,13 @@
 // What the screen shows, and what each key does.
 import extra/term_ui as ui
 import extra/tui { Color, Run, Style }
+import ./report { Line, Tone }
 import ./station { Station, Status }
 import ./wall { Wall }
 import ./warehouse { Warehouse }
 
 const tile_width = 15
+const summary_height = 10
 
 // The selection is a name and not a position, so an edit to the roster can't move it to another
 // machine.
@@ -28,18 +30,30 @@ table color(status: Status) -> Color {
 }
 
 fn badge(status: Status) -> Style {
-  if color(status) is :usual {
-    muted
-  } else {
-    Style { color: color(status), reverse: true, bold: true }
-  }
+  if color(status) is :usual { muted } else { Style { color: :black, background: color(status) } }
+}
+
+table tone_style(tone: Tone) -> Style {
+  :plain   => Style {}
+  :heading => Style { bold: true }
+  :good    => Style { color: :green }
+  :bad     => Style { color: :red, bold: true }
+  :advice  => Style { color: :yellow }
 }
 
 // This runs again after every key or timer, so it changes the warehouse only inside a handler.
 pub fn show(edit screen: Screen, edit warehouse: Warehouse) {
   heading(warehouse.wall)
   tiles(edit screen, warehouse.wall)
+  if warehouse.wall.roster.has(screen.selected) {
+    summary(screen.selected, warehouse.wall.stations[screen.selected])
+  }
+
   warnings(warehouse.wall)
+  if ui.is_pressed(:char('n'), help: "next finding") {
+    select_next_finding(edit screen, warehouse.wall)
+  }
+
   if ui.is_pressed(:char('q'), help: "quit") { ui.quit() }
   ui.key_help()
 }
@@ -87,7 +101,7 @@ fn tiles(edit screen: Screen, wall: Wall) {
 
 fn tile(id: Str, station: Station, is_selected: Bool) {
   status = station.status()
-  border = if is_selected { Style { bold: true, reverse: true } } else { muted }
+  border = if is_selected { Style { color: :cyan, bold: true } } else { muted }
   ui.panel(if is_selected { "▶{id}" } else { id }, border_style: border, () => {
     ui.row(() => {
       ui.label(if station.scanner.open_findings() > 0 { "!" } else { " " }, style: Style {
@@ -103,6 +117,33 @@ fn tile(id: Str, station: Station, is_selected: Bool) {
     })
   })
 }
+
+fn select_next_finding(edit screen: Screen, wall: Wall) {
+  ids = wall.roster.keys()
+  current = ids.find(screen.selected) else return
+  for id in ids[current + 1..] + ids[..current] {
+    if wall.stations[id].scanner.open_findings() > 0 {
+      screen.selected = id
+      return
+    }
+  }
+}
+
+fn summary(id: Str, station: Station) {
+  findings = station.scanner.open_findings()
+  open = if findings > 0 {
+    " · {findings.with_noun("finding", "findings")} to acknowledge"
+  } else {
+    ""
+  }
+
+  title = "{id} · deck {station.deck} · {station.status().label}{open}"
+  ui.panel(title, height: :fixed(summary_height), padding: (1, 0), () => {
+    for line in report.summary(id, station).first_items(summary_height) { show_line(line) }
+  })
+}
+
+fn show_line(line: Line) { ui.text(line.text, style: tone_style(line.tone)) }
 
 fn warnings(wall: Wall) {
   if wall.trouble is some(:broken(reason)) { ui.label("All on hold: {reason}", style: alarm) }

@@ -50,6 +50,34 @@ test "the selection stays with its scanner when the roster changes" {
   expect rig.write("scanners.csv", "scanner,deck").contains("There are no scanners")
 }
 
+test "n goes to the next finding, which is shown with its cause" {
+  var rig = Rig.new()
+  expect rig.press("").contains("Run 1: every total matches.")
+
+  shown = rig.press("n")
+  expect shown.contains("N2 · deck north · MISMATCH · 1 finding to acknowledge")
+  expect shown.contains("Possible cause: Ada and Ben are swapped in Mayor.")
+  expect shown.contains("Mayor: Ada - expected 2, got 1")
+  expect rig.press(right).contains("Waiting for results/S1.run1.csv.")
+  expect rig.press("n").contains("▶N2")
+}
+
+test "a finding stays in sight after a later pass" {
+  var rig = Rig.new()
+  _ = rig.write("results/N2.run2.csv", north_result)
+  expect rig.press("n").contains("Earlier: Run 1: 2 totals are wrong.")
+}
+
+test "the screen says why a scanner has no pass" {
+  var rig = Rig.new()
+  expect rig.write("results/N1.run2.csv", north_result.replace("Ed,0", "Ed,7"))
+    .contains("No simple explanation")
+  expect rig.write("results/N1.run3.csv", "").contains("Run 3: the result file can't be used")
+  expect rig.write("ballots/north.csv", "").contains("ballots/north.csv: its first line must be")
+  expect rig.write("ballots/north.csv", samples.north_ballot)
+    .contains("Runs before run 4 don't count: ballots/north.csv changed.")
+}
+
 test "a misnamed result is pointed out" {
   var rig = Rig.new()
   expect rig.write("results/S1.csv", "").contains("Ignoring results/S1.csv: not")
