@@ -4,6 +4,7 @@ pub const roster = "scanners.csv"
 pub const ballots = "ballots"
 pub const decks = "decks"
 pub const results = "results"
+pub const history = "wall.json"
 
 pub fn ballot(name: Str) -> Text { "{ballots}/{name}.csv" }
 

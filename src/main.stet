@@ -7,7 +7,7 @@ import screen_io { ScreenIo }
 import terminal
 import extra/term_ui as ui
 import ./view { Screen }
-import ./warehouse { Warehouse }
+import ./warehouse { Refusal, Warehouse }
 
 // Checks the scanners in FOLDER/scanners.csv against their test decks, as their results arrive.
 data Options { folder: cli.File }
@@ -40,9 +40,21 @@ fn run_on_screen(edit site: Warehouse) -> ui.Ending {
 
 fn main() -> u8 {
   options = cli.read<Options>("testwall") catch e { return cli.report(e) }
-  var site = warehouse.open(options.folder.path()) catch e { return io.report(1, "testwall: {e}") }
+  var site = warehouse.open(options.folder.path()) catch e {
+    return io.report(1, match e {
+      io.Error(reason) => "testwall: {reason}"
+      Refusal(:in_use) => "testwall: another wall is already running on that folder"
+      Refusal(:damaged_history(reason)) => "testwall: wall.json is damaged: {reason}"
+    })
+  }
+
   ending = run_on_screen(edit site) catch e {
     return io.report(1, "testwall: can't use the terminal: {e}")
+  }
+
+  site.save()
+  if site.save_failure is some(reason) {
+    return io.report(1, "testwall: the latest changes weren't saved: {reason}")
   }
 
   match ending {

@@ -42,6 +42,22 @@ test "it says so if there's no terminal" {
   expect main() == 1 and Log.lines.any(line => line.contains("can't use the terminal"))
 }
 
+test "a damaged history is refused, and left alone" {
+  run_as_written()
+  folder = make_warehouse()
+  folder.save("wall.json", "\{")
+  expect main() == 1 and Log.lines.any(line => line.contains("wall.json is damaged"))
+  expect folder.read_text("wall.json") == "\{"
+}
+
+test "a full disk is shown, and isn't a success" {
+  run_as_written()
+  make_warehouse().make_folders("results")
+  Fs.free_bytes = 0
+  Stdin.after(2s, "q")
+  expect main() == 1 and Stdout.out.contains("Not saved")
+}
+
 test "a folder with no roster is left alone" {
   run_as_written()
   io.make_folders("warehouse")

@@ -1,5 +1,6 @@
 // Where one scanner stands in its test, and how it got there. There are no ports here, so the
 // caller says what time it is.
+import json { Json }
 import ./totals { Expected }
 import ./verdict { Report, Verdict, matches_exactly }
 
@@ -53,6 +54,8 @@ pub type Scanner {
   claim every method {
     @history.size >= (old @history).size and @history[..(old @history).size] == old @history
   }
+
+pub Scanner is Json { is_saved = true }
 
 pub fn Scanner.new() -> Scanner { Scanner {} }
 

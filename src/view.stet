@@ -50,6 +50,7 @@ pub fn show(edit screen: Screen, edit warehouse: Warehouse) {
   }
 
   warnings(warehouse.wall)
+  if warehouse.save_failure is some(reason) { ui.label("Not saved: {reason}", style: alarm) }
   if ui.is_pressed(:char('n'), help: "next finding") {
     select_next_finding(edit screen, warehouse.wall)
   }

@@ -1,30 +1,88 @@
 // Connects the wall to its folder.
 import io
+import json { Json }
 import tasks
 import ./layout
+import ./scanner { Scanner }
 import ./wall { Wall }
 import ./watch { Look, Watch }
 
 // The time between the first two looks, which both come before anything is shown.
 const first_settling_time = 200ms
 
-pub type Warehouse { pub readonly wall: Wall, folder: io.Folder, watch: Watch }
+data Saved { scanners: Map<Text, Scanner> }
+
+Saved is Json { is_saved = true }
+
+pub type Warehouse {
+  pub readonly wall: Wall,
+  // Why the last save failed. Testing goes on, and each refresh tries again.
+  pub readonly save_failure: Text? = none,
+  folder: io.Folder,
+  lock: io.Lock,
+  watch: Watch,
+  saved: Saved,
+}
+
+pub type Refusal = in_use | damaged_history(json.Error)
 
 pub fn open(path: Path) -> Warehouse {
   folder = io.Folder.open_to_edit(path)
 
   // A mistyped path fails here, before anything is written in it.
   _ = folder.read(layout.roster)
+
+  // Two walls would each save over the other's findings.
+  lock = folder.lock(0s) catch io.Error { reason: :busy, .. } { fail Refusal.in_use }
+  saved = load(folder)
   folder.make_folders(layout.results)
 
-  var warehouse = Warehouse { wall: Wall.new(Map()), folder, watch: Watch.new() }
+  var warehouse = Warehouse {
+    wall: Wall.new(saved.scanners),
+    folder,
+    lock,
+    watch: Watch.new(),
+    saved,
+  }
+
   _ = warehouse.look()
   _ = tasks.sleep(first_settling_time)
   warehouse.refresh()
   warehouse
 }
 
+// Starting afresh on a damaged history would let old results pass again.
+fn load(folder: io.Folder) -> Saved {
+  bytes = folder.read(layout.history) catch io.Error { reason: :missing, .. } {
+    return Saved { scanners: Map() }
+  }
+
+  json.decode_strict<Saved>(bytes) catch e { fail Refusal.damaged_history(e) }
+}
+
 pub fn Warehouse.refresh(edit self) {
+  @follow_files()
+  @save()
+}
+
+// Saves whatever has changed since the last time.
+pub fn Warehouse.save(edit self) {
+  is_current = @wall.stations.all((id, station) => @saved.scanners.get(id) == some(station.scanner))
+  if is_current and @save_failure is none { return }
+
+  current = Saved {
+    scanners: Map.of_pairs(@wall.stations.map((id, station) => (id, station.scanner))),
+  }
+
+  @folder.save(layout.history, json.encode(current)) catch e {
+    @save_failure = e.unquoted()
+    return
+  }
+
+  (@saved, @save_failure) = (current, none)
+}
+
+fn Warehouse.follow_files(edit self) {
   look = @look() catch e { return @wall.hold_all(:broken(e.unquoted())) }
   @wall.follow(look, Clock.now())
 }
