@@ -1,6 +1,6 @@
 // Says in words how a scanner stands.
 import ./layout
-import ./scanner { Event }
+import ./scanner { Event, Scanner }
 import ./station { Station }
 import ./verdict { Mismatch }
 
@@ -10,28 +10,26 @@ pub data Line { text: Text, tone: Tone = :plain }
 
 // The most important lines come first, since the wall has room for only a few.
 pub fn summary(id: Str, station: Station) -> List<Line> {
-  if station.setup is :held(hold) { return [Line { text: hold.describe(), tone: :bad }] }
-
-  var lines = List<Line>(), detail = List<Line>()
   tested = station.scanner
+  if station.setup is :held(hold) {
+    return [Line { text: hold.describe(), tone: :bad }]
+      + earlier_findings(tested, tested.history.size)
+  }
+
+  waiting = Line { text: "Waiting for {layout.result_file(id, tested.next_run())}." }
   latest = tested.history.find_last_where(entry => entry.event is not :acknowledged(_))
-  if latest is some(at) {
-    lines.push(headline(tested.history[at].event))
-    detail = particulars(tested.history[at].event)
-  }
+    else return [waiting]
+  event = tested.history[latest].event
+  var lines: List<Line> = [headline(event)]
+  if not tested.standing.is_judged { lines.push(waiting) }
+  lines + particulars(event) + earlier_findings(tested, latest)
+}
 
-  if not tested.standing.is_judged {
-    lines.push(Line { text: "Waiting for {layout.result_file(id, tested.next_run())}." })
-  }
-
-  // Staff have to see a finding to acknowledge it, even if a later run has passed.
-  for at in tested.open_finding_positions() {
-    if some(at) != latest {
-      lines.push(Line { text: "Earlier: {headline(tested.history[at].event).text}", tone: :bad })
-    }
-  }
-
-  lines + detail
+// Staff have to see a finding to acknowledge it, even if a later run has passed.
+fn earlier_findings(tested: Scanner, before: Size) -> List<Line> {
+  tested.open_finding_positions().filter(at => at < before).map(at => {
+    Line { text: "Earlier: {headline(tested.history[at].event).text}", tone: :bad }
+  })
 }
 
 fn headline(event: Event) -> Line {

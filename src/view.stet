@@ -8,10 +8,16 @@ import ./warehouse { Warehouse }
 
 const tile_width = 15
 const summary_height = 10
+const notice_time = 5s
 
 // The selection is a name and not a position, so an edit to the roster can't move it to another
 // machine.
-pub data Screen { selected: Text = "" }
+pub data Screen {
+  selected: Text = "",
+  // The scanner whose pass would be given up for a fresh run.
+  confirming: Text? = none,
+  notice: Text = "",
+}
 
 // A tile shows that it's selected by itself, so that its color isn't lost.
 pub const theme = ui.Theme { selection: Style {}, inactive_selection: Style {} }
@@ -45,8 +51,10 @@ table tone_style(tone: Tone) -> Style {
 pub fn show(edit screen: Screen, edit warehouse: Warehouse) {
   heading(warehouse.wall)
   tiles(edit screen, warehouse.wall)
-  if warehouse.wall.roster.has(screen.selected) {
-    summary(screen.selected, warehouse.wall.stations[screen.selected])
+  id = copy screen.selected
+  if warehouse.wall.roster.has(id) {
+    summary(id, warehouse.wall.stations[id])
+    scanner_keys(edit screen, edit warehouse, id)
   }
 
   warnings(warehouse.wall)
@@ -56,7 +64,59 @@ pub fn show(edit screen: Screen, edit warehouse: Warehouse) {
   }
 
   if ui.is_pressed(:char('q'), help: "quit") { ui.quit() }
+  notice(edit screen)
   ui.key_help()
+  if screen.confirming is some(asked) { confirm_order(edit screen, edit warehouse, asked) }
+}
+
+fn scanner_keys(edit screen: Screen, edit warehouse: Warehouse, id: Str) {
+  if ui.is_pressed(:char('a'), help: "acknowledge") {
+    findings = warehouse.acknowledge(id)
+    screen.notice = if findings == 0 {
+      "{id} has nothing to acknowledge."
+    } else {
+      "Acknowledged {findings.with_noun("finding", "findings")} for {id}."
+    }
+  }
+
+  if ui.is_pressed(:char('r'), help: "rerun") {
+    if warehouse.wall.stations[id].scanner.standing is :passed {
+      screen.confirming = id
+    } else {
+      order_run(edit screen, edit warehouse, id)
+    }
+  }
+}
+
+fn confirm_order(edit screen: Screen, edit warehouse: Warehouse, id: Str) {
+  ui.dialog("order", "Order a fresh run of {id}?", gap: 1, () => {
+    ui.text("It will lose its pass until the new run matches.")
+    if ui.is_pressed(:char('y'), help: "order it") {
+      order_run(edit screen, edit warehouse, id)
+      screen.confirming = none
+    }
+
+    if ui.is_pressed(:char('n'), help: "keep the pass") or ui.is_pressed(:escape) {
+      screen.confirming = none
+    }
+
+    ui.key_help()
+  })
+}
+
+fn order_run(edit screen: Screen, edit warehouse: Warehouse, id: Str) {
+  screen.notice = if warehouse.order_run(id) {
+    "Ordered a fresh run of {id}."
+  } else {
+    "{id} is already waiting for a run."
+  }
+}
+
+fn notice(edit screen: Screen) {
+  ui.label(screen.notice, style: Style { color: :cyan })
+
+  // The timer is named after the notice, so a new one gets its full time.
+  if not screen.notice.is_empty() and ui.after(screen.notice, notice_time) { screen.notice.clear() }
 }
 
 fn heading(wall: Wall) {

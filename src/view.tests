@@ -96,3 +96,30 @@ test "no pass is shown while the results can't be listed" {
 test "a screen of any size can be drawn" (columns: u8, rows: u8) {
   _ = Rig.new((Int(columns), Int(rows)))
 }
+
+test "a acknowledges a finding, which doesn't make a pass" {
+  var rig = Rig.new()
+  shown = rig.press("na")
+  expect shown.contains("Acknowledged 1 finding for N2.") and shown.contains("1 of 3 passed")
+  expect shown.contains("MISMATCH") and not shown.contains("!")
+  expect rig.press("a").contains("N2 has nothing to acknowledge.")
+
+  rig.session.advance(notice_time)
+  expect not rig.press("").contains("nothing to acknowledge")
+}
+
+test "r orders a fresh run, and only a new file answers it" {
+  var rig = Rig.new()
+  expect rig.press("nr").contains("Waiting for results/N2.run2.csv.")
+  expect rig.press("r").contains("N2 is already waiting for a run.")
+  expect rig.write("results/N2.run1.csv", north_result).contains("RUN AGAIN")
+  expect rig.write("results/N2.run2.csv", north_result).contains("2 of 3 passed")
+}
+
+test "a pass is given up only after y" {
+  var rig = Rig.new()
+  expect rig.press("r").contains("Order a fresh run of N1?")
+  expect rig.press(each("n", "\x1b")).contains("1 of 3 passed")
+  expect rig.press("y").contains("1 of 3 passed")
+  expect rig.press("ry").contains("0 of 3 passed")
+}

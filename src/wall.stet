@@ -69,6 +69,14 @@ pub fn Wall.hold_all(edit self, hold: Hold) {
   for _, edit station in @stations { station.setup = :held(hold) }
 }
 
+pub fn Wall.acknowledge(edit self, id: Str, now: Moment) -> Size {
+  @stations[id].scanner.acknowledge(now)
+}
+
+pub fn Wall.order_run(edit self, id: Str, now: Moment) -> Bool {
+  @stations[id].scanner.order_run(now)
+}
+
 fn Wall.read_roster(edit self, files: Files) {
   claim every id, before in old @stations { @stations.get(id) == some(before) }
 

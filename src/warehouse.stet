@@ -65,6 +65,20 @@ pub fn Warehouse.refresh(edit self) {
   @save()
 }
 
+// Returns how many findings were acknowledged.
+pub fn Warehouse.acknowledge(edit self, id: Str) -> Size {
+  findings = @wall.acknowledge(id, Clock.now())
+  @save()
+  findings
+}
+
+// Returns false if there was no run to replace.
+pub fn Warehouse.order_run(edit self, id: Str) -> Bool {
+  is_ordered = @wall.order_run(id, Clock.now())
+  @save()
+  is_ordered
+}
+
 // Saves whatever has changed since the last time.
 pub fn Warehouse.save(edit self) {
   is_current = @wall.stations.all((id, station) => @saved.scanners.get(id) == some(station.scanner))

@@ -60,3 +60,10 @@ test "only one wall at a time can have the folder" {
   _first = open("warehouse")
   expect open("warehouse") fails Refusal.in_use
 }
+
+test "an acknowledgment and an order are each saved at once" {
+  folder = tested_warehouse()
+  var site = open("warehouse")
+  expect site.acknowledge("N2") == 1 and load(folder).scanners["N2"].open_findings() == 0
+  expect site.order_run("N1") and load(folder).scanners["N1"].standing == :ordered
+}
