@@ -108,6 +108,20 @@ spec fn recount(sheets: [Sheet], fault: Fault, total: Total) -> Int {
 
 spec fn tally(sheets: [Sheet], total: Total) -> Int { sheets.count(sheet => adds_to(sheet, total)) }
 
+// Candidates in one contest who expect the same count, so that swapping them wouldn't show.
+pub data Tie { contest: Text, count: Size, candidates: List<Text> }
+
+pub fn ties(expected: Expected) -> List<Tie> {
+  var groups = Map<(Text, Size), Tie>()
+  for total, count in expected.totals {
+    :contest(contest, :candidate(name)) = total else continue
+    groups.get_or_insert((contest, count), Tie { contest, count, candidates: [] }).candidates
+      .push(name)
+  }
+
+  groups.values().filter(tie => tie.candidates.size > 1)
+}
+
 // Totals can't tell apart two sheets that count alike, so those share a sentence.
 pub fn describe(faults: [Fault], sheets: [Sheet]) -> List<Text> {
   var sentences = List<Text>(), missed = List<Text>(), doubled = List<Text>()

@@ -82,3 +82,9 @@ test "in any deck, a swap that changes a total is found" (first: Vote, others: L
 test "two missed sheets are never blamed on one" (first: Vote, second: Vote, third: Vote) {
   expect explain(deck_of([first, second, third]), totals_of(deck_of([second]))) == []
 }
+
+test "ties are found within a contest, and not across contests" {
+  expect ties(north_expected()) == []
+  expect ties(Expected.new(parse_deck("{heading}1,north,Ada,Cy")))
+    == [Tie { contest: "Council", count: 0, candidates: ["Di", "Ed"] }]
+}

@@ -4,7 +4,9 @@
 import cli
 import io
 import screen_io { ScreenIo }
+import system
 import terminal
+import zone
 import extra/term_ui as ui
 import ./view { Screen }
 import ./warehouse { Refusal, Warehouse }
@@ -40,7 +42,8 @@ fn run_on_screen(edit site: Warehouse) -> ui.Ending {
 
 fn main() -> u8 {
   options = cli.read<Options>("testwall") catch e { return cli.report(e) }
-  var site = warehouse.open(options.folder.path()) catch e {
+  times = zone.local(system.time_zone()) catch e { return io.report(2, "testwall: {e}") }
+  var site = warehouse.open(options.folder.path(), times) catch e {
     return io.report(1, match e {
       io.Error(reason) => "testwall: {reason}"
       Refusal(:in_use) => "testwall: another wall is already running on that folder"

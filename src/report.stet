@@ -1,7 +1,12 @@
 // Says in words how a scanner stands.
+import unicode
+import zone { Zone }
+import ./explain
 import ./layout
+import ./results { Difference }
 import ./scanner { Event, Scanner }
 import ./station { Station }
+import ./totals { Expected }
 import ./verdict { Mismatch }
 
 pub type Tone = plain | heading | good | bad | advice
@@ -22,6 +27,10 @@ pub fn summary(id: Str, station: Station) -> List<Line> {
   event = tested.history[latest].event
   var lines: List<Line> = [headline(event)]
   if not tested.standing.is_judged { lines.push(waiting) }
+  if tested.standing is :passed and station.setup is :ready(plan) {
+    return lines + earlier_findings(tested, latest) + blind_spots(plan.expected)
+  }
+
   lines + particulars(event) + earlier_findings(tested, latest)
 }
 
@@ -30,6 +39,107 @@ fn earlier_findings(tested: Scanner, before: Size) -> List<Line> {
   tested.open_finding_positions().filter(at => at < before).map(at => {
     Line { text: "Earlier: {headline(tested.history[at].event).text}", tone: :bad }
   })
+}
+
+// Everything that's known about a scanner.
+pub fn details(id: Str, station: Station, times: Zone) -> List<Line> {
+  status = station.status()
+  result = if status is :passed { "PASSED" } else { "NOT PASSED ({status.label.lower_ascii()})" }
+  var lines: List<Line> = [
+    Line { text: "Scanner: {id}", tone: :heading },
+    Line { text: "Deck:    {station.deck}" },
+    Line { text: "Result:  {result}", tone: if status is :passed { :good } else { :bad } },
+    Line { text: "Findings to acknowledge: {station.scanner.open_findings()}" },
+  ]
+
+  match station.setup {
+    :held(hold) => lines += section("On hold", [Line { text: hold.describe(), tone: :bad }])
+    :ready(plan) => {
+      lines += section("Totals", totals_table(plan.expected, current_differences(station.scanner)))
+      lines += section("Limits of this deck", blind_spots(plan.expected))
+      lines += section(
+        "Definitions",
+        plan.basis.map((path, digest) => fingerprint(path, digest)).flat_map(pair => pair),
+      )
+    }
+  }
+
+  lines + section("History", history(id, station.scanner, times))
+}
+
+fn section(title: Str, body: [Line]) -> List<Line> {
+  if body.is_empty() { return [] }
+  var lines: List<Line> = [Line { text: "" }, Line { text: title, tone: :heading }]
+  lines.extend(body)
+  lines
+}
+
+fn fingerprint(path: Str, digest: Str) -> List<Line> {
+  [Line { text: "  {path}" }, Line { text: "    SHA-256 {digest}" }]
+}
+
+// This is none unless a run counts now, and its file could be read.
+fn current_differences(tested: Scanner) -> List<Difference>? {
+  if not tested.standing.is_judged { return none }
+  match tested.history.last_where(entry => entry.event is :judged(_, _, _))?.event {
+    some(:judged(_, _, :exact)) => some([])
+    some(:judged(_, _, :mismatch(found))) => found.differences
+    else => none
+  }
+}
+
+fn totals_table(expected: Expected, differences: List<Difference>?) -> List<Line> {
+  wrong = Map.of(differences else [], difference => (difference.total, difference.reported))
+  var cells: List<List<Text>> = [["", "Expected", "Reported", ""]]
+  for total, count in expected.totals {
+    cells.push(
+      if wrong.get(total) is some(reported) {
+        [total.label(), "{count}", count_text(reported), "WRONG"]
+      } else {
+        [total.label(), "{count}", if differences is none { "-" } else { "{count}" }, ""]
+      }
+    )
+  }
+
+  for total, reported in wrong {
+    if not expected.totals.has(total) {
+      cells.push([total.label(), "-", count_text(reported), "WRONG"])
+    }
+  }
+
+  unicode.format_table(cells, [:left, :right, :right]).lines().map(row => {
+    Line { text: "  {row}", tone: if row.ends_with("WRONG") { :bad } else { :plain } }
+  })
+}
+
+fn count_text(count: Size?) -> Text {
+  if count is some(number) { "{number}" } else { "-" }
+}
+
+fn blind_spots(expected: Expected) -> List<Line> {
+  explain.ties(expected).map(tie => {
+    names = tie.candidates.join(", ")
+    text = "  A swap wouldn't show in {tie.contest}: {names} each expect {tie.count}."
+    Line { text, tone: :advice }
+  })
+}
+
+fn history(id: Str, tested: Scanner, times: Zone) -> List<Line> {
+  var lines = List<Line>()
+  for entry in tested.history {
+    first = headline(entry.event)
+    time = times.format("%Y-%m-%d %H:%M:%S %Z", entry.time)
+    lines.push(Line { ..first, text: "  {time}  {first.text}" })
+
+    var below = particulars(entry.event)
+    if entry.event is :judged(run, digest, _) {
+      below += fingerprint(layout.result_file(id, run), digest)
+    }
+
+    lines += below.map(line => Line { ..line, text: "    {line.text}" })
+  }
+
+  lines
 }
 
 fn headline(event: Event) -> Line {

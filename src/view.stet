@@ -16,6 +16,7 @@ pub data Screen {
   selected: Text = "",
   // The scanner whose pass would be given up for a fresh run.
   confirming: Text? = none,
+  shows_details: Bool = false,
   notice: Text = "",
 }
 
@@ -50,12 +51,15 @@ table tone_style(tone: Tone) -> Style {
 // This runs again after every key or timer, so it changes the warehouse only inside a handler.
 pub fn show(edit screen: Screen, edit warehouse: Warehouse) {
   heading(warehouse.wall)
-  tiles(edit screen, warehouse.wall)
-  id = copy screen.selected
-  if warehouse.wall.roster.has(id) {
-    summary(id, warehouse.wall.stations[id])
-    scanner_keys(edit screen, edit warehouse, id)
+  if not warehouse.wall.roster.has(screen.selected) { screen.shows_details = false }
+  if screen.shows_details {
+    details(edit screen, warehouse)
+  } else {
+    overview(edit screen, warehouse)
   }
+
+  id = copy screen.selected
+  if warehouse.wall.roster.has(id) { scanner_keys(edit screen, edit warehouse, id) }
 
   warnings(warehouse.wall)
   if warehouse.save_failure is some(reason) { ui.label("Not saved: {reason}", style: alarm) }
@@ -67,6 +71,23 @@ pub fn show(edit screen: Screen, edit warehouse: Warehouse) {
   notice(edit screen)
   ui.key_help()
   if screen.confirming is some(asked) { confirm_order(edit screen, edit warehouse, asked) }
+}
+
+fn overview(edit screen: Screen, warehouse: Warehouse) {
+  tiles(edit screen, warehouse.wall)
+  if not warehouse.wall.roster.has(screen.selected) { return }
+  summary(screen.selected, warehouse.wall.stations[screen.selected])
+  if ui.is_pressed(:enter, help: "details") { screen.shows_details = true }
+}
+
+fn details(edit screen: Screen, warehouse: Warehouse) {
+  id = screen.selected
+  lines = report.details(id, warehouse.wall.stations[id], warehouse.times)
+  ui.panel(id, height: :fill, padding: (1, 0), () => {
+    ui.scroll_list("details of {id}", lines.size, at => show_line(lines[at]))
+  })
+
+  if ui.is_pressed(:escape, help: "back") or ui.is_pressed(:enter) { screen.shows_details = false }
 }
 
 fn scanner_keys(edit screen: Screen, edit warehouse: Warehouse, id: Str) {

@@ -123,3 +123,28 @@ test "a pass is given up only after y" {
   expect rig.press("y").contains("1 of 3 passed")
   expect rig.press("ry").contains("0 of 3 passed")
 }
+
+test "Enter shows every total beside the expected one, and Escape goes back" {
+  var rig = Rig.new((80, 50))
+  shown = rig.press("n\r").words().list().join(" ")
+  expect shown.contains("Result: NOT PASSED (mismatch)")
+  expect shown.contains("Mayor: Ada 2 1 WRONG") and shown.contains("Council: Cy 2 2 │")
+  expect shown.contains("Run 1: 2 totals are wrong.")
+  expect rig.press("\x1b").contains("▶N2")
+}
+
+test "the details scroll" {
+  var rig = Rig.new()
+  expect not rig.press("\r").contains("History") and rig.press("\x1b[F").contains("History")
+}
+
+test "a pass warns of a swap that its deck couldn't show" {
+  var rig = Rig.new()
+  _ = rig.write("decks/south.csv", "sheet,ballot,Mayor\n1,south,Ada\n2,south,Ben")
+  _ = rig.write(
+    "results/S1.run1.csv",
+    samples.south_result.replace("),1", "),2").replace("Ben,0", "Ben,1"),
+  )
+  expect rig.press("{right}{right}")
+    .contains("A swap wouldn't show in Mayor: Ben, Ada each expect 1.")
+}

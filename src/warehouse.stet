@@ -2,6 +2,7 @@
 import io
 import json { Json }
 import tasks
+import zone { Zone }
 import ./layout
 import ./scanner { Scanner }
 import ./wall { Wall }
@@ -16,6 +17,7 @@ Saved is Json { is_saved = true }
 
 pub type Warehouse {
   pub readonly wall: Wall,
+  pub readonly times: Zone,
   // Why the last save failed. Testing goes on, and each refresh tries again.
   pub readonly save_failure: Text? = none,
   folder: io.Folder,
@@ -26,7 +28,7 @@ pub type Warehouse {
 
 pub type Refusal = in_use | damaged_history(json.Error)
 
-pub fn open(path: Path) -> Warehouse {
+pub fn open(path: Path, take times: Zone = Zone.new_utc()) -> Warehouse {
   folder = io.Folder.open_to_edit(path)
 
   // A mistyped path fails here, before anything is written in it.
@@ -39,6 +41,7 @@ pub fn open(path: Path) -> Warehouse {
 
   var warehouse = Warehouse {
     wall: Wall.new(saved.scanners),
+    times,
     folder,
     lock,
     watch: Watch.new(),
