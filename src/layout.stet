@@ -4,11 +4,14 @@ pub const roster = "scanners.csv"
 pub const ballots = "ballots"
 pub const decks = "decks"
 pub const results = "results"
+pub const records = "records"
 pub const history = "wall.json"
 
 pub fn ballot(name: Str) -> Text { "{ballots}/{name}.csv" }
 
 pub fn deck(name: Str) -> Text { "{decks}/{name}.csv" }
+
+pub fn record(scanner: Str) -> Text { "{records}/{scanner}.txt" }
 
 pub fn result_file(scanner: Str, run: Int) -> Text { "{results}/{scanner}.run{run}.csv" }
 

@@ -1,6 +1,7 @@
 // What the screen shows, and what each key does.
 import extra/term_ui as ui
 import extra/tui { Color, Run, Style }
+import ./layout
 import ./report { Line, Tone }
 import ./station { Station, Status }
 import ./wall { Wall }
@@ -74,7 +75,7 @@ pub fn show(edit screen: Screen, edit warehouse: Warehouse) {
 }
 
 fn overview(edit screen: Screen, warehouse: Warehouse) {
-  tiles(edit screen, warehouse.wall)
+  tiles(edit screen, warehouse)
   if not warehouse.wall.roster.has(screen.selected) { return }
   summary(screen.selected, warehouse.wall.stations[screen.selected])
   if ui.is_pressed(:enter, help: "details") { screen.shows_details = true }
@@ -107,6 +108,16 @@ fn scanner_keys(edit screen: Screen, edit warehouse: Warehouse, id: Str) {
       order_run(edit screen, edit warehouse, id)
     }
   }
+
+  if ui.is_pressed(:char('s'), help: "save record") {
+    screen.notice = save_record(edit warehouse, id)
+  }
+}
+
+// Returns what to tell the staff.
+fn save_record(edit warehouse: Warehouse, id: Str) -> Text {
+  warehouse.save_record(id) catch e { return "The record was NOT saved: {e.unquoted()}" }
+  "Saved {layout.record(id)}. The wall will keep it up to date."
 }
 
 fn confirm_order(edit screen: Screen, edit warehouse: Warehouse, id: Str) {
@@ -159,10 +170,14 @@ fn heading(wall: Wall) {
     })
   }
 
-  ui.row(height: :fixed(1), () => ui.styled_text(runs, wraps: false))
+  ui.row(height: :fixed(1), gap: 1, () => {
+    ui.styled_text(runs, wraps: false, width: :fill)
+    ui.label("! finding  R record", style: muted)
+  })
 }
 
-fn tiles(edit screen: Screen, wall: Wall) {
+fn tiles(edit screen: Screen, warehouse: Warehouse) {
+  wall = warehouse.wall
   ids = wall.roster.keys()
   if ids.is_empty() {
     ui.text("There are no scanners to show. List them in scanners.csv.")
@@ -174,14 +189,14 @@ fn tiles(edit screen: Screen, wall: Wall) {
     current = ids.find(screen.selected) else 0
     across = (columns / (width + 1)).clamp(1, 1 << 16)
     chosen = ui.grid("scanners", ids.size, current, across, at => {
-      tile(ids[at], wall.stations[ids[at]], at == current)
+      tile(ids[at], wall.stations[ids[at]], warehouse.records.has(ids[at]), at == current)
     })
 
     screen.selected = ids[chosen]
   })
 }
 
-fn tile(id: Str, station: Station, is_selected: Bool) {
+fn tile(id: Str, station: Station, has_record: Bool, is_selected: Bool) {
   status = station.status()
   border = if is_selected { Style { color: :cyan, bold: true } } else { muted }
   ui.panel(if is_selected { "▶{id}" } else { id }, border_style: border, () => {
@@ -195,7 +210,7 @@ fn tile(id: Str, station: Station, is_selected: Bool) {
         ui.label(status.label, style: badge(status), align: :center, width: :fill)
       })
 
-      ui.label(" ")
+      ui.label(if has_record { "R" } else { " " }, style: Style { bold: true })
     })
   })
 }

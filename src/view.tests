@@ -101,7 +101,7 @@ test "a acknowledges a finding, which doesn't make a pass" {
   var rig = Rig.new()
   shown = rig.press("na")
   expect shown.contains("Acknowledged 1 finding for N2.") and shown.contains("1 of 3 passed")
-  expect shown.contains("MISMATCH") and not shown.contains("!")
+  expect shown.contains("MISMATCH") and not shown.contains("│!")
   expect rig.press("a").contains("N2 has nothing to acknowledge.")
 
   rig.session.advance(notice_time)
@@ -147,4 +147,14 @@ test "a pass warns of a swap that its deck couldn't show" {
   )
   expect rig.press("{right}{right}")
     .contains("A swap wouldn't show in Mayor: Ben, Ada each expect 1.")
+}
+
+test "s saves a record and marks the tile, or says that it couldn't" {
+  var rig = Rig.new()
+  shown = rig.press("s")
+  expect shown.contains("Saved records/N1.txt.") and shown.contains("R│")
+  expect rig.folder.read_text("records/N1.txt").contains("Result:  PASSED")
+
+  Fs.free_bytes = 0
+  expect rig.press("ns").contains("The record was NOT saved")
 }

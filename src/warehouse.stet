@@ -4,6 +4,7 @@ import json { Json }
 import tasks
 import zone { Zone }
 import ./layout
+import ./records { Records }
 import ./scanner { Scanner }
 import ./wall { Wall }
 import ./watch { Look, Watch }
@@ -20,10 +21,12 @@ pub type Warehouse {
   pub readonly times: Zone,
   // Why the last save failed. Testing goes on, and each refresh tries again.
   pub readonly save_failure: Text? = none,
+  pub readonly records: Records = Records.new(),
   folder: io.Folder,
   lock: io.Lock,
   watch: Watch,
-  saved: Saved,
+  // What wall.json holds, which isn't known after a save that failed.
+  saved: Saved?,
 }
 
 pub type Refusal = in_use | damaged_history(json.Error)
@@ -82,21 +85,31 @@ pub fn Warehouse.order_run(edit self, id: Str) -> Bool {
   is_ordered
 }
 
-// Saves whatever has changed since the last time.
+pub fn Warehouse.save_record(edit self, id: Str) {
+  @records.save(@folder, id, @wall.stations[id], @times)
+}
+
+// Saves whatever has changed since the last time. A record may be showing a withdrawn pass, so the
+// records are updated even if the history can't be saved.
 pub fn Warehouse.save(edit self) {
-  is_current = @wall.stations.all((id, station) => @saved.scanners.get(id) == some(station.scanner))
-  if is_current and @save_failure is none { return }
+  @save_failure = none
+  @save_history() catch e { @save_failure = e.unquoted() }
+  @records.update(@folder, @wall.stations, @times) catch e { @save_failure = e.unquoted() }
+}
+
+fn Warehouse.save_history(edit self) {
+  if @saved is some(saved)
+      and @wall.stations.all((id, station) => saved.scanners.get(id) == some(station.scanner)) {
+    return
+  }
 
   current = Saved {
     scanners: Map.of_pairs(@wall.stations.map((id, station) => (id, station.scanner))),
   }
 
-  @folder.save(layout.history, json.encode(current)) catch e {
-    @save_failure = e.unquoted()
-    return
-  }
-
-  (@saved, @save_failure) = (current, none)
+  @saved = none
+  @folder.save(layout.history, json.encode(current))
+  @saved = current
 }
 
 fn Warehouse.follow_files(edit self) {

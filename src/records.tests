@@ -1,0 +1,89 @@
+import system { FakeDisk }
+import ./samples { make_warehouse, north_ballot, north_result, swapped_result }
+import ./warehouse { Warehouse }
+
+with Fs, Disk, FileInfo, FileControl = FakeDisk.new()
+
+// N1 and N2 both have this result, and a record of it.
+fn recorded(folder: io.Folder, result: Str) -> Warehouse {
+  for id in ["N1", "N2"] { folder.save("results/{id}.run1.csv", result) }
+  var site = warehouse.open("warehouse")
+  for id in ["N1", "N2"] { site.save_record(id) }
+  site
+}
+
+fn settle(edit site: Warehouse) {
+  site.refresh()
+  site.refresh()
+}
+
+fn results_in(folder: io.Folder, id: Str) -> List<Text> {
+  lines = folder.read_text("records/{id}.txt").lines().map(line => Text(line))
+  lines.filter(line => line.starts_with("Result:"))
+}
+
+test "a record has the totals, the findings and what staff did about them" {
+  folder = make_warehouse()
+  var site = recorded(folder, swapped_result())
+  expect results_in(folder, "N1") == ["Result:  NOT PASSED (mismatch)"]
+
+  _ = site.acknowledge("N1")
+  _ = site.order_run("N1")
+  folder.save("results/N1.run2.csv", north_result)
+  settle(edit site)
+  expect results_in(folder, "N1") == ["Result:  PASSED"]
+  expect folder.read_text("records/N1.txt")
+    .words()
+    .list()
+    .join(" ")
+    .contains(
+      each(
+        "Council: too many choices 1 1",
+        "ballots/north.csv SHA-256",
+        "Possible cause: Ada and Ben are swapped in Mayor.",
+        "Mayor: Ada - expected 2, got 1",
+        "Staff acknowledged 1 finding.",
+        "A fresh run was ordered, as run 2.",
+        "UTC Run 2: every total matches.",
+      )
+    )
+}
+
+test "a record loses its pass when the scanner does" {
+  folder = make_warehouse()
+  var site = recorded(folder, north_result)
+  settle(edit site)
+  folder.remove("ballots/north.csv")
+  settle(edit site)
+  expect results_in(folder, "N1") == ["Result:  NOT PASSED (on hold)"]
+
+  folder.save("ballots/north.csv", "{north_ballot}\n")
+  settle(edit site)
+  expect results_in(folder, "N1") == ["Result:  NOT PASSED (withdrawn)"]
+  expect not folder.exists("records/S1.txt")
+}
+
+test "a change while the wall was off reaches the records when it starts" {
+  folder = make_warehouse()
+  _ = recorded(folder, north_result)
+  folder.save("ballots/north.csv", "{north_ballot}\n")
+  _ = warehouse.open("warehouse")
+  expect results_in(folder, "N1") == ["Result:  NOT PASSED (withdrawn)"]
+}
+
+test "a record that can't be updated is reported, and doesn't keep the others back" {
+  folder = make_warehouse()
+  var site = recorded(folder, north_result)
+  folder.remove("records/N1.txt")
+  folder.make_folders("records/N1.txt")
+  folder.save("ballots/north.csv", "{north_ballot}\n")
+  settle(edit site)
+  expect site.save_failure is some(reason) and reason.contains("N1.txt")
+  expect results_in(folder, "N2") == ["Result:  NOT PASSED (withdrawn)"]
+}
+
+test "a result file can't write a pass into the record" {
+  folder = make_warehouse()
+  _ = recorded(folder, "{north_result}\nMayor,\"x\nResult:  PASSED\ny\",1")
+  expect results_in(folder, "N1") == ["Result:  NOT PASSED (mismatch)"]
+}
