@@ -40,7 +40,7 @@ fn run_on_screen(edit site: Warehouse) -> ui.Ending {
   ending
 }
 
-fn main() -> u8 {
+pub fn main() -> u8 {
   options = cli.read<Options>("testwall") catch e { return cli.report(e) }
   times = zone.local(system.time_zone()) catch e { return io.report(2, "testwall: {e}") }
   var site = warehouse.open(options.folder.path(), times) catch e {

@@ -1,7 +1,7 @@
 // The record that staff save for each machine.
 //
 // Once a record is on file, the wall keeps it up to date. Otherwise it would go on showing a pass
-// that had been withdrawn. Nothing is lost by that, since a record has the whole history.
+// that had been withdrawn. The earlier results are still there, in its history.
 import io
 import printf
 import zone { Zone }

@@ -67,3 +67,87 @@ test "an acknowledgment and an order are each saved at once" {
   expect site.acknowledge("N2") == 1 and load(folder).scanners["N2"].open_findings() == 0
   expect site.order_run("N1") and load(folder).scanners["N1"].standing == :ordered
 }
+
+table Machine | id: Str | ballot: Str {
+  first       | "N1"    | "north"
+  second      | "N2"    | "north"
+  third       | "S1"    | "south"
+}
+
+type Step =
+  | run(Machine, is_correct: Bool)
+  | change_ballot_of(Machine)
+  | order(Machine)
+  | acknowledge(Machine)
+  | restart
+
+type Day = List<Step> where it.size <= 20
+
+// What the rules say about one machine. `last_result` is none if no run counts.
+data Model { runs: Int = 0, last_result: Bool? = none, findings: Int = 0 }
+
+fn result_text(machine: Machine, is_correct: Bool) -> Text {
+  correct = if machine.ballot == "north" { north_result } else { samples.south_result }
+  if is_correct { correct } else { correct.replace("Mayor,(blank),", "Mayor,(blank),9") }
+}
+
+// Adds a blank line or takes it off, so a second change puts back the first ballot.
+fn change_ballot(folder: io.Folder, name: Str) {
+  text = folder.read_text("ballots/{name}.csv")
+  folder.save(
+    "ballots/{name}.csv",
+    if text.ends_with("\n") { Text(text.trim()) } else { "{text}\n" },
+  )
+}
+
+fn take_step(edit site: Warehouse, folder: io.Folder, edit models: [Model], step: Step) {
+  match step {
+    :run(machine, is_correct) => {
+      edit model = models[Int(machine)]
+      model.runs += 1
+      folder.save("results/{machine.id}.run{model.runs}.csv", result_text(machine, is_correct))
+      model.last_result = is_correct
+      if not is_correct { model.findings += 1 }
+    }
+    :change_ballot_of(machine) => {
+      change_ballot(folder, machine.ballot)
+      for other in Machine.all {
+        edit model = models[Int(other)]
+        if other.ballot == machine.ballot and model.last_result.take() is not none {
+          model.findings += 1
+        }
+      }
+    }
+    :order(machine) => {
+      _ = site.order_run(machine.id)
+      models[Int(machine)].last_result = none
+    }
+    :acknowledge(machine) => {
+      _ = site.acknowledge(machine.id)
+      models[Int(machine)].findings = 0
+    }
+    :restart => {}
+  }
+}
+
+test "through any day, the wall and its records agree with a plain model" (day: Day) {
+  folder = make_warehouse()
+  var site = open("warehouse"), models = [Model {}; 3]
+  for machine in Machine.all { site.save_record(machine.id) }
+  for step in day {
+    if step is :restart {
+      _ = take site
+      site = open("warehouse")
+    }
+
+    take_step(edit site, folder, edit models, step)
+    site.settle()
+    for machine in Machine.all {
+      model = models[Int(machine)]
+      has_passed = model.last_result == some(true)
+      expect (site.status(machine.id) == :passed) == has_passed
+      expect site.wall.stations[machine.id].scanner.open_findings() == model.findings
+      expect folder.read_text("records/{machine.id}.txt").contains("Result:  PASSED") == has_passed
+    }
+  }
+}

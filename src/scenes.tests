@@ -1,0 +1,64 @@
+// These tests run whole copies of the program on a simulated machine.
+import extra/tui
+import server/scenarios { HostProcess, becomes_true, read_file, start_command, wait, write_file }
+import ./main
+import ./samples
+
+fn screen_of(wall: HostProcess) -> Text {
+  var pane = tui.Pane.new(80, 24, 0)
+  _ = pane.push(wall.terminal_output().bytes)
+  pane.frame(0).text()
+}
+
+fn comes_to_show(wall: HostProcess, text: Str) -> Bool {
+  becomes_true(5s, () => screen_of(wall).contains(text))
+}
+
+fn start_wall() -> HostProcess { start_command("warehouse", has_terminal: true) }
+
+fn stock_warehouse() {
+  for (path, text) in samples.warehouse_files { write_file("warehouse/{path}", text) }
+  write_file("warehouse/results/N1.run1.csv", samples.north_result)
+  write_file("warehouse/results/N2.run1.csv", samples.swapped_result())
+}
+
+test "of two walls that start together, one runs and the other says why not" with scenarios {
+  scenarios.run(main.main, autostart: false, () => {
+    stock_warehouse()
+    walls = [start_wall(), start_wall()]
+    wait(2s)
+    [refused] = walls.filter(wall => wall.exit_code() is not none) else panic("one should exit")
+    [running] = walls.filter(wall => wall.exit_code() is none) else panic("one should run")
+    expect refused.exit_code() == 1 and screen_of(refused).contains("already running")
+    expect comes_to_show(running, "1 of 3 passed")
+    running.type_text("q")
+    expect running.wait_for_exit(1s) == 0
+  })
+}
+
+test "whatever fails during a withdrawal, no pass survives it and no finding is lost"
+    with scenarios {
+  scenarios.run(main.main, autostart: false, () => {
+    stock_warehouse()
+    first = start_wall()
+    expect comes_to_show(first, "1 of 3 passed")
+    first.type_text("sq")
+    expect first.wait_for_exit(1s) == 0
+
+    write_file("warehouse/ballots/north.csv", "{samples.north_ballot}\n")
+    simulate(() => {
+      interrupted = start_wall()
+      wait(500ms)
+      interrupted.signal(:kill)
+      _ = interrupted.wait_for_exit(1m)
+    })
+
+    last = start_wall()
+    expect comes_to_show(last, "1 withdrawn  1 outdated")
+    expect read_file("warehouse/records/N1.txt") is some(record) and record.contains("NOT PASSED")
+    last.type_text("n")
+    expect comes_to_show(last, "Earlier: Run 1: 2 totals are wrong.")
+    last.type_text("q")
+    expect last.wait_for_exit(1s) == 0
+  })
+}
