@@ -1,0 +1,123 @@
+#!/usr/bin/env python3
+"""Runs the built program, $PROGRAM, on a large county's warehouse, with faults planted in it.
+
+The totals are counted here, with none of the program's code. To try another size, pass the numbers
+of scanners, ballots and sheets in a deck.
+"""
+import fcntl
+import json
+import os
+import pathlib
+import pty
+import random
+import select
+import struct
+import subprocess
+import sys
+import termios
+import time
+
+SCANNERS, BALLOTS, SHEETS = map(int, sys.argv[1:] or [500, 100, 60])
+CONTESTS = {f"Contest {n}": 1 + n % 3 for n in range(30)}  # Each has its vote-for.
+CANDIDATES = [f"Candidate {letter}" for letter in "ABCDE"]
+SITE = pathlib.Path("site")
+rng = random.Random(1)
+
+
+def write(path, rows):
+    (SITE / path).parent.mkdir(parents=True, exist_ok=True)
+    (SITE / path).write_text("".join(",".join(map(str, row)) + "\n" for row in rows))
+
+
+def count(sheets):
+    choices = CANDIDATES + ["(blank)", "(overvote)"]
+    totals = {(contest, choice): 0 for contest in CONTESTS for choice in choices}
+    totals["", "(sheets)"] = len(sheets)
+    for sheet in sheets:
+        for contest, marks in sheet.items():
+            is_overvote = len(marks) > CONTESTS[contest]
+            for choice in ["(overvote)"] if is_overvote else marks or ["(blank)"]:
+                totals[contest, choice] += 1
+    return totals
+
+
+def make_deck(name):
+    sheets = [
+        {contest: rng.sample(CANDIDATES, rng.randrange(limit + 2)) for contest, limit in CONTESTS.items()}
+        for _ in range(SHEETS)
+    ]
+    write(f"ballots/{name}.csv", [["contest", "vote_for", "candidate"]]
+          + [[contest, limit, person] for contest, limit in CONTESTS.items() for person in CANDIDATES])
+    write(f"decks/{name}.csv", [["sheet", "ballot", *CONTESTS]]
+          + [[at + 1, name, *map(";".join, sheet.values())] for at, sheet in enumerate(sheets)])
+    return sheets
+
+
+def run_scanner(sheets):
+    """Returns the totals, and the explanations that the wall should give, or None for a pass."""
+    at = rng.randrange(SHEETS)
+    fault = rng.choice(["none", "none", "missed", "doubled", "swapped", "two faults"])
+    if fault == "missed":
+        return count(sheets[:at] + sheets[at + 1:]), [f"Sheet {at + 1} was missed."]
+    if fault == "doubled":
+        return count(sheets + [sheets[at]]), [f"Sheet {at + 1} was counted twice."]
+    if fault == "two faults":
+        return count(sheets[1:] + [sheets[-1]]), []
+    totals = count(sheets)
+    a, b = ("Contest 7", "Candidate A"), ("Contest 7", "Candidate D")
+    if fault == "none" or totals[a] == totals[b]:
+        return totals, None
+    totals[a], totals[b] = totals[b], totals[a]
+    return totals, ["Candidate A and Candidate D are swapped in Contest 7."]
+
+
+decks = [make_deck(f"b{n}") for n in range(BALLOTS)]
+write("scanners.csv", [["scanner", "deck"]] + [[f"S{n}", f"b{n % BALLOTS}"] for n in range(SCANNERS)])
+wanted = {}
+for n in range(SCANNERS):
+    totals, wanted[f"S{n}"] = run_scanner(decks[n % BALLOTS])
+    write(f"results/S{n}.run1.csv", [["contest", "choice", "count"]] + [[*k, v] for k, v in totals.items()])
+
+keyboard, terminal = pty.openpty()
+fcntl.ioctl(terminal, termios.TIOCSWINSZ, struct.pack("4H", 50, 200, 0, 0))
+program = subprocess.Popen([os.environ["PROGRAM"], SITE], stdin=terminal, stdout=terminal)
+
+
+def wait_until(what, is_done):
+    """Keeps reading the screen, since the program would stop if nobody did."""
+    start, screen = time.monotonic(), b""
+    while not is_done(screen):
+        assert time.monotonic() - start < 120, f"gave up waiting for {what}"
+        if select.select([keyboard], [], [], 0.05)[0]:
+            screen += os.read(keyboard, 1 << 16)
+    print(f"{what}: {time.monotonic() - start:.1f} s")
+
+
+def saved():
+    return json.loads((SITE / "wall.json").read_text())["scanners"]
+
+
+try:
+    wait_until("the first screen", lambda screen: b"quit" in screen)
+    before = saved()
+    for name, explanations in wanted.items():
+        verdict = before[name]["history"][0]["event"]["judged"][2]
+        assert (None if verdict == "exact" else verdict["mismatch"]["explanations"]) == explanations, name
+
+    os.write(keyboard, b"s")
+    record = SITE / "records/S0.txt"
+    wait_until("a record", lambda _: record.exists())
+    with open(SITE / "ballots/b0.csv", "a") as ballot:
+        ballot.write("Contest 0,1,Candidate F\n")
+    wait_until("a withdrawal", lambda _: "ballots/b0.csv changed" in record.read_text())
+
+    os.write(keyboard, b"q")
+    wait_until("the exit", lambda _: program.poll() is not None)
+    assert program.returncode == 0
+finally:
+    program.kill()
+
+for n, (name, scanner) in enumerate(saved().items()):
+    has_passed = wanted[name] is None
+    standings = ["outdated", "withdrawn"] if n % BALLOTS == 0 else ["mismatch", "passed"]
+    assert scanner["standing"] == standings[has_passed], name
