@@ -47,14 +47,41 @@ pub fn adds_to(sheet: Sheet, total: Total) -> Bool {
 
 // Every total that a scanner has to report for this deck, including those that stay at zero.
 fn required(stack: Deck) -> List<Total> {
+  claim every total: Total { result.has(total) == is_on_ballot(stack, total) }
+
   var names: List<Total> = [:sheets]
   for name, contest in stack.contests {
-    for candidate in contest.candidates { names.push(:contest(name, :candidate(candidate))) }
-    names.push(:contest(name, :blank))
-    names.push(:contest(name, :overvote))
+    invariant every total: Total {
+      names.has(total)
+        == (is_on_ballot(stack, total) and not (total is :contest(later, _) and _rest.has(later)))
+    }
+
+    names += contest_totals(name, contest.candidates)
   }
 
   names
+}
+
+fn contest_totals(name: Text, candidates: [Text]) -> List<Total> {
+  claim every total: Total {
+    result.has(total)
+      == (total is :contest(other, choice) and other == name and is_offered(candidates, choice))
+  }
+
+  candidates.map(candidate => Total.contest(name, :candidate(candidate)))
+    + [Total.contest(name, :blank), Total.contest(name, :overvote)]
+}
+
+spec fn is_on_ballot(stack: Deck, total: Total) -> Bool {
+  match total {
+    :sheets => true
+    :contest(name, choice) =>
+      stack.contests.get(name) is some(contest) and is_offered(contest.candidates, choice)
+  }
+}
+
+spec fn is_offered(candidates: [Text], choice: Choice) -> Bool {
+  if choice is :candidate(name) { candidates.has(name) } else { true }
 }
 
 // A deck together with the totals that it should produce.
@@ -63,6 +90,9 @@ pub type Expected { pub readonly sheets: List<Sheet>, pub readonly totals: Total
 
 pub fn Expected.new(stack: Deck) -> Expected {
   claim result.sheets == stack.sheets
+
+  // No total goes unchecked, and none is made up.
+  claim every total: Total { result.totals.has(total) == is_on_ballot(stack, total) }
 
   var totals = Totals()
   for total in required(stack) {
