@@ -8,7 +8,7 @@ import ./wall { Wall }
 import ./warehouse { Warehouse }
 
 const tile_width = 15
-const summary_height = 10
+const max_summary_height = 10
 const notice_time = 5s
 
 // The selection is a name and not a position, so an edit to the roster can't move it to another
@@ -75,9 +75,14 @@ pub fn show(edit screen: Screen, edit warehouse: Warehouse) {
 }
 
 fn overview(edit screen: Screen, warehouse: Warehouse) {
-  tiles(edit screen, warehouse)
-  if not warehouse.wall.roster.has(screen.selected) { return }
-  summary(screen.selected, warehouse.wall.stations[screen.selected])
+  ui.with_size((columns, rows) => {
+    tiles(edit screen, warehouse, columns)
+    id = screen.selected
+    if warehouse.wall.roster.has(id) {
+      summary(id, warehouse.wall.stations[id], min(max_summary_height, rows / 2))
+    }
+  })
+
   if ui.is_pressed(:enter, help: "details") { screen.shows_details = true }
 }
 
@@ -176,7 +181,7 @@ fn heading(wall: Wall) {
   })
 }
 
-fn tiles(edit screen: Screen, warehouse: Warehouse) {
+fn tiles(edit screen: Screen, warehouse: Warehouse, columns: Size) {
   wall = warehouse.wall
   ids = wall.roster.keys()
   if ids.is_empty() {
@@ -185,15 +190,13 @@ fn tiles(edit screen: Screen, warehouse: Warehouse) {
   }
 
   width = max(tile_width, (ids.map(id => id.size).max() else 0) + 6)
-  ui.with_size((columns, _) => {
-    current = ids.find(screen.selected) else 0
-    across = (columns / (width + 1)).clamp(1, 1 << 16)
-    chosen = ui.grid("scanners", ids.size, current, across, at => {
-      tile(ids[at], wall.stations[ids[at]], warehouse.records.has(ids[at]), at == current)
-    })
-
-    screen.selected = ids[chosen]
+  current = ids.find(screen.selected) else 0
+  across = (columns / (width + 1)).clamp(1, 1 << 16)
+  chosen = ui.grid("scanners", ids.size, current, across, at => {
+    tile(ids[at], wall.stations[ids[at]], warehouse.records.has(ids[at]), at == current)
   })
+
+  screen.selected = ids[chosen]
 }
 
 fn tile(id: Str, station: Station, has_record: Bool, is_selected: Bool) {
@@ -226,7 +229,7 @@ fn select_next_finding(edit screen: Screen, wall: Wall) {
   }
 }
 
-fn summary(id: Str, station: Station) {
+fn summary(id: Str, station: Station, height: Size) {
   findings = station.scanner.open_findings()
   open = if findings > 0 {
     " · {findings.with_noun("finding", "findings")} to acknowledge"
@@ -235,8 +238,14 @@ fn summary(id: Str, station: Station) {
   }
 
   title = "{id} · deck {station.deck} · {station.status().label}{open}"
-  ui.panel(title, height: :fixed(summary_height), padding: (1, 0), () => {
-    for line in report.summary(id, station).first_items(summary_height) { show_line(line) }
+  lines = report.summary(id, station)
+  room = height - 2  // The border takes two rows.
+  shown = if lines.size <= room { lines.size } else { max(room - 1, 0) }
+  ui.panel(title, height: :fixed(height), padding: (1, 0), () => {
+    for line in lines[..shown] { show_line(line) }
+    if shown < lines.size {
+      ui.label("… and {lines.size - shown} more. Enter shows all.", style: muted)
+    }
   })
 }
 

@@ -158,3 +158,21 @@ test "s saves a record and marks the tile, or says that it couldn't" {
   Fs.free_bytes = 0
   expect rig.press("ns").contains("The record was NOT saved")
 }
+
+test "on a small screen, a long finding leaves room for the tiles" {
+  var rig = Rig.new((60, 16))
+  shown = rig.write("results/N1.run2.csv", "contest,choice,count")
+  expect shown.contains("NOT RUN") and shown.contains("10 totals are wrong")
+  expect shown.contains("more. Enter shows all.")
+}
+
+test "no keys or clicks pass a scanner whose totals are wrong" (choices: List<u8>) {
+  var rig = Rig.new()
+  for choice in choices.first_items(40) {
+    events = rig.session.active_events()
+    rig.session.send_event(events[choice % events.size])
+    _ = rig.press("")
+    expect rig.site.wall.stations["N2"].status() is :mismatch | :ordered
+    expect rig.site.wall.roster.has(rig.screen.selected)
+  }
+}
