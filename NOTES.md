@@ -14,3 +14,21 @@
 5. After a withdrawal, or an order for a fresh run, an old result never passes the scanner again.
 6. No finding or acknowledgment is lost, even if the wall is restarted.
 7. While the wall runs, a saved record doesn't go on saying "passed" for a scanner that has lost its pass.
+
+## Other rules
+- Any change to a ballot file's bytes counts, even one that leaves the totals alone or makes the file invalid. So does a change to the deck, or a move to another deck. Changing it back doesn't restore a pass.
+- A change sets aside every run that's in results/ when it's noticed, judged or not, since nothing says which came first.
+- A definition that's missing or can't be read only puts a scanner on hold. Its pass returns if the file comes back unchanged.
+- The wall looks once a second, and acts on a file when two looks agree. It can't see a change that's made and undone between looks, or while it's off.
+- The run with the highest number counts, whether or not it was ordered. New runs are judged in order, and a file with a lower number than the latest is ignored.
+- If the latest run's file changes, it's judged again, and the history keeps both verdicts. If it's removed, the verdict stands.
+- A total that's missing from a result, or isn't on the ballot, is a mismatch even at zero. A total that's listed twice makes a bad file. Names have to match exactly, apart from spaces around them.
+- Contests with the same name on several of a deck's ballots are added together, and must have the same candidates and vote-for.
+- A deck with no sheets is refused. One in which two candidates of a contest tie can pass, with a warning that a swap wouldn't show.
+- Faults are never combined. If several sheets would each account for the difference, all are named.
+- A finding is a mismatch, a bad file, or a change that sets runs aside. It stays open until it's acknowledged, but doesn't block a fresh run, a pass or a record.
+- A record can be saved for a scanner that hasn't passed, and says so. The wall overwrites any edit to one, so print it to sign it.
+- A scanner that leaves scanners.csv keeps its history, and is on hold until it returns.
+- A file in results/ that's misnamed, or for an unlisted scanner, is pointed out and ignored. Names that begin with a dot are skipped, and symbolic links inside the folder aren't followed.
+- If the history or a record can't be updated, the wall says so, carries on and tries again each second. If it still can't at the end, it exits with 1.
+- The wall won't start if wall.json is damaged, or another wall has the folder. Removing wall.json makes every scanner new to it, and rewrites the records.
