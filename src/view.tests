@@ -176,3 +176,23 @@ test "no keys or clicks pass a scanner whose totals are wrong" (choices: List<u8
     expect rig.site.wall.roster.has(rig.screen.selected)
   }
 }
+
+test "a newer result that can't be opened puts the pass on hold" {
+  var rig = Rig.new()
+  rig.folder.make_folders("results/N1.run2.csv")
+  shown = rig.write("unrelated", "")
+  expect shown.contains("N1 · deck north · ON HOLD") and shown.contains("N1.run2.csv")
+
+  rig.folder.remove("results/N1.run2.csv")
+  expect rig.write("unrelated", "").contains("N1 · deck north · PASSED")
+}
+
+test "the details show no count that the scanner didn't report" {
+  var rig = Rig.new((80, 50))
+  _ = rig.press("\r")
+  renamed = rig.write("results/N1.run2.csv", north_result.replace("Ed,0", "Eddy,0"))
+  expect renamed.words().list().join(" ").contains(each("Ed 0 - WRONG", "Eddy - 0 WRONG"))
+
+  garbled = rig.write("results/N1.run3.csv", "garbled")
+  expect garbled.words().list().join(" ").contains("Mayor: Ada 2 - │")
+}
