@@ -18,6 +18,7 @@
 ## Other rules
 - Any change to a ballot file's bytes counts, even one that leaves the totals alone or makes the file invalid. So does a change to the deck, or a move to another deck. Changing it back doesn't restore a pass.
 - A change sets aside every run that's in results/ when it's noticed, judged or not, since nothing says which came first.
+- So does an order for a fresh run, even a first run or one that answers an earlier order. A run that's set aside unjudged gives no finding of its own. The order is refused if results/ can't be listed.
 - A definition that's missing or can't be read only puts a scanner on hold. Its pass returns if the file comes back unchanged.
 - The wall looks once a second, and acts on a file when two looks agree. It can't see a change that's made and undone between looks, or while it's off.
 - The run with the highest number counts, whether or not it was ordered. New runs are judged in order, and a file with a lower number than the latest is ignored.

@@ -147,19 +147,25 @@ fn updated(basis: Digests, files: Digests) -> Digests {
   Map.of_pairs(basis.map((path, digest) => (path, files.get(path) else digest)))
 }
 
-// Returns false if the scanner hasn't been run yet, or a fresh run is already ordered.
-pub fn Scanner.order_run(edit self, now: Moment) -> Bool {
+// `newest_run` is the highest that's in the folder now. Returns false if the scanner is already
+// waiting for a run that isn't there.
+pub fn Scanner.order_run(edit self, newest_run: Size, now: Moment) -> Bool {
   claim @standing is not :passed
-  claim result == (old self).can_order_run()
-  claim if result { not @counts(old @last_run) }
+  claim result == (old self).can_order_run(newest_run)
 
-  if not @can_order_run() { return false }
+  // No run from before the order counts, whether or not it has been judged, and any later one does.
+  claim every run: Size { @counts(run) == (run > max(old @last_run, newest_run)) }
+
+  if not @can_order_run(newest_run) { return false }
+  @last_run = max(@last_run, newest_run)
   @standing = :ordered
   @history.push(Entry { time: now, event: :ordered(@next_run()) })
   true
 }
 
-pub fn Scanner.can_order_run(self) -> Bool { @standing is not :untested | :ordered }
+fn Scanner.can_order_run(self, newest_run: Size) -> Bool {
+  newest_run > @last_run or @standing is not :untested | :ordered
+}
 
 fn Event.is_finding(self) -> Bool {
   match self {

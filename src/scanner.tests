@@ -73,7 +73,7 @@ test "a ballot that's away for a while withdraws the pass only if it comes back 
 
 test "an order waits for a later run, and isn't given twice" {
   var scanner = after_run(each(Text(north_result), wrong_result()))
-  expect scanner.order_run(now) and not scanner.order_run(now)
+  expect scanner.order_run(1, now) and not scanner.order_run(1, now)
   expect scanner.standing == :ordered and not scanner.counts(1) and scanner.counts(2)
 }
 

@@ -142,7 +142,12 @@ fn confirm_order(edit screen: Screen, edit warehouse: Warehouse, id: Str) {
 }
 
 fn order_run(edit screen: Screen, edit warehouse: Warehouse, id: Str) {
-  screen.notice = if warehouse.order_run(id) {
+  is_ordered = warehouse.order_run(id) catch e {
+    screen.notice = "The run was NOT ordered: {e.unquoted()}"
+    return
+  }
+
+  screen.notice = if is_ordered {
     "Ordered a fresh run of {id}."
   } else {
     "{id} is already waiting for a run."

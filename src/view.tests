@@ -116,6 +116,13 @@ test "r orders a fresh run, and only a new file answers it" {
   expect rig.write("results/N2.run2.csv", north_result).contains("2 of 3 passed")
 }
 
+test "r says that it ordered nothing if the results can't be listed" {
+  var rig = Rig.new()
+  rig.folder.rename("results", "elsewhere")
+  expect rig.press("nr").contains("The run was NOT ordered")
+  expect rig.site.wall.stations["N2"].scanner.standing == :mismatch
+}
+
 test "a pass is given up only after y" {
   var rig = Rig.new()
   expect rig.press("r").contains("Order a fresh run of N1?")

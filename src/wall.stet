@@ -73,8 +73,8 @@ pub fn Wall.acknowledge(edit self, id: Str, now: Moment) -> Size {
   @stations[id].scanner.acknowledge(now)
 }
 
-pub fn Wall.order_run(edit self, id: Str, now: Moment) -> Bool {
-  @stations[id].scanner.order_run(now)
+pub fn Wall.order_run(edit self, id: Str, newest_run: Size, now: Moment) -> Bool {
+  @stations[id].scanner.order_run(newest_run, now)
 }
 
 fn Wall.read_roster(edit self, files: Files) {

@@ -78,9 +78,12 @@ pub fn Warehouse.acknowledge(edit self, id: Str) -> Size {
   findings
 }
 
-// Returns false if there was no run to replace.
+// Returns false if there was no run to replace. It fails, and orders nothing, if the results can't
+// be listed, since an old one couldn't then be told from the fresh one.
 pub fn Warehouse.order_run(edit self, id: Str) -> Bool {
-  is_ordered = @wall.order_run(id, Clock.now())
+  // The last look won't do, since a result may have arrived after it.
+  newest_run = watch.newest_run(@folder, id)
+  is_ordered = @wall.order_run(id, newest_run, Clock.now())
   @save()
   is_ordered
 }

@@ -68,6 +68,37 @@ test "an acknowledgment and an order are each saved at once" {
   expect site.order_run("N1") and load(folder).scanners["N1"].standing == :ordered
 }
 
+test "an order sets aside a result that hasn't been judged, whether or not the wall has seen it" {
+  folder = tested_warehouse()
+  var site = open("warehouse")
+  (id, run, result) = each(("N2", 2, north_result), ("S1", 1, samples.south_result))
+  folder.save("results/{id}.run{run}.csv", result)
+  if each(false, true) { site.refresh() }
+  expect site.order_run(id)
+  site.settle()
+  expect site.status(id) == :ordered
+
+  folder.save("results/{id}.run{run + 1}.csv", result)
+  site.settle()
+  expect site.status(id) == :passed
+}
+
+test "an order sets aside a result that's waiting for its ballot, even after an earlier order" {
+  folder = tested_warehouse()
+  var site = open("warehouse")
+  if each(false, true) { expect site.order_run("N2") }
+  folder.remove("ballots/north.csv")
+  folder.save("results/N2.run2.csv", north_result)
+  site.settle()
+  expect site.order_run("N2")
+
+  folder.save("ballots/north.csv", north_ballot)
+  site.settle()
+  expect site.status("N2") == :ordered
+  _ = take site
+  expect open("warehouse").status("N2") == :ordered
+}
+
 table Machine | id: Str | ballot: Str {
   first       | "N1"    | "north"
   second      | "N2"    | "north"

@@ -77,6 +77,12 @@ fn Watch.read(
   :changing
 }
 
+// The highest run that has a file for this scanner, even a half-written one, or else 0.
+pub fn newest_run(folder: io.Folder, id: Str) -> Size {
+  runs = visible_names(folder, layout.results).filter_map(name => layout.parse_result_name(name))
+  runs.filter(((owner, _)) => owner == id).map(((_, run)) => run).max() else 0
+}
+
 fn definition_paths(folder: io.Folder) -> List<Text> {
   var paths: List<Text> = [layout.roster]
   for parent in [layout.ballots, layout.decks] {

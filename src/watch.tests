@@ -28,6 +28,7 @@ test "runs are in the order of their numbers, without those that don't count" {
   look = watch.look(folder, (_, run) => run > 1)
   expect look.runs["N1"].map(file => file.run) == [2, 10]
   expect look.strays == ["N1.csv"]
+  expect newest_run(folder, "N1") == 10 and newest_run(folder, "N2") == 0
 }
 
 test "one file that can't be read doesn't hide the others" {
