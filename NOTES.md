@@ -28,7 +28,7 @@
 - A deck with no sheets is refused. One in which two candidates of a contest tie can pass, with a warning that a swap wouldn't show.
 - Faults are never combined. If several sheets would each account for the difference, all are named.
 - A finding is a mismatch, a bad file, or a change that sets runs aside. It stays open until it's acknowledged, but doesn't block a fresh run, a pass or a record.
-- A record can be saved for a scanner that hasn't passed, and says so. The wall overwrites any edit to one, so print it to sign it.
+- A record can be saved for a scanner that hasn't passed, and says so. It says PASSED only while the tile does, so not during READING or ON HOLD. The wall overwrites any edit to one, so print it to sign it.
 - A scanner that leaves scanners.csv keeps its history, and is on hold until it returns.
 - A file in results/ that's misnamed, or for an unlisted scanner, is pointed out and ignored. Names that begin with a dot are skipped, and symbolic links inside the folder aren't followed.
 - If the history or a record can't be updated, the wall says so, carries on and tries again each second. If it still can't at the end, it exits with 1.

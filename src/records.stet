@@ -37,9 +37,6 @@ pub fn Records.update(edit self, folder: io.Folder, stations: Map<Text, Station>
     station = stations.get(id) else continue
     @on_file.add(id)
 
-    // The next look will say whether anything has really changed.
-    if station.status() is :reading { continue }
-
     stamp = Stamp {
       file: entry.stat,
       entries: station.scanner.history.size,

@@ -63,6 +63,23 @@ test "a record loses its pass when the scanner does" {
   expect not folder.exists("records/S1.txt")
 }
 
+test "a record shows no pass while one of its files is being written" {
+  folder = make_warehouse()
+  var site = recorded(folder, north_result)
+  settle(edit site)
+  path = each("ballots/north.csv", "decks/north.csv", "scanners.csv", "results/N1.run1.csv")
+  original = folder.read(path)
+  for size in 1..4 {
+    folder.save(path, original[..size])
+    site.refresh()
+    expect results_in(folder, "N1") == ["Result:  NOT PASSED (reading)"]
+  }
+
+  folder.save(path, original)
+  settle(edit site)
+  expect results_in(folder, "N1") == ["Result:  PASSED"]
+}
+
 test "a change while the wall was off reaches the records when it starts" {
   folder = make_warehouse()
   _ = recorded(folder, north_result)
