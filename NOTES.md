@@ -20,7 +20,7 @@
 - A change sets aside every run that's in results/ when it's noticed, judged or not, since nothing says which came first.
 - So does an order for a fresh run, even a first run or one that answers an earlier order. A run that's set aside unjudged gives no finding of its own. The order is refused if results/ can't be listed.
 - A definition that's missing or can't be read only puts a scanner on hold. Its pass returns if the file comes back unchanged.
-- The wall looks once a second, and acts on a file when two looks agree. It can't see a change that's made and undone between looks, or while it's off.
+- The wall looks once a second, and acts on a file when two looks agree. It takes two quick looks as it starts, and two as it stops. A change that's undone before two looks agree, or while the wall is off, doesn't count.
 - The run with the highest number counts, whether or not it was ordered. New runs are judged in order, and a file with a lower number than the latest is ignored.
 - If the latest run's file changes, it's judged again, and the history keeps both verdicts. If it's removed, the verdict stands.
 - A total that's missing from a result, or isn't on the ballot, is a mismatch even at zero. A total that's listed twice makes a bad file. Names have to match exactly, apart from spaces around them.

@@ -55,7 +55,7 @@ pub fn main() -> u8 {
     return io.report(1, "testwall: can't use the terminal: {e}")
   }
 
-  site.save()
+  site.finish()
   if site.save_failure is some(reason) {
     return io.report(1, "testwall: the latest changes weren't saved: {reason}")
   }

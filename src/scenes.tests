@@ -36,6 +36,31 @@ test "of two walls that start together, one runs and the other says why not" wit
   })
 }
 
+test "a change just before the wall stops withdraws the pass for good" with scenarios {
+  scenarios.run(main.main, autostart: false, () => {
+    stock_warehouse()
+    first = start_wall()
+    expect comes_to_show(first, "1 of 3 passed")
+    first.type_text("s")
+    expect comes_to_show(first, "Saved records/N1.txt.")
+
+    write_file("warehouse/ballots/north.csv", "{samples.north_ballot}\n")
+    if each(true, false) { expect comes_to_show(first, "READING") }
+    if each(true, false) {
+      first.type_text("q")
+      expect first.wait_for_exit(1s) == 0
+    } else {
+      first.signal(:term)
+      expect first.wait_for_exit(1s) is not none
+    }
+
+    expect read_file("warehouse/records/N1.txt") is some(record)
+      and record.contains("NOT PASSED (withdrawn)")
+    write_file("warehouse/ballots/north.csv", samples.north_ballot)
+    expect comes_to_show(start_wall(), "1 withdrawn  1 outdated")
+  })
+}
+
 test "whatever fails during a withdrawal, no pass survives it and no finding is lost"
     with scenarios {
   scenarios.run(main.main, autostart: false, () => {

@@ -9,8 +9,8 @@ import ./scanner { Scanner }
 import ./wall { Wall }
 import ./watch { Look, Watch }
 
-// The time between the first two looks, which both come before anything is shown.
-const first_settling_time = 200ms
+// The time between the two looks that the wall takes as it starts, and again as it stops.
+const settling_time = 200ms
 
 data Saved { scanners: Map<Text, Scanner> }
 
@@ -52,9 +52,18 @@ pub fn open(path: Path, take times: Zone = Zone.new_utc()) -> Warehouse {
   }
 
   _ = warehouse.look()
-  _ = tasks.sleep(first_settling_time)
+  _ = tasks.sleep(settling_time)
   warehouse.refresh()
   warehouse
+}
+
+// Acts on whatever has changed since the last refresh, or was still being read then. Otherwise a
+// pass would outlast a ballot that was changed just before the wall stopped.
+pub fn Warehouse.finish(edit self) {
+  // This look may come right after another, so only the next one says that a file has settled.
+  _ = @look() catch _ {}
+  _ = tasks.sleep(settling_time)
+  @refresh()
 }
 
 // Starting afresh on a damaged history would let old results pass again.
@@ -94,7 +103,7 @@ pub fn Warehouse.save_record(edit self, id: Str) {
 
 // Saves whatever has changed since the last time. A record may be showing a withdrawn pass, so the
 // records are updated even if the history can't be saved.
-pub fn Warehouse.save(edit self) {
+fn Warehouse.save(edit self) {
   @save_failure = none
   @save_history() catch e { @save_failure = e.unquoted() }
   @records.update(@folder, @wall.stations, @times) catch e { @save_failure = e.unquoted() }
