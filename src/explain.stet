@@ -14,32 +14,107 @@ pub fn explanations(expected: Expected, reported: Totals) -> List<Fault> {
   claim every fault in result { would_report(expected, fault, reported) }
   claim if expected.totals == reported { result.is_empty() }
   claim if expected.totals != reported {
-    every at in 0..expected.sheets.size {
-      (if would_report(expected, :missed(at), reported) { result.has(:missed(at)) })
-        and (if would_report(expected, :doubled(at), reported) { result.has(:doubled(at)) })
+    every fault: Fault {
+      if would_report(expected, fault, reported) { is_among(result, fault) }
     }
   }
 
   if expected.totals == reported { return [] }
-  suspects(expected, reported).filter(fault => accounts_for(expected, fault, reported))
+  prove every fault: Fault {
+    if would_report(expected, fault, reported) {
+      would_report(expected, fault.mirrored(), reported)
+    }
+  }
+
+  guesses = suspects(expected, reported)
+  prove every fault: Fault {
+    if would_report(expected, fault, reported) { is_among(guesses, fault) }
+  } by {
+    if fault is :missed(at) | :doubled(at) {
+      prove at < expected.sheets.size
+      prove guesses.has(:missed(at)) and guesses.has(:doubled(at))
+    } else if fault is :swapped(_, _, _) {
+      prove is_visible_swap(expected, fault, reported)
+    }
+  }
+
+  faults = guesses.filter(fault => accounts_for(expected, fault, reported))
+  prove every fault in guesses {
+    if would_report(expected, fault, reported) { faults.has(fault) }
+  }
+
+  faults
+}
+
+spec fn is_among(faults: [Fault], fault: Fault) -> Bool {
+  faults.has(fault) or faults.has(fault.mirrored())
+}
+
+// A swap is the same fault whichever candidate comes first.
+pub spec fn Fault.mirrored(self) -> Fault {
+  if self is :swapped(contest, first, second) { :swapped(contest, second, first) } else { self }
 }
 
 // These are only guesses, and `accounts_for` decides.
 fn suspects(expected: Expected, reported: Totals) -> List<Fault> {
+  claim result.has(:stack_doubled)
   claim every at in 0..expected.sheets.size { result.has(:missed(at)) and result.has(:doubled(at)) }
-
-  var faults: List<Fault> = [:stack_doubled]
-  wrong = expected.totals.keys().filter(total => reported.get(total) != expected.totals.get(total))
-  if wrong is [:contest(contest, :candidate(first)), :contest(_, :candidate(second))] {
-    faults.push(:swapped(contest, first, second))
+  claim every fault: Fault {
+    if is_visible_swap(expected, fault, reported) { is_among(result, fault) }
   }
 
+  var faults: List<Fault> = [:stack_doubled]
+  if suspected_swap(expected, reported) is some(swap) { faults.push(swap) }
   for at in 0..expected.sheets.size {
     faults.push(:missed(at))
     faults.push(:doubled(at))
   }
 
   faults
+}
+
+spec fn is_visible_swap(expected: Expected, fault: Fault, reported: Totals) -> Bool {
+  fault is :swapped(_, _, _)
+    and expected.totals != reported
+    and would_report(expected, fault, reported)
+}
+
+fn suspected_swap(expected: Expected, reported: Totals) -> Fault? {
+  claim every fault: Fault {
+    if is_visible_swap(expected, fault, reported) {
+      result == some(fault) or result == some(fault.mirrored())
+    }
+  }
+
+  wrong = expected.totals.keys().filter(total => reported.get(total) != expected.totals.get(total))
+
+  // A swap that shows at all makes its two totals wrong, and no other.
+  prove every fault: Fault {
+    if fault is :swapped(contest, first, second) and is_visible_swap(expected, fault, reported) {
+      wrong.size == 2
+        and wrong.has(:contest(contest, :candidate(first)))
+        and wrong.has(:contest(contest, :candidate(second)))
+        and first != second
+    }
+  } by {
+    if fault is :swapped(contest, first, second) {
+      spec one = Total.contest(contest, :candidate(first))
+      spec other = Total.contest(contest, :candidate(second))
+      prove every total in wrong { total == one or total == other }
+      prove expected.totals[one] != expected.totals[other]
+      prove wrong.has(one) and wrong.has(other)
+      prove every i in 0..wrong.size {
+        every j in 0..i { wrong[i] != wrong[j] }
+      }
+
+      prove if wrong.size > 2 {
+        wrong[0] != wrong[1] and wrong[1] != wrong[2] and wrong[0] != wrong[2]
+      }
+    }
+  }
+
+  [:contest(contest, :candidate(first)), :contest(_, :candidate(second))] = wrong else return none
+  :swapped(contest, first, second)
 }
 
 fn accounts_for(expected: Expected, fault: Fault, reported: Totals) -> Bool {
@@ -122,23 +197,60 @@ pub fn ties(expected: Expected) -> List<Tie> {
   groups.values().filter(tie => tie.candidates.size > 1)
 }
 
-// Totals can't tell apart two sheets that count alike, so those share a sentence.
-pub fn describe(faults: [Fault], sheets: [Sheet]) -> List<Text> {
-  var sentences = List<Text>(), missed = List<Text>(), doubled = List<Text>()
+// What one sentence offers. Totals can't tell apart two sheets that count alike, so those share it.
+pub type Cause =
+  | missed(sheets: List<Size>)
+  | doubled(sheets: List<Size>)
+  | stack_doubled
+  | swapped(contest: Text, first: Text, second: Text)
+
+pub spec fn Cause.names(self, fault: Fault) -> Bool {
+  match fault {
+    :missed(at) => self is :missed(positions) and positions.has(at)
+    :doubled(at) => self is :doubled(positions) and positions.has(at)
+    :stack_doubled => self is :stack_doubled
+    :swapped(contest, first, second) => self == :swapped(contest, first, second)
+  }
+}
+
+spec fn Cause.is_empty(self) -> Bool { self is :missed([]) | :doubled([]) }
+
+// It names a fault, and each one that it names would give exactly the reported totals by itself.
+pub spec fn Cause.accounts_for_all(self, expected: Expected, reported: Totals) -> Bool {
+  not @is_empty() and every fault: Fault {
+    if @names(fault) { would_report(expected, fault, reported) }
+  }
+}
+
+pub fn causes(faults: [Fault]) -> List<Cause> {
+  claim every fault: Fault {
+    faults.has(fault) == any cause in result { cause.names(fault) }
+  }
+
+  claim every cause in result { not cause.is_empty() }
+
+  var found = List<Cause>(), missed = List<Size>(), doubled = List<Size>()
   for fault in faults {
     match fault {
-      :missed(at) => missed.push(sheets[at].label)
-      :doubled(at) => doubled.push(sheets[at].label)
-      :stack_doubled =>
-        sentences.push("The stack was counted twice, as if the scanner wasn't cleared.")
-      :swapped(contest, first, second) =>
-        sentences.push("{first} and {second} are swapped in {contest}.")
+      :missed(at) => missed.push(at)
+      :doubled(at) => doubled.push(at)
+      :stack_doubled => found.push(:stack_doubled)
+      :swapped(contest, first, second) => found.push(:swapped(contest, first, second))
     }
   }
 
-  if not missed.is_empty() { sentences.push("{one_of(missed)} was missed.") }
-  if not doubled.is_empty() { sentences.push("{one_of(doubled)} was counted twice.") }
-  sentences
+  if not missed.is_empty() { found.push(:missed(missed)) }
+  if not doubled.is_empty() { found.push(:doubled(doubled)) }
+  found
+}
+
+pub fn Cause.describe(self, sheets: [Sheet]) -> Text {
+  match self {
+    :missed(positions) => "{one_of(positions.map(at => sheets[at].label))} was missed."
+    :doubled(positions) => "{one_of(positions.map(at => sheets[at].label))} was counted twice."
+    :stack_doubled => "The stack was counted twice, as if the scanner wasn't cleared."
+    :swapped(contest, first, second) => "{first} and {second} are swapped in {contest}."
+  }
 }
 
 fn one_of(labels: [Text]) -> Text {

@@ -7,7 +7,7 @@ fn totals_of(deck_text: Str) -> Totals { Expected.new(parse_deck(deck_text)).tot
 
 fn explain(deck_text: Str, reported: Totals) -> List<Text> {
   expected = Expected.new(parse_deck(deck_text))
-  describe(explanations(expected, reported), expected.sheets)
+  causes(explanations(expected, reported)).map(cause => cause.describe(expected.sheets))
 }
 
 fn explain_file(text: Str) -> List<Text> { explain(north_deck, results.parse(text)) }

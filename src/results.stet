@@ -43,11 +43,16 @@ pub data Difference { total: Total, expected: Size?, reported: Size? }
 
 pub fn differences(expected: Totals, reported: Totals) -> List<Difference> {
   claim result.is_empty() == (expected == reported)
+  claim lists_differences(result, expected, reported)
 
   var found = List<Difference>()
   for total, count in expected {
+    invariant are_real(found, expected, reported)
     invariant found.is_empty()
       == every done, wanted in expected { _rest.has(done) or reported.get(done) == some(wanted) }
+    invariant every done, wanted in expected {
+      _rest.has(done) or reported.get(done) == some(wanted) or is_listed(found, done)
+    }
 
     if reported.get(total) != some(count) {
       found.push(Difference { total, expected: count, reported: reported.get(total) })
@@ -56,8 +61,14 @@ pub fn differences(expected: Totals, reported: Totals) -> List<Difference> {
 
   spec has_all_expected = found.is_empty()
   for total, count in reported {
+    invariant are_real(found, expected, reported)
     invariant found.is_empty()
       == (has_all_expected and every done, _ in reported { _rest.has(done) or expected.has(done) })
+    invariant every done: Total {
+      (_rest.has(done) and not expected.has(done))
+        or expected.get(done) == reported.get(done)
+        or is_listed(found, done)
+    }
 
     if not expected.has(total) {
       found.push(Difference { total, expected: none, reported: count })
@@ -65,6 +76,25 @@ pub fn differences(expected: Totals, reported: Totals) -> List<Difference> {
   }
 
   found
+}
+
+// Every total that differs is listed with its real counts, and no other is.
+pub spec fn lists_differences(found: [Difference], expected: Totals, reported: Totals) -> Bool {
+  are_real(found, expected, reported) and every total: Total {
+    expected.get(total) == reported.get(total) or is_listed(found, total)
+  }
+}
+
+spec fn are_real(found: [Difference], expected: Totals, reported: Totals) -> Bool {
+  every listed in found {
+    listed.expected == expected.get(listed.total)
+      and listed.reported == reported.get(listed.total)
+      and listed.expected != listed.reported
+  }
+}
+
+spec fn is_listed(found: [Difference], total: Total) -> Bool {
+  any listed in found { listed.total == total }
 }
 
 pub fn Difference.describe(self) -> Text {

@@ -77,6 +77,9 @@ pub fn Scanner.read_run(
   require @counts(run)
   require plan.basis == @basis
   claim (@standing is :passed) == matches_exactly(plan.expected, report)
+  claim @history
+    == old @history
+      + [Entry { time: now, event: :judged(run, digest, verdict.judge(plan.expected, report)) }]
 
   outcome = verdict.judge(plan.expected, report)
   @standing = match outcome {

@@ -1,5 +1,5 @@
 // Judges one run of a scanner.
-import ./explain
+import ./explain { Cause, Fault, would_report }
 import ./results { Difference }
 import ./rows { Invalid }
 import ./totals { Expected, Totals }
@@ -17,14 +17,41 @@ pub fn read_report(contents: [u8]) -> Report {
 
 pub fn judge(expected: Expected, report: Report) -> Verdict {
   claim (result is :exact) == matches_exactly(expected, report)
+  claim (result is :unreadable(_)) == (report is :invalid(_))
+
+  claim if result is :mismatch(found) and report is :counted(reported) {
+    results.lists_differences(found.differences, expected.totals, reported)
+  }
+
+  // Each sentence that staff see accounts for the entire difference.
+  claim if result is :mismatch(found) and report is :counted(reported) {
+    every sentence in found.explanations {
+      any cause: Cause {
+        cause.accounts_for_all(expected, reported) and sentence == cause.describe(expected.sheets)
+      }
+    }
+  }
+
+  // Each fault that would account for it is named in one of them.
+  claim if result is :mismatch(found) and report is :counted(reported) {
+    every fault: Fault {
+      if would_report(expected, fault, reported) {
+        any cause: Cause {
+          (cause.names(fault) or cause.names(fault.mirrored()))
+            and found.explanations.has(cause.describe(expected.sheets))
+        }
+      }
+    }
+  }
 
   match report {
     :invalid(problem) => :unreadable(problem.reason)
     :counted(reported) => {
       differences = results.differences(expected.totals, reported)
       if differences.is_empty() { return :exact }
-      faults = explain.explanations(expected, reported)
-      :mismatch(Mismatch { differences, explanations: explain.describe(faults, expected.sheets) })
+      causes = explain.causes(explain.explanations(expected, reported))
+      explanations = causes.map(cause => cause.describe(expected.sheets))
+      :mismatch(Mismatch { differences, explanations })
     }
   }
 }
