@@ -54,6 +54,8 @@ pub type Scanner {
   claim every method {
     @history.size >= (old @history).size and @history[..(old @history).size] == old @history
   }
+  // A finding stays open until it's acknowledged.
+  claim every method except [acknowledge] { @keeps_findings_of(old self) }
 
 pub Scanner is Json { is_saved = true }
 
@@ -77,6 +79,7 @@ pub fn Scanner.read_run(
   require @counts(run)
   require plan.basis == @basis
   claim (@standing is :passed) == matches_exactly(plan.expected, report)
+  claim @is_open((old @history).size) == not matches_exactly(plan.expected, report)
   claim @history
     == old @history
       + [Entry { time: now, event: :judged(run, digest, verdict.judge(plan.expected, report)) }]
@@ -115,6 +118,11 @@ pub fn Scanner.follow_definitions(
   }
 
   claim if planned is some(basis) { @basis == basis }
+
+  // No pass is taken away, and no run set aside, without a finding.
+  claim if @standing != old @standing or @last_run != old @last_run {
+    @is_open((old @history).size)
+  }
 
   changed = changed_files(@basis, files, planned)
   @basis = planned else updated(@basis, files)
@@ -178,10 +186,33 @@ fn Event.is_finding(self) -> Bool {
   }
 }
 
+// The history has a finding at this position, and no acknowledgment after it.
+pub spec fn Scanner.is_open(self, at: Int) -> Bool { is_open_before(@history, at, @history.size) }
+
+spec fn is_open_before(history: [Entry], at: Int, end: Int) -> Bool {
+  0 <= at < end <= history.size
+    and history[at].event.is_finding()
+    and every later in at..end { history[later].event is not :acknowledged(_) }
+}
+
+pub spec fn Scanner.keeps_findings_of(self, earlier: Scanner) -> Bool {
+  every at: Int {
+    if earlier.is_open(at) { @is_open(at) }
+  }
+}
+
 // Where the history has findings that nobody has acknowledged yet.
 pub fn Scanner.open_finding_positions(self) -> List<Size> {
+  claim every at: Size {
+    result.count_of(at) == if @is_open(at) { 1 } else { 0 }
+  }
+
   var positions = List<Size>()
   for at, entry in @history {
+    invariant every other: Size {
+      positions.count_of(other) == if is_open_before(@history, other, at) { 1 } else { 0 }
+    }
+
     if entry.event is :acknowledged(_) { positions.clear() }
     if entry.event.is_finding() { positions.push(at) }
   }
@@ -189,11 +220,20 @@ pub fn Scanner.open_finding_positions(self) -> List<Size> {
   positions
 }
 
-pub fn Scanner.open_findings(self) -> Size { @open_finding_positions().size }
+pub fn Scanner.open_findings(self) -> Size {
+  claim (result > 0) == any at: Size { @is_open(at) }
+
+  @open_finding_positions().size
+}
 
 // Returns how many findings were acknowledged.
 pub fn Scanner.acknowledge(edit self, now: Moment) -> Size {
   claim @standing == old @standing
+  claim every at: Size { not @is_open(at) }
+  claim result == (old self).open_findings()
+  claim if result > 0 {
+    @history == old @history + [Entry { time: now, event: :acknowledged(result) }]
+  }
 
   findings = @open_findings()
   if findings > 0 {
