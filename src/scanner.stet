@@ -44,20 +44,20 @@ pub type Scanner {
   last_digest: Digest = "",
   pub readonly history: List<Entry> = [],
 }
-  // A run that has stopped counting never counts again.
-  claim every method {
-    every run: Size {
-      if not (old self).counts(run) { not @counts(run) }
-    }
-  }
-  // The history only grows.
-  claim every method {
-    @history.size >= (old @history).size and @history[..(old @history).size] == old @history
-  }
+  claim every method { @continues(old self) }
   // A finding stays open until it's acknowledged.
   claim every method except [acknowledge] { @keeps_findings_of(old self) }
 
 pub Scanner is Json { is_saved = true }
+
+// The history has only grown, and a run that had stopped counting doesn't count again.
+pub spec fn Scanner.continues(self, earlier: Scanner) -> Bool {
+  @history.size >= earlier.history.size
+    and @history[..earlier.history.size] == earlier.history
+    and every run: Size {
+      if not earlier.counts(run) { not @counts(run) }
+    }
+}
 
 pub fn Scanner.new() -> Scanner { Scanner {} }
 

@@ -53,6 +53,8 @@ pub fn Station.follow(
   runs: [RunFile],
   now: Moment,
 ) {
+  claim @scanner.continues(old @scanner) and @scanner.keeps_findings_of(old @scanner)
+
   // Not even a result that arrives in the same look gets past a change.
   claim if is_changed(old @scanner.basis, files, planned(setup)) {
     @scanner.standing is not :passed
@@ -77,11 +79,14 @@ pub fn planned(setup: Setup) -> Digests? {
 // Stops at a file that can't be judged yet, so that a later pass never hides an earlier finding.
 fn read_runs(edit scanner: Scanner, id: Str, plan: Plan, runs: [RunFile], now: Moment) -> Hold? {
   require plan.basis == scanner.basis
+  claim scanner.continues(old scanner) and scanner.keeps_findings_of(old scanner)
   claim if runs.all(file => not (old scanner).counts(file.run)) {
     scanner.standing == old scanner.standing
   }
 
   for file in runs {
+    invariant scanner.continues(old scanner) and scanner.keeps_findings_of(old scanner)
+
     if not scanner.counts(file.run) { continue }
     match file.content {
       :changing => return :changing(layout.result_file(id, file.run))

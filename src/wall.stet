@@ -17,6 +17,17 @@ pub type Wall {
   // By deck.
   setups: Map<Text, Setup> = Map(),
 }
+  // No scanner is dropped or started afresh, whatever happens to the roster or the folder.
+  claim every method {
+    every id, before in old @stations {
+      @stations.get(id) is some(after) and after.scanner.continues(before.scanner)
+    }
+  }
+  claim every method except [acknowledge] {
+    every id, before in old @stations {
+      @stations.get(id) is some(after) and after.scanner.keeps_findings_of(before.scanner)
+    }
+  }
 
 pub fn Wall.new(scanners: Map<Text, Scanner>) -> Wall {
   Wall { stations: Map.of_pairs(scanners.map((id, scanner) => (id, Station.new(scanner)))) }
@@ -50,6 +61,12 @@ pub fn Wall.follow(edit self, look: Look, now: Moment) {
         }
     }
 
+    invariant every other, before in earlier {
+      @stations.get(other) is some(after)
+        and after.scanner.continues(before.scanner)
+        and after.scanner.keeps_findings_of(before.scanner)
+    }
+
     setup: Setup = if @trouble is some(hold) {
       :held(hold)
     } else if @roster.get(id) is some(deck) {
@@ -65,15 +82,29 @@ pub fn Wall.follow(edit self, look: Look, now: Moment) {
 
 // For when the folder can't be looked at.
 pub fn Wall.hold_all(edit self, hold: Hold) {
+  claim every id, station in @stations {
+    station.status() is not :passed and identical(station.scanner, (old @stations)[id].scanner)
+  }
+
   @trouble = hold
   for _, edit station in @stations { station.setup = :held(hold) }
 }
 
 pub fn Wall.acknowledge(edit self, id: Str, now: Moment) -> Size {
+  claim @stations[id].status() == (old @stations)[id].status()
+  claim every other, before in old @stations { other == id or identical(@stations[other], before) }
+
   @stations[id].scanner.acknowledge(now)
 }
 
 pub fn Wall.order_run(edit self, id: Str, newest_run: Size, now: Moment) -> Bool {
+  claim @stations[id].status() is not :passed
+  claim every run: Size {
+    if run <= newest_run { not @counts(id, run) }
+  }
+
+  claim every other, before in old @stations { other == id or identical(@stations[other], before) }
+
   @stations[id].scanner.order_run(newest_run, now)
 }
 
