@@ -11,7 +11,7 @@ pub type Digest = Text
 pub type Digests = Map<Text, Digest>
 
 // What a scanner is tested against. `basis` has the deck and the ballots that it was made from.
-pub data Plan { basis: Digests, expected: Expected }
+pub data Plan { basis: Digests, expected: Expected } where not basis.is_empty()
 
 // A change of definitions leaves a scanner `withdrawn` if it had passed, and otherwise `outdated`.
 pub table Standing | is_judged: Bool {
@@ -44,6 +44,13 @@ pub type Scanner {
   last_digest: Digest = "",
   pub readonly history: List<Entry> = [],
 }
+  // A pass depends on some definitions, so there's always something to withdraw it for.
+  claim @standing is not :passed or not @basis.is_empty()
+  // It's also in the history, as a run that matched with only acknowledgments after it.
+  claim @standing is not :passed
+    or (@history.last_where(entry => entry.event is not :acknowledged(_)) is some(latest)
+      and latest.event == :judged(@last_run, @last_digest, :exact))
+  claim every method except [follow_definitions] { @basis == old @basis }
   claim every method { @continues(old self) }
   // A finding stays open until it's acknowledged.
   claim every method except [acknowledge] { @keeps_findings_of(old self) }
@@ -79,6 +86,7 @@ pub fn Scanner.read_run(
   require @counts(run)
   require plan.basis == @basis
   claim (@standing is :passed) == matches_exactly(plan.expected, report)
+  claim @has_read(run, digest) and @standing.is_judged
   claim @is_open((old @history).size) == not matches_exactly(plan.expected, report)
   claim @history
     == old @history
@@ -114,10 +122,16 @@ pub fn Scanner.follow_definitions(
       if run <= newest_run { not @counts(run) }
     }
   } else {
-    @standing == old @standing and @last_run == old @last_run
+    @standing == old @standing
+      and @last_run == old @last_run
+      and @last_digest == old @last_digest
+      and @history == old @history
   }
 
   claim if planned is some(basis) { @basis == basis }
+
+  // A file that's away isn't forgotten.
+  claim if planned is none and not is_changed(old @basis, files, planned) { @basis == old @basis }
 
   // No pass is taken away, and no run set aside, without a finding.
   claim if @standing != old @standing or @last_run != old @last_run {
@@ -128,10 +142,10 @@ pub fn Scanner.follow_definitions(
   @basis = planned else updated(@basis, files)
   if changed.is_empty() or (not @standing.is_judged and newest_run <= @last_run) { return }
 
-  @last_run = max(@last_run, newest_run)
-  change = Change { files: changed, next_run: @next_run() }
   had_passed = @standing is :passed
   @standing = if had_passed { :withdrawn } else { :outdated }
+  @last_run = max(@last_run, newest_run)
+  change = Change { files: changed, next_run: @next_run() }
   event: Event = if had_passed { :withdrawn(change) } else { :outdated(change) }
   @history.push(Entry { time: now, event })
 }
@@ -155,6 +169,8 @@ fn changed_files(basis: Digests, files: Digests, planned: Digests?) -> List<Text
 
 // A file that can't be read keeps its digest, since it may come back unchanged.
 fn updated(basis: Digests, files: Digests) -> Digests {
+  claim if not is_changed(basis, files, none) { result == basis }
+
   Map.of_pairs(basis.map((path, digest) => (path, files.get(path) else digest)))
 }
 

@@ -60,6 +60,23 @@ pub fn Station.follow(
     @scanner.standing is not :passed
   }
 
+  claim if @status() is :passed {
+    setup is :ready(plan)
+      and @setup == setup
+      and has_earned_pass(old @scanner, @scanner, plan, runs)
+  }
+
+  // A new run that matches does pass, once every file has settled.
+  claim if setup is :ready(plan)
+      and not is_changed(old @scanner.basis, files, plan.basis)
+      and runs.all(file => file.content is :settled(_)) {
+    every file in runs {
+      if file.run > old @scanner.last_run and is_highest(file, runs) and is_exact(file, plan) {
+        @status() is :passed
+      }
+    }
+  }
+
   // Nothing else takes a pass away, apart from a result file.
   claim if runs.is_empty() and not is_changed(old @scanner.basis, files, planned(setup)) {
     @scanner.standing == old @scanner.standing
@@ -72,6 +89,48 @@ pub fn Station.follow(
   if read_runs(edit @scanner, id, plan, runs, now) is some(hold) { @setup = :held(hold) }
 }
 
+// The pass rests on the highest run, judged by this plan. Either that run's totals are the plan's,
+// or the scanner had already passed on the same file and the same definitions.
+pub spec fn has_earned_pass(before: Scanner, after: Scanner, plan: Plan, runs: [RunFile]) -> Bool {
+  after.basis == plan.basis
+    and (every file in runs { file.run <= after.last_run })
+    and ((any file in runs {
+      file.run == after.last_run and before.counts(file.run) and is_exact(file, plan)
+    })
+      or (before.standing is :passed
+        and before.basis == plan.basis
+        and before.last_run == after.last_run
+        and has_read_all(before, runs)))
+}
+
+spec fn is_exact(file: RunFile, plan: Plan) -> Bool {
+  file.content is :settled(result)
+    and verdict.matches_exactly(plan.expected, verdict.read_report(result.bytes))
+}
+
+spec fn is_highest(file: RunFile, runs: [RunFile]) -> Bool {
+  every other in runs { other.run < file.run or identical(other, file) }
+}
+
+spec fn has_read_all(scanner: Scanner, runs: [RunFile]) -> Bool {
+  every file in runs {
+    if scanner.counts(file.run) {
+      file.content is :settled(result) and scanner.has_read(file.run, result.digest)
+    }
+  }
+}
+
+// The scanner has been through all these runs, and stands as the highest of them says.
+spec fn has_caught_up(before: Scanner, after: Scanner, plan: Plan, runs: [RunFile]) -> Bool {
+  (every file in runs { file.run <= after.last_run })
+    and ((identical(after, before) and has_read_all(before, runs)) or any file in runs {
+      file.run == after.last_run
+        and before.counts(file.run)
+        and file.content is :settled(_)
+        and (after.standing is :passed) == is_exact(file, plan)
+    })
+}
+
 pub fn planned(setup: Setup) -> Digests? {
   if setup is :ready(plan) { plan.basis } else { none }
 }
@@ -80,11 +139,15 @@ pub fn planned(setup: Setup) -> Digests? {
 fn read_runs(edit scanner: Scanner, id: Str, plan: Plan, runs: [RunFile], now: Moment) -> Hold? {
   require plan.basis == scanner.basis
   claim scanner.continues(old scanner) and scanner.keeps_findings_of(old scanner)
+  claim scanner.basis == plan.basis
+  claim if result is none { has_caught_up(old scanner, scanner, plan, runs) }
+  claim if runs.all(file => file.content is :settled(_)) { result is none }
   claim if runs.all(file => not (old scanner).counts(file.run)) {
     scanner.standing == old scanner.standing
   }
 
-  for file in runs {
+  for at, file in runs {
+    invariant scanner.basis == plan.basis and has_caught_up(old scanner, scanner, plan, runs[..at])
     invariant scanner.continues(old scanner) and scanner.keeps_findings_of(old scanner)
 
     if not scanner.counts(file.run) { continue }

@@ -55,6 +55,13 @@ test "a save that fails is tried again" {
   expect site.save_failure is none and load(folder).scanners["N2"].standing == :passed
 }
 
+test "a history that shows a pass with no run behind it is damaged" {
+  folder = tested_warehouse()
+  edited = folder.read_text("wall.json").replace(`"standing":"mismatch"`, `"standing":"passed"`)
+  folder.save("wall.json", edited)
+  expect open("warehouse") fails Refusal.damaged_history(_)
+}
+
 test "only one wall at a time can have the folder" {
   _ = make_warehouse()
   _first = open("warehouse")
