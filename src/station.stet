@@ -77,9 +77,8 @@ pub fn Station.follow(
     }
   }
 
-  // Nothing else takes a pass away, apart from a result file.
-  claim if runs.is_empty() and not is_changed(old @scanner.basis, files, planned(setup)) {
-    @scanner.standing == old @scanner.standing
+  claim if not is_changed(old @scanner.basis, files, planned(setup)) {
+    only_runs_matter(old @scanner, @scanner, setup, runs)
   }
 
   newest_run = runs.map(file => file.run).max() else 0
@@ -101,6 +100,32 @@ pub spec fn has_earned_pass(before: Scanner, after: Scanner, plan: Plan, runs: [
         and before.basis == plan.basis
         and before.last_run == after.last_run
         and has_read_all(before, runs)))
+}
+
+// Nothing is withdrawn or set aside. The scanner's standing changes only for a result that it
+// hadn't read, and it loses a pass only to one that doesn't match.
+pub spec fn only_runs_matter(
+  before: Scanner,
+  after: Scanner,
+  setup: Setup,
+  runs: [RunFile],
+) -> Bool {
+  (every at in before.history.size..after.history.size {
+    after.history[at].event is :judged(_, _, _)
+  })
+    and ((after.standing == before.standing and after.history == before.history)
+      or (after.standing.is_judged and any file in runs { is_news(file, before) }))
+    and if before.standing is :passed and after.standing is not :passed {
+      setup is :ready(plan) and any file in runs {
+        before.counts(file.run) and file.content is :settled(_) and not is_exact(file, plan)
+      }
+    }
+}
+
+spec fn is_news(file: RunFile, scanner: Scanner) -> Bool {
+  scanner.counts(file.run)
+    and file.content is :settled(result)
+    and not scanner.has_read(file.run, result.digest)
 }
 
 spec fn is_exact(file: RunFile, plan: Plan) -> Bool {
@@ -136,10 +161,17 @@ pub fn planned(setup: Setup) -> Digests? {
 }
 
 // Stops at a file that can't be judged yet, so that a later pass never hides an earlier finding.
-fn read_runs(edit scanner: Scanner, id: Str, plan: Plan, runs: [RunFile], now: Moment) -> Hold? {
+fn read_runs(
+  edit scanner: Scanner,
+  id: Str,
+  plan: Frozen<Plan>,
+  runs: [RunFile],
+  now: Moment,
+) -> Hold? {
   require plan.basis == scanner.basis
   claim scanner.continues(old scanner) and scanner.keeps_findings_of(old scanner)
   claim scanner.basis == plan.basis
+  claim only_runs_matter(old scanner, scanner, :ready(plan), runs)
   claim if result is none { has_caught_up(old scanner, scanner, plan, runs) }
   claim if runs.all(file => file.content is :settled(_)) { result is none }
   claim if runs.all(file => not (old scanner).counts(file.run)) {
@@ -148,6 +180,8 @@ fn read_runs(edit scanner: Scanner, id: Str, plan: Plan, runs: [RunFile], now: M
 
   for at, file in runs {
     invariant scanner.basis == plan.basis and has_caught_up(old scanner, scanner, plan, runs[..at])
+    invariant only_runs_matter(old scanner, scanner, :ready(plan), runs)
+    invariant identical(scanner, old scanner) or any other in runs { is_news(other, old scanner) }
     invariant scanner.continues(old scanner) and scanner.keeps_findings_of(old scanner)
 
     if not scanner.counts(file.run) { continue }
