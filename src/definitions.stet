@@ -6,7 +6,7 @@ import ./layout
 import ./rows { Invalid }
 import ./scanner { Digests, Plan }
 import ./totals { Expected }
-import ./watch { File, Files }
+import ./watch { File, Files, digest_of }
 
 // Why a scanner can't be judged just now.
 pub type Hold = changing(path: Text) | broken(reason: Text)
@@ -52,10 +52,16 @@ fn parse_roster(contents: [u8]) -> Roster {
 }
 
 pub fn read_plan(files: Files, deck_name: Str) -> Plan {
+  claim if succeeds {
+    result.basis.has(layout.deck(deck_name)) and is_current(result.basis, files)
+  }
+
   var basis = Digests()
   deck_path = layout.deck(deck_name)
   deck_file = depend_on(files, deck_path, edit basis)
   stack = deck.parse(deck_file.bytes, name => {
+    invariant basis.has(deck_path) and is_current(basis, files)
+
     path = layout.ballot(name)
     file = depend_on(files, path, edit basis)
     ballot.parse(file.bytes) catch e { fail broken(path, e) }
@@ -64,6 +70,11 @@ pub fn read_plan(files: Files, deck_name: Str) -> Plan {
   }
 
   Plan { basis, expected: Expected.new(stack) }
+}
+
+// Every file in the basis is there now, with the same contents.
+pub spec fn is_current(basis: Digests, files: Files) -> Bool {
+  every path, digest in basis { digest_of(files, path) == some(digest) }
 }
 
 fn depend_on(files: Files, path: Str, edit basis: Digests) -> Frozen<File> {

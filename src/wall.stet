@@ -1,5 +1,5 @@
 // All the scanners, kept in step with the warehouse's folder. There are no ports here.
-import ./definitions { Hold, Roster }
+import ./definitions { Hold, Roster, is_current }
 import ./layout
 import ./scanner { Digests, Scanner }
 import ./station { Setup, Station }
@@ -17,6 +17,7 @@ pub type Wall {
   // By deck.
   setups: Map<Text, Setup> = Map(),
 }
+  claim are_by_deck(@setups)
   // No scanner is dropped or started afresh, whatever happens to the roster or the folder.
   claim every method {
     every id, before in old @stations {
@@ -47,7 +48,7 @@ pub fn Wall.follow(edit self, look: Look, now: Moment) {
 
   digests = look.digests()
   @read_roster(look.definitions)
-  @setups = setups_for(@roster, look.definitions, digests, @setups)
+  @setups = setups_for(@roster, look, @setups)
   @strays = strays(look, @roster)
   spec earlier = @stations
   for id, edit station in @stations {
@@ -122,20 +123,32 @@ fn Wall.read_roster(edit self, files: Files) {
   }
 }
 
+spec fn are_by_deck(setups: Map<Text, Setup>) -> Bool {
+  every deck, setup in setups {
+    if setup is :ready(plan) { plan.basis.has(layout.deck(deck)) }
+  }
+}
+
 // A plan is kept for as long as the files that it was made from stay the same.
-fn setups_for(
-  roster: Roster,
-  files: Files,
-  digests: Digests,
-  earlier: Map<Text, Setup>,
-) -> Map<Text, Setup> {
+fn setups_for(roster: Roster, look: Look, earlier: Map<Text, Setup>) -> Map<Text, Setup> {
+  claim every _, deck in roster { result.has(deck) }
+  claim if are_by_deck(earlier) { are_by_deck(result) }
+  claim every deck, setup in result {
+    if setup is :ready(plan) {
+      is_current(plan.basis, look.definitions)
+        and (identical(earlier.get(deck), some(setup))
+          or identical(setup, read_setup(look.definitions, deck)))
+    }
+  }
+
+  digests = look.digests()
   var setups = Map<Text, Setup>()
   for _, deck in roster {
     if setups.has(deck) { continue }
     setups[deck] = match earlier.get(deck) {
       some(:ready(plan)) if plan.basis.all((path, digest) => digests.get(path) == some(digest)) =>
         :ready(plan)
-      else => read_setup(files, deck)
+      else => read_setup(look.definitions, deck)
     }
   }
 
@@ -143,6 +156,10 @@ fn setups_for(
 }
 
 fn read_setup(files: Files, deck: Str) -> Setup {
+  claim if result is :ready(plan) {
+    plan.basis.has(layout.deck(deck)) and is_current(plan.basis, files)
+  }
+
   :ready(Frozen.of(definitions.read_plan(files, deck) catch hold { return :held(hold) }))
 }
 

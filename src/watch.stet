@@ -26,12 +26,18 @@ pub data Look {
 }
 
 pub fn Look.digests(self) -> Digests {
+  claim every path: Text { result.get(path) == digest_of(@definitions, path) }
+
   var digests = Digests()
   for path, content in @definitions {
     if content is :settled(file) { digests[path] = file.digest }
   }
 
   digests
+}
+
+pub spec fn digest_of(files: Files, path: Text) -> Digest? {
+  if files.get(path) is some(:settled(file)) { file.digest } else { none }
 }
 
 pub type Watch { previous: Map<Text, Frozen<File>> = Map() }
