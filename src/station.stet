@@ -53,18 +53,8 @@ pub fn Station.follow(
   runs: [RunFile],
   now: Moment,
 ) {
-  claim @scanner.continues(old @scanner) and @scanner.keeps_findings_of(old @scanner)
-
-  // Not even a result that arrives in the same look gets past a change.
-  claim if is_changed(old @scanner.basis, files, planned(setup)) {
-    @scanner.standing is not :passed
-  }
-
-  claim if @status() is :passed {
-    setup is :ready(plan)
-      and @setup == setup
-      and has_earned_pass(old @scanner, @scanner, plan, runs)
-  }
+  claim has_followed(old @scanner, self, setup, files, runs)
+  claim @deck == old @deck
 
   // A new run that matches does pass, once every file has settled.
   claim if setup is :ready(plan)
@@ -77,15 +67,38 @@ pub fn Station.follow(
     }
   }
 
-  claim if not is_changed(old @scanner.basis, files, planned(setup)) {
-    only_runs_matter(old @scanner, @scanner, setup, runs)
-  }
-
   newest_run = runs.map(file => file.run).max() else 0
   @scanner.follow_definitions(files, planned(setup), newest_run, now)
   @setup = setup
   :ready(plan) = setup else return
   if read_runs(edit @scanner, id, plan, runs, now) is some(hold) { @setup = :held(hold) }
+}
+
+// All that one look may do to a scanner.
+pub spec fn has_followed(
+  before: Scanner,
+  after: Station,
+  setup: Setup,
+  files: Digests,
+  runs: [RunFile],
+) -> Bool {
+  opaque
+
+  after.scanner.continues(before)
+    and after.scanner.keeps_findings_of(before)
+    and (if after.status() is :passed {
+      setup is :ready(plan) and has_earned_pass(before, after.scanner, plan, runs)
+    })
+    and if is_changed(before.basis, files, planned(setup)) {
+      starts_over(after.scanner, runs)
+    } else {
+      only_runs_matter(before, after.scanner, setup, runs)
+    }
+}
+
+// Not even a result that arrives in the same look gets past a change.
+pub spec fn starts_over(scanner: Scanner, runs: [RunFile]) -> Bool {
+  scanner.standing is not :passed and every file in runs { not scanner.counts(file.run) }
 }
 
 // The pass rests on the highest run, judged by this plan. Either that run's totals are the plan's,
@@ -174,9 +187,7 @@ fn read_runs(
   claim only_runs_matter(old scanner, scanner, :ready(plan), runs)
   claim if result is none { has_caught_up(old scanner, scanner, plan, runs) }
   claim if runs.all(file => file.content is :settled(_)) { result is none }
-  claim if runs.all(file => not (old scanner).counts(file.run)) {
-    scanner.standing == old scanner.standing
-  }
+  claim if runs.all(file => not (old scanner).counts(file.run)) { identical(scanner, old scanner) }
 
   for at, file in runs {
     invariant scanner.basis == plan.basis and has_caught_up(old scanner, scanner, plan, runs[..at])

@@ -2,7 +2,7 @@
 import ./definitions { Hold, Roster, is_current }
 import ./layout
 import ./scanner { Digests, Scanner }
-import ./station { Setup, Station }
+import ./station { Setup, Station, has_earned_pass, has_followed }
 import ./watch { Files, Look }
 
 pub type Wall {
@@ -46,39 +46,89 @@ pub fn Wall.follow(edit self, look: Look, now: Moment) {
     }
   }
 
-  digests = look.digests()
+  // A PASSED tile rests on the scanner's highest run, judged against the deck that the roster in
+  // this look gives it, as that deck and its ballots are now.
+  claim every id, after in @stations {
+    if after.status() is :passed {
+      @trouble is none
+        and @roster.get(id) == some(after.deck)
+        and @setups.get(after.deck) is some(:ready(plan))
+        and plan.basis.has(layout.deck(after.deck))
+        and is_current(plan.basis, look.definitions)
+        and has_earned_pass(scanner_in(old @stations, id), after.scanner, plan, look.runs_of(id))
+    }
+  }
+
+  claim if @trouble is none {
+    identical(@roster, definitions.read_roster(look.definitions))
+  }
+
+  // A change sets aside the runs of each scanner that it concerns, and leaves the others alone.
+  claim every id, after in @stations {
+    has_followed(
+      scanner_in(old @stations, id),
+      after,
+      setup_for(id, @trouble, @roster, @setups),
+      look.digests(),
+      look.runs_of(id),
+    )
+  }
+
   @read_roster(look.definitions)
   @setups = setups_for(@roster, look, @setups)
   @strays = strays(look, @roster)
-  spec earlier = @stations
-  for id, edit station in @stations {
-    invariant every other, before in earlier {
-      @stations.get(other) is some(after)
+  follow_each(edit @stations, @trouble, @roster, @setups, look, now)
+}
+
+spec fn scanner_in(stations: Map<Text, Station>, id: Text) -> Scanner {
+  if stations.get(id) is some(known) { known.scanner } else { Scanner.new() }
+}
+
+fn follow_each(
+  edit stations: Map<Text, Station>,
+  trouble: Hold?,
+  roster: Roster,
+  setups: Map<Text, Setup>,
+  look: Look,
+  now: Moment,
+) {
+  claim every id: Text { stations.has(id) == (old stations).has(id) }
+  claim every id, after in stations {
+    has_followed(
+      (old stations)[id].scanner,
+      after,
+      setup_for(id, trouble, roster, setups),
+      look.digests(),
+      look.runs_of(id),
+    ) and (if trouble is none and roster.get(id) is some(deck) { after.deck == deck })
+  }
+
+  digests = look.digests()
+  for id, edit station in stations {
+    invariant every other, after in stations {
+      (old stations).get(other) is some(before)
         and if _rest.has(other) {
-          after.scanner == before.scanner
+          identical(after, before)
         } else {
-          not scanner.is_changed(before.scanner.basis, digests, none)
-            or after.scanner.standing is not :passed
+          has_followed(
+            before.scanner,
+            after,
+            setup_for(other, trouble, roster, setups),
+            digests,
+            look.runs_of(other),
+          ) and (if trouble is none and roster.get(other) is some(deck) { after.deck == deck })
         }
     }
 
-    invariant every other, before in earlier {
-      @stations.get(other) is some(after)
-        and after.scanner.continues(before.scanner)
-        and after.scanner.keeps_findings_of(before.scanner)
-    }
-
-    setup: Setup = if @trouble is some(hold) {
-      :held(hold)
-    } else if @roster.get(id) is some(deck) {
-      station.deck = deck
-      @setups[deck]
-    } else {
-      :held(:broken("it's no longer in {layout.roster}"))
-    }
-
-    station.follow(id, setup, digests, look.runs.get(id) else [], now)
+    if trouble is none and roster.get(id) is some(deck) { station.deck = deck }
+    station.follow(id, setup_for(id, trouble, roster, setups), digests, look.runs_of(id), now)
   }
+}
+
+fn setup_for(id: Str, trouble: Hold?, roster: Roster, setups: Map<Text, Setup>) -> Setup {
+  if trouble is some(hold) { return :held(hold) }
+  deck = roster.get(id) else return :held(:broken("it's no longer in {layout.roster}"))
+  setups[deck]
 }
 
 // For when the folder can't be looked at.
@@ -110,7 +160,9 @@ pub fn Wall.order_run(edit self, id: Str, newest_run: Size, now: Moment) -> Bool
 }
 
 fn Wall.read_roster(edit self, files: Files) {
-  claim every id, before in old @stations { @stations.get(id) == some(before) }
+  claim every id, before in old @stations { identical(@stations.get(id), some(before)) }
+  claim every id, after in @stations { identical(after.scanner, scanner_in(old @stations, id)) }
+  claim if @trouble is none { identical(@roster, definitions.read_roster(files)) }
 
   @roster = definitions.read_roster(files) catch hold {
     @trouble = hold

@@ -36,6 +36,8 @@ pub fn Look.digests(self) -> Digests {
   digests
 }
 
+pub fn Look.runs_of(self, id: Str) -> [RunFile] { @runs.get(id) else [] }
+
 pub spec fn digest_of(files: Files, path: Text) -> Digest? {
   if files.get(path) is some(:settled(file)) { file.digest } else { none }
 }
