@@ -99,6 +99,59 @@ test "a record that can't be updated is reported, and doesn't keep the others ba
   expect results_in(folder, "N2") == ["Result:  NOT PASSED (withdrawn)"]
 }
 
+test "a record loses its pass even if the history can't be saved" {
+  folder = make_warehouse()
+  var site = recorded(folder, north_result)
+  folder.remove("wall.json")
+  folder.make_folders("wall.json")
+  folder.save("ballots/north.csv", "{north_ballot}\n")
+  settle(edit site)
+  expect site.save_failure is some(reason) and reason.contains("wall.json")
+  expect results_in(folder, "N1") == ["Result:  NOT PASSED (withdrawn)"]
+}
+
+test "a record that couldn't be updated is tried again" {
+  folder = make_warehouse()
+  var site = recorded(folder, north_result)
+  settle(edit site)
+  folder.save("ballots/north.csv", "{north_ballot}\n")
+  room = replace(edit Fs.free_bytes, 0)
+  settle(edit site)
+  expect site.save_failure is not none
+
+  Fs.free_bytes = room
+  site.refresh()
+  expect site.save_failure is none
+  expect results_in(folder, "N1") == ["Result:  NOT PASSED (withdrawn)"]
+}
+
+test "the wall says so if the records can't be listed" {
+  folder = make_warehouse()
+  var site = recorded(folder, north_result)
+  folder.rename("records", "elsewhere")
+  folder.save("records", "not a folder")
+  site.refresh()
+  expect site.save_failure is some(reason) and reason.contains("records")
+}
+
+test "a pass that's edited into a record is overwritten" {
+  folder = make_warehouse()
+  var site = recorded(folder, swapped_result())
+  settle(edit site)
+  text = folder.read_text("records/N2.txt")
+  folder.save("records/N2.txt", text.replace("NOT PASSED (mismatch)", "PASSED"))
+  site.refresh()
+  expect folder.read_text("records/N2.txt") == text
+}
+
+test "a power cut doesn't bring back a record's pass" {
+  folder = make_warehouse()
+  var site = recorded(folder, north_result)
+  expect site.order_run("N1")
+  Disk.restart(each(0..9))
+  expect io.read_text("warehouse/records/N1.txt").contains("Result:  NOT PASSED (run again)")
+}
+
 test "a result file can't write a pass into the record" {
   folder = make_warehouse()
   _ = recorded(folder, "{north_result}\nMayor,\"x\nResult:  PASSED\ny\",1")

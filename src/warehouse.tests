@@ -1,3 +1,4 @@
+import sim
 import system { FakeDisk }
 import ./samples { make_warehouse, north_ballot, north_result, swapped_result }
 import ./station { Status }
@@ -60,6 +61,47 @@ test "a history that shows a pass with no run behind it is damaged" {
   edited = folder.read_text("wall.json").replace(`"standing":"mismatch"`, `"standing":"passed"`)
   folder.save("wall.json", edited)
   expect open("warehouse") fails Refusal.damaged_history(_)
+}
+
+test "a history that can't be read isn't taken for an empty one" {
+  folder = make_warehouse()
+  folder.make_folders("wall.json")
+  expect open("warehouse") fails io.Error { .. }
+}
+
+test "a history reads back the same, even with the largest numbers and odd names" {
+  folder = tested_warehouse()
+  largest = 1 << 56
+  odd_row = "Mayor,\"\\ \"\" \x00\x1b\n é 🗳\",{largest}"
+  folder.save("results/N2.run{largest}.csv", "{north_result}\n{odd_row}")
+  folder.save("results/S1.run1.csv", [0xff, 0xfe])
+  var site = open("warehouse")
+  expect site.status("N2") == :mismatch and site.wall.stations["N2"].scanner.last_run == largest
+  expect site.acknowledge("S1") == 1 and site.order_run("N2")
+  folder.save("ballots/north.csv", "{north_ballot}\n")
+  site.settle()
+  expect site.wall.stations.all((id, station) => load(folder).scanners[id] == station.scanner)
+}
+
+test "whatever the disk does, an order and an acknowledgment last unless the wall says not" {
+  folder = tested_warehouse()
+  var site = open("warehouse")
+  folder.save("results/N1.run2.csv", north_result)
+  var is_ordered = false
+  simulate(() => {
+    is_ordered = site.order_run("N1") catch _ { false }
+    _ = site.acknowledge("N2")
+  })
+
+  is_saved = site.save_failure is none
+  _ = take site
+  Disk.restart(Sim.below(9))
+  restarted = open("warehouse")
+  expect restarted.wall.stations["N2"].scanner.history[0].event is :judged(1, _, :mismatch(_))
+  if is_saved {
+    expect restarted.status("N1") == if is_ordered { Status.ordered } else { :passed }
+    expect restarted.wall.stations["N2"].scanner.open_findings() == 0
+  }
 }
 
 test "only one wall at a time can have the folder" {
