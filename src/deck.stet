@@ -73,6 +73,15 @@ fn read_marks(row: Row, columns: [Text], definition: Ballot) -> Map<Text, Marks>
 }
 
 fn read_cell(row: Row, cell: Str, name: Str, contest: Contest) -> Marks {
+  // An overvote is told by the number of marks, so none may be repeated or made up.
+  claim if succeeds {
+    result.vote_for == contest.vote_for
+      and result.candidates.is_empty() == cell.is_empty()
+      and every candidate in result.candidates {
+        contest.candidates.has(candidate) and result.candidates.count_of(candidate) == 1
+      }
+  }
+
   var marks = Marks { vote_for: contest.vote_for, candidates: [] }
   if cell.is_empty() { return marks }
   for part in cell.split(ballot.mark_separator) {

@@ -33,6 +33,14 @@ test refusal {
   "1,north,,\n2,east,,"  => "line 3: Mayor is defined differently on an earlier sheet's ballot"
 }
 
+test "ballots that share a contest have to agree on its vote-for" {
+  stack = "sheet,ballot,Mayor\n1,1,Ada\n2,2,Ada"
+  expect parse(
+    stack,
+    limit => ballot.parse("contest,vote_for,candidate\nMayor,{limit},Ada"),
+  ) fails Invalid { reason: "line 3: Mayor is defined differently on an earlier sheet's ballot" }
+}
+
 test "a deck needs the right columns" {
   expect parse_deck("sheet,ballot,Mayor\n1,north,Ada") fails Invalid {
     reason: "line 2: there's no column for Council",

@@ -39,6 +39,12 @@ claim every marks: Marks {
 
 // Whether feeding this sheet adds one to that total. It never adds more.
 pub fn adds_to(sheet: Sheet, total: Total) -> Bool {
+  claim if total is :sheets { result }
+  claim if total is :contest(name, _) and not sheet.marks.has(name) { not result }
+  claim every name, marks in sheet.marks {
+    if total is :contest(contest, choice) and contest == name { result == counts_as(marks, choice) }
+  }
+
   match total {
     :sheets => true
     :contest(name, choice) => sheet.marks.get(name) is some(marks) and counts_as(marks, choice)

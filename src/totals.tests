@@ -1,3 +1,4 @@
+import ./ballot
 import ./samples { north_deck, parse_deck }
 
 fn listing(deck_text: Str) -> List<Text> {
@@ -43,4 +44,31 @@ test "in a vote-for-one contest, every sheet is counted exactly once" (
     "Mayor: left blank = {cells.count(cell => cell is :nobody)}",
     "Mayor: too many choices = {cells.count(cell => cell is :both)}",
   ]
+}
+
+type Limit = Int where 1 <= it <= 6
+
+test "whatever the vote-for, marks up to it count and one more spoils them all" (
+  limit: Limit,
+  sheets: List<[Bool; 5]>,
+) {
+  names = ["A", "B", "C", "D", "E"]
+  definition = "contest,vote_for,candidate\n{names.map(name => "Board,{limit},{name}").join("\n")}"
+  var text = "sheet,ballot,Board\nfirst,any,\n"
+  var votes = List.filled(5, 0)
+  var blanks = 1
+  var overvotes = 0
+  for index, marks in sheets {
+    marked = [0, 1, 2, 3, 4].filter(at => marks[at])
+    text.add("{index},any,{marked.map(at => names[at]).join(";")}\n")
+    if marked.is_empty() { blanks += 1 }
+    if marked.size > limit {
+      overvotes += 1
+    } else {
+      for at in marked { votes[at] += 1 }
+    }
+  }
+
+  found = Expected.new(deck.parse(text, _ => ballot.parse(definition))).totals
+  expect found.values().map(count => Int(count)) == [sheets.size + 1] + votes + [blanks, overvotes]
 }
