@@ -88,6 +88,17 @@ test "a change while the wall was off reaches the records when it starts" {
   expect results_in(folder, "N1") == ["Result:  NOT PASSED (withdrawn)"]
 }
 
+test "the record of a scanner that hasn't been run follows its deck and ballot" {
+  folder = make_warehouse()
+  var site = warehouse.open("warehouse")
+  site.save_record("S1")
+  settle(edit site)
+  earlier = folder.read_text("records/S1.txt")
+  folder.save("ballots/south.csv", "{samples.south_ballot}\nMayor,1,Zed")
+  site.finish()
+  expect not earlier.contains("Zed") and folder.read_text("records/S1.txt").contains("Mayor: Zed")
+}
+
 test "a record that can't be updated is reported, and doesn't keep the others back" {
   folder = make_warehouse()
   var site = recorded(folder, north_result)

@@ -203,3 +203,26 @@ test "the details show no count that the scanner didn't report" {
   garbled = rig.write("results/N1.run3.csv", "garbled")
   expect garbled.words().list().join(" ").contains("Mayor: Ada 2 - │")
 }
+
+test "a run that has stopped counting isn't shown as the reported totals" {
+  var rig = Rig.new((80, 50))
+  expect rig.press("\r").words().list().join(" ").contains("Mayor: Ada 2 2 │")
+  withdrawn = rig.write("ballots/north.csv", "{samples.north_ballot}\n")
+  expect withdrawn.words().list().join(" ").contains("Mayor: Ada 2 - │")
+}
+
+test "a finding stays in sight while its scanner is on hold" {
+  var rig = Rig.new()
+  rig.folder.remove("ballots/north.csv")
+  _ = rig.write("unrelated", "")
+  shown = rig.press("n")
+  expect shown.contains("ON HOLD · 1 finding") and shown.contains("Earlier: Run 1: 2 totals")
+}
+
+test "y orders a run of the scanner that was asked about, even if the roster has changed" {
+  var rig = Rig.new()
+  _ = rig.press("r")
+  _ = rig.write("scanners.csv", "scanner,deck\nN2,north")
+  expect rig.press("y").contains("Ordered a fresh run of N1.")
+  expect rig.site.wall.stations["N2"].status() == :mismatch
+}
