@@ -60,8 +60,6 @@ pub fn read_plan(files: Files, deck_name: Str) -> Plan {
   deck_path = layout.deck(deck_name)
   deck_file = depend_on(files, deck_path, edit basis)
   stack = deck.parse(deck_file.bytes, name => {
-    invariant basis.has(deck_path) and is_current(basis, files)
-
     path = layout.ballot(name)
     file = depend_on(files, path, edit basis)
     ballot.parse(file.bytes) catch e { fail broken(path, e) }

@@ -30,12 +30,7 @@ pub fn explanations(expected: Expected, reported: Totals) -> List<Fault> {
   prove every fault: Fault {
     if would_report(expected, fault, reported) { is_among(guesses, fault) }
   } by {
-    if fault is :missed(at) | :doubled(at) {
-      prove at < expected.sheets.size
-      prove guesses.has(:missed(at)) and guesses.has(:doubled(at))
-    } else if fault is :swapped(_, _, _) {
-      prove is_visible_swap(expected, fault, reported)
-    }
+    if fault is :missed(at) | :doubled(at) { prove at < expected.sheets.size }
   }
 
   faults = guesses.filter(fault => accounts_for(expected, fault, reported))

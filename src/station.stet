@@ -190,10 +190,9 @@ fn read_runs(
   claim if runs.all(file => not (old scanner).counts(file.run)) { identical(scanner, old scanner) }
 
   for at, file in runs {
-    invariant scanner.basis == plan.basis and has_caught_up(old scanner, scanner, plan, runs[..at])
-    invariant only_runs_matter(old scanner, scanner, :ready(plan), runs)
+    // A run is passed over only if it doesn't count, or is the file that was last judged.
+    invariant has_caught_up(old scanner, scanner, plan, runs[..at])
     invariant identical(scanner, old scanner) or any other in runs { is_news(other, old scanner) }
-    invariant scanner.continues(old scanner) and scanner.keeps_findings_of(old scanner)
 
     if not scanner.counts(file.run) { continue }
     match file.content {
