@@ -2,7 +2,7 @@
 
 ## Open questions
 - **What do the scanners really write?** SPEC.md gives no formats, so README.md defines plain CSV ones. A vendor's export would have to be converted.
-- **Which definition was a run made with?** A result file doesn't say. The wall takes it to be the one in force when the file arrives, so a run that's made before a change and copied in after it counts as fresh. A scanner that's new to the wall is judged on the files already there.
+- **Which definition was a run made with?** A result file doesn't say. The wall takes it to be the one in force when the file arrives, so a run that's made before a change and copied in after it counts as fresh. The same goes for one that's made before an order. A scanner that's new to the wall, or whose definitions have never been valid, is judged on the files already there.
 - **Do unused votes need a total?** SPEC.md names only blank contests and too many choices. One mark in a vote-for-two contest counts for that candidate, and the unused vote is counted nowhere.
 - **Who acknowledged a finding?** The wall reads single keys, so it keeps the time and no name. A record has a line to sign.
 
@@ -18,7 +18,7 @@
 ## Other rules
 - Any change to a ballot file's bytes counts, even one that leaves the totals alone or makes the file invalid. So does a change to the deck, or a move to another deck. Changing it back doesn't restore a pass.
 - A change sets aside every run that's in results/ when it's noticed, judged or not, since nothing says which came first.
-- So does an order for a fresh run, even a first run or one that answers an earlier order. A run that's set aside unjudged gives no finding of its own. The order is refused if results/ can't be listed.
+- An order for a fresh run also sets aside every run that's in results/, even a first run or one that answers an earlier order. A run that's set aside unjudged gives no finding of its own. The order is refused if results/ can't be listed.
 - A definition that's missing or can't be read only puts a scanner on hold. Its pass returns if the file comes back unchanged.
 - The wall looks once a second, and acts on a file when two looks agree. It takes two quick looks as it starts, and two as it stops. A change that's undone before two looks agree, or while the wall is off, doesn't count.
 - The run with the highest number counts, whether or not it was ordered. New runs are judged in order, and a file with a lower number than the latest is ignored.
