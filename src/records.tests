@@ -1,3 +1,4 @@
+import file_details
 import system { FakeDisk }
 import ./samples { make_warehouse, north_ballot, north_result, swapped_result }
 import ./warehouse { Warehouse }
@@ -151,6 +152,19 @@ test "a pass that's edited into a record is overwritten" {
   settle(edit site)
   text = folder.read_text("records/N2.txt")
   folder.save("records/N2.txt", text.replace("NOT PASSED (mismatch)", "PASSED"))
+  site.refresh()
+  expect folder.read_text("records/N2.txt") == text
+}
+
+test "so is one that keeps the record's size and time" {
+  folder = make_warehouse()
+  var site = recorded(folder, swapped_result())
+  settle(edit site)
+  text = folder.read_text("records/N2.txt")
+  before = folder.stat("records/N2.txt") else panic("it was saved")
+  forged = text.replace("NOT PASSED (mismatch)", "PASSED".pad_end(21))
+  folder.open_to_write("records/N2.txt").write_at(0, forged)
+  file_details.set_metadata(folder, "records/N2.txt", modified: before.modified)
   site.refresh()
   expect folder.read_text("records/N2.txt") == text
 }

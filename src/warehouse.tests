@@ -104,6 +104,18 @@ test "whatever the disk does, an order and an acknowledgment last unless the wal
   }
 }
 
+test "an order lasts even if an older wall.json is put back while the wall runs" {
+  folder = tested_warehouse()
+  backup = folder.read("wall.json")
+  var site = open("warehouse")
+  expect site.order_run("N1")
+  folder.save("wall.json", backup)
+  site.finish()
+  expect site.save_failure is none
+  _ = take site
+  expect open("warehouse").status("N1") == :ordered
+}
+
 test "only one wall at a time can have the folder" {
   _ = make_warehouse()
   _first = open("warehouse")
