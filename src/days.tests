@@ -1,8 +1,11 @@
 // Generated days in which staff don't wait for the wall. A key press, another edit or a restart can
 // come before a file has been seen, or while it's still being read.
+import file_details
 import io
+import json { Json }
 import system { FakeDisk }
 import ./samples
+import ./scanner { Scanner }
 import ./warehouse { Warehouse }
 
 with Fs, Disk, FileInfo, FileControl = FakeDisk.new()
@@ -18,6 +21,9 @@ type Output = right_for(Ward) | garbled
 
 type Edition = original | revised
 
+// What someone else may do to wall.json.
+type Mishap = removed | cut_short | morning_copy
+
 type Action =
   | run(Machine, Output)
   | overwrite_last_run(Machine, Output)
@@ -25,6 +31,8 @@ type Action =
   | move(Machine, Ward)
   | order(Machine)
   | acknowledge(Machine)
+  | spoil_history(Mishap)
+  | forge_record(Machine)
   | quit_and_start
   | kill_and_start
 
@@ -81,6 +89,7 @@ fn steady_ballot(ward: Ward, earlier: Contents, current: Contents) -> Edition? {
 
 type World {
   folder: io.Folder,
+  morning_history: Text = "",
   contents: Contents = Contents {},
   last_seen: Contents = Contents {},
   models: [Model; 2] = [Model {}; 2],
@@ -115,6 +124,29 @@ fn World.write_ballot(self, ward: Ward) {
   }
 }
 
+fn World.spoil_history(self, mishap: Mishap) {
+  match mishap {
+    :removed => @folder.remove("wall.json")
+    :cut_short => @folder.save("wall.json", @morning_history.first_bytes(20))
+    :morning_copy => @folder.save("wall.json", @morning_history)
+  }
+}
+
+// Turns the result around, and leaves no trace in the file's size or time.
+fn World.forge_record(self, machine: Machine) {
+  path = "records/{machine.name}.txt"
+  before = @folder.stat(path) else panic("every machine has a record")
+  forged =
+    @folder.read_text(path).replace("  PASSED", "  FAILED").replace("NOT PASSED", "PASSED    ")
+  @folder.open_to_write(path).write_at(0, forged)
+  file_details.set_metadata(@folder, path, modified: before.modified)
+}
+
+fn World.refresh(edit self, edit site: Warehouse) {
+  site.refresh()
+  @look()
+}
+
 fn World.act(edit self, take site: Warehouse, action: Action) -> Warehouse {
   match action {
     :run(machine, output) => {
@@ -142,6 +174,15 @@ fn World.act(edit self, take site: Warehouse, action: Action) -> Warehouse {
       expect site.acknowledge(machine.name) == @models[Int(machine)].findings
       @models[Int(machine)].findings = 0
     }
+    // One look has to put these right, so the model takes no notice of them.
+    :spoil_history(mishap) => {
+      @spoil_history(mishap)
+      @refresh(edit site)
+    }
+    :forge_record(machine) => {
+      @forge_record(machine)
+      @refresh(edit site)
+    }
     :quit_and_start | :kill_and_start => {
       @last_seen = @contents
       @look()
@@ -158,12 +199,18 @@ fn World.act(edit self, take site: Warehouse, action: Action) -> Warehouse {
   site
 }
 
+data History { scanners: Map<Text, Scanner> }
+
+History is Json
+
 fn World.check(self, site: Warehouse) {
+  history = json.decode_strict<History>(@folder.read("wall.json"))
   for machine in Machine.all {
     model = @models[Int(machine)]
     station = site.wall.stations[machine.name]
     expect (station.status() is :passed) == model.shows_pass()
     expect station.scanner.open_findings() == model.findings
+    expect history.scanners[machine.name] == station.scanner
     expect @folder.read_text("records/{machine.name}.txt").contains("Result:  PASSED")
       == model.shows_pass()
   }
@@ -175,13 +222,13 @@ test "however hurried the day, the wall and its records agree with a plain model
   for machine in Machine.all { world.write_last_run(machine) }
   var site = warehouse.open("warehouse")
   for machine in Machine.all { site.save_record(machine.name) }
+  world.morning_history = world.folder.read_text("wall.json")
 
   for step in day {
     site = world.act(site, step.action)
     world.check(site)
     for _ in 0..step.then {
-      site.refresh()
-      world.look()
+      world.refresh(edit site)
       world.check(site)
     }
   }
