@@ -11,11 +11,13 @@ import ./report
 import ./scanner { Digests }
 import ./station { Station }
 
-// A record needs another look only if one of these has changed. A history only grows, so its size
-// stands for all of it.
-data Stamp { file: io.Stat, entries: Size, basis: Digests, deck: Text, hold: Hold? }
+// A record has to be worded again only if one of these has changed. A history only grows, so its
+// size stands for all of it.
+data Stamp { entries: Size, basis: Digests, deck: Text, hold: Hold? }
 
-pub type Records { checked: Map<Text, Stamp> = Map(), on_file: Set<Text> = Set() }
+data Wording { stamp: Stamp, text: Text }
+
+pub type Records { wordings: Map<Text, Wording> = Map(), on_file: Set<Text> = Set() }
 
 pub fn Records.new() -> Records { Records {} }
 
@@ -29,35 +31,34 @@ pub fn Records.save(edit self, folder: io.Folder, id: Str, station: Station, tim
 
 // One record that can't be written doesn't keep the others back. This then fails with its error.
 pub fn Records.update(edit self, folder: io.Folder, stations: Map<Text, Station>, times: Zone) {
-  entries = folder.list(layout.records) catch io.Error { reason: :missing, .. } { [] }
+  names = folder.list_names(layout.records) catch io.Error { reason: :missing, .. } { [] }
   @on_file = Set()
   var failure: io.Error? = none
-  for entry in entries {
-    id = entry.name.strip_suffix(".txt") else continue
+  for name in names {
+    id = name.strip_suffix(".txt") else continue
     station = stations.get(id) else continue
     @on_file.add(id)
-
-    stamp = Stamp {
-      file: entry.stat,
-      entries: station.scanner.history.size,
-      basis: station.scanner.basis,
-      deck: station.deck,
-      hold: if station.setup is :held(hold) { hold } else { none },
-    }
-
-    if @checked.get(id) == some(stamp) { continue }
-    save_if_different(folder, layout.record(id), record_text(id, station, times)) catch e {
-      failure = e
-      continue
-    }
-
-    @checked[id] = stamp
+    @keep_current(folder, id, station, times) catch e { failure = e }
   }
 
   if failure is some(e) { fail e }
 }
 
-fn save_if_different(folder: io.Folder, path: Str, text: Str) {
+// This reads the file every time, since an edit can keep its size and time.
+fn Records.keep_current(edit self, folder: io.Folder, id: Str, station: Station, times: Zone) {
+  stamp = Stamp {
+    entries: station.scanner.history.size,
+    basis: station.scanner.basis,
+    deck: station.deck,
+    hold: if station.setup is :held(hold) { hold } else { none },
+  }
+
+  if @wordings.get(id)?.stamp != some(stamp) {
+    @wordings[id] = Wording { stamp, text: record_text(id, station, times) }
+  }
+
+  path = layout.record(id)
+  text = @wordings[id].text
   if folder.read(path) != text.bytes { folder.save(path, text) }
 }
 

@@ -16,6 +16,9 @@ data Saved { scanners: Map<Text, Scanner> }
 
 Saved is Json { is_saved = true }
 
+// A history, and the bytes that stand for it in wall.json.
+data HistoryFile { saved: Saved, bytes: List<u8> }
+
 pub type Warehouse {
   pub readonly wall: Wall,
   pub readonly times: Zone,
@@ -25,8 +28,8 @@ pub type Warehouse {
   folder: io.Folder,
   lock: io.Lock,
   watch: Watch,
-  // What wall.json holds, which isn't known after a save that failed.
-  saved: Saved?,
+  // What the wall last found or put in wall.json, which isn't known after a save that failed.
+  history_file: HistoryFile?,
 }
 
 pub type Refusal = in_use | damaged_history(json.Error)
@@ -39,16 +42,16 @@ pub fn open(path: Path, take times: Zone = Zone.new_utc()) -> Warehouse {
 
   // Two walls would each save over the other's findings.
   lock = folder.lock(0s) catch io.Error { reason: :busy, .. } { fail Refusal.in_use }
-  saved = load(folder)
+  history_file = load(folder)
   folder.make_folders(layout.results)
 
   var warehouse = Warehouse {
-    wall: Wall.new(saved.scanners),
+    wall: Wall.new(history_file.saved.scanners),
     times,
     folder,
     lock,
     watch: Watch.new(),
-    saved,
+    history_file,
   }
 
   _ = warehouse.look()
@@ -67,12 +70,16 @@ pub fn Warehouse.finish(edit self) {
 }
 
 // Starting afresh on a damaged history would let old results pass again.
-fn load(folder: io.Folder) -> Saved {
-  bytes = folder.read(layout.history) catch io.Error { reason: :missing, .. } {
-    return Saved { scanners: Map() }
-  }
+fn load(folder: io.Folder) -> HistoryFile {
+  bytes = read_history(folder)
+    else return HistoryFile { saved: Saved { scanners: Map() }, bytes: [] }
 
-  json.decode_strict<Saved>(bytes) catch e { fail Refusal.damaged_history(e) }
+  saved = json.decode_strict<Saved>(bytes) catch e { fail Refusal.damaged_history(e) }
+  HistoryFile { saved, bytes }
+}
+
+fn read_history(folder: io.Folder) -> List<u8>? {
+  folder.read(layout.history) catch io.Error { reason: :missing, .. } { none }
 }
 
 pub fn Warehouse.refresh(edit self) {
@@ -110,18 +117,22 @@ fn Warehouse.save(edit self) {
 }
 
 fn Warehouse.save_history(edit self) {
-  if @saved is some(saved)
-      and @wall.stations.all((id, station) => saved.scanners.get(id) == some(station.scanner)) {
-    return
-  }
-
-  current = Saved {
+  if @is_history_saved() { return }
+  saved = Saved {
     scanners: Map.of_pairs(@wall.stations.map((id, station) => (id, station.scanner))),
   }
 
-  @saved = none
-  @folder.save(layout.history, json.encode(current))
-  @saved = current
+  bytes = json.encode(saved).into_bytes()
+  @history_file = none
+  @folder.save(layout.history, bytes)
+  @history_file = HistoryFile { saved, bytes }
+}
+
+// This reads wall.json every time, since someone else may have removed or replaced it.
+fn Warehouse.is_history_saved(self) -> Bool {
+  @history_file is some(file)
+    and @wall.stations.all((id, station) => file.saved.scanners.get(id) == some(station.scanner))
+    and read_history(@folder) == some(file.bytes)
 }
 
 fn Warehouse.follow_files(edit self) {

@@ -53,7 +53,7 @@ test "a save that fails is tried again" {
 
   Fs.free_bytes = room
   site.refresh()
-  expect site.save_failure is none and load(folder).scanners["N2"].standing == :passed
+  expect site.save_failure is none and load(folder).saved.scanners["N2"].standing == :passed
 }
 
 test "a history that shows a pass with no run behind it is damaged" {
@@ -80,7 +80,7 @@ test "a history reads back the same, even with the largest numbers and odd names
   expect site.acknowledge("S1") == 1 and site.order_run("N2")
   folder.save("ballots/north.csv", "{north_ballot}\n")
   site.settle()
-  expect site.wall.stations.all((id, station) => load(folder).scanners[id] == station.scanner)
+  expect site.wall.stations.all((id, station) => load(folder).saved.scanners[id] == station.scanner)
 }
 
 test "whatever the disk does, an order and an acknowledgment last unless the wall says not" {
@@ -125,8 +125,8 @@ test "only one wall at a time can have the folder" {
 test "an acknowledgment and an order are each saved at once" {
   folder = tested_warehouse()
   var site = open("warehouse")
-  expect site.acknowledge("N2") == 1 and load(folder).scanners["N2"].open_findings() == 0
-  expect site.order_run("N1") and load(folder).scanners["N1"].standing == :ordered
+  expect site.acknowledge("N2") == 1 and load(folder).saved.scanners["N2"].open_findings() == 0
+  expect site.order_run("N1") and load(folder).saved.scanners["N1"].standing == :ordered
 }
 
 test "an order sets aside a result that hasn't been judged, whether or not the wall has seen it" {
