@@ -116,6 +116,15 @@ test "an order lasts even if an older wall.json is put back while the wall runs"
   expect open("warehouse").status("N1") == :ordered
 }
 
+test "no pass is shown from a folder that has been replaced by a copy" {
+  _ = tested_warehouse()
+  var site = open("warehouse")
+  io.rename("warehouse", "backup")
+  make_warehouse().save("ballots/north.csv", "{north_ballot}\n")
+  site.settle()
+  expect site.status("N1") == :on_hold
+}
+
 test "only one wall at a time can have the folder" {
   _ = make_warehouse()
   _first = open("warehouse")
