@@ -1,3 +1,4 @@
+import file_details
 import sim
 import system { FakeDisk }
 import ./samples { make_warehouse, north_ballot, north_result, swapped_result }
@@ -123,6 +124,51 @@ test "no pass is shown from a folder that has been replaced by a copy" {
   make_warehouse().save("ballots/north.csv", "{north_ballot}\n")
   site.settle()
   expect site.status("N1") == :on_hold
+}
+
+// What's at the wall's path once its folder has been moved away.
+type StandIn = nothing | file | other_folder | link_to_other_folder
+
+type Use = look | order | acknowledge | save_record | finish
+
+test "while its path leads elsewhere, the wall vouches for nothing, and then it carries on" (
+  stand_in: StandIn,
+  uses_while_away: List<Use>,
+) {
+  folder = tested_warehouse()
+  var site = open("warehouse")
+  io.rename("warehouse", "moved")
+  match stand_in {
+    :nothing => {}
+    :file => io.save("warehouse", "")
+    :other_folder => _ = make_warehouse()
+    :link_to_other_folder => {
+      _ = make_warehouse()
+      io.rename("warehouse", "other")
+      file_details.make_symlink("other", "warehouse")
+    }
+  }
+
+  for use in uses_while_away.first_items(8) {
+    match use {
+      :look | :finish => {
+        if use is :look { site.refresh() } else { site.finish() }
+        expect site.status("N1") == :on_hold and site.save_failure is not none
+      }
+      :order => expect site.order_run("N1") fails _
+      :save_record => expect site.save_record("N1") fails _
+      :acknowledge => {
+        _ = site.acknowledge("N2")
+        expect site.save_failure is not none
+      }
+    }
+  }
+
+  if stand_in is not :nothing { io.rename("warehouse", "stand-in") }
+  io.rename("moved", "warehouse")
+  site.settle()
+  expect site.status("N1") == :passed and site.save_failure is none
+  expect load(folder).saved.scanners["N2"] == site.wall.stations["N2"].scanner
 }
 
 test "only one wall at a time can have the folder" {
