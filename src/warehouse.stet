@@ -3,6 +3,7 @@ import io
 import json { Json }
 import tasks
 import zone { Zone }
+import ./home { Home }
 import ./layout
 import ./records { Records }
 import ./scanner { Scanner }
@@ -25,7 +26,7 @@ pub type Warehouse {
   // Why the last save failed. Testing goes on, and each refresh tries again.
   pub readonly save_failure: Text? = none,
   pub readonly records: Records = Records.new(),
-  folder: io.Folder,
+  home: Home,
   lock: io.Lock,
   watch: Watch,
   // What the wall last found or put in wall.json, which isn't known after a save that failed.
@@ -35,7 +36,8 @@ pub type Warehouse {
 pub type Refusal = in_use | damaged_history(json.Error)
 
 pub fn open(path: Path, take times: Zone = Zone.new_utc()) -> Warehouse {
-  folder = io.Folder.open_to_edit(path)
+  place = home.open(path)
+  folder = place.folder()
 
   // A mistyped path fails here, before anything is written in it.
   _ = folder.read(layout.roster)
@@ -48,7 +50,7 @@ pub fn open(path: Path, take times: Zone = Zone.new_utc()) -> Warehouse {
   var warehouse = Warehouse {
     wall: Wall.new(history_file.saved.scanners),
     times,
-    folder,
+    home: place,
     lock,
     watch: Watch.new(),
     history_file,
@@ -98,14 +100,14 @@ pub fn Warehouse.acknowledge(edit self, id: Str) -> Size {
 // be listed, since an old one couldn't then be told from the fresh one.
 pub fn Warehouse.order_run(edit self, id: Str) -> Bool {
   // The last look won't do, since a result may have arrived after it.
-  newest_run = watch.newest_run(@folder, id)
+  newest_run = watch.newest_run(@home.folder(), id)
   is_ordered = @wall.order_run(id, newest_run, Clock.now())
   @save()
   is_ordered
 }
 
 pub fn Warehouse.save_record(edit self, id: Str) {
-  @records.save(@folder, id, @wall.stations[id], @times)
+  @records.save(@home.folder(), id, @wall.stations[id], @times)
 }
 
 // Saves whatever has changed since the last time. A record may be showing a withdrawn pass, so the
@@ -113,7 +115,7 @@ pub fn Warehouse.save_record(edit self, id: Str) {
 fn Warehouse.save(edit self) {
   @save_failure = none
   @save_history() catch e { @save_failure = e.unquoted() }
-  @records.update(@folder, @wall.stations, @times) catch e { @save_failure = e.unquoted() }
+  @records.update(@home.folder(), @wall.stations, @times) catch e { @save_failure = e.unquoted() }
 }
 
 fn Warehouse.save_history(edit self) {
@@ -124,7 +126,7 @@ fn Warehouse.save_history(edit self) {
 
   bytes = json.encode(saved).into_bytes()
   @history_file = none
-  @folder.save(layout.history, bytes)
+  @home.folder().save(layout.history, bytes)
   @history_file = HistoryFile { saved, bytes }
 }
 
@@ -132,7 +134,7 @@ fn Warehouse.save_history(edit self) {
 fn Warehouse.is_history_saved(self) -> Bool {
   @history_file is some(file)
     and @wall.stations.all((id, station) => file.saved.scanners.get(id) == some(station.scanner))
-    and read_history(@folder) == some(file.bytes)
+    and read_history(@home.folder()) == some(file.bytes)
 }
 
 fn Warehouse.follow_files(edit self) {
@@ -140,4 +142,6 @@ fn Warehouse.follow_files(edit self) {
   @wall.follow(look, Clock.now())
 }
 
-fn Warehouse.look(edit self) -> Look { @watch.look(@folder, (id, run) => @wall.counts(id, run)) }
+fn Warehouse.look(edit self) -> Look {
+  @watch.look(@home.folder(), (id, run) => @wall.counts(id, run))
+}
