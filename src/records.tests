@@ -89,6 +89,17 @@ test "a change while the wall was off reaches the records when it starts" {
   expect results_in(folder, "N1") == ["Result:  NOT PASSED (withdrawn)"]
 }
 
+test "a record loses its pass if the wall no longer knows its scanner" {
+  folder = make_warehouse()
+  _ = recorded(folder, north_result)
+  earlier = folder.read_text("records/N1.txt")
+  folder.remove("wall.json")
+  folder.save("scanners.csv", "scanner,deck\nN2,north")
+  _ = warehouse.open("warehouse")
+  expect folder.read_text("records/N1.txt")
+    == earlier.replace("Result:  PASSED", "Result:  NOT PASSED (unknown to the wall)")
+}
+
 test "the record of a scanner that hasn't been run follows its deck and ballot" {
   folder = make_warehouse()
   var site = warehouse.open("warehouse")
