@@ -100,6 +100,45 @@ test "a record loses its pass if the wall no longer knows its scanner" {
     == earlier.replace("Result:  PASSED", "Result:  NOT PASSED (unknown to the wall)")
 }
 
+// What can happen to the folder while the wall is off.
+table Upset       | path: Str           | text: Str? {
+  history_removed | "wall.json"         | none
+  history_emptied | "wall.json"         | `{"scanners":{}}`
+  n1_leaves       | "scanners.csv"      | "scanner,deck\nN2,north"
+  both_listed     | "scanners.csv"      | "scanner,deck\nN1,north\nN2,north"
+  roster_broken   | "scanners.csv"      | "nonsense"
+  ballot_removed  | "ballots/north.csv" | none
+  ballot_broken   | "ballots/north.csv" | "nonsense"
+  ballot_mended   | "ballots/north.csv" | north_ballot
+}
+
+type Night = List<Upset> where it.size <= 4
+type Nights = List<Night> where it.size <= 4
+
+fn Upset.happen(self, folder: io.Folder) {
+  if @text is some(text) { folder.save(@path, text) } else { folder.remove(@path) }
+}
+
+test "whatever the wall starts with, a record passes only with its tile, and no other file changes" (
+  nights: Nights,
+) {
+  folder = make_warehouse()
+  _ = recorded(folder, north_result)
+  signed = folder.read_text("records/N1.txt")
+  folder.save("records/N1-signed.txt", signed)
+  folder.make_folders("records/old.txt")
+  for night in nights {
+    for upset in night { upset.happen(folder) }
+    site = warehouse.open("warehouse")
+    for id in ["N1", "N2"] {
+      shows_pass = site.wall.stations.get(id) is some(station) and station.status() is :passed
+      expect (results_in(folder, id) == ["Result:  PASSED"]) == shows_pass
+    }
+
+    expect site.save_failure is none and folder.read_text("records/N1-signed.txt") == signed
+  }
+}
+
 test "the record of a scanner that hasn't been run follows its deck and ballot" {
   folder = make_warehouse()
   var site = warehouse.open("warehouse")
