@@ -11,6 +11,8 @@ import ./report
 import ./scanner { Digests }
 import ./station { Station }
 
+const title = "BALLOT SCANNER TEST RECORD\n\n"
+
 // A record has to be worded again only if one of these has changed. A history only grows, so its
 // size stands for all of it.
 data Stamp { entries: Size, basis: Digests, deck: Text, hold: Hold? }
@@ -36,9 +38,12 @@ pub fn Records.update(edit self, folder: io.Folder, stations: Map<Text, Station>
   var failure: io.Error? = none
   for name in names {
     id = name.strip_suffix(".txt") else continue
-    station = stations.get(id) else continue
-    @on_file.add(id)
-    @keep_current(folder, id, station, times) catch e { failure = e }
+    if stations.get(id) is some(station) {
+      @on_file.add(id)
+      @keep_current(folder, id, station, times) catch e { failure = e }
+    } else {
+      disown(folder, id) catch e { failure = e }
+    }
   }
 
   if failure is some(e) { fail e }
@@ -62,8 +67,20 @@ fn Records.keep_current(edit self, folder: io.Folder, id: Str, station: Station,
   if folder.read(path) != text.bytes { folder.save(path, text) }
 }
 
+// Takes the pass off a record whose scanner has no history, as after wall.json is removed. The rest
+// stays, since it may be all that's left of that history. Staff may keep other files here too.
+fn disown(folder: io.Folder, id: Str) {
+  path = layout.record(id)
+  if folder.stat(path)?.kind != some(:file) { return }
+  text = folder.read(path).into_text() else return
+  pass = report.passed_line.text
+  if text.starts_with("{title}{report.scanner_line(id).text}\n") and text.contains(pass) {
+    folder.save(path, text.replace(pass, report.not_passed_line("unknown to the wall").text))
+  }
+}
+
 fn record_text(id: Str, station: Station, times: Zone) -> Text {
-  var text = "BALLOT SCANNER TEST RECORD\n\n"
+  var text = Text(title)
 
   // A name in a result file mustn't be able to add a line of its own.
   for line in report.details(id, station, times) {

@@ -41,14 +41,21 @@ fn earlier_findings(tested: Scanner, before: Size) -> List<Line> {
   })
 }
 
+pub fn scanner_line(id: Str) -> Line { Line { text: "Scanner: {id}", tone: :heading } }
+
+pub const passed_line = Line { text: "Result:  PASSED", tone: :good }
+
+pub fn not_passed_line(reason: Str) -> Line {
+  Line { text: "Result:  NOT PASSED ({reason})", tone: :bad }
+}
+
 // Everything that's known about a scanner.
 pub fn details(id: Str, station: Station, times: Zone) -> List<Line> {
   status = station.status()
-  result = if status is :passed { "PASSED" } else { "NOT PASSED ({status.label.lower_ascii()})" }
   var lines: List<Line> = [
-    Line { text: "Scanner: {id}", tone: :heading },
+    scanner_line(id),
     Line { text: "Deck:    {station.deck}" },
-    Line { text: "Result:  {result}", tone: if status is :passed { :good } else { :bad } },
+    if status is :passed { passed_line } else { not_passed_line(status.label.lower_ascii()) },
     Line { text: "Findings to acknowledge: {station.scanner.open_findings()}" },
   ]
 
