@@ -100,6 +100,14 @@ test "a record loses its pass if the wall no longer knows its scanner" {
     == earlier.replace("Result:  PASSED", "Result:  NOT PASSED (unknown to the wall)")
 }
 
+test "the record of a scanner that has left the roster still names its deck after a restart" {
+  folder = make_warehouse()
+  _ = recorded(folder, north_result)
+  folder.save("scanners.csv", "scanner,deck\nN2,north")
+  _ = warehouse.open("warehouse")
+  expect folder.read_text("records/N1.txt").contains("Deck:    north\n")
+}
+
 // What can happen to the folder while the wall is off.
 table Upset       | path: Str           | text: Str? {
   history_removed | "wall.json"         | none
