@@ -108,7 +108,7 @@ test "the record of a scanner that has left the roster still names its deck afte
   expect folder.read_text("records/N1.txt").contains("Deck:    north\n")
 }
 
-// What can happen to the folder while the wall is off.
+// What can happen to the folder.
 table Upset       | path: Str           | text: Str? {
   history_removed | "wall.json"         | none
   history_emptied | "wall.json"         | `{"scanners":{}}`
@@ -120,8 +120,8 @@ table Upset       | path: Str           | text: Str? {
   ballot_mended   | "ballots/north.csv" | north_ballot
 }
 
-type Night = List<Upset> where it.size <= 4
-type Nights = List<Night> where it.size <= 4
+type Upsets = List<Upset> where it.size <= 4
+type Nights = List<Upsets> where it.size <= 4
 
 fn Upset.happen(self, folder: io.Folder) {
   if @text is some(text) { folder.save(@path, text) } else { folder.remove(@path) }
@@ -145,6 +145,20 @@ test "whatever the wall starts with, a record passes only with its tile, and no 
 
     expect site.save_failure is none and folder.read_text("records/N1-signed.txt") == signed
   }
+}
+
+test "a restart by itself changes nothing in a record" (upsets: Upsets, is_correct: Bool) {
+  folder = make_warehouse()
+  var site = recorded(folder, if is_correct { Text(north_result) } else { swapped_result() })
+  for upset in upsets {
+    upset.happen(folder)
+    settle(edit site)
+  }
+
+  before = ["N1", "N2"].map(id => folder.read_text("records/{id}.txt"))
+  _ = take site
+  _ = warehouse.open("warehouse")
+  expect ["N1", "N2"].map(id => folder.read_text("records/{id}.txt")) == before
 }
 
 test "the record of a scanner that hasn't been run follows its deck and ballot" {
