@@ -11,6 +11,10 @@ pub fn ballot(name: Str) -> Text { "{ballots}/{name}.csv" }
 
 pub fn deck(name: Str) -> Text { "{decks}/{name}.csv" }
 
+pub fn parse_deck_path(path: Str) -> Text? {
+  Text(try (try path.strip_prefix("{decks}/")).strip_suffix(".csv"))
+}
+
 pub fn record(scanner: Str) -> Text { "{records}/{scanner}.txt" }
 
 pub fn result_file(scanner: Str, run: Int) -> Text { "{results}/{scanner}.run{run}.csv" }

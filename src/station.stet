@@ -19,10 +19,12 @@ pub table Status | label: Str {
   untested       | "NOT RUN"
 }
 
-pub data Station { scanner: Scanner, deck: Text = "", setup: Setup }
+pub data Station { scanner: Scanner, deck: Text, setup: Setup }
 
+// Until the roster names a deck, the station has the one that its scanner last depended on.
 pub fn Station.new(take scanner: Scanner) -> Station {
-  Station { scanner, setup: :held(:changing(layout.roster)) }
+  deck = scanner.basis.filter_map((path, _) => layout.parse_deck_path(path)).first() else ""
+  Station { scanner, deck, setup: :held(:changing(layout.roster)) }
 }
 
 // A hold hides a pass without withdrawing it, so a lost connection doesn't cost a day's testing.
