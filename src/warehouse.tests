@@ -64,6 +64,14 @@ test "a history that shows a pass with no run behind it is damaged" {
   expect open("warehouse") fails Refusal.damaged_history(_)
 }
 
+test "so is one with a wrong total that has no counts" {
+  folder = tested_warehouse()
+  edited = folder.read_text("wall.json")
+    .replace(`"expected":2,"reported":1`, `"expected":null,"reported":null`)
+  folder.save("wall.json", edited)
+  expect open("warehouse") fails Refusal.damaged_history(_)
+}
+
 test "a history that can't be read isn't taken for an empty one" {
   folder = make_warehouse()
   folder.make_folders("wall.json")
