@@ -1,4 +1,5 @@
 // The file of totals that a scanner writes after a run, and how it differs from what was expected.
+import json { Json }
 import ./ballot
 import ./rows { Invalid, Row }
 import ./totals { Total, Totals }
@@ -39,7 +40,14 @@ fn parse_count(digits: Str) -> Size? { Size.of(try digits.parse_digits(10)) }
 
 // `expected` is none for a total that isn't on the ballot, and `reported` for one that the scanner
 // left out. Neither is the same as zero.
-pub data Difference { total: Total, expected: Size?, reported: Size? }
+pub type Difference {
+  pub readonly total: Total,
+  pub readonly expected: Size?,
+  pub readonly reported: Size?,
+}
+  claim @expected != @reported
+
+pub Difference is Json
 
 pub fn differences(expected: Totals, reported: Totals) -> List<Difference> {
   claim result.is_empty() == (expected == reported)
