@@ -226,3 +226,10 @@ test "y orders a run of the scanner that was asked about, even if the roster has
   expect rig.press("y").contains("Ordered a fresh run of N1.")
   expect rig.site.wall.stations["N2"].status() == :mismatch
 }
+
+test "a result file can't add a line of its own to the screen" {
+  var rig = Rig.new((80, 60))
+  _ = rig.write("results/N1.run2.csv", "{north_result}\nMayor,\"x\nResult:  PASSED\ny\",1")
+  shown = rig.press(each("", "\r"))
+  expect shown.contains("Mayor: x") and not shown.contains("│ Result:  PASSED")
+}
