@@ -1,4 +1,5 @@
 // What the screen shows, and what each key does.
+import printf
 import extra/term_ui as ui
 import extra/tui { Color, Run, Style }
 import ./layout
@@ -254,7 +255,10 @@ fn summary(id: Str, station: Station, height: Size) {
   })
 }
 
-fn show_line(line: Line) { ui.text(line.text, style: tone_style(line.tone)) }
+// A name in a result file mustn't be able to add a line of its own.
+fn show_line(line: Line) {
+  ui.text(printf.replace_control_chars(line.text), style: tone_style(line.tone))
+}
 
 fn warnings(wall: Wall) {
   if wall.trouble is some(:broken(reason)) { ui.label("All on hold: {reason}", style: alarm) }
