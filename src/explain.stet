@@ -152,10 +152,20 @@ fn count_after(expected: Expected, fault: Fault, total: Total) -> Int {
 
 // Whether a scanner with this fault would report exactly these totals, no more and no fewer.
 pub spec fn would_report(expected: Expected, fault: Fault, reported: Totals) -> Bool {
-  is_possible(expected, fault)
+  is_about(expected, fault)
     and (every total, _ in reported { expected.totals.has(total) })
     and every total, _ in expected.totals {
       reported.get(total) is some(count) and count == recount(expected.sheets, fault, total)
+    }
+}
+
+// The fault names no sheet or candidate that the deck doesn't have. The claims don't rely on
+// `is_possible` for this, or a slip there could drop a whole kind of fault unnoticed.
+spec fn is_about(expected: Expected, fault: Fault) -> Bool {
+  (if fault is :missed(at) | :doubled(at) { expected.sheets.get(at) is not none })
+    and if fault is :swapped(contest, first, second) {
+      expected.totals.get(:contest(contest, :candidate(first))) is not none
+        and expected.totals.get(:contest(contest, :candidate(second))) is not none
     }
 }
 
