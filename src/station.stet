@@ -58,17 +58,6 @@ pub fn Station.follow(
   claim has_followed(old @scanner, self, setup, files, runs)
   claim @deck == old @deck
 
-  // A new run that matches does pass, once every file has settled.
-  claim if setup is :ready(plan)
-      and not is_changed(old @scanner.basis, files, plan.basis)
-      and runs.all(file => file.content is :settled(_)) {
-    every file in runs {
-      if file.run > old @scanner.last_run and is_highest(file, runs) and is_exact(file, plan) {
-        @status() is :passed
-      }
-    }
-  }
-
   newest_run = runs.map(file => file.run).max() else 0
   @scanner.follow_definitions(files, planned(setup), newest_run, now)
   @setup = setup
@@ -76,7 +65,7 @@ pub fn Station.follow(
   if read_runs(edit @scanner, id, plan, runs, now) is some(hold) { @setup = :held(hold) }
 }
 
-// All that one look may do to a scanner.
+// All that one look may do to a scanner, and what it has to.
 pub spec fn has_followed(
   before: Scanner,
   after: Station,
@@ -95,7 +84,21 @@ pub spec fn has_followed(
       starts_over(after.scanner, runs)
     } else {
       only_runs_matter(before, after.scanner, setup, runs)
+        and judges_new_run(before, after, setup, runs)
     }
+}
+
+// Once every file has settled, a new highest run is judged, and passes exactly if it matches.
+pub spec fn judges_new_run(before: Scanner, after: Station, setup: Setup, runs: [RunFile]) -> Bool {
+  if setup is :ready(plan) and runs.all(file => file.content is :settled(_)) {
+    every file in runs {
+      if file.run > before.last_run and is_highest(file, runs) {
+        after.scanner.last_run == file.run
+          and after.scanner.standing.is_judged
+          and (after.status() is :passed) == is_exact(file, plan)
+      }
+    }
+  }
 }
 
 // Not even a result that arrives in the same look gets past a change.
@@ -167,6 +170,7 @@ spec fn has_caught_up(before: Scanner, after: Scanner, plan: Plan, runs: [RunFil
       file.run == after.last_run
         and before.counts(file.run)
         and file.content is :settled(_)
+        and after.standing.is_judged
         and (after.standing is :passed) == is_exact(file, plan)
     })
 }

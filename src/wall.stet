@@ -63,6 +63,9 @@ pub fn Wall.follow(edit self, look: Look, now: Moment) {
     identical(@roster, definitions.read_roster(look.definitions))
   }
 
+  // A deck is on hold only for what's wrong with its files in this look.
+  claim are_holds_current(@setups, look.definitions)
+
   // A change sets aside the runs of each scanner that it concerns, and leaves the others alone.
   claim every id, after in @stations {
     has_followed(
@@ -181,10 +184,17 @@ spec fn are_by_deck(setups: Map<Text, Setup>) -> Bool {
   }
 }
 
+spec fn are_holds_current(setups: Map<Text, Setup>, files: Files) -> Bool {
+  every deck, setup in setups {
+    if setup is :held(_) { identical(setup, read_setup(files, deck)) }
+  }
+}
+
 // A plan is kept for as long as the files that it was made from stay the same.
 fn setups_for(roster: Roster, look: Look, earlier: Map<Text, Setup>) -> Map<Text, Setup> {
   claim every _, deck in roster { result.has(deck) }
   claim if are_by_deck(earlier) { are_by_deck(result) }
+  claim are_holds_current(result, look.definitions)
   claim every deck, setup in result {
     if setup is :ready(plan) {
       is_current(plan.basis, look.definitions)
