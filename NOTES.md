@@ -2,7 +2,11 @@
 
 ## Open questions
 - **What do the scanners really write?** SPEC.md gives no formats, so README.md defines plain CSV ones. A vendor's export would have to be converted.
-- **Which definition was a run made with?** A result file doesn't say. The wall takes it to be the one in force when the file arrives, so a run that's made before a change and copied in after it counts as fresh. The same goes for one that's made before an order. A scanner that's new to the wall, or whose definitions have never been valid, is judged on the files already there.
+- **Which definition was a run made with?** A result file doesn't say. The wall takes it to be the one in force when the file arrives, so a run that's made before a change and copied in after it counts as fresh. So does one that's made before an order, or an old file that's given a higher number. The wall could refuse a file whose time is too early, if the scanners' clocks can be trusted.
+- **Should a scanner's first run count if a ballot has changed since it arrived?** A scanner that's new to the wall, or whose definitions have never been valid, is judged on the files already there, and can pass on them. Setting those aside would mean a rerun after every typo in a first deck.
+- **Should a run that doesn't count still give a finding?** One that arrives after a higher-numbered run, or is set aside unjudged, leaves no trace even if its totals are wrong. So a pass that's misnamed run11 hides a failed run2. The wall could judge every file, and hold the pass until staff have seen it.
+- **Should the wall start without wall.json if there are records?** It does, and then old results pass again and the records lose their histories. It could refuse, until staff move the records away.
+- **Can candidates be swapped on just one ballot of a mixed deck?** The wall takes a swap to be on all of them. A swap on one gets no explanation, and if the two tie on that ballot alone, it passes with no warning. A deck for each ballot avoids both.
 - **Do unused votes need a total?** SPEC.md names only blank contests and too many choices. One mark in a vote-for-two contest counts for that candidate, and the unused vote is counted nowhere.
 - **Who acknowledged a finding?** The wall reads single keys, so it keeps the time and no name. A record has a line to sign.
 
@@ -16,20 +20,21 @@
 7. While the wall runs, a saved record doesn't go on saying "passed" for a scanner that has lost its pass.
 
 ## Other rules
-- Any change to a ballot file's bytes counts, even one that leaves the totals alone or makes the file invalid. So does a change to the deck, or a move to another deck. Changing it back doesn't restore a pass.
+- Any change to a ballot file's bytes counts, even one that leaves the totals alone or makes the file invalid. So does a change to the deck, or a move to another deck, once that deck is valid. Changing it back doesn't restore a pass.
 - A change sets aside every run that's in results/ when it's noticed, judged or not, since nothing says which came first.
 - An order for a fresh run also sets aside every run that's in results/, even a first run or one that answers an earlier order. A run that's set aside unjudged gives no finding of its own. The order is refused if results/ can't be listed.
 - A definition that's missing or can't be read only puts a scanner on hold. Its pass returns if the file comes back unchanged.
-- The wall looks once a second, and acts on a file when two looks agree. It takes two quick looks as it starts, and two as it stops. A change that's undone before two looks agree, or while the wall is off, doesn't count.
+- The wall looks once a second, and acts on a file when two looks agree. It takes two quick looks as it starts, and two as it stops. A change that's undone before two looks agree, or while the wall is off or can't list one of its folders, doesn't count.
 - The run with the highest number counts, whether or not it was ordered. New runs are judged in order, and a file with a lower number than the latest is ignored.
 - If the latest run's file changes, it's judged again, and the history keeps both verdicts. If it's removed, the verdict stands.
 - A total that's missing from a result, or isn't on the ballot, is a mismatch even at zero. A total that's listed twice makes a bad file. Names have to match exactly, apart from spaces around them.
+- Blank lines and rows of empty cells are skipped, but a line of only spaces makes a file invalid.
 - Contests with the same name on several of a deck's ballots are added together, and must have the same candidates and vote-for.
 - A deck with no sheets is refused. One in which two candidates of a contest tie can pass, with a warning that a swap wouldn't show.
 - Faults are never combined. If several sheets would each account for the difference, all are named.
 - A finding is a mismatch, a bad file, or a change that sets runs aside. It stays open until it's acknowledged, but doesn't block a fresh run, a pass or a record.
 - A record can be saved for a scanner that hasn't passed, and says so. It says PASSED only while the tile does, so not during READING or ON HOLD. The wall overwrites any edit to one, so print it to sign it.
-- A scanner that leaves scanners.csv keeps its history, and is on hold until it returns.
+- A scanner that leaves scanners.csv keeps its history, and is on hold until it returns. It has no tile, so its findings can't be seen on the screen or acknowledged until then.
 - A file in results/ that's misnamed, or for an unlisted scanner, is pointed out and ignored. Names that begin with a dot are skipped, and symbolic links inside the folder aren't followed.
 - If the history or a record can't be updated, the wall says so, carries on and tries again each second. If it still can't at the end, it exits with 1.
 - If the folder itself is moved or replaced while the wall runs, every scanner is on hold and nothing is saved until it's back. To follow the new one, start the wall again.
