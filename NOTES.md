@@ -1,14 +1,8 @@
 # Notes
 
 ## Open questions
-- **What do the scanners really write?** SPEC.md gives no formats, so README.md defines plain CSV ones. A vendor's export would have to be converted.
-- **Which definition was a run made with?** A result file doesn't say. The wall takes it to be the one in force when the file arrives, so a run that's made before a change and copied in after it counts as fresh. So does one that's made before an order, or an old file that's given a higher number. The wall could refuse a file whose time is too early, if the scanners' clocks can be trusted.
-- **Should a scanner's first run count if a ballot has changed since it arrived?** A scanner that's new to the wall, or whose definitions have never been valid, is judged on the files already there, and can pass on them. Setting those aside would mean a rerun after every typo in a first deck.
 - **Should a run that doesn't count still give a finding?** One that arrives after a higher-numbered run, or is set aside unjudged, leaves no trace even if its totals are wrong. So a pass that's misnamed run11 hides a failed run2. The wall could judge every file, and hold the pass until staff have seen it.
 - **Should the wall start without wall.json if there are records?** It does, and then old results pass again and the records lose their histories. It could refuse, until staff move the records away.
-- **Can candidates be swapped on just one ballot of a mixed deck?** The wall takes a swap to be on all of them. A swap on one gets no explanation, and if the two tie on that ballot alone, it passes with no warning. A deck for each ballot avoids both.
-- **Do unused votes need a total?** SPEC.md names only blank contests and too many choices. One mark in a vote-for-two contest counts for that candidate, and the unused vote is counted nowhere.
-- **Who acknowledged a finding?** The wall reads single keys, so it keeps the time and no name. A record has a line to sign.
 
 ## Rules that must always hold
 1. The expected totals are what the test ballots say. A contest with no marks counts as blank, and one with too many counts as an overvote and for no candidate.
@@ -30,9 +24,11 @@
 - A total that's missing from a result, or isn't on the ballot, is a mismatch even at zero. A total that's listed twice makes a bad file. Names have to match exactly, apart from spaces around them.
 - Blank lines and rows of empty cells are skipped, but a line of only spaces makes a file invalid.
 - Contests with the same name on several of a deck's ballots are added together, and must have the same candidates and vote-for.
-- A deck with no sheets is refused. One in which two candidates of a contest tie can pass, with a warning that a swap wouldn't show.
-- Faults are never combined. If several sheets would each account for the difference, all are named.
-- A finding is a mismatch, a bad file, or a change that sets runs aside. It stays open until it's acknowledged, but doesn't block a fresh run, a pass or a record.
+- One mark in a vote-for-two contest counts for that candidate, and the unused vote has no total.
+- A deck with no sheets is refused. One in which two candidates of a contest tie can pass, with a warning that a swap wouldn't show. If the contest is on several of its ballots, there's also a warning for each ballot on whose own sheets they tie.
+- Where a contest is on several of a deck's ballots, two candidates can be swapped on all of them, or on one alone. The explanation says which.
+- Faults are never combined. If several sheets or swaps would each account for the difference, all are named.
+- A finding is a mismatch, a bad file, or a change that sets runs aside. It stays open until it's acknowledged, but doesn't block a fresh run, a pass or a record. An acknowledgment keeps its time and no name, since the record has a line to sign.
 - A record can be saved for a scanner that hasn't passed, and says so. It says PASSED only while the tile does, so not during READING or ON HOLD. The wall overwrites any edit to one, so print it to sign it.
 - A scanner that leaves scanners.csv keeps its history, and is on hold until it returns. It has no tile, so its findings can't be seen on the screen or acknowledged until then.
 - A file in results/ that's misnamed, or for an unlisted scanner, is pointed out and ignored. Names that begin with a dot are skipped, and symbolic links inside the folder aren't followed.
