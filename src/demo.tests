@@ -1,0 +1,131 @@
+// What staff would see with a copy of demo/.
+import io
+import system { FakeDisk }
+import extra/term_ui as ui
+import ./station { Status }
+import ./view { Screen }
+import ./warehouse { Warehouse }
+
+with Fs, Disk, FileInfo, FileControl = FakeDisk.new()
+
+const demo_files = embed "../demo/"
+const right: Str = embed "../demo/results/S-01.run1.csv"
+
+// Sheet 4 was missed.
+const wrong: Str = embed "../demo/results/S-02.run1.csv"
+
+fn copy_demo() {
+  for name in ["ballots", "decks", "results"] { io.make_folders("demo/{name}") }
+  for (path, bytes) in demo_files { demo().save(path, bytes) }
+}
+
+fn demo() -> io.Folder { io.Folder.open_to_edit("demo") }
+
+fn start() -> Warehouse { warehouse.open("demo") }
+
+fn start_fresh() -> Warehouse {
+  copy_demo()
+  start()
+}
+
+fn quit(take site: Warehouse) { site.finish() }
+
+fn Warehouse.settle(edit self) {
+  @refresh()
+  @refresh()
+}
+
+fn Warehouse.receive(edit self, name: Str, text: Str) {
+  demo().save("results/{name}.csv", text)
+  @settle()
+}
+
+// The tile's status, and the number of open findings.
+fn Warehouse.tile(self, id: Str) -> (Status, Size) {
+  (@wall.stations[id].status(), @wall.stations[id].scanner.open_findings())
+}
+
+// Returns the text on the screen after these keys are typed, with this scanner selected.
+fn Warehouse.press(edit self, id: Str, keys: Str = "") -> Text {
+  var screen = Screen { selected: id }, session = ui.Session.new((120, 80), view.theme)
+  var shown = ""
+  for typed in ["", keys] {
+    session.send_keys(typed)
+    shown = session
+      .render((edit provider) => with ui.View = edit provider { view.show(edit screen, edit self) })
+      .text()
+  }
+
+  shown
+}
+
+fn Warehouse.details(edit self, id: Str) -> Text { @press(id, "\r") }
+
+fn record(id: Str) -> Text { demo().read_text("records/{id}.txt") }
+
+test "a failed run can't hide behind a pass with a higher number" {
+  var site = start_fresh()
+  site.receive("S-05.run11", right)
+  site.save_record("S-05")
+  site.receive("S-05.run2", wrong)
+  expect site.tile("S-05") == (:ordered, 1)
+  expect record("S-05").contains("Result:  NOT PASSED (run again)")
+  for text in [site.press("S-05"), record("S-05")] {
+    expect text.contains("Run 2 (doesn't count): 4 totals are wrong. The pass is lost.")
+    expect text.contains("Possible cause: Sheet 4 was missed.")
+    expect text.contains("Mayor: Ben Ruiz - expected 2, got 1")
+  }
+
+  _ = site.press("S-05", "a")
+  quit(site)
+  site = start()
+  expect site.tile("S-05") == (:ordered, 0) and site.details("S-05").count("Run 2") == 1
+  expect site.press("S-05").contains(each("The pass is lost.", "Waiting for results/S-05.run12"))
+
+  site.receive("S-05.run3", right)
+  expect site.tile("S-05") == (:ordered, 0)
+  site.receive("S-05.run12", right)
+  expect site.tile("S-05") == (:passed, 0)
+}
+
+test "a matching run with a lower number only goes into the history" {
+  var site = start_fresh()
+  site.receive("S-05.run11", right)
+  site.receive("S-05.run2", right)
+  expect site.tile("S-05") == (:passed, 0)
+  expect site.press("S-05").contains("Run 11: every total matches.")
+  expect site.details("S-05").contains("Run 2 (doesn't count): every total matches.")
+}
+
+test "a wrong result that overwrites an older run takes the pass" {
+  var site = start_fresh()
+  site.receive("S-01.run2", right)
+  site.receive("S-01.run1", wrong)
+  expect site.tile("S-01") == (:ordered, 1)
+  expect site.press("S-01").contains("Waiting for results/S-01.run3.csv.")
+  expect site.details("S-01").contains("Run 1: every total matches.")
+  expect site.details("S-01").contains("Run 1 (doesn't count): 4 totals are wrong.")
+}
+
+test "files that are found together are judged in order of number" {
+  quit(start_fresh())
+  demo().save("results/S-01.run1.csv", wrong)
+  demo().save("results/S-01.run2.csv", right)
+  var site = start()
+  expect site.tile("S-01") == (:passed, 1)
+  expect site.press("S-01").contains("Run 2: every total matches.")
+  expect site.press("S-01").contains("Earlier: Run 1: 4 totals are wrong.")
+}
+
+test "a wrong run gives a finding even if an order sets it aside first" {
+  var site = start_fresh()
+  demo().save("results/S-01.run2.csv", wrong)
+  _ = site.press("S-01", "ry")
+  site.settle()
+  expect site.tile("S-01") == (:ordered, 1)
+  expect site.press("S-01").contains("Run 2 (doesn't count): 4 totals are wrong.")
+  expect site.press("S-01").contains("Waiting for results/S-01.run3.csv.")
+
+  site.receive("S-01.run3", right)
+  expect site.tile("S-01") == (:passed, 1)
+}
