@@ -5,7 +5,7 @@ import io
 import json { Json }
 import system { FakeDisk }
 import ./samples
-import ./scanner { Scanner }
+import ./scanner { Scanner, Standing }
 import ./warehouse { Warehouse }
 
 with Fs, Disk, FileInfo, FileControl = FakeDisk.new()
@@ -24,9 +24,12 @@ type Edition = original | revised
 // What someone else may do to wall.json.
 type Mishap = removed | cut_short | morning_copy
 
+type RunNumber = Int where 1 <= it <= 4
+
 type Action =
   | run(Machine, Output)
   | overwrite_last_run(Machine, Output)
+  | put_run(Machine, RunNumber, Output?)
   | put_ballot(Ward, Edition?)
   | move(Machine, Ward)
   | order(Machine)
@@ -40,45 +43,70 @@ type Looks = Int where 0 <= it <= 2
 data Step { action: Action, then: Looks }
 type Day = List<Step> where it.size <= 16
 
-// What's in the folder, by ward and by machine.
+// What's in the folder, by ward and by machine. A machine's runs begin with run 1, and have none
+// where there's no file.
 data Contents {
   ballots: [Edition?; 2] = [some(Edition.original); 2],
   decks: [Ward; 2] = [Ward.north; 2],
-  runs: [List<Output>; 2] = [[Output.right_for(:north)], [Output.right_for(:north)]],
+  runs: [List<Output?>; 2] = [[some(Output.right_for(:north))], [some(Output.right_for(:north))]],
 }
 
-// What the rules say about one machine. `judged` is the output of the run that counts, if one does.
+fn Contents.newest_run(self, machine: Machine) -> Int {
+  if @runs[Int(machine)].find_last_where(file => file is not none) is some(at) { at + 1 } else { 0 }
+}
+
+// What a history says of a result.
+data Ruling { run: Int, counts: Bool, matches: Bool }
+
+// What the rules say about one machine. `judged` has what each run's file held when last judged.
 data Model {
   ward: Ward = :north,
   edition: Edition = :original,
   runs_done: Int = 1,
-  judged: Output? = some(Output.right_for(:north)),
+  standing: Standing = :passed,
+  judged: Map<Int, Output> = Map.of_pairs([(1, Output.right_for(:north))]),
+  rulings: List<Ruling> = [Ruling { run: 1, counts: true, matches: true }],
   findings: Int = 0,
   is_held: Bool = false,
 }
 
-fn Model.shows_pass(self) -> Bool { not @is_held and @judged == some(Output.right_for(@ward)) }
+fn Model.shows_pass(self) -> Bool { not @is_held and @standing is :passed }
+
+fn Model.is_waiting(self) -> Bool { @standing is :ordered | :withdrawn | :outdated }
 
 // `earlier` is what the look before this one saw.
 fn Model.look(edit self, machine: Machine, earlier: Contents, current: Contents) {
-  runs = current.runs[Int(machine)]
   ward = current.decks[Int(machine)]
   @is_held = earlier.decks != current.decks or steady_ballot(ward, earlier, current) is none
   tested_with = (@ward, @edition)
   if not @is_held { @ward = ward }
   @edition = steady_ballot(@ward, earlier, current) else @edition
-  if (@ward, @edition) != tested_with {
-    if @judged is not none or runs.size > @runs_done { @findings += 1 }
-    (@runs_done, @judged) = (runs.size, none)
+  newest_run = current.newest_run(machine)
+  if (@ward, @edition) != tested_with and (not @is_waiting() or newest_run > @runs_done) {
+    @findings += 1
+    @standing = if @standing is :passed { :withdrawn } else { :outdated }
+    @runs_done = max(@runs_done, newest_run)
   }
 
-  for at, output in runs {
-    is_new = at >= @runs_done
-    if not is_new and (at + 1 < @runs_done or @judged is none) { continue }
-    if earlier.runs[Int(machine)].get(at) != some(output) { @is_held = true }
+  for at, file in current.runs[Int(machine)] {
+    output = file else continue
+    if earlier.runs[Int(machine)].get(at) != some(file) { @is_held = true }
     if @is_held { return }
-    if (is_new or @judged != some(output)) and output != :right_for(@ward) { @findings += 1 }
-    (@runs_done, @judged) = (at + 1, output)
+    if @judged.get(at + 1) != some(output) { @judge(at + 1, output) }
+  }
+}
+
+fn Model.judge(edit self, run: Int, output: Output) {
+  counts = run > @runs_done or (run == @runs_done and not @is_waiting())
+  matches = output == :right_for(@ward)
+  @judged[run] = output
+  @rulings.push(Ruling { run, counts, matches })
+  if not matches { @findings += 1 }
+  if counts {
+    @runs_done = run
+    @standing = if matches { :passed } else if output is :garbled { :unreadable } else { :mismatch }
+  } else if not matches and @standing is :passed {
+    @standing = :ordered
   }
 }
 
@@ -100,13 +128,17 @@ fn World.look(edit self) {
   @last_seen = @contents
 }
 
-fn World.write_last_run(self, machine: Machine) {
-  runs = @contents.runs[Int(machine)]
-  @folder.save("results/{machine.name}.run{runs.size}.csv", match runs[runs.size - 1] {
-    :right_for(:north) => samples.north_result
-    :right_for(:south) => samples.south_result
-    :garbled => "garbled"
-  })
+fn World.put_run(edit self, machine: Machine, run: Int, output: Output?) {
+  edit runs = @contents.runs[Int(machine)]
+  while runs.size < run { runs.push(none) }
+  runs[run - 1] = output
+  path = "results/{machine.name}.run{run}.csv"
+  match output {
+    some(:right_for(:north)) => @folder.save(path, samples.north_result)
+    some(:right_for(:south)) => @folder.save(path, samples.south_result)
+    some(:garbled) => @folder.save(path, "garbled")
+    none => @folder.remove(path)
+  }
 }
 
 fn World.write_roster(self) {
@@ -149,14 +181,10 @@ fn World.refresh(edit self, edit site: Warehouse) {
 
 fn World.act(edit self, take site: Warehouse, action: Action) -> Warehouse {
   match action {
-    :run(machine, output) => {
-      @contents.runs[Int(machine)].push(output)
-      @write_last_run(machine)
-    }
-    :overwrite_last_run(machine, output) => {
-      _ = @contents.runs[Int(machine)].pop()
-      return @act(site, :run(machine, output))
-    }
+    :run(machine, output) => @put_run(machine, @contents.runs[Int(machine)].size + 1, output)
+    :overwrite_last_run(machine, output) =>
+      @put_run(machine, @contents.runs[Int(machine)].size, output)
+    :put_run(machine, run, output) => @put_run(machine, run, output)
     :put_ballot(ward, edition) => {
       @contents.ballots[Int(ward)] = edition
       @write_ballot(ward)
@@ -167,8 +195,9 @@ fn World.act(edit self, take site: Warehouse, action: Action) -> Warehouse {
     }
     :order(machine) => {
       _ = site.order_run(machine.name)
-      @models[Int(machine)].runs_done = @contents.runs[Int(machine)].size
-      @models[Int(machine)].judged = none
+      edit model = @models[Int(machine)]
+      model.runs_done = max(model.runs_done, @contents.newest_run(machine))
+      model.standing = :ordered
     }
     :acknowledge(machine) => {
       expect site.acknowledge(machine.name) == @models[Int(machine)].findings
@@ -203,23 +232,37 @@ data History { scanners: Map<Text, Scanner> }
 
 History is Json
 
+fn rulings_in(record: Str) -> List<Ruling> {
+  record.lines().filter_map(line => {
+    (name, outcome) = (try line.cut_text("UTC  Run ").1).cut(':')
+    Ruling {
+      run: try name.cut(' ').0.to_int(),
+      counts: not name.ends_with("(doesn't count)"),
+      matches: (try outcome).contains("every total matches"),
+    }
+  })
+}
+
 fn World.check(self, site: Warehouse) {
   history = json.decode_strict<History>(@folder.read("wall.json"))
   for machine in Machine.all {
     model = @models[Int(machine)]
     station = site.wall.stations[machine.name]
+    record = @folder.read_text("records/{machine.name}.txt")
     expect (station.status() is :passed) == model.shows_pass()
+    expect (station.status() is :reading | :on_hold) == model.is_held
+    expect station.scanner.standing == model.standing
     expect station.scanner.open_findings() == model.findings
     expect history.scanners[machine.name] == station.scanner
-    expect @folder.read_text("records/{machine.name}.txt").contains("Result:  PASSED")
-      == model.shows_pass()
+    expect record.contains("Result:  PASSED") == model.shows_pass()
+    expect rulings_in(record) == model.rulings
   }
 }
 
 test "however hurried the day, the wall and its records agree with a plain model" (day: Day) {
   var world = World { folder: samples.make_warehouse() }
   world.write_roster()
-  for machine in Machine.all { world.write_last_run(machine) }
+  for machine in Machine.all { world.put_run(machine, 1, Output.right_for(:north)) }
   var site = warehouse.open("warehouse")
   for machine in Machine.all { site.save_record(machine.name) }
   world.morning_history = world.folder.read_text("wall.json")
