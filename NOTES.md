@@ -1,7 +1,6 @@
 # Notes
 
 ## Open questions
-- **Should a run that doesn't count still give a finding?** One that arrives after a higher-numbered run, or is set aside unjudged, leaves no trace even if its totals are wrong. So a pass that's misnamed run11 hides a failed run2. The wall could judge every file, and hold the pass until staff have seen it.
 - **Should the wall start without wall.json if there are records?** It does, and then old results pass again and the records lose their histories. It could refuse, until staff move the records away.
 
 ## Rules that must always hold
@@ -12,15 +11,19 @@
 5. After a withdrawal, or an order for a fresh run, an old result never passes the scanner again.
 6. No finding or acknowledgment is lost, even if the wall is restarted.
 7. While the wall runs, a saved record doesn't go on saying "passed" for a scanner that has lost its pass.
+8. Every result that the wall judges is in the scanner's history, and no wrong one goes without a finding.
+9. A run that doesn't count never gives a scanner a pass.
 
 ## Other rules
 - Any change to a ballot file's bytes counts, even one that leaves the totals alone or makes the file invalid. So does a change to the deck, or a move to another deck, once that deck is valid. Changing it back doesn't restore a pass.
 - A change sets aside every run that's in results/ when it's noticed, judged or not, since nothing says which came first.
-- An order for a fresh run also sets aside every run that's in results/, even a first run or one that answers an earlier order. A run that's set aside unjudged gives no finding of its own. The order is refused if results/ can't be listed.
+- An order for a fresh run also sets aside every run that's in results/, even a first run or one that answers an earlier order. The order is refused if results/ can't be listed.
 - A definition that's missing or can't be read only puts a scanner on hold. Its pass returns if the file comes back unchanged.
 - The wall looks once a second, and acts on a file when two looks agree. It takes two quick looks as it starts, and two as it stops. A change that's undone before two looks agree, or while the wall is off or can't list one of its folders, doesn't count.
-- The run with the highest number counts, whether or not it was ordered. New runs are judged in order, and a file with a lower number than the latest is ignored.
-- If the latest run's file changes, it's judged again, and the history keeps both verdicts. If it's removed, the verdict stands.
+- The run with the highest number counts, whether or not it was ordered. One with a lower number, or one that was set aside, doesn't count.
+- Every result file of a listed scanner is judged against its current deck, when it's first found and whenever its contents change, and the history keeps each verdict. A restart or a ballot change doesn't judge it again. If it's removed, or put back unchanged, the verdict stands.
+- Files that are found together are judged in order of number. They wait out a hold. One that's being written or can't be read holds the scanner and its higher runs, even if it doesn't count.
+- A run that doesn't count is marked so in the history and the record. If it's a mismatch or a bad file, it opens a finding. A scanner that had passed then shows RUN AGAIN, and needs a higher run than the one that it passed on. Any other keeps its standing.
 - A total that's missing from a result, or isn't on the ballot, is a mismatch even at zero. A total that's listed twice makes a bad file. Names have to match exactly, apart from spaces around them.
 - Blank lines and rows of empty cells are skipped, but a line of only spaces makes a file invalid.
 - Contests with the same name on several of a deck's ballots are added together, and must have the same candidates and vote-for.
@@ -31,7 +34,7 @@
 - A finding is a mismatch, a bad file, or a change that sets runs aside. It stays open until it's acknowledged, but doesn't block a fresh run, a pass or a record. An acknowledgment keeps its time and no name, since the record has a line to sign.
 - A record can be saved for a scanner that hasn't passed, and says so. It says PASSED only while the tile does, so not during READING or ON HOLD. The wall overwrites any edit to one, so print it to sign it.
 - A scanner that leaves scanners.csv keeps its history, and is on hold until it returns. It has no tile, so its findings can't be seen on the screen or acknowledged until then.
-- A file in results/ that's misnamed, or for an unlisted scanner, is pointed out and ignored. Names that begin with a dot are skipped, and symbolic links inside the folder aren't followed.
+- A file in results/ that's misnamed, or for an unlisted scanner, is ignored, and pointed out unless it's a run that has stopped counting. Names that begin with a dot are skipped, and symbolic links inside the folder aren't followed.
 - If the history or a record can't be updated, the wall says so, carries on and tries again each second. If it still can't at the end, it exits with 1.
 - If the folder itself is moved or replaced while the wall runs, every scanner is on hold and nothing is saved until it's back. To follow the new one, start the wall again.
 - The wall won't start if wall.json is damaged, or another wall has the folder. If wall.json is removed or changed while the wall runs, the wall writes it again. Removing it while the wall is off makes every scanner new to it, and rewrites the records. The record of a scanner that the wall doesn't know loses its pass, and keeps the rest.

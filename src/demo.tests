@@ -129,3 +129,25 @@ test "a wrong run gives a finding even if an order sets it aside first" {
   site.receive("S-01.run3", right)
   expect site.tile("S-01") == (:passed, 1)
 }
+
+// This was saved by a wall that didn't yet judge the runs that don't count.
+const earlier_history = """
+  \{"scanners":\{"S-05":\{"standing":"passed","basis":\{
+  "decks/ward-1.csv":"8e164c887c961571638253bf19dc71431ee5abdda067af43bde633856f454ede",
+  "ballots/ward-1.csv":"a09a1b305d44294527f0f09bce2247a07870d77357b56222bbf35aa2a974b566"},
+  "last_run":11,"last_digest":"75ae7c495e61dc867c1e6bb4c1d929901aa41e3f142f45a5dfdacd8e3162deb0",
+  "history":[\{"time":"2027-01-07T12:15:06.735866Z","event":\{"judged":
+  [11,"75ae7c495e61dc867c1e6bb4c1d929901aa41e3f142f45a5dfdacd8e3162deb0","exact"]}}]}}}
+  """
+
+test "an older wall.json opens, and the files that it lacks are judged" {
+  copy_demo()
+  demo().save("wall.json", earlier_history)
+  demo().save("results/S-05.run11.csv", right)
+  expect start().tile("S-05") == (:passed, 0)
+
+  demo().save("wall.json", earlier_history)
+  demo().save("results/S-05.run2.csv", wrong)
+  var site = start()
+  expect site.tile("S-05") == (:ordered, 1) and site.details("S-05").count("Run 11") == 1
+}

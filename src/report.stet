@@ -7,7 +7,7 @@ import ./results { Difference }
 import ./scanner { Event, Scanner }
 import ./station { Station }
 import ./totals { Expected }
-import ./verdict { Mismatch }
+import ./verdict { Mismatch, Verdict }
 
 pub type Tone = plain | heading | good | bad | advice
 
@@ -22,8 +22,7 @@ pub fn summary(id: Str, station: Station) -> List<Line> {
   }
 
   waiting = Line { text: "Waiting for {layout.result_file(id, tested.next_run())}." }
-  latest = tested.history.find_last_where(entry => entry.event is not :acknowledged(_))
-    else return [waiting]
+  latest = leading_entry(tested) else return [waiting]
   event = tested.history[latest].event
   var lines: List<Line> = [headline(event)]
   if not tested.standing.is_judged { lines.push(waiting) }
@@ -32,6 +31,19 @@ pub fn summary(id: Str, station: Station) -> List<Line> {
   }
 
   lines + particulars(event) + earlier_findings(tested, latest)
+}
+
+// The position of the latest entry that's an open finding, or that gave the scanner its standing.
+fn leading_entry(tested: Scanner) -> Size? {
+  deciding = tested.history.find_last_where(entry => {
+    entry.event is not :acknowledged(_) | :uncounted(_, _, _, false)
+  })
+
+  if tested.open_finding_positions().last() is some(open) and open > (deciding else -1) {
+    return open
+  }
+
+  deciding
 }
 
 // Staff have to see a finding to acknowledge it, even if a later run has passed.
@@ -139,7 +151,7 @@ fn history(id: Str, tested: Scanner, times: Zone) -> List<Line> {
     lines.push(Line { ..first, text: "  {time}  {first.text}" })
 
     var below = particulars(entry.event)
-    if entry.event is :judged(run, digest, _) {
+    if entry.event is :judged(run, digest, _) | :uncounted(run, digest, _, _) {
       below += fingerprint(layout.result_file(id, run), digest)
     }
 
@@ -151,14 +163,11 @@ fn history(id: Str, tested: Scanner, times: Zone) -> List<Line> {
 
 fn headline(event: Event) -> Line {
   match event {
-    :judged(run, _, :exact) => Line { text: "Run {run}: every total matches.", tone: :good }
-    :judged(run, _, :mismatch(found)) => {
-      wrong = found.differences.size.with_noun("total is", "totals are")
-      Line { text: "Run {run}: {wrong} wrong.", tone: :bad }
-    }
-    :judged(run, _, :unreadable(reason)) => Line {
-      text: "Run {run}: the result file can't be used: {reason}.",
-      tone: :bad,
+    :judged(run, _, outcome) => verdict_line("Run {run}", outcome)
+    :uncounted(run, _, outcome, took_pass) => {
+      var line = verdict_line("Run {run} (doesn't count)", outcome)
+      if took_pass { line.text.add(" The pass is lost.") }
+      line
     }
     :withdrawn(change) => Line {
       text: "The pass is withdrawn: {change.files.join(", ")} changed.",
@@ -175,8 +184,22 @@ fn headline(event: Event) -> Line {
   }
 }
 
+fn verdict_line(run: Str, outcome: Verdict) -> Line {
+  match outcome {
+    :exact => Line { text: "{run}: every total matches.", tone: :good }
+    :mismatch(found) => {
+      wrong = found.differences.size.with_noun("total is", "totals are")
+      Line { text: "{run}: {wrong} wrong.", tone: :bad }
+    }
+    :unreadable(reason) => Line {
+      text: "{run}: the result file can't be used: {reason}.",
+      tone: :bad,
+    }
+  }
+}
+
 fn particulars(event: Event) -> List<Line> {
-  :judged(_, _, :mismatch(found)) = event else return []
+  :judged(_, _, :mismatch(found)) | :uncounted(_, _, :mismatch(found), _) = event else return []
   causes(found) + found.differences.map(difference => Line { text: "  {difference.describe()}" })
 }
 

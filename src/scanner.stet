@@ -26,6 +26,8 @@ pub table Standing | is_judged: Bool {
 
 pub type Event =
   | judged(run: Size, digest: Digest, verdict: Verdict)
+  // A run that was judged although it's below the latest, or was set aside.
+  | uncounted(run: Size, digest: Digest, verdict: Verdict, took_pass: Bool)
   | withdrawn(Change)
   | outdated(Change)
   | ordered(next_run: Int)
@@ -46,9 +48,9 @@ pub type Scanner {
 }
   // A pass depends on some definitions, so there's always something to withdraw it for.
   claim @standing is not :passed or not @basis.is_empty()
-  // It's also in the history, as a run that matched with only acknowledgments after it.
+  // It's also in the history, as a run that matched with nothing after it that could take it away.
   claim @standing is not :passed
-    or (@history.last_where(entry => entry.event is not :acknowledged(_)) is some(latest)
+    or (@history.last_where(entry => not entry.event.is_harmless()) is some(latest)
       and latest.event == :judged(@last_run, @last_digest, :exact))
   claim every method except [follow_definitions] { @basis == old @basis }
   claim every method { @continues(old self) }
@@ -70,7 +72,8 @@ pub fn Scanner.new() -> Scanner { Scanner {} }
 
 pub fn Scanner.next_run(self) -> Int { @last_run + 1 }
 
-// The latest run goes on counting, so that its file is judged again if it changes.
+// Only a run that counts can pass the scanner. The latest goes on counting, even if its file
+// changes.
 pub fn Scanner.counts(self, run: Size) -> Bool {
   run > @last_run or (run == @last_run and @standing.is_judged)
 }
@@ -103,8 +106,37 @@ pub fn Scanner.read_run(
   @history.push(Entry { time: now, event: :judged(run, digest, outcome) })
 }
 
+// Such a run can only tell against the scanner.
+pub fn Scanner.read_uncounted_run(
+  edit self,
+  plan: Plan,
+  run: Size,
+  digest: Digest,
+  report: Report,
+  now: Moment,
+) {
+  require not @counts(run)
+  require plan.basis == @basis
+  claim @has_read(run, digest) and @last_run == old @last_run
+  claim @is_open((old @history).size) == not matches_exactly(plan.expected, report)
+  claim if old @standing is :passed and not matches_exactly(plan.expected, report) {
+    @standing is :ordered
+  } else {
+    @standing == old @standing
+  }
+
+  outcome = verdict.judge(plan.expected, report)
+  took_pass = @standing is :passed and outcome is not :exact
+  if took_pass { @standing = :ordered }
+  @history.push(Entry { time: now, event: :uncounted(run, digest, outcome, took_pass) })
+}
+
+// Whether this run's file had these contents when it was last judged.
 pub fn Scanner.has_read(self, run: Size, digest: Digest) -> Bool {
-  run == @last_run and digest == @last_digest
+  run <= @last_run
+    and @history.last_where(entry => entry.event.is_about(run)) is some(latest)
+    and latest.event is :judged(_, known, _) | :uncounted(_, known, _, _)
+    and known == digest
 }
 
 // Catches up with the definitions. `files` has all those that can be read now, and `planned` is the
@@ -194,9 +226,15 @@ fn Scanner.can_order_run(self, newest_run: Size) -> Bool {
   newest_run > @last_run or @standing is not :untested | :ordered
 }
 
+fn Event.is_about(self, run: Size) -> Bool {
+  self is :judged(number, _, _) | :uncounted(number, _, _, _) and number == run
+}
+
+fn Event.is_harmless(self) -> Bool { self is :acknowledged(_) | :uncounted(_, _, :exact, _) }
+
 fn Event.is_finding(self) -> Bool {
   match self {
-    :judged(_, _, outcome) => outcome is not :exact
+    :judged(_, _, outcome) | :uncounted(_, _, outcome, _) => outcome is not :exact
     :withdrawn(_) | :outdated(_) => true
     :ordered(_) | :acknowledged(_) => false
   }

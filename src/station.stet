@@ -200,13 +200,18 @@ fn read_runs(
     invariant has_caught_up(old scanner, scanner, plan, runs[..at])
     invariant identical(scanner, old scanner) or any other in runs { is_news(other, old scanner) }
 
-    if not scanner.counts(file.run) { continue }
-    match file.content {
+    result = match file.content {
       :changing => return :changing(layout.result_file(id, file.run))
       :unreadable(reason) => return :broken(reason)
-      :settled(result) => if not scanner.has_read(file.run, result.digest) {
-        scanner.read_run(plan, file.run, result.digest, verdict.read_report(result.bytes), now)
-      }
+      :settled(found) => found
+    }
+
+    if scanner.has_read(file.run, result.digest) { continue }
+    report = verdict.read_report(result.bytes)
+    if scanner.counts(file.run) {
+      scanner.read_run(plan, file.run, result.digest, report, now)
+    } else {
+      scanner.read_uncounted_run(plan, file.run, result.digest, report, now)
     }
   }
 

@@ -68,6 +68,23 @@ test "a finding stays in sight after a later pass" {
   expect rig.press("n").contains("Earlier: Run 1: 2 totals are wrong.")
 }
 
+test "a run that doesn't count leads the summary only while it's an open finding" {
+  var rig = Rig.new()
+  _ = rig.write("results/N2.run3.csv", swapped_result())
+  _ = rig.press("na")
+  expect rig.write("results/N2.run1.csv", north_result).contains("Run 3: 2 totals are wrong.")
+  expect rig.write("results/N2.run2.csv", "")
+    .contains("Run 2 (doesn't count): the result file can't be used")
+  expect rig.press("a").contains("Run 3: 2 totals are wrong.")
+}
+
+test "the totals that are shown as reported are those of the run that counts" {
+  var rig = Rig.new((80, 50))
+  _ = rig.write("results/N2.run3.csv", swapped_result())
+  _ = rig.write("results/N2.run2.csv", north_result)
+  expect rig.press("n\r").words().list().join(" ").contains("Mayor: Ada 2 1 WRONG")
+}
+
 test "the screen says why a scanner has no pass" {
   var rig = Rig.new()
   expect rig.write("results/N1.run2.csv", north_result.replace("Ed,0", "Ed,7"))
@@ -184,8 +201,9 @@ test "no keys or clicks pass a scanner whose totals are wrong" (choices: List<u8
   }
 }
 
-test "a newer result that can't be opened puts the pass on hold" {
+test "a result that can't be opened puts the pass on hold, whether it's newer or older" {
   var rig = Rig.new()
+  if each(false, true) { _ = rig.write("results/N1.run3.csv", north_result) }
   rig.folder.make_folders("results/N1.run2.csv")
   shown = rig.write("unrelated", "")
   expect shown.contains("N1 · deck north · ON HOLD") and shown.contains("N1.run2.csv")

@@ -34,7 +34,7 @@ pub fn Wall.new(scanners: Map<Text, Scanner>) -> Wall {
   Wall { stations: Map.of_pairs(scanners.map((id, scanner) => (id, Station.new(scanner)))) }
 }
 
-pub fn Wall.counts(self, id: Str, run: Size) -> Bool {
+fn Wall.counts(self, id: Str, run: Size) -> Bool {
   if @stations.get(id) is some(known) { known.scanner.counts(run) } else { true }
 }
 
@@ -79,7 +79,7 @@ pub fn Wall.follow(edit self, look: Look, now: Moment) {
 
   @read_roster(look.definitions)
   @setups = setups_for(@roster, look, @setups)
-  @strays = strays(look, @roster)
+  @strays = @strays_in(look)
   follow_each(edit @stations, @trouble, @roster, @setups, look, now)
 }
 
@@ -225,11 +225,13 @@ fn read_setup(files: Files, deck: Str) -> Setup {
   :ready(Frozen.of(definitions.read_plan(files, deck) catch hold { return :held(hold) }))
 }
 
-fn strays(look: Look, roster: Roster) -> List<Text> {
+// A scanner that has left the roster may leave its old runs behind.
+fn Wall.strays_in(self, look: Look) -> List<Text> {
   var names = look.strays.map(name => "{layout.results}/{name}")
   for id, files in look.runs {
-    if not roster.has(id) {
-      names.extend(files.map(file => layout.result_file(id, file.run)))
+    if @roster.has(id) { continue }
+    for file in files {
+      if @counts(id, file.run) { names.push(layout.result_file(id, file.run)) }
     }
   }
 

@@ -64,6 +64,7 @@ test "a change reaches a scanner that's off the roster" {
 
   without.definitions["ballots/south.csv"] = settled("changed")
   expect after([all_correct(), without, all_correct()]).statuses() == [:passed, :passed, :withdrawn]
+  expect after([all_correct(), without, without]).strays == ["results/N2.run1.csv"]
 }
 
 test "a broken roster puts everything on hold" {
@@ -79,5 +80,21 @@ test "a later pass waits for an earlier run, and doesn't hide its finding" {
   expect after([arriving]).stations["N1"].status() == :reading
 
   station = after([arriving, arrived]).stations["N1"]
+  expect station.status() == :passed and station.scanner.open_findings() == 1
+}
+
+test "once a wrong run has taken the pass, saving the passing run again doesn't bring it back" {
+  var look = look_with([])
+  look.runs["N1"] = [RunFile { run: 2, content: settled(north_result) }]
+  passing = copy look
+  look.runs["N1"] = [
+    RunFile { run: 1, content: settled(swapped_result()) },
+    RunFile { run: 2, content: settled("{north_result}\n") },
+  ]
+
+  expect after([passing, look]).stations["N1"].status() == :ordered
+
+  look.runs["N1"].push(RunFile { run: 3, content: settled(north_result) })
+  station = after([passing, look]).stations["N1"]
   expect station.status() == :passed and station.scanner.open_findings() == 1
 }

@@ -142,6 +142,4 @@ fn Warehouse.follow_files(edit self) {
   @wall.follow(look, Clock.now())
 }
 
-fn Warehouse.look(edit self) -> Look {
-  @watch.look(@home.folder(), (id, run) => @wall.counts(id, run))
-}
+fn Warehouse.look(edit self) -> Look { @watch.look(@home.folder()) }

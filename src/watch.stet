@@ -46,8 +46,8 @@ pub type Watch { previous: Map<Text, Frozen<File>> = Map() }
 
 pub fn Watch.new() -> Watch { Watch {} }
 
-// Leaves out the runs that no longer count. It fails if a folder can't be listed.
-pub fn Watch.look(edit self, folder: io.Folder, counts: fn(Str, Size) -> Bool) -> Look {
+// It fails if a folder can't be listed.
+pub fn Watch.look(edit self, folder: io.Folder) -> Look {
   earlier = replace(edit @previous, Map())
   var look = Look {}
   for path in definition_paths(folder) { look.definitions[path] = @read(folder, path, earlier) }
@@ -59,10 +59,8 @@ pub fn Watch.look(edit self, folder: io.Folder, counts: fn(Str, Size) -> Bool) -
       continue
     }
 
-    if counts(id, run) {
-      content = @read(folder, layout.result_file(id, run), earlier)
-      look.runs.get_or_insert(id, []).push(RunFile { run, content })
-    }
+    content = @read(folder, layout.result_file(id, run), earlier)
+    look.runs.get_or_insert(id, []).push(RunFile { run, content })
   }
 
   for _, edit files in look.runs { files.sort_by(file => file.run) }
