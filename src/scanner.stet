@@ -52,6 +52,10 @@ pub type Scanner {
   claim @standing is not :passed
     or (@history.last_where(entry => not entry.event.is_harmless()) is some(latest)
       and latest.event == :judged(@last_run, @last_digest, :exact))
+  // A higher run than the last is always new.
+  claim every entry in @history {
+    if entry.event.judged_run() is some(run) { run <= @last_run }
+  }
   claim every method except [follow_definitions] { @basis == old @basis }
   claim every method { @continues(old self) }
   // A finding stays open until it's acknowledged.
@@ -89,7 +93,8 @@ pub fn Scanner.read_run(
   require @counts(run)
   require plan.basis == @basis
   claim (@standing is :passed) == matches_exactly(plan.expected, report)
-  claim @has_read(run, digest) and @standing.is_judged
+  claim @last_run == run and @standing.is_judged
+  claim @has_just_read(run, digest, old self)
   claim @is_open((old @history).size) == not matches_exactly(plan.expected, report)
   claim @history
     == old @history
@@ -117,13 +122,27 @@ pub fn Scanner.read_uncounted_run(
 ) {
   require not @counts(run)
   require plan.basis == @basis
-  claim @has_read(run, digest) and @last_run == old @last_run
+  claim @last_run == old @last_run
+  claim @has_just_read(run, digest, old self)
   claim @is_open((old @history).size) == not matches_exactly(plan.expected, report)
   claim if old @standing is :passed and not matches_exactly(plan.expected, report) {
     @standing is :ordered
   } else {
     @standing == old @standing
   }
+
+  claim @history
+    == old @history + [
+      Entry {
+        time: now,
+        event: :uncounted(
+          run,
+          digest,
+          verdict.judge(plan.expected, report),
+          @standing != old @standing,
+        ),
+      },
+    ]
 
   outcome = verdict.judge(plan.expected, report)
   took_pass = @standing is :passed and outcome is not :exact
@@ -133,10 +152,19 @@ pub fn Scanner.read_uncounted_run(
 
 // Whether this run's file had these contents when it was last judged.
 pub fn Scanner.has_read(self, run: Size, digest: Digest) -> Bool {
-  run <= @last_run
-    and @history.last_where(entry => entry.event.is_about(run)) is some(latest)
+  @history.last_where(entry => entry.event.judged_run() == some(run)) is some(latest)
     and latest.event is :judged(_, known, _) | :uncounted(_, known, _, _)
     and known == digest
+}
+
+// This run's file is now known by this digest alone, and every other is known as it was.
+pub spec fn Scanner.has_just_read(self, run: Size, digest: Digest, earlier: Scanner) -> Bool {
+  every other: Size {
+    every contents: Digest {
+      @has_read(other, contents)
+        == if other == run { contents == digest } else { earlier.has_read(other, contents) }
+    }
+  }
 }
 
 // Catches up with the definitions. `files` has all those that can be read now, and `planned` is the
@@ -161,6 +189,12 @@ pub fn Scanner.follow_definitions(
   }
 
   claim if planned is some(basis) { @basis == basis }
+
+  // It judges nothing, and makes no result new again.
+  claim every at in (old @history).size..@history.size { @history[at].event.judged_run() is none }
+  claim every run: Size {
+    every digest: Digest { @has_read(run, digest) == (old self).has_read(run, digest) }
+  }
 
   // A file that's away isn't forgotten.
   claim if planned is none and not is_changed(old @basis, files, planned) { @basis == old @basis }
@@ -226,8 +260,8 @@ fn Scanner.can_order_run(self, newest_run: Size) -> Bool {
   newest_run > @last_run or @standing is not :untested | :ordered
 }
 
-fn Event.is_about(self, run: Size) -> Bool {
-  self is :judged(number, _, _) | :uncounted(number, _, _, _) and number == run
+pub fn Event.judged_run(self) -> Size? {
+  if self is :judged(run, _, _) | :uncounted(run, _, _, _) { run } else { none }
 }
 
 fn Event.is_harmless(self) -> Bool { self is :acknowledged(_) | :uncounted(_, _, :exact, _) }

@@ -60,9 +60,24 @@ pub fn Station.follow(
 
   newest_run = runs.map(file => file.run).max() else 0
   @scanner.follow_definitions(files, planned(setup), newest_run, now)
+  prove every file in runs { is_news(file, @scanner) == is_news(file, old @scanner) }
+  prove every file in runs {
+    if @scanner.counts(file.run) { (old @scanner).counts(file.run) }
+  }
+
+  prove if @scanner.standing is :passed {
+    (old @scanner).standing is :passed
+      and (old @scanner).last_run == @scanner.last_run
+      and (old @scanner).basis == @scanner.basis
+  }
+
+  spec followed = @scanner
   @setup = setup
   :ready(plan) = setup else return
   if read_runs(edit @scanner, id, plan, runs, now) is some(hold) { @setup = :held(hold) }
+  prove if @status() is :passed { has_earned_pass(followed, @scanner, plan, runs) }
+  prove if @status() is :passed { not is_changed((old @scanner).basis, files, planned(setup)) }
+  prove if @status() is :passed { has_earned_pass(old @scanner, @scanner, plan, runs) }
 }
 
 // All that one look may do to a scanner, and what it has to.
@@ -80,12 +95,61 @@ pub spec fn has_followed(
     and (if after.status() is :passed {
       setup is :ready(plan) and has_earned_pass(before, after.scanner, plan, runs)
     })
+    and hides_no_run(before, after, setup, runs)
+    and judges_only_news(before, after.scanner, setup, runs)
     and if is_changed(before.basis, files, planned(setup)) {
       starts_over(after.scanner, runs)
     } else {
       only_runs_matter(before, after.scanner, setup, runs)
         and judges_new_run(before, after, setup, runs)
     }
+}
+
+// A scanner is on hold until every one of its files has been judged, and no longer.
+pub spec fn hides_no_run(before: Scanner, after: Station, setup: Setup, runs: [RunFile]) -> Bool {
+  (after.setup is :ready(_))
+      == (setup is :ready(_) and runs.all(file => file.content is :settled(_)))
+    and if after.setup is :ready(plan) {
+      identical(after.setup, setup) and has_judged_all(before, after.scanner, plan, runs)
+    }
+}
+
+// Each file that's new or has changed gets its verdict in the history.
+spec fn has_judged_all(before: Scanner, after: Scanner, plan: Plan, runs: [RunFile]) -> Bool {
+  every file in runs {
+    not is_news(file, after)
+      and if is_news(file, before) {
+        any at in before.history.size..after.history.size { is_verdict_on(after, at, file, plan) }
+      }
+  }
+}
+
+// Every new verdict is that of a file that's new or has changed, by the scanner's current plan.
+pub spec fn judges_only_news(
+  before: Scanner,
+  after: Scanner,
+  setup: Setup,
+  runs: [RunFile],
+) -> Bool {
+  every at in before.history.size..after.history.size {
+    if after.history[at].event.judged_run() is not none {
+      setup is :ready(plan) and any file in runs {
+        is_news(file, before) and is_verdict_on(after, at, file, plan)
+      }
+    }
+  }
+}
+
+// The entry at this position is this file's verdict, and is an open finding unless it matches.
+spec fn is_verdict_on(scanner: Scanner, at: Int, file: RunFile, plan: Plan) -> Bool {
+  0 <= at < scanner.history.size
+    and file.content is :settled(result)
+    and scanner.history[at].event is :judged(run, digest, outcome)
+      | :uncounted(run, digest, outcome, _)
+    and run == file.run
+    and digest == result.digest
+    and outcome == verdict.judge(plan.expected, verdict.read_report(result.bytes))
+    and (is_exact(file, plan) or scanner.is_open(at))
 }
 
 // Once every file has settled, a new highest run is judged, and passes exactly if it matches.
@@ -106,8 +170,8 @@ pub spec fn starts_over(scanner: Scanner, runs: [RunFile]) -> Bool {
   scanner.standing is not :passed and every file in runs { not scanner.counts(file.run) }
 }
 
-// The pass rests on the highest run, judged by this plan. Either that run's totals are the plan's,
-// or the scanner had already passed on the same file and the same definitions.
+// The pass rests on the highest run, judged by this plan. Either that run counted and its totals
+// are the plan's, or the scanner had already passed on the same file and the same definitions.
 pub spec fn has_earned_pass(before: Scanner, after: Scanner, plan: Plan, runs: [RunFile]) -> Bool {
   after.basis == plan.basis
     and (every file in runs { file.run <= after.last_run })
@@ -117,7 +181,11 @@ pub spec fn has_earned_pass(before: Scanner, after: Scanner, plan: Plan, runs: [
       or (before.standing is :passed
         and before.basis == plan.basis
         and before.last_run == after.last_run
-        and has_read_all(before, runs)))
+        and has_read_all_that_count(before, runs)))
+    // Whatever its number, a wrong result ends a pass, and only a higher run can give another.
+    and if before.standing is :passed and has_bad_news(runs, before, plan) {
+      after.last_run > before.last_run
+    }
 }
 
 // Nothing is withdrawn or set aside. The scanner's standing changes only for a result that it
@@ -129,21 +197,23 @@ pub spec fn only_runs_matter(
   runs: [RunFile],
 ) -> Bool {
   (every at in before.history.size..after.history.size {
-    after.history[at].event is :judged(_, _, _)
+    after.history[at].event.judged_run() is not none
   })
-    and ((after.standing == before.standing and after.history == before.history)
-      or (after.standing.is_judged and any file in runs { is_news(file, before) }))
+    and (after.standing == before.standing
+      or (before.standing is :passed and after.standing is :ordered)
+      or (after.standing.is_judged
+        and any file in runs { before.counts(file.run) and is_news(file, before) }))
     and if before.standing is :passed and after.standing is not :passed {
-      setup is :ready(plan) and any file in runs {
-        before.counts(file.run) and file.content is :settled(_) and not is_exact(file, plan)
-      }
+      setup is :ready(plan) and has_bad_news(runs, before, plan)
     }
 }
 
 spec fn is_news(file: RunFile, scanner: Scanner) -> Bool {
-  scanner.counts(file.run)
-    and file.content is :settled(result)
-    and not scanner.has_read(file.run, result.digest)
+  file.content is :settled(result) and not scanner.has_read(file.run, result.digest)
+}
+
+spec fn has_bad_news(runs: [RunFile], scanner: Scanner, plan: Plan) -> Bool {
+  any file in runs { is_news(file, scanner) and not is_exact(file, plan) }
 }
 
 spec fn is_exact(file: RunFile, plan: Plan) -> Bool {
@@ -155,24 +225,26 @@ spec fn is_highest(file: RunFile, runs: [RunFile]) -> Bool {
   every other in runs { other.run < file.run or identical(other, file) }
 }
 
-spec fn has_read_all(scanner: Scanner, runs: [RunFile]) -> Bool {
+spec fn has_read_all_that_count(scanner: Scanner, runs: [RunFile]) -> Bool {
   every file in runs {
-    if scanner.counts(file.run) {
-      file.content is :settled(result) and scanner.has_read(file.run, result.digest)
-    }
+    file.content is :settled(_) and not (scanner.counts(file.run) and is_news(file, scanner))
   }
 }
 
 // The scanner has been through all these runs, and stands as the highest of them says.
 spec fn has_caught_up(before: Scanner, after: Scanner, plan: Plan, runs: [RunFile]) -> Bool {
   (every file in runs { file.run <= after.last_run })
-    and ((identical(after, before) and has_read_all(before, runs)) or any file in runs {
-      file.run == after.last_run
-        and before.counts(file.run)
-        and file.content is :settled(_)
-        and after.standing.is_judged
-        and (after.standing is :passed) == is_exact(file, plan)
-    })
+    and if after.last_run > before.last_run {
+      any file in runs {
+        file.run == after.last_run
+          and file.content is :settled(_)
+          and after.standing.is_judged
+          and (after.standing is :passed) == is_exact(file, plan)
+      }
+    } else {
+      after.last_run == before.last_run
+        and if after.standing is :passed { has_earned_pass(before, after, plan, runs) }
+    }
 }
 
 pub fn planned(setup: Setup) -> Digests? {
@@ -188,17 +260,37 @@ fn read_runs(
   now: Moment,
 ) -> Hold? {
   require plan.basis == scanner.basis
+  require every at in 1..runs.size { runs[at - 1].run < runs[at].run }
   claim scanner.continues(old scanner) and scanner.keeps_findings_of(old scanner)
   claim scanner.basis == plan.basis
   claim only_runs_matter(old scanner, scanner, :ready(plan), runs)
+  claim judges_only_news(old scanner, scanner, :ready(plan), runs)
+  claim (result is none) == runs.all(file => file.content is :settled(_))
   claim if result is none { has_caught_up(old scanner, scanner, plan, runs) }
-  claim if runs.all(file => file.content is :settled(_)) { result is none }
-  claim if runs.all(file => not (old scanner).counts(file.run)) { identical(scanner, old scanner) }
+  claim if result is none and scanner.standing is :passed {
+    has_earned_pass(old scanner, scanner, plan, runs)
+  }
+
+  claim if result is none { has_judged_all(old scanner, scanner, plan, runs) }
+  claim if runs.all(file => not (old scanner).counts(file.run)) {
+    scanner.last_run == (old scanner).last_run
+  }
+
+  prove every at in 0..runs.size {
+    every later in at + 1..runs.size { runs[at].run < runs[later].run }
+  }
 
   for at, file in runs {
-    // A run is passed over only if it doesn't count, or is the file that was last judged.
     invariant has_caught_up(old scanner, scanner, plan, runs[..at])
-    invariant identical(scanner, old scanner) or any other in runs { is_news(other, old scanner) }
+    invariant has_judged_all(old scanner, scanner, plan, runs[..at])
+    invariant only_runs_matter(old scanner, scanner, :ready(plan), runs[..at])
+    invariant judges_only_news(old scanner, scanner, :ready(plan), runs[..at])
+    invariant every later in runs[at..] { is_news(later, scanner) == is_news(later, old scanner) }
+    invariant if (old scanner).standing is :passed and has_bad_news(runs[..at], old scanner, plan) {
+      every later in runs[at..] {
+        later.run > (old scanner).last_run or not scanner.counts(later.run)
+      }
+    }
 
     result = match file.content {
       :changing => return :changing(layout.result_file(id, file.run))
