@@ -151,3 +151,19 @@ test "an older wall.json opens, and the files that it lacks are judged" {
   var site = start()
   expect site.tile("S-05") == (:ordered, 1) and site.details("S-05").count("Run 11") == 1
 }
+
+test "removing wall.json doesn't bring back a withdrawn pass" {
+  var site = start_fresh()
+  site.save_record("S-01")
+  demo().save("ballots/ward-1.csv", "{demo().read_text("ballots/ward-1.csv")}\n")
+  quit(site)
+  withdrawn = record("S-01")
+  demo().remove("wall.json")
+  expect start() fails warehouse.Refusal(_)
+  expect record("S-01") == withdrawn and withdrawn.contains("NOT PASSED (withdrawn)")
+  expect not demo().exists("wall.json")
+
+  for name in ["records", "results"] { io.rename("demo/{name}", "old-{name}") }
+  expect start().wall.stations.map((_, station) => station.status())
+    == List.filled(10, Status.untested)
+}

@@ -50,6 +50,20 @@ test "a damaged history is refused, and left alone" {
   expect folder.read_text("wall.json") == "\{"
 }
 
+test "records without a history are refused, with what to do about it" {
+  run_as_written()
+  folder = make_warehouse()
+  var site = warehouse.open("warehouse")
+  site.save_record("N1")
+  _ = take site
+  folder.remove("wall.json")
+  Stdin.after(2s, "q")
+  expect main() == 1
+  expect Log.lines.any(line => {
+    line.contains("Restore wall.json, or else move both records/ and results/ away and test again.")
+  })
+}
+
 test "a full disk is shown, and isn't a success" {
   run_as_written()
   make_warehouse().make_folders("results")
