@@ -127,6 +127,60 @@ fn Upset.happen(self, folder: io.Folder) {
   if @text is some(text) { folder.save(@path, text) } else { folder.remove(@path) }
 }
 
+// Every name in the folder, with its contents if it's a file.
+fn snapshot(folder: io.Folder) -> List<(Text, Text?)> {
+  folder.walk("", _ => true).map(entry => {
+    (entry.name, if entry.stat.kind is :file { some(folder.read_text(entry.name)) } else { none })
+  })
+}
+
+fn expect_refusal(folder: io.Folder) {
+  before = snapshot(folder)
+  expect warehouse.open("warehouse") fails warehouse.Refusal(_)
+  expect snapshot(folder) == before
+}
+
+// What may be in records/ when wall.json has gone.
+table Leftover        | is_record: Bool {
+  intact              | true
+  emptied             | true
+  of_unlisted_scanner | true
+  with_note_on_top    | true
+  notes               | false
+  empty_notes         | false
+  subfolder           | false
+}
+
+fn Leftover.put(self, folder: io.Folder, record: Str) {
+  match self {
+    :intact => folder.save("records/N1.txt", record)
+    :emptied => folder.save("records/N2.txt", "")
+    :of_unlisted_scanner => folder.save("records/X1.txt", record.replace("N1", "X1"))
+    :with_note_on_top => folder.save("records/X2.txt", "Sold.\r\n{record.replace("N1", "X2")}")
+    :notes => folder.save("records/notes.txt", "Print these on Friday.")
+    :empty_notes => folder.save("records/todo.txt", "")
+    :subfolder => folder.make_folders("records/S1.txt")
+  }
+}
+
+type Leftovers = List<Leftover> where it.size <= 3
+
+test "without its history, the wall starts only if there's no record to lose" (
+  leftovers: Leftovers,
+  keeps_results: Bool,
+) {
+  folder = make_warehouse()
+  _ = recorded(folder, north_result)
+  record = folder.read_text("records/N1.txt")
+  for path in ["wall.json", "records/N1.txt", "records/N2.txt"] { folder.remove(path) }
+  if not keeps_results { folder.remove_tree("results") }
+  for leftover in leftovers { leftover.put(folder, record) }
+
+  if leftovers.any(leftover => leftover.is_record) { return expect_refusal(folder) }
+  site = warehouse.open("warehouse")
+  expect (site.wall.stations["N1"].status() is :passed) == keeps_results
+}
+
 test "whatever the wall starts with, a record passes only with its tile, and no other file changes" (
   nights: Nights,
 ) {
@@ -136,7 +190,13 @@ test "whatever the wall starts with, a record passes only with its tile, and no 
   folder.save("records/N1-signed.txt", signed)
   folder.make_folders("records/old.txt")
   for night in nights {
+    backup = folder.read("wall.json")
     for upset in night { upset.happen(folder) }
+    if not folder.exists("wall.json") {
+      expect_refusal(folder)
+      folder.save("wall.json", backup)
+    }
+
     site = warehouse.open("warehouse")
     for id in ["N1", "N2"] {
       shows_pass = site.wall.stations.get(id) is some(station) and station.status() is :passed
