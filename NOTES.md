@@ -1,8 +1,5 @@
 # Notes
 
-## Open questions
-- **Should the wall start without wall.json if there are records?** It does, and then old results pass again and the records lose their histories. It could refuse, until staff move the records away.
-
 ## Rules that must always hold
 1. The expected totals are what the test ballots say. A contest with no marks counts as blank, and one with too many counts as an overvote and for no candidate.
 2. A scanner passes only when every total matches exactly. Acknowledging a finding never makes it pass.
@@ -37,4 +34,6 @@
 - A file in results/ that's misnamed, or for an unlisted scanner, is ignored, and pointed out unless it's a run that has stopped counting. Names that begin with a dot are skipped, and symbolic links inside the folder aren't followed.
 - If the history or a record can't be updated, the wall says so, carries on and tries again each second. If it still can't at the end, it exits with 1.
 - If the folder itself is moved or replaced while the wall runs, every scanner is on hold and nothing is saved until it's back. To follow the new one, start the wall again.
-- The wall won't start if wall.json is damaged, or another wall has the folder. If wall.json is removed or changed while the wall runs, the wall writes it again. Removing it while the wall is off makes every scanner new to it, and rewrites the records. The record of a scanner that the wall doesn't know loses its pass, and keeps the rest.
+- The wall won't start if wall.json is damaged, or another wall has the folder. If wall.json is removed or changed while the wall runs, the wall writes it again.
+- If wall.json is missing and records/ holds a record, the wall changes no file, says what to do and exits with 1. A record is a .txt file there that's named after a listed scanner, or has a record's title in it, as a signed copy does.
+- The record of a scanner that the wall doesn't know loses its pass, and keeps the rest.

@@ -30,7 +30,7 @@ pub fn read_roster(files: Files) -> Roster {
   }
 }
 
-fn parse_roster(contents: [u8]) -> Roster {
+pub fn parse_roster(contents: [u8]) -> Roster {
   var roster = Roster(), taken = Set<Text>()
   for row in rows.read_rows(contents, ["scanner", "deck"]) {
     [id, deck_name] = row.cells else panic("a row has a cell for each column")

@@ -159,7 +159,7 @@ test "removing wall.json doesn't bring back a withdrawn pass" {
   quit(site)
   withdrawn = record("S-01")
   demo().remove("wall.json")
-  expect start() fails warehouse.Refusal(_)
+  expect start() fails warehouse.Refusal.missing_history
   expect record("S-01") == withdrawn and withdrawn.contains("NOT PASSED (withdrawn)")
   expect not demo().exists("wall.json")
 

@@ -21,6 +21,9 @@ const look_interval = 1s
 // How long the program has to finish after a signal such as SIGTERM.
 const time_to_stop = 5s
 
+const lost_history_advice: LogLine =
+  "Restore wall.json, or else move both records/ and results/ away and test again."
+
 // Takes over the terminal, runs the view until it ends, and then puts the terminal back.
 fn run_on_screen(edit site: Warehouse) -> ui.Ending {
   var screen = Screen {}
@@ -48,6 +51,8 @@ pub fn main() -> u8 {
       io.Error(reason) => "testwall: {reason}"
       Refusal(:in_use) => "testwall: another wall is already running on that folder"
       Refusal(:damaged_history(reason)) => "testwall: wall.json is damaged: {reason}"
+      Refusal(:missing_history) =>
+        "testwall: wall.json is missing, but there are records. {lost_history_advice}"
     })
   }
 

@@ -5,13 +5,13 @@
 import io
 import printf
 import zone { Zone }
-import ./definitions { Hold }
+import ./definitions { Hold, Roster }
 import ./layout
 import ./report
 import ./scanner { Digests }
 import ./station { Station }
 
-const title = "BALLOT SCANNER TEST RECORD\n\n"
+const title = "BALLOT SCANNER TEST RECORD"
 
 // A record has to be worded again only if one of these has changed. A history only grows, so its
 // size stands for all of it.
@@ -67,20 +67,31 @@ fn Records.keep_current(edit self, folder: io.Folder, id: Str, station: Station,
   if folder.read(path) != text.bytes { folder.save(path, text) }
 }
 
-// Takes the pass off a record whose scanner has no history, as after wall.json is removed. The rest
-// stays, since it may be all that's left of that history. Staff may keep other files here too.
+// Whether records/ holds a record: a file that has a record's title, or that the wall would write
+// over as a listed scanner's.
+pub fn are_any_in(folder: io.Folder, roster: Roster) -> Bool {
+  entries = folder.list(layout.records) catch io.Error { reason: :missing | :not_folder, .. } { [] }
+  entries.any(entry => {
+    id = entry.name.strip_suffix(".txt") else return false
+    entry.stat.kind is :file and (roster.has(id) or folder.read(layout.record(id)).contains(title))
+  })
+}
+
+// Takes the pass off a record whose scanner has no history, as after an older wall.json is
+// restored. The rest stays, since it may be all that's left of that history. Staff may keep other
+// files here too.
 fn disown(folder: io.Folder, id: Str) {
   path = layout.record(id)
   if folder.stat(path)?.kind != some(:file) { return }
   text = folder.read(path).into_text() else return
   pass = report.passed_line.text
-  if text.starts_with("{title}{report.scanner_line(id).text}\n") and text.contains(pass) {
+  if text.starts_with("{title}\n\n{report.scanner_line(id).text}\n") and text.contains(pass) {
     folder.save(path, text.replace(pass, report.not_passed_line("unknown to the wall").text))
   }
 }
 
 fn record_text(id: Str, station: Station, times: Zone) -> Text {
-  var text = Text(title)
+  var text = "{title}\n\n"
 
   // A name in a result file mustn't be able to add a line of its own.
   for line in report.details(id, station, times) {

@@ -93,7 +93,7 @@ test "a record loses its pass if the wall no longer knows its scanner" {
   folder = make_warehouse()
   _ = recorded(folder, north_result)
   earlier = folder.read_text("records/N1.txt")
-  folder.remove("wall.json")
+  Upset.history_emptied.happen(folder)
   folder.save("scanners.csv", "scanner,deck\nN2,north")
   _ = warehouse.open("warehouse")
   expect folder.read_text("records/N1.txt")
@@ -136,7 +136,7 @@ fn snapshot(folder: io.Folder) -> List<(Text, Text?)> {
 
 fn expect_refusal(folder: io.Folder) {
   before = snapshot(folder)
-  expect warehouse.open("warehouse") fails warehouse.Refusal(_)
+  expect warehouse.open("warehouse") fails warehouse.Refusal.missing_history
   expect snapshot(folder) == before
 }
 

@@ -3,6 +3,7 @@ import io
 import json { Json }
 import tasks
 import zone { Zone }
+import ./definitions
 import ./home { Home }
 import ./layout
 import ./records { Records }
@@ -33,18 +34,18 @@ pub type Warehouse {
   history_file: HistoryFile?,
 }
 
-pub type Refusal = in_use | damaged_history(json.Error)
+pub type Refusal = in_use | damaged_history(json.Error) | missing_history
 
 pub fn open(path: Path, take times: Zone = Zone.new_utc()) -> Warehouse {
   place = home.open(path)
   folder = place.folder()
 
   // A mistyped path fails here, before anything is written in it.
-  _ = folder.read(layout.roster)
+  roster_file = folder.read(layout.roster)
 
   // Two walls would each save over the other's findings.
   lock = folder.lock(0s) catch io.Error { reason: :busy, .. } { fail Refusal.in_use }
-  history_file = load(folder)
+  history_file = load(folder) else new_history(folder, roster_file)
   folder.make_folders(layout.results)
 
   var warehouse = Warehouse {
@@ -72,12 +73,18 @@ pub fn Warehouse.finish(edit self) {
 }
 
 // Starting afresh on a damaged history would let old results pass again.
-fn load(folder: io.Folder) -> HistoryFile {
-  bytes = read_history(folder)
-    else return HistoryFile { saved: Saved { scanners: Map() }, bytes: [] }
-
+fn load(folder: io.Folder) -> HistoryFile? {
+  bytes = try read_history(folder)
   saved = json.decode_strict<Saved>(bytes) catch e { fail Refusal.damaged_history(e) }
   HistoryFile { saved, bytes }
+}
+
+// So would starting afresh on a lost one, and only a record can show that there was one.
+fn new_history(folder: io.Folder, roster_file: [u8]) -> HistoryFile {
+  // An invalid roster lists nobody, and the wall says what's wrong with it once it has started.
+  roster = definitions.parse_roster(roster_file) catch _ { Map() }
+  if records.are_any_in(folder, roster) { fail Refusal.missing_history }
+  HistoryFile { saved: Saved { scanners: Map() }, bytes: [] }
 }
 
 fn read_history(folder: io.Folder) -> List<u8>? {

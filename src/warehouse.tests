@@ -15,6 +15,10 @@ fn tested_warehouse() -> io.Folder {
   folder
 }
 
+fn saved_scanners(folder: io.Folder) -> Map<Text, Scanner> {
+  (load(folder) else panic("wall.json is missing")).saved.scanners
+}
+
 fn Warehouse.status(self, id: Str) -> Status { @wall.stations[id].status() }
 
 fn Warehouse.settle(edit self) {
@@ -54,7 +58,7 @@ test "a save that fails is tried again" {
 
   Fs.free_bytes = room
   site.refresh()
-  expect site.save_failure is none and load(folder).saved.scanners["N2"].standing == :passed
+  expect site.save_failure is none and saved_scanners(folder)["N2"].standing == :passed
 }
 
 test "a history that shows a pass with no run behind it is damaged" {
@@ -89,7 +93,7 @@ test "a history reads back the same, even with the largest numbers and odd names
   expect site.acknowledge("S1") == 1 and site.order_run("N2")
   folder.save("ballots/north.csv", "{north_ballot}\n")
   site.settle()
-  expect site.wall.stations.all((id, station) => load(folder).saved.scanners[id] == station.scanner)
+  expect site.wall.stations.all((id, station) => saved_scanners(folder)[id] == station.scanner)
 }
 
 test "whatever the disk does, an order and an acknowledgment last unless the wall says not" {
@@ -176,7 +180,7 @@ test "while its path leads elsewhere, the wall vouches for nothing, and then it 
   io.rename("moved", "warehouse")
   site.settle()
   expect site.status("N1") == :passed and site.save_failure is none
-  expect load(folder).saved.scanners["N2"] == site.wall.stations["N2"].scanner
+  expect saved_scanners(folder)["N2"] == site.wall.stations["N2"].scanner
 }
 
 test "only one wall at a time can have the folder" {
@@ -188,8 +192,8 @@ test "only one wall at a time can have the folder" {
 test "an acknowledgment and an order are each saved at once" {
   folder = tested_warehouse()
   var site = open("warehouse")
-  expect site.acknowledge("N2") == 1 and load(folder).saved.scanners["N2"].open_findings() == 0
-  expect site.order_run("N1") and load(folder).saved.scanners["N1"].standing == :ordered
+  expect site.acknowledge("N2") == 1 and saved_scanners(folder)["N2"].open_findings() == 0
+  expect site.order_run("N1") and saved_scanners(folder)["N1"].standing == :ordered
 }
 
 test "an order sets aside a result that hasn't been judged, whether or not the wall has seen it" {
