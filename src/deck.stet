@@ -6,7 +6,7 @@ import ./rows { Invalid, Row }
 pub data Marks { vote_for: VoteFor, candidates: List<Text> }
 
 // `marks` has every contest on the sheet's ballot, including those that were left blank.
-pub data Sheet { label: Text, marks: Map<Text, Marks> }
+pub data Sheet { label: Text, ballot: Text, marks: Map<Text, Marks> }
 
 // A deck may mix ballots. Contests that have the same name on several of them are one contest.
 pub data Deck { sheets: List<Sheet>, contests: Map<Text, Contest> }
@@ -33,12 +33,35 @@ pub fn parse<E>(contents: [u8], load_ballot: fn(Str) -> Ballot fails E) -> Deck 
       add_contests(edit deck.contests, ballots[name], row)
     }
 
-    deck.sheets.push(Sheet { label, marks: read_marks(row, found.columns, ballots[name]) })
+    deck.sheets.push(Sheet {
+      label,
+      ballot: name,
+      marks: read_marks(row, found.columns, ballots[name]),
+    })
   }
 
   // A scanner that counts nothing at all would match an empty deck.
   if deck.sheets.is_empty() { fail Invalid { reason: "it has no sheets" } }
   deck
+}
+
+// The ballots that have this contest, if there are several. Otherwise none.
+pub fn ballots_sharing(sheets: [Sheet], contest: Text) -> List<Text> {
+  claim every name: Text { result.has(name) == shares(sheets, name, contest) }
+
+  names = Set.of(sheets.filter_map(sheet => if sheet.marks.has(contest) {
+    some(sheet.ballot)
+  } else {
+    none
+  }))
+
+  if names.size > 1 { names.keys() } else { [] }
+}
+
+// The contest is on this ballot, and on another.
+pub spec fn shares(sheets: [Sheet], name: Text, contest: Text) -> Bool {
+  (any sheet in sheets { sheet.ballot == name and sheet.marks.has(contest) })
+    and any sheet in sheets { sheet.ballot != name and sheet.marks.has(contest) }
 }
 
 // Ballots may list a contest's candidates in different orders, but have to agree on the rest.

@@ -14,6 +14,8 @@ const right: Str = embed "../demo/results/S-01.run1.csv"
 // Sheet 4 was missed.
 const wrong: Str = embed "../demo/results/S-02.run1.csv"
 
+const mixed_right: Str = embed "../demo/results/S-09.run1.csv"
+
 fn copy_demo() {
   for name in ["ballots", "decks", "results"] { io.make_folders("demo/{name}") }
   for (path, bytes) in demo_files { demo().save(path, bytes) }
@@ -166,4 +168,55 @@ test "removing wall.json doesn't bring back a withdrawn pass" {
   for name in ["records", "results"] { io.rename("demo/{name}", "old-{name}") }
   expect start().wall.stations.map((_, station) => station.status())
     == List.filled(10, Status.untested)
+}
+
+fn Warehouse.causes(edit self, id: Str) -> List<Text> {
+  @press(id)
+    .lines()
+    .filter_map(line => Text((try line.cut_text("Possible cause: ").1).replace("│", "").trim()))
+}
+
+test "a swap on one ballot of a mixed deck is named with that ballot" {
+  (reported, cause) = each(
+    (
+      mixed_right.replace("Ada Okafor,4", "Ada Okafor,2").replace("Cora Lind,1", "Cora Lind,3"),
+      "Ada Okafor and Cora Lind are swapped in Mayor on ballot ward-1 alone.",
+    ),
+    (
+      mixed_right.replace("Yes,5", "Yes,6").replace("No,4", "No,3"),
+      "Yes and No are swapped in Library levy on ballot ward-2 alone.",
+    ),
+  )
+
+  var site = start_fresh()
+  site.receive("S-10.run1", reported)
+  expect site.tile("S-10") == (:mismatch, 1) and site.causes("S-10") == [cause]
+}
+
+// Yes and No then tie on ward-2.
+fn start_with_sheet_11_blank() -> Warehouse {
+  copy_demo()
+  stack = demo().read_text("decks/early-voting.csv")
+  demo().save(
+    "decks/early-voting.csv",
+    stack.replace("11,ward-2,Ada Okafor,,No", "11,ward-2,Ada Okafor,,"),
+  )
+  start()
+}
+
+fn levy_result(yes: Int, no: Int) -> Text {
+  mixed_right
+    .replace("Yes,5", "Yes,{yes}")
+    .replace("No,4", "No,{no}")
+    .replace("levy,(blank),2", "levy,(blank),3")
+}
+
+test "every swap that fits is named, including the one on all ballots" {
+  var site = start_with_sheet_11_blank()
+  site.receive("S-10.run1", levy_result(3, 5))
+  expect site.tile("S-10") == (:mismatch, 1)
+  expect site.causes("S-10") == [
+    "Yes and No are swapped in Library levy on all ballots.",
+    "Yes and No are swapped in Library levy on ballot ward-1 alone.",
+  ]
 }

@@ -2,12 +2,12 @@
 import ./deck { Sheet }
 import ./totals { Expected, Total, Totals, adds_to }
 
+// Two candidates who get each other's votes. That's on every ballot, unless `ballot` names one of
+// several that have the contest.
+pub data Swap { contest: Text, first: Text, second: Text, ballot: Text? = none }
+
 // A sheet is given by its position in the deck.
-pub type Fault =
-  | missed(sheet: Size)
-  | doubled(sheet: Size)
-  | stack_doubled
-  | swapped(contest: Text, first: Text, second: Text)
+pub type Fault = missed(sheet: Size) | doubled(sheet: Size) | stack_doubled | swapped(Swap)
 
 // Returns the faults that each account for the whole difference by themselves.
 pub fn explanations(expected: Expected, reported: Totals) -> List<Fault> {
@@ -47,7 +47,11 @@ spec fn is_among(faults: [Fault], fault: Fault) -> Bool {
 
 // A swap is the same fault whichever candidate comes first.
 pub spec fn Fault.mirrored(self) -> Fault {
-  if self is :swapped(contest, first, second) { :swapped(contest, second, first) } else { self }
+  if self is :swapped(swap) {
+    :swapped(Swap { ..swap, first: swap.second, second: swap.first })
+  } else {
+    self
+  }
 }
 
 // These are only guesses, and `accounts_for` decides.
@@ -59,7 +63,13 @@ fn suspects(expected: Expected, reported: Totals) -> List<Fault> {
   }
 
   var faults: List<Fault> = [:stack_doubled]
-  if suspected_swap(expected, reported) is some(swap) { faults.push(swap) }
+  if suspected_swap(expected, reported) is some(swap) {
+    faults.push(:swapped(swap))
+    for ballot in deck.ballots_sharing(expected.sheets, swap.contest) {
+      faults.push(:swapped(Swap { ..swap, ballot }))
+    }
+  }
+
   for at in 0..expected.sheets.size {
     faults.push(:missed(at))
     faults.push(:doubled(at))
@@ -69,15 +79,17 @@ fn suspects(expected: Expected, reported: Totals) -> List<Fault> {
 }
 
 spec fn is_visible_swap(expected: Expected, fault: Fault, reported: Totals) -> Bool {
-  fault is :swapped(_, _, _)
-    and expected.totals != reported
-    and would_report(expected, fault, reported)
+  fault is :swapped(_) and expected.totals != reported and would_report(expected, fault, reported)
 }
 
-fn suspected_swap(expected: Expected, reported: Totals) -> Fault? {
+// Says which candidates, and leaves open on which ballots.
+fn suspected_swap(expected: Expected, reported: Totals) -> Swap? {
+  claim if result is some(found) { found.ballot is none }
   claim every fault: Fault {
-    if is_visible_swap(expected, fault, reported) {
-      result == some(fault) or result == some(fault.mirrored())
+    if fault is :swapped(swap) and is_visible_swap(expected, fault, reported) {
+      result is some(found)
+        and (fault == :swapped(Swap { ..found, ballot: swap.ballot })
+          or fault.mirrored() == :swapped(Swap { ..found, ballot: swap.ballot }))
     }
   }
 
@@ -85,18 +97,18 @@ fn suspected_swap(expected: Expected, reported: Totals) -> Fault? {
 
   // A swap that shows at all makes its two totals wrong, and no other.
   prove every fault: Fault {
-    if fault is :swapped(contest, first, second) and is_visible_swap(expected, fault, reported) {
+    if fault is :swapped(Swap { contest, first, second, .. })
+        and is_visible_swap(expected, fault, reported) {
       wrong.size == 2
         and wrong.has(:contest(contest, :candidate(first)))
         and wrong.has(:contest(contest, :candidate(second)))
         and first != second
     }
   } by {
-    if fault is :swapped(contest, first, second) {
+    if fault is :swapped(Swap { contest, first, second, .. }) {
       spec one = Total.contest(contest, :candidate(first))
       spec other = Total.contest(contest, :candidate(second))
       prove every total in wrong { total == one or total == other }
-      prove expected.totals[one] != expected.totals[other]
       prove wrong.has(one) and wrong.has(other)
       prove every i in 0..wrong.size {
         every j in 0..i { wrong[i] != wrong[j] }
@@ -109,7 +121,7 @@ fn suspected_swap(expected: Expected, reported: Totals) -> Fault? {
   }
 
   [:contest(contest, :candidate(first)), :contest(_, :candidate(second))] = wrong else return none
-  :swapped(contest, first, second)
+  Swap { contest, first, second }
 }
 
 fn accounts_for(expected: Expected, fault: Fault, reported: Totals) -> Bool {
@@ -127,8 +139,15 @@ fn is_possible(expected: Expected, fault: Fault) -> Bool {
   match fault {
     :missed(at) | :doubled(at) => at < expected.sheets.size
     :stack_doubled => true
-    :swapped(contest, first, second) => expected.totals.has(:contest(contest, :candidate(first)))
+    :swapped(Swap { contest, first, second, ballot }) => expected.totals.has(
+      :contest(contest, :candidate(first))
+    )
       and expected.totals.has(:contest(contest, :candidate(second)))
+      and if ballot is some(name) {
+        deck.ballots_sharing(expected.sheets, contest).has(name)
+      } else {
+        true
+      }
   }
 }
 
@@ -142,10 +161,13 @@ fn count_after(expected: Expected, fault: Fault, total: Total) -> Int {
     :missed(at) => if adds_to(expected.sheets[at], total) { count - 1 } else { count }
     :doubled(at) => if adds_to(expected.sheets[at], total) { count + 1 } else { count }
     :stack_doubled => 2 * count
-    :swapped(contest, first, second) => {
+    :swapped(Swap { contest, first, second, ballot }) => {
       one = Total.contest(contest, :candidate(first))
       other = Total.contest(contest, :candidate(second))
-      expected.totals[if total == one { other } else if total == other { one } else { total }]
+      if total != one and total != other { return count }
+      rival = if total == one { other } else { one }
+      name = ballot else return expected.totals[rival]
+      count - expected.count_on(name, total) + expected.count_on(name, rival)
     }
   }
 }
@@ -163,9 +185,10 @@ pub spec fn would_report(expected: Expected, fault: Fault, reported: Totals) -> 
 // `is_possible` for this, or a slip there could drop a whole kind of fault unnoticed.
 spec fn is_about(expected: Expected, fault: Fault) -> Bool {
   (if fault is :missed(at) | :doubled(at) { expected.sheets.get(at) is not none })
-    and if fault is :swapped(contest, first, second) {
+    and if fault is :swapped(Swap { contest, first, second, ballot }) {
       expected.totals.get(:contest(contest, :candidate(first))) is not none
         and expected.totals.get(:contest(contest, :candidate(second))) is not none
+        and if ballot is some(name) { deck.shares(expected.sheets, name, contest) }
     }
 }
 
@@ -176,13 +199,19 @@ spec fn recount(sheets: [Sheet], fault: Fault, total: Total) -> Int {
     :doubled(at) if at < sheets.size => tally(sheets + [sheets[at]], total)
     :missed(_) | :doubled(_) => tally(sheets, total)
     :stack_doubled => tally(sheets + sheets, total)
-    :swapped(contest, first, second) => match total {
-      :contest(name, :candidate(person)) if name == contest and person == first =>
-        tally(sheets, :contest(contest, :candidate(second)))
-      :contest(name, :candidate(person)) if name == contest and person == second =>
-        tally(sheets, :contest(contest, :candidate(first)))
-      else => tally(sheets, total)
-    }
+    :swapped(swap) => sheets.count(sheet => adds_to(sheet, source_of(total, swap, sheet)))
+  }
+}
+
+// The total whose marks on this sheet are counted as `total`.
+spec fn source_of(total: Total, swap: Swap, sheet: Sheet) -> Total {
+  if swap.ballot is some(name) and name != sheet.ballot { return total }
+  match total {
+    :contest(name, :candidate(person)) if name == swap.contest and person == swap.first =>
+      :contest(name, :candidate(swap.second))
+    :contest(name, :candidate(person)) if name == swap.contest and person == swap.second =>
+      :contest(name, :candidate(swap.first))
+    else => total
   }
 }
 
@@ -207,14 +236,14 @@ pub type Cause =
   | missed(sheets: List<Size>)
   | doubled(sheets: List<Size>)
   | stack_doubled
-  | swapped(contest: Text, first: Text, second: Text)
+  | swapped(Swap)
 
 pub spec fn Cause.names(self, fault: Fault) -> Bool {
   match fault {
     :missed(at) => self is :missed(positions) and positions.has(at)
     :doubled(at) => self is :doubled(positions) and positions.has(at)
     :stack_doubled => self is :stack_doubled
-    :swapped(contest, first, second) => self == :swapped(contest, first, second)
+    :swapped(swap) => self == :swapped(swap)
   }
 }
 
@@ -240,7 +269,7 @@ pub fn causes(faults: [Fault]) -> List<Cause> {
       :missed(at) => missed.push(at)
       :doubled(at) => doubled.push(at)
       :stack_doubled => found.push(:stack_doubled)
-      :swapped(contest, first, second) => found.push(:swapped(contest, first, second))
+      :swapped(swap) => found.push(:swapped(swap))
     }
   }
 
@@ -254,7 +283,16 @@ pub fn Cause.describe(self, sheets: [Sheet]) -> Text {
     :missed(positions) => "{one_of(positions.map(at => sheets[at].label))} was missed."
     :doubled(positions) => "{one_of(positions.map(at => sheets[at].label))} was counted twice."
     :stack_doubled => "The stack was counted twice, as if the scanner wasn't cleared."
-    :swapped(contest, first, second) => "{first} and {second} are swapped in {contest}."
+    :swapped(swap) => "{swap.first} and {swap.second} are swapped in {swap.place(sheets)}."
+  }
+}
+
+fn Swap.place(self, sheets: [Sheet]) -> Text {
+  if @ballot is some(name) { return "{@contest} on ballot {name} alone" }
+  if deck.ballots_sharing(sheets, @contest).is_empty() {
+    @contest
+  } else {
+    "{@contest} on all ballots"
   }
 }
 

@@ -1,3 +1,4 @@
+import ./ballot
 import ./results
 import ./samples { north_deck, north_expected, north_result, parse_deck }
 
@@ -76,7 +77,69 @@ test "in any deck, a swap that changes a total is found" (first: Vote, others: L
   expected = Expected.new(parse_deck(deck_of(votes)))
   reported = totals_of(deck_of(votes.map(vote => Vote { ..vote, cy: vote.ed, ed: vote.cy })))
   expect explanations(expected, reported)
-    == if reported == expected.totals { [] } else { [Fault.swapped("Council", "Cy", "Ed")] }
+    == if reported == expected.totals {
+      []
+    } else {
+      [Fault.swapped(Swap { contest: "Council", first: "Cy", second: "Ed" })]
+    }
+}
+
+// Each has Mayor, and only north has Council.
+type Ward = north | south | west
+
+data Paper { ward: Ward, vote: Vote }
+
+type Papers = List<Paper> where 1 <= it.size <= 8
+
+// A scanner reads Ada as Ben, and Ben as Ada, on the ballots of the `swapped` wards.
+fn mixed_deck(papers: [Paper], swapped: [Ward] = []) -> Expected {
+  var text = Text(heading)
+  for index, Paper { ward, vote } in papers {
+    (ada, ben) = if swapped.has(ward) { (vote.ben, vote.ada) } else { (vote.ada, vote.ben) }
+    council = cell([(vote.cy and ward is :north, "Cy"), (vote.di and ward is :north, "Di")])
+    text.add("{index},{ward.name},{cell([(ada, "Ada"), (ben, "Ben")])},{council}\n")
+  }
+
+  Expected.new(deck.parse(text, name => {
+    ballot.parse(if name == "north" { samples.north_ballot } else { samples.south_ballot })
+  }))
+}
+
+fn wards_in(papers: [Paper]) -> List<Ward> {
+  Ward.all.filter(ward => papers.any(paper => paper.ward == ward))
+}
+
+test "in a mixed deck, the swaps that are named are those that give the reported totals" (
+  papers: Papers,
+  swapped: List<Ward>,
+) {
+  expected = mixed_deck(papers)
+  reported = mixed_deck(papers, swapped).totals
+  wards = wards_in(papers)
+  var places = List<Text>()
+  if reported != expected.totals {
+    if mixed_deck(papers, wards).totals == reported {
+      places.push(if wards.size > 1 { "Mayor on all ballots." } else { "Mayor." })
+    }
+
+    for ward in wards {
+      if wards.size > 1 and mixed_deck(papers, [ward]).totals == reported {
+        places.push("Mayor on ballot {ward.name} alone.")
+      }
+    }
+  }
+
+  sentences = causes(explanations(expected, reported)).map(cause => cause.describe(expected.sheets))
+  expect sentences
+      .map(sentence => Text(sentence.cut_text(" are swapped in ").1 else sentence))
+      .sorted()
+    == places.sorted()
+}
+
+test "a contest that's on only one ballot of a mixed deck is explained without naming it" {
+  stack = "{heading}1,north,Ada,Cy\n2,south,Ada,"
+  expect explain(stack, totals_of(stack.replace("Cy", "Di")))
+    == ["Cy and Di are swapped in Council."]
 }
 
 test "two missed sheets are never blamed on one" (first: Vote, second: Vote, third: Vote) {

@@ -107,3 +107,8 @@ pub fn Expected.new(stack: Deck) -> Expected {
 
   Expected { sheets: stack.sheets, totals }
 }
+
+// What the sheets of one ballot add to a total.
+pub fn Expected.count_on(self, ballot: Text, total: Total) -> Size {
+  @sheets.count(sheet => sheet.ballot == ballot and adds_to(sheet, total))
+}
