@@ -2,6 +2,7 @@
 // give.
 import ./ballot
 import ./deck
+import ./explain
 import ./layout
 import ./rows { Invalid }
 import ./scanner { Digests, Plan }
@@ -67,7 +68,8 @@ pub fn read_plan(files: Files, deck_name: Str) -> Plan {
     fail broken(deck_path, e)
   }
 
-  Plan { basis, expected: Expected.new(stack) }
+  expected = Expected.new(stack)
+  Plan { basis, ties: explain.ties(expected), expected }
 }
 
 // Every file in the basis is there now, with the same contents.

@@ -220,3 +220,18 @@ test "every swap that fits is named, including the one on all ballots" {
     "Yes and No are swapped in Library levy on ballot ward-1 alone.",
   ]
 }
+
+test "a tie on one ballot is warned about beside one in the whole deck, and doesn't stop a pass" {
+  var site = start_with_sheet_11_blank()
+  warnings: List<Text> = [
+    "A swap wouldn't show in Mayor: Ada Okafor, Ben Ruiz each expect 4.",
+    "A swap wouldn't show in Library levy on ballot ward-2 alone: Yes, No each expect 1.",
+  ]
+
+  details = site.details("S-10")
+  expect warnings.all(line => details.contains(line)) and details.count("A swap wouldn't") == 2
+
+  site.receive("S-10.run1", levy_result(5, 3))
+  expect site.tile("S-10") == (:passed, 0)
+    and warnings.all(line => site.press("S-10").contains(line))
+}

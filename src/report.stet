@@ -1,7 +1,7 @@
 // Says in words how a scanner stands.
 import unicode
 import zone { Zone }
-import ./explain
+import ./explain { Tie }
 import ./layout
 import ./results { Difference }
 import ./scanner { Event, Scanner }
@@ -27,7 +27,7 @@ pub fn summary(id: Str, station: Station) -> List<Line> {
   var lines: List<Line> = [headline(event)]
   if not tested.standing.is_judged { lines.push(waiting) }
   if tested.standing is :passed and station.setup is :ready(plan) {
-    return lines + earlier_findings(tested, latest) + blind_spots(plan.expected)
+    return lines + earlier_findings(tested, latest) + blind_spots(plan.ties)
   }
 
   lines + particulars(event) + earlier_findings(tested, latest)
@@ -75,7 +75,7 @@ pub fn details(id: Str, station: Station, times: Zone) -> List<Line> {
     :held(hold) => lines += section("On hold", [Line { text: hold.describe(), tone: :bad }])
     :ready(plan) => {
       lines += section("Totals", totals_table(plan.expected, current_differences(station.scanner)))
-      lines += section("Limits of this deck", blind_spots(plan.expected))
+      lines += section("Limits of this deck", blind_spots(plan.ties))
       lines += section(
         "Definitions",
         plan.basis.map((path, digest) => fingerprint(path, digest)).flat_map(pair => pair),
@@ -135,10 +135,11 @@ fn count_text(count: Size?) -> Text {
   if count is some(number) { "{number}" } else { "-" }
 }
 
-fn blind_spots(expected: Expected) -> List<Line> {
-  explain.ties(expected).map(tie => {
+fn blind_spots(ties: [Tie]) -> List<Line> {
+  ties.map(tie => {
     names = tie.candidates.join(", ")
-    text = "  A swap wouldn't show in {tie.contest}: {names} each expect {tie.count}."
+    place = if tie.ballot is some(name) { " on ballot {name} alone" } else { "" }
+    text = "  A swap wouldn't show in {tie.contest}{place}: {names} each expect {tie.count}."
     Line { text, tone: :advice }
   })
 }

@@ -1,6 +1,7 @@
 // Where one scanner stands in its test, and how it got there. There are no ports here, so the
 // caller says what time it is.
 import json { Json }
+import ./explain { Tie }
 import ./totals { Expected }
 import ./verdict { Report, Verdict, matches_exactly }
 
@@ -11,7 +12,8 @@ pub type Digest = Text
 pub type Digests = Map<Text, Digest>
 
 // What a scanner is tested against. `basis` has the deck and the ballots that it was made from.
-pub data Plan { basis: Digests, expected: Expected } where not basis.is_empty()
+// The ties are kept here because finding them takes too long to do for every screen and record.
+pub data Plan { basis: Digests, expected: Expected, ties: List<Tie> } where not basis.is_empty()
 
 // A change of definitions leaves a scanner `withdrawn` if it had passed, and otherwise `outdated`.
 pub table Standing | is_judged: Bool {

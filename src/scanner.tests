@@ -9,7 +9,7 @@ fn Scanner.sees(edit self, ballot: Str, newest_run: Size) {
 }
 
 fn Scanner.reads(edit self, run: Size, text: Str) {
-  plan = Plan { basis: @basis, expected: north_expected() }
+  plan = Plan { basis: @basis, expected: north_expected(), ties: [] }
   @read_run(plan, run, Text(text), verdict.read_report(text), now)
 }
 
