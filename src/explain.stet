@@ -62,14 +62,7 @@ fn suspects(expected: Expected, reported: Totals) -> List<Fault> {
     if is_visible_swap(expected, fault, reported) { is_among(result, fault) }
   }
 
-  var faults: List<Fault> = [:stack_doubled]
-  if suspected_swap(expected, reported) is some(swap) {
-    faults.push(:swapped(swap))
-    for ballot in deck.ballots_sharing(expected.sheets, swap.contest) {
-      faults.push(:swapped(Swap { ..swap, ballot }))
-    }
-  }
-
+  var faults: List<Fault> = [:stack_doubled] + suspected_swaps(expected, reported)
   for at in 0..expected.sheets.size {
     faults.push(:missed(at))
     faults.push(:doubled(at))
@@ -80,6 +73,16 @@ fn suspects(expected: Expected, reported: Totals) -> List<Fault> {
 
 spec fn is_visible_swap(expected: Expected, fault: Fault, reported: Totals) -> Bool {
   fault is :swapped(_) and expected.totals != reported and would_report(expected, fault, reported)
+}
+
+fn suspected_swaps(expected: Expected, reported: Totals) -> List<Fault> {
+  claim every fault: Fault {
+    if is_visible_swap(expected, fault, reported) { is_among(result, fault) }
+  }
+
+  swap = suspected_swap(expected, reported) else return []
+  ballots = deck.ballots_sharing(expected.sheets, swap.contest)
+  [Fault.swapped(swap)] + ballots.map(ballot => Fault.swapped(Swap { ..swap, ballot }))
 }
 
 // Says which candidates, and leaves open on which ballots.
@@ -105,9 +108,10 @@ fn suspected_swap(expected: Expected, reported: Totals) -> Swap? {
         and first != second
     }
   } by {
-    if fault is :swapped(Swap { contest, first, second, .. }) {
-      spec one = Total.contest(contest, :candidate(first))
-      spec other = Total.contest(contest, :candidate(second))
+    if fault is :swapped(swap) {
+      spec one = Total.contest(swap.contest, :candidate(swap.first))
+      spec other = Total.contest(swap.contest, :candidate(swap.second))
+      only_moves_votes(expected.sheets, swap)
       prove every total in wrong { total == one or total == other }
       prove wrong.has(one) and wrong.has(other)
       prove every i in 0..wrong.size {
@@ -122,6 +126,19 @@ fn suspected_swap(expected: Expected, reported: Totals) -> Swap? {
 
   [:contest(contest, :candidate(first)), :contest(_, :candidate(second))] = wrong else return none
   Swap { contest, first, second }
+}
+
+// What one of the two candidates gains, the other loses, and every other total stays as it was.
+proof fn only_moves_votes(sheets: [Sheet], swap: Swap) {
+  spec one = Total.contest(swap.contest, :candidate(swap.first))
+  spec other = Total.contest(swap.contest, :candidate(swap.second))
+  claim recount(sheets, :swapped(swap), one) + recount(sheets, :swapped(swap), other)
+    == tally(sheets, one) + tally(sheets, other)
+  claim every total: Total {
+    if total != one and total != other {
+      recount(sheets, :swapped(swap), total) == tally(sheets, total)
+    }
+  }
 }
 
 fn accounts_for(expected: Expected, fault: Fault, reported: Totals) -> Bool {
