@@ -45,7 +45,7 @@ pub fn parse<E>(contents: [u8], load_ballot: fn(Str) -> Ballot fails E) -> Deck 
   deck
 }
 
-// The ballots that have this contest, if there are several. Otherwise none.
+// The ballots that have this contest, if there are several. Otherwise it's empty.
 pub fn ballots_sharing(sheets: [Sheet], contest: Text) -> List<Text> {
   claim every name: Text { result.has(name) == shares(sheets, name, contest) }
 

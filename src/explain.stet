@@ -156,21 +156,22 @@ fn is_possible(expected: Expected, fault: Fault) -> Bool {
   match fault {
     :missed(at) | :doubled(at) => at < expected.sheets.size
     :stack_doubled => true
-    :swapped(Swap { contest, first, second, ballot }) => expected.totals.has(
-      :contest(contest, :candidate(first))
-    )
-      and expected.totals.has(:contest(contest, :candidate(second)))
-      and if ballot is some(name) {
-        deck.ballots_sharing(expected.sheets, contest).has(name)
-      } else {
-        true
-      }
+    :swapped(swap) => is_possible_swap(expected, swap)
   }
+}
+
+fn is_possible_swap(expected: Expected, swap: Swap) -> Bool {
+  has_both = expected.totals.has(:contest(swap.contest, :candidate(swap.first)))
+    and expected.totals.has(:contest(swap.contest, :candidate(swap.second)))
+  name = swap.ballot else return has_both
+  has_both
+    and expected.sheets.any(sheet => sheet.ballot == name and sheet.marks.has(swap.contest))
+    and expected.sheets.any(sheet => sheet.ballot != name and sheet.marks.has(swap.contest))
 }
 
 // Adjusts the expected count, which is much quicker than counting the deck again for each suspect.
 fn count_after(expected: Expected, fault: Fault, total: Total) -> Int {
-  require is_possible(expected, fault) and expected.totals.has(total)
+  proved require is_possible(expected, fault) and expected.totals.has(total)
   claim result == recount(expected.sheets, fault, total)
 
   count = expected.totals[total]
