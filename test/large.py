@@ -2,7 +2,7 @@
 """Runs the built program, $PROGRAM, on a large county's warehouse, with faults planted in it.
 
 The totals are counted here, with none of the program's code. To try another size, pass the numbers
-of scanners, ballots and sheets in a deck.
+of scanners, ballots and sheets in a deck. One more scanner takes a mixed deck of all those sheets.
 """
 import fcntl
 import json
@@ -48,9 +48,17 @@ def make_deck(name):
     ]
     write(f"ballots/{name}.csv", [["contest", "vote_for", "candidate"]]
           + [[contest, limit, person] for contest, limit in CONTESTS.items() for person in CANDIDATES])
-    write(f"decks/{name}.csv", [["sheet", "ballot", *CONTESTS]]
-          + [[at + 1, name, *map(";".join, sheet.values())] for at, sheet in enumerate(sheets)])
+    write_deck(name, [(name, sheet) for sheet in sheets])
     return sheets
+
+
+def write_deck(name, sheets):
+    write(f"decks/{name}.csv", [["sheet", "ballot", *CONTESTS]]
+          + [[at + 1, ballot, *map(";".join, sheet.values())] for at, (ballot, sheet) in enumerate(sheets)])
+
+
+def write_result(name, totals):
+    write(f"results/{name}.csv", [["contest", "choice", "count"]] + [[*k, v] for k, v in totals.items()])
 
 
 def run_scanner(sheets):
@@ -71,12 +79,28 @@ def run_scanner(sheets):
     return totals, ["Candidate A and Candidate D are swapped in Contest 7."]
 
 
+def run_mixed_scanner(decks):
+    """Swaps two candidates on one ballot, and returns what run_scanner does."""
+    a, b = ("Contest 7", "Candidate A"), ("Contest 7", "Candidate D")
+    leads = [own[a] - own[b] for own in map(count, decks)]
+    moved = next(lead for lead in leads if lead != 0)
+    totals = count([sheet for sheets in decks for sheet in sheets])
+    totals[a] -= moved
+    totals[b] += moved
+    places = [("all ballots", sum(leads))] + [(f"ballot b{n} alone", lead) for n, lead in enumerate(leads)]
+    return totals, [f"{a[1]} and {b[1]} are swapped in {a[0]} on {place}." for place, lead in places if lead == moved]
+
+
 decks = [make_deck(f"b{n}") for n in range(BALLOTS)]
-write("scanners.csv", [["scanner", "deck"]] + [[f"S{n}", f"b{n % BALLOTS}"] for n in range(SCANNERS)])
+write_deck("mixed", [(f"b{n}", sheet) for n, sheets in enumerate(decks) for sheet in sheets])
+write("scanners.csv", [["scanner", "deck"]] + [[f"S{n}", f"b{n % BALLOTS}"] for n in range(SCANNERS)]
+      + [["M", "mixed"]])
 wanted = {}
 for n in range(SCANNERS):
     totals, wanted[f"S{n}"] = run_scanner(decks[n % BALLOTS])
-    write(f"results/S{n}.run1.csv", [["contest", "choice", "count"]] + [[*k, v] for k, v in totals.items()])
+    write_result(f"S{n}.run2", totals)
+totals, wanted["M"] = run_mixed_scanner(decks)
+write_result("M.run2", totals)
 
 keyboard, terminal = pty.openpty()
 fcntl.ioctl(terminal, termios.TIOCSWINSZ, struct.pack("4H", 50, 200, 0, 0))
@@ -104,6 +128,12 @@ try:
         verdict = before[name]["history"][0]["event"]["judged"][2]
         assert (None if verdict == "exact" else verdict["mismatch"]["explanations"]) == explanations, name
 
+    # Each scanner of an odd ballot gets a run 1 with a sheet missed, which doesn't count.
+    late = [n for n in range(SCANNERS) if n % BALLOTS % 2 == 1]
+    for n in late:
+        write_result(f"S{n}.run1", count(decks[n % BALLOTS][1:]))
+    wait_until("the late runs", lambda _: sum(len(s["history"]) == 2 for s in saved().values()) == len(late))
+
     os.write(keyboard, b"s")
     record = SITE / "records/S0.txt"
     wait_until("a record", lambda _: record.exists())
@@ -117,7 +147,13 @@ try:
 finally:
     program.kill()
 
-for n, (name, scanner) in enumerate(saved().items()):
+for name, scanner in saved().items():
     has_passed = wanted[name] is None
-    standings = ["outdated", "withdrawn"] if n % BALLOTS == 0 else ["mismatch", "passed"]
+    if name == "M" or int(name[1:]) % BALLOTS == 0:
+        standings = ["outdated", "withdrawn"]
+    elif int(name[1:]) in late:
+        standings = ["mismatch", "ordered"]
+        assert scanner["history"][1]["event"]["uncounted"][2]["mismatch"]["explanations"] == ["Sheet 1 was missed."]
+    else:
+        standings = ["mismatch", "passed"]
     assert scanner["standing"] == standings[has_passed], name
