@@ -46,7 +46,7 @@ pub fn Station.status(self) -> Status {
   }
 }
 
-// Takes in one look at the folder. `runs` are this scanner's, oldest first.
+// Takes in one look at the folder. `runs` are this scanner's, in order of number.
 pub fn Station.follow(
   edit self,
   id: Str,

@@ -19,7 +19,7 @@ pub data RunFile { run: Size, content: Content }
 
 pub data Look {
   definitions: Files = Map(),
-  // Each scanner's runs, oldest first.
+  // Each scanner's runs, once each and in order of number.
   runs: Map<Text, List<RunFile>> = Map(),
   // The names in results/ that don't say which scanner and run they're for.
   strays: List<Text> = [],
@@ -63,7 +63,13 @@ pub fn Watch.look(edit self, folder: io.Folder) -> Look {
     look.runs.get_or_insert(id, []).push(RunFile { run, content })
   }
 
-  for _, edit files in look.runs { files.sort_by(file => file.run) }
+  for _, edit files in look.runs {
+    files.sort_by(file => file.run)
+
+    // A file that's replaced while its folder is being listed can be listed twice.
+    files.dedup_by(file => file.run)
+  }
+
   look
 }
 
