@@ -154,6 +154,14 @@ pub fn Scanner.read_uncounted_run(
 
 // Whether this run's file had these contents when it was last judged.
 pub fn Scanner.has_read(self, run: Size, digest: Digest) -> Bool {
+  claim if result {
+    any entry in @history {
+      entry.event is :judged(number, known, _) | :uncounted(number, known, _, _)
+        and number == run
+        and known == digest
+    }
+  }
+
   @history.last_where(entry => entry.event.judged_run() == some(run)) is some(latest)
     and latest.event is :judged(_, known, _) | :uncounted(_, known, _, _)
     and known == digest
