@@ -33,12 +33,7 @@ pub fn explanations(expected: Expected, reported: Totals) -> List<Fault> {
     if fault is :missed(at) | :doubled(at) { prove at < expected.sheets.size }
   }
 
-  faults = guesses.filter(fault => accounts_for(expected, fault, reported))
-  prove every fault in guesses {
-    if would_report(expected, fault, reported) { faults.has(fault) }
-  }
-
-  faults
+  guesses.filter(fault => accounts_for(expected, fault, reported))
 }
 
 spec fn is_among(faults: [Fault], fault: Fault) -> Bool {

@@ -30,6 +30,7 @@ pub fn Station.new(take scanner: Scanner) -> Station {
 // A hold hides a pass without withdrawing it, so a lost connection doesn't cost a day's testing.
 pub fn Station.status(self) -> Status {
   claim (result is :passed) == (@setup is :ready(_) and @scanner.standing is :passed)
+  claim (result is :reading | :on_hold) == (@setup is :held(_))
 
   match @setup {
     :held(:changing(_)) => :reading
