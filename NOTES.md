@@ -3,13 +3,15 @@
 ## Rules that must always hold
 1. The expected totals are what the test ballots say. A contest with no marks counts as blank, and one with too many counts as an overvote and for no candidate.
 2. A scanner passes only when every total matches exactly. Acknowledging a finding never makes it pass.
-3. An explanation is offered only if it accounts for the entire difference.
+3. An explanation is offered only if it accounts for the entire difference. None that fits is left out, except that two feeding slips are offered only if nothing else fits, and in five sentences at most.
 4. Changing a ballot definition withdraws every pass that depended on it, and no other.
 5. After a withdrawal, or an order for a fresh run, an old result never passes the scanner again.
 6. No finding or acknowledgment is lost, even if the wall is restarted.
 7. While the wall runs, a saved record doesn't go on saying "passed" for a scanner that has lost its pass.
 8. Every result that the wall judges is in the scanner's history, and no wrong one goes without a finding.
 9. A run that doesn't count never gives a scanner a pass.
+10. Another deck only ever explains. Matching it never passes a scanner, and changing or losing it never holds or withdraws one that doesn't depend on the files concerned.
+11. The note about the same mistake counts only scanners that show MISMATCH now, on the same deck and with the same totals.
 
 ## Other rules
 - Any change to a ballot file's bytes counts, even one that leaves the totals alone or makes the file invalid. So does a change to the deck, or a move to another deck, once that deck is valid. Changing it back doesn't restore a pass.
@@ -26,8 +28,13 @@
 - Contests with the same name on several of a deck's ballots are added together, and must have the same candidates and vote-for.
 - One mark in a vote-for-two contest counts for that candidate, and the unused vote has no total.
 - A deck with no sheets is refused. One in which two candidates of a contest tie can pass, with a warning that a swap wouldn't show. If the contest is on several of its ballots, there's also a warning for each ballot on whose own sheets they tie.
-- Where a contest is on several of a deck's ballots, two candidates can be swapped on all of them, or on one alone. The explanation says which.
-- Faults are never combined. If several sheets or swaps would each account for the difference, all are named.
+- Where a contest is on several of a deck's ballots, a swap, or an oval that's never or always read, can be on all of them or on one alone. The explanation says which.
+- A misread sheet, a faulty oval and a wrong vote-for are counted by the usual rules. So a lost mark can turn an overvote into votes, and a stray one can turn votes into an overvote. A contest can be misread as any set of its candidates, and a wrong vote-for is from 1 to their number.
+- Another deck is tried if scanners.csv gives it to some scanner, and it's valid and settled when the run is judged. The wall doesn't wait for one that isn't.
+- Faults are never combined, except for two feeding slips on different sheets. Causes come in this order: a stack counted twice, swaps, a missed or doubled sheet, a misread sheet, ovals, a wrong vote-for, other decks.
+- Sheets that count alike share a sentence, and so do all those that fit one misreading. Pairs of feeding slips are ordered by their earliest sheet, and then by the earliest for the other slip. After five, a line says how many more sentences there would be.
+- A verdict keeps the explanations that it was given, whatever changes later, including the wall's own version.
+- The note about the same mistake compares the runs that count, whether or not they're acknowledged. It names up to five other scanners, in the order of scanners.csv, and says how many on the deck show PASSED. It's only in the panel under the tiles, where it comes before the causes so that they can't crowd it out.
 - A finding is a mismatch, a bad file, or a change that sets runs aside. It stays open until it's acknowledged, but doesn't block a fresh run, a pass or a record. An acknowledgment keeps its time and no name, since the record has a line to sign.
 - A record can be saved for a scanner that hasn't passed, and says so. It says PASSED only while the tile does, so not during READING or ON HOLD. The wall overwrites any edit to one, so print it to sign it.
 - A scanner that leaves scanners.csv keeps its history, and is on hold until it returns. It has no tile, so its findings can't be seen on the screen or acknowledged until then.
