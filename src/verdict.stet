@@ -1,5 +1,6 @@
 // Judges one run of a scanner.
-import ./explain { Cause, Fault, would_report }
+import ./diagnosis { Cause }
+import ./explain { Fault, would_report }
 import ./results { Difference }
 import ./rows { Invalid }
 import ./totals { Expected, Totals }
@@ -49,7 +50,7 @@ pub fn judge(expected: Expected, report: Report) -> Verdict {
     :counted(reported) => {
       differences = results.differences(expected.totals, reported)
       if differences.is_empty() { return :exact }
-      causes = explain.causes(explain.explanations(expected, reported))
+      causes = diagnosis.diagnose(expected, reported)
       explanations = causes.map(cause => cause.describe(expected.sheets))
       :mismatch(Mismatch { differences, explanations })
     }
