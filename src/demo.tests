@@ -177,20 +177,23 @@ fn Warehouse.causes(edit self, id: Str) -> List<Text> {
 }
 
 test "a swap on one ballot of a mixed deck is named with that ballot" {
-  (reported, cause) = each(
+  (reported, causes): (Text, List<Text>) = each(
     (
       mixed_right.replace("Ada Okafor,4", "Ada Okafor,2").replace("Cora Lind,1", "Cora Lind,3"),
-      "Ada Okafor and Cora Lind are swapped in Mayor on ballot ward-1 alone.",
+      ["Ada Okafor and Cora Lind are swapped in Mayor on ballot ward-1 alone."],
     ),
     (
       mixed_right.replace("Yes,5", "Yes,6").replace("No,4", "No,3"),
-      "Yes and No are swapped in Library levy on ballot ward-2 alone.",
+      [
+        "Yes and No are swapped in Library levy on ballot ward-2 alone.",
+        "Library levy was misread on one of sheets 3, 5, 9, 11, as Yes instead of No.",
+      ],
     ),
   )
 
   var site = start_fresh()
   site.receive("S-10.run1", reported)
-  expect site.tile("S-10") == (:mismatch, 1) and site.causes("S-10") == [cause]
+  expect site.tile("S-10") == (:mismatch, 1) and site.causes("S-10") == causes
 }
 
 // Yes and No then tie on ward-2.
@@ -234,4 +237,41 @@ test "a tie on one ballot is warned about beside one in the whole deck, and does
   site.receive("S-10.run1", levy_result(5, 3))
   expect site.tile("S-10") == (:passed, 0)
     and warnings.all(line => site.press("S-10").contains(line))
+}
+
+// A copy of `result` in which these rows have other counts.
+fn changed(result: Str, rows: [Str]) -> Text {
+  result.lines()
+    .map(
+      line => Text(rows.first_where(row => row.cut_last(',').0 == line.cut_last(',').0) else line)
+    )
+    .join("\n")
+}
+
+// The causes that a fresh wall gives if S-05 reports S-01's totals with these changes.
+fn causes_for(rows: [Str]) -> List<Text> {
+  io.remove_tree("demo")
+  var site = start_fresh()
+  site.receive("S-05.run1", changed(right, rows))
+  expect site.tile("S-05") == (:mismatch, 1)
+  site.causes("S-05")
+}
+
+test "a contest that was misread on one sheet is named, after any swap" {
+  expect causes_for(["Mayor,Ben Ruiz,1", "Mayor,(blank),2"])
+    == ["Mayor was misread on one of sheets 4, 5, as a blank instead of Ben Ruiz."]
+  expect causes_for(["Council,Eli Novak,2"])
+    == ["Council was misread on one of sheets 1, 3, 5, and lost a vote for Eli Novak."]
+  expect causes_for(["Mayor,Ada Okafor,2", "Mayor,Ben Ruiz,3"]) == [
+    "Ada Okafor and Ben Ruiz are swapped in Mayor.",
+    "Mayor was misread on one of sheets 1, 2, 3, as Ben Ruiz instead of Ada Okafor.",
+  ]
+}
+
+test "the demo's own mismatches have just the causes that they always had" {
+  var site = start_fresh()
+  expect site.causes("S-02") == ["Sheet 4 was missed."]
+  expect site.causes("S-07") == ["Cora Lind and Ada Okafor are swapped in Mayor."]
+  expect site.causes("S-08") == ["One of sheets 1, 2 was counted twice."]
+  expect site.causes("S-04") == [] and site.press("S-04").contains("No simple explanation")
 }

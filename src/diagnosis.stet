@@ -1,7 +1,8 @@
 // Gathers the possible causes of a mismatch, and puts each in a sentence.
 import ./deck { Sheet }
 import ./explain { Fault, Swap, would_report }
-import ./totals { Expected, Totals }
+import ./misreads
+import ./totals { Choice, Expected, Totals }
 
 // What one sentence offers. Totals can't tell apart two sheets that count alike, so those share it.
 pub type Cause =
@@ -9,6 +10,10 @@ pub type Cause =
   | doubled(sheets: List<Size>)
   | stack_doubled
   | swapped(Swap)
+  | misread(Misread)
+
+// On any one of these sheets, the contest was counted as `gained` and not as `lost`.
+pub data Misread { contest: Text, sheets: List<Size>, lost: List<Choice>, gained: List<Choice> }
 
 pub spec fn Cause.names(self, fault: Fault) -> Bool {
   match fault {
@@ -30,10 +35,26 @@ pub spec fn Cause.accounts_for_all(self, expected: Expected, reported: Totals) -
 
 // Every cause that accounts for the whole difference, in the order that staff see them.
 pub fn diagnose(expected: Expected, reported: Totals) -> List<Cause> {
-  group(explain.explanations(expected, reported))
+  group(explain.explanations(expected, reported)) + misreadings(expected, reported)
 }
 
-fn group(faults: [Fault]) -> List<Cause> {
+fn misreadings(expected: Expected, reported: Totals) -> List<Cause> {
+  gap = misreads.find_gap(expected, reported) else return []
+  var found = List<Cause>()
+  sheets = misreads.misread_sheets(expected, gap)
+  if not sheets.is_empty() {
+    found.push(:misread(Misread {
+      contest: gap.contest,
+      sheets,
+      lost: gap.lost(),
+      gained: gap.gained(),
+    }))
+  }
+
+  found
+}
+
+pub fn group(faults: [Fault]) -> List<Cause> {
   claim every fault: Fault {
     faults.has(fault) == any cause in result { cause.names(fault) }
   }
@@ -57,12 +78,35 @@ fn group(faults: [Fault]) -> List<Cause> {
 
 pub fn Cause.describe(self, sheets: [Sheet]) -> Text {
   match self {
-    :missed(positions) => "{one_of(positions.map(at => sheets[at].label))} was missed."
-    :doubled(positions) => "{one_of(positions.map(at => sheets[at].label))} was counted twice."
+    :missed(positions) => capitalized("{one_of(sheets, positions)} was missed.")
+    :doubled(positions) => capitalized("{one_of(sheets, positions)} was counted twice.")
     :stack_doubled => "The stack was counted twice, as if the scanner wasn't cleared."
     :swapped(Swap { contest, first, second, ballot }) =>
       "{first} and {second} are swapped in {contest}{on_ballots(sheets, contest, ballot)}."
+    :misread(found) =>
+      "{found.contest} was misread on {one_of(sheets, found.sheets)}, {found.effect()}."
   }
+}
+
+fn Misread.effect(self) -> Text {
+  (lost, gained) = (names_of(@lost), names_of(@gained))
+  if @gained.is_empty() { return "and lost a vote for {lost}" }
+  if @lost.is_empty() { return "and gained a vote for {gained}" }
+  "as {gained} instead of {lost}"
+}
+
+fn names_of(choices: [Choice]) -> Text {
+  in_series("and", choices.map(choice => match choice {
+    :candidate(name) => name
+    :blank => "a blank"
+    :overvote => "an overvote"
+  }))
+}
+
+// As in "A, B and C".
+fn in_series(conjunction: Str, words: [Text]) -> Text {
+  if words.size < 2 { return words.join("") }
+  "{words[..words.size - 1].join(", ")} {conjunction} {words[words.size - 1]}"
 }
 
 // This is empty unless the contest is on several ballots.
@@ -71,6 +115,12 @@ fn on_ballots(sheets: [Sheet], contest: Text, ballot: Text?) -> Text {
   if deck.ballots_sharing(sheets, contest).is_empty() { "" } else { " on all ballots" }
 }
 
-fn one_of(labels: [Text]) -> Text {
-  if labels is [only] { "Sheet {only}" } else { "One of sheets {labels.join(", ")}" }
+fn one_of(sheets: [Sheet], positions: [Size]) -> Text {
+  labels = positions.map(at => sheets[at].label)
+  if labels is [only] { "sheet {only}" } else { "one of sheets {labels.join(", ")}" }
+}
+
+fn capitalized(sentence: Str) -> Text {
+  first = sentence.first_bytes(1)
+  first.upper_ascii() + sentence.trim_prefix(first)
 }

@@ -1,5 +1,5 @@
 import ./ballot
-import ./diagnosis { diagnose }
+import ./diagnosis { group }
 import ./results
 import ./samples { north_deck, north_expected, north_result, parse_deck }
 
@@ -9,7 +9,7 @@ fn totals_of(deck_text: Str) -> Totals { Expected.new(parse_deck(deck_text)).tot
 
 fn explain(deck_text: Str, reported: Totals) -> List<Text> {
   expected = Expected.new(parse_deck(deck_text))
-  diagnose(expected, reported).map(cause => cause.describe(expected.sheets))
+  group(explanations(expected, reported)).map(cause => cause.describe(expected.sheets))
 }
 
 fn explain_file(text: Str) -> List<Text> { explain(north_deck, results.parse(text)) }
@@ -130,7 +130,7 @@ test "in a mixed deck, the swaps that are named are those that give the reported
     }
   }
 
-  sentences = diagnose(expected, reported).map(cause => cause.describe(expected.sheets))
+  sentences = group(explanations(expected, reported)).map(cause => cause.describe(expected.sheets))
   expect sentences
       .map(sentence => Text(sentence.cut_text(" are swapped in ").1 else sentence))
       .sorted()

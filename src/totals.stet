@@ -1,4 +1,5 @@
 // The totals that a scanner keeps, and what a deck should bring them to.
+import ./ballot { Contest }
 import ./deck { Deck, Marks, Sheet }
 
 // The name of one total.
@@ -18,7 +19,7 @@ pub fn Total.label(self) -> Text {
   }
 }
 
-fn counts_as(marks: Marks, choice: Choice) -> Bool {
+pub fn counts_as(marks: Marks, choice: Choice) -> Bool {
   match choice {
     :candidate(name) => marks.candidates.size <= marks.vote_for and marks.candidates.has(name)
     :blank => marks.candidates.is_empty()
@@ -91,7 +92,11 @@ spec fn is_offered(candidates: [Text], choice: Choice) -> Bool {
 }
 
 // A deck together with the totals that it should produce.
-pub type Expected { pub readonly sheets: List<Sheet>, pub readonly totals: Totals }
+pub type Expected {
+  pub readonly sheets: List<Sheet>,
+  pub readonly contests: Map<Text, Contest>,
+  pub readonly totals: Totals,
+}
   claim every total, count in @totals { count == @sheets.count(sheet => adds_to(sheet, total)) }
 
 pub fn Expected.new(stack: Deck) -> Expected {
@@ -105,7 +110,7 @@ pub fn Expected.new(stack: Deck) -> Expected {
     totals[total] = stack.sheets.count(sheet => adds_to(sheet, total))
   }
 
-  Expected { sheets: stack.sheets, totals }
+  Expected { sheets: stack.sheets, contests: stack.contests, totals }
 }
 
 // What the sheets of one ballot add to a total.
