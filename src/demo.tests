@@ -275,3 +275,40 @@ test "the demo's own mismatches have just the causes that they always had" {
   expect site.causes("S-08") == ["One of sheets 1, 2 was counted twice."]
   expect site.causes("S-04") == [] and site.press("S-04").contains("No simple explanation")
 }
+
+test "an oval that's never or always read is named" {
+  expect causes_for([
+    "Library levy,Yes,0",
+    "Library levy,No,3",
+    "Library levy,(blank),5",
+    "Library levy,(overvote),0",
+  ]) == ["In Library levy, Yes is never read."]
+
+  expect causes_for([
+    "Mayor,Ada Okafor,0",
+    "Mayor,Ben Ruiz,0",
+    "Mayor,Cora Lind,2",
+    "Mayor,(blank),0",
+    "Mayor,(overvote),6",
+  ]) == ["In Mayor, Cora Lind is always read."]
+
+  expect causes_for(["Mayor,Cora Lind,0", "Mayor,(blank),2"]) == [
+    "Mayor was misread on sheet 6, as a blank instead of Cora Lind.",
+    "In Mayor, Cora Lind is never read.",
+  ]
+}
+
+test "in a mixed deck, an oval is named with the ballots on which it's never read" {
+  var site = start_fresh()
+  site.receive("S-10.run1", changed(mixed_right, ["Mayor,Ben Ruiz,2", "Mayor,(blank),4"]))
+  expect site.tile("S-10") == (:mismatch, 1)
+  expect site.causes("S-10") == ["In Mayor, Ben Ruiz is never read on ballot ward-2 alone."]
+
+  site.receive("S-10.run2", changed(mixed_right, [
+    "Mayor,Ada Okafor,5",
+    "Mayor,Ben Ruiz,0",
+    "Mayor,(blank),6",
+    "Mayor,(overvote),1",
+  ]))
+  expect site.causes("S-10") == ["In Mayor, Ben Ruiz is never read on all ballots."]
+}

@@ -1,7 +1,7 @@
 // Gathers the possible causes of a mismatch, and puts each in a sentence.
 import ./deck { Sheet }
 import ./explain { Fault, Swap, would_report }
-import ./misreads
+import ./misreads { Oval }
 import ./totals { Choice, Expected, Totals }
 
 // What one sentence offers. Totals can't tell apart two sheets that count alike, so those share it.
@@ -11,6 +11,7 @@ pub type Cause =
   | stack_doubled
   | swapped(Swap)
   | misread(Misread)
+  | stuck(Oval)
 
 // On any one of these sheets, the contest was counted as `gained` and not as `lost`.
 pub data Misread { contest: Text, sheets: List<Size>, lost: List<Choice>, gained: List<Choice> }
@@ -51,7 +52,7 @@ fn misreadings(expected: Expected, reported: Totals) -> List<Cause> {
     }))
   }
 
-  found
+  found + misreads.stuck_ovals(expected, gap).map(oval => Cause.stuck(oval))
 }
 
 pub fn group(faults: [Fault]) -> List<Cause> {
@@ -85,6 +86,8 @@ pub fn Cause.describe(self, sheets: [Sheet]) -> Text {
       "{first} and {second} are swapped in {contest}{on_ballots(sheets, contest, ballot)}."
     :misread(found) =>
       "{found.contest} was misread on {one_of(sheets, found.sheets)}, {found.effect()}."
+    :stuck(Oval { contest, candidate, sticking, ballot }) =>
+      "In {contest}, {candidate} is {sticking.word} read{on_ballots(sheets, contest, ballot)}."
   }
 }
 

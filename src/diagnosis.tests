@@ -1,5 +1,6 @@
 // The causes are compared with a slow model, which tries every fault and counts the deck by itself.
 import ./ballot
+import ./misreads { Sticking }
 import ./samples
 import ./totals { Total }
 
@@ -34,7 +35,11 @@ type Position = Int where 0 <= it <= 6
 type Pattern = Int where 0 <= it <= 7
 
 // A position wraps around the deck. A pattern has a bit for each of a race's ovals.
-type Mishap = missed(Position) | doubled(Position) | misread(Position, Race, Pattern)
+type Mishap =
+  | missed(Position)
+  | doubled(Position)
+  | misread(Position, Race, Pattern)
+  | stuck(Person, Sticking, Ward?)
 
 type Papers = List<Paper> where 1 <= it.size <= 7
 type Mishaps = List<Mishap> where 1 <= it.size <= 2
@@ -48,6 +53,11 @@ fn scan(papers: [Paper], mishaps: [Mishap]) -> Totals {
       :doubled(at) => feeds[at % papers.size] = 2
       :misread(at, race, pattern) => for bit, person in race.people() {
         seen[at % papers.size].ovals[Int(person)] = ((pattern >> bit) & 1) == 1
+      }
+      :stuck(person, sticking, ward) => for edit paper in seen {
+        if ward is none or ward == some(paper.ward) {
+          paper.ovals[Int(person)] = sticking is :always_read
+        }
       }
     }
   }
@@ -129,10 +139,40 @@ fn model_misreads(papers: [Paper], reported: Totals) -> List<Cause> {
   found
 }
 
+fn model_ovals(papers: [Paper], reported: Totals) -> List<Cause> {
+  var found = List<Cause>()
+  for sticking in Sticking.all {
+    for race in Race.all {
+      var places = List<Ward?>()
+      places.push(none)
+      for paper in papers {
+        if paper.has(race) { places.push_unique(paper.ward) }
+      }
+
+      for ward in if places.size > 2 { places[..] } else { places.first_items(1) } {
+        for person in race.people() {
+          if scan(papers, [:stuck(person, sticking, ward)]) != reported { continue }
+          name = ward.map(it => Text(it.name))
+          found.push(:stuck(Oval {
+            contest: race.title,
+            candidate: person.title,
+            sticking,
+            ballot: name,
+          }))
+        }
+      }
+    }
+  }
+
+  found
+}
+
 // The causes that were there first have their own tests, in explain.tests.
 fn model_causes(papers: [Paper], reported: Totals) -> List<Cause> {
   if reported == scan(papers, []) { return [] }
-  group(explain.explanations(expected_of(papers), reported)) + model_misreads(papers, reported)
+  group(explain.explanations(expected_of(papers), reported))
+    + model_misreads(papers, reported)
+    + model_ovals(papers, reported)
 }
 
 test "the causes are those of the model, after one mishap or two" (

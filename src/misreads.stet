@@ -1,6 +1,6 @@
 // Looks for a way of misreading one contest that would produce exactly the totals that a scanner
 // reported. Each is tried by counting the marks again as they'd have been read.
-import ./deck { Marks }
+import ./deck { Marks, Sheet }
 import ./results
 import ./totals { Choice, Expected, Totals, counts_as }
 
@@ -70,4 +70,50 @@ fn suspected_marks(gap: Gap, actual: Marks) -> Marks {
 // Whether these marks would have to be counted as this choice, if they alone were misread.
 fn Gap.needs(self, actual: Marks, choice: Choice) -> Bool {
   @errors[choice] == if counts_as(actual, choice) { 0 } else { 1 }
+}
+
+pub table Sticking | word: Str {
+  never_read       | "never"
+  always_read      | "always"
+}
+
+// A candidate's oval that reads the same whether or not it's marked. That's on every ballot, unless
+// `ballot` names one of several that have the contest.
+pub data Oval { contest: Text, candidate: Text, sticking: Sticking, ballot: Text? }
+
+pub fn stuck_ovals(expected: Expected, gap: Gap) -> List<Oval> {
+  shared = deck.ballots_sharing(expected.sheets, gap.contest)
+  (
+    stuck_on(expected, gap, none) + shared.flat_map(name => stuck_on(expected, gap, name))
+  ).sorted_by(oval => Int(oval.sticking))
+}
+
+fn stuck_on(expected: Expected, gap: Gap, ballot: Text?) -> List<Oval> {
+  actual = marks_in(expected.sheets, gap.contest, ballot)
+  var found = List<Oval>()
+  for candidate in gap.candidates {
+    for sticking in Sticking.all {
+      oval = Oval { contest: gap.contest, candidate, sticking, ballot }
+      if gap.is_made_by(actual, actual.map(marks => oval.read(marks))) { found.push(oval) }
+    }
+  }
+
+  found
+}
+
+fn Oval.read(self, actual: Marks) -> Marks {
+  var candidates = actual.candidates.filter(name => name != @candidate)
+  if @sticking is :always_read { candidates.push(@candidate) }
+  Marks { vote_for: actual.vote_for, candidates }
+}
+
+// What each sheet has in this contest, on one ballot or else on all.
+fn marks_in(sheets: [Sheet], contest: Text, ballot: Text?) -> List<Marks> {
+  var found = List<Marks>()
+  for sheet in sheets {
+    if ballot is some(name) and name != sheet.ballot { continue }
+    if sheet.marks.get(contest) is some(marks) { found.push(marks) }
+  }
+
+  found
 }
