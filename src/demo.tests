@@ -312,3 +312,15 @@ test "in a mixed deck, an oval is named with the ballots on which it's never rea
   ]))
   expect site.causes("S-10") == ["In Mayor, Ben Ruiz is never read on all ballots."]
 }
+
+test "every vote-for that the contest could have been counted with is named" {
+  expect causes_for([
+    "Council,Dev Shah,2",
+    "Council,Eli Novak,0",
+    "Council,Fay Chen,0",
+    "Council,(overvote),5",
+  ]) == ["Council was counted as vote-for 1."]
+
+  expect causes_for(["Mayor,Ada Okafor,4", "Mayor,Ben Ruiz,3", "Mayor,(overvote),0"])
+    == ["Mayor was counted as vote-for 2 or 3."]
+}

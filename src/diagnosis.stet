@@ -1,4 +1,5 @@
 // Gathers the possible causes of a mismatch, and puts each in a sentence.
+import ./ballot { VoteFor }
 import ./deck { Sheet }
 import ./explain { Fault, Swap, would_report }
 import ./misreads { Oval }
@@ -12,6 +13,7 @@ pub type Cause =
   | swapped(Swap)
   | misread(Misread)
   | stuck(Oval)
+  | wrong_limit(contest: Text, limits: List<VoteFor>)
 
 // On any one of these sheets, the contest was counted as `gained` and not as `lost`.
 pub data Misread { contest: Text, sheets: List<Size>, lost: List<Choice>, gained: List<Choice> }
@@ -52,7 +54,10 @@ fn misreadings(expected: Expected, reported: Totals) -> List<Cause> {
     }))
   }
 
-  found + misreads.stuck_ovals(expected, gap).map(oval => Cause.stuck(oval))
+  found += misreads.stuck_ovals(expected, gap).map(oval => Cause.stuck(oval))
+  limits = misreads.wrong_limits(expected, gap)
+  if not limits.is_empty() { found.push(:wrong_limit(gap.contest, limits)) }
+  found
 }
 
 pub fn group(faults: [Fault]) -> List<Cause> {
@@ -88,6 +93,8 @@ pub fn Cause.describe(self, sheets: [Sheet]) -> Text {
       "{found.contest} was misread on {one_of(sheets, found.sheets)}, {found.effect()}."
     :stuck(Oval { contest, candidate, sticking, ballot }) =>
       "In {contest}, {candidate} is {sticking.word} read{on_ballots(sheets, contest, ballot)}."
+    :wrong_limit(contest, limits) =>
+      "{contest} was counted as vote-for {in_series("or", limits.map(limit => "{limit}"))}."
   }
 }
 

@@ -32,6 +32,7 @@ fn Paper.marked(self, race: Race) -> List<Person> {
 }
 
 type Position = Int where 0 <= it <= 6
+type Limit = Int where 1 <= it <= 3
 type Pattern = Int where 0 <= it <= 7
 
 // A position wraps around the deck. A pattern has a bit for each of a race's ovals.
@@ -40,6 +41,7 @@ type Mishap =
   | doubled(Position)
   | misread(Position, Race, Pattern)
   | stuck(Person, Sticking, Ward?)
+  | limit(Race, Limit)
 
 type Papers = List<Paper> where 1 <= it.size <= 7
 type Mishaps = List<Mishap> where 1 <= it.size <= 2
@@ -47,6 +49,7 @@ type Mishaps = List<Mishap> where 1 <= it.size <= 2
 // What a scanner with these mishaps reports.
 fn scan(papers: [Paper], mishaps: [Mishap]) -> Totals {
   var seen = copy papers, feeds = List.filled(papers.size, 1)
+  var limits = Race.all.map(race => race.vote_for)
   for mishap in mishaps {
     match mishap {
       :missed(at) => feeds[at % papers.size] = 0
@@ -54,6 +57,7 @@ fn scan(papers: [Paper], mishaps: [Mishap]) -> Totals {
       :misread(at, race, pattern) => for bit, person in race.people() {
         seen[at % papers.size].ovals[Int(person)] = ((pattern >> bit) & 1) == 1
       }
+      :limit(race, limit) => limits[Int(race)] = limit
       :stuck(person, sticking, ward) => for edit paper in seen {
         if ward is none or ward == some(paper.ward) {
           paper.ovals[Int(person)] = sticking is :always_read
@@ -69,7 +73,7 @@ fn scan(papers: [Paper], mishaps: [Mishap]) -> Totals {
     for choice in choices(race) { counts[:contest(race.title, choice)] = 0 }
     for at, paper in seen {
       if not paper.has(race) { continue }
-      for choice in outcome(paper.marked(race), race.vote_for) {
+      for choice in outcome(paper.marked(race), limits[Int(race)]) {
         counts[:contest(race.title, choice)] += feeds[at]
       }
     }
@@ -167,12 +171,27 @@ fn model_ovals(papers: [Paper], reported: Totals) -> List<Cause> {
   found
 }
 
+fn model_limits(papers: [Paper], reported: Totals) -> List<Cause> {
+  var found = List<Cause>()
+  for race in Race.all {
+    var limits = List<VoteFor>()
+    for limit in 1..=race.people().size {
+      if scan(papers, [:limit(race, limit)]) == reported { limits.push(limit) }
+    }
+
+    if not limits.is_empty() { found.push(:wrong_limit(race.title, limits)) }
+  }
+
+  found
+}
+
 // The causes that were there first have their own tests, in explain.tests.
 fn model_causes(papers: [Paper], reported: Totals) -> List<Cause> {
   if reported == scan(papers, []) { return [] }
   group(explain.explanations(expected_of(papers), reported))
     + model_misreads(papers, reported)
     + model_ovals(papers, reported)
+    + model_limits(papers, reported)
 }
 
 test "the causes are those of the model, after one mishap or two" (

@@ -1,5 +1,6 @@
 // Looks for a way of misreading one contest that would produce exactly the totals that a scanner
 // reported. Each is tried by counting the marks again as they'd have been read.
+import ./ballot { VoteFor }
 import ./deck { Marks, Sheet }
 import ./results
 import ./totals { Choice, Expected, Totals, counts_as }
@@ -105,6 +106,19 @@ fn Oval.read(self, actual: Marks) -> Marks {
   var candidates = actual.candidates.filter(name => name != @candidate)
   if @sticking is :always_read { candidates.push(@candidate) }
   Marks { vote_for: actual.vote_for, candidates }
+}
+
+// The limits with which the contest could have been counted, in place of its own vote-for.
+pub fn wrong_limits(expected: Expected, gap: Gap) -> List<VoteFor> {
+  actual = marks_in(expected.sheets, gap.contest, none)
+  var found = List<VoteFor>()
+  for vote_for in 1..=gap.candidates.size {
+    if gap.is_made_by(actual, actual.map(marks => Marks { ..marks, vote_for })) {
+      found.push(vote_for)
+    }
+  }
+
+  found
 }
 
 // What each sheet has in this contest, on one ballot or else on all.
