@@ -69,7 +69,7 @@ pub fn read_plan(files: Files, deck_name: Str) -> Plan {
   }
 
   expected = Expected.new(stack)
-  Plan { basis, ties: explain.ties(expected), expected }
+  Plan { basis, ties: explain.ties(expected), expected: Frozen.of(expected) }
 }
 
 // Every file in the basis is there now, with the same contents.

@@ -324,3 +324,42 @@ test "every vote-for that the contest could have been counted with is named" {
   expect causes_for(["Mayor,Ada Okafor,4", "Mayor,Ben Ruiz,3", "Mayor,(overvote),0"])
     == ["Mayor was counted as vote-for 2 or 3."]
 }
+
+const ward_2_right: Str = embed "../demo/results/S-06.run1.csv"
+
+test "another deck explains a mismatch, and the verdict outlasts that deck" {
+  var site = start_fresh()
+  site.receive("S-05.run1", ward_2_right)
+  site.save_record("S-05")
+  saved = record("S-05")
+  cause = "These are the totals of deck ward-2."
+  expect site.tile("S-05") == (:mismatch, 1) and site.causes("S-05") == [cause]
+
+  demo().save("ballots/ward-2.csv", "{demo().read_text("ballots/ward-2.csv")}\n")
+  site.settle()
+  demo().remove("decks/ward-2.csv")
+  site.settle()
+  if each(false, true) {
+    quit(site)
+    site = start()
+  }
+
+  expect site.tile("S-05") == (:mismatch, 1) and site.causes("S-05") == [cause]
+  expect record("S-05") == saved and saved.contains(cause)
+  expect site.tile("S-01") == (:passed, 0)
+
+  site.receive("S-05.run2", ward_2_right)
+  expect site.tile("S-05") == (:mismatch, 2) and site.causes("S-05") == []
+}
+
+test "a run that doesn't count gets the same explanations" {
+  (reported, cause) = each(
+    (Text(ward_2_right), "These are the totals of deck ward-2."),
+    (changed(right, ["Council,Eli Novak,2"]), "Council was misread on one of sheets 1, 3, 5"),
+  )
+
+  var site = start_fresh()
+  site.receive("S-05.run2", right)
+  site.receive("S-05.run1", reported)
+  expect site.press("S-05").contains(each("Run 1 (doesn't count)", cause))
+}

@@ -3,7 +3,7 @@ import ./ballot { VoteFor }
 import ./deck { Sheet }
 import ./explain { Fault, Swap, would_report }
 import ./misreads { Oval }
-import ./totals { Choice, Expected, Totals }
+import ./totals { Choice, Decks, Expected, Totals }
 
 // What one sentence offers. Totals can't tell apart two sheets that count alike, so those share it.
 pub type Cause =
@@ -14,6 +14,7 @@ pub type Cause =
   | misread(Misread)
   | stuck(Oval)
   | wrong_limit(contest: Text, limits: List<VoteFor>)
+  | other_deck(Text)
 
 // On any one of these sheets, the contest was counted as `gained` and not as `lost`.
 pub data Misread { contest: Text, sheets: List<Size>, lost: List<Choice>, gained: List<Choice> }
@@ -37,8 +38,16 @@ pub spec fn Cause.accounts_for_all(self, expected: Expected, reported: Totals) -
 }
 
 // Every cause that accounts for the whole difference, in the order that staff see them.
-pub fn diagnose(expected: Expected, reported: Totals) -> List<Cause> {
-  group(explain.explanations(expected, reported)) + misreadings(expected, reported)
+pub fn diagnose(expected: Expected, decks: Decks, reported: Totals) -> List<Cause> {
+  if expected.totals == reported { return [] }
+  group(explain.explanations(expected, reported))
+    + misreadings(expected, reported)
+    + other_decks(decks, reported)
+}
+
+// The scanner's own deck may be among these, but it can't fit a mismatch.
+fn other_decks(decks: Decks, reported: Totals) -> List<Cause> {
+  decks.keys().filter(name => decks[name].totals == reported).map(name => Cause.other_deck(name))
 }
 
 fn misreadings(expected: Expected, reported: Totals) -> List<Cause> {
@@ -95,6 +104,7 @@ pub fn Cause.describe(self, sheets: [Sheet]) -> Text {
       "In {contest}, {candidate} is {sticking.word} read{on_ballots(sheets, contest, ballot)}."
     :wrong_limit(contest, limits) =>
       "{contest} was counted as vote-for {in_series("or", limits.map(limit => "{limit}"))}."
+    :other_deck(name) => "These are the totals of deck {name}."
   }
 }
 

@@ -199,14 +199,14 @@ test "the causes are those of the model, after one mishap or two" (
   mishaps: Mishaps,
 ) {
   reported = scan(papers, mishaps)
-  expect diagnose(expected_of(papers), reported) == model_causes(papers, reported)
+  expect diagnose(expected_of(papers), Map(), reported) == model_causes(papers, reported)
 }
 
 // The sentences for north_deck, if a scanner reads it with this change.
 fn misread_as(before: Str, after: Str) -> Text {
   expected = samples.north_expected()
   reported = Expected.new(samples.parse_deck(samples.north_deck.replace(before, after))).totals
-  diagnose(expected, reported).map(cause => cause.describe(expected.sheets)).join(" ")
+  diagnose(expected, Map(), reported).map(cause => cause.describe(expected.sheets)).join(" ")
 }
 
 test misread_as {

@@ -2,7 +2,7 @@
 // caller says what time it is.
 import json { Json }
 import ./explain { Tie }
-import ./totals { Expected }
+import ./totals { Decks, Expected }
 import ./verdict { Report, Verdict, matches_exactly }
 
 // A file's SHA-256, in hex.
@@ -13,7 +13,8 @@ pub type Digests = Map<Text, Digest>
 
 // What a scanner is tested against. `basis` has the deck and the ballots that it was made from.
 // The ties are kept here because finding them takes too long to do for every screen and record.
-pub data Plan { basis: Digests, expected: Expected, ties: List<Tie> } where not basis.is_empty()
+pub data Plan { basis: Digests, expected: Frozen<Expected>, ties: List<Tie> }
+  where not basis.is_empty()
 
 // A change of definitions leaves a scanner `withdrawn` if it had passed, and otherwise `outdated`.
 pub table Standing | is_judged: Bool {
@@ -87,6 +88,7 @@ pub fn Scanner.counts(self, run: Size) -> Bool {
 pub fn Scanner.read_run(
   edit self,
   plan: Plan,
+  decks: Decks,
   run: Size,
   digest: Digest,
   report: Report,
@@ -99,10 +101,11 @@ pub fn Scanner.read_run(
   claim @has_just_read(run, digest, old self)
   claim @is_open((old @history).size) == not matches_exactly(plan.expected, report)
   claim @history
-    == old @history
-      + [Entry { time: now, event: :judged(run, digest, verdict.judge(plan.expected, report)) }]
+    == old @history + [
+      Entry { time: now, event: :judged(run, digest, verdict.judge(plan.expected, decks, report)) },
+    ]
 
-  outcome = verdict.judge(plan.expected, report)
+  outcome = verdict.judge(plan.expected, decks, report)
   @standing = match outcome {
     :exact => :passed
     :mismatch(_) => :mismatch
@@ -117,6 +120,7 @@ pub fn Scanner.read_run(
 pub fn Scanner.read_uncounted_run(
   edit self,
   plan: Plan,
+  decks: Decks,
   run: Size,
   digest: Digest,
   report: Report,
@@ -140,13 +144,13 @@ pub fn Scanner.read_uncounted_run(
         event: :uncounted(
           run,
           digest,
-          verdict.judge(plan.expected, report),
+          verdict.judge(plan.expected, decks, report),
           @standing != old @standing,
         ),
       },
     ]
 
-  outcome = verdict.judge(plan.expected, report)
+  outcome = verdict.judge(plan.expected, decks, report)
   took_pass = @standing is :passed and outcome is not :exact
   if took_pass { @standing = :ordered }
   @history.push(Entry { time: now, event: :uncounted(run, digest, outcome, took_pass) })

@@ -9,8 +9,8 @@ fn Scanner.sees(edit self, ballot: Str, newest_run: Size) {
 }
 
 fn Scanner.reads(edit self, run: Size, text: Str) {
-  plan = Plan { basis: @basis, expected: north_expected(), ties: [] }
-  @read_run(plan, run, Text(text), verdict.read_report(text), now)
+  plan = Plan { basis: @basis, expected: Frozen.of(north_expected()), ties: [] }
+  @read_run(plan, Map(), run, Text(text), verdict.read_report(text), now)
 }
 
 fn after_run(text: Str) -> Scanner {

@@ -2,6 +2,7 @@
 import ./definitions { Hold }
 import ./layout
 import ./scanner { Digests, Plan, Scanner, is_changed }
+import ./totals { Decks }
 import ./verdict
 import ./watch { RunFile }
 
@@ -52,11 +53,12 @@ pub fn Station.follow(
   edit self,
   id: Str,
   setup: Setup,
+  decks: Decks,
   files: Digests,
   runs: [RunFile],
   now: Moment,
 ) {
-  claim has_followed(old @scanner, self, setup, files, runs)
+  claim has_followed(old @scanner, self, setup, decks, files, runs)
   claim @deck == old @deck
 
   newest_run = runs.map(file => file.run).max() else 0
@@ -75,7 +77,7 @@ pub fn Station.follow(
   spec followed = @scanner
   @setup = setup
   :ready(plan) = setup else return
-  if read_runs(edit @scanner, id, plan, runs, now) is some(hold) { @setup = :held(hold) }
+  if read_runs(edit @scanner, id, plan, decks, runs, now) is some(hold) { @setup = :held(hold) }
   prove if @status() is :passed { has_earned_pass(followed, @scanner, plan, runs) }
   prove if @status() is :passed { not is_changed((old @scanner).basis, files, planned(setup)) }
   prove if @status() is :passed { has_earned_pass(old @scanner, @scanner, plan, runs) }
@@ -86,6 +88,7 @@ pub spec fn has_followed(
   before: Scanner,
   after: Station,
   setup: Setup,
+  decks: Decks,
   files: Digests,
   runs: [RunFile],
 ) -> Bool {
@@ -96,8 +99,8 @@ pub spec fn has_followed(
     and (if after.status() is :passed {
       setup is :ready(plan) and has_earned_pass(before, after.scanner, plan, runs)
     })
-    and hides_no_run(before, after, setup, runs)
-    and judges_only_news(before, after.scanner, setup, runs)
+    and hides_no_run(before, after, setup, decks, runs)
+    and judges_only_news(before, after.scanner, setup, decks, runs)
     and if is_changed(before.basis, files, planned(setup)) {
       starts_over(after.scanner, runs)
     } else {
@@ -107,20 +110,34 @@ pub spec fn has_followed(
 }
 
 // A scanner is on hold until every one of its files has been judged, and no longer.
-pub spec fn hides_no_run(before: Scanner, after: Station, setup: Setup, runs: [RunFile]) -> Bool {
+pub spec fn hides_no_run(
+  before: Scanner,
+  after: Station,
+  setup: Setup,
+  decks: Decks,
+  runs: [RunFile],
+) -> Bool {
   (after.setup is :ready(_))
       == (setup is :ready(_) and runs.all(file => file.content is :settled(_)))
     and if after.setup is :ready(plan) {
-      identical(after.setup, setup) and has_judged_all(before, after.scanner, plan, runs)
+      identical(after.setup, setup) and has_judged_all(before, after.scanner, plan, decks, runs)
     }
 }
 
 // Each file that's new or has changed gets its verdict in the history.
-spec fn has_judged_all(before: Scanner, after: Scanner, plan: Plan, runs: [RunFile]) -> Bool {
+spec fn has_judged_all(
+  before: Scanner,
+  after: Scanner,
+  plan: Plan,
+  decks: Decks,
+  runs: [RunFile],
+) -> Bool {
   every file in runs {
     not is_news(file, after)
       and if is_news(file, before) {
-        any at in before.history.size..after.history.size { is_verdict_on(after, at, file, plan) }
+        any at in before.history.size..after.history.size {
+          is_verdict_on(after, at, file, plan, decks)
+        }
       }
   }
 }
@@ -130,26 +147,27 @@ pub spec fn judges_only_news(
   before: Scanner,
   after: Scanner,
   setup: Setup,
+  decks: Decks,
   runs: [RunFile],
 ) -> Bool {
   every at in before.history.size..after.history.size {
     if after.history[at].event.judged_run() is not none {
       setup is :ready(plan) and any file in runs {
-        is_news(file, before) and is_verdict_on(after, at, file, plan)
+        is_news(file, before) and is_verdict_on(after, at, file, plan, decks)
       }
     }
   }
 }
 
 // The entry at this position is this file's verdict, and is an open finding unless it matches.
-spec fn is_verdict_on(scanner: Scanner, at: Int, file: RunFile, plan: Plan) -> Bool {
+spec fn is_verdict_on(scanner: Scanner, at: Int, file: RunFile, plan: Plan, decks: Decks) -> Bool {
   0 <= at < scanner.history.size
     and file.content is :settled(result)
     and scanner.history[at].event is :judged(run, digest, outcome)
       | :uncounted(run, digest, outcome, _)
     and run == file.run
     and digest == result.digest
-    and outcome == verdict.judge(plan.expected, verdict.read_report(result.bytes))
+    and outcome == verdict.judge(plan.expected, decks, verdict.read_report(result.bytes))
     and (is_exact(file, plan) or scanner.is_open(at))
 }
 
@@ -257,6 +275,7 @@ fn read_runs(
   edit scanner: Scanner,
   id: Str,
   plan: Frozen<Plan>,
+  decks: Decks,
   runs: [RunFile],
   now: Moment,
 ) -> Hold? {
@@ -265,14 +284,14 @@ fn read_runs(
   claim scanner.continues(old scanner) and scanner.keeps_findings_of(old scanner)
   claim scanner.basis == plan.basis
   claim only_runs_matter(old scanner, scanner, :ready(plan), runs)
-  claim judges_only_news(old scanner, scanner, :ready(plan), runs)
+  claim judges_only_news(old scanner, scanner, :ready(plan), decks, runs)
   claim (result is none) == runs.all(file => file.content is :settled(_))
   claim if result is none { has_caught_up(old scanner, scanner, plan, runs) }
   claim if result is none and scanner.standing is :passed {
     has_earned_pass(old scanner, scanner, plan, runs)
   }
 
-  claim if result is none { has_judged_all(old scanner, scanner, plan, runs) }
+  claim if result is none { has_judged_all(old scanner, scanner, plan, decks, runs) }
   claim if runs.all(file => not (old scanner).counts(file.run)) {
     scanner.last_run == (old scanner).last_run
   }
@@ -283,9 +302,9 @@ fn read_runs(
 
   for at, file in runs {
     invariant has_caught_up(old scanner, scanner, plan, runs[..at])
-    invariant has_judged_all(old scanner, scanner, plan, runs[..at])
+    invariant has_judged_all(old scanner, scanner, plan, decks, runs[..at])
     invariant only_runs_matter(old scanner, scanner, :ready(plan), runs[..at])
-    invariant judges_only_news(old scanner, scanner, :ready(plan), runs[..at])
+    invariant judges_only_news(old scanner, scanner, :ready(plan), decks, runs[..at])
     invariant every later in runs[at..] { is_news(later, scanner) == is_news(later, old scanner) }
     invariant if (old scanner).standing is :passed and has_bad_news(runs[..at], old scanner, plan) {
       every later in runs[at..] {
@@ -302,9 +321,9 @@ fn read_runs(
     if scanner.has_read(file.run, result.digest) { continue }
     report = verdict.read_report(result.bytes)
     if scanner.counts(file.run) {
-      scanner.read_run(plan, file.run, result.digest, report, now)
+      scanner.read_run(plan, decks, file.run, result.digest, report, now)
     } else {
-      scanner.read_uncounted_run(plan, file.run, result.digest, report, now)
+      scanner.read_uncounted_run(plan, decks, file.run, result.digest, report, now)
     }
   }
 

@@ -113,6 +113,9 @@ pub fn Expected.new(stack: Deck) -> Expected {
   Expected { sheets: stack.sheets, contests: stack.contests, totals }
 }
 
+// What each of several decks should give, by the deck's name.
+pub type Decks = Map<Text, Frozen<Expected>>
+
 // What the sheets of one ballot add to a total.
 pub fn Expected.count_on(self, ballot: Text, total: Total) -> Size {
   @sheets.count(sheet => sheet.ballot == ballot and adds_to(sheet, total))

@@ -3,7 +3,7 @@ import ./diagnosis { Cause }
 import ./explain { Fault, would_report }
 import ./results { Difference }
 import ./rows { Invalid }
-import ./totals { Expected, Totals }
+import ./totals { Decks, Expected, Totals }
 
 pub type Verdict = exact | mismatch(Mismatch) | unreadable(reason: Text)
 
@@ -16,7 +16,8 @@ pub fn read_report(contents: [u8]) -> Report {
   :counted(results.parse(contents) catch e { return :invalid(e) })
 }
 
-pub fn judge(expected: Expected, report: Report) -> Verdict {
+// `decks` are those that the scanner might have been fed by mistake. They only ever explain.
+pub fn judge(expected: Expected, decks: Decks, report: Report) -> Verdict {
   claim (result is :exact) == matches_exactly(expected, report)
   claim (result is :unreadable(_)) == (report is :invalid(_))
 
@@ -50,7 +51,7 @@ pub fn judge(expected: Expected, report: Report) -> Verdict {
     :counted(reported) => {
       differences = results.differences(expected.totals, reported)
       if differences.is_empty() { return :exact }
-      causes = diagnosis.diagnose(expected, reported)
+      causes = diagnosis.diagnose(expected, decks, reported)
       explanations = causes.map(cause => cause.describe(expected.sheets))
       :mismatch(Mismatch { differences, explanations })
     }

@@ -3,6 +3,7 @@ import ./definitions { Hold, Roster, is_current }
 import ./layout
 import ./scanner { Digests, Scanner }
 import ./station { Setup, Station, has_earned_pass, has_followed }
+import ./totals { Decks }
 import ./watch { Files, Look }
 
 pub type Wall {
@@ -72,6 +73,7 @@ pub fn Wall.follow(edit self, look: Look, now: Moment) {
       scanner_in(old @stations, id),
       after,
       setup_for(id, @trouble, @roster, @setups),
+      ready_decks(@setups),
       look.digests(),
       look.runs_of(id),
     )
@@ -101,12 +103,14 @@ fn follow_each(
       (old stations)[id].scanner,
       after,
       setup_for(id, trouble, roster, setups),
+      ready_decks(setups),
       look.digests(),
       look.runs_of(id),
     ) and (if trouble is none and roster.get(id) is some(deck) { after.deck == deck })
   }
 
   digests = look.digests()
+  decks = ready_decks(setups)
   for id, edit station in stations {
     invariant every other, after in stations {
       (old stations).get(other) is some(before)
@@ -117,6 +121,7 @@ fn follow_each(
             before.scanner,
             after,
             setup_for(other, trouble, roster, setups),
+            decks,
             digests,
             look.runs_of(other),
           ) and (if trouble is none and roster.get(other) is some(deck) { after.deck == deck })
@@ -124,8 +129,25 @@ fn follow_each(
     }
 
     if trouble is none and roster.get(id) is some(deck) { station.deck = deck }
-    station.follow(id, setup_for(id, trouble, roster, setups), digests, look.runs_of(id), now)
+    station.follow(
+      id,
+      setup_for(id, trouble, roster, setups),
+      decks,
+      digests,
+      look.runs_of(id),
+      now,
+    )
   }
+}
+
+// The decks that a mismatch is compared with.
+fn ready_decks(setups: Map<Text, Setup>) -> Decks {
+  var decks = Decks()
+  for name, setup in setups {
+    if setup is :ready(plan) { decks[name] = plan.expected }
+  }
+
+  decks
 }
 
 fn setup_for(id: Str, trouble: Hold?, roster: Roster, setups: Map<Text, Setup>) -> Setup {

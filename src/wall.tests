@@ -98,3 +98,37 @@ test "once a wrong run has taken the pass, saving the passing run again doesn't 
   station = after([passing, look]).stations["N1"]
   expect station.status() == :passed and station.scanner.open_findings() == 1
 }
+
+// The sentences of this scanner's first verdict.
+fn Wall.explanations(self, id: Str) -> List<Text> {
+  :judged(_, _, :mismatch(found)) = @stations[id].scanner.history[0].event else {
+    panic("{id} should have a mismatch")
+  }
+
+  found.explanations
+}
+
+test "each deck on the roster whose totals were reported is named, and no other" {
+  var look = look_with([("N1", south_result), ("N2", "{south_result}\nCouncil,Cy,0")])
+  for name in ["spare", "unused"] {
+    look.definitions["decks/{name}.csv"] = look.definitions["decks/south.csv"]
+  }
+
+  look.definitions["scanners.csv"] =
+    settled("scanner,deck\nN1,north\nN2,north\nS1,south\nS2,south\nS3,spare")
+  wall = after([look])
+  expect wall.statuses() == [:mismatch, :mismatch, :untested, :untested, :untested]
+  expect wall.explanations("N1")
+    == ["These are the totals of deck south.", "These are the totals of deck spare."]
+  expect wall.explanations("N2") == []
+}
+
+test "a deck that isn't valid and settled explains nothing, and holds no other deck's scanner" {
+  var look = look_with([("N1", south_result), ("N2", north_result)])
+  usual = copy look
+  look.definitions[each("decks/south.csv", "ballots/south.csv")] =
+    each(Content.changing, Content.unreadable("gone"), settled("nonsense"))
+  wall = after([look_with([]), look])
+  expect wall.statuses()[..2] == [:mismatch, :passed] and wall.explanations("N1") == []
+  expect after([look, usual]).stations["N1"].scanner == wall.stations["N1"].scanner
+}
