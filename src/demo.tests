@@ -363,3 +363,106 @@ test "a run that doesn't count gets the same explanations" {
   site.receive("S-05.run1", reported)
   expect site.press("S-05").contains(each("Run 1 (doesn't count)", cause))
 }
+
+test "two feeding slips are named, earliest sheets first" {
+  var site = start_fresh()
+  site.receive("S-06.run2", changed(ward_2_right, [
+    ",(sheets),6",
+    "Mayor,Ben Ruiz,1",
+    "Mayor,Cora Lind,2",
+    "Library levy,Yes,1",
+    "Library levy,No,3",
+  ]))
+  expect site.tile("S-06") == (:mismatch, 1) and not site.press("S-06").contains("slips fit")
+  expect site.causes("S-06")
+    == ["Sheet 5 and one of sheets 1, 2 were missed.", "Sheets 3 and 4 were missed."]
+}
+
+test "two feeding slips are offered only if nothing else fits" {
+  expect causes_for([
+    "Mayor,Ada Okafor,4",
+    "Mayor,(blank),0",
+    "Council,Dev Shah,6",
+    "Council,Eli Novak,4",
+    "Council,(blank),0",
+    "Library levy,Yes,5",
+    "Library levy,(blank),0",
+  ]) == ["Sheet 8 was missed and sheet 1 was counted twice."]
+
+  expect causes_for(["Library levy,Yes,3", "Library levy,No,3"])
+    == ["Library levy was misread on one of sheets 1, 2, 4, 6, as No instead of Yes."]
+}
+
+// Each way of marking Council is on two sheets, one for Ada and Yes and one for Ben and No.
+test "after five pairs of slips, the screen and the record say how many more there are" {
+  councils = [
+    "Dev Shah", "Eli Novak", "Fay Chen", "", "Dev Shah;Eli Novak", "Dev Shah;Fay Chen",
+    "Eli Novak;Fay Chen",
+  ]
+  (kinds, more) = each((5, none), (6, some("1 more way.")), (7, some("2 more ways.")))
+  var stack = "sheet,ballot,Mayor,Council,Library levy\n"
+  for at, council in councils[..kinds] {
+    stack.add("a{at},ward-1,Ada Okafor,{council},Yes\nb{at},ward-1,Ben Ruiz,{council},No\n")
+  }
+
+  copy_demo()
+  demo().save("decks/ward-1.csv", stack)
+  var site = start()
+  rows = ["Dev Shah", "Eli Novak", "Fay Chen"].map(name => "Council,{name},{stack.count(name)}")
+  site.receive(
+    "S-05.run1",
+    """
+      contest,choice,count
+      ,(sheets),{2 * kinds}
+      Mayor,Ada Okafor,{kinds + 1}
+      Mayor,Ben Ruiz,{kinds - 1}
+      Mayor,Cora Lind,0
+      Mayor,(blank),0
+      Mayor,(overvote),0
+      {rows.join("\n")}
+      Council,(blank),2
+      Council,(overvote),0
+      Library levy,Yes,{kinds + 1}
+      Library levy,No,{kinds - 1}
+      Library levy,(blank),0
+      Library levy,(overvote),0
+      """,
+  )
+
+  site.save_record("S-05")
+  quit(site)
+  site = start()
+  expect site.causes("S-05")
+    == [0, 1, 2, 3, 4].map(at => "Sheet b{at} was missed and sheet a{at} was counted twice.")
+  for text in [site.press("S-05"), record("S-05")] {
+    expect if more is some(words) {
+      text.contains("Two feeding slips fit in {words}")
+    } else {
+      not text.contains("slips fit")
+    }
+  }
+}
+
+// This was saved by a wall that knew nothing of misread marks.
+const unexplained_history = """
+  \{"scanners":\{"S-05":\{"standing":"mismatch","basis":\{
+  "decks/ward-1.csv":"8e164c887c961571638253bf19dc71431ee5abdda067af43bde633856f454ede",
+  "ballots/ward-1.csv":"a09a1b305d44294527f0f09bce2247a07870d77357b56222bbf35aa2a974b566"},
+  "last_run":1,"last_digest":"17ba7ee593a792b2561f2f6fbb9a8ec38d04221b3d718a34059d8691f30c1c8f",
+  "history":[\{"time":"2027-01-07T13:38:06.192963Z","event":\{"judged":
+  [1,"17ba7ee593a792b2561f2f6fbb9a8ec38d04221b3d718a34059d8691f30c1c8f",\{"mismatch":\{
+  "differences":[\{"total":\{"contest":["Council",\{"candidate":"Eli Novak"}]},
+  "expected":3,"reported":2}],"explanations":[]}}]}}]}}}
+  """
+
+test "the verdicts in an older wall.json aren't explained again" {
+  reported = right.replace("Eli Novak,3", "Eli Novak,2")
+  copy_demo()
+  demo().save("wall.json", unexplained_history)
+  demo().save("results/S-05.run1.csv", reported)
+  var site = start()
+  expect site.tile("S-05") == (:mismatch, 1) and site.causes("S-05") == []
+
+  site.receive("S-05.run2", reported)
+  expect site.causes("S-05").size == 1 and site.details("S-05").count("No simple explanation") == 1
+}

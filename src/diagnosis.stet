@@ -3,7 +3,10 @@ import ./ballot { VoteFor }
 import ./deck { Sheet }
 import ./explain { Fault, Swap, would_report }
 import ./misreads { Oval }
+import ./slips { Pair }
 import ./totals { Choice, Decks, Expected, Totals }
+
+const max_pairs = 5
 
 // What one sentence offers. Totals can't tell apart two sheets that count alike, so those share it.
 pub type Cause =
@@ -15,6 +18,7 @@ pub type Cause =
   | stuck(Oval)
   | wrong_limit(contest: Text, limits: List<VoteFor>)
   | other_deck(Text)
+  | two_slips(Pair)
 
 // On any one of these sheets, the contest was counted as `gained` and not as `lost`.
 pub data Misread { contest: Text, sheets: List<Size>, lost: List<Choice>, gained: List<Choice> }
@@ -37,12 +41,23 @@ pub spec fn Cause.accounts_for_all(self, expected: Expected, reported: Totals) -
   }
 }
 
-// Every cause that accounts for the whole difference, in the order that staff see them.
-pub fn diagnose(expected: Expected, decks: Decks, reported: Totals) -> List<Cause> {
-  if expected.totals == reported { return [] }
-  group(explain.explanations(expected, reported))
+// The causes that account for the whole difference, in the order that staff see them. `left_out`
+// says how many more pairs of slips would.
+pub data Diagnosis { causes: List<Cause>, left_out: Size = 0 }
+
+pub fn diagnose(expected: Expected, decks: Decks, reported: Totals) -> Diagnosis {
+  if expected.totals == reported { return Diagnosis { causes: [] } }
+  causes = group(explain.explanations(expected, reported))
     + misreadings(expected, reported)
     + other_decks(decks, reported)
+  if not causes.is_empty() { return Diagnosis { causes } }
+
+  pairs = slips.pairs(expected, reported)
+  offered = pairs.first_items(max_pairs)
+  Diagnosis {
+    causes: offered.map(pair => Cause.two_slips(pair)),
+    left_out: pairs.size - offered.size,
+  }
 }
 
 // The scanner's own deck may be among these, but it can't fit a mismatch.
@@ -105,7 +120,18 @@ pub fn Cause.describe(self, sheets: [Sheet]) -> Text {
     :wrong_limit(contest, limits) =>
       "{contest} was counted as vote-for {in_series("or", limits.map(limit => "{limit}"))}."
     :other_deck(name) => "These are the totals of deck {name}."
+    :two_slips(pair) => capitalized(describe_pair(sheets, pair))
   }
+}
+
+fn describe_pair(sheets: [Sheet], pair: Pair) -> Text {
+  Pair { first, second } = pair
+  if first.slip == second.slip {
+    return "{two_of(sheets, first.sheets, second.sheets)} were {first.slip.words}."
+  }
+
+  (missed, doubled) = if first.slip is :missed { (first, second) } else { (second, first) }
+  "{one_of(sheets, missed.sheets)} was missed and {one_of(sheets, doubled.sheets)} was counted twice."
 }
 
 fn Misread.effect(self) -> Text {
@@ -138,6 +164,17 @@ fn on_ballots(sheets: [Sheet], contest: Text, ballot: Text?) -> Text {
 fn one_of(sheets: [Sheet], positions: [Size]) -> Text {
   labels = positions.map(at => sheets[at].label)
   if labels is [only] { "sheet {only}" } else { "one of sheets {labels.join(", ")}" }
+}
+
+// One sheet from each list, or two from the one if they're the same.
+fn two_of(sheets: [Sheet], first: [Size], second: [Size]) -> Text {
+  labels = (if first == second { copy first } else { first + second }).map(at => sheets[at].label)
+  if labels is [one, other] { return "sheets {one} and {other}" }
+  if first == second { return "two of sheets {labels.join(", ")}" }
+
+  // After a list, a lone sheet would read as its last item.
+  (before, after) = if second.size == 1 { (second, first) } else { (first, second) }
+  "{one_of(sheets, before)} and {one_of(sheets, after)}"
 }
 
 fn capitalized(sentence: Str) -> Text {

@@ -2,6 +2,7 @@
 import ./ballot
 import ./misreads { Sticking }
 import ./samples
+import ./slips { Side, Slip }
 import ./totals { Total }
 
 table Race | title: Str | vote_for: Int {
@@ -185,13 +186,50 @@ fn model_limits(papers: [Paper], reported: Totals) -> List<Cause> {
   found
 }
 
+// The sheets that count as this one does.
+fn alike(papers: [Paper], at: Size) -> List<Size> {
+  var found = List<Size>()
+  for other in 0..papers.size {
+    if scan(papers, [:missed(other)]) == scan(papers, [:missed(at)]) { found.push(other) }
+  }
+
+  found
+}
+
+fn mishap_of(slip: Slip, at: Position) -> Mishap {
+  if slip is :missed { :missed(at) } else { :doubled(at) }
+}
+
+fn model_pairs(papers: [Paper], reported: Totals) -> List<Cause> {
+  var found = List<Cause>()
+  for at in 0..papers.size {
+    for later in at + 1..papers.size {
+      for slip in Slip.all {
+        for other in Slip.all {
+          if scan(papers, [mishap_of(slip, at), mishap_of(other, later)]) != reported { continue }
+          first = Side { slip, sheets: alike(papers, at) }
+          second = Side { slip: other, sheets: alike(papers, later) }
+          if not found.has(:two_slips(Pair { first: second, second: first })) {
+            found.push_unique(:two_slips(Pair { first, second }))
+          }
+        }
+      }
+    }
+  }
+
+  found
+}
+
 // The causes that were there first have their own tests, in explain.tests.
-fn model_causes(papers: [Paper], reported: Totals) -> List<Cause> {
-  if reported == scan(papers, []) { return [] }
-  group(explain.explanations(expected_of(papers), reported))
+fn model(papers: [Paper], reported: Totals) -> Diagnosis {
+  if reported == scan(papers, []) { return Diagnosis { causes: [] } }
+  causes = group(explain.explanations(expected_of(papers), reported))
     + model_misreads(papers, reported)
     + model_ovals(papers, reported)
     + model_limits(papers, reported)
+  if not causes.is_empty() { return Diagnosis { causes } }
+  pairs = model_pairs(papers, reported)
+  Diagnosis { causes: copy pairs.first_items(5), left_out: max(pairs.size - 5, 0) }
 }
 
 test "the causes are those of the model, after one mishap or two" (
@@ -199,14 +237,19 @@ test "the causes are those of the model, after one mishap or two" (
   mishaps: Mishaps,
 ) {
   reported = scan(papers, mishaps)
-  expect diagnose(expected_of(papers), Map(), reported) == model_causes(papers, reported)
+  expect diagnose(expected_of(papers), Map(), reported) == model(papers, reported)
+}
+
+test "so are those after two feeding slips" (papers: Papers, slips: [(Slip, Position); 2]) {
+  reported = scan(papers, slips.map(((slip, at)) => mishap_of(slip, at)))
+  expect diagnose(expected_of(papers), Map(), reported) == model(papers, reported)
 }
 
 // The sentences for north_deck, if a scanner reads it with this change.
 fn misread_as(before: Str, after: Str) -> Text {
   expected = samples.north_expected()
   reported = Expected.new(samples.parse_deck(samples.north_deck.replace(before, after))).totals
-  diagnose(expected, Map(), reported).map(cause => cause.describe(expected.sheets)).join(" ")
+  diagnose(expected, Map(), reported).causes.map(cause => cause.describe(expected.sheets)).join(" ")
 }
 
 test misread_as {
@@ -217,4 +260,27 @@ test misread_as {
   "Ada,Cy;Di", "Ada,Di"       => "Council was misread on sheet 1, and lost a vote for Cy."
   "Ada,Cy;Di", "Ada,Ed"       => "Council was misread on sheet 1, as Ed instead of Cy and Di."
   "Ada,Cy;Di", "Ben,Ed"       => ""
+}
+
+// The sentences for a deck of 1 to 3 for Ada, 4 and 5 for Ben, a blank and an overvote.
+fn fed_as(fed: Str) -> Text {
+  mayors = ["Ada", "Ada", "Ada", "Ben", "Ben", "", "Ada;Ben"]
+  [expected, reported] = ["1234567", fed].map(digits => {
+    var text = "sheet,ballot,Mayor\n"
+    for at, digit in digits.bytes { text.add("{at + 1},south,{mayors[digit - '1']}\n") }
+    Expected.new(samples.parse_deck(text))
+  }) else panic("there are two")
+
+  diagnose(expected, Map(), reported.totals).causes
+    .map(cause => cause.describe(expected.sheets))
+    .join(" ")
+}
+
+test fed_as {
+  "12345"     => "Sheets 6 and 7 were missed."
+  "12367"     => "Sheets 4 and 5 were missed."
+  "123456711" => "Two of sheets 1, 2, 3 were counted twice."
+  "123456746" => "Sheet 6 and one of sheets 4, 5 were counted twice."
+  "23567"     => "One of sheets 1, 2, 3 and one of sheets 4, 5 were missed."
+  "1236"      => ""
 }

@@ -211,5 +211,12 @@ fn causes(found: Mismatch) -> List<Line> {
     ]
   }
 
-  found.explanations.map(sentence => Line { text: "Possible cause: {sentence}", tone: :advice })
+  var lines =
+    found.explanations.map(sentence => Line { text: "Possible cause: {sentence}", tone: :advice })
+  if found.left_out > 0 {
+    more = found.left_out.with_noun("more way", "more ways")
+    lines.push(Line { text: "Two feeding slips fit in {more}.", tone: :advice })
+  }
+
+  lines
 }

@@ -1,5 +1,5 @@
 // Judges one run of a scanner.
-import ./diagnosis { Cause }
+import ./diagnosis { Cause, Diagnosis }
 import ./explain { Fault, would_report }
 import ./results { Difference }
 import ./rows { Invalid }
@@ -7,7 +7,8 @@ import ./totals { Decks, Expected, Totals }
 
 pub type Verdict = exact | mismatch(Mismatch) | unreadable(reason: Text)
 
-pub data Mismatch { differences: List<Difference>, explanations: List<Text> }
+// `left_out` says how many more explanations there are by two feeding slips.
+pub data Mismatch { differences: List<Difference>, explanations: List<Text>, left_out: Size = 0 }
 
 // What a result file turned out to hold.
 pub type Report = counted(Totals) | invalid(Invalid)
@@ -51,9 +52,9 @@ pub fn judge(expected: Expected, decks: Decks, report: Report) -> Verdict {
     :counted(reported) => {
       differences = results.differences(expected.totals, reported)
       if differences.is_empty() { return :exact }
-      causes = diagnosis.diagnose(expected, decks, reported)
+      Diagnosis { causes, left_out } = diagnosis.diagnose(expected, decks, reported)
       explanations = causes.map(cause => cause.describe(expected.sheets))
-      :mismatch(Mismatch { differences, explanations })
+      :mismatch(Mismatch { differences, explanations, left_out })
     }
   }
 }

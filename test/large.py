@@ -70,7 +70,7 @@ def run_scanner(sheets):
     if fault == "doubled":
         return count(sheets + [sheets[at]]), [f"Sheet {at + 1} was counted twice."]
     if fault == "two faults":
-        return count(sheets[1:] + [sheets[-1]]), []
+        return count(sheets[1:] + [sheets[-1]]), [f"Sheet 1 was missed and sheet {SHEETS} was counted twice."]
     totals = count(sheets)
     a, b = ("Contest 7", "Candidate A"), ("Contest 7", "Candidate D")
     if fault == "none" or totals[a] == totals[b]:
