@@ -466,3 +466,62 @@ test "the verdicts in an older wall.json aren't explained again" {
   site.receive("S-05.run2", reported)
   expect site.causes("S-05").size == 1 and site.details("S-05").count("No simple explanation") == 1
 }
+
+const unexplained: Str = embed "../demo/results/S-04.run1.csv"
+
+fn reversed_rows(result: Str) -> Text {
+  lines = result.lines()
+  "{lines[0]}\n{lines[1..].reversed().join("\n")}"
+}
+
+// The lines of the note about the same mistake.
+fn Warehouse.note(edit self, id: Str) -> List<Text> {
+  @press(id)
+    .lines()
+    .filter(line => line.contains("the same totals") or line.contains("on this deck"))
+    .map(line => Text(line.replace("│", "").trim()))
+}
+
+test "scanners with the same mistake name each other, for as long as their tiles show it" {
+  var site = start_fresh()
+  site.save_record("S-04")
+  saved = record("S-04")
+  site.receive("S-05.run1", reversed_rows(unexplained))
+  for keys in ["", "a"] {
+    _ = site.press("S-05", keys)
+    for (id, other) in [("S-04", "S-05"), ("S-05", "S-04")] {
+      expect site.note(id) == [
+        "Run 1 has the same totals as 1 other scanner: {other}",
+        "2 on this deck have passed. Check the stack and the ballot.",
+      ]
+    }
+  }
+
+  expect site.press("S-04").cut_text("Check the stack").1 is some(below)
+    and below.contains("Yes - expected 4")
+  expect site.note("S-02") == [] and site.tile("S-04") == (:mismatch, 1)
+  expect record("S-04") == saved and not site.details("S-04").contains("same totals")
+
+  _ = site.press("S-05", "r")
+  expect site.note("S-04") == [] and site.note("S-05") == []
+}
+
+test "the note counts all the others, and names the first five on the roster" {
+  var site = start_fresh()
+  ids = ["G", "F", "E", "D", "C", "B", "A"]
+  demo()
+    .save("scanners.csv", "scanner,deck\nS-01,ward-1\n{ids.map(id => "{id},ward-1\n").join("")}")
+  for id in ids.reversed() { site.receive("{id}.run1", unexplained) }
+  expect site.note("F") == [
+    "Run 1 has the same totals as 6 other scanners: G, E, D, C, B, …",
+    "1 on this deck has passed. Check the stack and the ballot.",
+  ]
+}
+
+test "the note is about the run that counts, even under a finding for one that doesn't" {
+  var site = start_fresh()
+  site.receive("S-05.run2", unexplained)
+  site.receive("S-05.run1", wrong)
+  expect site.press("S-05").contains("Run 1 (doesn't count)") and site.note("S-02") == []
+  expect site.note("S-05")[0] == "Run 2 has the same totals as 1 other scanner: S-04"
+}

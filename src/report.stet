@@ -3,18 +3,21 @@ import unicode
 import zone { Zone }
 import ./explain { Tie }
 import ./layout
+import ./peers { SameMistake }
 import ./results { Difference }
 import ./scanner { Event, Scanner }
 import ./station { Station }
 import ./totals { Expected }
 import ./verdict { Mismatch, Verdict }
 
+const max_named_scanners = 5
+
 pub type Tone = plain | heading | good | bad | advice
 
 pub data Line { text: Text, tone: Tone = :plain }
 
 // The most important lines come first, since the wall has room for only a few.
-pub fn summary(id: Str, station: Station) -> List<Line> {
+pub fn summary(id: Str, station: Station, shared: SameMistake? = none) -> List<Line> {
   tested = station.scanner
   if station.setup is :held(hold) {
     return [Line { text: hold.describe(), tone: :bad }]
@@ -30,7 +33,23 @@ pub fn summary(id: Str, station: Station) -> List<Line> {
     return lines + earlier_findings(tested, latest) + blind_spots(plan.ties)
   }
 
+  if shared is some(mistake) { lines += same_mistake(tested.last_run, mistake) }
   lines + particulars(event) + earlier_findings(tested, latest)
+}
+
+// This names the run, since the headline above it may be about one that doesn't count.
+fn same_mistake(run: Size, mistake: SameMistake) -> List<Line> {
+  others = mistake.others.size.with_noun("other scanner", "other scanners")
+  named = mistake.others.first_items(max_named_scanners)
+  rest = if named.size < mistake.others.size { ", …" } else { "" }
+  passed = mistake.passed.with_noun("on this deck has", "on this deck have")
+  [
+    Line {
+      text: "Run {run} has the same totals as {others}: {named.join(", ")}{rest}",
+      tone: :advice,
+    },
+    Line { text: "{passed} passed. Check the stack and the ballot.", tone: :advice },
+  ]
 }
 
 // The position of the latest entry that's an open finding, or that gave the scanner its standing.
@@ -74,7 +93,7 @@ pub fn details(id: Str, station: Station, times: Zone) -> List<Line> {
   match station.setup {
     :held(hold) => lines += section("On hold", [Line { text: hold.describe(), tone: :bad }])
     :ready(plan) => {
-      lines += section("Totals", totals_table(plan.expected, current_differences(station.scanner)))
+      lines += section("Totals", totals_table(plan.expected, station.scanner.current_differences()))
       lines += section("Limits of this deck", blind_spots(plan.ties))
       lines += section(
         "Definitions",
@@ -97,17 +116,7 @@ fn fingerprint(path: Str, digest: Str) -> List<Line> {
   [Line { text: "  {path}" }, Line { text: "    SHA-256 {digest}" }]
 }
 
-// This is none unless a run counts now, and its file could be read.
-fn current_differences(tested: Scanner) -> List<Difference>? {
-  if not tested.standing.is_judged { return none }
-  match tested.history.last_where(entry => entry.event is :judged(_, _, _))?.event {
-    some(:judged(_, _, :exact)) => some([])
-    some(:judged(_, _, :mismatch(found))) => found.differences
-    else => none
-  }
-}
-
-fn totals_table(expected: Expected, differences: List<Difference>?) -> List<Line> {
+fn totals_table(expected: Expected, differences: [Difference]?) -> List<Line> {
   wrong = Map.of(differences else [], difference => (difference.total, difference.reported))
   var cells: List<List<Text>> = [["", "Expected", "Reported", ""]]
   for total, count in expected.totals {

@@ -2,6 +2,7 @@
 // caller says what time it is.
 import json { Json }
 import ./explain { Tie }
+import ./results { Difference }
 import ./totals { Decks, Expected }
 import ./verdict { Report, Verdict, matches_exactly }
 
@@ -154,6 +155,18 @@ pub fn Scanner.read_uncounted_run(
   took_pass = @standing is :passed and outcome is not :exact
   if took_pass { @standing = :ordered }
   @history.push(Entry { time: now, event: :uncounted(run, digest, outcome, took_pass) })
+}
+
+// The wrong totals of the run that counts. This is none unless one does, and its file could be
+// read.
+pub fn Scanner.current_differences(self) -> [Difference]? {
+  if not @standing.is_judged { return none }
+  latest = try @history.last_where(entry => entry.event is :judged(_, _, _))
+  match latest.event {
+    :judged(_, _, :exact) => some([])
+    :judged(_, _, :mismatch(found)) => found.differences
+    else => none
+  }
 }
 
 // Whether this run's file had these contents when it was last judged.

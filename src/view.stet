@@ -3,6 +3,7 @@ import printf
 import extra/term_ui as ui
 import extra/tui { Color, Run, Style }
 import ./layout
+import ./peers
 import ./report { Line, Tone }
 import ./station { Station, Status }
 import ./wall { Wall }
@@ -80,7 +81,7 @@ fn overview(edit screen: Screen, warehouse: Warehouse) {
     tiles(edit screen, warehouse, columns)
     id = screen.selected
     if warehouse.wall.roster.has(id) {
-      summary(id, warehouse.wall.stations[id], min(max_summary_height, rows / 2))
+      summary(id, warehouse.wall, min(max_summary_height, rows / 2))
     }
   })
 
@@ -235,7 +236,8 @@ fn select_next_finding(edit screen: Screen, wall: Wall) {
   }
 }
 
-fn summary(id: Str, station: Station, height: Size) {
+fn summary(id: Str, wall: Wall, height: Size) {
+  station = wall.stations[id]
   findings = station.scanner.open_findings()
   open = if findings > 0 {
     " · {findings.with_noun("finding", "findings")} to acknowledge"
@@ -244,7 +246,7 @@ fn summary(id: Str, station: Station, height: Size) {
   }
 
   title = "{id} · deck {station.deck} · {station.status().label}{open}"
-  lines = report.summary(id, station)
+  lines = report.summary(id, station, peers.same_mistake(wall, id))
   room = height - 2  // The border takes two rows.
   shown = if lines.size <= room { lines.size } else { max(room - 1, 0) }
   ui.panel(title, height: :fixed(height), padding: (1, 0), () => {
