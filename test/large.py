@@ -61,6 +61,17 @@ def write_result(name, totals):
     write(f"results/{name}.csv", [["contest", "choice", "count"]] + [[*k, v] for k, v in totals.items()])
 
 
+def misread(sheets, a, b, moved):
+    """The second cause of a swap that moves just one vote, from a to b or back."""
+    if abs(moved) != 1:
+        return []
+    contest, (lost, gained) = a[0], (a[1], b[1])[::moved]
+    fits = [str(at + 1) for at, sheet in enumerate(sheets)
+            if len(sheet[contest]) <= CONTESTS[contest] and lost in sheet[contest] and gained not in sheet[contest]]
+    place = f"sheet {fits[0]}" if len(fits) == 1 else f"one of sheets {', '.join(fits)}"
+    return [f"{contest} was misread on {place}, as {gained} instead of {lost}."]
+
+
 def run_scanner(sheets):
     """Returns the totals, and the explanations that the wall should give, or None for a pass."""
     at = rng.randrange(SHEETS)
@@ -76,7 +87,7 @@ def run_scanner(sheets):
     if fault == "none" or totals[a] == totals[b]:
         return totals, None
     totals[a], totals[b] = totals[b], totals[a]
-    return totals, ["Candidate A and Candidate D are swapped in Contest 7."]
+    return totals, ["Candidate A and Candidate D are swapped in Contest 7."] + misread(sheets, a, b, totals[b] - totals[a])
 
 
 def run_mixed_scanner(decks):
@@ -84,11 +95,13 @@ def run_mixed_scanner(decks):
     a, b = ("Contest 7", "Candidate A"), ("Contest 7", "Candidate D")
     leads = [own[a] - own[b] for own in map(count, decks)]
     moved = next(lead for lead in leads if lead != 0)
-    totals = count([sheet for sheets in decks for sheet in sheets])
+    stack = [sheet for sheets in decks for sheet in sheets]
+    totals = count(stack)
     totals[a] -= moved
     totals[b] += moved
     places = [("all ballots", sum(leads))] + [(f"ballot b{n} alone", lead) for n, lead in enumerate(leads)]
-    return totals, [f"{a[1]} and {b[1]} are swapped in {a[0]} on {place}." for place, lead in places if lead == moved]
+    swaps = [f"{a[1]} and {b[1]} are swapped in {a[0]} on {place}." for place, lead in places if lead == moved]
+    return totals, swaps + misread(stack, a, b, moved)
 
 
 decks = [make_deck(f"b{n}") for n in range(BALLOTS)]
