@@ -2,9 +2,9 @@
 import ./ballot { VoteFor }
 import ./deck { Sheet }
 import ./explain { Fault, Swap, would_report }
-import ./misreads { Oval }
-import ./slips { Pair }
-import ./totals { Choice, Decks, Expected, Totals }
+import ./misreads { Misreading, Oval }
+import ./slips { Pair, TwoSlips }
+import ./totals { Choice, Decks, Expected, Total, Totals }
 
 const max_pairs = 5
 
@@ -34,11 +34,61 @@ pub spec fn Cause.names(self, fault: Fault) -> Bool {
 
 spec fn Cause.is_empty(self) -> Bool { self is :missed([]) | :doubled([]) }
 
-// It names a fault, and each one that it names would give exactly the reported totals by itself.
-pub spec fn Cause.accounts_for_all(self, expected: Expected, reported: Totals) -> Bool {
-  not @is_empty() and every fault: Fault {
-    if @names(fault) { would_report(expected, fault, reported) }
+// A sheet is named once, whatever marks might have been seen on it.
+pub spec fn Cause.covers(self, misreading: Misreading) -> Bool {
+  match misreading {
+    :on_sheet(contest, at, _) =>
+      self is :misread(found) and found.contest == contest and found.sheets.has(at)
+    :stuck(oval) => self == :stuck(oval)
+    :wrong_limit(contest, limit) =>
+      self is :wrong_limit(name, limits) and name == contest and limits.has(limit)
   }
+}
+
+// It names a fault, and each one that it names would give exactly the reported totals by itself.
+pub spec fn Cause.accounts_for_all(
+  self,
+  expected: Expected,
+  decks: Decks,
+  reported: Totals,
+) -> Bool {
+  match self {
+    :missed(_) | :doubled(_) | :stack_doubled | :swapped(_) => not @is_empty()
+      and every fault: Fault {
+        if @names(fault) { would_report(expected, fault, reported) }
+      }
+    :misread(found) => found.accounts_for_all(expected, reported)
+    :stuck(oval) => misreads.would_report(expected, :stuck(oval), reported)
+    :wrong_limit(contest, limits) => limits.size > 0 and every limit in limits {
+      misreads.would_report(expected, :wrong_limit(contest, limit), reported)
+    }
+    :other_deck(name) => decks.get(name) is some(other) and other.totals == reported
+    :two_slips(pair) => pair.accounts_for_all(expected, reported)
+  }
+}
+
+spec fn Misread.accounts_for_all(self, expected: Expected, reported: Totals) -> Bool {
+  @sheets.size > 0
+    and (every at in @sheets {
+      any marked: List<Text> {
+        misreads.would_report(expected, :on_sheet(@contest, at, marked), reported)
+      }
+    })
+    and every choice: Choice {
+      @lost.has(choice) == is_below(reported, expected.totals, :contest(@contest, choice))
+        and @gained.has(choice) == is_below(expected.totals, reported, :contest(@contest, choice))
+    }
+}
+
+spec fn is_below(lower: Totals, higher: Totals, total: Total) -> Bool {
+  lower.get(total) is some(low) and higher.get(total) is some(high) and low < high
+}
+
+// Some fault other than two feeding slips would give the reported totals.
+spec fn has_single_cause(expected: Expected, decks: Decks, reported: Totals) -> Bool {
+  (any fault: Fault { would_report(expected, fault, reported) })
+    or (any misreading: Misreading { misreads.would_report(expected, misreading, reported) })
+    or any _, other in decks { other.totals == reported }
 }
 
 // The causes that account for the whole difference, in the order that staff see them. `left_out`
@@ -46,10 +96,46 @@ pub spec fn Cause.accounts_for_all(self, expected: Expected, reported: Totals) -
 pub data Diagnosis { causes: List<Cause>, left_out: Size = 0 }
 
 pub fn diagnose(expected: Expected, decks: Decks, reported: Totals) -> Diagnosis {
+  spec is_mismatch = expected.totals != reported
+  claim every cause in result.causes { cause.accounts_for_all(expected, decks, reported) }
+
+  // No single fault that fits is left out.
+  claim every fault: Fault {
+    if is_mismatch and would_report(expected, fault, reported) {
+      any cause in result.causes { cause.names(fault) or cause.names(fault.mirrored()) }
+    }
+  }
+
+  claim every misreading: Misreading {
+    if is_mismatch and misreads.would_report(expected, misreading, reported) {
+      any cause in result.causes { cause.covers(misreading) }
+    }
+  }
+
+  claim every name, other in decks {
+    if is_mismatch and other.totals == reported { result.causes.has(:other_deck(name)) }
+  }
+
+  // Two slips are offered only if no single fault fits, and are left out only after five sentences.
+  claim if has_single_cause(expected, decks, reported) {
+    result.left_out == 0 and every cause in result.causes { cause is not :two_slips(_) }
+  } else {
+    result.causes.size <= 5
+  }
+
+  claim if result.left_out > 0 { result.causes.size == 5 }
+  claim every two: TwoSlips {
+    if is_mismatch
+        and not has_single_cause(expected, decks, reported)
+        and slips.would_report(expected, two, reported) {
+      result.left_out > 0 or any cause in result.causes {
+        cause is :two_slips(pair) and (pair.names(two) or pair.names(two.mirrored()))
+      }
+    }
+  }
+
   if expected.totals == reported { return Diagnosis { causes: [] } }
-  causes = group(explain.explanations(expected, reported))
-    + misreadings(expected, reported)
-    + other_decks(decks, reported)
+  causes = single_causes(expected, decks, reported)
   if not causes.is_empty() { return Diagnosis { causes } }
 
   pairs = slips.pairs(expected, reported)
@@ -60,27 +146,113 @@ pub fn diagnose(expected: Expected, decks: Decks, reported: Totals) -> Diagnosis
   }
 }
 
+fn single_causes(expected: Expected, decks: Decks, reported: Totals) -> List<Cause> {
+  proved require expected.totals != reported
+  claim every cause in result {
+    cause is not :two_slips(_) and cause.accounts_for_all(expected, decks, reported)
+  }
+
+  claim result.is_empty() == not has_single_cause(expected, decks, reported)
+  claim every fault: Fault {
+    if would_report(expected, fault, reported) {
+      any cause in result { cause.names(fault) or cause.names(fault.mirrored()) }
+    }
+  }
+
+  claim every misreading: Misreading {
+    if misreads.would_report(expected, misreading, reported) {
+      any cause in result { cause.covers(misreading) }
+    }
+  }
+
+  claim every name, other in decks {
+    if other.totals == reported { result.has(:other_deck(name)) }
+  }
+
+  faults = explain.explanations(expected, reported)
+  grouped = group(faults)
+  prove every cause in grouped { cause.accounts_for_all(expected, decks, reported) }
+  prove if faults.size > 0 { would_report(expected, faults[0], reported) }
+  grouped + misreadings(expected, reported) + other_decks(decks, reported)
+}
+
 // The scanner's own deck may be among these, but it can't fit a mismatch.
 fn other_decks(decks: Decks, reported: Totals) -> List<Cause> {
+  claim every cause: Cause {
+    result.has(cause)
+      == (cause is :other_deck(name)
+        and decks.get(name) is some(other)
+        and other.totals == reported)
+  }
+
   decks.keys().filter(name => decks[name].totals == reported).map(name => Cause.other_deck(name))
 }
 
 fn misreadings(expected: Expected, reported: Totals) -> List<Cause> {
-  gap = misreads.find_gap(expected, reported) else return []
-  var found = List<Cause>()
-  sheets = misreads.misread_sheets(expected, gap)
-  if not sheets.is_empty() {
-    found.push(:misread(Misread {
-      contest: gap.contest,
-      sheets,
-      lost: gap.lost(),
-      gained: gap.gained(),
-    }))
+  proved require expected.totals != reported
+  claim every cause in result { cause is :misread(_) | :stuck(_) | :wrong_limit(_, _) }
+  claim every decks: Decks {
+    every cause in result { cause.accounts_for_all(expected, decks, reported) }
   }
 
-  found += misreads.stuck_ovals(expected, gap).map(oval => Cause.stuck(oval))
+  claim if result.size > 0 {
+    any misreading: Misreading { misreads.would_report(expected, misreading, reported) }
+  }
+
+  claim every misreading: Misreading {
+    if misreads.would_report(expected, misreading, reported) {
+      any cause in result { cause.covers(misreading) }
+    }
+  }
+
+  gap = misreads.find_gap(expected, reported) else return []
+  prove every misreading: Misreading {
+    gap.is_closed_by(expected, misreading) == misreads.would_report(expected, misreading, reported)
+  } by {
+    if misreading.contest() == gap.contest {
+      misreads.closing_accounts_for_all(gap, expected, misreading, reported)
+    }
+  }
+
+  sheets = misreads.misread_sheets(expected, gap)
+  ovals = misreads.stuck_ovals(expected, gap)
   limits = misreads.wrong_limits(expected, gap)
+  spec known_gap = gap
+  spec known_sheets = sheets
+  spec known_limits = limits
+  prove if sheets.size > 0 {
+    any marked: List<Text> {
+      misreads.would_report(expected, :on_sheet(gap.contest, sheets[0], marked), reported)
+    }
+  }
+
+  prove if ovals.size > 0 { misreads.would_report(expected, :stuck(ovals[0]), reported) }
+  prove if limits.size > 0 {
+    misreads.would_report(expected, :wrong_limit(gap.contest, limits[0]), reported)
+  }
+
+  var found = List<Cause>()
+  if not sheets.is_empty() {
+    misread = Misread { contest: gap.contest, sheets, lost: gap.lost(), gained: gap.gained() }
+    prove misread.accounts_for_all(expected, reported)
+    found.push(:misread(misread))
+  }
+
+  found += ovals.map(oval => Cause.stuck(oval))
+  prove every oval in ovals { found.has(:stuck(oval)) }
   if not limits.is_empty() { found.push(:wrong_limit(gap.contest, limits)) }
+  prove every misreading: Misreading {
+    if known_gap.is_closed_by(expected, misreading) {
+      any cause in found { cause.covers(misreading) }
+    }
+  } by {
+    match misreading {
+      :on_sheet(_, at, _) => prove known_sheets.has(at) and found[0].covers(misreading)
+      :stuck(oval) => prove ovals.has(oval) and found.has(:stuck(oval))
+      :wrong_limit(_, limit) => prove known_limits.has(limit) and found[found.size - 1].covers(misreading)
+    }
+  }
+
   found
 }
 
@@ -89,7 +261,11 @@ pub fn group(faults: [Fault]) -> List<Cause> {
     faults.has(fault) == any cause in result { cause.names(fault) }
   }
 
-  claim every cause in result { not cause.is_empty() }
+  claim every cause in result {
+    cause is :missed(_) | :doubled(_) | :stack_doubled | :swapped(_) and not cause.is_empty()
+  }
+
+  claim result.is_empty() == faults.is_empty()
 
   var found = List<Cause>(), missed = List<Size>(), doubled = List<Size>()
   for fault in faults {

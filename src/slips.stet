@@ -21,6 +21,11 @@ type Profile = List<Int>
 
 // Those with the earliest sheets come first.
 pub fn pairs(expected: Expected, reported: Totals) -> List<Pair> {
+  claim every pair in result { pair.accounts_for_all(expected, reported) }
+  claim every slips: TwoSlips {
+    if would_report(expected, slips, reported) { is_among(result, slips) }
+  }
+
   names = expected.totals.keys()
   if not names.all(total => reported.has(total))
       or not reported.all((total, _) => expected.totals.has(total)) {
@@ -28,38 +33,275 @@ pub fn pairs(expected: Expected, reported: Totals) -> List<Pair> {
   }
 
   errors = names.map(total => reported[total] - expected.totals[total])
-  alike = by_profile(expected.sheets, names)
+  profiles = expected.sheets.map(sheet => profile_of(sheet, names))
+  prove every slips: TwoSlips {
+    would_report(expected, slips, reported) == adds_up(profiles, errors, slips)
+  } by {
+    profiles_decide(expected, reported, names, errors, profiles, slips)
+  }
+
+  found = matching_pairs(profiles, errors)
+  found.sorted_by(pair => (pair.first.sheets[0], pair.second.sheets[0]))
+}
+
+fn profile_of(sheet: Sheet, names: [Total]) -> Profile {
+  claim is_profile(result, sheet, names)
+
+  names.map(total => if adds_to(sheet, total) { 1 } else { 0 })
+}
+
+fn matching_pairs(profiles: [Profile], errors: [Int]) -> List<Pair> {
+  proved require every profile in profiles { profile.size == errors.size }
+  claim every pair in result { is_match(profiles, errors, pair) }
+  claim every slips: TwoSlips {
+    if adds_up(profiles, errors, slips) { is_among(result, slips) }
+  }
+
+  alike = by_profile(profiles)
   var found = List<Pair>()
-  for profile, sheets in alike {
+  for profile, _ in alike {
+    invariant every pair in found { is_match(profiles, errors, pair) }
+    invariant every slips: TwoSlips {
+      if adds_up(profiles, errors, slips)
+          and leads(alike, profiles, slips)
+          and not _rest.has(profiles[slips.at]) {
+        any pair in found { pair.names(slips) }
+      }
+    }
+
     for slip in Slip.all {
       for other_slip in Slip.all {
-        others = alike.get(partner(errors, profile, slip, other_slip)) else continue
-
-        // A pair turns up from both of its sides, and is kept from the earlier.
-        if sheets[0] < others[0] or (sheets[0] == others[0] and sheets.size > 1) {
-          found.push(Pair {
-            first: Side { slip, sheets },
-            second: Side { slip: other_slip, sheets: others },
-          })
+        if pair_from(alike, profiles, errors, profile, slip, other_slip) is some(pair) {
+          found.push(pair)
         }
       }
     }
   }
 
-  found.sorted_by(pair => (pair.first.sheets[0], pair.second.sheets[0]))
+  prove every slips: TwoSlips {
+    if adds_up(profiles, errors, slips) {
+      adds_up(profiles, errors, slips.mirrored())
+        and (leads(alike, profiles, slips) or leads(alike, profiles, slips.mirrored()))
+    }
+  }
+
+  found
 }
 
-fn by_profile(sheets: [Sheet], names: [Total]) -> Map<Profile, List<Size>> {
+// The pair whose first slip is with a sheet that has this profile. Each pair would turn up from
+// both of its sides, so it's only given from the earlier.
+fn pair_from(
+  alike: Map<Profile, List<Size>>,
+  profiles: [Profile],
+  errors: [Int],
+  profile: Profile,
+  slip: Slip,
+  other_slip: Slip,
+) -> Pair? {
+  proved require are_grouped(alike, profiles) and alike.has(profile)
+  proved require every each in profiles { each.size == errors.size }
+  claim if result is some(pair) { is_match(profiles, errors, pair) }
+  claim every slips: TwoSlips {
+    if adds_up(profiles, errors, slips)
+        and leads(alike, profiles, slips)
+        and profiles[slips.at] == profile
+        and slips.slip == slip
+        and slips.other_slip == other_slip {
+      result is some(pair) and pair.names(slips)
+    }
+  }
+
+  sheets = alike[profile]
+  prove profiles[sheets[0]] == profile
+  partner =
+    List.filled_by(errors.size, at => (errors[at] - slip.change * profile[at]) * other_slip.change)
+  prove every slips: TwoSlips {
+    if adds_up(profiles, errors, slips)
+        and profiles[slips.at] == profile
+        and slips.slip == slip
+        and slips.other_slip == other_slip {
+      profiles[slips.other_at] == partner
+    }
+  } by {
+    cases other_slip
+  }
+
+  others = try alike.get(partner)
+  if sheets[0] > others[0] or (sheets[0] == others[0] and sheets.size == 1) { return none }
+  pair = Pair { first: Side { slip, sheets }, second: Side { slip: other_slip, sheets: others } }
+  prove pair.names(pair.example())
+  prove every at in 0..errors.size {
+    errors[at] == change(slip, profile[at]) + change(other_slip, partner[at])
+  } by {
+    cases other_slip
+  }
+
+  pair
+}
+
+fn by_profile(profiles: [Profile]) -> Map<Profile, List<Size>> {
+  claim are_grouped(result, profiles)
+
   var alike = Map<Profile, List<Size>>()
-  for at, sheet in sheets { alike.get_or_insert(profile_of(sheet, names), []).push(at) }
+  for at, profile in profiles {
+    invariant are_grouped(alike, profiles[..at])
+
+    alike.get_or_insert(profile, []).push(at)
+  }
+
   alike
 }
 
-fn profile_of(sheet: Sheet, names: [Total]) -> Profile {
-  names.map(total => if adds_to(sheet, total) { 1 } else { 0 })
+// One slip with the sheet at `at`, and another with the sheet at `other_at`.
+pub data TwoSlips { slip: Slip, at: Size, other_slip: Slip, other_at: Size }
+
+pub spec fn TwoSlips.mirrored(self) -> TwoSlips {
+  TwoSlips { slip: @other_slip, at: @other_at, other_slip: @slip, other_at: @at }
 }
 
-// How the second sheet has to count, to make up the errors that the first slip leaves.
-fn partner(errors: [Int], profile: Profile, slip: Slip, other_slip: Slip) -> Profile {
-  List.filled_by(errors.size, at => (errors[at] - slip.change * profile[at]) * other_slip.change)
+// Whether a scanner would then report exactly these totals, no more and no fewer.
+pub spec fn would_report(expected: Expected, slips: TwoSlips, reported: Totals) -> Bool {
+  slips.are_within(expected.sheets.size)
+    and (every total, _ in reported { expected.totals.has(total) })
+    and every total, _ in expected.totals {
+      reported.get(total) is some(count) and count == recount(expected.sheets, slips, total)
+    }
+}
+
+spec fn TwoSlips.are_within(self, size: Int) -> Bool {
+  @at != @other_at and @at < size and @other_at < size
+}
+
+// Counts each sheet as often as it would go through the scanner.
+spec fn recount(sheets: [Sheet], slips: TwoSlips, total: Total) -> Int {
+  last = sheets.last() else return 0
+  recount(sheets[..sheets.size - 1], slips, total)
+    + if adds_to(last, total) { slips.times_fed(sheets.size - 1) } else { 0 }
+}
+
+spec fn TwoSlips.times_fed(self, at: Int) -> Int {
+  if at != @at and at != @other_at { return 1 }
+  if (if at == @at { @slip } else { @other_slip }) is :missed { 0 } else { 2 }
+}
+
+pub spec fn Pair.names(self, slips: TwoSlips) -> Bool {
+  slips.at != slips.other_at
+    and @first.slip == slips.slip
+    and @first.sheets.has(slips.at)
+    and @second.slip == slips.other_slip
+    and @second.sheets.has(slips.other_at)
+}
+
+// It names two slips, and any two that it names would give exactly the reported totals.
+pub spec fn Pair.accounts_for_all(self, expected: Expected, reported: Totals) -> Bool {
+  @names(@example()) and every slips: TwoSlips {
+    if @names(slips) { would_report(expected, slips, reported) }
+  }
+}
+
+spec fn Pair.example(self) -> TwoSlips {
+  at = @first.sheets.first() else 0
+  other_at = @second.sheets.first_where(other => other != at) else 0
+  TwoSlips { slip: @first.slip, at, other_slip: @second.slip, other_at }
+}
+
+pub spec fn is_among(found: [Pair], slips: TwoSlips) -> Bool {
+  any pair in found { pair.names(slips) or pair.names(slips.mirrored()) }
+}
+
+spec fn is_profile(profile: [Int], sheet: Sheet, names: [Total]) -> Bool {
+  profile.size == names.size and every at in 0..names.size {
+    profile[at] == if adds_to(sheet, names[at]) { 1 } else { 0 }
+  }
+}
+
+spec fn change(slip: Slip, count: Int) -> Int {
+  if slip is :missed { -count } else { count }
+}
+
+spec fn adds_up(profiles: [Profile], errors: [Int], slips: TwoSlips) -> Bool {
+  slips.are_within(profiles.size)
+    and profiles[slips.at].size == errors.size
+    and profiles[slips.other_at].size == errors.size
+    and every at in 0..errors.size {
+      errors[at]
+        == change(slips.slip, profiles[slips.at][at])
+          + change(slips.other_slip, profiles[slips.other_at][at])
+    }
+}
+
+spec fn is_match(profiles: [Profile], errors: [Int], pair: Pair) -> Bool {
+  pair.names(pair.example()) and every slips: TwoSlips {
+    if pair.names(slips) { adds_up(profiles, errors, slips) }
+  }
+}
+
+// Each profile has the positions of just the sheets that count that way, in order.
+spec fn are_grouped(alike: Map<Profile, List<Size>>, profiles: [Profile]) -> Bool {
+  (every at in 0..profiles.size { alike.get(profiles[at]) is some(sheets) and sheets.has(at) })
+    and every profile, sheets in alike {
+      sheets.size > 0
+        and (sheets.size == 1 or sheets[0] < sheets[1])
+        and every at in sheets { at < profiles.size and profiles[at] == profile }
+    }
+}
+
+// The first slip's group of sheets starts no later than the other's.
+spec fn leads(alike: Map<Profile, List<Size>>, profiles: [Profile], slips: TwoSlips) -> Bool {
+  slips.are_within(profiles.size)
+    and alike.get(profiles[slips.at]) is some([first, ..])
+    and alike.get(profiles[slips.other_at]) is some([other, ..])
+    and first <= other
+}
+
+proof fn only_two_sheets_differ(sheets: [Sheet], slips: TwoSlips, total: Total) {
+  require slips.at != slips.other_at
+  claim recount(sheets, slips, total)
+    == sheets.count(sheet => adds_to(sheet, total))
+      + (if slips.at < sheets.size and adds_to(sheets[slips.at], total) {
+        change(slips.slip, 1)
+      } else {
+        0
+      })
+      + (if slips.other_at < sheets.size and adds_to(sheets[slips.other_at], total) {
+        change(slips.other_slip, 1)
+      } else {
+        0
+      })
+
+  if sheets.size > 0 {
+    only_two_sheets_differ(sheets[..sheets.size - 1], slips, total)
+  }
+}
+
+proof fn profiles_decide(
+  expected: Expected,
+  reported: Totals,
+  names: [Total],
+  errors: [Int],
+  profiles: [Profile],
+  slips: TwoSlips,
+) {
+  require every total: Total {
+    names.has(total) == expected.totals.has(total) and reported.has(total) == names.has(total)
+  }
+
+  require errors.size == names.size and profiles.size == expected.sheets.size
+  require every at in 0..names.size {
+    errors[at] == reported[names[at]] - expected.totals[names[at]]
+  }
+
+  require every at in 0..profiles.size { is_profile(profiles[at], expected.sheets[at], names) }
+  claim would_report(expected, slips, reported) == adds_up(profiles, errors, slips)
+
+  if slips.are_within(profiles.size) {
+    prove every at in 0..names.size {
+      recount(expected.sheets, slips, names[at])
+        == expected.totals[names[at]]
+          + change(slips.slip, profiles[slips.at][at])
+          + change(slips.other_slip, profiles[slips.other_at][at])
+    } by {
+      only_two_sheets_differ(expected.sheets, slips, names[at])
+    }
+  }
 }

@@ -54,13 +54,14 @@ pub fn adds_to(sheet: Sheet, total: Total) -> Bool {
 
 // Every total that a scanner has to report for this deck, including those that stay at zero.
 fn required(stack: Deck) -> List<Total> {
-  claim every total: Total { result.has(total) == is_on_ballot(stack, total) }
+  claim every total: Total { result.has(total) == is_on_ballot(stack.contests, total) }
 
   var names: List<Total> = [:sheets]
   for name, contest in stack.contests {
     invariant every total: Total {
       names.has(total)
-        == (is_on_ballot(stack, total) and not (total is :contest(later, _) and _rest.has(later)))
+        == (is_on_ballot(stack.contests, total)
+          and not (total is :contest(later, _) and _rest.has(later)))
     }
 
     names += contest_totals(name, contest.candidates)
@@ -79,11 +80,11 @@ fn contest_totals(name: Text, candidates: [Text]) -> List<Total> {
     + [Total.contest(name, :blank), Total.contest(name, :overvote)]
 }
 
-spec fn is_on_ballot(stack: Deck, total: Total) -> Bool {
+spec fn is_on_ballot(contests: Map<Text, Contest>, total: Total) -> Bool {
   match total {
     :sheets => true
     :contest(name, choice) =>
-      stack.contests.get(name) is some(contest) and is_offered(contest.candidates, choice)
+      contests.get(name) is some(contest) and is_offered(contest.candidates, choice)
   }
 }
 
@@ -98,12 +99,15 @@ pub type Expected {
   pub readonly totals: Totals,
 }
   claim every total, count in @totals { count == @sheets.count(sheet => adds_to(sheet, total)) }
+  claim every total: Total { @totals.has(total) == is_on_ballot(@contests, total) }
 
 pub fn Expected.new(stack: Deck) -> Expected {
-  claim result.sheets == stack.sheets
+  claim result.sheets == stack.sheets and result.contests == stack.contests
 
   // No total goes unchecked, and none is made up.
-  claim every total: Total { result.totals.has(total) == is_on_ballot(stack, total) }
+  claim every total: Total {
+    result.totals.has(total) == is_on_ballot(stack.contests, total)
+  }
 
   var totals = Totals()
   for total in required(stack) {

@@ -30,7 +30,8 @@ pub fn judge(expected: Expected, decks: Decks, report: Report) -> Verdict {
   claim if result is :mismatch(found) and report is :counted(reported) {
     every sentence in found.explanations {
       any cause: Cause {
-        cause.accounts_for_all(expected, reported) and sentence == cause.describe(expected.sheets)
+        cause.accounts_for_all(expected, decks, reported)
+          and sentence == cause.describe(expected.sheets)
       }
     }
   }
@@ -45,6 +46,14 @@ pub fn judge(expected: Expected, decks: Decks, report: Report) -> Verdict {
         }
       }
     }
+  }
+
+  // The sentences are those of the diagnosis, whose claims say the same of the other kinds of
+  // cause.
+  claim if result is :mismatch(found) and report is :counted(reported) {
+    found.left_out == diagnosis.diagnose(expected, decks, reported).left_out
+      and found.explanations == diagnosis.diagnose(expected, decks, reported).causes
+        .map(cause => cause.describe(expected.sheets))
   }
 
   match report {

@@ -64,6 +64,15 @@ pub fn Wall.follow(edit self, look: Look, now: Moment) {
     identical(@roster, definitions.read_roster(look.definitions))
   }
 
+  // A mismatch is compared with the roster's decks, each as its files are in this look.
+  claim every deck: Text {
+    @setups.has(deck) == any _, given in @roster { given == deck }
+  }
+
+  claim every _, setup in @setups {
+    if setup is :ready(plan) { is_current(plan.basis, look.definitions) }
+  }
+
   // A deck is on hold only for what's wrong with its files in this look.
   claim are_holds_current(@setups, look.definitions)
 
@@ -142,6 +151,11 @@ fn follow_each(
 
 // The decks that a mismatch is compared with.
 fn ready_decks(setups: Map<Text, Setup>) -> Decks {
+  claim every name: Text { result.has(name) == (setups.get(name) is some(:ready(_))) }
+  claim every name, expected in result {
+    setups.get(name) is some(:ready(plan)) and identical(expected, plan.expected)
+  }
+
   var decks = Decks()
   for name, setup in setups {
     if setup is :ready(plan) { decks[name] = plan.expected }
@@ -215,6 +229,10 @@ spec fn are_holds_current(setups: Map<Text, Setup>, files: Files) -> Bool {
 // A plan is kept for as long as the files that it was made from stay the same.
 fn setups_for(roster: Roster, look: Look, earlier: Map<Text, Setup>) -> Map<Text, Setup> {
   claim every _, deck in roster { result.has(deck) }
+  claim every deck, _ in result {
+    any _, given in roster { given == deck }
+  }
+
   claim if are_by_deck(earlier) { are_by_deck(result) }
   claim are_holds_current(result, look.definitions)
   claim every deck, setup in result {
