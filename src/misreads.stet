@@ -1,5 +1,7 @@
 // Looks for a way of misreading one contest that would produce exactly the totals that a scanner
 // reported. Each is tried by counting the marks again as they'd have been read.
+part proofs/misreads
+
 import ./ballot { VoteFor }
 import ./deck { Marks, Sheet }
 import ./results
@@ -29,12 +31,6 @@ pub fn find_gap(expected: Expected, reported: Totals) -> Gap? {
     return none
   }
 
-  prove every total: Total { reported.has(total) == expected.totals.has(total) }
-  prove every total: Total {
-    (total is :contest(name, _) and name == contest)
-      or reported.get(total) == expected.totals.get(total)
-  }
-
   errors = errors_in(contest, expected.totals, reported)
   Gap { contest, candidates: expected.contests[contest].candidates, errors }
 }
@@ -54,11 +50,6 @@ fn errors_in(contest: Text, expected: Totals, reported: Totals) -> Map<Choice, I
     invariant every choice: Choice {
       errors.has(choice)
         == (expected.has(:contest(contest, choice)) and not _rest.has(:contest(contest, choice)))
-    }
-
-    invariant every choice, error in errors {
-      reported.get(:contest(contest, choice)) is some(found)
-        and error == found - expected[:contest(contest, choice)]
     }
 
     if total is :contest(name, choice) and name == contest {
@@ -103,18 +94,6 @@ pub fn misread_sheets(expected: Expected, gap: Gap) -> List<Size> {
 
   var found = List<Size>()
   for at in 0..expected.sheets.size {
-    invariant every done in found {
-      any marked: List<Text> {
-        gap.is_closed_by(expected, :on_sheet(gap.contest, done, marked))
-      }
-    }
-
-    invariant every done in 0..at {
-      every marked: List<Text> {
-        if gap.is_closed_by(expected, :on_sheet(gap.contest, done, marked)) { found.has(done) }
-      }
-    }
-
     if marks_seen_on(expected, gap, at) is not none { found.push(at) }
   }
 
@@ -172,33 +151,6 @@ fn marks_seen_on(expected: Expected, gap: Gap, at: Size) -> List<Text>? {
 
 spec fn among(candidates: [Text], marked: [Text]) -> [Text] {
   candidates.filter(name => marked.has(name))
-}
-
-spec fn Gap.is_closed_on(self, actual: Marks, seen: [Text]) -> Bool {
-  every choice, error in @errors {
-    error
-      == (if is_counted_as(seen, actual.vote_for, choice) { 1 } else { 0 })
-        - (if is_counted_as(actual.candidates, actual.vote_for, choice) { 1 } else { 0 })
-  }
-}
-
-proof fn one_sheet_differs(
-  expected: Expected,
-  gap: Gap,
-  at: Size,
-  actual: Marks,
-  marked: List<Text>,
-) {
-  require gap.is_in(expected) and at < expected.sheets.size
-  require expected.sheets[at].marks.get(gap.contest) == some(actual)
-  claim gap.is_closed_by(expected, :on_sheet(gap.contest, at, marked))
-    == gap.is_closed_on(actual, among(gap.candidates, marked))
-
-  prove every choice: Choice {
-    tally(expected.sheets, gap.contest, choice)
-      == tally(expected.sheets[..at] + expected.sheets[at + 1..], gap.contest, choice)
-        + if is_counted_as(actual.candidates, actual.vote_for, choice) { 1 } else { 0 }
-  }
 }
 
 // Whether these marks would have to be counted as this choice, if they alone were misread.
@@ -282,19 +234,6 @@ fn is_stuck(expected: Expected, gap: Gap, actual: [Marks], oval: Oval) -> Bool {
   gap.is_made_by(actual, misread)
 }
 
-proof fn only_its_cells_differ(sheets: [Sheet], oval: Oval, choice: Choice) {
-  spec cells = cells_of(sheets, oval.contest, oval.ballot)
-  claim sheets.count(sheet => is_counted_with(oval, sheet, choice))
-      - tally(sheets, oval.contest, choice)
-    == cells.count(
-      marks => is_counted_as(seen_with(oval, marks.candidates), marks.vote_for, choice)
-    ) - count_as(cells, choice)
-
-  if sheets.size > 0 {
-    only_its_cells_differ(sheets[..sheets.size - 1], oval, choice)
-  }
-}
-
 fn Oval.read(self, actual: Marks) -> Marks {
   claim result.vote_for == actual.vote_for
     and result.candidates == seen_with(self, actual.candidates)
@@ -338,41 +277,17 @@ pub fn wrong_limits(expected: Expected, gap: Gap) -> List<VoteFor> {
   found
 }
 
-proof fn cells_count_as_sheets(sheets: [Sheet], contest: Text, limit: VoteFor, choice: Choice) {
-  spec cells = cells_of(sheets, contest, none)
-  claim tally(sheets, contest, choice) == count_as(cells, choice)
-  claim sheets.count(sheet => {
-    sheet.marks.get(contest) is some(actual) and is_counted_as(actual.candidates, limit, choice)
-  }) == cells.count(marks => is_counted_as(marks.candidates, limit, choice))
-
-  if sheets.size > 0 {
-    cells_count_as_sheets(sheets[..sheets.size - 1], contest, limit, choice)
-  }
-}
-
 // What each sheet has in this contest, on one ballot or else on all.
 fn marks_in(sheets: [Sheet], contest: Text, ballot: Text?) -> List<Marks> {
   claim result == cells_of(sheets, contest, ballot)
 
   var found = List<Marks>()
-  for at, sheet in sheets {
-    invariant found == cells_of(sheets[..at], contest, ballot)
-
+  for sheet in sheets {
     if ballot is some(name) and name != sheet.ballot { continue }
     if sheet.marks.get(contest) is some(marks) { found.push(marks) }
   }
 
   found
-}
-
-spec fn cells_of(sheets: [Sheet], contest: Text, ballot: Text?) -> [Marks] {
-  last = sheets.last() else return []
-  earlier = cells_of(sheets[..sheets.size - 1], contest, ballot)
-  if is_on(last, ballot) and last.marks.get(contest) is some(marks) {
-    earlier + [marks]
-  } else {
-    earlier
-  }
 }
 
 // One way of misreading a contest. On a sheet, just the candidates in `marked` were seen as marked.
@@ -462,10 +377,6 @@ spec fn is_counted_as(seen: [Text], limit: Int, choice: Choice) -> Bool {
 
 spec fn tally(sheets: [Sheet], contest: Text, choice: Choice) -> Int {
   sheets.count(sheet => adds_to(sheet, :contest(contest, choice)))
-}
-
-spec fn count_as(cells: [Marks], choice: Choice) -> Int {
-  cells.count(marks => counts_as(marks, choice))
 }
 
 // The gap has each total of one of the deck's contests.

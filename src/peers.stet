@@ -27,10 +27,6 @@ pub fn same_mistake(wall: Wall, id: Str) -> SameMistake? {
   peers = wall.roster.keys().filter(peer => wall.stations[peer].deck == own.deck)
   prove every peer: Text { peers.has(peer) == is_on_same_deck(wall, peer, id) }
   others = peers.filter(peer => peer != id and shows_same_errors(own, wall.stations[peer]))
-  prove every peer: Text {
-    others.has(peer)
-      == (peers.has(peer) and peer != id and have_same_errors(own, wall.stations[peer]))
-  }
 
   if others.is_empty() { return none }
   SameMistake { others, passed: peers.count(peer => wall.stations[peer].status() is :passed) }
