@@ -81,7 +81,7 @@ fn overview(edit screen: Screen, warehouse: Warehouse) {
     tiles(edit screen, warehouse, columns)
     id = screen.selected
     if warehouse.wall.roster.has(id) {
-      summary(id, warehouse.wall, min(max_summary_height, rows / 2))
+      summary(id, warehouse.wall, columns, min(max_summary_height, rows / 2))
     }
   })
 
@@ -236,7 +236,7 @@ fn select_next_finding(edit screen: Screen, wall: Wall) {
   }
 }
 
-fn summary(id: Str, wall: Wall, height: Size) {
+fn summary(id: Str, wall: Wall, width: Size, height: Size) {
   station = wall.stations[id]
   findings = station.scanner.open_findings()
   open = if findings > 0 {
@@ -247,14 +247,39 @@ fn summary(id: Str, wall: Wall, height: Size) {
 
   title = "{id} · deck {station.deck} · {station.status().label}{open}"
   lines = report.summary(id, station, peers.same_mistake(wall, id))
-  room = height - 2  // The border takes two rows.
-  shown = if lines.size <= room { lines.size } else { max(room - 1, 0) }
+  room = height - 2            // The border takes two rows.
+  columns = max(width - 4, 1)  // With the padding, it takes four columns.
+  var heights = share_rows(lines, columns, room)
+  if heights.size < lines.size { heights = share_rows(lines, columns, room - 1) }
   ui.panel(title, height: :fixed(height), padding: (1, 0), () => {
-    for line in lines[..shown] { show_line(line) }
-    if shown < lines.size {
-      ui.label("… and {lines.size - shown} more. Enter shows all.", style: muted)
+    for at, rows in heights { ui.column(height: :fixed(rows), () => show_line(lines[at])) }
+    if heights.size < lines.size {
+      ui.label("… and {lines.size - heights.size} more. Enter shows all.", style: muted)
     }
   })
+}
+
+// Returns how many rows each line gets, for as many lines as fit. One that wraps is sure of two,
+// and a longer one, such as a list of hundreds of sheets, also gets any that are left over.
+fn share_rows(lines: [Line], columns: Size, room: Int) -> List<Size> {
+  var wanted = List<Size>(), spare = room
+  for line in lines {
+    rows = tui.wrap(
+      [Run { text: printf.replace_control_chars(line.text), style: Style {} }],
+      columns,
+    ).size
+    if min(rows, 2) > spare { break }
+    spare -= min(rows, 2)
+    wanted.push(rows)
+  }
+
+  for edit rows in wanted {
+    extra = min(max(rows - 2, 0), spare)
+    spare -= extra
+    rows = min(rows, 2) + extra
+  }
+
+  wanted
 }
 
 // A name in a result file mustn't be able to add a line of its own.

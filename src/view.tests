@@ -251,3 +251,53 @@ test "a result file can't add a line of its own to the screen" {
   shown = rig.press(each("", "\r"))
   expect shown.contains("Mayor: x") and not shown.contains("│ Result:  PASSED")
 }
+
+test "in a full panel, the list of wrong totals gives way to a note or a cause that wraps" {
+  var rig = Rig.new((60, 30))
+  ids = ["A", "B", "C", "D", "E", "F"].map(letter => "Hall_{letter}")
+  _ = rig.write("scanners.csv", "scanner,deck\n{ids.map(id => "{id},north\n").join("")}")
+  fed = north_result
+    .replace("Ada,2", "Ada,1")
+    .replace("Ben,1", "Ben,2")
+    .replace("Cy,2", "Cy,1")
+    .replace("Di,1", "Di,0")
+    .replace("Council,(overvote),1", "Council,(overvote),2")
+  for id in ids { _ = rig.write("results/{id}.run1.csv", fed) }
+  shown = rig.press("").replace("│", " ").words().list().join(" ")
+  expect shown.contains("5 other scanners: Hall_B, Hall_C, Hall_D, Hall_E, Hall_F 0 on this deck")
+  expect shown.contains("Check the stack and the ballot.")
+  expect shown.contains("Sheet 1 was missed and sheet 3 was counted twice.")
+  expect shown.contains("more. Enter shows all.")
+}
+
+test "a cause that names hundreds of sheets leaves room in the panel, and is whole in the details" {
+  var rig = Rig.new((80, 120))
+  var stack = "sheet,ballot,Mayor\n"
+  for number in 1..=300 { stack.add("{number},south,Ada\n") }
+  _ = rig.write("decks/south.csv", stack)
+  reported = samples.south_result
+    .replace("(sheets),1", "(sheets),300")
+    .replace("Ada,1", "Ada,299")
+    .replace("(blank),0", "(blank),1")
+  ids = ["A", "B", "C", "D", "E", "F"].map(letter => "Hall_{letter}")
+  _ = rig.write("scanners.csv", "scanner,deck\n{ids.map(id => "{id},south\n").join("")}")
+  for id in ids { _ = rig.write("results/{id}.run1.csv", reported) }
+  expect rig.press("")
+    .replace("│", " ")
+    .words()
+    .list()
+    .join(" ")
+    .contains(
+      each(
+        "Hall_E, Hall_F 0 on this deck",
+        "Mayor was misread on one of sheets 1, 2,",
+        "left blank - expected 0, got 1",
+      )
+    )
+  expect rig.press("\r")
+    .replace("│", " ")
+    .words()
+    .list()
+    .join(" ")
+    .contains("299, 300, as a blank instead of Ada.")
+}
