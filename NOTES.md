@@ -35,6 +35,7 @@
 - Sheets that count alike share a sentence, and so do all those that fit one misreading. Pairs of feeding slips are ordered by their earliest sheet, and then by the earliest for the other slip. After five, a line says how many more sentences there would be.
 - A verdict keeps the explanations that it was given, whatever changes later, including the wall's own version.
 - The note about the same mistake compares the runs that count, whether or not they're acknowledged. It names up to five other scanners, in the order of scanners.csv, and says how many on the deck show PASSED. It's only in the panel under the tiles, where it comes before the causes so that they can't crowd it out.
+- In that panel, a line that wraps gets two rows, and more only if they're spare. A cause that's cut short there is whole in the details and the record.
 - A finding is a mismatch, a bad file, or a change that sets runs aside. It stays open until it's acknowledged, but doesn't block a fresh run, a pass or a record. An acknowledgment keeps its time and no name, since the record has a line to sign.
 - A record can be saved for a scanner that hasn't passed, and says so. It says PASSED only while the tile does, so not during READING or ON HOLD. The wall overwrites any edit to one, so print it to sign it.
 - A scanner that leaves scanners.csv keeps its history, and is on hold until it returns. It has no tile, so its findings can't be seen on the screen or acknowledged until then.
