@@ -7,11 +7,13 @@
 4. Changing a ballot definition withdraws every pass that depended on it, and no other.
 5. After a withdrawal, or an order for a fresh run, an old result never passes the scanner again.
 6. No finding or acknowledgment is lost, even if the wall is restarted.
-7. While the wall runs, a saved record doesn't go on saying "passed" for a scanner that has lost its pass.
+7. While the wall runs, a saved record doesn't go on saying "passed" for a scanner that has lost its pass. That goes for the warehouse record too.
 8. Every result that the wall judges is in the scanner's history, and no wrong one goes without a finding.
 9. A run that doesn't count never gives a scanner a pass.
 10. Another deck only ever explains. Matching it never passes a scanner, and changing or losing it never holds or withdraws one that doesn't depend on the files concerned.
 11. The note about the same mistake counts only scanners that show MISMATCH now, on the same deck and with the same totals.
+12. The warehouse record has exactly one row for each tile, and each row agrees with its tile.
+13. Saving the warehouse record changes no scanner's status, findings or own record.
 
 ## Other rules
 - Any change to a ballot file's bytes counts, even one that leaves the totals alone or makes the file invalid. So does a change to the deck, or a move to another deck, once that deck is valid. Changing it back doesn't restore a pass.
@@ -38,10 +40,13 @@
 - In that panel, a line that wraps gets two rows, and more only if they're spare. A cause that's cut short there is whole in the details and the record.
 - A finding is a mismatch, a bad file, or a change that sets runs aside. It stays open until it's acknowledged, but doesn't block a fresh run, a pass or a record. An acknowledgment keeps its time and no name, since the record has a line to sign.
 - A record can be saved for a scanner that hasn't passed, and says so. It says PASSED only while the tile does, so not during READING or ON HOLD. The wall overwrites any edit to one, so print it to sign it.
+- Once records/warehouse.csv is there, the wall keeps all of it up to date, even after a restart, and overwrites any edit. If it's removed, only `w` brings it back. A folder with that name is left alone.
+- A `w` that fails says so, and isn't tried again.
+- The warehouse record has no byte-order mark, and its lines end in LF. A name that a spreadsheet would run as a formula, such as -A1 or =B2, gets a ' before it. Any other is written as it is, even one like 007 that a spreadsheet shows as a number.
 - A scanner that leaves scanners.csv keeps its history, and is on hold until it returns. It has no tile, so its findings can't be seen on the screen or acknowledged until then.
 - A file in results/ that's misnamed, or for an unlisted scanner, is ignored, and pointed out unless it's a run that has stopped counting. Names that begin with a dot are skipped, and symbolic links inside the folder aren't followed.
 - If the history or a record can't be updated, the wall says so, carries on and tries again each second. If it still can't at the end, it exits with 1.
 - If the folder itself is moved or replaced while the wall runs, every scanner is on hold and nothing is saved until it's back. To follow the new one, start the wall again.
 - The wall won't start if wall.json is damaged, or another wall has the folder. If wall.json is removed or changed while the wall runs, the wall writes it again.
-- If wall.json is missing and records/ holds a record, the wall changes no file, says what to do and exits with 1. A record is a .txt file there that's named after a listed scanner, or has a record's title in it, as a signed copy does.
+- If wall.json is missing and records/ holds a record, the wall changes no file, says what to do and exits with 1. A record is the file warehouse.csv, or a .txt file there that's named after a listed scanner, or has a record's title in it, as a signed copy does.
 - The record of a scanner that the wall doesn't know loses its pass, and keeps the rest.
