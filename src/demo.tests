@@ -525,3 +525,117 @@ test "the note is about the run that counts, even under a finding for one that d
   expect site.press("S-05").contains("Run 1 (doesn't count)") and site.note("S-02") == []
   expect site.note("S-05")[0] == "Run 2 has the same totals as 1 other scanner: S-04"
 }
+
+const first_manifest = """
+  scanner,deck,status,run,findings
+  S-01,ward-1,PASSED,1,0
+  S-02,ward-1,MISMATCH,1,1
+  S-03,ward-1,PASSED,1,0
+  S-04,ward-1,MISMATCH,1,1
+  S-05,ward-1,NOT RUN,,0
+  S-06,ward-2,PASSED,1,0
+  S-07,ward-2,MISMATCH,1,1
+  S-08,ward-2,MISMATCH,1,1
+  S-09,early-voting,PASSED,1,0
+  S-10,early-voting,NOT RUN,,0
+  """
+
+fn saved_manifest() -> Text { demo().read_text("records/warehouse.csv") }
+
+// The first manifest, with these rows in place of their scanners' first ones.
+fn manifest_with(rows: [Str]) -> Text {
+  var text = ""
+  for first in first_manifest.lines() {
+    text.add("{rows.first_where(row => row.cut(',').0 == first.cut(',').0) else first}\n")
+  }
+
+  text
+}
+
+test "w saves one record for the whole warehouse, and nothing else" {
+  var site = start_fresh()
+  site.settle()
+  expect not demo().exists("records/warehouse.csv")
+
+  history = demo().read("wall.json")
+  expect site.press("S-01", "w").contains("Saved records/warehouse.csv: 4 of 10 passed.")
+  site.settle()
+  expect saved_manifest() == "{first_manifest}\n"
+  expect not site.press("S-01").contains("R│") and demo().read("wall.json") == history
+  expect demo().list_names("records") == ["warehouse.csv"]
+}
+
+test "w replaces the warehouse record, from the details too" {
+  var site = start_fresh()
+  _ = site.press("S-01", "w")
+  site.receive("S-05.run1", right)
+  shown = site.press("S-02", "\rw")
+  expect shown.contains("Scanner: S-02") and shown.contains("warehouse.csv: 5 of 10 passed.")
+  expect saved_manifest() == manifest_with(["S-05,ward-1,PASSED,1,0"])
+}
+
+test "the warehouse record has the run that counts, and the findings that are open" {
+  var site = start_fresh()
+  _ = site.press("S-02", "a")
+  _ = site.press("S-04", "r")
+  site.receive("S-05.run1", "hello\n")
+  for run in [3, 2] {
+    site.receive("S-07.run{run}", demo().read_text("results/S-06.run1.csv"))
+  }
+
+  _ = site.press("S-01", "w")
+  expect saved_manifest() == manifest_with([
+    "S-02,ward-1,MISMATCH,1,0",
+    "S-04,ward-1,RUN AGAIN,,1",
+    "S-05,ward-1,BAD FILE,1,1",
+    "S-07,ward-2,PASSED,3,1",
+  ])
+}
+
+fn Warehouse.change_ward_2(edit self) {
+  demo().save("ballots/ward-2.csv", "{demo().read_text("ballots/ward-2.csv")}\n")
+  @settle()
+}
+
+const rows_after_change: [Str; 4] = [
+  "S-06,ward-2,WITHDRAWN,,1",
+  "S-07,ward-2,OUTDATED,,2",
+  "S-08,ward-2,OUTDATED,,2",
+  "S-09,early-voting,WITHDRAWN,,1",
+]
+
+test "the warehouse record has no run that a change has set aside" {
+  var site = start_fresh()
+  site.change_ward_2()
+  expect site.press("S-01", "w").contains("warehouse.csv: 2 of 10 passed.")
+  expect saved_manifest() == manifest_with(rows_after_change)
+}
+
+test "the warehouse record follows the roster, and leaves a scanner named warehouse alone" {
+  var site = start_fresh()
+  demo().save("scanners.csv", "scanner,deck\nS-06,ward-2\nS-02,ward-1\nwarehouse,ward-1\n")
+  site.settle()
+  _ = site.press("warehouse", "s")
+  own = record("warehouse")
+  expect site.press("warehouse", "w").contains("warehouse.csv: 1 of 3 passed.")
+  site.settle()
+  expect record("warehouse") == own
+    and saved_manifest().lines() == [
+      "scanner,deck,status,run,findings",
+      "S-06,ward-2,PASSED,1,0",
+      "S-02,ward-1,MISMATCH,1,1",
+      "warehouse,ward-1,NOT RUN,,0",
+    ]
+}
+
+test "if the warehouse record can't be written, the wall says so and carries on" {
+  var site = start_fresh()
+  demo().make_folders("records/warehouse.csv")
+  expect site.press("S-01", "w").contains("The warehouse record was NOT saved")
+  site.receive("S-05.run1", right)
+  expect site.tile("S-05") == (:passed, 0) and site.save_failure is none
+
+  demo().remove("records/warehouse.csv")
+  _ = site.press("S-01", "w")
+  expect saved_manifest() == manifest_with(["S-05,ward-1,PASSED,1,0"])
+}

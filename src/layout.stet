@@ -5,6 +5,7 @@ pub const ballots = "ballots"
 pub const decks = "decks"
 pub const results = "results"
 pub const records = "records"
+pub const manifest = "{records}/warehouse.csv"
 pub const history = "wall.json"
 
 pub fn ballot(name: Str) -> Text { "{ballots}/{name}.csv" }

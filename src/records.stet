@@ -1,4 +1,4 @@
-// The record that staff save for each machine.
+// The records that staff save: one for each machine, and the manifest for the whole warehouse.
 //
 // Once a record is on file, the wall keeps it up to date. Otherwise it would go on showing a pass
 // that had been withdrawn. The earlier results are still there, in its history.
@@ -7,9 +7,11 @@ import printf
 import zone { Zone }
 import ./definitions { Hold, Roster }
 import ./layout
+import ./manifest
 import ./report
 import ./scanner { Digests }
 import ./station { Station }
+import ./wall { Wall }
 
 const title = "BALLOT SCANNER TEST RECORD"
 
@@ -29,6 +31,11 @@ pub fn Records.save(edit self, folder: io.Folder, id: Str, station: Station, tim
   folder.make_folders(layout.records)
   folder.save(layout.record(id), record_text(id, station, times))
   @on_file.add(id)
+}
+
+pub fn save_manifest(folder: io.Folder, wall: Wall) {
+  folder.make_folders(layout.records)
+  folder.save(layout.manifest, manifest.csv_text(wall))
 }
 
 // One record that can't be written doesn't keep the others back. This then fails with its error.

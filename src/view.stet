@@ -64,11 +64,11 @@ pub fn show(edit screen: Screen, edit warehouse: Warehouse) {
   id = copy screen.selected
   if warehouse.wall.roster.has(id) { scanner_keys(edit screen, edit warehouse, id) }
 
+  if ui.is_pressed(:char('w'), help: "warehouse") { screen.notice = save_manifest(warehouse) }
+
   warnings(warehouse.wall)
   if warehouse.save_failure is some(reason) { ui.label("Not saved: {reason}", style: alarm) }
-  if ui.is_pressed(:char('n'), help: "next finding") {
-    select_next_finding(edit screen, warehouse.wall)
-  }
+  if ui.is_pressed(:char('n'), help: "finding") { select_next_finding(edit screen, warehouse.wall) }
 
   if ui.is_pressed(:char('q'), help: "quit") { ui.quit() }
   notice(edit screen)
@@ -116,15 +116,21 @@ fn scanner_keys(edit screen: Screen, edit warehouse: Warehouse, id: Str) {
     }
   }
 
-  if ui.is_pressed(:char('s'), help: "save record") {
-    screen.notice = save_record(edit warehouse, id)
-  }
+  if ui.is_pressed(:char('s'), help: "record") { screen.notice = save_record(edit warehouse, id) }
 }
 
 // Returns what to tell the staff.
 fn save_record(edit warehouse: Warehouse, id: Str) -> Text {
   warehouse.save_record(id) catch e { return "The record was NOT saved: {e.unquoted()}" }
   "Saved {layout.record(id)}. The wall will keep it up to date."
+}
+
+// Returns what to tell the staff.
+fn save_manifest(warehouse: Warehouse) -> Text {
+  warehouse.save_manifest() catch e { return "The warehouse record was NOT saved: {e.unquoted()}" }
+  wall = warehouse.wall
+  passed = wall.roster.count((id, _) => wall.stations[id].status() is :passed)
+  "Saved {layout.manifest}: {passed} of {wall.roster.size} passed."
 }
 
 fn confirm_order(edit screen: Screen, edit warehouse: Warehouse, id: Str) {

@@ -183,6 +183,22 @@ test "s saves a record and marks the tile, or says that it couldn't" {
   expect rig.press("ns").contains("The record was NOT saved")
 }
 
+test "at 80 columns every key is on the one help line, on the tiles and in the details" {
+  var rig = Rig.new((80, 24))
+  others = "a acknowledge  r rerun  s record  w warehouse  n finding  q quit"
+  expect rig.press("").lines()[23] == "enter details  {others}"
+  expect rig.press("\r").lines()[23] == "escape back  {others}"
+}
+
+test "w saves a row for each tile, including those that don't fit on the screen" {
+  var rig = Rig.new()
+  ids = List.filled_by(each(0, 400), at => "T{400 - at}")
+  _ = rig.write("scanners.csv", "scanner,deck\n{ids.map(id => "{id},south\n").join("")}")
+  expect rig.press("w").contains("Saved records/warehouse.csv: 0 of {ids.size} passed.")
+  expect rig.folder.read_text("records/warehouse.csv").lines()[1..].map(line => Text(line))
+    == ids.map(id => "{id},south,NOT RUN,,0")
+}
+
 test "on a small screen, a long finding leaves room for the tiles" {
   var rig = Rig.new((60, 16))
   shown = rig.write("results/N1.run2.csv", "contest,choice,count")

@@ -117,6 +117,8 @@ pub fn Warehouse.save_record(edit self, id: Str) {
   @records.save(@home.folder(), id, @wall.stations[id], @times)
 }
 
+pub fn Warehouse.save_manifest(self) { records.save_manifest(@home.folder(), @wall) }
+
 // Saves whatever has changed since the last time. A record may be showing a withdrawn pass, so the
 // records are updated even if the history can't be saved.
 fn Warehouse.save(edit self) {

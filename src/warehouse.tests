@@ -141,7 +141,7 @@ test "no pass is shown from a folder that has been replaced by a copy" {
 // What's at the wall's path once its folder has been moved away.
 type StandIn = nothing | file | other_folder | link_to_other_folder
 
-type Use = look | order | acknowledge | save_record | finish
+type Use = look | order | acknowledge | save_record | save_manifest | finish
 
 test "while its path leads elsewhere, the wall vouches for nothing, and then it carries on" (
   stand_in: StandIn,
@@ -169,6 +169,7 @@ test "while its path leads elsewhere, the wall vouches for nothing, and then it 
       }
       :order => expect site.order_run("N1") fails _
       :save_record => expect site.save_record("N1") fails _
+      :save_manifest => expect site.save_manifest() fails _
       :acknowledge => {
         _ = site.acknowledge("N2")
         expect site.save_failure is not none
