@@ -36,6 +36,8 @@ type Action =
   | acknowledge(Machine)
   | spoil_history(Mishap)
   | forge_record(Machine)
+  | save_manifest
+  | forge_manifest
   | quit_and_start
   | kill_and_start
 
@@ -73,6 +75,21 @@ data Model {
 fn Model.shows_pass(self) -> Bool { not @is_held and @standing is :passed }
 
 fn Model.is_waiting(self) -> Bool { @standing is :ordered | :withdrawn | :outdated }
+
+// The status, run and findings in the warehouse record, unless the machine is on hold.
+fn Model.manifest_cells(self) -> Text {
+  status_and_run = match @standing {
+    :passed => "PASSED,{@runs_done}"
+    :mismatch => "MISMATCH,{@runs_done}"
+    :unreadable => "BAD FILE,{@runs_done}"
+    :ordered => "RUN AGAIN,"
+    :withdrawn => "WITHDRAWN,"
+    :outdated => "OUTDATED,"
+    :untested => "NOT RUN,"
+  }
+
+  "{status_and_run},{@findings}"
+}
 
 // `earlier` is what the look before this one saw.
 fn Model.look(edit self, machine: Machine, earlier: Contents, current: Contents) {
@@ -203,6 +220,7 @@ fn World.act(edit self, take site: Warehouse, action: Action) -> Warehouse {
       expect site.acknowledge(machine.name) == @models[Int(machine)].findings
       @models[Int(machine)].findings = 0
     }
+    :save_manifest => site.save_manifest()
     // One look has to put these right, so the model takes no notice of them.
     :spoil_history(mishap) => {
       @spoil_history(mishap)
@@ -210,6 +228,10 @@ fn World.act(edit self, take site: Warehouse, action: Action) -> Warehouse {
     }
     :forge_record(machine) => {
       @forge_record(machine)
+      @refresh(edit site)
+    }
+    :forge_manifest => {
+      @folder.save("records/warehouse.csv", "first,north,PASSED,1,0\nsecond,north,PASSED,1,0\n")
       @refresh(edit site)
     }
     :quit_and_start | :kill_and_start => {
@@ -245,6 +267,9 @@ fn rulings_in(record: Str) -> List<Ruling> {
 
 fn World.check(self, site: Warehouse) {
   history = json.decode_strict<History>(@folder.read("wall.json"))
+  manifest = @folder.read_text("records/warehouse.csv")
+  rows = manifest.lines()[1..]
+  expect rows.size == Machine.all.size
   for machine in Machine.all {
     model = @models[Int(machine)]
     station = site.wall.stations[machine.name]
@@ -256,6 +281,12 @@ fn World.check(self, site: Warehouse) {
     expect history.scanners[machine.name] == station.scanner
     expect record.contains("Result:  PASSED") == model.shows_pass()
     expect rulings_in(record) == model.rulings
+    expect rows[Int(machine)]
+      == if model.is_held {
+        "{machine.name},{station.deck},{station.status().label},,{model.findings}"
+      } else {
+        "{machine.name},{model.ward.name},{model.manifest_cells()}"
+      }
   }
 }
 
@@ -265,6 +296,7 @@ test "however hurried the day, the wall and its records agree with a plain model
   for machine in Machine.all { world.put_run(machine, 1, Output.right_for(:north)) }
   var site = warehouse.open("warehouse")
   for machine in Machine.all { site.save_record(machine.name) }
+  site.save_manifest()
   world.morning_history = world.folder.read_text("wall.json")
 
   for step in day {

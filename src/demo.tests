@@ -639,3 +639,15 @@ test "if the warehouse record can't be written, the wall says so and carries on"
   _ = site.press("S-01", "w")
   expect saved_manifest() == manifest_with(["S-05,ward-1,PASSED,1,0"])
 }
+
+test "the warehouse record loses a pass when the scanner does, without another w" {
+  var site = start_fresh()
+  _ = site.press("S-01", "w")
+  if each(false, true) {
+    quit(site)
+    site = start()
+  }
+
+  site.change_ward_2()
+  expect saved_manifest() == manifest_with(rows_after_change)
+}

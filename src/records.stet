@@ -39,13 +39,14 @@ pub fn save_manifest(folder: io.Folder, wall: Wall) {
 }
 
 // One record that can't be written doesn't keep the others back. This then fails with its error.
-pub fn Records.update(edit self, folder: io.Folder, stations: Map<Text, Station>, times: Zone) {
+pub fn Records.update(edit self, folder: io.Folder, wall: Wall, times: Zone) {
   names = folder.list_names(layout.records) catch io.Error { reason: :missing, .. } { [] }
   @on_file = Set()
   var failure: io.Error? = none
+  keep_manifest_current(folder, wall) catch e { failure = e }
   for name in names {
     id = name.strip_suffix(".txt") else continue
-    if stations.get(id) is some(station) {
+    if wall.stations.get(id) is some(station) {
       @on_file.add(id)
       @keep_current(folder, id, station, times) catch e { failure = e }
     } else {
@@ -73,6 +74,14 @@ fn Records.keep_current(edit self, folder: io.Folder, id: Str, station: Station,
   text = @wordings[id].text
   if folder.read(path) != text.bytes { folder.save(path, text) }
 }
+
+fn keep_manifest_current(folder: io.Folder, wall: Wall) {
+  if not has_manifest(folder) { return }
+  text = manifest.csv_text(wall)
+  if folder.read(layout.manifest) != text.bytes { folder.save(layout.manifest, text) }
+}
+
+fn has_manifest(folder: io.Folder) -> Bool { folder.stat(layout.manifest)?.kind == some(:file) }
 
 // Whether records/ holds a record: a file that has a record's title, or that the wall would write
 // over as a listed scanner's.

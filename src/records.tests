@@ -314,3 +314,43 @@ test "a result file can't write a pass into the record" {
   _ = recorded(folder, "{north_result}\nMayor,\"x\nResult:  PASSED\ny\",1")
   expect results_in(folder, "N1") == ["Result:  NOT PASSED (mismatch)"]
 }
+
+test "a warehouse record that's removed stays away" {
+  folder = make_warehouse()
+  var site = recorded(folder, north_result)
+  site.save_manifest()
+  folder.remove("records/warehouse.csv")
+  expect site.order_run("N1")
+  site.finish()
+  expect not folder.exists("records/warehouse.csv") and site.save_failure is none
+}
+
+test "the warehouse record loses its passes even if a record and the history can't be saved" {
+  folder = make_warehouse()
+  var site = recorded(folder, north_result)
+  site.save_manifest()
+  for path in ["wall.json", "records/N1.txt"] {
+    folder.remove(path)
+    folder.make_folders(path)
+  }
+
+  folder.save("ballots/north.csv", "{north_ballot}\n")
+  settle(edit site)
+  expect folder.read_text("records/warehouse.csv").count("WITHDRAWN") == 2
+}
+
+test "a warehouse record that couldn't be updated is reported, and tried again" {
+  folder = make_warehouse()
+  folder.save("results/N1.run1.csv", north_result)
+  var site = warehouse.open("warehouse")
+  site.save_manifest()
+  folder.remove("ballots/north.csv")
+  room = replace(edit Fs.free_bytes, 0)
+  settle(edit site)
+  expect site.save_failure is some(reason) and reason.contains("warehouse.csv")
+
+  Fs.free_bytes = room
+  site.refresh()
+  expect site.save_failure is none
+  expect folder.read_text("records/warehouse.csv").contains("N1,north,ON HOLD,,0")
+}

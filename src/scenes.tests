@@ -67,7 +67,7 @@ test "whatever fails during a withdrawal, no pass survives it and no finding is 
     stock_warehouse()
     first = start_wall()
     expect comes_to_show(first, "1 of 3 passed")
-    first.type_text("sq")
+    first.type_text("swq")
     expect first.wait_for_exit(1s) == 0
 
     write_file("warehouse/ballots/north.csv", "{samples.north_ballot}\n")
@@ -81,6 +81,8 @@ test "whatever fails during a withdrawal, no pass survives it and no finding is 
     last = start_wall()
     expect comes_to_show(last, "1 withdrawn  1 outdated")
     expect read_file("warehouse/records/N1.txt") is some(record) and record.contains("NOT PASSED")
+    expect read_file("warehouse/records/warehouse.csv") is some(manifest)
+      and manifest.contains("N1,north,WITHDRAWN,,1")
     last.type_text("n")
     expect comes_to_show(last, "Earlier: Run 1: 2 totals are wrong.")
     last.type_text("q")

@@ -130,7 +130,7 @@ fn save_manifest(warehouse: Warehouse) -> Text {
   warehouse.save_manifest() catch e { return "The warehouse record was NOT saved: {e.unquoted()}" }
   wall = warehouse.wall
   passed = wall.roster.count((id, _) => wall.stations[id].status() is :passed)
-  "Saved {layout.manifest}: {passed} of {wall.roster.size} passed."
+  "Saved {layout.manifest}: {passed} of {wall.roster.size} passed. It will be kept up to date."
 }
 
 fn confirm_order(edit screen: Screen, edit warehouse: Warehouse, id: Str) {

@@ -124,7 +124,7 @@ pub fn Warehouse.save_manifest(self) { records.save_manifest(@home.folder(), @wa
 fn Warehouse.save(edit self) {
   @save_failure = none
   @save_history() catch e { @save_failure = e.unquoted() }
-  @records.update(@home.folder(), @wall.stations, @times) catch e { @save_failure = e.unquoted() }
+  @records.update(@home.folder(), @wall, @times) catch e { @save_failure = e.unquoted() }
 }
 
 fn Warehouse.save_history(edit self) {
