@@ -651,3 +651,13 @@ test "the warehouse record loses a pass when the scanner does, without another w
   site.change_ward_2()
   expect saved_manifest() == manifest_with(rows_after_change)
 }
+
+test "losing wall.json can't turn the warehouse record's withdrawals back into passes" {
+  var site = start_fresh()
+  site.change_ward_2()
+  _ = site.press("S-01", "w")
+  quit(site)
+  demo().remove("wall.json")
+  expect start() fails warehouse.Refusal.missing_history
+  expect saved_manifest() == manifest_with(rows_after_change)
+}

@@ -83,9 +83,10 @@ fn keep_manifest_current(folder: io.Folder, wall: Wall) {
 
 fn has_manifest(folder: io.Folder) -> Bool { folder.stat(layout.manifest)?.kind == some(:file) }
 
-// Whether records/ holds a record: a file that has a record's title, or that the wall would write
-// over as a listed scanner's.
+// Whether records/ holds a record: the manifest, or a file that has a record's title, or that the
+// wall would write over as a listed scanner's.
 pub fn are_any_in(folder: io.Folder, roster: Roster) -> Bool {
+  if has_manifest(folder) { return true }
   entries = folder.list(layout.records) catch io.Error { reason: :missing | :not_folder, .. } { [] }
   entries.any(entry => {
     id = entry.name.strip_suffix(".txt") else return false

@@ -146,6 +146,7 @@ table Leftover        | is_record: Bool {
   emptied             | true
   of_unlisted_scanner | true
   with_note_on_top    | true
+  manifest            | true
   notes               | false
   empty_notes         | false
   subfolder           | false
@@ -157,6 +158,7 @@ fn Leftover.put(self, folder: io.Folder, record: Str) {
     :emptied => folder.save("records/N2.txt", "")
     :of_unlisted_scanner => folder.save("records/X1.txt", record.replace("N1", "X1"))
     :with_note_on_top => folder.save("records/X2.txt", "Sold.\r\n{record.replace("N1", "X2")}")
+    :manifest => folder.save("records/warehouse.csv", "scanner,deck,status,run,findings\n")
     :notes => folder.save("records/notes.txt", "Print these on Friday.")
     :empty_notes => folder.save("records/todo.txt", "")
     :subfolder => folder.make_folders("records/S1.txt")
