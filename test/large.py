@@ -4,6 +4,7 @@
 The totals are counted here, with none of the program's code. To try another size, pass the numbers
 of scanners, ballots and sheets in a deck. One more scanner takes a mixed deck of all those sheets.
 """
+import csv
 import fcntl
 import json
 import os
@@ -134,6 +135,25 @@ def saved():
     return json.loads((SITE / "wall.json").read_text())["scanners"]
 
 
+def check_warehouse_record(is_b0_changed):
+    rows = [["scanner", "deck", "status", "run", "findings"]]
+    for n, name in enumerate(wanted):
+        deck = "mixed" if name == "M" else f"b{n % BALLOTS}"
+        has_passed = wanted[name] is None
+        findings = (not has_passed) + (n in late)
+        if is_b0_changed and deck == "mixed":
+            cells = ["ON HOLD", "", findings + 1]  # Its ballots no longer agree on the candidates.
+        elif is_b0_changed and deck == "b0":
+            cells = ["WITHDRAWN" if has_passed else "OUTDATED", "", findings + 1]
+        elif has_passed and n in late:
+            cells = ["RUN AGAIN", "", findings]
+        else:
+            cells = ["PASSED" if has_passed else "MISMATCH", 2, findings]
+        rows.append([name, deck, *map(str, cells)])
+    with open(SITE / "records/warehouse.csv", newline="") as file:
+        assert list(csv.reader(file)) == rows
+
+
 try:
     wait_until("the first screen", lambda screen: b"quit" in screen)
     before = saved()
@@ -146,6 +166,10 @@ try:
     for n in late:
         write_result(f"S{n}.run1", count(decks[n % BALLOTS][1:]))
     wait_until("the late runs", lambda _: sum(len(s["history"]) == 2 for s in saved().values()) == len(late))
+
+    os.write(keyboard, b"w")
+    wait_until("the warehouse record", lambda _: (SITE / "records/warehouse.csv").exists())
+    check_warehouse_record(is_b0_changed=False)
 
     os.write(keyboard, b"s")
     record = SITE / "records/S0.txt"
@@ -160,6 +184,7 @@ try:
 finally:
     program.kill()
 
+check_warehouse_record(is_b0_changed=True)
 for name, scanner in saved().items():
     has_passed = wanted[name] is None
     if name == "M" or int(name[1:]) % BALLOTS == 0:
