@@ -16,7 +16,11 @@ pub fn parse_deck_path(path: Str) -> Text? {
   Text(try (try path.strip_prefix("{decks}/")).strip_suffix(".csv"))
 }
 
-pub fn record(scanner: Str) -> Text { "{records}/{scanner}.txt" }
+pub fn record(scanner: Str) -> Text {
+  claim result != manifest
+
+  "{records}/{scanner}.txt"
+}
 
 pub fn result_file(scanner: Str, run: Int) -> Text { "{results}/{scanner}.run{run}.csv" }
 

@@ -17,7 +17,34 @@ pub fn csv_text(wall: Wall) -> Text {
   writer.take_text()
 }
 
-fn rows(wall: Wall) -> List<Row> { wall.roster.keys().map(id => row_for(id, wall.stations[id])) }
+fn rows(wall: Wall) -> List<Row> {
+  // The tiles are the roster's scanners, in its order.
+  claim result.map(row => row.scanner) == wall.roster.keys()
+  claim every row in result {
+    wall.stations.get(row.scanner) is some(station) and agrees_with_tile(row, station)
+  }
+
+  // No scanner goes out unless the run in its row is in its history, with every total matching.
+  claim every row in result {
+    if row.status is :passed {
+      any entry in wall.stations[row.scanner].scanner.history {
+        entry.event is :judged(run, _, :exact) and row.run == some(run)
+      }
+    }
+  }
+
+  wall.roster.keys().map(id => row_for(id, wall.stations[id]))
+}
+
+spec fn agrees_with_tile(row: Row, station: Station) -> Bool {
+  row.deck == station.deck
+    and row.status == station.status()
+    and row.findings == station.scanner.open_findings()
+    and (row.run is not none) == (row.status is :passed | :mismatch | :unreadable)
+    and if row.run is some(run) {
+      run == station.scanner.last_run and station.scanner.counts(run)
+    }
+}
 
 fn row_for(id: Str, station: Station) -> Row {
   status = station.status()

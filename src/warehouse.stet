@@ -117,7 +117,13 @@ pub fn Warehouse.save_record(edit self, id: Str) {
   @records.save(@home.folder(), id, @wall.stations[id], @times)
 }
 
-pub fn Warehouse.save_manifest(self) { records.save_manifest(@home.folder(), @wall) }
+pub fn Warehouse.save_manifest(self) {
+  // It saves that one file, and so no scanner's own record.
+  claim before io.Folder.save(path: path) { path == layout.manifest }
+  claim never uses files except [files.read, io.Folder.make_folders, io.Folder.save]
+
+  records.save_manifest(@home.folder(), @wall)
+}
 
 // Saves whatever has changed since the last time. A record may be showing a withdrawn pass, so the
 // records are updated even if the history can't be saved.
