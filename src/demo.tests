@@ -2,6 +2,7 @@
 import io
 import system { FakeDisk }
 import extra/term_ui as ui
+import ./samples
 import ./station { Status }
 import ./view { Screen }
 import ./warehouse { Warehouse }
@@ -660,4 +661,36 @@ test "losing wall.json can't turn the warehouse record's withdrawals back into p
   demo().remove("wall.json")
   expect start() fails warehouse.Refusal.missing_history
   expect saved_manifest() == manifest_with(rows_after_change)
+}
+
+test "an older wall.json can't undo an order that's in a record" {
+  var site = start_fresh()
+  _ = site.press("S-03", "s")
+  earlier = demo().read("wall.json")
+  _ = site.press("S-03", "ry")
+  quit(site)
+  later = demo().read("wall.json")
+  demo().save("wall.json", earlier)
+  before = samples.snapshot(demo())
+  expect start() fails _
+  expect samples.snapshot(demo()) == before
+
+  demo().save("wall.json", later)
+  expect start().tile("S-03") == (:ordered, 0)
+
+  demo().save("wall.json", earlier)
+  io.rename("demo/records/S-03.txt", "S-03.txt")
+  expect start().tile("S-03") == (:passed, 0)
+}
+
+test "a line that staff add to a record isn't an entry in its history" {
+  var site = start_fresh()
+  _ = site.press("S-03", "s")
+  quit(site)
+  demo().save("records/S-03.txt", "{record("S-03")}Seen at the dock\n")
+  demo().save("ballots/ward-1.csv", "{demo().read_text("ballots/ward-1.csv")}\n")
+  expect start().tile("S-03") == (:withdrawn, 1)
+  expect not record("S-03").contains("dock")
+  expect record("S-03")
+    .contains(each("NOT PASSED", "Run 1: every total matches.", "The pass is withdrawn"))
 }

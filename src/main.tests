@@ -64,6 +64,24 @@ test "records without a history are refused, with what to do about it" {
   })
 }
 
+test "records that are ahead of wall.json are refused by name, with what to do about it" {
+  run_as_written()
+  folder = make_warehouse()
+  for id in ["N1", "N2", "S1"] { folder.save("results/{id}.run1.csv", samples.north_result) }
+  var site = warehouse.open("warehouse")
+  for id in ["N1", "N2", "S1"] { site.save_record(id) }
+  earlier = folder.read("wall.json")
+  expect site.order_run("N1") and site.order_run("S1")
+  _ = take site
+  folder.save("wall.json", earlier)
+  Stdin.after(2s, "q")
+  expect main() == 1
+  expect Log.lines.any(line => {
+    line.contains("the records of N1, S1.")
+      and line.contains("Restore a later wall.json, or else move those records away and order")
+  })
+}
+
 test "a full disk is shown, and isn't a success" {
   run_as_written()
   make_warehouse().make_folders("results")

@@ -1,6 +1,6 @@
 import file_details
 import system { FakeDisk }
-import ./samples { make_warehouse, north_ballot, north_result, swapped_result }
+import ./samples { make_warehouse, north_ballot, north_result, snapshot, swapped_result }
 import ./warehouse { Warehouse }
 
 with Fs, Disk, FileInfo, FileControl = FakeDisk.new()
@@ -125,13 +125,6 @@ type Nights = List<Upsets> where it.size <= 4
 
 fn Upset.happen(self, folder: io.Folder) {
   if @text is some(text) { folder.save(@path, text) } else { folder.remove(@path) }
-}
-
-// Every name in the folder, with its contents if it's a file.
-fn snapshot(folder: io.Folder) -> List<(Text, Text?)> {
-  folder.walk("", _ => true).map(entry => {
-    (entry.name, if entry.stat.kind is :file { some(folder.read_text(entry.name)) } else { none })
-  })
 }
 
 fn expect_refusal(folder: io.Folder) {

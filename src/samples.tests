@@ -99,3 +99,10 @@ pub fn look_with(results: [(Str, Str)]) -> Look {
     runs: Map.of(results, ((id, text)) => (Text(id), [RunFile { run: 1, content: settled(text) }])),
   }
 }
+
+// Every name in the folder, with its contents if it's a file.
+pub fn snapshot(folder: io.Folder) -> List<(Text, Text?)> {
+  folder.walk("", _ => true).map(entry => {
+    (entry.name, if entry.stat.kind is :file { some(folder.read_text(entry.name)) } else { none })
+  })
+}
