@@ -202,6 +202,89 @@ test "whatever the wall starts with, a record passes only with its tile, and no 
   }
 }
 
+// What can happen between two starts. S1 isn't listed at first.
+type Happening =
+  | run(is_correct: Bool)
+  | order
+  | acknowledge
+  | change_ballot
+  | save_record
+  | list_s1
+  | back_up
+
+type Machine = n1 | n2 | s1
+type Happenings = List<(Machine, Happening)> where it.size <= 8
+
+// What a program that staff opened a record in may have done to it.
+type Handling = untouched | annotated | given_crlf
+
+fn Handling.of(self, record: Str) -> Text {
+  match self {
+    :untouched => record
+    :annotated => "Sold.\n{record}Seen at the dock\n  2027-01-07 by Kim\nHistory\n"
+    :given_crlf => record.replace("\n", "\r\n")
+  }
+}
+
+fn entries_in(folder: io.Folder, id: Str) -> List<Text> {
+  lines = folder.read_text("records/{id}.txt").lines().map(line => Text(line))
+  lines.filter(line => line.contains(" UTC  "))
+}
+
+test "on any earlier wall.json, a restart keeps each record's history or refuses" (
+  happenings: Happenings,
+  handling: Handling,
+) {
+  folder = make_warehouse()
+  Upset.both_listed.happen(folder)
+  var site = recorded(folder, north_result), backup = folder.read("wall.json")
+  var backed_up = site.wall.stations.map((id, station) => (id, station.scanner.history.size))
+  for at, (machine, happening) in happenings {
+    id = machine.name.upper_ascii()
+    is_known = site.wall.stations.has(id)
+    match happening {
+      :run(is_correct) => folder.save(
+        "results/{id}.run{at + 2}.csv",
+        if is_correct { Text(north_result) } else { swapped_result() },
+      )
+      :order => if is_known { _ = site.order_run(id) }
+      :acknowledge => if is_known { _ = site.acknowledge(id) }
+      :change_ballot => folder.save("ballots/north.csv", north_ballot + "\n".repeat(at + 1))
+      :save_record => if is_known { site.save_record(id) }
+      :list_s1 => folder.save("scanners.csv", "scanner,deck\nN1,north\nN2,north\nS1,south")
+      :back_up => {
+        backup = folder.read("wall.json")
+        backed_up = site.wall.stations.map((name, station) => (name, station.scanner.history.size))
+      }
+    }
+
+    settle(edit site)
+  }
+
+  ids = site.wall.roster.keys().filter(id => site.records.has(id))
+  _ = take site
+  folder.save("wall.json", backup)
+  entries = Map.of(ids, id => (id, entries_in(folder, id)))
+  for id in ids {
+    folder.save("records/{id}.txt", handling.of(folder.read_text("records/{id}.txt")))
+  }
+
+  before = snapshot(folder)
+  has_started = {
+    _ = warehouse.open("warehouse")
+    true
+  } catch _ {
+    false
+  }
+
+  for id, earlier in entries {
+    expect entries_in(folder, id).first_items(earlier.size) == earlier
+  }
+
+  expect has_started == ids.all(id => entries[id].size <= (Map.of_pairs(backed_up).get(id) else 0))
+  if not has_started { expect snapshot(folder) == before }
+}
+
 test "a restart by itself changes nothing in a record" (upsets: Upsets, is_correct: Bool) {
   folder = make_warehouse()
   var site = recorded(folder, if is_correct { Text(north_result) } else { swapped_result() })
