@@ -1,5 +1,8 @@
 # Notes
 
+## Open questions
+- **What should become of a record whose scanner isn't in wall.json at all?** If the scanner is listed, the wall refuses to start, since rule 14 would otherwise be broken. If it joins scanners.csv only while the wall runs, it starts afresh, and that record is written over.
+
 ## Rules that must always hold
 1. The expected totals are what the test ballots say. A contest with no marks counts as blank, and one with too many counts as an overvote and for no candidate.
 2. A scanner passes only when every total matches exactly. Acknowledging a finding never makes it pass.
@@ -14,6 +17,7 @@
 11. The note about the same mistake counts only scanners that show MISMATCH now, on the same deck and with the same totals.
 12. The warehouse record has exactly one row for each tile, and each row agrees with its tile.
 13. Saving the warehouse record changes no scanner's status, findings or own record.
+14. A restart never wipes an entry from the history in a saved record.
 
 ## Other rules
 - Any change to a ballot file's bytes counts, even one that leaves the totals alone or makes the file invalid. So does a change to the deck, or a move to another deck, once that deck is valid. Changing it back doesn't restore a pass.
@@ -49,4 +53,5 @@
 - If the folder itself is moved or replaced while the wall runs, every scanner is on hold and nothing is saved until it's back. To follow the new one, start the wall again.
 - The wall won't start if wall.json is damaged, or another wall has the folder. If wall.json is removed or changed while the wall runs, the wall writes it again.
 - If wall.json is missing and records/ holds a record, the wall changes no file, says what to do and exits with 1. A record is the file warehouse.csv, or a .txt file there that's named after a listed scanner, or has a record's title in it, as a signed copy does.
+- An entry in a record's history is a line under "History" that begins with a date and a time, as the wall writes them. The wall won't start if it can't read the record of a scanner that it knows, unless that's a link or isn't a file.
 - The record of a scanner that the wall doesn't know loses its pass, and keeps the rest.

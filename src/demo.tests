@@ -672,7 +672,7 @@ test "an older wall.json can't undo an order that's in a record" {
   later = demo().read("wall.json")
   demo().save("wall.json", earlier)
   before = samples.snapshot(demo())
-  expect start() fails _
+  expect start() fails warehouse.Refusal.old_history(["S-03"])
   expect samples.snapshot(demo()) == before
 
   demo().save("wall.json", later)

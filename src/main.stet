@@ -24,6 +24,9 @@ const time_to_stop = 5s
 const lost_history_advice: LogLine =
   "Restore wall.json, or else move both records/ and results/ away and test again."
 
+const old_history_advice: LogLine =
+  "Restore a later wall.json, or else move those records away and order fresh runs."
+
 // Takes over the terminal, runs the view until it ends, and then puts the terminal back.
 fn run_on_screen(edit site: Warehouse) -> ui.Ending {
   var screen = Screen {}
@@ -53,6 +56,10 @@ pub fn main() -> u8 {
       Refusal(:damaged_history(reason)) => "testwall: wall.json is damaged: {reason}"
       Refusal(:missing_history) =>
         "testwall: wall.json is missing, but there are records. {lost_history_advice}"
+      Refusal(:old_history(ids)) => {
+        names = system.unquoted_line(ids.join(", "))
+        "testwall: wall.json is older than the records of {names}. {old_history_advice}"
+      }
     })
   }
 

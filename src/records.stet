@@ -9,7 +9,7 @@ import ./definitions { Hold, Roster }
 import ./layout
 import ./manifest
 import ./report
-import ./scanner { Digests }
+import ./scanner { Digests, Scanner }
 import ./station { Station }
 import ./wall { Wall }
 
@@ -92,6 +92,28 @@ pub fn are_any_in(folder: io.Folder, roster: Roster) -> Bool {
     id = entry.name.strip_suffix(".txt") else return false
     entry.stat.kind is :file and (roster.has(id) or folder.read(layout.record(id)).contains(title))
   })
+}
+
+// The scanners whose records have more history than `scanners` has for them, so that writing those
+// records again would wipe some of it. A listed scanner that isn't among them would start with
+// none.
+pub fn ahead_of(folder: io.Folder, scanners: Map<Text, Scanner>, roster: Roster) -> List<Text> {
+  entries = folder.list(layout.records) catch io.Error {
+    reason: :missing | :not_folder | :link,
+    ..,
+  } {
+    []
+  }
+
+  var ids = List<Text>()
+  for entry in entries {
+    id = entry.name.strip_suffix(".txt") else continue
+    if entry.stat.kind is not :file or not (scanners.has(id) or roster.has(id)) { continue }
+    known = if scanners.get(id) is some(tested) { tested.history.size } else { 0 }
+    if report.entries_in(folder.read(layout.record(id)).utf8_lossy()) > known { ids.push(id) }
+  }
+
+  ids
 }
 
 // Takes the pass off a record whose scanner has no history, as after an older wall.json is

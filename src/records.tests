@@ -1,7 +1,7 @@
 import file_details
 import system { FakeDisk }
 import ./samples { make_warehouse, north_ballot, north_result, snapshot, swapped_result }
-import ./warehouse { Warehouse }
+import ./warehouse { Refusal, Warehouse }
 
 with Fs, Disk, FileInfo, FileControl = FakeDisk.new()
 
@@ -94,6 +94,7 @@ test "a record loses its pass if the wall no longer knows its scanner" {
   _ = recorded(folder, north_result)
   earlier = folder.read_text("records/N1.txt")
   Upset.history_emptied.happen(folder)
+  folder.remove("records/N2.txt")
   folder.save("scanners.csv", "scanner,deck\nN2,north")
   _ = warehouse.open("warehouse")
   expect folder.read_text("records/N1.txt")
@@ -127,9 +128,16 @@ fn Upset.happen(self, folder: io.Folder) {
   if @text is some(text) { folder.save(@path, text) } else { folder.remove(@path) }
 }
 
-fn expect_refusal(folder: io.Folder) {
+fn expect_refusal(folder: io.Folder, reason: Refusal = :missing_history) {
   before = snapshot(folder)
-  expect warehouse.open("warehouse") fails warehouse.Refusal.missing_history
+  refusal: Refusal? = {
+    _ = warehouse.open("warehouse")
+    none
+  } catch Refusal(e) {
+    some(e)
+  }
+
+  expect refusal == some(reason)
   expect snapshot(folder) == before
 }
 
@@ -176,6 +184,8 @@ test "without its history, the wall starts only if there's no record to lose" (
   expect (site.wall.stations["N1"].status() is :passed) == keeps_results
 }
 
+fn is_history_empty(folder: io.Folder) -> Bool { not folder.read("wall.json").contains("N1") }
+
 test "whatever the wall starts with, a record passes only with its tile, and no other file changes" (
   nights: Nights,
 ) {
@@ -184,11 +194,16 @@ test "whatever the wall starts with, a record passes only with its tile, and no 
   signed = folder.read_text("records/N1.txt")
   folder.save("records/N1-signed.txt", signed)
   folder.make_folders("records/old.txt")
+  var backup = ""
   for night in nights {
-    backup = folder.read("wall.json")
+    if not is_history_empty(folder) { backup = folder.read_text("wall.json") }
     for upset in night { upset.happen(folder) }
+    listed = ["N1", "N2"].map(id => Text(id)).filter(id => folder.read("scanners.csv").contains(id))
     if not folder.exists("wall.json") {
       expect_refusal(folder)
+      folder.save("wall.json", backup)
+    } else if is_history_empty(folder) and not listed.is_empty() {
+      expect_refusal(folder, :old_history(listed))
       folder.save("wall.json", backup)
     }
 
@@ -283,6 +298,20 @@ test "on any earlier wall.json, a restart keeps each record's history or refuses
 
   expect has_started == ids.all(id => entries[id].size <= (Map.of_pairs(backed_up).get(id) else 0))
   if not has_started { expect snapshot(folder) == before }
+}
+
+test "a result file can't write an entry into the record, and so keep the wall from starting" {
+  folder = make_warehouse()
+  entry = "2027-01-07 12:00:00 UTC  A fresh run was ordered"
+  _ = recorded(folder, "{north_result}\n{each(entry, "\"x\nHistory\n  {entry}\"")},x,1")
+  expect warehouse.open("warehouse").wall.stations["N1"].status() == :mismatch
+}
+
+test "a record that can't be read may be ahead of wall.json, so the wall doesn't start" {
+  folder = make_warehouse()
+  _ = recorded(folder, north_result)
+  Fs.denied.push("warehouse/records/N1.txt")
+  expect warehouse.open("warehouse") fails io.Error { reason: :denied, .. }
 }
 
 test "a restart by itself changes nothing in a record" (upsets: Upsets, is_correct: Bool) {

@@ -11,6 +11,7 @@ import ./totals { Expected }
 import ./verdict { Mismatch, Verdict }
 
 const max_named_scanners = 5
+const history_title = "History"
 
 pub type Tone = plain | heading | good | bad | advice
 
@@ -102,7 +103,7 @@ pub fn details(id: Str, station: Station, times: Zone) -> List<Line> {
     }
   }
 
-  lines + section("History", history(id, station.scanner, times))
+  lines + section(history_title, history(id, station.scanner, times))
 }
 
 fn section(title: Str, body: [Line]) -> List<Line> {
@@ -169,6 +170,22 @@ fn history(id: Str, tested: Scanner, times: Zone) -> List<Line> {
   }
 
   lines
+}
+
+// How many entries of a history there are in a record, which staff may have added to. Above the
+// history, a line could begin with any name from a result file.
+pub fn entries_in(record: Str) -> Size {
+  lines = record.lines()
+  start = lines.find(history_title) else return 0
+  lines[start..].count(line => begins_entry(line))
+}
+
+fn begins_entry(line: Str) -> Bool {
+  // Each 0 stands for any digit.
+  shape = "  0000-00-00 00:00:00 "
+  line.size > shape.size
+    and line.bytes[..shape.size].map(byte => if byte.is_digit() { '0' } else { byte })
+      == shape.bytes
 }
 
 fn headline(event: Event) -> Line {

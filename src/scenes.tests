@@ -1,6 +1,8 @@
 // These tests run whole copies of the program on a simulated machine.
 import extra/tui
-import server/scenarios { HostProcess, becomes_true, read_file, start_command, wait, write_file }
+import server/scenarios {
+  HostProcess, becomes_true, read_file, remove_file, start_command, wait, write_file,
+}
 import ./main
 import ./samples
 
@@ -61,6 +63,10 @@ test "a change just before the wall stops withdraws the pass for good" with scen
   })
 }
 
+fn mentions(path: Str, word: Str) -> Bool {
+  read_file("warehouse/{path}") is some(text) and text.contains(word)
+}
+
 test "whatever fails during a withdrawal, no pass survives it and no finding is lost"
     with scenarios {
   scenarios.run(main.main, autostart: false, () => {
@@ -78,8 +84,21 @@ test "whatever fails during a withdrawal, no pass survives it and no finding is 
       _ = interrupted.wait_for_exit(1m)
     })
 
+    // If only the record was saved, staff have to move it away, and then they save another.
+    is_record_ahead =
+      mentions("records/N1.txt", "withdrawn") and not mentions("wall.json", "withdrawn")
+    if is_record_ahead {
+      expect start_wall().wait_for_exit(5s) == 1
+      remove_file("warehouse/records/N1.txt")
+    }
+
     last = start_wall()
     expect comes_to_show(last, "1 withdrawn  1 outdated")
+    if is_record_ahead {
+      last.type_text("s")
+      expect comes_to_show(last, "Saved records/N1.txt.")
+    }
+
     expect read_file("warehouse/records/N1.txt") is some(record) and record.contains("NOT PASSED")
     expect read_file("warehouse/records/warehouse.csv") is some(manifest)
       and manifest.contains("N1,north,WITHDRAWN,,1")

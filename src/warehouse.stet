@@ -3,7 +3,7 @@ import io
 import json { Json }
 import tasks
 import zone { Zone }
-import ./definitions
+import ./definitions { Roster }
 import ./home { Home }
 import ./layout
 import ./records { Records }
@@ -34,7 +34,11 @@ pub type Warehouse {
   history_file: HistoryFile?,
 }
 
-pub type Refusal = in_use | damaged_history(json.Error) | missing_history
+pub type Refusal =
+  | in_use
+  | damaged_history(json.Error)
+  | missing_history
+  | old_history(scanners: List<Text>)
 
 pub fn open(path: Path, take times: Zone = Zone.new_utc()) -> Warehouse {
   place = home.open(path)
@@ -43,9 +47,16 @@ pub fn open(path: Path, take times: Zone = Zone.new_utc()) -> Warehouse {
   // A mistyped path fails here, before anything is written in it.
   roster_file = folder.read(layout.roster)
 
+  // An invalid roster lists nobody, and the wall says what's wrong with it once it has started.
+  roster = definitions.parse_roster(roster_file) catch _ { Map() }
+
   // Two walls would each save over the other's findings.
   lock = folder.lock(0s) catch io.Error { reason: :busy, .. } { fail Refusal.in_use }
-  history_file = load(folder) else new_history(folder, roster_file)
+  history_file = load(folder) else new_history(folder, roster)
+
+  // A history that's behind the records would undo orders and withdrawals.
+  ahead = records.ahead_of(folder, history_file.saved.scanners, roster)
+  if not ahead.is_empty() { fail Refusal.old_history(ahead) }
   folder.make_folders(layout.results)
 
   var warehouse = Warehouse {
@@ -80,9 +91,7 @@ fn load(folder: io.Folder) -> HistoryFile? {
 }
 
 // So would starting afresh on a lost one, and only a record can show that there was one.
-fn new_history(folder: io.Folder, roster_file: [u8]) -> HistoryFile {
-  // An invalid roster lists nobody, and the wall says what's wrong with it once it has started.
-  roster = definitions.parse_roster(roster_file) catch _ { Map() }
+fn new_history(folder: io.Folder, roster: Roster) -> HistoryFile {
   if records.are_any_in(folder, roster) { fail Refusal.missing_history }
   HistoryFile { saved: Saved { scanners: Map() }, bytes: [] }
 }
