@@ -22,9 +22,22 @@ fn Rig.new(size: (Int, Int) = (80, 24)) -> Rig {
 // Returns the text on the screen after these keys are typed.
 fn Rig.press(edit self, keys: Str) -> Text {
   @session.send_keys(keys)
+  @paints().last() else panic("it has painted")
+}
+
+fn Rig.paint(edit self) -> Text {
   @session
     .render((edit provider) => with ui.View = edit provider { show(edit @screen, edit @site) })
     .text()
+}
+
+// The next frame, and those of the moment that it takes staff to see it.
+fn Rig.paints(edit self) -> List<Text> {
+  List.filled_by(3, _ => {
+    shown = @paint()
+    @session.advance(1ms)
+    shown
+  })
 }
 
 fn Rig.write(edit self, path: Str, text: Str) -> Text {
@@ -316,4 +329,70 @@ test "a cause that names hundreds of sheets leaves room in the panel, and is who
     .list()
     .join(" ")
     .contains("299, 300, as a blank instead of Ada.")
+}
+
+table Move | key: Str {
+  next     | "n"
+  details  | "\r"
+  right    | "\x1b[C"
+  down     | "\x1b[B"
+  home     | "\x1b[H"
+  end      | "\x1b[F"
+}
+
+type Position = Int where 0 <= it < 6
+type Positions = List<Position> where it.size <= 4
+type Moves = List<Move> where it.size <= 2
+type Rows = Int where 9 <= it <= 24
+
+// Wrong results for these tiles are judged, and the keys are typed before the wall is done.
+data Spell { results: Positions, moves: Moves, acknowledges: Bool }
+
+type Spells = List<Spell> where it.size <= 6
+
+// The tiles that have a "!" on a screen with two in each row. The top row may have lost its names.
+fn marked_tiles(shown: Str) -> List<Int> {
+  lines = shown.lines()
+  var marked = List<Int>()
+  for at, line in lines {
+    if line.count("│") != 4 { continue }
+    first =
+      first_tile_in(lines[at - 1]) else ((first_tile_in(lines[at + 2]) else panic("{shown}")) - 2)
+    for column, cell in line.split_text("│ │").list() {
+      if cell.has('!') { marked.push(first + column) }
+    }
+  }
+
+  marked
+}
+
+fn first_tile_in(border: Str) -> Int? { (try border.cut('T').1).first_bytes(1).to_int() }
+
+test "a acknowledges just the findings that the tile had shown before the key was pressed" (
+  rows: Rows,
+  spells: Spells,
+) {
+  var rig = Rig.new((40, rows)), found = [0; 6], seen = [0; 6], acknowledged = [0; 6]
+  ids = List.filled_by(6, at => "T{at}")
+  for id in ["N1", "N2"] { rig.folder.remove("results/{id}.run1.csv") }
+  _ = rig.write("scanners.csv", "scanner,deck\n{ids.map(id => "{id},north\n").join("")}")
+  for spell in spells {
+    for at in spell.results {
+      found[at] += 1
+      rig.folder.save("results/T{at}.run{found[at]}.csv", swapped_result())
+    }
+
+    rig.site.refresh()
+    rig.site.refresh()
+    first = rig.paint()
+    rig.session.advance(1s)
+    for move in spell.moves { rig.session.send_keys(move.key) }
+    if spell.acknowledges { rig.session.send_keys("a") }
+    frames = [first] + rig.paints()
+    selected = ids.find(rig.screen.selected) else panic("a tile is selected")
+    if spell.acknowledges { acknowledged[selected] = seen[selected] }
+    for at in frames.flat_map(frame => marked_tiles(frame)) { seen[at] = found[at] }
+    expect ids.map(id => rig.site.wall.stations[id].scanner.open_findings())
+      == List.filled_by(6, at => found[at] - acknowledged[at])
+  }
 }

@@ -11,6 +11,7 @@ import json
 import os
 import pathlib
 import pty
+import random
 import re
 import select
 import shutil
@@ -192,3 +193,24 @@ with running() as wall:
 assert rows()[0] == "S0,all,PASSED,1,0"
 assert all(rows()[n] == f"S{n},all,MISMATCH,1,1" for n in last)
 check_verdicts(last)
+
+print("Results of every kind, on few scanners or many, are waiting at the start and after a hold.")
+make_site()
+rng = random.Random(1)
+kinds = [{}, {0: 1}, {0: 1000}, {0: 1, 1: 1}, dict.fromkeys(range(CONTESTS), 1)]
+for run in range(1, 1001):
+    write_result(f"S{rng.choice([1, 2, rng.randrange(3, SCANNERS)])}.run{run}", totals, rng.choice(kinds))
+with running() as wall:
+    wall.press("w")
+    wall.wait_until("the warehouse record", 5, lambda: rows()[:1] == ["S0,all,PASSED,1,0"])
+    for path, away, status in [("ballots/b7.csv", "b7", "ON HOLD"), ("b7", "ballots/b7.csv", "PASSED")]:
+        (SITE / path).rename(SITE / away)
+        wall.wait_until(status, 10, lambda: status in wall.tile("S0"))
+    wall.wait(rng.random())
+    with open(SITE / f"ballots/b{rng.randrange(BALLOTS)}.csv", "a") as ballot:
+        ballot.write("\n")
+    wall.wait_until("the lost passes", 5, lambda: not any("PASSED" in line for line in rows() + wall.lines()))
+    for n in 1, 2:
+        wall.press(RIGHT)
+        wall.wait_until("a key", 5, lambda: wall.shows(f"▶S{n} "))
+    assert wall.shows(" reading")
