@@ -7,7 +7,7 @@
 1. The expected totals are what the test ballots say. A contest with no marks counts as blank, and one with too many counts as an overvote and for no candidate.
 2. A scanner passes only when every total matches exactly. Acknowledging a finding never makes it pass.
 3. An explanation is offered only if it accounts for the entire difference. None that fits is left out, except that two feeding slips are offered only if nothing else fits, and in five sentences at most.
-4. Changing a ballot definition withdraws every pass that depended on it, and no other.
+4. Changing a ballot definition withdraws every pass that depended on it, and no other, however busy the wall is.
 5. After a withdrawal, or an order for a fresh run, an old result never passes the scanner again.
 6. No finding or acknowledgment is lost, even if the wall is restarted.
 7. While the wall runs, a saved record doesn't go on saying "passed" for a scanner that has lost its pass. That goes for the warehouse record too.
@@ -28,6 +28,7 @@
 - The run with the highest number counts, whether or not it was ordered. One with a lower number, or one that was set aside, doesn't count.
 - Every result file of a listed scanner is judged against its current deck, when it's first found and whenever its contents change, and the history keeps each verdict. A restart or a ballot change doesn't judge it again. If it's removed, or put back unchanged, the verdict stands.
 - Files that are found together are judged in order of number. They wait out a hold. One that's being written or can't be read holds the scanner and its higher runs, even if it doesn't count.
+- The wall judges results for about a second at a time, in the order in which it came to know their scanners, and then answers keys and looks again. The rest wait, through a restart if need be. An order or a change sets aside a waiting result like any other.
 - A run that doesn't count is marked so in the history and the record. If it's a mismatch or a bad file, it opens a finding. A scanner that had passed then shows RUN AGAIN, and needs a higher run than the one that it passed on. Any other keeps its standing.
 - A total that's missing from a result, or isn't on the ballot, is a mismatch even at zero. A total that's listed twice makes a bad file. Names have to match exactly, apart from spaces around them.
 - Blank lines and rows of empty cells are skipped, but a line of only spaces makes a file invalid.

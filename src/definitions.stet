@@ -10,11 +10,12 @@ import ./totals { Expected }
 import ./watch { File, Files, digest_of }
 
 // Why a scanner can't be judged just now.
-pub type Hold = changing(path: Text) | broken(reason: Text)
+pub type Hold = changing(path: Text) | waiting(path: Text) | broken(reason: Text)
 
 pub fn Hold.describe(self) -> Text {
   match self {
     :changing(path) => "{path} is still being written"
+    :waiting(path) => "{path} is waiting to be judged"
     :broken(reason) => reason
   }
 }

@@ -18,6 +18,10 @@ Options is cli.Cli { folder as "FOLDER" }
 
 const look_interval = 1s
 
+// On a busy wall the next look is due as soon as one ends. It waits this long, so that the keys
+// that were typed meanwhile go first.
+const time_for_keys = 10ms
+
 // How long the program has to finish after a signal such as SIGTERM.
 const time_to_stop = 5s
 
@@ -29,14 +33,18 @@ const old_history_advice: LogLine =
 
 // Takes over the terminal, runs the view until it ends, and then puts the terminal back.
 fn run_on_screen(edit site: Warehouse) -> ui.Ending {
-  var screen = Screen {}
+  var screen = Screen {}, is_look_due = false
   (ending, received) = terminal.full_screen(time_to_stop, tty => with ScreenIo = tty.io() {
     // Undoing an event couldn't undo what it has written to the folder.
     ui.run_without_undo(
       ui.Options { theme: view.theme },
       (edit provider) => with ui.View = edit provider {
-        if ui.every("look", look_interval) { site.refresh() }
         view.show(edit screen, edit site)
+        if ui.every("look", look_interval) { is_look_due = true }
+        if is_look_due and ui.after("keys", time_for_keys) {
+          is_look_due = false
+          site.refresh()
+        }
       },
     )
   })

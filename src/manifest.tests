@@ -3,7 +3,7 @@ import ./samples
 fn wall_with(roster: Str) -> Wall {
   var look = samples.look_with([]), wall = Wall.new(Map())
   look.definitions["scanners.csv"] = samples.settled("scanner,deck\n{roster}")
-  wall.follow(look, Moment.epoch())
+  wall.follow(look, Moment.epoch(), () => true)
   wall
 }
 

@@ -43,7 +43,7 @@ fn wall_of(machines: [Machine]) -> Wall {
 
   var wall = Wall.new(Map())
   look.definitions["scanners.csv"] = settled(before)
-  wall.follow(look, Moment.epoch())
+  wall.follow(look, Moment.epoch(), () => true)
   for at, machine in machines {
     match machine.sequel {
       :acknowledged => _ = wall.acknowledge("M{at}", Moment.epoch())
@@ -54,7 +54,7 @@ fn wall_of(machines: [Machine]) -> Wall {
   }
 
   look.definitions["scanners.csv"] = settled(after)
-  wall.follow(look, Moment.epoch())
+  wall.follow(look, Moment.epoch(), () => true)
   wall
 }
 

@@ -34,7 +34,7 @@ pub fn Station.status(self) -> Status {
   claim (result is :reading | :on_hold) == (@setup is :held(_))
 
   match @setup {
-    :held(:changing(_)) => :reading
+    :held(:changing(_) | :waiting(_)) => :reading
     :held(:broken(_)) => :on_hold
     :ready(_) => match @scanner.standing {
       :untested => :untested
@@ -48,7 +48,8 @@ pub fn Station.status(self) -> Status {
   }
 }
 
-// Takes in one look at the folder. `runs` are this scanner's, in order of number.
+// Takes in one look at the folder. `runs` are this scanner's, in order of number. `has_time` is
+// asked before each is judged.
 pub fn Station.follow(
   edit self,
   id: Str,
@@ -57,6 +58,7 @@ pub fn Station.follow(
   files: Digests,
   runs: [RunFile],
   now: Moment,
+  has_time: fn() -> Bool,
 ) {
   claim has_followed(old @scanner, self, setup, decks, files, runs)
   claim @deck == old @deck
@@ -77,7 +79,10 @@ pub fn Station.follow(
   spec followed = @scanner
   @setup = setup
   :ready(plan) = setup else return
-  if read_runs(edit @scanner, id, plan, decks, runs, now) is some(hold) { @setup = :held(hold) }
+  if read_runs(edit @scanner, id, plan, decks, runs, now, has_time) is some(hold) {
+    @setup = :held(hold)
+  }
+
   prove if @status() is :passed { has_earned_pass(followed, @scanner, plan, runs) }
   prove if @status() is :passed { not is_changed((old @scanner).basis, files, planned(setup)) }
   prove if @status() is :passed { has_earned_pass(old @scanner, @scanner, plan, runs) }
@@ -278,6 +283,7 @@ fn read_runs(
   decks: Decks,
   runs: [RunFile],
   now: Moment,
+  has_time: fn() -> Bool,
 ) -> Hold? {
   require plan.basis == scanner.basis
   require every at in 1..runs.size { runs[at - 1].run < runs[at].run }
@@ -319,6 +325,7 @@ fn read_runs(
     }
 
     if scanner.has_read(file.run, result.digest) { continue }
+    if not has_time() { return :waiting(layout.result_file(id, file.run)) }
     report = verdict.read_report(result.bytes)
     if scanner.counts(file.run) {
       scanner.read_run(plan, decks, file.run, result.digest, report, now)

@@ -39,7 +39,9 @@ fn Wall.counts(self, id: Str, run: Size) -> Bool {
   if @stations.get(id) is some(known) { known.scanner.counts(run) } else { true }
 }
 
-pub fn Wall.follow(edit self, look: Look, now: Moment) {
+// A run can take long to judge, so it waits for a later look unless `has_time` allows it. The
+// definitions never wait.
+pub fn Wall.follow(edit self, look: Look, now: Moment, has_time: fn() -> Bool) {
   // Every scanner that depended on a file that has changed is left without a pass.
   claim every id, before in old @stations {
     if scanner.is_changed(before.scanner.basis, look.digests(), none) {
@@ -91,7 +93,7 @@ pub fn Wall.follow(edit self, look: Look, now: Moment) {
   @read_roster(look.definitions)
   @setups = setups_for(@roster, look, @setups)
   @strays = @strays_in(look)
-  follow_each(edit @stations, @trouble, @roster, @setups, look, now)
+  follow_each(edit @stations, @trouble, @roster, @setups, look, now, has_time)
 }
 
 spec fn scanner_in(stations: Map<Text, Station>, id: Text) -> Scanner {
@@ -105,6 +107,7 @@ fn follow_each(
   setups: Map<Text, Setup>,
   look: Look,
   now: Moment,
+  has_time: fn() -> Bool,
 ) {
   claim every id: Text { stations.has(id) == (old stations).has(id) }
   claim every id, after in stations {
@@ -145,6 +148,7 @@ fn follow_each(
       digests,
       look.runs_of(id),
       now,
+      has_time,
     )
   }
 }

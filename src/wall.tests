@@ -16,7 +16,7 @@ fn all_correct_but(path: Str, content: Content) -> Look {
 
 fn after(looks: [Look]) -> Wall {
   var wall = Wall.new(Map())
-  for look in looks { wall.follow(look, now) }
+  for look in looks { wall.follow(look, now, () => true) }
   wall
 }
 

@@ -30,6 +30,8 @@ pub type Warehouse {
   home: Home,
   lock: io.Lock,
   watch: Watch,
+  // How long a refresh goes on judging results. No key is answered until it's over.
+  judging_time: Duration,
   // What the wall last found or put in wall.json, which isn't known after a save that failed.
   history_file: HistoryFile?,
 }
@@ -40,7 +42,11 @@ pub type Refusal =
   | missing_history
   | old_history(scanners: List<Text>)
 
-pub fn open(path: Path, take times: Zone = Zone.new_utc()) -> Warehouse {
+pub fn open(
+  path: Path,
+  take times: Zone = Zone.new_utc(),
+  judging_time: Duration = 1s,
+) -> Warehouse {
   place = home.open(path)
   folder = place.folder()
 
@@ -65,6 +71,7 @@ pub fn open(path: Path, take times: Zone = Zone.new_utc()) -> Warehouse {
     home: place,
     lock,
     watch: Watch.new(),
+    judging_time,
     history_file,
   }
 
@@ -162,8 +169,16 @@ fn Warehouse.is_history_saved(self) -> Bool {
 }
 
 fn Warehouse.follow_files(edit self) {
+  deadline = Clock.monotonic() + @judging_time
   look = @look() catch e { return @wall.hold_all(:broken(e.unquoted())) }
-  @wall.follow(look, Clock.now())
+
+  // One result is always judged, or none would be if looking took all the time.
+  var is_first = true
+  @wall.follow(
+    look,
+    Clock.now(),
+    () => replace(edit is_first, false) or Clock.monotonic() < deadline,
+  )
 }
 
 fn Warehouse.look(edit self) -> Look { @watch.look(@home.folder()) }

@@ -311,3 +311,39 @@ test "through any day, the wall and its records agree with a plain model" (day: 
     }
   }
 }
+
+// This wall has time for just one result at each look.
+fn busy_wall() -> Warehouse { open("warehouse", judging_time: 0s) }
+
+fn Warehouse.statuses(self) -> List<Status> { ["N1", "N2", "S1"].map(id => @status(id)) }
+
+test "results that there's no time for show READING, and are judged later, even after a restart" {
+  folder = tested_warehouse()
+  var site = busy_wall()
+  for id in ["N1", "N2", "S1"] { folder.save("results/{id}.run2.csv", swapped_result()) }
+  site.settle()
+  expect site.statuses() == [:mismatch, :reading, :reading]
+  if each(false, true) {
+    _ = take site
+    site = busy_wall()
+  } else {
+    site.refresh()
+  }
+
+  expect site.statuses() == [:mismatch, :mismatch, :reading]
+  site.refresh()
+  expect site.statuses() == [:mismatch, :mismatch, :mismatch]
+}
+
+test "a withdrawal doesn't wait for the results ahead of it" {
+  folder = tested_warehouse()
+  folder.save("results/S1.run1.csv", samples.south_result)
+  var site = busy_wall()
+  site.save_manifest()
+  for run in 2..9 { folder.save("results/N1.run{run}.csv", swapped_result()) }
+  site.settle()
+  change_ballot(folder, "south")
+  site.settle()
+  expect site.statuses() == [:reading, :mismatch, :withdrawn]
+  expect not folder.read_text("records/warehouse.csv").contains("PASSED")
+}

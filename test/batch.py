@@ -85,7 +85,7 @@ class Wall:
                 self.cells[self.row, self.column] = character
                 self.column += 1
             else:
-                assert code in "mhlJ", code
+                assert code in "mhluJ", code
 
     def lines(self):
         return ["".join(self.cells.get((row, column), " ") for column in range(1, 81)) for row in range(1, 25)]
