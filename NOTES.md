@@ -44,6 +44,7 @@
 - The note about the same mistake compares the runs that count, whether or not they're acknowledged. It names up to five other scanners, in the order of scanners.csv, and says how many on the deck show PASSED. It's only in the panel under the tiles, where it comes before the causes so that they can't crowd it out.
 - In that panel, a line that wraps gets two rows, and more only if they're spare. A cause that's cut short there is whole in the details and the record.
 - A finding is a mismatch, a bad file, or a change that sets runs aside. It stays open until it's acknowledged, but doesn't block a fresh run, a pass or a record. An acknowledgment keeps its time and no name, since the record has a line to sign.
+- `a` acknowledges the findings that were open when the scanner's tile was last on the screen before the key was pressed, and leaves any newer ones open. A tile isn't on the screen while it's scrolled away, or while the details or the dialog are open.
 - A record can be saved for a scanner that hasn't passed, and says so. It says PASSED only while the tile does, so not during READING or ON HOLD. The wall overwrites any edit to one, so print it to sign it.
 - Once records/warehouse.csv is there, the wall keeps all of it up to date, even after a restart, and overwrites any edit. If it's removed, only `w` brings it back. A folder with that name is left alone.
 - A `w` that fails says so, and isn't tried again.

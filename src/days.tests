@@ -217,7 +217,7 @@ fn World.act(edit self, take site: Warehouse, action: Action) -> Warehouse {
       model.standing = :ordered
     }
     :acknowledge(machine) => {
-      expect site.acknowledge(machine.name) == @models[Int(machine)].findings
+      expect site.acknowledge(machine.name, samples.all_entries) == @models[Int(machine)].findings
       @models[Int(machine)].findings = 0
     }
     :save_manifest => site.save_manifest()

@@ -52,7 +52,10 @@ fn Warehouse.tile(self, id: Str) -> (Status, Size) {
 fn Warehouse.press(edit self, id: Str, keys: Str = "") -> Text {
   var screen = Screen { selected: id }, session = ui.Session.new((120, 80), view.theme)
   var shown = ""
-  for typed in ["", keys] {
+
+  // Staff see the screen for a moment first.
+  for typed in ["", "", "", keys] {
+    session.advance(1ms)
     session.send_keys(typed)
     shown = session
       .render((edit provider) => with ui.View = edit provider { view.show(edit screen, edit self) })

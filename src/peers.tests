@@ -46,7 +46,7 @@ fn wall_of(machines: [Machine]) -> Wall {
   wall.follow(look, Moment.epoch(), () => true)
   for at, machine in machines {
     match machine.sequel {
-      :acknowledged => _ = wall.acknowledge("M{at}", Moment.epoch())
+      :acknowledged => _ = wall.acknowledge("M{at}", samples.all_entries, Moment.epoch())
       :ordered => _ = wall.order_run("M{at}", 1, Moment.epoch())
       :being_read => look.runs["M{at}"].push(RunFile { run: 2, content: Content.changing })
       :nothing | :unlisted => {}

@@ -28,7 +28,7 @@ test "a record has the totals, the findings and what staff did about them" {
   var site = recorded(folder, swapped_result())
   expect results_in(folder, "N1") == ["Result:  NOT PASSED (mismatch)"]
 
-  _ = site.acknowledge("N1")
+  _ = site.acknowledge("N1", samples.all_entries)
   _ = site.order_run("N1")
   folder.save("results/N1.run2.csv", north_result)
   settle(edit site)
@@ -263,7 +263,7 @@ test "on any earlier wall.json, a restart keeps each record's history or refuses
         if is_correct { Text(north_result) } else { swapped_result() },
       )
       :order => if is_known { _ = site.order_run(id) }
-      :acknowledge => if is_known { _ = site.acknowledge(id) }
+      :acknowledge => if is_known { _ = site.acknowledge(id, samples.all_entries) }
       :change_ballot => folder.save("ballots/north.csv", north_ballot + "\n".repeat(at + 1))
       :save_record => if is_known { site.save_record(id) }
       :list_s1 => folder.save("scanners.csv", "scanner,deck\nN1,north\nN2,north\nS1,south")

@@ -56,7 +56,7 @@ fn same_mistake(run: Size, mistake: SameMistake) -> List<Line> {
 // The position of the latest entry that's an open finding, or that gave the scanner its standing.
 fn leading_entry(tested: Scanner) -> Size? {
   deciding = tested.history.find_last_where(entry => {
-    entry.event is not :acknowledged(_) | :uncounted(_, _, _, false)
+    entry.event is not :acknowledged(_) | :partly_acknowledged(_, _) | :uncounted(_, _, _, false)
   })
 
   if tested.open_finding_positions().last() is some(open) and open > (deciding else -1) {
@@ -207,6 +207,9 @@ fn headline(event: Event) -> Line {
     :ordered(run) => Line { text: "A fresh run was ordered, as run {run}." }
     :acknowledged(count) => Line {
       text: "Staff acknowledged {count.with_noun("finding", "findings")}.",
+    }
+    :partly_acknowledged(count, _) => Line {
+      text: "Staff acknowledged {count.with_noun("finding", "findings")}, and left the newer open.",
     }
   }
 }

@@ -106,3 +106,6 @@ pub fn snapshot(folder: io.Folder) -> List<(Text, Text?)> {
     (entry.name, if entry.stat.kind is :file { some(folder.read_text(entry.name)) } else { none })
   })
 }
+
+// More entries than any history has, for staff who have seen every finding.
+pub const all_entries: Size = 1 << 56

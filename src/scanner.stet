@@ -36,6 +36,8 @@ pub type Event =
   | outdated(Change)
   | ordered(next_run: Int)
   | acknowledged(findings: Size)
+  // Only the findings among the history's first entries, since staff hadn't seen the others.
+  | partly_acknowledged(findings: Size, entries: Size)
 
 pub data Change { files: List<Text>, next_run: Int }
 
@@ -291,23 +293,29 @@ pub fn Event.judged_run(self) -> Size? {
   if self is :judged(run, _, _) | :uncounted(run, _, _, _) { run } else { none }
 }
 
-fn Event.is_harmless(self) -> Bool { self is :acknowledged(_) | :uncounted(_, _, :exact, _) }
+fn Event.is_harmless(self) -> Bool {
+  self is :acknowledged(_) | :partly_acknowledged(_, _) | :uncounted(_, _, :exact, _)
+}
 
 fn Event.is_finding(self) -> Bool {
   match self {
     :judged(_, _, outcome) | :uncounted(_, _, outcome, _) => outcome is not :exact
     :withdrawn(_) | :outdated(_) => true
-    :ordered(_) | :acknowledged(_) => false
+    :ordered(_) | :acknowledged(_) | :partly_acknowledged(_, _) => false
   }
 }
 
-// The history has a finding at this position, and no acknowledgment after it.
+// The history has a finding at this position, and no acknowledgment of it.
 pub spec fn Scanner.is_open(self, at: Int) -> Bool { is_open_before(@history, at, @history.size) }
 
 spec fn is_open_before(history: [Entry], at: Int, end: Int) -> Bool {
   0 <= at < end <= history.size
     and history[at].event.is_finding()
-    and every later in at..end { history[later].event is not :acknowledged(_) }
+    and every later in at..end { not history[later].event.acknowledges(at) }
+}
+
+spec fn Event.acknowledges(self, at: Int) -> Bool {
+  self is :acknowledged(_) or (self is :partly_acknowledged(_, entries) and at < entries)
 }
 
 pub spec fn Scanner.keeps_findings_of(self, earlier: Scanner) -> Bool {
@@ -329,6 +337,7 @@ pub fn Scanner.open_finding_positions(self) -> List<Size> {
     }
 
     if entry.event is :acknowledged(_) { positions.clear() }
+    if entry.event is :partly_acknowledged(_, entries) { positions.retain(open => open >= entries) }
     if entry.event.is_finding() { positions.push(at) }
   }
 
@@ -341,19 +350,21 @@ pub fn Scanner.open_findings(self) -> Size {
   @open_finding_positions().size
 }
 
-// Returns how many findings were acknowledged.
-pub fn Scanner.acknowledge(edit self, now: Moment) -> Size {
+// Acknowledges the findings among the first `seen` entries, and returns how many there were.
+pub fn Scanner.acknowledge(edit self, seen: Size, now: Moment) -> Size {
   claim @standing == old @standing
-  claim every at: Size { not @is_open(at) }
-  claim result == (old self).open_findings()
+  claim every at: Size { @is_open(at) == ((old self).is_open(at) and at >= seen) }
+  claim result == (old self).open_finding_positions().count(at => at < seen)
   claim if result > 0 {
     @history == old @history + [Entry { time: now, event: :acknowledged(result) }]
+      or @history == old @history + [Entry { time: now, event: :partly_acknowledged(result, seen) }]
   }
 
-  findings = @open_findings()
-  if findings > 0 {
-    @history.push(Entry { time: now, event: :acknowledged(findings) })
-  }
-
+  open = @open_finding_positions()
+  findings = open.count(at => at < seen)
+  if findings == 0 { return 0 }
+  is_all = findings == open.size
+  event: Event = if is_all { :acknowledged(findings) } else { :partly_acknowledged(findings, seen) }
+  @history.push(Entry { time: now, event })
   findings
 }

@@ -82,7 +82,8 @@ test "findings stay open until they're acknowledged, even after a pass" {
   scanner.reads(2, "garbled")
   scanner.reads(3, north_result)
   expect scanner.open_findings() == 2
-  expect scanner.acknowledge(now) == 2 and scanner.acknowledge(now) == 0
+  expect scanner.acknowledge(samples.all_entries, now) == 2
+    and scanner.acknowledge(samples.all_entries, now) == 0
 
   scanner.sees("v2", 3)
   expect scanner.open_findings() == 1

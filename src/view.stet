@@ -5,11 +5,13 @@ import extra/tui { Color, Run, Style }
 import ./layout
 import ./peers
 import ./report { Line, Tone }
+import ./sightings { Marks, Sightings }
 import ./station { Station, Status }
 import ./wall { Wall }
 import ./warehouse { Warehouse }
 
 const tile_width = 15
+const tile_height = 3
 const max_summary_height = 10
 const notice_time = 5s
 
@@ -21,6 +23,7 @@ pub data Screen {
   confirming: Text? = none,
   shows_details: Bool = false,
   notice: Text = "",
+  sightings: Sightings = Sightings.new(),
 }
 
 // A tile shows that it's selected by itself, so that its color isn't lost.
@@ -56,6 +59,7 @@ pub fn show(edit screen: Screen, edit warehouse: Warehouse) {
   heading(warehouse.wall)
   if not warehouse.wall.roster.has(screen.selected) { screen.shows_details = false }
   if screen.shows_details {
+    screen.sightings.draw(Map())
     details(edit screen, warehouse)
   } else {
     overview(edit screen, warehouse)
@@ -74,15 +78,15 @@ pub fn show(edit screen: Screen, edit warehouse: Warehouse) {
   notice(edit screen)
   ui.key_help()
   if screen.confirming is some(asked) { confirm_order(edit screen, edit warehouse, asked) }
+  if screen.sightings.needs_tick() and ui.every("sightings", 1ms) { screen.sightings.tick() }
 }
 
 fn overview(edit screen: Screen, warehouse: Warehouse) {
   ui.with_size((columns, rows) => {
-    tiles(edit screen, warehouse, columns)
+    summary_height = min(max_summary_height, rows / 2)
+    tiles(edit screen, warehouse, columns, rows - summary_height)
     id = screen.selected
-    if warehouse.wall.roster.has(id) {
-      summary(id, warehouse.wall, columns, min(max_summary_height, rows / 2))
-    }
+    if warehouse.wall.roster.has(id) { summary(id, warehouse.wall, columns, summary_height) }
   })
 
   if ui.is_pressed(:enter, help: "details") { screen.shows_details = true }
@@ -100,12 +104,7 @@ fn details(edit screen: Screen, warehouse: Warehouse) {
 
 fn scanner_keys(edit screen: Screen, edit warehouse: Warehouse, id: Str) {
   if ui.is_pressed(:char('a'), help: "acknowledge") {
-    findings = warehouse.acknowledge(id)
-    screen.notice = if findings == 0 {
-      "{id} has nothing to acknowledge."
-    } else {
-      "Acknowledged {findings.with_noun("finding", "findings")} for {id}."
-    }
+    screen.notice = acknowledge(edit warehouse, id, screen.sightings.entries_seen(id))
   }
 
   if ui.is_pressed(:char('r'), help: "rerun") {
@@ -117,6 +116,18 @@ fn scanner_keys(edit screen: Screen, edit warehouse: Warehouse, id: Str) {
   }
 
   if ui.is_pressed(:char('s'), help: "record") { screen.notice = save_record(edit warehouse, id) }
+}
+
+// Returns what to tell the staff.
+fn acknowledge(edit warehouse: Warehouse, id: Str, seen: Size) -> Text {
+  findings = warehouse.acknowledge(id, seen)
+  done = "Acknowledged {findings.with_noun("finding", "findings")} for {id}."
+  match (findings, warehouse.wall.stations[id].scanner.open_findings()) {
+    (0, 0) => "{id} has nothing to acknowledge."
+    (0, _) => "{id} has a new finding. Look at its tile, and then press a."
+    (_, 0) => done
+    (_, unseen) => "{done} {unseen.with_noun("new one stays", "new ones stay")} open."
+  }
 }
 
 // Returns what to tell the staff.
@@ -194,7 +205,7 @@ fn heading(wall: Wall) {
   })
 }
 
-fn tiles(edit screen: Screen, warehouse: Warehouse, columns: Size) {
+fn tiles(edit screen: Screen, warehouse: Warehouse, columns: Size, rows: Size) {
   wall = warehouse.wall
   ids = wall.roster.keys()
   if ids.is_empty() {
@@ -205,11 +216,32 @@ fn tiles(edit screen: Screen, warehouse: Warehouse, columns: Size) {
   width = max(tile_width, (ids.map(id => id.size).max() else 0) + 6)
   current = ids.find(screen.selected) else 0
   across = (columns / (width + 1)).clamp(1, 1 << 16)
-  chosen = ui.grid("scanners", ids.size, current, across, at => {
+
+  // A row of tiles that had room for just its border would count as visible.
+  height = if rows % tile_height == 1 { rows - 1 } else { rows }
+  chosen = ui.grid("scanners", ids.size, current, across, height: :fixed(height), at => {
     tile(ids[at], wall.stations[ids[at]], warehouse.records.has(ids[at]), at == current)
   })
 
+  ui.spacer()
   screen.selected = ids[chosen]
+
+  // The dialog may cover any of the tiles.
+  (first_row, end_row) = if screen.confirming is none {
+    ui.visible_items("scanners")
+  } else {
+    (0, 0)
+  }
+
+  var marks = Marks()
+  for at, id in ids {
+    tested = wall.stations[id].scanner
+    if first_row <= at / across < end_row and tested.open_findings() > 0 {
+      marks[id] = tested.history.size
+    }
+  }
+
+  screen.sightings.draw(marks)
 }
 
 fn tile(id: Str, station: Station, has_record: Bool, is_selected: Bool) {

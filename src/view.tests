@@ -331,6 +331,28 @@ test "a cause that names hundreds of sheets leaves room in the panel, and is who
     .contains("299, 300, as a blank instead of Ada.")
 }
 
+test "a leaves a finding open that came while it was being pressed, and says so" {
+  var rig = Rig.new()
+  _ = rig.press("ns")
+  rig.folder.save("results/N2.run2.csv", swapped_result())
+  rig.site.finish()
+  _ = rig.paint()
+  expect rig.press("a").contains("Acknowledged 1 finding for N2. 1 new one stays open.")
+  expect rig.folder.read_text("records/N2.txt").contains(
+    each("Findings to acknowledge: 1", "Staff acknowledged 1 finding, and left the newer")
+  )
+  expect rig.press("a").contains("Acknowledged 1 finding for N2.")
+}
+
+test "a finding that comes behind the details can be acknowledged once its tile has shown it" {
+  var rig = Rig.new()
+  _ = rig.press("\r")
+  _ = rig.write("results/N1.run2.csv", swapped_result())
+  expect rig.press("a").contains("N1 has a new finding. Look at its tile")
+  _ = rig.press("\r")
+  expect rig.press("\ra").contains("Acknowledged 1 finding for N1.")
+}
+
 table Move | key: Str {
   next     | "n"
   details  | "\r"

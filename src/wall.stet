@@ -184,11 +184,11 @@ pub fn Wall.hold_all(edit self, hold: Hold) {
   for _, edit station in @stations { station.setup = :held(hold) }
 }
 
-pub fn Wall.acknowledge(edit self, id: Str, now: Moment) -> Size {
+pub fn Wall.acknowledge(edit self, id: Str, seen: Size, now: Moment) -> Size {
   claim @stations[id].status() == (old @stations)[id].status()
   claim every other, before in old @stations { other == id or identical(@stations[other], before) }
 
-  @stations[id].scanner.acknowledge(now)
+  @stations[id].scanner.acknowledge(seen, now)
 }
 
 pub fn Wall.order_run(edit self, id: Str, newest_run: Size, now: Moment) -> Bool {

@@ -112,9 +112,9 @@ pub fn Warehouse.refresh(edit self) {
   @save()
 }
 
-// Returns how many findings were acknowledged.
-pub fn Warehouse.acknowledge(edit self, id: Str) -> Size {
-  findings = @wall.acknowledge(id, Clock.now())
+// Acknowledges the findings among the first `seen` entries of the history, and returns how many.
+pub fn Warehouse.acknowledge(edit self, id: Str, seen: Size) -> Size {
+  findings = @wall.acknowledge(id, seen, Clock.now())
   @save()
   findings
 }

@@ -90,7 +90,7 @@ test "a history reads back the same, even with the largest numbers and odd names
   folder.save("results/S1.run1.csv", [0xff, 0xfe])
   var site = open("warehouse")
   expect site.status("N2") == :mismatch and site.wall.stations["N2"].scanner.last_run == largest
-  expect site.acknowledge("S1") == 1 and site.order_run("N2")
+  expect site.acknowledge("S1", samples.all_entries) == 1 and site.order_run("N2")
   folder.save("ballots/north.csv", "{north_ballot}\n")
   site.settle()
   expect site.wall.stations.all((id, station) => saved_scanners(folder)[id] == station.scanner)
@@ -103,7 +103,7 @@ test "whatever the disk does, an order and an acknowledgment last unless the wal
   var is_ordered = false
   simulate(() => {
     is_ordered = site.order_run("N1") catch _ { false }
-    _ = site.acknowledge("N2")
+    _ = site.acknowledge("N2", samples.all_entries)
   })
 
   is_saved = site.save_failure is none
@@ -171,7 +171,7 @@ test "while its path leads elsewhere, the wall vouches for nothing, and then it 
       :save_record => expect site.save_record("N1") fails _
       :save_manifest => expect site.save_manifest() fails _
       :acknowledge => {
-        _ = site.acknowledge("N2")
+        _ = site.acknowledge("N2", samples.all_entries)
         expect site.save_failure is not none
       }
     }
@@ -193,8 +193,18 @@ test "only one wall at a time can have the folder" {
 test "an acknowledgment and an order are each saved at once" {
   folder = tested_warehouse()
   var site = open("warehouse")
-  expect site.acknowledge("N2") == 1 and saved_scanners(folder)["N2"].open_findings() == 0
+  expect site.acknowledge("N2", samples.all_entries) == 1
+    and saved_scanners(folder)["N2"].open_findings() == 0
   expect site.order_run("N1") and saved_scanners(folder)["N1"].standing == :ordered
+}
+
+test "a finding that wasn't seen is still open after a restart" {
+  folder = tested_warehouse()
+  folder.save("results/N2.run2.csv", swapped_result())
+  var site = open("warehouse")
+  expect site.acknowledge("N2", 1) == 1
+  _ = take site
+  expect open("warehouse").wall.stations["N2"].scanner.open_finding_positions() == [1]
 }
 
 test "an order sets aside a result that hasn't been judged, whether or not the wall has seen it" {
@@ -283,7 +293,7 @@ fn take_step(edit site: Warehouse, folder: io.Folder, edit models: [Model], step
       models[Int(machine)].last_result = none
     }
     :acknowledge(machine) => {
-      _ = site.acknowledge(machine.id)
+      _ = site.acknowledge(machine.id, samples.all_entries)
       models[Int(machine)].findings = 0
     }
     :restart => {}
