@@ -357,3 +357,85 @@ test "a withdrawal doesn't wait for the results ahead of it" {
   expect site.statuses() == [:reading, :mismatch, :withdrawn]
   expect not folder.read_text("records/warehouse.csv").contains("PASSED")
 }
+
+test "a wrong result that's waiting is judged even if its file is removed or overwritten" {
+  folder = tested_warehouse()
+  var site = busy_wall()
+  for run in 2..6 { folder.save("results/N1.run{run}.csv", swapped_result()) }
+  folder.save("results/N2.run2.csv", swapped_result())
+  site.settle()
+  if each(false, true) {
+    folder.remove("results/N2.run2.csv")
+  } else {
+    folder.save("results/N2.run2.csv", north_result)
+  }
+
+  for _ in 0..6 { site.refresh() }
+  expect site.wall.stations["N2"].scanner.history[1].event is :judged(2, _, :mismatch(_))
+}
+
+test "an order sets aside a waiting result whose file has gone" {
+  folder = tested_warehouse()
+  var site = busy_wall()
+  for id in ["N1", "N2"] { folder.save("results/{id}.run2.csv", north_result) }
+  site.settle()
+  folder.remove("results/N2.run2.csv")
+  expect site.order_run("N2")
+  site.settle()
+  expect site.status("N2") == :ordered
+  expect site.wall.stations["N2"].scanner.history.last()?.event is some(:uncounted(2, _, :exact, _))
+}
+
+type RunNumber = Int where 1 <= it <= 3
+
+// The file is removed if `is_correct` is none.
+data Delivery { machine: Machine, run: RunNumber, is_correct: Bool? }
+
+type Batch = List<Delivery> where it.size <= 6
+type Batches = List<Batch> where it.size <= 4
+
+// Every verdict so far, by scanner and run, and whether it was a match.
+fn Warehouse.verdicts(self) -> Map<(Text, Int), List<Bool>> {
+  var found = Map<(Text, Int), List<Bool>>()
+  for id, station in @wall.stations {
+    for entry in station.scanner.history {
+      :judged(run, _, outcome) | :uncounted(run, _, outcome, _) = entry.event else continue
+      found.get_or_insert((id, run), []).push(outcome is :exact)
+    }
+  }
+
+  found
+}
+
+test "however far behind the wall is, every result that settles gets one verdict" (
+  batches: Batches,
+) {
+  folder = make_warehouse()
+  var site = busy_wall(), files = Map<(Text, Int), Bool>(), wanted = Map<(Text, Int), List<Bool>>()
+  for batch in batches {
+    for Delivery { machine, run, is_correct } in batch {
+      path = "results/{machine.id}.run{run}.csv"
+      if is_correct is some(matches) {
+        folder.save(path, result_text(machine, matches))
+        files[(machine.id, run)] = matches
+      } else {
+        folder.remove(path)
+        _ = files.swap_remove((machine.id, run))
+      }
+    }
+
+    for key, matches in files {
+      edit versions = wanted.get_or_insert(key, [])
+      if versions.last() != some(matches) { versions.push(matches) }
+    }
+
+    site.settle()
+    judged = site.verdicts()
+    for (id, run), versions in wanted {
+      if judged.get((id, run)) != some(versions) { expect site.status(id) == :reading }
+    }
+  }
+
+  for _ in 0..wanted.values().sum(versions => versions.size) { site.refresh() }
+  expect site.verdicts() == wanted and not site.statuses().has(:reading)
+}
