@@ -29,6 +29,7 @@
 - Every result file of a listed scanner is judged against its current deck, when it's first found and whenever its contents change, and the history keeps each verdict. A restart or a ballot change doesn't judge it again. If it's removed, or put back unchanged, the verdict stands.
 - Files that are found together are judged in order of number. They wait out a hold. One that's being written or can't be read holds the scanner and its higher runs, even if it doesn't count.
 - The wall judges results for about a second at a time, in the order in which it came to know their scanners, and then answers keys and looks again. The rest wait, through a restart if need be. An order or a change sets aside a waiting result like any other.
+- A result that's waiting its turn is judged as it was found, even if its file is then overwritten or removed, unless the wall stops first.
 - A run that doesn't count is marked so in the history and the record. If it's a mismatch or a bad file, it opens a finding. A scanner that had passed then shows RUN AGAIN, and needs a higher run than the one that it passed on. Any other keeps its standing.
 - A total that's missing from a result, or isn't on the ballot, is a mismatch even at zero. A total that's listed twice makes a bad file. Names have to match exactly, apart from spaces around them.
 - Blank lines and rows of empty cells are skipped, but a line of only spaces makes a file invalid.

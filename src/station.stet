@@ -167,7 +167,7 @@ pub spec fn judges_only_news(
 // The entry at this position is this file's verdict, and is an open finding unless it matches.
 spec fn is_verdict_on(scanner: Scanner, at: Int, file: RunFile, plan: Plan, decks: Decks) -> Bool {
   0 <= at < scanner.history.size
-    and file.content is :settled(result)
+    and file.content is :settled(result) | :replaced(result)
     and scanner.history[at].event is :judged(run, digest, outcome)
       | :uncounted(run, digest, outcome, _)
     and run == file.run
@@ -233,7 +233,8 @@ pub spec fn only_runs_matter(
 }
 
 spec fn is_news(file: RunFile, scanner: Scanner) -> Bool {
-  file.content is :settled(result) and not scanner.has_read(file.run, result.digest)
+  file.content is :settled(result) | :replaced(result)
+    and not scanner.has_read(file.run, result.digest)
 }
 
 spec fn has_bad_news(runs: [RunFile], scanner: Scanner, plan: Plan) -> Bool {
@@ -241,7 +242,7 @@ spec fn has_bad_news(runs: [RunFile], scanner: Scanner, plan: Plan) -> Bool {
 }
 
 spec fn is_exact(file: RunFile, plan: Plan) -> Bool {
-  file.content is :settled(result)
+  file.content is :settled(result) | :replaced(result)
     and verdict.matches_exactly(plan.expected, verdict.read_report(result.bytes))
 }
 
@@ -321,17 +322,21 @@ fn read_runs(
     result = match file.content {
       :changing => return :changing(layout.result_file(id, file.run))
       :unreadable(reason) => return :broken(reason)
-      :settled(found) => found
+      :settled(found) | :replaced(found) => found
     }
 
-    if scanner.has_read(file.run, result.digest) { continue }
-    if not has_time() { return :waiting(layout.result_file(id, file.run)) }
-    report = verdict.read_report(result.bytes)
-    if scanner.counts(file.run) {
-      scanner.read_run(plan, decks, file.run, result.digest, report, now)
-    } else {
-      scanner.read_uncounted_run(plan, decks, file.run, result.digest, report, now)
+    if not scanner.has_read(file.run, result.digest) {
+      if not has_time() { return :waiting(layout.result_file(id, file.run)) }
+      report = verdict.read_report(result.bytes)
+      if scanner.counts(file.run) {
+        scanner.read_run(plan, decks, file.run, result.digest, report, now)
+      } else {
+        scanner.read_uncounted_run(plan, decks, file.run, result.digest, report, now)
+      }
     }
+
+    // Whatever has taken its place comes before any higher run.
+    if file.content is :replaced(_) { return :waiting(layout.result_file(id, file.run)) }
   }
 
   none

@@ -3,6 +3,7 @@ import io
 import json { Json }
 import tasks
 import zone { Zone }
+import ./backlog { Backlog }
 import ./definitions { Roster }
 import ./home { Home }
 import ./layout
@@ -30,6 +31,7 @@ pub type Warehouse {
   home: Home,
   lock: io.Lock,
   watch: Watch,
+  backlog: Backlog = Backlog.new(),
   // How long a refresh goes on judging results. No key is answered until it's over.
   judging_time: Duration,
   // What the wall last found or put in wall.json, which isn't known after a save that failed.
@@ -123,7 +125,7 @@ pub fn Warehouse.acknowledge(edit self, id: Str, seen: Size) -> Size {
 // be listed, since an old one couldn't then be told from the fresh one.
 pub fn Warehouse.order_run(edit self, id: Str) -> Bool {
   // The last look won't do, since a result may have arrived after it.
-  newest_run = watch.newest_run(@home.folder(), id)
+  newest_run = max(watch.newest_run(@home.folder(), id), @backlog.newest_run(id))
   is_ordered = @wall.order_run(id, newest_run, Clock.now())
   @save()
   is_ordered
@@ -175,10 +177,12 @@ fn Warehouse.follow_files(edit self) {
   // One result is always judged, or none would be if looking took all the time.
   var is_first = true
   @wall.follow(
-    look,
+    @backlog.restored(look),
     Clock.now(),
     () => replace(edit is_first, false) or Clock.monotonic() < deadline,
   )
+
+  @backlog.update(look, @wall)
 }
 
 fn Warehouse.look(edit self) -> Look { @watch.look(@home.folder()) }

@@ -10,7 +10,12 @@ import ./scanner { Digest, Digests }
 pub data File { bytes: List<u8>, digest: Digest }
 
 // A file has settled once two looks in a row agree, so one that's half copied isn't judged.
-pub type Content = settled(Frozen<File>) | changing | unreadable(reason: Text)
+pub type Content =
+  | settled(Frozen<File>)
+  | changing
+  | unreadable(reason: Text)
+  // A result that had settled, and was overwritten or removed before its turn to be judged.
+  | replaced(Frozen<File>)
 
 // By path.
 pub type Files = Map<Text, Content>
