@@ -1,4 +1,5 @@
 // What staff would see with a copy of demo/.
+import file_details
 import io
 import system { FakeDisk }
 import extra/term_ui as ui
@@ -696,4 +697,25 @@ test "a line that staff add to a record isn't an entry in its history" {
   expect not record("S-03").contains("dock")
   expect record("S-03")
     .contains(each("NOT PASSED", "Run 1: every total matches.", "The pass is withdrawn"))
+}
+
+test "a warehouse record that's a link is reported and left alone, and counts as a record" {
+  var site = start_fresh()
+  _ = site.press("S-01", "w")
+  io.rename("demo/records/warehouse.csv", "share.csv")
+  file_details.make_symlink("../../share.csv", "demo/records/warehouse.csv")
+  demo().save("ballots/ward-1.csv", "{demo().read_text("ballots/ward-1.csv")}\n")
+  site.settle()
+  expect site.press("S-01").contains("Not saved: demo/records/warehouse.csv")
+  expect site.press("S-01", "w").contains("The warehouse record was NOT saved")
+  site.finish()
+  expect site.save_failure is not none
+  expect demo().stat("records/warehouse.csv")?.kind == some(:link)
+  expect io.read_text("share.csv") == "{first_manifest}\n"
+
+  _ = take site
+  demo().remove("wall.json")
+  expect start() fails warehouse.Refusal.missing_history
+  demo().rename("records/warehouse.csv", "records/S-01.txt")
+  expect start() fails warehouse.Refusal.missing_history
 }
