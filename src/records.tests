@@ -151,6 +151,9 @@ table Leftover        | is_record: Bool {
   notes               | false
   empty_notes         | false
   subfolder           | false
+  manifest_link       | true
+  record_link         | true
+  other_link          | false
 }
 
 fn Leftover.put(self, folder: io.Folder, record: Str) {
@@ -163,7 +166,15 @@ fn Leftover.put(self, folder: io.Folder, record: Str) {
     :notes => folder.save("records/notes.txt", "Print these on Friday.")
     :empty_notes => folder.save("records/todo.txt", "")
     :subfolder => folder.make_folders("records/S1.txt")
+    :manifest_link => link_to_nowhere("warehouse.csv")
+    :record_link => link_to_nowhere("N2.txt")
+    :other_link => link_to_nowhere("rota.txt")
   }
+}
+
+fn link_to_nowhere(name: Str) {
+  io.remove("warehouse/records/{name}")
+  file_details.make_symlink("nowhere", "warehouse/records/{name}")
 }
 
 type Leftovers = List<Leftover> where it.size <= 3
@@ -177,7 +188,9 @@ test "without its history, the wall starts only if there's no record to lose" (
   record = folder.read_text("records/N1.txt")
   for path in ["wall.json", "records/N1.txt", "records/N2.txt"] { folder.remove(path) }
   if not keeps_results { folder.remove_tree("results") }
-  for leftover in leftovers { leftover.put(folder, record) }
+
+  // A file can't be saved over a link, so the links come last.
+  for leftover in leftovers.sorted_by(leftover => Int(leftover)) { leftover.put(folder, record) }
 
   if leftovers.any(leftover => leftover.is_record) { return expect_refusal(folder) }
   site = warehouse.open("warehouse")
@@ -460,4 +473,50 @@ test "a warehouse record that couldn't be updated is reported, and tried again" 
   site.refresh()
   expect site.save_failure is none
   expect folder.read_text("records/warehouse.csv").contains("N1,north,ON HOLD,,0")
+}
+
+// What can keep the wall from writing a record that staff can still read.
+type Obstacle = record_linked | manifest_linked | folder_linked | folder_read_only | disk_full
+
+type Obstacles = List<Obstacle> where it.size <= 2
+type Loss = ballot_changed | ballot_removed | ordered | wrong_run
+
+fn Obstacle.put(self) {
+  match self {
+    :record_linked => move_and_link("warehouse/records/N1.txt", "/here/N1.txt")
+    :manifest_linked => move_and_link("warehouse/records/warehouse.csv", "/here/share.csv")
+    :folder_linked => move_and_link("warehouse/records", "/here/share")
+    :folder_read_only =>
+      file_details.set_metadata(io.Folder.open_to_edit("warehouse/records"), mode: 0x16d)
+    :disk_full => Fs.free_bytes = 0
+  }
+}
+
+fn move_and_link(from: Path, to: Path) {
+  if io.exists(to) { return }
+  io.rename(from, to)
+  file_details.make_symlink(to, from)
+}
+
+test "whatever is in the way, a record that staff can open keeps no lost pass without a warning" (
+  obstacles: Obstacles,
+  loss: Loss,
+) {
+  folder = make_warehouse()
+  var site = recorded(folder, north_result)
+  site.save_manifest()
+  match loss {
+    :ballot_changed => folder.save("ballots/north.csv", "{north_ballot}\n")
+    :ballot_removed => folder.remove("ballots/north.csv")
+    :wrong_run => folder.save("results/N1.run2.csv", swapped_result())
+    :ordered => {}
+  }
+
+  for obstacle in obstacles.sorted_by(obstacle => Int(obstacle)) { obstacle.put() }
+  if loss is :ordered { expect site.order_run("N1") }
+  settle(edit site)
+  is_stale = io.read_text("warehouse/records/N1.txt").contains("Result:  PASSED")
+    or io.read_text("warehouse/records/warehouse.csv").contains("N1,north,PASSED")
+  if is_stale { expect site.save_failure is not none }
+  if obstacles.is_empty() { expect not is_stale and site.save_failure is none }
 }
