@@ -10,7 +10,7 @@
 4. Changing a ballot definition withdraws every pass that depended on it, and no other, however busy the wall is.
 5. After a withdrawal, or an order for a fresh run, an old result never passes the scanner again.
 6. No finding or acknowledgment is lost, even if the wall is restarted.
-7. While the wall runs, a saved record doesn't go on saying "passed" for a scanner that has lost its pass. That goes for the warehouse record too.
+7. While the wall runs, a saved record doesn't go on saying "passed" for a scanner that has lost its pass. That goes for the warehouse record too. If a record can't be written, the screen warns of it.
 8. Every result that the wall judges is in the scanner's history, and no wrong one goes without a finding.
 9. A run that doesn't count never gives a scanner a pass.
 10. Another deck only ever explains. Matching it never passes a scanner, and changing or losing it never holds or withdraws one that doesn't depend on the files concerned.
@@ -47,7 +47,7 @@
 - A finding is a mismatch, a bad file, or a change that sets runs aside. It stays open until it's acknowledged, but doesn't block a fresh run, a pass or a record. An acknowledgment keeps its time and no name, since the record has a line to sign.
 - `a` acknowledges the findings that were open when the scanner's tile was last on the screen before the key was pressed, and leaves any newer ones open. A tile isn't on the screen while it's scrolled away, or while the details or the dialog are open.
 - A record can be saved for a scanner that hasn't passed, and says so. It says PASSED only while the tile does, so not during READING or ON HOLD. The wall overwrites any edit to one, so print it to sign it.
-- Once records/warehouse.csv is there, the wall keeps all of it up to date, even after a restart, and overwrites any edit. If it's removed, only `w` brings it back. A folder with that name is left alone.
+- Once records/warehouse.csv is there, the wall keeps all of it up to date, even after a restart, and overwrites any edit. If it's removed, only `w` brings it back. A folder with that name is left alone. So is a link, but the wall then says "Not saved", as it does for a link in place of a scanner's record.
 - A `w` that fails says so, and isn't tried again.
 - The warehouse record has no byte-order mark, and its lines end in LF. A name that a spreadsheet would run as a formula, such as -A1 or =B2, gets a ' before it. Any other is written as it is, even one like 007 that a spreadsheet shows as a number.
 - A scanner that leaves scanners.csv keeps its history, and is on hold until it returns. It has no tile, so its findings can't be seen on the screen or acknowledged until then.
@@ -55,6 +55,6 @@
 - If the history or a record can't be updated, the wall says so, carries on and tries again each second. If it still can't at the end, it exits with 1.
 - If the folder itself is moved or replaced while the wall runs, every scanner is on hold and nothing is saved until it's back. To follow the new one, start the wall again.
 - The wall won't start if wall.json is damaged, or another wall has the folder. If wall.json is removed or changed while the wall runs, the wall writes it again.
-- If wall.json is missing and records/ holds a record, the wall changes no file, says what to do and exits with 1. A record is the file warehouse.csv, or a .txt file there that's named after a listed scanner, or has a record's title in it, as a signed copy does.
+- If wall.json is missing and records/ holds a record, the wall changes no file, says what to do and exits with 1. A record is the file warehouse.csv, or a .txt file there that's named after a listed scanner, or has a record's title in it, as a signed copy does. A link in place of warehouse.csv or of a listed scanner's record counts too.
 - An entry in a record's history is a line under "History" that begins with a date and a time, as the wall writes them. The wall won't start if it can't read the record of a scanner that it knows, unless that's a link or isn't a file.
 - The record of a scanner that the wall doesn't know loses its pass, and keeps the rest.

@@ -81,16 +81,20 @@ fn keep_manifest_current(folder: io.Folder, wall: Wall) {
   if folder.read(layout.manifest) != text.bytes { folder.save(layout.manifest, text) }
 }
 
-fn has_manifest(folder: io.Folder) -> Bool { folder.stat(layout.manifest)?.kind == some(:file) }
+// Staff can read a record through a link, so that counts. The wall can't, and has to say so.
+fn has_manifest(folder: io.Folder) -> Bool {
+  folder.stat(layout.manifest)?.kind is some(:file | :link)
+}
 
-// Whether records/ holds a record: the manifest, or a file that has a record's title, or that the
-// wall would write over as a listed scanner's.
+// Whether records/ holds a record: the manifest, a file that has a record's title, or a file or a
+// link in the place of a listed scanner's.
 pub fn are_any_in(folder: io.Folder, roster: Roster) -> Bool {
   if has_manifest(folder) { return true }
   entries = folder.list(layout.records) catch io.Error { reason: :missing | :not_folder, .. } { [] }
   entries.any(entry => {
     id = entry.name.strip_suffix(".txt") else return false
-    entry.stat.kind is :file and (roster.has(id) or folder.read(layout.record(id)).contains(title))
+    if roster.has(id) { return entry.stat.kind is :file | :link }
+    entry.stat.kind is :file and folder.read(layout.record(id)).contains(title)
   })
 }
 
