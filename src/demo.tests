@@ -706,7 +706,7 @@ test "a warehouse record that's a link is reported and left alone, and counts as
   file_details.make_symlink("../../share.csv", "demo/records/warehouse.csv")
   demo().save("ballots/ward-1.csv", "{demo().read_text("ballots/ward-1.csv")}\n")
   site.settle()
-  expect site.press("S-01").contains("Not saved: demo/records/warehouse.csv")
+  expect site.press("S-01").contains("Not saved: records/warehouse.csv")
   expect site.press("S-01", "w").contains("The warehouse record was NOT saved")
   site.finish()
   expect site.save_failure is not none

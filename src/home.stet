@@ -16,3 +16,8 @@ pub fn Home.folder(self) -> read io.Folder {
 
   fail io.Error { path: "the wall's folder (moved or replaced)", reason: :changed }
 }
+
+// Leaves out the folder's own path, which could push the file's name off the screen.
+pub fn Home.describe(self, error: io.Error) -> Text {
+  error.unquoted().trim_prefix("{@opened.name.trim_suffix("/")}/")
+}

@@ -147,8 +147,8 @@ pub fn Warehouse.save_manifest(self) {
 // records are updated even if the history can't be saved.
 fn Warehouse.save(edit self) {
   @save_failure = none
-  @save_history() catch e { @save_failure = e.unquoted() }
-  @records.update(@home.folder(), @wall, @times) catch e { @save_failure = e.unquoted() }
+  @save_history() catch e { @save_failure = @home.describe(e) }
+  @records.update(@home.folder(), @wall, @times) catch e { @save_failure = @home.describe(e) }
 }
 
 fn Warehouse.save_history(edit self) {

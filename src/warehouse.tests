@@ -61,6 +61,14 @@ test "a save that fails is tried again" {
   expect site.save_failure is none and saved_scanners(folder)["N2"].standing == :passed
 }
 
+test "what wasn't saved is named without the folder's path" {
+  folder = tested_warehouse()
+  var site = open(each<Path>("warehouse", "warehouse/", "./warehouse", "/here/warehouse"))
+  folder.make_folders("records/N1.txt")
+  site.refresh()
+  expect site.save_failure is some(reason) and reason.starts_with("records/N1.txt: ")
+}
+
 test "a history that shows a pass with no run behind it is damaged" {
   folder = tested_warehouse()
   edited = folder.read_text("wall.json").replace(`"standing":"mismatch"`, `"standing":"passed"`)
