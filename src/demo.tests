@@ -719,3 +719,42 @@ test "a warehouse record that's a link is reported and left alone, and counts as
   demo().rename("records/warehouse.csv", "records/S-01.txt")
   expect start() fails warehouse.Refusal.missing_history
 }
+
+test "a result under a slightly wrong name holds its scanner, until it's renamed or removed" {
+  var site = start_fresh()
+  _ = site.press("S-01", "w")
+  misnamed = [
+    ("S-01", "results/S-01.run02.csv", wrong),
+    ("S-03", "results/S-03.run2.CSV", wrong),
+    ("S-06", "results/s-06.run1 (1).csv", ward_2_right),
+  ]
+
+  for (_, path, text) in misnamed { demo().save(path, text) }
+  site.settle()
+  for (id, path, _) in misnamed {
+    shown = site.press(id)
+    expect site.tile(id) == (:on_hold, 0)
+      and shown.contains(path)
+      and not shown.contains("Ignoring")
+  }
+
+  expect saved_manifest().lines()[1] == "S-01,ward-1,ON HOLD,,0"
+
+  demo().rename("results/S-01.run02.csv", "results/S-01.run2.csv")
+  for (_, path, _) in misnamed[1..] { demo().remove(path) }
+  site.settle()
+  expect site.causes("S-01") == ["Sheet 4 was missed."]
+  expect saved_manifest() == manifest_with(["S-01,ward-1,MISMATCH,2,1"])
+}
+
+test "any other misnamed file is only pointed out" {
+  var site = start_fresh()
+  _ = site.press("S-01", "w")
+  for name in ["README.txt", "S-01.run2.csv.tmp", "S-011.run02.csv", "S-11.run1.csv"] {
+    demo().save("results/{name}", wrong)
+  }
+
+  site.settle()
+  expect saved_manifest() == manifest_with([])
+  expect site.press("S-01").contains("Ignoring results/README.txt and 3 more: not SCANNER.runN.csv")
+}
