@@ -51,7 +51,8 @@
 - A `w` that fails says so, and isn't tried again.
 - The warehouse record has no byte-order mark, and its lines end in LF. A name that a spreadsheet would run as a formula, such as -A1 or =B2, gets a ' before it. Any other is written as it is, even one like 007 that a spreadsheet shows as a number.
 - A scanner that leaves scanners.csv keeps its history, and is on hold until it returns. It has no tile, so its findings can't be seen on the screen or acknowledged until then.
-- A file in results/ that's misnamed, or for an unlisted scanner, is ignored, and pointed out unless it's a run that has stopped counting. Names that begin with a dot are skipped, and symbolic links inside the folder aren't followed.
+- A misnamed file that holds a scanner does so from the first look that finds it, and the scanner's other results wait out the hold. The reason names the first such file, unless the deck is on hold too. An order or a change doesn't set it aside, since it isn't a run until it's renamed.
+- Any other file in results/ that's misnamed, or for an unlisted scanner, is ignored, and pointed out unless it's a run that has stopped counting. Names that begin with a dot are skipped, and symbolic links inside the folder aren't followed.
 - If the history or a record can't be updated, the wall says so, carries on and tries again each second. If it still can't at the end, it exits with 1.
 - If the folder itself is moved or replaced while the wall runs, every scanner is on hold and nothing is saved until it's back. To follow the new one, start the wall again.
 - The wall won't start if wall.json is damaged, or another wall has the folder. If wall.json is removed or changed while the wall runs, the wall writes it again.

@@ -33,6 +33,13 @@ pub fn parse_result_name(name: Str) -> (Text, Size)? {
   (Text(scanner), try Size.of(try digits.parse_digits(10)))
 }
 
+// The scanner that a file in results/ seems to be for, in lower case, even if it's misnamed.
+pub fn likely_owner(name: Str) -> Text? {
+  lower = name.lower_ascii()
+  (scanner, suffix) = lower.cut('.')
+  if (try suffix).starts_with("run") and lower.ends_with(".csv") { Text(scanner) } else { none }
+}
+
 expect parse_result_name("S-01.run12.csv") == ("S-01", 12)
 
 expect parse_result_name(each("a.csv", "a.run.csv", "a.run0.csv", "a.run01.csv", "a.run1.tmp"))

@@ -48,8 +48,8 @@ pub fn Station.status(self) -> Status {
   }
 }
 
-// Takes in one look at the folder. `runs` are this scanner's, in order of number. `has_time` is
-// asked before each is judged.
+// Takes in one look at the folder. `runs` are this scanner's, in order of number, and `has_time` is
+// asked before each is judged. `misnamed` is a file that may be another of them.
 pub fn Station.follow(
   edit self,
   id: Str,
@@ -57,10 +57,11 @@ pub fn Station.follow(
   decks: Decks,
   files: Digests,
   runs: [RunFile],
+  misnamed: Text?,
   now: Moment,
   has_time: fn() -> Bool,
 ) {
-  claim has_followed(old @scanner, self, setup, decks, files, runs)
+  claim has_followed(old @scanner, self, setup, decks, files, runs, misnamed)
   claim @deck == old @deck
 
   newest_run = runs.map(file => file.run).max() else 0
@@ -79,6 +80,11 @@ pub fn Station.follow(
   spec followed = @scanner
   @setup = setup
   :ready(plan) = setup else return
+  if misnamed is some(path) {
+    @setup = :held(:broken("{path} isn't named {id}.runN.csv. Rename it or remove it"))
+    return
+  }
+
   if read_runs(edit @scanner, id, plan, decks, runs, now, has_time) is some(hold) {
     @setup = :held(hold)
   }
@@ -96,6 +102,7 @@ pub spec fn has_followed(
   decks: Decks,
   files: Digests,
   runs: [RunFile],
+  misnamed: Text?,
 ) -> Bool {
   opaque
 
@@ -104,29 +111,39 @@ pub spec fn has_followed(
     and (if after.status() is :passed {
       setup is :ready(plan) and has_earned_pass(before, after.scanner, plan, runs)
     })
-    and hides_no_run(before, after, setup, decks, runs)
+    and hides_no_run(before, after, setup, decks, runs, misnamed)
     and judges_only_news(before, after.scanner, setup, decks, runs)
     and if is_changed(before.basis, files, planned(setup)) {
       starts_over(after.scanner, runs)
     } else {
-      only_runs_matter(before, after.scanner, setup, runs)
-        and judges_new_run(before, after, setup, runs)
+      only_runs_matter(before, after.scanner, setup, runs) and judges_new_run(before, after, runs)
     }
 }
 
-// A scanner is on hold until every one of its files has been judged, and no longer.
+// A scanner is held until every one of its files has been judged, and no longer.
 pub spec fn hides_no_run(
   before: Scanner,
   after: Station,
   setup: Setup,
   decks: Decks,
   runs: [RunFile],
+  misnamed: Text?,
 ) -> Bool {
   (after.setup is :ready(_))
-      == (setup is :ready(_) and runs.all(file => file.content is :settled(_)))
+      == (setup is :ready(_) and misnamed is none and are_all_judged(runs, after.scanner))
+    and (if setup is :ready(_) and misnamed is not none { after.status() is :on_hold })
+    and (if setup is :ready(_)
+        and misnamed is none
+        and runs.all(file => file.content is :settled(_)) {
+          after.status() is not :on_hold
+        })
     and if after.setup is :ready(plan) {
       identical(after.setup, setup) and has_judged_all(before, after.scanner, plan, decks, runs)
     }
+}
+
+spec fn are_all_judged(runs: [RunFile], scanner: Scanner) -> Bool {
+  every file in runs { file.content is :settled(_) and not is_news(file, scanner) }
 }
 
 // Each file that's new or has changed gets its verdict in the history.
@@ -176,9 +193,9 @@ spec fn is_verdict_on(scanner: Scanner, at: Int, file: RunFile, plan: Plan, deck
     and (is_exact(file, plan) or scanner.is_open(at))
 }
 
-// Once every file has settled, a new highest run is judged, and passes exactly if it matches.
-pub spec fn judges_new_run(before: Scanner, after: Station, setup: Setup, runs: [RunFile]) -> Bool {
-  if setup is :ready(plan) and runs.all(file => file.content is :settled(_)) {
+// Once the scanner isn't held, a new highest run has been judged, and passes exactly if it matches.
+pub spec fn judges_new_run(before: Scanner, after: Station, runs: [RunFile]) -> Bool {
+  if after.setup is :ready(plan) {
     every file in runs {
       if file.run > before.last_run and is_highest(file, runs) {
         after.scanner.last_run == file.run
@@ -292,7 +309,8 @@ fn read_runs(
   claim scanner.basis == plan.basis
   claim only_runs_matter(old scanner, scanner, :ready(plan), runs)
   claim judges_only_news(old scanner, scanner, :ready(plan), decks, runs)
-  claim (result is none) == runs.all(file => file.content is :settled(_))
+  claim (result is none) == are_all_judged(runs, scanner)
+  claim if runs.all(file => file.content is :settled(_)) { result is none | some(:waiting(_)) }
   claim if result is none { has_caught_up(old scanner, scanner, plan, runs) }
   claim if result is none and scanner.standing is :passed {
     has_earned_pass(old scanner, scanner, plan, runs)

@@ -58,6 +58,7 @@ pub fn Wall.follow(edit self, look: Look, now: Moment, has_time: fn() -> Bool) {
         and @setups.get(after.deck) is some(:ready(plan))
         and plan.basis.has(layout.deck(after.deck))
         and is_current(plan.basis, look.definitions)
+        and look.misnamed_for(id) is none
         and has_earned_pass(scanner_in(old @stations, id), after.scanner, plan, look.runs_of(id))
     }
   }
@@ -87,6 +88,7 @@ pub fn Wall.follow(edit self, look: Look, now: Moment, has_time: fn() -> Bool) {
       ready_decks(@setups),
       look.digests(),
       look.runs_of(id),
+      look.misnamed_for(id),
     )
   }
 
@@ -118,6 +120,7 @@ fn follow_each(
       ready_decks(setups),
       look.digests(),
       look.runs_of(id),
+      look.misnamed_for(id),
     ) and (if trouble is none and roster.get(id) is some(deck) { after.deck == deck })
   }
 
@@ -136,6 +139,7 @@ fn follow_each(
             decks,
             digests,
             look.runs_of(other),
+            look.misnamed_for(other),
           ) and (if trouble is none and roster.get(other) is some(deck) { after.deck == deck })
         }
     }
@@ -147,6 +151,7 @@ fn follow_each(
       decks,
       digests,
       look.runs_of(id),
+      look.misnamed_for(id),
       now,
       has_time,
     )
@@ -279,5 +284,7 @@ fn Wall.strays_in(self, look: Look) -> List<Text> {
     }
   }
 
-  names
+  // A misnamed file that holds a scanner isn't being ignored.
+  holding = Set.of(@roster.keys().flat_map(id => look.by_owner.get(id.lower_ascii()) else []))
+  names.filter(path => not holding.has(path.trim_prefix("{layout.results}/")))
 }

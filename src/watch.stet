@@ -28,6 +28,8 @@ pub data Look {
   runs: Map<Text, List<RunFile>> = Map(),
   // The names in results/ that don't say which scanner and run they're for.
   strays: List<Text> = [],
+  // The names in results/, right or wrong, by their likely owner.
+  by_owner: Map<Text, List<Text>> = Map(),
 }
 
 pub fn Look.digests(self) -> Digests {
@@ -42,6 +44,13 @@ pub fn Look.digests(self) -> Digests {
 }
 
 pub fn Look.runs_of(self, id: Str) -> [RunFile] { @runs.get(id) else [] }
+
+// The first file that seems to be a result of this scanner, but isn't named as one.
+pub fn Look.misnamed_for(self, id: Str) -> Text? {
+  names = try @by_owner.get(id.lower_ascii())
+  name = try names.first_where(other => layout.parse_result_name(other)?.0 != some(Text(id)))
+  "{layout.results}/{name}"
+}
 
 pub spec fn digest_of(files: Files, path: Text) -> Digest? {
   if files.get(path) is some(:settled(file)) { file.digest } else { none }
@@ -59,6 +68,10 @@ pub fn Watch.look(edit self, folder: io.Folder) -> Look {
 
   // The results come second, so a look that sees a changed ballot sees every run from before it.
   for name in visible_names(folder, layout.results) {
+    if layout.likely_owner(name) is some(owner) {
+      look.by_owner.get_or_insert(owner, []).push(name)
+    }
+
     (id, run) = layout.parse_result_name(name) else {
       look.strays.push(name)
       continue
