@@ -758,3 +758,27 @@ test "any other misnamed file is only pointed out" {
   expect saved_manifest() == manifest_with([])
   expect site.press("S-01").contains("Ignoring results/README.txt and 3 more: not SCANNER.runN.csv")
 }
+
+test "rows of empty cells spoil no file, and still count as lines" {
+  var site = start_fresh()
+  site.receive("S-05.run1", ",,\n{right}   \n")
+  site.receive("S-10.run1", "{mixed_right},\n")
+  _ = site.press("S-01", "w")
+  tiles = manifest_with(["S-05,ward-1,PASSED,1,0", "S-10,early-voting,PASSED,1,0"])
+  expect saved_manifest() == tiles
+
+  demo().save("scanners.csv", ",,,\n{demo().read_text("scanners.csv")}")
+  site.settle()
+  expect saved_manifest() == tiles
+
+  site.receive("S-05.run2", ",\ncontest,choice,count\nMayor,Ada Okafor\n")
+  expect site.tile("S-05") == (:unreadable, 1) and site.press("S-05").contains("line 3: ")
+}
+
+test "adding a row of empty cells to a ballot or a deck is still a change" {
+  var site = start_fresh()
+  path = each("ballots/ward-1.csv", "decks/ward-1.csv")
+  demo().save(path, ",\n{demo().read_text(path)} , \n")
+  site.settle()
+  expect site.tile("S-01") == (:withdrawn, 1)
+}
