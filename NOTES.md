@@ -32,7 +32,7 @@
 - A result that's waiting its turn is judged as it was found, even if its file is then overwritten or removed, unless the wall stops first.
 - A run that doesn't count is marked so in the history and the record. If it's a mismatch or a bad file, it opens a finding. A scanner that had passed then shows RUN AGAIN, and needs a higher run than the one that it passed on. Any other keeps its standing.
 - A total that's missing from a result, or isn't on the ballot, is a mismatch even at zero. A total that's listed twice makes a bad file. Names have to match exactly, apart from spaces around them.
-- Blank lines and rows of empty cells are skipped, but a line of only spaces makes a file invalid.
+- In every CSV file, a row whose cells are all empty or only spaces is skipped, wherever it is and however many it has. Line numbers in messages still count it.
 - Contests with the same name on several of a deck's ballots are added together, and must have the same candidates and vote-for.
 - One mark in a vote-for-two contest counts for that candidate, and the unused vote has no total.
 - A deck with no sheets is refused. One in which two candidates of a contest tie can pass, with a warning that a swap wouldn't show. If the contest is on several of its ballots, there's also a warning for each ballot on whose own sheets they tie.

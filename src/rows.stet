@@ -28,13 +28,22 @@ pub fn read_rows(contents: [u8], columns: [Str]) -> List<Row> {
   found.rows
 }
 
+// A reader with named columns would take an empty row for the names, and refuse one of another
+// width.
 fn parse_table(text: Str) -> Table {
-  var reader = csv.named_reader(text, ','), rows = List<Row>()
-  reader.rename_columns(name => Text(name.trim()))
+  var reader = csv.reader(text, ','), found = Table { columns: [], rows: [] }
   while reader.next() {
-    cells = reader.row.map(cell => Text(cell.trim()))
-    if cells.any(cell => not cell.is_empty()) { rows.push(Row { line: reader.line, cells }) }
+    (line, cells) = (reader.line, reader.row.map(cell => Text(cell.trim())))
+    if cells.all(cell => cell.is_empty()) { continue }
+    if found.columns.is_empty() {
+      names = cells.filter(name => not name.is_empty())
+      if Set.of(names).size < names.size { fail csv.ParseError { line, kind: :duplicate_column } }
+      found.columns = cells
+    } else {
+      if cells.size != found.columns.size { fail csv.ParseError { line, kind: :wrong_cell_count } }
+      found.rows.push(Row { line, cells })
+    }
   }
 
-  Table { columns: reader.names, rows }
+  found
 }
