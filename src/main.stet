@@ -40,7 +40,10 @@ fn run_on_screen(edit site: Warehouse) -> ui.Ending {
       ui.Options { theme: view.theme },
       (edit provider) => with ui.View = edit provider {
         view.show(edit screen, edit site)
-        if ui.every("look", look_interval) { is_look_due = true }
+
+        // A steady beat could bring a late look so close to the next that a half-copied file
+        // settled.
+        if not is_look_due and ui.after("look", look_interval) { is_look_due = true }
         if is_look_due and ui.after("keys", time_for_keys) {
           is_look_due = false
           site.refresh()
