@@ -156,6 +156,7 @@ def check_warehouse_record(is_b0_changed):
 
 try:
     wait_until("the first screen", lambda screen: b"quit" in screen)
+    wait_until("the verdicts", lambda _: all(s["history"] for s in saved().values()))
     before = saved()
     for name, explanations in wanted.items():
         verdict = before[name]["history"][0]["event"]["judged"][2]
