@@ -2,6 +2,7 @@
 
 ## Open questions
 - **What should become of a record whose scanner isn't in wall.json at all?** If the scanner is listed, the wall refuses to start, since rule 14 would otherwise be broken. If it joins scanners.csv only while the wall runs, it starts afresh, and that record is written over.
+- **Should `a` work on a finding that arrives while the details are open?** It doesn't, since the ticket speaks of the tile. The wall says to look at the tile first.
 
 ## Rules that must always hold
 1. The expected totals are what the test ballots say. A contest with no marks counts as blank, and one with too many counts as an overvote and for no candidate.
@@ -9,7 +10,7 @@
 3. An explanation is offered only if it accounts for the entire difference. None that fits is left out, except that two feeding slips are offered only if nothing else fits, and in five sentences at most.
 4. Changing a ballot definition withdraws every pass that depended on it, and no other, however busy the wall is.
 5. After a withdrawal, or an order for a fresh run, an old result never passes the scanner again.
-6. No finding or acknowledgment is lost, even if the wall is restarted.
+6. No finding or acknowledgment is lost, even if the wall is restarted. No finding is acknowledged before its scanner's tile has shown it.
 7. While the wall runs, a saved record doesn't go on saying "passed" for a scanner that has lost its pass. That goes for the warehouse record too. If a record can't be written, the screen warns of it.
 8. Every result that the wall judges is in the scanner's history, and no wrong one goes without a finding.
 9. A run that doesn't count never gives a scanner a pass.
@@ -26,7 +27,7 @@
 - A definition that's missing or can't be read only puts a scanner on hold. Its pass returns if the file comes back unchanged.
 - The wall looks once a second, and acts on a file when two looks agree. It takes two quick looks as it starts, and two as it stops. A change that's undone before two looks agree, or while the wall is off or can't list one of its folders, doesn't count.
 - The run with the highest number counts, whether or not it was ordered. One with a lower number, or one that was set aside, doesn't count.
-- Every result file of a listed scanner is judged against its current deck, when it's first found and whenever its contents change, and the history keeps each verdict. A restart or a ballot change doesn't judge it again. If it's removed, or put back unchanged, the verdict stands.
+- Every result file of a listed scanner is judged against its current deck, once when it's first found and again whenever its contents change, and the history keeps each verdict. A restart or a ballot change doesn't judge it again. If it's removed, or put back unchanged, the verdict stands.
 - Files that are found together are judged in order of number. They wait out a hold. One that's being written or can't be read holds the scanner and its higher runs, even if it doesn't count.
 - The wall judges results for about a second at a time, in the order in which it came to know their scanners, and then answers keys and looks again. The rest wait, through a restart if need be. An order or a change sets aside a waiting result like any other.
 - A result that's waiting its turn is judged as it was found, even if its file is then overwritten or removed, unless the wall stops first.
