@@ -210,6 +210,7 @@ with running() as wall:
     with open(SITE / f"ballots/b{rng.randrange(BALLOTS)}.csv", "a") as ballot:
         ballot.write("\n")
     wall.wait_until("the lost passes", 5, lambda: not any("PASSED" in line for line in rows() + wall.lines()))
+    wall.wait_until("the withdrawal", 10, lambda: "WITHDRAWN" in wall.tile("S0"))
     for n in 1, 2:
         wall.press(RIGHT)
         wall.wait_until("a key", 5, lambda: wall.shows(f"▶S{n} "))
