@@ -1,9 +1,5 @@
 # Notes
 
-## Open questions
-- **What should become of a record whose scanner isn't in wall.json at all?** If the scanner is listed, the wall refuses to start, since rule 14 would otherwise be broken. If it joins scanners.csv only while the wall runs, it starts afresh, and that record is written over.
-- **Should `a` work on a finding that arrives while the details are open?** It doesn't, since the ticket speaks of the tile. The wall says to look at the tile first.
-
 ## Rules that must always hold
 1. The expected totals are what the test ballots say. A contest with no marks counts as blank, and one with too many counts as an overvote and for no candidate.
 2. A scanner passes only when every total matches exactly. Acknowledging a finding never makes it pass.
@@ -46,7 +42,7 @@
 - The note about the same mistake compares the runs that count, whether or not they're acknowledged. It names up to five other scanners, in the order of scanners.csv, and says how many on the deck show PASSED. It's only in the panel under the tiles, where it comes before the causes so that they can't crowd it out.
 - In that panel, a line that wraps gets two rows, and more only if they're spare. A cause that's cut short there is whole in the details and the record.
 - A finding is a mismatch, a bad file, or a change that sets runs aside. It stays open until it's acknowledged, but doesn't block a fresh run, a pass or a record. An acknowledgment keeps its time and no name, since the record has a line to sign.
-- `a` acknowledges the findings that were open when the scanner's tile was last on the screen before the key was pressed, and leaves any newer ones open. A tile isn't on the screen while it's scrolled away, or while the details or the dialog are open.
+- `a` acknowledges the findings that were open when the scanner's tile was last on the screen before the key was pressed, and leaves any newer ones open. A tile isn't on the screen while it's scrolled away, or while the details or the dialog are open, so `a` waits for the tile even in the details.
 - A record can be saved for a scanner that hasn't passed, and says so. It says PASSED only while the tile does, so not during READING or ON HOLD. The wall overwrites any edit to one, so print it to sign it.
 - Once records/warehouse.csv is there, the wall keeps all of it up to date, even after a restart, and overwrites any edit. If it's removed, only `w` brings it back. A folder with that name is left alone. So is a link, but the wall then says "Not saved", as it does for a link in place of a scanner's record.
 - A `w` that fails says so, and isn't tried again.
