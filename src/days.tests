@@ -168,7 +168,7 @@ fn World.write_ballot(self, ward: Ward) {
   text = if ward is :north { samples.north_ballot } else { samples.south_ballot }
   match @contents.ballots[Int(ward)] {
     some(:original) => @folder.save(path, text)
-    some(:revised) => @folder.save(path, "{text}\n")
+    some(:revised) => @folder.save(path, samples.revised(text))
     none => @folder.remove(path)
   }
 }

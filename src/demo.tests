@@ -3,7 +3,7 @@ import file_details
 import io
 import system { FakeDisk }
 import extra/term_ui as ui
-import ./samples
+import ./samples { change_ballot, settle }
 import ./station { Status }
 import ./view { Screen }
 import ./warehouse { Warehouse }
@@ -34,14 +34,9 @@ fn start_fresh() -> Warehouse {
 
 fn quit(take site: Warehouse) { site.finish() }
 
-fn Warehouse.settle(edit self) {
-  @refresh()
-  @refresh()
-}
-
 fn Warehouse.receive(edit self, name: Str, text: Str) {
   demo().save("results/{name}.csv", text)
-  @settle()
+  settle(edit self)
 }
 
 // The tile's status, and the number of open findings.
@@ -128,7 +123,7 @@ test "a wrong run gives a finding even if an order sets it aside first" {
   var site = start_fresh()
   demo().save("results/S-01.run2.csv", wrong)
   _ = site.press("S-01", "ry")
-  site.settle()
+  settle(edit site)
   expect site.tile("S-01") == (:ordered, 1)
   expect site.press("S-01").contains("Run 2 (doesn't count): 4 totals are wrong.")
   expect site.press("S-01").contains("Waiting for results/S-01.run3.csv.")
@@ -162,7 +157,7 @@ test "an older wall.json opens, and the files that it lacks are judged" {
 test "removing wall.json doesn't bring back a withdrawn pass" {
   var site = start_fresh()
   site.save_record("S-01")
-  demo().save("ballots/ward-1.csv", "{demo().read_text("ballots/ward-1.csv")}\n")
+  change_ballot(demo(), "ward-1")
   quit(site)
   withdrawn = record("S-01")
   demo().remove("wall.json")
@@ -340,10 +335,10 @@ test "another deck explains a mismatch, and the verdict outlasts that deck" {
   cause = "These are the totals of deck ward-2."
   expect site.tile("S-05") == (:mismatch, 1) and site.causes("S-05") == [cause]
 
-  demo().save("ballots/ward-2.csv", "{demo().read_text("ballots/ward-2.csv")}\n")
-  site.settle()
+  change_ballot(demo(), "ward-2")
+  settle(edit site)
   demo().remove("decks/ward-2.csv")
-  site.settle()
+  settle(edit site)
   if each(false, true) {
     quit(site)
     site = start()
@@ -559,12 +554,12 @@ fn manifest_with(rows: [Str]) -> Text {
 
 test "w saves one record for the whole warehouse, and nothing else" {
   var site = start_fresh()
-  site.settle()
+  settle(edit site)
   expect not demo().exists("records/warehouse.csv")
 
   history = demo().read("wall.json")
   expect site.press("S-01", "w").contains("Saved records/warehouse.csv: 4 of 10 passed.")
-  site.settle()
+  settle(edit site)
   expect saved_manifest() == "{first_manifest}\n"
   expect not site.press("S-01").contains("R│") and demo().read("wall.json") == history
   expect demo().list_names("records") == ["warehouse.csv"]
@@ -598,8 +593,8 @@ test "the warehouse record has the run that counts, and the findings that are op
 }
 
 fn Warehouse.change_ward_2(edit self) {
-  demo().save("ballots/ward-2.csv", "{demo().read_text("ballots/ward-2.csv")}\n")
-  @settle()
+  change_ballot(demo(), "ward-2")
+  settle(edit self)
 }
 
 const rows_after_change: [Str; 4] = [
@@ -619,11 +614,11 @@ test "the warehouse record has no run that a change has set aside" {
 test "the warehouse record follows the roster, and leaves a scanner named warehouse alone" {
   var site = start_fresh()
   demo().save("scanners.csv", "scanner,deck\nS-06,ward-2\nS-02,ward-1\nwarehouse,ward-1\n")
-  site.settle()
+  settle(edit site)
   _ = site.press("warehouse", "s")
   own = record("warehouse")
   expect site.press("warehouse", "w").contains("warehouse.csv: 1 of 3 passed.")
-  site.settle()
+  settle(edit site)
   expect record("warehouse") == own
     and saved_manifest().lines() == [
       "scanner,deck,status,run,findings",
@@ -692,7 +687,7 @@ test "a line that staff add to a record isn't an entry in its history" {
   _ = site.press("S-03", "s")
   quit(site)
   demo().save("records/S-03.txt", "{record("S-03")}Seen at the dock\n")
-  demo().save("ballots/ward-1.csv", "{demo().read_text("ballots/ward-1.csv")}\n")
+  change_ballot(demo(), "ward-1")
   expect start().tile("S-03") == (:withdrawn, 1)
   expect not record("S-03").contains("dock")
   expect record("S-03")
@@ -704,8 +699,8 @@ test "a warehouse record that's a link is reported and left alone, and counts as
   _ = site.press("S-01", "w")
   io.rename("demo/records/warehouse.csv", "share.csv")
   file_details.make_symlink("../../share.csv", "demo/records/warehouse.csv")
-  demo().save("ballots/ward-1.csv", "{demo().read_text("ballots/ward-1.csv")}\n")
-  site.settle()
+  change_ballot(demo(), "ward-1")
+  settle(edit site)
   expect site.press("S-01").contains("Not saved: records/warehouse.csv")
   expect site.press("S-01", "w").contains("The warehouse record was NOT saved")
   site.finish()
@@ -730,7 +725,7 @@ test "a result under a slightly wrong name holds its scanner, until it's renamed
   ]
 
   for (_, path, text) in misnamed { demo().save(path, text) }
-  site.settle()
+  settle(edit site)
   for (id, path, _) in misnamed {
     shown = site.press(id)
     expect site.tile(id) == (:on_hold, 0)
@@ -742,7 +737,7 @@ test "a result under a slightly wrong name holds its scanner, until it's renamed
 
   demo().rename("results/S-01.run02.csv", "results/S-01.run2.csv")
   for (_, path, _) in misnamed[1..] { demo().remove(path) }
-  site.settle()
+  settle(edit site)
   expect site.causes("S-01") == ["Sheet 4 was missed."]
   expect saved_manifest() == manifest_with(["S-01,ward-1,MISMATCH,2,1"])
 }
@@ -754,7 +749,7 @@ test "any other misnamed file is only pointed out" {
     demo().save("results/{name}", wrong)
   }
 
-  site.settle()
+  settle(edit site)
   expect saved_manifest() == manifest_with([])
   expect site.press("S-01").contains("Ignoring results/README.txt and 3 more: not SCANNER.runN.csv")
 }
@@ -768,7 +763,7 @@ test "rows of empty cells spoil no file, and still count as lines" {
   expect saved_manifest() == tiles
 
   demo().save("scanners.csv", ",,,\n{demo().read_text("scanners.csv")}")
-  site.settle()
+  settle(edit site)
   expect saved_manifest() == tiles
 
   site.receive("S-05.run2", ",\ncontest,choice,count\nMayor,Ada Okafor\n")
@@ -779,6 +774,6 @@ test "adding a row of empty cells to a ballot or a deck is still a change" {
   var site = start_fresh()
   path = each("ballots/ward-1.csv", "decks/ward-1.csv")
   demo().save(path, ",\n{demo().read_text(path)} , \n")
-  site.settle()
+  settle(edit site)
   expect site.tile("S-01") == (:withdrawn, 1)
 }

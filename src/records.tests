@@ -1,6 +1,8 @@
 import file_details
 import system { FakeDisk }
-import ./samples { make_warehouse, north_ballot, north_result, snapshot, swapped_result }
+import ./samples {
+  change_ballot, make_warehouse, north_ballot, north_result, settle, snapshot, swapped_result,
+}
 import ./warehouse { Refusal, Warehouse }
 
 with Fs, Disk, FileInfo, FileControl = FakeDisk.new()
@@ -11,11 +13,6 @@ fn recorded(folder: io.Folder, result: Str) -> Warehouse {
   var site = warehouse.open("warehouse")
   for id in ["N1", "N2"] { site.save_record(id) }
   site
-}
-
-fn settle(edit site: Warehouse) {
-  site.refresh()
-  site.refresh()
 }
 
 fn results_in(folder: io.Folder, id: Str) -> List<Text> {
@@ -33,21 +30,17 @@ test "a record has the totals, the findings and what staff did about them" {
   folder.save("results/N1.run2.csv", north_result)
   settle(edit site)
   expect results_in(folder, "N1") == ["Result:  PASSED"]
-  expect folder.read_text("records/N1.txt")
-    .words()
-    .list()
-    .join(" ")
-    .contains(
-      each(
-        "Council: too many choices 1 1",
-        "ballots/north.csv SHA-256",
-        "Possible cause: Ada and Ben are swapped in Mayor.",
-        "Mayor: Ada - expected 2, got 1",
-        "Staff acknowledged 1 finding.",
-        "A fresh run was ordered, as run 2.",
-        "UTC Run 2: every total matches.",
-      )
+  expect samples.flattened(folder.read_text("records/N1.txt")).contains(
+    each(
+      "Council: too many choices 1 1",
+      "ballots/north.csv SHA-256",
+      "Possible cause: Ada and Ben are swapped in Mayor.",
+      "Mayor: Ada - expected 2, got 1",
+      "Staff acknowledged 1 finding.",
+      "A fresh run was ordered, as run 2.",
+      "UTC Run 2: every total matches.",
     )
+  )
 }
 
 test "a record loses its pass when the scanner does" {
@@ -58,7 +51,7 @@ test "a record loses its pass when the scanner does" {
   settle(edit site)
   expect results_in(folder, "N1") == ["Result:  NOT PASSED (on hold)"]
 
-  folder.save("ballots/north.csv", "{north_ballot}\n")
+  folder.save("ballots/north.csv", samples.revised(north_ballot))
   settle(edit site)
   expect results_in(folder, "N1") == ["Result:  NOT PASSED (withdrawn)"]
   expect not folder.exists("records/S1.txt")
@@ -84,7 +77,7 @@ test "a record shows no pass while one of its files is being written" {
 test "a change while the wall was off reaches the records when it starts" {
   folder = make_warehouse()
   _ = recorded(folder, north_result)
-  folder.save("ballots/north.csv", "{north_ballot}\n")
+  change_ballot(folder, "north")
   _ = warehouse.open("warehouse")
   expect results_in(folder, "N1") == ["Result:  NOT PASSED (withdrawn)"]
 }
@@ -277,7 +270,7 @@ test "on any earlier wall.json, a restart keeps each record's history or refuses
       )
       :order => if is_known { _ = site.order_run(id) }
       :acknowledge => if is_known { _ = site.acknowledge(id, samples.all_entries) }
-      :change_ballot => folder.save("ballots/north.csv", north_ballot + "\n".repeat(at + 1))
+      :change_ballot => change_ballot(folder, "north")
       :save_record => if is_known { site.save_record(id) }
       :list_s1 => folder.save("scanners.csv", "scanner,deck\nN1,north\nN2,north\nS1,south")
       :back_up => {
@@ -357,7 +350,7 @@ test "a record that can't be updated is reported, and doesn't keep the others ba
   var site = recorded(folder, north_result)
   folder.remove("records/N1.txt")
   folder.make_folders("records/N1.txt")
-  folder.save("ballots/north.csv", "{north_ballot}\n")
+  change_ballot(folder, "north")
   settle(edit site)
   expect site.save_failure is some(reason) and reason.contains("N1.txt")
   expect results_in(folder, "N2") == ["Result:  NOT PASSED (withdrawn)"]
@@ -368,7 +361,7 @@ test "a record loses its pass even if the history can't be saved" {
   var site = recorded(folder, north_result)
   folder.remove("wall.json")
   folder.make_folders("wall.json")
-  folder.save("ballots/north.csv", "{north_ballot}\n")
+  change_ballot(folder, "north")
   settle(edit site)
   expect site.save_failure is some(reason) and reason.contains("wall.json")
   expect results_in(folder, "N1") == ["Result:  NOT PASSED (withdrawn)"]
@@ -378,7 +371,7 @@ test "a record that couldn't be updated is tried again" {
   folder = make_warehouse()
   var site = recorded(folder, north_result)
   settle(edit site)
-  folder.save("ballots/north.csv", "{north_ballot}\n")
+  change_ballot(folder, "north")
   room = replace(edit Fs.free_bytes, 0)
   settle(edit site)
   expect site.save_failure is not none
@@ -454,7 +447,7 @@ test "the warehouse record loses its passes even if a record and the history can
     folder.make_folders(path)
   }
 
-  folder.save("ballots/north.csv", "{north_ballot}\n")
+  change_ballot(folder, "north")
   settle(edit site)
   expect folder.read_text("records/warehouse.csv").count("WITHDRAWN") == 2
 }
@@ -506,7 +499,7 @@ test "whatever is in the way, a record that staff can open keeps no lost pass wi
   var site = recorded(folder, north_result)
   site.save_manifest()
   match loss {
-    :ballot_changed => folder.save("ballots/north.csv", "{north_ballot}\n")
+    :ballot_changed => change_ballot(folder, "north")
     :ballot_removed => folder.remove("ballots/north.csv")
     :wrong_run => folder.save("results/N1.run2.csv", swapped_result())
     :ordered => {}

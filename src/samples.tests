@@ -3,6 +3,7 @@ import io
 import ./ballot
 import ./deck { Deck }
 import ./totals { Expected }
+import ./warehouse { Warehouse }
 import ./watch { Content, File, Files, Look, RunFile }
 
 pub const north_ballot = """
@@ -99,6 +100,26 @@ pub fn look_with(results: [(Str, Str)]) -> Look {
     runs: Map.of(results, ((id, text)) => (Text(id), [RunFile { run: 1, content: settled(text) }])),
   }
 }
+
+// A file counts only once two looks have agreed on it.
+pub fn settle(edit site: Warehouse) {
+  site.refresh()
+  site.refresh()
+}
+
+// The same ballot in other bytes, which is enough to withdraw a pass.
+pub fn revised(ballot_text: Str) -> Text { "{ballot_text}\n" }
+
+pub fn change_ballot(folder: io.Folder, name: Str) {
+  path = "ballots/{name}.csv"
+  folder.save(path, revised(folder.read_text(path)))
+}
+
+// The words of a screen or a record, with one space between them.
+pub fn flattened(text: Str) -> Text { text.words().list().join(" ") }
+
+// The same without the panels' sides, so that a sentence that wraps is whole again.
+pub fn unboxed(screen: Str) -> Text { flattened(screen.replace("│", " ")) }
 
 // Every name in the folder, with its contents if it's a file.
 pub fn snapshot(folder: io.Folder) -> List<(Text, Text?)> {

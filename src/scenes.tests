@@ -46,7 +46,7 @@ test "a change just before the wall stops withdraws the pass for good" with scen
     first.type_text("s")
     expect comes_to_show(first, "Saved records/N1.txt.")
 
-    write_file("warehouse/ballots/north.csv", "{samples.north_ballot}\n")
+    write_file("warehouse/ballots/north.csv", samples.revised(samples.north_ballot))
     if each(true, false) { expect comes_to_show(first, "READING") }
     if each(true, false) {
       first.type_text("q")
@@ -76,7 +76,7 @@ test "whatever fails during a withdrawal, no pass survives it and no finding is 
     first.type_text("swq")
     expect first.wait_for_exit(1s) == 0
 
-    write_file("warehouse/ballots/north.csv", "{samples.north_ballot}\n")
+    write_file("warehouse/ballots/north.csv", samples.revised(samples.north_ballot))
     simulate(() => {
       interrupted = start_wall()
       wait(500ms)

@@ -1,7 +1,7 @@
 // A Session runs the view with no terminal.
 import io
 import system { FakeDisk }
-import ./samples { make_warehouse, north_result, swapped_result }
+import ./samples { flattened, make_warehouse, north_result, settle, swapped_result, unboxed }
 
 with Fs, Disk, FileInfo, FileControl = FakeDisk.new()
 
@@ -42,8 +42,7 @@ fn Rig.paints(edit self) -> List<Text> {
 
 fn Rig.write(edit self, path: Str, text: Str) -> Text {
   @folder.save(path, text)
-  @site.refresh()
-  @site.refresh()
+  settle(edit @site)
   @press("")
 }
 
@@ -51,8 +50,7 @@ test "the wall has a tile for each scanner, and counts them" {
   var rig = Rig.new()
   shown = rig.press("")
   expect shown.contains("1 of 3 passed") and shown.contains("1 mismatch  1 not run")
-  expect shown.lines()[3].replace("│", " ").words().list()
-    == ["PASSED", "!", "MISMATCH", "NOT", "RUN"]
+  expect unboxed(shown.lines()[3]) == "PASSED ! MISMATCH NOT RUN"
   expect rig.write("results/N2.run2.csv", north_result).contains("2 of 3 passed")
 }
 
@@ -95,7 +93,7 @@ test "the totals that are shown as reported are those of the run that counts" {
   var rig = Rig.new((80, 50))
   _ = rig.write("results/N2.run3.csv", swapped_result())
   _ = rig.write("results/N2.run2.csv", north_result)
-  expect rig.press("n\r").words().list().join(" ").contains("Mayor: Ada 2 1 WRONG")
+  expect flattened(rig.press("n\r")).contains("Mayor: Ada 2 1 WRONG")
 }
 
 test "the screen says why a scanner has no pass" {
@@ -163,7 +161,7 @@ test "a pass is given up only after y" {
 
 test "Enter shows every total beside the expected one, and Escape goes back" {
   var rig = Rig.new((80, 50))
-  shown = rig.press("n\r").words().list().join(" ")
+  shown = flattened(rig.press("n\r"))
   expect shown.contains("Result: NOT PASSED (mismatch)")
   expect shown.contains("Mayor: Ada 2 1 WRONG") and shown.contains("Council: Cy 2 2 │")
   expect shown.contains("Run 1: 2 totals are wrong.")
@@ -245,17 +243,17 @@ test "the details show no count that the scanner didn't report" {
   var rig = Rig.new((80, 50))
   _ = rig.press("\r")
   renamed = rig.write("results/N1.run2.csv", north_result.replace("Ed,0", "Eddy,0"))
-  expect renamed.words().list().join(" ").contains(each("Ed 0 - WRONG", "Eddy - 0 WRONG"))
+  expect flattened(renamed).contains(each("Ed 0 - WRONG", "Eddy - 0 WRONG"))
 
   garbled = rig.write("results/N1.run3.csv", "garbled")
-  expect garbled.words().list().join(" ").contains("Mayor: Ada 2 - │")
+  expect flattened(garbled).contains("Mayor: Ada 2 - │")
 }
 
 test "a run that has stopped counting isn't shown as the reported totals" {
   var rig = Rig.new((80, 50))
-  expect rig.press("\r").words().list().join(" ").contains("Mayor: Ada 2 2 │")
-  withdrawn = rig.write("ballots/north.csv", "{samples.north_ballot}\n")
-  expect withdrawn.words().list().join(" ").contains("Mayor: Ada 2 - │")
+  expect flattened(rig.press("\r")).contains("Mayor: Ada 2 2 │")
+  withdrawn = rig.write("ballots/north.csv", samples.revised(samples.north_ballot))
+  expect flattened(withdrawn).contains("Mayor: Ada 2 - │")
 }
 
 test "a finding stays in sight while its scanner is on hold" {
@@ -292,7 +290,7 @@ test "in a full panel, the list of wrong totals gives way to a note or a cause t
     .replace("Di,1", "Di,0")
     .replace("Council,(overvote),1", "Council,(overvote),2")
   for id in ids { _ = rig.write("results/{id}.run1.csv", fed) }
-  shown = rig.press("").replace("│", " ").words().list().join(" ")
+  shown = unboxed(rig.press(""))
   expect shown.contains("5 other scanners: Hall_B, Hall_C, Hall_D, Hall_E, Hall_F 0 on this deck")
   expect shown.contains("Check the stack and the ballot.")
   expect shown.contains("Sheet 1 was missed and sheet 3 was counted twice.")
@@ -311,24 +309,14 @@ test "a cause that names hundreds of sheets leaves room in the panel, and is who
   ids = ["A", "B", "C", "D", "E", "F"].map(letter => "Hall_{letter}")
   _ = rig.write("scanners.csv", "scanner,deck\n{ids.map(id => "{id},south\n").join("")}")
   for id in ids { _ = rig.write("results/{id}.run1.csv", reported) }
-  expect rig.press("")
-    .replace("│", " ")
-    .words()
-    .list()
-    .join(" ")
-    .contains(
-      each(
-        "Hall_E, Hall_F 0 on this deck",
-        "Mayor was misread on one of sheets 1, 2,",
-        "left blank - expected 0, got 1",
-      )
+  expect unboxed(rig.press("")).contains(
+    each(
+      "Hall_E, Hall_F 0 on this deck",
+      "Mayor was misread on one of sheets 1, 2,",
+      "left blank - expected 0, got 1",
     )
-  expect rig.press("\r")
-    .replace("│", " ")
-    .words()
-    .list()
-    .join(" ")
-    .contains("299, 300, as a blank instead of Ada.")
+  )
+  expect unboxed(rig.press("\r")).contains("299, 300, as a blank instead of Ada.")
 }
 
 test "a leaves a finding open that came while it was being pressed, and says so" {
@@ -404,8 +392,7 @@ test "a acknowledges just the findings that the tile had shown before the key wa
       rig.folder.save("results/T{at}.run{found[at]}.csv", swapped_result())
     }
 
-    rig.site.refresh()
-    rig.site.refresh()
+    settle(edit rig.site)
     first = rig.paint()
     rig.session.advance(1s)
     for move in spell.moves { rig.session.send_keys(move.key) }

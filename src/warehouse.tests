@@ -1,7 +1,9 @@
 import file_details
 import sim
 import system { FakeDisk }
-import ./samples { make_warehouse, north_ballot, north_result, swapped_result }
+import ./samples {
+  change_ballot, make_warehouse, north_ballot, north_result, settle, swapped_result,
+}
 import ./station { Status }
 
 with Fs, Disk, FileInfo, FileControl = FakeDisk.new()
@@ -21,11 +23,6 @@ fn saved_scanners(folder: io.Folder) -> Map<Text, Scanner> {
 
 fn Warehouse.status(self, id: Str) -> Status { @wall.stations[id].status() }
 
-fn Warehouse.settle(edit self) {
-  @refresh()
-  @refresh()
-}
-
 test "passes and findings outlive the wall, and even their result files" {
   folder = tested_warehouse()
   folder.remove("results/N2.run1.csv")
@@ -36,7 +33,7 @@ test "passes and findings outlive the wall, and even their result files" {
 
 test "a ballot that's changed while the wall is off withdraws the pass for good" {
   folder = tested_warehouse()
-  folder.save("ballots/north.csv", "{north_ballot}\n")
+  change_ballot(folder, "north")
   folder.save("results/N1.run2.csv", north_result)
   expect open("warehouse").status("N1") == :withdrawn
 
@@ -53,7 +50,7 @@ test "a save that fails is tried again" {
   folder.save("results/N2.run2.csv", north_result)
   room = Fs.free_bytes
   Fs.free_bytes = 0
-  site.settle()
+  settle(edit site)
   expect site.status("N2") == :passed and site.save_failure is not none
 
   Fs.free_bytes = room
@@ -99,8 +96,8 @@ test "a history reads back the same, even with the largest numbers and odd names
   var site = open("warehouse")
   expect site.status("N2") == :mismatch and site.wall.stations["N2"].scanner.last_run == largest
   expect site.acknowledge("S1", samples.all_entries) == 1 and site.order_run("N2")
-  folder.save("ballots/north.csv", "{north_ballot}\n")
-  site.settle()
+  change_ballot(folder, "north")
+  settle(edit site)
   expect site.wall.stations.all((id, station) => saved_scanners(folder)[id] == station.scanner)
 }
 
@@ -141,8 +138,8 @@ test "no pass is shown from a folder that has been replaced by a copy" {
   _ = tested_warehouse()
   var site = open("warehouse")
   io.rename("warehouse", "backup")
-  make_warehouse().save("ballots/north.csv", "{north_ballot}\n")
-  site.settle()
+  change_ballot(make_warehouse(), "north")
+  settle(edit site)
   expect site.status("N1") == :on_hold
 }
 
@@ -187,7 +184,7 @@ test "while its path leads elsewhere, the wall vouches for nothing, and then it 
 
   if stand_in is not :nothing { io.rename("warehouse", "stand-in") }
   io.rename("moved", "warehouse")
-  site.settle()
+  settle(edit site)
   expect site.status("N1") == :passed and site.save_failure is none
   expect saved_scanners(folder)["N2"] == site.wall.stations["N2"].scanner
 }
@@ -222,11 +219,11 @@ test "an order sets aside a result that hasn't been judged, whether or not the w
   folder.save("results/{id}.run{run}.csv", result)
   if each(false, true) { site.refresh() }
   expect site.order_run(id)
-  site.settle()
+  settle(edit site)
   expect site.status(id) == :ordered
 
   folder.save("results/{id}.run{run + 1}.csv", result)
-  site.settle()
+  settle(edit site)
   expect site.status(id) == :passed
 }
 
@@ -236,11 +233,11 @@ test "an order sets aside a result that's waiting for its ballot, even after an 
   if each(false, true) { expect site.order_run("N2") }
   folder.remove("ballots/north.csv")
   folder.save("results/N2.run2.csv", north_result)
-  site.settle()
+  settle(edit site)
   expect site.order_run("N2")
 
   folder.save("ballots/north.csv", north_ballot)
-  site.settle()
+  settle(edit site)
   expect site.status("N2") == :ordered
   _ = take site
   expect open("warehouse").status("N2") == :ordered
@@ -269,12 +266,12 @@ fn result_text(machine: Machine, is_correct: Bool) -> Text {
   if is_correct { correct } else { correct.replace("Mayor,(blank),", "Mayor,(blank),9") }
 }
 
-// Adds a blank line or takes it off, so a second change puts back the first ballot.
-fn change_ballot(folder: io.Folder, name: Str) {
+// A second change puts back the first ballot.
+fn toggle_ballot(folder: io.Folder, name: Str) {
   text = folder.read_text("ballots/{name}.csv")
   folder.save(
     "ballots/{name}.csv",
-    if text.ends_with("\n") { Text(text.trim()) } else { "{text}\n" },
+    if text.ends_with("\n") { Text(text.trim()) } else { samples.revised(text) },
   )
 }
 
@@ -288,7 +285,7 @@ fn take_step(edit site: Warehouse, folder: io.Folder, edit models: [Model], step
       if not is_correct { model.findings += 1 }
     }
     :change_ballot_of(machine) => {
-      change_ballot(folder, machine.ballot)
+      toggle_ballot(folder, machine.ballot)
       for other in Machine.all {
         edit model = models[Int(other)]
         if other.ballot == machine.ballot and model.last_result.take() is not none {
@@ -319,7 +316,7 @@ test "through any day, the wall and its records agree with a plain model" (day: 
     }
 
     take_step(edit site, folder, edit models, step)
-    site.settle()
+    settle(edit site)
     for machine in Machine.all {
       model = models[Int(machine)]
       has_passed = model.last_result == some(true)
@@ -339,7 +336,7 @@ test "results that there's no time for show READING, and are judged later, even 
   folder = tested_warehouse()
   var site = busy_wall()
   for id in ["N1", "N2", "S1"] { folder.save("results/{id}.run2.csv", swapped_result()) }
-  site.settle()
+  settle(edit site)
   expect site.statuses() == [:mismatch, :reading, :reading]
   if each(false, true) {
     _ = take site
@@ -359,9 +356,9 @@ test "a withdrawal doesn't wait for the results ahead of it" {
   var site = busy_wall()
   site.save_manifest()
   for run in 2..9 { folder.save("results/N1.run{run}.csv", swapped_result()) }
-  site.settle()
+  settle(edit site)
   change_ballot(folder, "south")
-  site.settle()
+  settle(edit site)
   expect site.statuses() == [:reading, :mismatch, :withdrawn]
   expect not folder.read_text("records/warehouse.csv").contains("PASSED")
 }
@@ -371,7 +368,7 @@ test "a wrong result that's waiting is judged even if its file is removed or ove
   var site = busy_wall()
   for run in 2..6 { folder.save("results/N1.run{run}.csv", swapped_result()) }
   folder.save("results/N2.run2.csv", swapped_result())
-  site.settle()
+  settle(edit site)
   if each(false, true) {
     folder.remove("results/N2.run2.csv")
   } else {
@@ -386,10 +383,10 @@ test "an order sets aside a waiting result whose file has gone" {
   folder = tested_warehouse()
   var site = busy_wall()
   for id in ["N1", "N2"] { folder.save("results/{id}.run2.csv", north_result) }
-  site.settle()
+  settle(edit site)
   folder.remove("results/N2.run2.csv")
   expect site.order_run("N2")
-  site.settle()
+  settle(edit site)
   expect site.status("N2") == :ordered
   expect site.wall.stations["N2"].scanner.history.last()?.event is some(:uncounted(2, _, :exact, _))
 }
@@ -437,7 +434,7 @@ test "however far behind the wall is, every result that settles gets one verdict
       if versions.last() != some(matches) { versions.push(matches) }
     }
 
-    site.settle()
+    settle(edit site)
     judged = site.verdicts()
     for (id, run), versions in wanted {
       if judged.get((id, run)) != some(versions) { expect site.status(id) == :reading }
@@ -506,10 +503,10 @@ test "a misnamed result keeps the scanner's other runs waiting, but not a withdr
 
   for deck in ["south", "north"] {
     folder.save("scanners.csv", "scanner,deck\nN1,{deck}")
-    site.settle()
+    settle(edit site)
   }
 
   folder.remove("results/N1.run02.csv")
-  site.settle()
+  settle(edit site)
   expect site.status("N1") == :withdrawn
 }
