@@ -2,134 +2,81 @@
 import file_details
 import io
 import system { FakeDisk }
-import extra/term_ui as ui
-import ./samples { change_ballot, settle }
+import ./demo/rig {
+  Demo, copy_demo, folder, manifest_with, mixed_right, quit, record, saved_manifest, sheet_4_missed,
+  start, start_fresh, unexplained, ward_1_right, ward_2_right,
+}
+import ./samples { settle }
 import ./station { Status }
-import ./view { Screen }
-import ./warehouse { Warehouse }
+import ./warehouse
 
 with Fs, Disk, FileInfo, FileControl = FakeDisk.new()
 
-const demo_files = embed "../demo/"
-const right: Str = embed "../demo/results/S-01.run1.csv"
-
-// Sheet 4 was missed.
-const wrong: Str = embed "../demo/results/S-02.run1.csv"
-
-const mixed_right: Str = embed "../demo/results/S-09.run1.csv"
-
-fn copy_demo() {
-  for name in ["ballots", "decks", "results"] { io.make_folders("demo/{name}") }
-  for (path, bytes) in demo_files { demo().save(path, bytes) }
-}
-
-fn demo() -> io.Folder { io.Folder.open_to_edit("demo") }
-
-fn start() -> Warehouse { warehouse.open("demo") }
-
-fn start_fresh() -> Warehouse {
-  copy_demo()
-  start()
-}
-
-fn quit(take site: Warehouse) { site.finish() }
-
-fn Warehouse.receive(edit self, name: Str, text: Str) {
-  demo().save("results/{name}.csv", text)
-  settle(edit self)
-}
-
-// The tile's status, and the number of open findings.
-fn Warehouse.tile(self, id: Str) -> (Status, Size) {
-  (@wall.stations[id].status(), @wall.stations[id].scanner.open_findings())
-}
-
-// Returns the text on the screen after these keys are typed, with this scanner selected.
-fn Warehouse.press(edit self, id: Str, keys: Str = "") -> Text {
-  var screen = Screen { selected: id }, session = ui.Session.new((120, 80), view.theme)
-  var shown = ""
-
-  // Staff see the screen for a moment first.
-  for typed in ["", "", "", keys] {
-    session.advance(1ms)
-    session.send_keys(typed)
-    shown = session
-      .render((edit provider) => with ui.View = edit provider { view.show(edit screen, edit self) })
-      .text()
-  }
-
-  shown
-}
-
-fn Warehouse.details(edit self, id: Str) -> Text { @press(id, "\r") }
-
-fn record(id: Str) -> Text { demo().read_text("records/{id}.txt") }
-
 test "a failed run can't hide behind a pass with a higher number" {
-  var site = start_fresh()
-  site.receive("S-05.run11", right)
-  site.save_record("S-05")
-  site.receive("S-05.run2", wrong)
-  expect site.tile("S-05") == (:ordered, 1)
+  var demo = start_fresh()
+  demo.receive("S-05.run11", ward_1_right)
+  demo.site.save_record("S-05")
+  demo.receive("S-05.run2", sheet_4_missed)
+  expect demo.tile("S-05") == (:ordered, 1)
   expect record("S-05").contains("Result:  NOT PASSED (run again)")
-  for text in [site.press("S-05"), record("S-05")] {
+  for text in [demo.press("S-05"), record("S-05")] {
     expect text.contains("Run 2 (doesn't count): 4 totals are wrong. The pass is lost.")
     expect text.contains("Possible cause: Sheet 4 was missed.")
     expect text.contains("Mayor: Ben Ruiz - expected 2, got 1")
   }
 
-  _ = site.press("S-05", "a")
-  quit(site)
-  site = start()
-  expect site.tile("S-05") == (:ordered, 0) and site.details("S-05").count("Run 2") == 1
-  expect site.press("S-05").contains(each("The pass is lost.", "Waiting for results/S-05.run12"))
+  _ = demo.press("S-05", "a")
+  quit(demo)
+  demo = start()
+  expect demo.tile("S-05") == (:ordered, 0) and demo.details("S-05").count("Run 2") == 1
+  expect demo.press("S-05").contains(each("The pass is lost.", "Waiting for results/S-05.run12"))
 
-  site.receive("S-05.run3", right)
-  expect site.tile("S-05") == (:ordered, 0)
-  site.receive("S-05.run12", right)
-  expect site.tile("S-05") == (:passed, 0)
+  demo.receive("S-05.run3", ward_1_right)
+  expect demo.tile("S-05") == (:ordered, 0)
+  demo.receive("S-05.run12", ward_1_right)
+  expect demo.tile("S-05") == (:passed, 0)
 }
 
 test "a matching run with a lower number only goes into the history" {
-  var site = start_fresh()
-  site.receive("S-05.run11", right)
-  site.receive("S-05.run2", right)
-  expect site.tile("S-05") == (:passed, 0)
-  expect site.press("S-05").contains("Run 11: every total matches.")
-  expect site.details("S-05").contains("Run 2 (doesn't count): every total matches.")
+  var demo = start_fresh()
+  demo.receive("S-05.run11", ward_1_right)
+  demo.receive("S-05.run2", ward_1_right)
+  expect demo.tile("S-05") == (:passed, 0)
+  expect demo.press("S-05").contains("Run 11: every total matches.")
+  expect demo.details("S-05").contains("Run 2 (doesn't count): every total matches.")
 }
 
 test "a wrong result that overwrites an older run takes the pass" {
-  var site = start_fresh()
-  site.receive("S-01.run2", right)
-  site.receive("S-01.run1", wrong)
-  expect site.tile("S-01") == (:ordered, 1)
-  expect site.press("S-01").contains("Waiting for results/S-01.run3.csv.")
-  expect site.details("S-01").contains("Run 1: every total matches.")
-  expect site.details("S-01").contains("Run 1 (doesn't count): 4 totals are wrong.")
+  var demo = start_fresh()
+  demo.receive("S-01.run2", ward_1_right)
+  demo.receive("S-01.run1", sheet_4_missed)
+  expect demo.tile("S-01") == (:ordered, 1)
+  expect demo.press("S-01").contains("Waiting for results/S-01.run3.csv.")
+  expect demo.details("S-01").contains("Run 1: every total matches.")
+  expect demo.details("S-01").contains("Run 1 (doesn't count): 4 totals are wrong.")
 }
 
 test "files that are found together are judged in order of number" {
   quit(start_fresh())
-  demo().save("results/S-01.run1.csv", wrong)
-  demo().save("results/S-01.run2.csv", right)
-  var site = start()
-  expect site.tile("S-01") == (:passed, 1)
-  expect site.press("S-01").contains("Run 2: every total matches.")
-  expect site.press("S-01").contains("Earlier: Run 1: 4 totals are wrong.")
+  folder().save("results/S-01.run1.csv", sheet_4_missed)
+  folder().save("results/S-01.run2.csv", ward_1_right)
+  var demo = start()
+  expect demo.tile("S-01") == (:passed, 1)
+  expect demo.press("S-01").contains("Run 2: every total matches.")
+  expect demo.press("S-01").contains("Earlier: Run 1: 4 totals are wrong.")
 }
 
 test "a wrong run gives a finding even if an order sets it aside first" {
-  var site = start_fresh()
-  demo().save("results/S-01.run2.csv", wrong)
-  _ = site.press("S-01", "ry")
-  settle(edit site)
-  expect site.tile("S-01") == (:ordered, 1)
-  expect site.press("S-01").contains("Run 2 (doesn't count): 4 totals are wrong.")
-  expect site.press("S-01").contains("Waiting for results/S-01.run3.csv.")
+  var demo = start_fresh()
+  folder().save("results/S-01.run2.csv", sheet_4_missed)
+  _ = demo.press("S-01", "ry")
+  settle(edit demo.site)
+  expect demo.tile("S-01") == (:ordered, 1)
+  expect demo.press("S-01").contains("Run 2 (doesn't count): 4 totals are wrong.")
+  expect demo.press("S-01").contains("Waiting for results/S-01.run3.csv.")
 
-  site.receive("S-01.run3", right)
-  expect site.tile("S-01") == (:passed, 1)
+  demo.receive("S-01.run3", ward_1_right)
+  expect demo.tile("S-01") == (:passed, 1)
 }
 
 // This was saved by a wall that didn't yet judge the runs that don't count.
@@ -144,36 +91,30 @@ const earlier_history = """
 
 test "an older wall.json opens, and the files that it lacks are judged" {
   copy_demo()
-  demo().save("wall.json", earlier_history)
-  demo().save("results/S-05.run11.csv", right)
+  folder().save("wall.json", earlier_history)
+  folder().save("results/S-05.run11.csv", ward_1_right)
   expect start().tile("S-05") == (:passed, 0)
 
-  demo().save("wall.json", earlier_history)
-  demo().save("results/S-05.run2.csv", wrong)
-  var site = start()
-  expect site.tile("S-05") == (:ordered, 1) and site.details("S-05").count("Run 11") == 1
+  folder().save("wall.json", earlier_history)
+  folder().save("results/S-05.run2.csv", sheet_4_missed)
+  var demo = start()
+  expect demo.tile("S-05") == (:ordered, 1) and demo.details("S-05").count("Run 11") == 1
 }
 
 test "removing wall.json doesn't bring back a withdrawn pass" {
-  var site = start_fresh()
-  site.save_record("S-01")
-  change_ballot(demo(), "ward-1")
-  quit(site)
+  var demo = start_fresh()
+  demo.site.save_record("S-01")
+  samples.change_ballot(folder(), "ward-1")
+  quit(demo)
   withdrawn = record("S-01")
-  demo().remove("wall.json")
+  folder().remove("wall.json")
   expect start() fails warehouse.Refusal.missing_history
   expect record("S-01") == withdrawn and withdrawn.contains("NOT PASSED (withdrawn)")
-  expect not demo().exists("wall.json")
+  expect not folder().exists("wall.json")
 
   for name in ["records", "results"] { io.rename("demo/{name}", "old-{name}") }
-  expect start().wall.stations.map((_, station) => station.status())
+  expect start().site.wall.stations.map((_, station) => station.status())
     == List.filled(10, Status.untested)
-}
-
-fn Warehouse.causes(edit self, id: Str) -> List<Text> {
-  @press(id)
-    .lines()
-    .filter_map(line => Text((try line.cut_text("Possible cause: ").1).replace("│", "").trim()))
 }
 
 test "a swap on one ballot of a mixed deck is named with that ballot" {
@@ -191,16 +132,16 @@ test "a swap on one ballot of a mixed deck is named with that ballot" {
     ),
   )
 
-  var site = start_fresh()
-  site.receive("S-10.run1", reported)
-  expect site.tile("S-10") == (:mismatch, 1) and site.causes("S-10") == causes
+  var demo = start_fresh()
+  demo.receive("S-10.run1", reported)
+  expect demo.tile("S-10") == (:mismatch, 1) and demo.causes("S-10") == causes
 }
 
 // Yes and No then tie on ward-2.
-fn start_with_sheet_11_blank() -> Warehouse {
+fn start_with_sheet_11_blank() -> Demo {
   copy_demo()
-  stack = demo().read_text("decks/early-voting.csv")
-  demo().save(
+  stack = folder().read_text("decks/early-voting.csv")
+  folder().save(
     "decks/early-voting.csv",
     stack.replace("11,ward-2,Ada Okafor,,No", "11,ward-2,Ada Okafor,,"),
   )
@@ -215,28 +156,28 @@ fn levy_result(yes: Int, no: Int) -> Text {
 }
 
 test "every swap that fits is named, including the one on all ballots" {
-  var site = start_with_sheet_11_blank()
-  site.receive("S-10.run1", levy_result(3, 5))
-  expect site.tile("S-10") == (:mismatch, 1)
-  expect site.causes("S-10") == [
+  var demo = start_with_sheet_11_blank()
+  demo.receive("S-10.run1", levy_result(3, 5))
+  expect demo.tile("S-10") == (:mismatch, 1)
+  expect demo.causes("S-10") == [
     "Yes and No are swapped in Library levy on all ballots.",
     "Yes and No are swapped in Library levy on ballot ward-1 alone.",
   ]
 }
 
 test "a tie on one ballot is warned about beside one in the whole deck, and doesn't stop a pass" {
-  var site = start_with_sheet_11_blank()
+  var demo = start_with_sheet_11_blank()
   warnings: List<Text> = [
     "A swap wouldn't show in Mayor: Ada Okafor, Ben Ruiz each expect 4.",
     "A swap wouldn't show in Library levy on ballot ward-2 alone: Yes, No each expect 1.",
   ]
 
-  details = site.details("S-10")
+  details = demo.details("S-10")
   expect warnings.all(line => details.contains(line)) and details.count("A swap wouldn't") == 2
 
-  site.receive("S-10.run1", levy_result(5, 3))
-  expect site.tile("S-10") == (:passed, 0)
-    and warnings.all(line => site.press("S-10").contains(line))
+  demo.receive("S-10.run1", levy_result(5, 3))
+  expect demo.tile("S-10") == (:passed, 0)
+    and warnings.all(line => demo.press("S-10").contains(line))
 }
 
 // A copy of `result` in which these rows have other counts.
@@ -251,10 +192,10 @@ fn changed(result: Str, rows: [Str]) -> Text {
 // The causes that a fresh wall gives if S-05 reports S-01's totals with these changes.
 fn causes_for(rows: [Str]) -> List<Text> {
   io.remove_tree("demo")
-  var site = start_fresh()
-  site.receive("S-05.run1", changed(right, rows))
-  expect site.tile("S-05") == (:mismatch, 1)
-  site.causes("S-05")
+  var demo = start_fresh()
+  demo.receive("S-05.run1", changed(ward_1_right, rows))
+  expect demo.tile("S-05") == (:mismatch, 1)
+  demo.causes("S-05")
 }
 
 test "a contest that was misread on one sheet is named, after any swap" {
@@ -269,11 +210,11 @@ test "a contest that was misread on one sheet is named, after any swap" {
 }
 
 test "the demo's own mismatches have just the causes that they always had" {
-  var site = start_fresh()
-  expect site.causes("S-02") == ["Sheet 4 was missed."]
-  expect site.causes("S-07") == ["Cora Lind and Ada Okafor are swapped in Mayor."]
-  expect site.causes("S-08") == ["One of sheets 1, 2 was counted twice."]
-  expect site.causes("S-04") == [] and site.press("S-04").contains("No simple explanation")
+  var demo = start_fresh()
+  expect demo.causes("S-02") == ["Sheet 4 was missed."]
+  expect demo.causes("S-07") == ["Cora Lind and Ada Okafor are swapped in Mayor."]
+  expect demo.causes("S-08") == ["One of sheets 1, 2 was counted twice."]
+  expect demo.causes("S-04") == [] and demo.press("S-04").contains("No simple explanation")
 }
 
 test "an oval that's never or always read is named" {
@@ -299,18 +240,18 @@ test "an oval that's never or always read is named" {
 }
 
 test "in a mixed deck, an oval is named with the ballots on which it's never read" {
-  var site = start_fresh()
-  site.receive("S-10.run1", changed(mixed_right, ["Mayor,Ben Ruiz,2", "Mayor,(blank),4"]))
-  expect site.tile("S-10") == (:mismatch, 1)
-  expect site.causes("S-10") == ["In Mayor, Ben Ruiz is never read on ballot ward-2 alone."]
+  var demo = start_fresh()
+  demo.receive("S-10.run1", changed(mixed_right, ["Mayor,Ben Ruiz,2", "Mayor,(blank),4"]))
+  expect demo.tile("S-10") == (:mismatch, 1)
+  expect demo.causes("S-10") == ["In Mayor, Ben Ruiz is never read on ballot ward-2 alone."]
 
-  site.receive("S-10.run2", changed(mixed_right, [
+  demo.receive("S-10.run2", changed(mixed_right, [
     "Mayor,Ada Okafor,5",
     "Mayor,Ben Ruiz,0",
     "Mayor,(blank),6",
     "Mayor,(overvote),1",
   ]))
-  expect site.causes("S-10") == ["In Mayor, Ben Ruiz is never read on all ballots."]
+  expect demo.causes("S-10") == ["In Mayor, Ben Ruiz is never read on all ballots."]
 }
 
 test "every vote-for that the contest could have been counted with is named" {
@@ -325,56 +266,56 @@ test "every vote-for that the contest could have been counted with is named" {
     == ["Mayor was counted as vote-for 2 or 3."]
 }
 
-const ward_2_right: Str = embed "../demo/results/S-06.run1.csv"
-
 test "another deck explains a mismatch, and the verdict outlasts that deck" {
-  var site = start_fresh()
-  site.receive("S-05.run1", ward_2_right)
-  site.save_record("S-05")
+  var demo = start_fresh()
+  demo.receive("S-05.run1", ward_2_right)
+  demo.site.save_record("S-05")
   saved = record("S-05")
   cause = "These are the totals of deck ward-2."
-  expect site.tile("S-05") == (:mismatch, 1) and site.causes("S-05") == [cause]
+  expect demo.tile("S-05") == (:mismatch, 1) and demo.causes("S-05") == [cause]
 
-  change_ballot(demo(), "ward-2")
-  settle(edit site)
-  demo().remove("decks/ward-2.csv")
-  settle(edit site)
+  demo.change_ballot("ward-2")
+  folder().remove("decks/ward-2.csv")
+  settle(edit demo.site)
   if each(false, true) {
-    quit(site)
-    site = start()
+    quit(demo)
+    demo = start()
   }
 
-  expect site.tile("S-05") == (:mismatch, 1) and site.causes("S-05") == [cause]
+  expect demo.tile("S-05") == (:mismatch, 1) and demo.causes("S-05") == [cause]
   expect record("S-05") == saved and saved.contains(cause)
-  expect site.tile("S-01") == (:passed, 0)
+  expect demo.tile("S-01") == (:passed, 0)
 
-  site.receive("S-05.run2", ward_2_right)
-  expect site.tile("S-05") == (:mismatch, 2) and site.causes("S-05") == []
+  demo.receive("S-05.run2", ward_2_right)
+  expect demo.tile("S-05") == (:mismatch, 2) and demo.causes("S-05") == []
 }
 
 test "a run that doesn't count gets the same explanations" {
   (reported, cause) = each(
     (Text(ward_2_right), "These are the totals of deck ward-2."),
-    (changed(right, ["Council,Eli Novak,2"]), "Council was misread on one of sheets 1, 3, 5"),
+    (
+      changed(ward_1_right, ["Council,Eli Novak,2"]),
+      "Council was misread on one of sheets 1, 3, 5",
+    ),
   )
 
-  var site = start_fresh()
-  site.receive("S-05.run2", right)
-  site.receive("S-05.run1", reported)
-  expect site.press("S-05").contains(each("Run 1 (doesn't count)", cause))
+  var demo = start_fresh()
+  demo.receive("S-05.run2", ward_1_right)
+  demo.receive("S-05.run1", reported)
+  expect demo.press("S-05").contains(each("Run 1 (doesn't count)", cause))
 }
 
 test "two feeding slips are named, earliest sheets first" {
-  var site = start_fresh()
-  site.receive("S-06.run2", changed(ward_2_right, [
+  var demo = start_fresh()
+  demo.receive("S-06.run2", changed(ward_2_right, [
     ",(sheets),6",
     "Mayor,Ben Ruiz,1",
     "Mayor,Cora Lind,2",
     "Library levy,Yes,1",
     "Library levy,No,3",
   ]))
-  expect site.tile("S-06") == (:mismatch, 1) and not site.press("S-06").contains("slips fit")
-  expect site.causes("S-06")
+  expect demo.tile("S-06") == (:mismatch, 1) and not demo.press("S-06").contains("slips fit")
+  expect demo.causes("S-06")
     == ["Sheet 5 and one of sheets 1, 2 were missed.", "Sheets 3 and 4 were missed."]
 }
 
@@ -406,10 +347,10 @@ test "after five pairs of slips, the screen and the record say how many more the
   }
 
   copy_demo()
-  demo().save("decks/ward-1.csv", stack)
-  var site = start()
+  folder().save("decks/ward-1.csv", stack)
+  var demo = start()
   rows = ["Dev Shah", "Eli Novak", "Fay Chen"].map(name => "Council,{name},{stack.count(name)}")
-  site.receive(
+  demo.receive(
     "S-05.run1",
     """
       contest,choice,count
@@ -429,12 +370,12 @@ test "after five pairs of slips, the screen and the record say how many more the
       """,
   )
 
-  site.save_record("S-05")
-  quit(site)
-  site = start()
-  expect site.causes("S-05")
+  demo.site.save_record("S-05")
+  quit(demo)
+  demo = start()
+  expect demo.causes("S-05")
     == [0, 1, 2, 3, 4].map(at => "Sheet b{at} was missed and sheet a{at} was counted twice.")
-  for text in [site.press("S-05"), record("S-05")] {
+  for text in [demo.press("S-05"), record("S-05")] {
     expect if more is some(words) {
       text.contains("Two feeding slips fit in {words}")
     } else {
@@ -456,18 +397,16 @@ const unexplained_history = """
   """
 
 test "the verdicts in an older wall.json aren't explained again" {
-  reported = right.replace("Eli Novak,3", "Eli Novak,2")
+  reported = ward_1_right.replace("Eli Novak,3", "Eli Novak,2")
   copy_demo()
-  demo().save("wall.json", unexplained_history)
-  demo().save("results/S-05.run1.csv", reported)
-  var site = start()
-  expect site.tile("S-05") == (:mismatch, 1) and site.causes("S-05") == []
+  folder().save("wall.json", unexplained_history)
+  folder().save("results/S-05.run1.csv", reported)
+  var demo = start()
+  expect demo.tile("S-05") == (:mismatch, 1) and demo.causes("S-05") == []
 
-  site.receive("S-05.run2", reported)
-  expect site.causes("S-05").size == 1 and site.details("S-05").count("No simple explanation") == 1
+  demo.receive("S-05.run2", reported)
+  expect demo.causes("S-05").size == 1 and demo.details("S-05").count("No simple explanation") == 1
 }
-
-const unexplained: Str = embed "../demo/results/S-04.run1.csv"
 
 fn reversed_rows(result: Str) -> Text {
   lines = result.lines()
@@ -475,126 +414,95 @@ fn reversed_rows(result: Str) -> Text {
 }
 
 // The lines of the note about the same mistake.
-fn Warehouse.note(edit self, id: Str) -> List<Text> {
+fn Demo.note(edit self, id: Str) -> List<Text> {
   @press(id)
     .lines()
     .filter(line => line.contains("the same totals") or line.contains("on this deck"))
-    .map(line => Text(line.replace("│", "").trim()))
+    .map(line => samples.unboxed(line))
 }
 
 test "scanners with the same mistake name each other, for as long as their tiles show it" {
-  var site = start_fresh()
-  site.save_record("S-04")
+  var demo = start_fresh()
+  demo.site.save_record("S-04")
   saved = record("S-04")
-  site.receive("S-05.run1", reversed_rows(unexplained))
+  demo.receive("S-05.run1", reversed_rows(unexplained))
   for keys in ["", "a"] {
-    _ = site.press("S-05", keys)
+    _ = demo.press("S-05", keys)
     for (id, other) in [("S-04", "S-05"), ("S-05", "S-04")] {
-      expect site.note(id) == [
+      expect demo.note(id) == [
         "Run 1 has the same totals as 1 other scanner: {other}",
         "2 on this deck have passed. Check the stack and the ballot.",
       ]
     }
   }
 
-  expect site.press("S-04").cut_text("Check the stack").1 is some(below)
+  expect demo.press("S-04").cut_text("Check the stack").1 is some(below)
     and below.contains("Yes - expected 4")
-  expect site.note("S-02") == [] and site.tile("S-04") == (:mismatch, 1)
-  expect record("S-04") == saved and not site.details("S-04").contains("same totals")
+  expect demo.note("S-02") == [] and demo.tile("S-04") == (:mismatch, 1)
+  expect record("S-04") == saved and not demo.details("S-04").contains("same totals")
 
-  _ = site.press("S-05", "r")
-  expect site.note("S-04") == [] and site.note("S-05") == []
+  _ = demo.press("S-05", "r")
+  expect demo.note("S-04") == [] and demo.note("S-05") == []
 }
 
 test "the note counts all the others, and names the first five on the roster" {
-  var site = start_fresh()
+  var demo = start_fresh()
   ids = ["G", "F", "E", "D", "C", "B", "A"]
-  demo()
+  folder()
     .save("scanners.csv", "scanner,deck\nS-01,ward-1\n{ids.map(id => "{id},ward-1\n").join("")}")
-  for id in ids.reversed() { site.receive("{id}.run1", unexplained) }
-  expect site.note("F") == [
+  for id in ids.reversed() { demo.receive("{id}.run1", unexplained) }
+  expect demo.note("F") == [
     "Run 1 has the same totals as 6 other scanners: G, E, D, C, B, …",
     "1 on this deck has passed. Check the stack and the ballot.",
   ]
 }
 
 test "the note is about the run that counts, even under a finding for one that doesn't" {
-  var site = start_fresh()
-  site.receive("S-05.run2", unexplained)
-  site.receive("S-05.run1", wrong)
-  expect site.press("S-05").contains("Run 1 (doesn't count)") and site.note("S-02") == []
-  expect site.note("S-05")[0] == "Run 2 has the same totals as 1 other scanner: S-04"
-}
-
-const first_manifest = """
-  scanner,deck,status,run,findings
-  S-01,ward-1,PASSED,1,0
-  S-02,ward-1,MISMATCH,1,1
-  S-03,ward-1,PASSED,1,0
-  S-04,ward-1,MISMATCH,1,1
-  S-05,ward-1,NOT RUN,,0
-  S-06,ward-2,PASSED,1,0
-  S-07,ward-2,MISMATCH,1,1
-  S-08,ward-2,MISMATCH,1,1
-  S-09,early-voting,PASSED,1,0
-  S-10,early-voting,NOT RUN,,0
-  """
-
-fn saved_manifest() -> Text { demo().read_text("records/warehouse.csv") }
-
-// The first manifest, with these rows in place of their scanners' first ones.
-fn manifest_with(rows: [Str]) -> Text {
-  var text = ""
-  for first in first_manifest.lines() {
-    text.add("{rows.first_where(row => row.cut(',').0 == first.cut(',').0) else first}\n")
-  }
-
-  text
+  var demo = start_fresh()
+  demo.receive("S-05.run2", unexplained)
+  demo.receive("S-05.run1", sheet_4_missed)
+  expect demo.press("S-05").contains("Run 1 (doesn't count)") and demo.note("S-02") == []
+  expect demo.note("S-05")[0] == "Run 2 has the same totals as 1 other scanner: S-04"
 }
 
 test "w saves one record for the whole warehouse, and nothing else" {
-  var site = start_fresh()
-  settle(edit site)
-  expect not demo().exists("records/warehouse.csv")
+  var demo = start_fresh()
+  settle(edit demo.site)
+  expect not folder().exists("records/warehouse.csv")
 
-  history = demo().read("wall.json")
-  expect site.press("S-01", "w").contains("Saved records/warehouse.csv: 4 of 10 passed.")
-  settle(edit site)
-  expect saved_manifest() == "{first_manifest}\n"
-  expect not site.press("S-01").contains("R│") and demo().read("wall.json") == history
-  expect demo().list_names("records") == ["warehouse.csv"]
+  history = folder().read("wall.json")
+  expect demo.press("S-01", "w").contains("Saved records/warehouse.csv: 4 of 10 passed.")
+  settle(edit demo.site)
+  expect saved_manifest() == manifest_with([])
+  expect not demo.press("S-01").contains("R│") and folder().read("wall.json") == history
+  expect folder().list_names("records") == ["warehouse.csv"]
 }
 
 test "w replaces the warehouse record, from the details too" {
-  var site = start_fresh()
-  _ = site.press("S-01", "w")
-  site.receive("S-05.run1", right)
-  shown = site.press("S-02", "\rw")
+  var demo = start_fresh()
+  _ = demo.press("S-01", "w")
+  demo.receive("S-05.run1", ward_1_right)
+  shown = demo.press("S-02", "\rw")
   expect shown.contains("Scanner: S-02") and shown.contains("warehouse.csv: 5 of 10 passed.")
   expect saved_manifest() == manifest_with(["S-05,ward-1,PASSED,1,0"])
 }
 
 test "the warehouse record has the run that counts, and the findings that are open" {
-  var site = start_fresh()
-  _ = site.press("S-02", "a")
-  _ = site.press("S-04", "r")
-  site.receive("S-05.run1", "hello\n")
+  var demo = start_fresh()
+  _ = demo.press("S-02", "a")
+  _ = demo.press("S-04", "r")
+  demo.receive("S-05.run1", "hello\n")
   for run in [3, 2] {
-    site.receive("S-07.run{run}", demo().read_text("results/S-06.run1.csv"))
+    demo.receive("S-07.run{run}", folder().read_text("results/S-06.run1.csv"))
   }
 
-  _ = site.press("S-01", "w")
+  _ = demo.press("S-01", "w")
   expect saved_manifest() == manifest_with([
     "S-02,ward-1,MISMATCH,1,0",
     "S-04,ward-1,RUN AGAIN,,1",
     "S-05,ward-1,BAD FILE,1,1",
     "S-07,ward-2,PASSED,3,1",
   ])
-}
-
-fn Warehouse.change_ward_2(edit self) {
-  change_ballot(demo(), "ward-2")
-  settle(edit self)
 }
 
 const rows_after_change: [Str; 4] = [
@@ -605,20 +513,19 @@ const rows_after_change: [Str; 4] = [
 ]
 
 test "the warehouse record has no run that a change has set aside" {
-  var site = start_fresh()
-  site.change_ward_2()
-  expect site.press("S-01", "w").contains("warehouse.csv: 2 of 10 passed.")
+  var demo = start_fresh()
+  demo.change_ballot("ward-2")
+  expect demo.press("S-01", "w").contains("warehouse.csv: 2 of 10 passed.")
   expect saved_manifest() == manifest_with(rows_after_change)
 }
 
 test "the warehouse record follows the roster, and leaves a scanner named warehouse alone" {
-  var site = start_fresh()
-  demo().save("scanners.csv", "scanner,deck\nS-06,ward-2\nS-02,ward-1\nwarehouse,ward-1\n")
-  settle(edit site)
-  _ = site.press("warehouse", "s")
+  var demo = start_fresh()
+  demo.write("scanners.csv", "scanner,deck\nS-06,ward-2\nS-02,ward-1\nwarehouse,ward-1\n")
+  _ = demo.press("warehouse", "s")
   own = record("warehouse")
-  expect site.press("warehouse", "w").contains("warehouse.csv: 1 of 3 passed.")
-  settle(edit site)
+  expect demo.press("warehouse", "w").contains("warehouse.csv: 1 of 3 passed.")
+  settle(edit demo.site)
   expect record("warehouse") == own
     and saved_manifest().lines() == [
       "scanner,deck,status,run,findings",
@@ -629,65 +536,65 @@ test "the warehouse record follows the roster, and leaves a scanner named wareho
 }
 
 test "if the warehouse record can't be written, the wall says so and carries on" {
-  var site = start_fresh()
-  demo().make_folders("records/warehouse.csv")
-  expect site.press("S-01", "w").contains("The warehouse record was NOT saved")
-  site.receive("S-05.run1", right)
-  expect site.tile("S-05") == (:passed, 0) and site.save_failure is none
+  var demo = start_fresh()
+  folder().make_folders("records/warehouse.csv")
+  expect demo.press("S-01", "w").contains("The warehouse record was NOT saved")
+  demo.receive("S-05.run1", ward_1_right)
+  expect demo.tile("S-05") == (:passed, 0) and demo.site.save_failure is none
 
-  demo().remove("records/warehouse.csv")
-  _ = site.press("S-01", "w")
+  folder().remove("records/warehouse.csv")
+  _ = demo.press("S-01", "w")
   expect saved_manifest() == manifest_with(["S-05,ward-1,PASSED,1,0"])
 }
 
 test "the warehouse record loses a pass when the scanner does, without another w" {
-  var site = start_fresh()
-  _ = site.press("S-01", "w")
+  var demo = start_fresh()
+  _ = demo.press("S-01", "w")
   if each(false, true) {
-    quit(site)
-    site = start()
+    quit(demo)
+    demo = start()
   }
 
-  site.change_ward_2()
+  demo.change_ballot("ward-2")
   expect saved_manifest() == manifest_with(rows_after_change)
 }
 
 test "losing wall.json can't turn the warehouse record's withdrawals back into passes" {
-  var site = start_fresh()
-  site.change_ward_2()
-  _ = site.press("S-01", "w")
-  quit(site)
-  demo().remove("wall.json")
+  var demo = start_fresh()
+  demo.change_ballot("ward-2")
+  _ = demo.press("S-01", "w")
+  quit(demo)
+  folder().remove("wall.json")
   expect start() fails warehouse.Refusal.missing_history
   expect saved_manifest() == manifest_with(rows_after_change)
 }
 
 test "an older wall.json can't undo an order that's in a record" {
-  var site = start_fresh()
-  _ = site.press("S-03", "s")
-  earlier = demo().read("wall.json")
-  _ = site.press("S-03", "ry")
-  quit(site)
-  later = demo().read("wall.json")
-  demo().save("wall.json", earlier)
-  before = samples.snapshot(demo())
+  var demo = start_fresh()
+  _ = demo.press("S-03", "s")
+  earlier = folder().read("wall.json")
+  _ = demo.press("S-03", "ry")
+  quit(demo)
+  later = folder().read("wall.json")
+  folder().save("wall.json", earlier)
+  before = samples.snapshot(folder())
   expect start() fails warehouse.Refusal.old_history(["S-03"])
-  expect samples.snapshot(demo()) == before
+  expect samples.snapshot(folder()) == before
 
-  demo().save("wall.json", later)
+  folder().save("wall.json", later)
   expect start().tile("S-03") == (:ordered, 0)
 
-  demo().save("wall.json", earlier)
+  folder().save("wall.json", earlier)
   io.rename("demo/records/S-03.txt", "S-03.txt")
   expect start().tile("S-03") == (:passed, 0)
 }
 
 test "a line that staff add to a record isn't an entry in its history" {
-  var site = start_fresh()
-  _ = site.press("S-03", "s")
-  quit(site)
-  demo().save("records/S-03.txt", "{record("S-03")}Seen at the dock\n")
-  change_ballot(demo(), "ward-1")
+  var demo = start_fresh()
+  _ = demo.press("S-03", "s")
+  quit(demo)
+  folder().save("records/S-03.txt", "{record("S-03")}Seen at the dock\n")
+  samples.change_ballot(folder(), "ward-1")
   expect start().tile("S-03") == (:withdrawn, 1)
   expect not record("S-03").contains("dock")
   expect record("S-03")
@@ -695,85 +602,82 @@ test "a line that staff add to a record isn't an entry in its history" {
 }
 
 test "a warehouse record that's a link is reported and left alone, and counts as a record" {
-  var site = start_fresh()
-  _ = site.press("S-01", "w")
+  var demo = start_fresh()
+  _ = demo.press("S-01", "w")
   io.rename("demo/records/warehouse.csv", "share.csv")
   file_details.make_symlink("../../share.csv", "demo/records/warehouse.csv")
-  change_ballot(demo(), "ward-1")
-  settle(edit site)
-  expect site.press("S-01").contains("Not saved: records/warehouse.csv")
-  expect site.press("S-01", "w").contains("The warehouse record was NOT saved")
-  site.finish()
-  expect site.save_failure is not none
-  expect demo().stat("records/warehouse.csv")?.kind == some(:link)
-  expect io.read_text("share.csv") == "{first_manifest}\n"
+  demo.change_ballot("ward-1")
+  expect demo.press("S-01").contains("Not saved: records/warehouse.csv")
+  expect demo.press("S-01", "w").contains("The warehouse record was NOT saved")
+  demo.site.finish()
+  expect demo.site.save_failure is not none
+  expect folder().stat("records/warehouse.csv")?.kind == some(:link)
+  expect io.read_text("share.csv") == manifest_with([])
 
-  _ = take site
-  demo().remove("wall.json")
+  _ = take demo
+  folder().remove("wall.json")
   expect start() fails warehouse.Refusal.missing_history
-  demo().rename("records/warehouse.csv", "records/S-01.txt")
+  folder().rename("records/warehouse.csv", "records/S-01.txt")
   expect start() fails warehouse.Refusal.missing_history
 }
 
 test "a result under a slightly wrong name holds its scanner, until it's renamed or removed" {
-  var site = start_fresh()
-  _ = site.press("S-01", "w")
+  var demo = start_fresh()
+  _ = demo.press("S-01", "w")
   misnamed = [
-    ("S-01", "results/S-01.run02.csv", wrong),
-    ("S-03", "results/S-03.run2.CSV", wrong),
+    ("S-01", "results/S-01.run02.csv", sheet_4_missed),
+    ("S-03", "results/S-03.run2.CSV", sheet_4_missed),
     ("S-06", "results/s-06.run1 (1).csv", ward_2_right),
   ]
 
-  for (_, path, text) in misnamed { demo().save(path, text) }
-  settle(edit site)
+  for (_, path, text) in misnamed { folder().save(path, text) }
+  settle(edit demo.site)
   for (id, path, _) in misnamed {
-    shown = site.press(id)
-    expect site.tile(id) == (:on_hold, 0)
+    shown = demo.press(id)
+    expect demo.tile(id) == (:on_hold, 0)
       and shown.contains(path)
       and not shown.contains("Ignoring")
   }
 
   expect saved_manifest().lines()[1] == "S-01,ward-1,ON HOLD,,0"
 
-  demo().rename("results/S-01.run02.csv", "results/S-01.run2.csv")
-  for (_, path, _) in misnamed[1..] { demo().remove(path) }
-  settle(edit site)
-  expect site.causes("S-01") == ["Sheet 4 was missed."]
+  folder().rename("results/S-01.run02.csv", "results/S-01.run2.csv")
+  for (_, path, _) in misnamed[1..] { folder().remove(path) }
+  settle(edit demo.site)
+  expect demo.causes("S-01") == ["Sheet 4 was missed."]
   expect saved_manifest() == manifest_with(["S-01,ward-1,MISMATCH,2,1"])
 }
 
 test "any other misnamed file is only pointed out" {
-  var site = start_fresh()
-  _ = site.press("S-01", "w")
+  var demo = start_fresh()
+  _ = demo.press("S-01", "w")
   for name in ["README.txt", "S-01.run2.csv.tmp", "S-011.run02.csv", "S-11.run1.csv"] {
-    demo().save("results/{name}", wrong)
+    folder().save("results/{name}", sheet_4_missed)
   }
 
-  settle(edit site)
+  settle(edit demo.site)
   expect saved_manifest() == manifest_with([])
-  expect site.press("S-01").contains("Ignoring results/README.txt and 3 more: not SCANNER.runN.csv")
+  expect demo.press("S-01").contains("Ignoring results/README.txt and 3 more: not SCANNER.runN.csv")
 }
 
 test "rows of empty cells spoil no file, and still count as lines" {
-  var site = start_fresh()
-  site.receive("S-05.run1", ",,\n{right}   \n")
-  site.receive("S-10.run1", "{mixed_right},\n")
-  _ = site.press("S-01", "w")
+  var demo = start_fresh()
+  demo.receive("S-05.run1", ",,\n{ward_1_right}   \n")
+  demo.receive("S-10.run1", "{mixed_right},\n")
+  _ = demo.press("S-01", "w")
   tiles = manifest_with(["S-05,ward-1,PASSED,1,0", "S-10,early-voting,PASSED,1,0"])
   expect saved_manifest() == tiles
 
-  demo().save("scanners.csv", ",,,\n{demo().read_text("scanners.csv")}")
-  settle(edit site)
+  demo.write("scanners.csv", ",,,\n{folder().read_text("scanners.csv")}")
   expect saved_manifest() == tiles
 
-  site.receive("S-05.run2", ",\ncontest,choice,count\nMayor,Ada Okafor\n")
-  expect site.tile("S-05") == (:unreadable, 1) and site.press("S-05").contains("line 3: ")
+  demo.receive("S-05.run2", ",\ncontest,choice,count\nMayor,Ada Okafor\n")
+  expect demo.tile("S-05") == (:unreadable, 1) and demo.press("S-05").contains("line 3: ")
 }
 
 test "adding a row of empty cells to a ballot or a deck is still a change" {
-  var site = start_fresh()
+  var demo = start_fresh()
   path = each("ballots/ward-1.csv", "decks/ward-1.csv")
-  demo().save(path, ",\n{demo().read_text(path)} , \n")
-  settle(edit site)
-  expect site.tile("S-01") == (:withdrawn, 1)
+  demo.write(path, ",\n{folder().read_text(path)} , \n")
+  expect demo.tile("S-01") == (:withdrawn, 1)
 }
