@@ -220,7 +220,8 @@ fn model_pairs(papers: [Paper], reported: Totals) -> List<Cause> {
   found
 }
 
-// The causes that were there first have their own tests, in explain.tests.
+// A missed sheet, a doubled sheet, a doubled stack and a swap come from the real code here, since
+// explain.tests checks those by itself.
 fn model(papers: [Paper], reported: Totals) -> Diagnosis {
   if reported == scan(papers, []) { return Diagnosis { causes: [] } }
   causes = group(explain.explanations(expected_of(papers), reported))

@@ -1,0 +1,70 @@
+// Files that are misnamed, or have rows of empty cells.
+import system { FakeDisk }
+import ../samples { settle }
+import ./rig {
+  folder, manifest_with, mixed_right, saved_manifest, sheet_4_missed, start_fresh, ward_1_right,
+  ward_2_right,
+}
+
+with Fs, Disk, FileInfo, FileControl = FakeDisk.new()
+
+test "a result under a slightly wrong name holds its scanner, until it's renamed or removed" {
+  var demo = start_fresh()
+  _ = demo.press("S-01", "w")
+  misnamed = [
+    ("S-01", "results/S-01.run02.csv", sheet_4_missed),
+    ("S-03", "results/S-03.run2.CSV", sheet_4_missed),
+    ("S-06", "results/s-06.run1 (1).csv", ward_2_right),
+  ]
+
+  for (_, path, text) in misnamed { folder().save(path, text) }
+  settle(edit demo.site)
+  for (id, path, _) in misnamed {
+    shown = demo.press(id)
+    expect demo.tile(id) == (:on_hold, 0)
+      and shown.contains(path)
+      and not shown.contains("Ignoring")
+  }
+
+  expect saved_manifest().lines()[1] == "S-01,ward-1,ON HOLD,,0"
+
+  folder().rename("results/S-01.run02.csv", "results/S-01.run2.csv")
+  for (_, path, _) in misnamed[1..] { folder().remove(path) }
+  settle(edit demo.site)
+  expect demo.causes("S-01") == ["Sheet 4 was missed."]
+  expect saved_manifest() == manifest_with(["S-01,ward-1,MISMATCH,2,1"])
+}
+
+test "any other misnamed file is only pointed out" {
+  var demo = start_fresh()
+  _ = demo.press("S-01", "w")
+  for name in ["README.txt", "S-01.run2.csv.tmp", "S-011.run02.csv", "S-11.run1.csv"] {
+    folder().save("results/{name}", sheet_4_missed)
+  }
+
+  settle(edit demo.site)
+  expect saved_manifest() == manifest_with([])
+  expect demo.press("S-01").contains("Ignoring results/README.txt and 3 more: not SCANNER.runN.csv")
+}
+
+test "rows of empty cells spoil no file, and still count as lines" {
+  var demo = start_fresh()
+  demo.receive("S-05.run1", ",,\n{ward_1_right}   \n")
+  demo.receive("S-10.run1", "{mixed_right},\n")
+  _ = demo.press("S-01", "w")
+  tiles = manifest_with(["S-05,ward-1,PASSED,1,0", "S-10,early-voting,PASSED,1,0"])
+  expect saved_manifest() == tiles
+
+  demo.write("scanners.csv", ",,,\n{folder().read_text("scanners.csv")}")
+  expect saved_manifest() == tiles
+
+  demo.receive("S-05.run2", ",\ncontest,choice,count\nMayor,Ada Okafor\n")
+  expect demo.tile("S-05") == (:unreadable, 1) and demo.press("S-05").contains("line 3: ")
+}
+
+test "adding a row of empty cells to a ballot or a deck is still a change" {
+  var demo = start_fresh()
+  path = each("ballots/ward-1.csv", "decks/ward-1.csv")
+  demo.write(path, ",\n{folder().read_text(path)} , \n")
+  expect demo.tile("S-01") == (:withdrawn, 1)
+}
