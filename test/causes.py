@@ -5,30 +5,16 @@ $PROGRAM, explain it. The totals are counted here, with none of the program's co
 To try another size, pass the numbers of sheets, ballots and candidates in a contest. With only a few
 sheets on a ballot, more causes fit than are listed here.
 """
-import fcntl
-import json
-import os
-import pathlib
-import pty
 import random
-import select
-import struct
-import subprocess
 import sys
-import termios
-import time
+
+from harness import FOLDER, running, saved_scanners, write, write_result
 
 SHEETS, BALLOTS, SEATS = map(int, sys.argv[1:] or [2000, 10, 12])
 LIMITS = {f"Contest {n}": 1 + n % 3 for n in range(20)}
 PEOPLE = [f"P{n}" for n in range(SEATS)]
 RACE = "Contest 19"  # It's the last, so a check that gives up at the first wrong total gains nothing.
-SITE = pathlib.Path("causes")
 rng = random.Random(1)
-
-
-def write(path, rows):
-    (SITE / path).parent.mkdir(parents=True, exist_ok=True)
-    (SITE / path).write_text("".join(",".join(map(str, row)) + "\n" for row in rows))
 
 
 def count(sheets, limits=LIMITS):
@@ -57,25 +43,11 @@ def labels(positions):
 def explain(deck, totals):
     """Starts the program on one new result. Returns the verdict, and how long the start took."""
     write("scanners.csv", [["scanner", "deck"], ["S", deck]] + [[name, name] for name in decks])
-    write("results/S.run1.csv", [["contest", "choice", "count"]] + [[*k, v] for k, v in totals.items()])
-    (SITE / "wall.json").unlink(missing_ok=True)
-    keyboard, terminal = pty.openpty()
-    fcntl.ioctl(terminal, termios.TIOCSWINSZ, struct.pack("4H", 24, 80, 0, 0))
-    start, screen, took = time.monotonic(), b"", None
-    program = subprocess.Popen([os.environ["PROGRAM"], SITE], stdin=terminal, stdout=terminal)
-    try:
-        while program.poll() is None:
-            assert time.monotonic() - start < 60, "gave up waiting"
-            if select.select([keyboard], [], [], 0.01)[0]:
-                screen += os.read(keyboard, 1 << 16)
-            if took is None and b"quit" in screen:
-                took = time.monotonic() - start
-                os.write(keyboard, b"q")
-    finally:
-        program.kill()
-    assert program.returncode == 0
-    history = json.loads((SITE / "wall.json").read_text())["scanners"]["S"]["history"]
-    return history[0]["event"]["judged"][2], took
+    write_result("S.run1", totals)
+    (FOLDER / "wall.json").unlink(missing_ok=True)
+    with running(limit=30) as wall:
+        took = wall.time_to_start
+    return saved_scanners()["S"]["history"][0]["event"]["judged"][2], took
 
 
 varied = [random_sheet() for _ in range(SHEETS)]

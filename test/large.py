@@ -5,29 +5,16 @@ The totals are counted here, with none of the program's code. To try another siz
 of scanners, ballots and sheets in a deck. One more scanner takes a mixed deck of all those sheets.
 """
 import csv
-import fcntl
-import json
-import os
-import pathlib
-import pty
 import random
-import select
-import struct
-import subprocess
 import sys
-import termios
-import time
+
+from harness import FOLDER, change_ballot, running, saved_scanners, write, write_result
 
 SCANNERS, BALLOTS, SHEETS = map(int, sys.argv[1:] or [500, 100, 60])
 CONTESTS = {f"Contest {n}": 1 + n % 3 for n in range(30)}  # Each has its vote-for.
 CANDIDATES = [f"Candidate {letter}" for letter in "ABCDE"]
-SITE = pathlib.Path("site")
+LIMIT = 120  # seconds for each step
 rng = random.Random(1)
-
-
-def write(path, rows):
-    (SITE / path).parent.mkdir(parents=True, exist_ok=True)
-    (SITE / path).write_text("".join(",".join(map(str, row)) + "\n" for row in rows))
 
 
 def count(sheets):
@@ -56,10 +43,6 @@ def make_deck(name):
 def write_deck(name, sheets):
     write(f"decks/{name}.csv", [["sheet", "ballot", *CONTESTS]]
           + [[at + 1, ballot, *map(";".join, sheet.values())] for at, (ballot, sheet) in enumerate(sheets)])
-
-
-def write_result(name, totals):
-    write(f"results/{name}.csv", [["contest", "choice", "count"]] + [[*k, v] for k, v in totals.items()])
 
 
 def misread(sheets, a, b, moved):
@@ -116,24 +99,6 @@ for n in range(SCANNERS):
 totals, wanted["M"] = run_mixed_scanner(decks)
 write_result("M.run2", totals)
 
-keyboard, terminal = pty.openpty()
-fcntl.ioctl(terminal, termios.TIOCSWINSZ, struct.pack("4H", 50, 200, 0, 0))
-program = subprocess.Popen([os.environ["PROGRAM"], SITE], stdin=terminal, stdout=terminal)
-
-
-def wait_until(what, is_done):
-    """Keeps reading the screen, since the program would stop if nobody did."""
-    start, screen = time.monotonic(), b""
-    while not is_done(screen):
-        assert time.monotonic() - start < 120, f"gave up waiting for {what}"
-        if select.select([keyboard], [], [], 0.05)[0]:
-            screen += os.read(keyboard, 1 << 16)
-    print(f"{what}: {time.monotonic() - start:.1f} s")
-
-
-def saved():
-    return json.loads((SITE / "wall.json").read_text())["scanners"]
-
 
 def check_warehouse_record(is_b0_changed):
     rows = [["scanner", "deck", "status", "run", "findings"]]
@@ -150,14 +115,13 @@ def check_warehouse_record(is_b0_changed):
         else:
             cells = ["PASSED" if has_passed else "MISMATCH", 2, findings]
         rows.append([name, deck, *map(str, cells)])
-    with open(SITE / "records/warehouse.csv", newline="") as file:
+    with open(FOLDER / "records/warehouse.csv", newline="") as file:
         assert list(csv.reader(file)) == rows
 
 
-try:
-    wait_until("the first screen", lambda screen: b"quit" in screen)
-    wait_until("the verdicts", lambda _: all(s["history"] for s in saved().values()))
-    before = saved()
+with running(LIMIT, columns=200, rows=50) as wall:
+    wall.wait_until("the verdicts", LIMIT, lambda: all(s["history"] for s in saved_scanners().values()))
+    before = saved_scanners()
     for name, explanations in wanted.items():
         verdict = before[name]["history"][0]["event"]["judged"][2]
         assert (None if verdict == "exact" else verdict["mismatch"]["explanations"]) == explanations, name
@@ -166,27 +130,21 @@ try:
     late = [n for n in range(SCANNERS) if n % BALLOTS % 2 == 1]
     for n in late:
         write_result(f"S{n}.run1", count(decks[n % BALLOTS][1:]))
-    wait_until("the late runs", lambda _: sum(len(s["history"]) == 2 for s in saved().values()) == len(late))
+    wall.wait_until("the late runs", LIMIT,
+                    lambda: sum(len(s["history"]) == 2 for s in saved_scanners().values()) == len(late))
 
-    os.write(keyboard, b"w")
-    wait_until("the warehouse record", lambda _: (SITE / "records/warehouse.csv").exists())
+    wall.press("w")
+    wall.wait_until("the warehouse record", LIMIT, lambda: (FOLDER / "records/warehouse.csv").exists())
     check_warehouse_record(is_b0_changed=False)
 
-    os.write(keyboard, b"s")
-    record = SITE / "records/S0.txt"
-    wait_until("a record", lambda _: record.exists())
-    with open(SITE / "ballots/b0.csv", "a") as ballot:
-        ballot.write("Contest 0,1,Candidate F\n")
-    wait_until("a withdrawal", lambda _: "ballots/b0.csv changed" in record.read_text())
-
-    os.write(keyboard, b"q")
-    wait_until("the exit", lambda _: program.poll() is not None)
-    assert program.returncode == 0
-finally:
-    program.kill()
+    wall.press("s")
+    record = FOLDER / "records/S0.txt"
+    wall.wait_until("a record", LIMIT, lambda: record.exists())
+    change_ballot("b0", "Contest 0,1,Candidate F\n")
+    wall.wait_until("a withdrawal", LIMIT, lambda: "ballots/b0.csv changed" in record.read_text())
 
 check_warehouse_record(is_b0_changed=True)
-for name, scanner in saved().items():
+for name, scanner in saved_scanners().items():
     has_passed = wanted[name] is None
     if name == "M" or int(name[1:]) % BALLOTS == 0:
         standings = ["outdated", "withdrawn"]
