@@ -248,8 +248,7 @@ fn Handling.of(self, record: Str) -> Text {
 }
 
 fn entries_in(folder: io.Folder, id: Str) -> List<Text> {
-  lines = folder.read_text("records/{id}.txt").lines().map(line => Text(line))
-  lines.filter(line => line.contains(" UTC  "))
+  samples.history_entries(folder.read_text("records/{id}.txt"))
 }
 
 test "on any earlier wall.json, a restart keeps each record's history or refuses" (

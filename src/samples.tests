@@ -121,6 +121,11 @@ pub fn flattened(text: Str) -> Text { text.words().list().join(" ") }
 // The same without the panels' sides, so that a sentence that wraps is whole again.
 pub fn unboxed(screen: Str) -> Text { flattened(screen.replace("│", " ")) }
 
+// The first line of each entry in a record's history.
+pub fn history_entries(record: Str) -> List<Text> {
+  record.lines().filter(line => line.contains(" UTC  ")).map(line => Text(line))
+}
+
 // Every name in the folder, with its contents if it's a file.
 pub fn snapshot(folder: io.Folder) -> List<(Text, Text?)> {
   folder.walk("", _ => true).map(entry => {

@@ -35,6 +35,35 @@ test "a result under a slightly wrong name holds its scanner, until it's renamed
   expect saved_manifest() == manifest_with(["S-01,ward-1,MISMATCH,2,1"])
 }
 
+test "a result whose scanner's name has the wrong case holds it, and its other runs wait" {
+  var demo = start_fresh()
+  demo.receive("s-01.run2", sheet_4_missed)
+  demo.receive("S-01.run3", sheet_4_missed)
+  shown = demo.press("S-01")
+  expect demo.tile("S-01") == (:on_hold, 0)
+  expect shown.contains("results/s-01.run2.csv isn't named") and not shown.contains("Ignoring")
+
+  folder().remove("results/s-01.run2.csv")
+  settle(edit demo.site)
+  expect demo.tile("S-01") == (:mismatch, 1) and demo.causes("S-01") == ["Sheet 4 was missed."]
+  expect demo.press("S-01").contains("Run 3: 4 totals are wrong.")
+}
+
+test "a hold names the first misnamed file, which is ignored once its scanner isn't listed" {
+  var demo = start_fresh()
+  for name in ["S-01.run02", "S-01.run03"] { demo.receive(name, ward_1_right) }
+  expect demo.press("S-01").contains("S-01.run02.csv") and not demo.press("S-01").contains("run03")
+
+  folder().rename("decks/ward-1.csv", "away.csv")
+  settle(edit demo.site)
+  shown = demo.press("S-01")
+  expect shown.contains("decks/ward-1.csv is missing") and not shown.contains("run02")
+
+  folder().rename("away.csv", "decks/ward-1.csv")
+  demo.write("scanners.csv", folder().read_text("scanners.csv").replace("S-01,ward-1\n", ""))
+  expect demo.press("S-02").contains("Ignoring results/S-01.run02.csv and 2 more")
+}
+
 test "any other misnamed file is only pointed out" {
   var demo = start_fresh()
   _ = demo.press("S-01", "w")

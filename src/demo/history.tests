@@ -1,7 +1,8 @@
 // Starting on a wall.json that's lost, behind the records or from an earlier version.
 import io
 import system { FakeDisk }
-import ../samples
+import tasks
+import ../samples { history_entries }
 import ../station { Status }
 import ../warehouse
 import ./rig { copy_demo, folder, quit, record, sheet_4_missed, start, start_fresh, ward_1_right }
@@ -42,6 +43,31 @@ test "an older wall.json can't undo an order that's in a record" {
   folder().save("wall.json", earlier)
   io.rename("demo/records/S-03.txt", "S-03.txt")
   expect start().tile("S-03") == (:passed, 0)
+}
+
+test "a scanner that wall.json lacks stops the start if it's listed, and starts afresh if it joins later" {
+  quit(start_fresh())
+  (earlier, roster) = (folder().read("wall.json"), folder().read_text("scanners.csv"))
+  folder().save("scanners.csv", "{roster}S-11,ward-1\n")
+  folder().save("results/S-11.run1.csv", ward_1_right)
+  var demo = start()
+  demo.site.save_record("S-11")
+  quit(demo)
+  first = record("S-11")
+  folder().save("wall.json", earlier)
+  expect start() fails warehouse.Refusal.old_history(["S-11"])
+
+  folder().save("scanners.csv", roster)
+  demo = start()
+  expect record("S-11")
+    == first.replace("Result:  PASSED", "Result:  NOT PASSED (unknown to the wall)")
+
+  _ = tasks.sleep(1m)
+  demo.write("scanners.csv", "{roster}S-11,ward-1\n")
+  [entry] = history_entries(record("S-11")) else panic("it should have one entry")
+  expect record("S-11").contains("Result:  PASSED")
+    and entry.ends_with("Run 1: every total matches.")
+  expect not first.contains(entry)
 }
 
 test "a line that staff add to a record isn't an entry in its history" {

@@ -82,23 +82,35 @@ pub fn Demo.tile(self, id: Str) -> (Status, Size) {
   (station.status(), station.scanner.open_findings())
 }
 
-// Returns the text on the screen after these keys are typed, with this scanner selected.
-pub fn Demo.press(edit self, id: Str, keys: Str = "") -> Text {
-  var screen = Screen { selected: id }, session = ui.Session.new((120, 80), view.theme)
+// A screen that keeps its state from one key to the next.
+pub type Display { screen: Screen, session: ui.Session }
+
+pub fn Display.new(selected: Str) -> Display {
+  Display { screen: Screen { selected }, session: ui.Session.new((120, 80), view.theme) }
+}
+
+// Returns the text on the screen after these keys are typed.
+pub fn Demo.press_on(edit self, edit display: Display, keys: Str) -> Text {
   var shown = ""
 
   // Staff see the screen for a moment first.
   for typed in ["", "", "", keys] {
-    session.advance(1ms)
-    session.send_keys(typed)
-    shown = session
+    display.session.advance(1ms)
+    display.session.send_keys(typed)
+    shown = display.session
       .render((edit provider) => with ui.View = edit provider {
-        view.show(edit screen, edit @site)
+        view.show(edit display.screen, edit @site)
       })
       .text()
   }
 
   shown
+}
+
+// The same on a new screen, with this scanner selected.
+pub fn Demo.press(edit self, id: Str, keys: Str = "") -> Text {
+  var display = Display.new(id)
+  @press_on(edit display, keys)
 }
 
 pub fn Demo.details(edit self, id: Str) -> Text { @press(id, "\r") }
