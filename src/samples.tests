@@ -1,7 +1,8 @@
-// A small election that the other tests share.
+// A small election that the other tests share, and their helpers.
 import io
 import ./ballot
 import ./deck { Deck }
+import ./station { Status }
 import ./totals { Expected }
 import ./warehouse { Warehouse }
 import ./watch { Content, File, Files, Look, RunFile }
@@ -63,6 +64,15 @@ pub fn make_warehouse() -> io.Folder {
   folder
 }
 
+// N1 has passed, and N2 has two candidates swapped.
+pub fn tested_warehouse() -> io.Folder {
+  folder = make_warehouse()
+  folder.save("results/N1.run1.csv", north_result)
+  folder.save("results/N2.run1.csv", swapped_result())
+  _ = warehouse.open("warehouse")
+  folder
+}
+
 pub const warehouse_files: [(Str, Str); 5] = [
   ("scanners.csv", "scanner,deck\nN1,north\nN2,north\nS1,south\n"),
   ("ballots/north.csv", north_ballot),
@@ -93,6 +103,18 @@ pub const south_result = """
   Mayor,(overvote),0
   """
 
+// The sample's scanners.
+pub table Machine | id: Str | ballot: Str {
+  first           | "N1"    | "north"
+  second          | "N2"    | "north"
+  third           | "S1"    | "south"
+}
+
+pub fn result_text(machine: Machine, is_correct: Bool) -> Text {
+  correct = if machine.ballot == "north" { north_result } else { south_result }
+  if is_correct { correct } else { correct.replace("Mayor,(blank),", "Mayor,(blank),9") }
+}
+
 // A look at the sample warehouse, in which these scanners have each had one run.
 pub fn look_with(results: [(Str, Str)]) -> Look {
   Look {
@@ -105,6 +127,12 @@ pub fn look_with(results: [(Str, Str)]) -> Look {
 pub fn settle(edit site: Warehouse) {
   site.refresh()
   site.refresh()
+}
+
+pub fn status(site: Warehouse, id: Str) -> Status { site.wall.stations[id].status() }
+
+pub fn statuses(site: Warehouse) -> List<Status> {
+  Machine.all.map(machine => status(site, machine.id))
 }
 
 // The same ballot in other bytes, which is enough to withdraw a pass.
