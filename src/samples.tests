@@ -73,6 +73,14 @@ pub fn tested_warehouse() -> io.Folder {
   folder
 }
 
+// N1 and N2 both have this result, and a record of it.
+pub fn recorded(folder: io.Folder, result: Str) -> Warehouse {
+  for id in ["N1", "N2"] { folder.save("results/{id}.run1.csv", result) }
+  var site = warehouse.open("warehouse")
+  for id in ["N1", "N2"] { site.save_record(id) }
+  site
+}
+
 pub const warehouse_files: [(Str, Str); 5] = [
   ("scanners.csv", "scanner,deck\nN1,north\nN2,north\nS1,south\n"),
   ("ballots/north.csv", north_ballot),
@@ -148,6 +156,12 @@ pub fn flattened(text: Str) -> Text { text.words().list().join(" ") }
 
 // The same without the panels' sides, so that a sentence that wraps is whole again.
 pub fn unboxed(screen: Str) -> Text { flattened(screen.replace("│", " ")) }
+
+// The lines of a scanner's record that give its result.
+pub fn results_in(folder: io.Folder, id: Str) -> List<Text> {
+  lines = folder.read_text("records/{id}.txt").lines().map(line => Text(line))
+  lines.filter(line => line.starts_with("Result:"))
+}
 
 // The first line of each entry in a record's history.
 pub fn history_entries(record: Str) -> List<Text> {
