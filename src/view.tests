@@ -7,10 +7,10 @@ with Fs, Disk, FileInfo, FileControl = FakeDisk.new()
 
 const right = "\x1b[C"
 
-type Rig { folder: io.Folder, site: Warehouse, screen: Screen = Screen {}, session: ui.Session }
+pub data Rig { folder: io.Folder, site: Warehouse, screen: Screen = Screen {}, session: ui.Session }
 
 // N1 has passed, N2 has two candidates swapped, and S1 hasn't been run.
-fn Rig.new(size: (Int, Int) = (80, 24)) -> Rig {
+pub fn Rig.new(size: (Int, Int) = (80, 24)) -> Rig {
   folder = make_warehouse()
   folder.save("results/N1.run1.csv", north_result)
   folder.save("results/N2.run1.csv", swapped_result())
@@ -20,19 +20,19 @@ fn Rig.new(size: (Int, Int) = (80, 24)) -> Rig {
 }
 
 // Returns the text on the screen after these keys are typed.
-fn Rig.press(edit self, keys: Str) -> Text {
+pub fn Rig.press(edit self, keys: Str) -> Text {
   @session.send_keys(keys)
   @paints().last() else panic("it has painted")
 }
 
-fn Rig.paint(edit self) -> Text {
+pub fn Rig.paint(edit self) -> Text {
   @session
     .render((edit provider) => with ui.View = edit provider { show(edit @screen, edit @site) })
     .text()
 }
 
 // The next frame, and those of the moment that it takes staff to see it.
-fn Rig.paints(edit self) -> List<Text> {
+pub fn Rig.paints(edit self) -> List<Text> {
   List.filled_by(3, _ => {
     shown = @paint()
     @session.advance(1ms)
@@ -40,11 +40,13 @@ fn Rig.paints(edit self) -> List<Text> {
   })
 }
 
-fn Rig.write(edit self, path: Str, text: Str) -> Text {
+pub fn Rig.write(edit self, path: Str, text: Str) -> Text {
   @folder.save(path, text)
   settle(edit @site)
   @press("")
 }
+
+// The tiles
 
 test "the wall has a tile for each scanner, and counts them" {
   var rig = Rig.new()
@@ -61,40 +63,11 @@ test "the selection stays with its scanner when the roster changes" {
   expect rig.write("scanners.csv", "scanner,deck").contains("There are no scanners")
 }
 
-test "n goes to the next finding, which is shown with its cause" {
-  var rig = Rig.new()
-  expect rig.press("").contains("Run 1: every total matches.")
-
-  shown = rig.press("n")
-  expect shown.contains("N2 · deck north · MISMATCH · 1 finding to acknowledge")
-  expect shown.contains("Possible cause: Ada and Ben are swapped in Mayor.")
-  expect shown.contains("Mayor: Ada - expected 2, got 1")
-  expect rig.press(right).contains("Waiting for results/S1.run1.csv.")
-  expect rig.press("n").contains("▶N2")
+test "a screen of any size can be drawn" (columns: u8, rows: u8) {
+  _ = Rig.new((Int(columns), Int(rows)))
 }
 
-test "a finding stays in sight after a later pass" {
-  var rig = Rig.new()
-  _ = rig.write("results/N2.run2.csv", north_result)
-  expect rig.press("n").contains("Earlier: Run 1: 2 totals are wrong.")
-}
-
-test "a run that doesn't count leads the summary only while it's an open finding" {
-  var rig = Rig.new()
-  _ = rig.write("results/N2.run3.csv", swapped_result())
-  _ = rig.press("na")
-  expect rig.write("results/N2.run1.csv", north_result).contains("Run 3: 2 totals are wrong.")
-  expect rig.write("results/N2.run2.csv", "")
-    .contains("Run 2 (doesn't count): the result file can't be used")
-  expect rig.press("a").contains("Run 3: 2 totals are wrong.")
-}
-
-test "the totals that are shown as reported are those of the run that counts" {
-  var rig = Rig.new((80, 50))
-  _ = rig.write("results/N2.run3.csv", swapped_result())
-  _ = rig.write("results/N2.run2.csv", north_result)
-  expect flattened(rig.press("n\r")).contains("Mayor: Ada 2 1 WRONG")
-}
+// The panel under the tiles
 
 test "the screen says why a scanner has no pass" {
   var rig = Rig.new()
@@ -106,126 +79,28 @@ test "the screen says why a scanner has no pass" {
     .contains("Runs before run 4 don't count: ballots/north.csv changed.")
 }
 
-test "a misnamed result is pointed out" {
+test "a finding stays in sight after a later pass" {
   var rig = Rig.new()
-  expect rig.write("results/S1.csv", "").contains("Ignoring results/S1.csv: not")
+  _ = rig.write("results/N2.run2.csv", north_result)
+  expect rig.press("n").contains("Earlier: Run 1: 2 totals are wrong.")
 }
 
-test "no pass is shown while the results can't be listed" {
+test "a finding stays in sight while its scanner is on hold" {
   var rig = Rig.new()
-  rig.folder.rename("results", "elsewhere")
-  rig.site.refresh()
-  expect rig.press("").contains("0 of 3 passed") and rig.press("").contains("All on hold")
-
-  rig.folder.rename("elsewhere", "results")
-  expect rig.write("unrelated", "").contains("1 of 3 passed")
+  rig.folder.remove("ballots/north.csv")
+  _ = rig.write("unrelated", "")
+  shown = rig.press("n")
+  expect shown.contains("ON HOLD · 1 finding") and shown.contains("Earlier: Run 1: 2 totals")
 }
 
-test "a screen of any size can be drawn" (columns: u8, rows: u8) {
-  _ = Rig.new((Int(columns), Int(rows)))
-}
-
-test "a acknowledges a finding, which doesn't make a pass" {
+test "a run that doesn't count leads the summary only while it's an open finding" {
   var rig = Rig.new()
-  shown = rig.press("na")
-  expect shown.contains("Acknowledged 1 finding for N2.") and shown.contains("1 of 3 passed")
-  expect shown.contains("MISMATCH") and not shown.contains("│!")
-  expect rig.press("a").contains("N2 has nothing to acknowledge.")
-
-  rig.session.advance(notice_time)
-  expect not rig.press("").contains("nothing to acknowledge")
-}
-
-test "r orders a fresh run, and only a new file answers it" {
-  var rig = Rig.new()
-  expect rig.press("nr").contains("Waiting for results/N2.run2.csv.")
-  expect rig.press("r").contains("N2 is already waiting for a run.")
-  expect rig.write("results/N2.run1.csv", north_result).contains("RUN AGAIN")
-  expect rig.write("results/N2.run2.csv", north_result).contains("2 of 3 passed")
-}
-
-test "r says that it ordered nothing if the results can't be listed" {
-  var rig = Rig.new()
-  rig.folder.rename("results", "elsewhere")
-  expect rig.press("nr").contains("The run was NOT ordered")
-  expect rig.site.wall.stations["N2"].scanner.standing == :mismatch
-}
-
-test "a pass is given up only after y" {
-  var rig = Rig.new()
-  expect rig.press("r").contains("Order a fresh run of N1?")
-  expect rig.press(each("n", "\x1b")).contains("1 of 3 passed")
-  expect rig.press("y").contains("1 of 3 passed")
-  expect rig.press("ry").contains("0 of 3 passed")
-}
-
-test "Enter shows every total beside the expected one, and Escape goes back" {
-  var rig = Rig.new((80, 50))
-  shown = flattened(rig.press("n\r"))
-  expect shown.contains("Result: NOT PASSED (mismatch)")
-  expect shown.contains("Mayor: Ada 2 1 WRONG") and shown.contains("Council: Cy 2 2 │")
-  expect shown.contains("Run 1: 2 totals are wrong.")
-  expect rig.press("\x1b").contains("▶N2")
-}
-
-test "the details scroll" {
-  var rig = Rig.new()
-  expect not rig.press("\r").contains("History") and rig.press("\x1b[F").contains("History")
-}
-
-test "a pass warns of a swap that its deck couldn't show" {
-  var rig = Rig.new()
-  _ = rig.write("decks/south.csv", "sheet,ballot,Mayor\n1,south,Ada\n2,south,Ben")
-  _ = rig.write(
-    "results/S1.run1.csv",
-    samples.south_result.replace("),1", "),2").replace("Ben,0", "Ben,1"),
-  )
-  expect rig.press("{right}{right}")
-    .contains("A swap wouldn't show in Mayor: Ben, Ada each expect 1.")
-}
-
-test "s saves a record and marks the tile, or says that it couldn't" {
-  var rig = Rig.new()
-  shown = rig.press("s")
-  expect shown.contains("Saved records/N1.txt.") and shown.contains("R│")
-  expect rig.folder.read_text("records/N1.txt").contains("Result:  PASSED")
-
-  Fs.free_bytes = 0
-  expect rig.press("ns").contains("The record was NOT saved")
-}
-
-test "at 80 columns every key is on the one help line, on the tiles and in the details" {
-  var rig = Rig.new((80, 24))
-  others = "a acknowledge  r rerun  s record  w warehouse  n finding  q quit"
-  expect rig.press("").lines()[23] == "enter details  {others}"
-  expect rig.press("\r").lines()[23] == "escape back  {others}"
-}
-
-test "w saves a row for each tile, including those that don't fit on the screen" {
-  var rig = Rig.new()
-  ids = List.filled_by(each(0, 400), at => "T{400 - at}")
-  _ = rig.write("scanners.csv", "scanner,deck\n{ids.map(id => "{id},south\n").join("")}")
-  expect rig.press("w").contains("Saved records/warehouse.csv: 0 of {ids.size} passed.")
-  expect rig.folder.read_text("records/warehouse.csv").lines()[1..].map(line => Text(line))
-    == ids.map(id => "{id},south,NOT RUN,,0")
-}
-
-test "on a small screen, a long finding leaves room for the tiles" {
-  var rig = Rig.new((60, 16))
-  shown = rig.write("results/N1.run2.csv", "contest,choice,count")
-  expect shown.contains("NOT RUN") and shown.contains("10 totals are wrong")
-  expect shown.contains("more. Enter shows all.")
-}
-
-test "no keys or clicks pass a scanner whose totals are wrong" (choices: List<u8>) {
-  var rig = Rig.new()
-  for choice in choices.first_items(40) {
-    events = rig.session.active_events()
-    rig.session.send_event(events[choice % events.size])
-    _ = rig.press("")
-    expect rig.site.wall.stations["N2"].status() is :mismatch | :ordered
-    expect rig.site.wall.roster.has(rig.screen.selected)
-  }
+  _ = rig.write("results/N2.run3.csv", swapped_result())
+  _ = rig.press("na")
+  expect rig.write("results/N2.run1.csv", north_result).contains("Run 3: 2 totals are wrong.")
+  expect rig.write("results/N2.run2.csv", "")
+    .contains("Run 2 (doesn't count): the result file can't be used")
+  expect rig.press("a").contains("Run 3: 2 totals are wrong.")
 }
 
 test "a result that can't be opened puts the pass on hold, whether it's newer or older" {
@@ -239,44 +114,22 @@ test "a result that can't be opened puts the pass on hold, whether it's newer or
   expect rig.write("unrelated", "").contains("N1 · deck north · PASSED")
 }
 
-test "the details show no count that the scanner didn't report" {
-  var rig = Rig.new((80, 50))
-  _ = rig.press("\r")
-  renamed = rig.write("results/N1.run2.csv", north_result.replace("Ed,0", "Eddy,0"))
-  expect flattened(renamed).contains(each("Ed 0 - WRONG", "Eddy - 0 WRONG"))
-
-  garbled = rig.write("results/N1.run3.csv", "garbled")
-  expect flattened(garbled).contains("Mayor: Ada 2 - │")
-}
-
-test "a run that has stopped counting isn't shown as the reported totals" {
-  var rig = Rig.new((80, 50))
-  expect flattened(rig.press("\r")).contains("Mayor: Ada 2 2 │")
-  withdrawn = rig.write("ballots/north.csv", samples.revised(samples.north_ballot))
-  expect flattened(withdrawn).contains("Mayor: Ada 2 - │")
-}
-
-test "a finding stays in sight while its scanner is on hold" {
+test "a pass warns of a swap that its deck couldn't show" {
   var rig = Rig.new()
-  rig.folder.remove("ballots/north.csv")
-  _ = rig.write("unrelated", "")
-  shown = rig.press("n")
-  expect shown.contains("ON HOLD · 1 finding") and shown.contains("Earlier: Run 1: 2 totals")
+  _ = rig.write("decks/south.csv", "sheet,ballot,Mayor\n1,south,Ada\n2,south,Ben")
+  _ = rig.write(
+    "results/S1.run1.csv",
+    samples.south_result.replace("),1", "),2").replace("Ben,0", "Ben,1"),
+  )
+  expect rig.press("{right}{right}")
+    .contains("A swap wouldn't show in Mayor: Ben, Ada each expect 1.")
 }
 
-test "y orders a run of the scanner that was asked about, even if the roster has changed" {
-  var rig = Rig.new()
-  _ = rig.press("r")
-  _ = rig.write("scanners.csv", "scanner,deck\nN2,north")
-  expect rig.press("y").contains("Ordered a fresh run of N1.")
-  expect rig.site.wall.stations["N2"].status() == :mismatch
-}
-
-test "a result file can't add a line of its own to the screen" {
-  var rig = Rig.new((80, 60))
-  _ = rig.write("results/N1.run2.csv", "{north_result}\nMayor,\"x\nResult:  PASSED\ny\",1")
-  shown = rig.press(each("", "\r"))
-  expect shown.contains("Mayor: x") and not shown.contains("│ Result:  PASSED")
+test "on a small screen, a long finding leaves room for the tiles" {
+  var rig = Rig.new((60, 16))
+  shown = rig.write("results/N1.run2.csv", "contest,choice,count")
+  expect shown.contains("NOT RUN") and shown.contains("10 totals are wrong")
+  expect shown.contains("more. Enter shows all.")
 }
 
 test "in a full panel, the list of wrong totals gives way to a note or a cause that wraps" {
@@ -319,89 +172,159 @@ test "a cause that names hundreds of sheets leaves room in the panel, and is who
   expect unboxed(rig.press("\r")).contains("299, 300, as a blank instead of Ada.")
 }
 
-test "a leaves a finding open that came while it was being pressed, and says so" {
+// The details
+
+test "Enter shows every total beside the expected one, and Escape goes back" {
+  var rig = Rig.new((80, 50))
+  shown = flattened(rig.press("n\r"))
+  expect shown.contains("Result: NOT PASSED (mismatch)")
+  expect shown.contains("Mayor: Ada 2 1 WRONG") and shown.contains("Council: Cy 2 2 │")
+  expect shown.contains("Run 1: 2 totals are wrong.")
+  expect rig.press("\x1b").contains("▶N2")
+}
+
+test "the details scroll" {
   var rig = Rig.new()
-  _ = rig.press("ns")
-  rig.folder.save("results/N2.run2.csv", swapped_result())
-  rig.site.finish()
-  _ = rig.paint()
-  expect rig.press("a").contains("Acknowledged 1 finding for N2. 1 new one stays open.")
-  expect rig.folder.read_text("records/N2.txt").contains(
-    each("Findings to acknowledge: 1", "Staff acknowledged 1 finding, and left the newer")
-  )
-  expect rig.press("a").contains("Acknowledged 1 finding for N2.")
+  expect not rig.press("\r").contains("History") and rig.press("\x1b[F").contains("History")
 }
 
-test "a finding that comes behind the details can be acknowledged once its tile has shown it" {
+test "the totals that are shown as reported are those of the run that counts" {
+  var rig = Rig.new((80, 50))
+  _ = rig.write("results/N2.run3.csv", swapped_result())
+  _ = rig.write("results/N2.run2.csv", north_result)
+  expect flattened(rig.press("n\r")).contains("Mayor: Ada 2 1 WRONG")
+}
+
+test "the details show no count that the scanner didn't report" {
+  var rig = Rig.new((80, 50))
+  _ = rig.press("\r")
+  renamed = rig.write("results/N1.run2.csv", north_result.replace("Ed,0", "Eddy,0"))
+  expect flattened(renamed).contains(each("Ed 0 - WRONG", "Eddy - 0 WRONG"))
+
+  garbled = rig.write("results/N1.run3.csv", "garbled")
+  expect flattened(garbled).contains("Mayor: Ada 2 - │")
+}
+
+test "a run that has stopped counting isn't shown as the reported totals" {
+  var rig = Rig.new((80, 50))
+  expect flattened(rig.press("\r")).contains("Mayor: Ada 2 2 │")
+  withdrawn = rig.write("ballots/north.csv", samples.revised(samples.north_ballot))
+  expect flattened(withdrawn).contains("Mayor: Ada 2 - │")
+}
+
+test "a result file can't add a line of its own to the screen" {
+  var rig = Rig.new((80, 60))
+  _ = rig.write("results/N1.run2.csv", "{north_result}\nMayor,\"x\nResult:  PASSED\ny\",1")
+  shown = rig.press(each("", "\r"))
+  expect shown.contains("Mayor: x") and not shown.contains("│ Result:  PASSED")
+}
+
+// The warnings
+
+test "a misnamed result is pointed out" {
   var rig = Rig.new()
-  _ = rig.press("\r")
-  _ = rig.write("results/N1.run2.csv", swapped_result())
-  expect rig.press("a").contains("N1 has a new finding. Look at its tile")
-  _ = rig.press("\r")
-  expect rig.press("\ra").contains("Acknowledged 1 finding for N1.")
+  expect rig.write("results/S1.csv", "").contains("Ignoring results/S1.csv: not")
 }
 
-table Move | key: Str {
-  next     | "n"
-  details  | "\r"
-  right    | "\x1b[C"
-  down     | "\x1b[B"
-  home     | "\x1b[H"
-  end      | "\x1b[F"
+test "no pass is shown while the results can't be listed" {
+  var rig = Rig.new()
+  rig.folder.rename("results", "elsewhere")
+  rig.site.refresh()
+  expect rig.press("").contains("0 of 3 passed") and rig.press("").contains("All on hold")
+
+  rig.folder.rename("elsewhere", "results")
+  expect rig.write("unrelated", "").contains("1 of 3 passed")
 }
 
-type Position = Int where 0 <= it < 6
-type Positions = List<Position> where it.size <= 4
-type Moves = List<Move> where it.size <= 2
-type Rows = Int where 9 <= it <= 24
+// The keys
 
-// Wrong results for these tiles are judged, and the keys are typed before the wall is done.
-data Spell { results: Positions, moves: Moves, acknowledges: Bool }
-
-type Spells = List<Spell> where it.size <= 6
-
-// The tiles that have a "!" on a screen with two in each row. The top row may have lost its names.
-fn marked_tiles(shown: Str) -> List<Int> {
-  lines = shown.lines()
-  var marked = List<Int>()
-  for at, line in lines {
-    if line.count("│") != 4 { continue }
-    first =
-      first_tile_in(lines[at - 1]) else ((first_tile_in(lines[at + 2]) else panic("{shown}")) - 2)
-    for column, cell in line.split_text("│ │").list() {
-      if cell.has('!') { marked.push(first + column) }
-    }
-  }
-
-  marked
+test "at 80 columns every key is on the one help line, on the tiles and in the details" {
+  var rig = Rig.new((80, 24))
+  others = "a acknowledge  r rerun  s record  w warehouse  n finding  q quit"
+  expect rig.press("").lines()[23] == "enter details  {others}"
+  expect rig.press("\r").lines()[23] == "escape back  {others}"
 }
 
-fn first_tile_in(border: Str) -> Int? { (try border.cut('T').1).first_bytes(1).to_int() }
+test "n goes to the next finding, which is shown with its cause" {
+  var rig = Rig.new()
+  expect rig.press("").contains("Run 1: every total matches.")
 
-test "a acknowledges just the findings that the tile had shown before the key was pressed" (
-  rows: Rows,
-  spells: Spells,
-) {
-  var rig = Rig.new((40, rows)), found = [0; 6], seen = [0; 6], acknowledged = [0; 6]
-  ids = List.filled_by(6, at => "T{at}")
-  for id in ["N1", "N2"] { rig.folder.remove("results/{id}.run1.csv") }
-  _ = rig.write("scanners.csv", "scanner,deck\n{ids.map(id => "{id},north\n").join("")}")
-  for spell in spells {
-    for at in spell.results {
-      found[at] += 1
-      rig.folder.save("results/T{at}.run{found[at]}.csv", swapped_result())
-    }
+  shown = rig.press("n")
+  expect shown.contains("N2 · deck north · MISMATCH · 1 finding to acknowledge")
+  expect shown.contains("Possible cause: Ada and Ben are swapped in Mayor.")
+  expect shown.contains("Mayor: Ada - expected 2, got 1")
+  expect rig.press(right).contains("Waiting for results/S1.run1.csv.")
+  expect rig.press("n").contains("▶N2")
+}
 
-    settle(edit rig.site)
-    first = rig.paint()
-    rig.session.advance(1s)
-    for move in spell.moves { rig.session.send_keys(move.key) }
-    if spell.acknowledges { rig.session.send_keys("a") }
-    frames = [first] + rig.paints()
-    selected = ids.find(rig.screen.selected) else panic("a tile is selected")
-    if spell.acknowledges { acknowledged[selected] = seen[selected] }
-    for at in frames.flat_map(frame => marked_tiles(frame)) { seen[at] = found[at] }
-    expect ids.map(id => rig.site.wall.stations[id].scanner.open_findings())
-      == List.filled_by(6, at => found[at] - acknowledged[at])
+test "a acknowledges a finding, which doesn't make a pass" {
+  var rig = Rig.new()
+  shown = rig.press("na")
+  expect shown.contains("Acknowledged 1 finding for N2.") and shown.contains("1 of 3 passed")
+  expect shown.contains("MISMATCH") and not shown.contains("│!")
+  expect rig.press("a").contains("N2 has nothing to acknowledge.")
+
+  rig.session.advance(notice_time)
+  expect not rig.press("").contains("nothing to acknowledge")
+}
+
+test "r orders a fresh run, and only a new file answers it" {
+  var rig = Rig.new()
+  expect rig.press("nr").contains("Waiting for results/N2.run2.csv.")
+  expect rig.press("r").contains("N2 is already waiting for a run.")
+  expect rig.write("results/N2.run1.csv", north_result).contains("RUN AGAIN")
+  expect rig.write("results/N2.run2.csv", north_result).contains("2 of 3 passed")
+}
+
+test "r says that it ordered nothing if the results can't be listed" {
+  var rig = Rig.new()
+  rig.folder.rename("results", "elsewhere")
+  expect rig.press("nr").contains("The run was NOT ordered")
+  expect rig.site.wall.stations["N2"].scanner.standing == :mismatch
+}
+
+test "a pass is given up only after y" {
+  var rig = Rig.new()
+  expect rig.press("r").contains("Order a fresh run of N1?")
+  expect rig.press(each("n", "\x1b")).contains("1 of 3 passed")
+  expect rig.press("y").contains("1 of 3 passed")
+  expect rig.press("ry").contains("0 of 3 passed")
+}
+
+test "y orders a run of the scanner that was asked about, even if the roster has changed" {
+  var rig = Rig.new()
+  _ = rig.press("r")
+  _ = rig.write("scanners.csv", "scanner,deck\nN2,north")
+  expect rig.press("y").contains("Ordered a fresh run of N1.")
+  expect rig.site.wall.stations["N2"].status() == :mismatch
+}
+
+test "s saves a record and marks the tile, or says that it couldn't" {
+  var rig = Rig.new()
+  shown = rig.press("s")
+  expect shown.contains("Saved records/N1.txt.") and shown.contains("R│")
+  expect rig.folder.read_text("records/N1.txt").contains("Result:  PASSED")
+
+  Fs.free_bytes = 0
+  expect rig.press("ns").contains("The record was NOT saved")
+}
+
+test "w saves a row for each tile, including those that don't fit on the screen" {
+  var rig = Rig.new()
+  ids = List.filled_by(each(0, 400), at => "T{400 - at}")
+  _ = rig.write("scanners.csv", "scanner,deck\n{ids.map(id => "{id},south\n").join("")}")
+  expect rig.press("w").contains("Saved records/warehouse.csv: 0 of {ids.size} passed.")
+  expect rig.folder.read_text("records/warehouse.csv").lines()[1..].map(line => Text(line))
+    == ids.map(id => "{id},south,NOT RUN,,0")
+}
+
+test "no keys or clicks pass a scanner whose totals are wrong" (choices: List<u8>) {
+  var rig = Rig.new()
+  for choice in choices.first_items(40) {
+    events = rig.session.active_events()
+    rig.session.send_event(events[choice % events.size])
+    _ = rig.press("")
+    expect rig.site.wall.stations["N2"].status() is :mismatch | :ordered
+    expect rig.site.wall.roster.has(rig.screen.selected)
   }
 }
