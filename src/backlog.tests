@@ -58,6 +58,18 @@ test "a wrong result that's waiting is judged even if its file is removed or ove
   expect site.wall.stations["N2"].scanner.history[1].event is :judged(2, _, :mismatch(_))
 }
 
+test "a scanner shows READING until the look after a result that has gone is judged" {
+  folder = tested_warehouse()
+  var site = busy_wall()
+  for id in ["N1", "N2"] { folder.save("results/{id}.run2.csv", north_result) }
+  settle(edit site)
+  folder.remove("results/N2.run2.csv")
+  site.refresh()
+  expect status(site, "N2") == :reading and site.wall.stations["N2"].scanner.standing == :passed
+  site.refresh()
+  expect status(site, "N2") == :passed
+}
+
 test "an order sets aside a waiting result whose file has gone" {
   folder = tested_warehouse()
   var site = busy_wall()

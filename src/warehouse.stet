@@ -171,18 +171,21 @@ fn Warehouse.is_history_saved(self) -> Bool {
 }
 
 fn Warehouse.follow_files(edit self) {
-  deadline = Clock.monotonic() + @judging_time
+  var allowance = Allowance { deadline: Clock.monotonic() + @judging_time }
   look = @look() catch e { return @wall.hold_all(:broken(e.unquoted())) }
-
-  // One result is always judged, or none would be if looking took all the time.
-  var is_first = true
-  @wall.follow(
-    @backlog.restored(look),
-    Clock.now(),
-    () => replace(edit is_first, false) or Clock.monotonic() < deadline,
-  )
-
+  @wall.follow(@backlog.restored(look), Clock.now(), () => allowance.grant(Clock.monotonic()))
   @backlog.update(look, @wall)
 }
 
 fn Warehouse.look(edit self) -> Look { @watch.look(@home.folder()) }
+
+// The time that one refresh has for judging results.
+type Allowance { deadline: MonotonicTime, has_granted: Bool = false }
+
+// Whether one more result may be judged. The first always may, or none would ever be judged if
+// looking took all the time.
+fn Allowance.grant(edit self, now: MonotonicTime) -> Bool {
+  if @has_granted { return now < @deadline }
+  @has_granted = true
+  true
+}
