@@ -87,7 +87,7 @@ fn depend_on(files: Files, path: Str, edit basis: Digests) -> Frozen<File> {
 fn settled(files: Files, path: Str) -> Frozen<File> {
   match files.get(path) else fail Hold.broken("{path} is missing") {
     :settled(file) => file
-    :changing | :replaced(_) => fail Hold.changing(path)
+    :changing => fail Hold.changing(path)
     :unreadable(reason) => fail Hold.broken(reason)
   }
 }

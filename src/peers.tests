@@ -1,5 +1,5 @@
-import ./samples { look_with, north_deck, north_result, settled, swapped_result }
-import ./watch { Content, RunFile }
+import ./samples { look_with, north_deck, north_result, run_file, settled, swapped_result }
+import ./watch { Content }
 
 // The two decks have the same sheets.
 type Stack = north | twin
@@ -38,7 +38,7 @@ fn wall_of(machines: [Machine]) -> Wall {
   for at, machine in machines {
     before.add("M{at},{machine.stack.name}\n")
     if machine.sequel is not :unlisted { after.add("M{at},{machine.stack.name}\n") }
-    look.runs["M{at}"] = [RunFile { run: 1, content: settled(text_of(machine.output)) }]
+    look.results.push(run_file("M{at}", 1, settled(text_of(machine.output))))
   }
 
   var wall = Wall.new(Map())
@@ -48,7 +48,7 @@ fn wall_of(machines: [Machine]) -> Wall {
     match machine.sequel {
       :acknowledged => _ = wall.acknowledge("M{at}", samples.all_entries, Moment.epoch())
       :ordered => _ = wall.order_run("M{at}", 1, Moment.epoch())
-      :being_read => look.runs["M{at}"].push(RunFile { run: 2, content: Content.changing })
+      :being_read => look.results.push(run_file("M{at}", 2, Content.changing))
       :nothing | :unlisted => {}
     }
   }

@@ -5,7 +5,7 @@ import ./deck { Deck }
 import ./station { Status }
 import ./totals { Expected }
 import ./warehouse { Warehouse }
-import ./watch { Content, File, Files, Look, RunFile }
+import ./watch { Content, File, Files, Look, NamedRun, ResultFile }
 
 pub const north_ballot = """
   contest,vote_for,candidate
@@ -123,11 +123,18 @@ pub fn result_text(machine: Machine, is_correct: Bool) -> Text {
   if is_correct { correct } else { correct.replace("Mayor,(blank),", "Mayor,(blank),9") }
 }
 
+pub fn run_file(id: Str, number: Size, take content: Content) -> ResultFile {
+  ResultFile {
+    ..ResultFile.new("{id}.run{number}.csv"),
+    run: NamedRun { scanner: id, number, content },
+  }
+}
+
 // A look at the sample warehouse, in which these scanners have each had one run.
 pub fn look_with(results: [(Str, Str)]) -> Look {
   Look {
     definitions: sample_files(),
-    runs: Map.of(results, ((id, text)) => (Text(id), [RunFile { run: 1, content: settled(text) }])),
+    results: results.map(((id, text)) => run_file(id, 1, settled(text))),
   }
 }
 

@@ -1,10 +1,10 @@
 // One scanner's place on the wall: its standing, and whether the files still bear that out.
 import ./definitions { Hold }
+import ./inbox { Inbox, Run }
 import ./layout
 import ./scanner { Digests, Plan, Scanner, is_changed }
 import ./totals { Decks }
 import ./verdict
-import ./watch { RunFile }
 
 pub type Setup = ready(Frozen<Plan>) | held(Hold)
 
@@ -48,27 +48,25 @@ pub fn Station.status(self) -> Status {
   }
 }
 
-// Takes in one look at the folder. `runs` are this scanner's, in order of number, and `has_time` is
-// asked before each is judged. `misnamed` is a file that may be another of them.
+// Takes in one look at the folder. `has_time` is asked before each run is judged.
 pub fn Station.follow(
   edit self,
   id: Str,
   setup: Setup,
   decks: Decks,
   files: Digests,
-  runs: [RunFile],
-  misnamed: Text?,
+  inbox: Inbox,
   now: Moment,
   has_time: fn() -> Bool,
 ) {
-  claim has_followed(old @scanner, self, setup, decks, files, runs, misnamed)
+  claim has_followed(old @scanner, self, setup, decks, files, inbox)
   claim @deck == old @deck
 
-  newest_run = runs.map(file => file.run).max() else 0
-  @scanner.follow_definitions(files, planned(setup), newest_run, now)
+  runs = inbox.runs
+  @scanner.follow_definitions(files, planned(setup), inbox.newest_run(), now)
   prove every file in runs { is_news(file, @scanner) == is_news(file, old @scanner) }
   prove every file in runs {
-    if @scanner.counts(file.run) { (old @scanner).counts(file.run) }
+    if @scanner.counts(file.number) { (old @scanner).counts(file.number) }
   }
 
   prove if @scanner.standing is :passed {
@@ -80,7 +78,7 @@ pub fn Station.follow(
   spec followed = @scanner
   @setup = setup
   :ready(plan) = setup else return
-  if misnamed is some(path) {
+  if inbox.misnamed is [path, ..] {
     @setup = :held(:broken("{path} isn't named {id}.runN.csv. Rename it or remove it"))
     return
   }
@@ -101,11 +99,11 @@ pub spec fn has_followed(
   setup: Setup,
   decks: Decks,
   files: Digests,
-  runs: [RunFile],
-  misnamed: Text?,
+  inbox: Inbox,
 ) -> Bool {
   opaque
 
+  (runs, misnamed) = (inbox.runs, inbox.misnamed.first())
   after.scanner.continues(before)
     and after.scanner.keeps_findings_of(before)
     and (if after.status() is :passed {
@@ -126,7 +124,7 @@ pub spec fn hides_no_run(
   after: Station,
   setup: Setup,
   decks: Decks,
-  runs: [RunFile],
+  runs: [Run],
   misnamed: Text?,
 ) -> Bool {
   (after.setup is :ready(_))
@@ -142,8 +140,8 @@ pub spec fn hides_no_run(
     }
 }
 
-spec fn are_all_judged(runs: [RunFile], scanner: Scanner) -> Bool {
-  every file in runs { file.content is :settled(_) and not is_news(file, scanner) }
+spec fn are_all_judged(runs: [Run], scanner: Scanner) -> Bool {
+  every file in runs { is_in_folder(file) and not is_news(file, scanner) }
 }
 
 // Each file that's new or has changed gets its verdict in the history.
@@ -152,7 +150,7 @@ spec fn has_judged_all(
   after: Scanner,
   plan: Plan,
   decks: Decks,
-  runs: [RunFile],
+  runs: [Run],
 ) -> Bool {
   every file in runs {
     not is_news(file, after)
@@ -170,7 +168,7 @@ pub spec fn judges_only_news(
   after: Scanner,
   setup: Setup,
   decks: Decks,
-  runs: [RunFile],
+  runs: [Run],
 ) -> Bool {
   every at in before.history.size..after.history.size {
     if after.history[at].event.judged_run() is not none {
@@ -182,23 +180,23 @@ pub spec fn judges_only_news(
 }
 
 // The entry at this position is this file's verdict, and is an open finding unless it matches.
-spec fn is_verdict_on(scanner: Scanner, at: Int, file: RunFile, plan: Plan, decks: Decks) -> Bool {
+spec fn is_verdict_on(scanner: Scanner, at: Int, file: Run, plan: Plan, decks: Decks) -> Bool {
   0 <= at < scanner.history.size
-    and file.content is :settled(result) | :replaced(result)
+    and file.content is :settled(result)
     and scanner.history[at].event is :judged(run, digest, outcome)
       | :uncounted(run, digest, outcome, _)
-    and run == file.run
+    and run == file.number
     and digest == result.digest
     and outcome == verdict.judge(plan.expected, decks, verdict.read_report(result.bytes))
     and (is_exact(file, plan) or scanner.is_open(at))
 }
 
 // Once the scanner isn't held, a new highest run has been judged, and passes exactly if it matches.
-pub spec fn judges_new_run(before: Scanner, after: Station, runs: [RunFile]) -> Bool {
+pub spec fn judges_new_run(before: Scanner, after: Station, runs: [Run]) -> Bool {
   if after.setup is :ready(plan) {
     every file in runs {
-      if file.run > before.last_run and is_highest(file, runs) {
-        after.scanner.last_run == file.run
+      if file.number > before.last_run and is_highest(file, runs) {
+        after.scanner.last_run == file.number
           and after.scanner.standing.is_judged
           and (after.status() is :passed) == is_exact(file, plan)
       }
@@ -207,17 +205,17 @@ pub spec fn judges_new_run(before: Scanner, after: Station, runs: [RunFile]) -> 
 }
 
 // Not even a result that arrives in the same look gets past a change.
-pub spec fn starts_over(scanner: Scanner, runs: [RunFile]) -> Bool {
-  scanner.standing is not :passed and every file in runs { not scanner.counts(file.run) }
+pub spec fn starts_over(scanner: Scanner, runs: [Run]) -> Bool {
+  scanner.standing is not :passed and every file in runs { not scanner.counts(file.number) }
 }
 
 // The pass rests on the highest run, judged by this plan. Either that run counted and its totals
 // are the plan's, or the scanner had already passed on the same file and the same definitions.
-pub spec fn has_earned_pass(before: Scanner, after: Scanner, plan: Plan, runs: [RunFile]) -> Bool {
+pub spec fn has_earned_pass(before: Scanner, after: Scanner, plan: Plan, runs: [Run]) -> Bool {
   after.basis == plan.basis
-    and (every file in runs { file.run <= after.last_run })
+    and (every file in runs { file.number <= after.last_run })
     and ((any file in runs {
-      file.run == after.last_run and before.counts(file.run) and is_exact(file, plan)
+      file.number == after.last_run and before.counts(file.number) and is_exact(file, plan)
     })
       or (before.standing is :passed
         and before.basis == plan.basis
@@ -231,55 +229,52 @@ pub spec fn has_earned_pass(before: Scanner, after: Scanner, plan: Plan, runs: [
 
 // Nothing is withdrawn or set aside. The scanner's standing changes only for a result that it
 // hadn't read, and it loses a pass only to one that doesn't match.
-pub spec fn only_runs_matter(
-  before: Scanner,
-  after: Scanner,
-  setup: Setup,
-  runs: [RunFile],
-) -> Bool {
+pub spec fn only_runs_matter(before: Scanner, after: Scanner, setup: Setup, runs: [Run]) -> Bool {
   (every at in before.history.size..after.history.size {
     after.history[at].event.judged_run() is not none
   })
     and (after.standing == before.standing
       or (before.standing is :passed and after.standing is :ordered)
       or (after.standing.is_judged
-        and any file in runs { before.counts(file.run) and is_news(file, before) }))
+        and any file in runs { before.counts(file.number) and is_news(file, before) }))
     and if before.standing is :passed and after.standing is not :passed {
       setup is :ready(plan) and has_bad_news(runs, before, plan)
     }
 }
 
-spec fn is_news(file: RunFile, scanner: Scanner) -> Bool {
-  file.content is :settled(result) | :replaced(result)
-    and not scanner.has_read(file.run, result.digest)
+// The folder still has this result, and it has settled.
+spec fn is_in_folder(file: Run) -> Bool { file.content is :settled(_) and not file.is_superseded }
+
+spec fn is_news(file: Run, scanner: Scanner) -> Bool {
+  file.content is :settled(result) and not scanner.has_read(file.number, result.digest)
 }
 
-spec fn has_bad_news(runs: [RunFile], scanner: Scanner, plan: Plan) -> Bool {
+spec fn has_bad_news(runs: [Run], scanner: Scanner, plan: Plan) -> Bool {
   any file in runs { is_news(file, scanner) and not is_exact(file, plan) }
 }
 
-spec fn is_exact(file: RunFile, plan: Plan) -> Bool {
-  file.content is :settled(result) | :replaced(result)
+spec fn is_exact(file: Run, plan: Plan) -> Bool {
+  file.content is :settled(result)
     and verdict.matches_exactly(plan.expected, verdict.read_report(result.bytes))
 }
 
-spec fn is_highest(file: RunFile, runs: [RunFile]) -> Bool {
-  every other in runs { other.run < file.run or identical(other, file) }
+spec fn is_highest(file: Run, runs: [Run]) -> Bool {
+  every other in runs { other.number < file.number or identical(other, file) }
 }
 
-spec fn has_read_all_that_count(scanner: Scanner, runs: [RunFile]) -> Bool {
+spec fn has_read_all_that_count(scanner: Scanner, runs: [Run]) -> Bool {
   every file in runs {
-    file.content is :settled(_) and not (scanner.counts(file.run) and is_news(file, scanner))
+    is_in_folder(file) and not (scanner.counts(file.number) and is_news(file, scanner))
   }
 }
 
 // The scanner has been through all these runs, and stands as the highest of them says.
-spec fn has_caught_up(before: Scanner, after: Scanner, plan: Plan, runs: [RunFile]) -> Bool {
-  (every file in runs { file.run <= after.last_run })
+spec fn has_caught_up(before: Scanner, after: Scanner, plan: Plan, runs: [Run]) -> Bool {
+  (every file in runs { file.number <= after.last_run })
     and if after.last_run > before.last_run {
       any file in runs {
-        file.run == after.last_run
-          and file.content is :settled(_)
+        file.number == after.last_run
+          and is_in_folder(file)
           and after.standing.is_judged
           and (after.standing is :passed) == is_exact(file, plan)
       }
@@ -299,12 +294,12 @@ fn read_runs(
   id: Str,
   plan: Frozen<Plan>,
   decks: Decks,
-  runs: [RunFile],
+  runs: [Run],
   now: Moment,
   has_time: fn() -> Bool,
 ) -> Hold? {
   require plan.basis == scanner.basis
-  require every at in 1..runs.size { runs[at - 1].run < runs[at].run }
+  require every at in 1..runs.size { runs[at - 1].number < runs[at].number }
   claim scanner.continues(old scanner) and scanner.keeps_findings_of(old scanner)
   claim scanner.basis == plan.basis
   claim only_runs_matter(old scanner, scanner, :ready(plan), runs)
@@ -317,12 +312,12 @@ fn read_runs(
   }
 
   claim if result is none { has_judged_all(old scanner, scanner, plan, decks, runs) }
-  claim if runs.all(file => not (old scanner).counts(file.run)) {
+  claim if runs.all(file => not (old scanner).counts(file.number)) {
     scanner.last_run == (old scanner).last_run
   }
 
   prove every at in 0..runs.size {
-    every later in at + 1..runs.size { runs[at].run < runs[later].run }
+    every later in at + 1..runs.size { runs[at].number < runs[later].number }
   }
 
   for at, file in runs {
@@ -333,28 +328,28 @@ fn read_runs(
     invariant every later in runs[at..] { is_news(later, scanner) == is_news(later, old scanner) }
     invariant if (old scanner).standing is :passed and has_bad_news(runs[..at], old scanner, plan) {
       every later in runs[at..] {
-        later.run > (old scanner).last_run or not scanner.counts(later.run)
+        later.number > (old scanner).last_run or not scanner.counts(later.number)
       }
     }
 
     result = match file.content {
-      :changing => return :changing(layout.result_file(id, file.run))
+      :changing => return :changing(layout.result_file(id, file.number))
       :unreadable(reason) => return :broken(reason)
-      :settled(found) | :replaced(found) => found
+      :settled(found) => found
     }
 
-    if not scanner.has_read(file.run, result.digest) {
-      if not has_time() { return :waiting(layout.result_file(id, file.run)) }
+    if not scanner.has_read(file.number, result.digest) {
+      if not has_time() { return :waiting(layout.result_file(id, file.number)) }
       report = verdict.read_report(result.bytes)
-      if scanner.counts(file.run) {
-        scanner.read_run(plan, decks, file.run, result.digest, report, now)
+      if scanner.counts(file.number) {
+        scanner.read_run(plan, decks, file.number, result.digest, report, now)
       } else {
-        scanner.read_uncounted_run(plan, decks, file.run, result.digest, report, now)
+        scanner.read_uncounted_run(plan, decks, file.number, result.digest, report, now)
       }
     }
 
     // Whatever has taken its place comes before any higher run.
-    if file.content is :replaced(_) { return :waiting(layout.result_file(id, file.run)) }
+    if file.is_superseded { return :waiting(layout.result_file(id, file.number)) }
   }
 
   none

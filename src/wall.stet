@@ -1,10 +1,12 @@
 // All the scanners, kept in step with the warehouse's folder. There are no ports here.
+import ./backlog { Backlog }
 import ./definitions { Hold, Roster, is_current }
+import ./inbox { Inboxes }
 import ./layout
 import ./scanner { Digests, Scanner }
 import ./station { Setup, Station, has_earned_pass, has_followed }
 import ./totals { Decks }
-import ./watch { Files, Look }
+import ./watch { Files, Look, ResultFile }
 
 pub type Wall {
   // This includes scanners that have left the roster, since they may come back.
@@ -13,10 +15,11 @@ pub type Wall {
   pub readonly roster: Roster = Map(),
   // What keeps every scanner from being judged.
   pub readonly trouble: Hold? = none,
-  // The names in results/ that belong to no scanner on the roster.
+  // The paths in results/ that belong to no scanner on the roster.
   pub readonly strays: List<Text> = [],
   // By deck.
   setups: Map<Text, Setup> = Map(),
+  backlog: Backlog = Backlog.new(),
 }
   claim are_by_deck(@setups)
   // No scanner is dropped or started afresh, whatever happens to the roster or the folder.
@@ -58,8 +61,13 @@ pub fn Wall.follow(edit self, look: Look, now: Moment, has_time: fn() -> Bool) {
         and @setups.get(after.deck) is some(:ready(plan))
         and plan.basis.has(layout.deck(after.deck))
         and is_current(plan.basis, look.definitions)
-        and look.misnamed_for(id) is none
-        and has_earned_pass(scanner_in(old @stations, id), after.scanner, plan, look.runs_of(id))
+        and inboxes_in(look.results, @roster, old @backlog).of(id).misnamed.is_empty()
+        and has_earned_pass(
+          scanner_in(old @stations, id),
+          after.scanner,
+          plan,
+          inboxes_in(look.results, @roster, old @backlog).of(id).runs,
+        )
     }
   }
 
@@ -87,15 +95,26 @@ pub fn Wall.follow(edit self, look: Look, now: Moment, has_time: fn() -> Bool) {
       setup_for(id, @trouble, @roster, @setups),
       ready_decks(@setups),
       look.digests(),
-      look.runs_of(id),
-      look.misnamed_for(id),
+      inboxes_in(look.results, @roster, old @backlog).of(id),
     )
   }
 
   @read_roster(look.definitions)
   @setups = setups_for(@roster, look, @setups)
-  @strays = @strays_in(look)
-  follow_each(edit @stations, @trouble, @roster, @setups, look, now, has_time)
+  found = inbox.sort(look.results, @roster)
+  inboxes = @backlog.ahead_of(found)
+  @strays = @strays_in(look.results, inboxes)
+  follow_each(edit @stations, @trouble, @roster, @setups, look, inboxes, now, has_time)
+  @backlog.update(found, @stations)
+}
+
+// What there is for each scanner, among these files and the results that are waiting.
+pub fn Wall.inboxes(self, results: [ResultFile]) -> Inboxes {
+  inboxes_in(results, @roster, @backlog)
+}
+
+fn inboxes_in(results: [ResultFile], roster: Roster, backlog: Backlog) -> Inboxes {
+  backlog.ahead_of(inbox.sort(results, roster))
 }
 
 spec fn scanner_in(stations: Map<Text, Station>, id: Text) -> Scanner {
@@ -108,6 +127,7 @@ fn follow_each(
   roster: Roster,
   setups: Map<Text, Setup>,
   look: Look,
+  inboxes: Inboxes,
   now: Moment,
   has_time: fn() -> Bool,
 ) {
@@ -119,8 +139,7 @@ fn follow_each(
       setup_for(id, trouble, roster, setups),
       ready_decks(setups),
       look.digests(),
-      look.runs_of(id),
-      look.misnamed_for(id),
+      inboxes.of(id),
     ) and (if trouble is none and roster.get(id) is some(deck) { after.deck == deck })
   }
 
@@ -138,8 +157,7 @@ fn follow_each(
             setup_for(other, trouble, roster, setups),
             decks,
             digests,
-            look.runs_of(other),
-            look.misnamed_for(other),
+            inboxes.of(other),
           ) and (if trouble is none and roster.get(other) is some(deck) { after.deck == deck })
         }
     }
@@ -150,8 +168,7 @@ fn follow_each(
       setup_for(id, trouble, roster, setups),
       decks,
       digests,
-      look.runs_of(id),
-      look.misnamed_for(id),
+      inboxes.of(id),
       now,
       has_time,
     )
@@ -275,16 +292,17 @@ fn read_setup(files: Files, deck: Str) -> Setup {
 }
 
 // A scanner that has left the roster may leave its old runs behind.
-fn Wall.strays_in(self, look: Look) -> List<Text> {
-  var names = look.strays.map(name => "{layout.results}/{name}")
-  for id, files in look.runs {
+fn Wall.strays_in(self, results: [ResultFile], inboxes: Inboxes) -> List<Text> {
+  var paths = results.filter_map(file => if file.run is none { some(file.path) } else { none })
+  var holding = Set<Text>()
+  for id, own in inboxes.by_scanner {
+    holding.extend(own.misnamed)
     if @roster.has(id) { continue }
-    for file in files {
-      if @counts(id, file.run) { names.push(layout.result_file(id, file.run)) }
+    for run in own.runs {
+      if @counts(id, run.number) { paths.push(layout.result_file(id, run.number)) }
     }
   }
 
   // A misnamed file that holds a scanner isn't being ignored.
-  holding = Set.of(@roster.keys().flat_map(id => look.by_owner.get(id.lower_ascii()) else []))
-  names.filter(path => not holding.has(path.trim_prefix("{layout.results}/")))
+  paths.filter(path => not holding.has(path))
 }

@@ -1,6 +1,8 @@
-import ./samples { look_with, north_ballot, north_result, settled, south_result, swapped_result }
+import ./samples {
+  look_with, north_ballot, north_result, run_file, settled, south_result, swapped_result,
+}
 import ./station { Status }
-import ./watch { Content, RunFile }
+import ./watch { Content }
 
 const now = Moment.epoch()
 
@@ -74,9 +76,9 @@ test "a broken roster puts everything on hold" {
 
 test "a later pass waits for an earlier run, and doesn't hide its finding" {
   var arriving = look_with([("N1", swapped_result())])
-  arriving.runs["N1"].push(RunFile { run: 2, content: settled(north_result) })
+  arriving.results.push(run_file("N1", 2, settled(north_result)))
   arrived = copy arriving
-  arriving.runs["N1"][0].content = :changing
+  arriving.results[0] = run_file("N1", 1, :changing)
   expect after([arriving]).stations["N1"].status() == :reading
 
   station = after([arriving, arrived]).stations["N1"]
@@ -85,16 +87,16 @@ test "a later pass waits for an earlier run, and doesn't hide its finding" {
 
 test "once a wrong run has taken the pass, saving the passing run again doesn't bring it back" {
   var look = look_with([])
-  look.runs["N1"] = [RunFile { run: 2, content: settled(north_result) }]
+  look.results = [run_file("N1", 2, settled(north_result))]
   passing = copy look
-  look.runs["N1"] = [
-    RunFile { run: 1, content: settled(swapped_result()) },
-    RunFile { run: 2, content: settled("{north_result}\n") },
+  look.results = [
+    run_file("N1", 1, settled(swapped_result())),
+    run_file("N1", 2, settled("{north_result}\n")),
   ]
 
   expect after([passing, look]).stations["N1"].status() == :ordered
 
-  look.runs["N1"].push(RunFile { run: 3, content: settled(north_result) })
+  look.results.push(run_file("N1", 3, settled(north_result)))
   station = after([passing, look]).stations["N1"]
   expect station.status() == :passed and station.scanner.open_findings() == 1
 }

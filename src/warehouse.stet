@@ -3,7 +3,6 @@ import io
 import json { Json }
 import tasks
 import zone { Zone }
-import ./backlog { Backlog }
 import ./definitions { Roster }
 import ./home { Home }
 import ./layout
@@ -31,7 +30,6 @@ pub type Warehouse {
   home: Home,
   lock: io.Lock,
   watch: Watch,
-  backlog: Backlog = Backlog.new(),
   // How long a refresh goes on judging results. No key is answered until it's over.
   judging_time: Duration,
   // What the wall last found or put in wall.json, which isn't known after a save that failed.
@@ -125,8 +123,8 @@ pub fn Warehouse.acknowledge(edit self, id: Str, seen: Size) -> Size {
 // be listed, since an old one couldn't then be told from the fresh one.
 pub fn Warehouse.order_run(edit self, id: Str) -> Bool {
   // The last look won't do, since a result may have arrived after it.
-  newest_run = max(watch.newest_run(@home.folder(), id), @backlog.newest_run(id))
-  is_ordered = @wall.order_run(id, newest_run, Clock.now())
+  inboxes = @wall.inboxes(watch.list_results(@home.folder()))
+  is_ordered = @wall.order_run(id, inboxes.of(id).newest_run(), Clock.now())
   @save()
   is_ordered
 }
@@ -173,8 +171,7 @@ fn Warehouse.is_history_saved(self) -> Bool {
 fn Warehouse.follow_files(edit self) {
   var allowance = Allowance { deadline: Clock.monotonic() + @judging_time }
   look = @look() catch e { return @wall.hold_all(:broken(e.unquoted())) }
-  @wall.follow(@backlog.restored(look), Clock.now(), () => allowance.grant(Clock.monotonic()))
-  @backlog.update(look, @wall)
+  @wall.follow(look, Clock.now(), () => allowance.grant(Clock.monotonic()))
 }
 
 fn Warehouse.look(edit self) -> Look { @watch.look(@home.folder()) }

@@ -10,27 +10,32 @@ import ./scanner { Digest, Digests }
 pub data File { bytes: List<u8>, digest: Digest }
 
 // A file has settled once two looks in a row agree, so one that's half copied isn't judged.
-pub type Content =
-  | settled(Frozen<File>)
-  | changing
-  | unreadable(reason: Text)
-  // A result that had settled, and was overwritten or removed before its turn to be judged.
-  | replaced(Frozen<File>)
+pub type Content = settled(Frozen<File>) | changing | unreadable(reason: Text)
 
 // By path.
 pub type Files = Map<Text, Content>
 
-pub data RunFile { run: Size, content: Content }
-
-pub data Look {
-  definitions: Files = Map(),
-  // Each scanner's runs, once each and in order of number.
-  runs: Map<Text, List<RunFile>> = Map(),
-  // The names in results/ that don't say which scanner and run they're for.
-  strays: List<Text> = [],
-  // The names in results/, right or wrong, by their likely owner.
-  by_owner: Map<Text, List<Text>> = Map(),
+// Any file in results/, with what its name says.
+pub data ResultFile {
+  path: Text,
+  // The scanner that it seems to be for, in lower case, even if it's misnamed.
+  likely_owner: Text?,
+  // This is none unless it's named SCANNER.runN.csv. No other file is read.
+  run: NamedRun?,
 }
+
+pub data NamedRun { scanner: Text, number: Size, content: Content = :changing }
+
+pub fn ResultFile.new(name: Str) -> ResultFile {
+  ResultFile {
+    path: "{layout.results}/{name}",
+    likely_owner: layout.likely_owner(name),
+    run: layout.parse_result_name(name).map(((scanner, number)) => NamedRun { scanner, number }),
+  }
+}
+
+// The results are in order of name.
+pub data Look { definitions: Files = Map(), results: List<ResultFile> = [] }
 
 pub fn Look.digests(self) -> Digests {
   claim every path: Text { result.get(path) == digest_of(@definitions, path) }
@@ -41,15 +46,6 @@ pub fn Look.digests(self) -> Digests {
   }
 
   digests
-}
-
-pub fn Look.runs_of(self, id: Str) -> [RunFile] { @runs.get(id) else [] }
-
-// The first file that seems to be a result of this scanner, but isn't named as one.
-pub fn Look.misnamed_for(self, id: Str) -> Text? {
-  names = try @by_owner.get(id.lower_ascii())
-  name = try names.first_where(other => layout.parse_result_name(other)?.0 != some(Text(id)))
-  "{layout.results}/{name}"
 }
 
 pub spec fn digest_of(files: Files, path: Text) -> Digest? {
@@ -67,25 +63,9 @@ pub fn Watch.look(edit self, folder: io.Folder) -> Look {
   for path in definition_paths(folder) { look.definitions[path] = @read(folder, path, earlier) }
 
   // The results come second, so a look that sees a changed ballot sees every run from before it.
-  for name in visible_names(folder, layout.results) {
-    if layout.likely_owner(name) is some(owner) {
-      look.by_owner.get_or_insert(owner, []).push(name)
-    }
-
-    (id, run) = layout.parse_result_name(name) else {
-      look.strays.push(name)
-      continue
-    }
-
-    content = @read(folder, layout.result_file(id, run), earlier)
-    look.runs.get_or_insert(id, []).push(RunFile { run, content })
-  }
-
-  for _, edit files in look.runs {
-    files.sort_by(file => file.run)
-
-    // A file that's replaced while its folder is being listed can be listed twice.
-    files.dedup_by(file => file.run)
+  look.results = list_results(folder)
+  for edit file in look.results {
+    if edit file.run is some(run) { run.content = @read(folder, file.path, earlier) }
   }
 
   look
@@ -107,10 +87,9 @@ fn Watch.read(
   :changing
 }
 
-// The highest run that has a file for this scanner, even a half-written one, or else 0.
-pub fn newest_run(folder: io.Folder, id: Str) -> Size {
-  runs = visible_names(folder, layout.results).filter_map(name => layout.parse_result_name(name))
-  runs.filter(((owner, _)) => owner == id).map(((_, run)) => run).max() else 0
+// This reads none of the files, so none has settled.
+pub fn list_results(folder: io.Folder) -> List<ResultFile> {
+  visible_names(folder, layout.results).map(name => ResultFile.new(name))
 }
 
 fn definition_paths(folder: io.Folder) -> List<Text> {

@@ -1,9 +1,30 @@
-// Which files in results/ hold a scanner because of their names.
 import system { FakeDisk }
-import ./samples { north_result, settle, statuses, status, swapped_result, tested_warehouse }
+import ./samples {
+  make_warehouse, north_result, settle, statuses, status, swapped_result, tested_warehouse,
+}
 import ./warehouse
+import ./watch { Watch }
 
 with Fs, Disk, FileInfo, FileControl = FakeDisk.new()
+
+test "runs are in the order of their numbers" {
+  folder = make_warehouse()
+  for name in ["N1.run1.csv", "N1.run10.csv", "N1.run2.csv", "N1.csv", ".N1.run3.csv"] {
+    folder.save("results/{name}", "")
+  }
+
+  var watcher = Watch.new()
+  results = if each(false, true) {
+    watcher.look(folder).results
+  } else {
+    watch.list_results(folder)
+  }
+
+  inboxes = sort(results, Map())
+  expect inboxes.of("N1").runs.map(run => run.number) == [1, 2, 10]
+  expect results.filter(file => file.run is none).map(file => file.path) == ["results/N1.csv"]
+  expect inboxes.of("N1").newest_run() == 10 and inboxes.of("N2").newest_run() == 0
+}
 
 // The parts of a file's name. `is_like` says that it could be that part of one of N1's results.
 table Owner  | part: Str | is_like: Bool {
