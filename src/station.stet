@@ -48,22 +48,26 @@ pub fn Station.status(self) -> Status {
   }
 }
 
-// Takes in one look at the folder. `has_time` is asked before each run is judged.
-pub fn Station.follow(
-  edit self,
+// What one look at the folder means for one scanner.
+pub data Briefing {
   id: Str,
+  // What it's tested against, or why that isn't known.
   setup: Setup,
-  decks: Decks,
-  files: Digests,
-  inbox: Inbox,
-  now: Moment,
-  has_time: fn() -> Bool,
-) {
-  claim has_followed(old @scanner, self, setup, decks, files, inbox)
+  // The decks that a mismatch is compared with.
+  decks: read Decks,
+  // Every definition file that has settled.
+  digests: read Digests,
+  inbox: read Inbox,
+}
+
+// Takes in one look at the folder. `has_time` is asked before each run is judged.
+pub fn Station.follow(edit self, briefing: Briefing, now: Moment, has_time: fn() -> Bool) {
+  claim has_followed(old @scanner, self, briefing)
   claim @deck == old @deck
 
+  Briefing { id, setup, decks, digests, inbox } = briefing
   runs = inbox.runs
-  @scanner.follow_definitions(files, planned(setup), inbox.newest_run(), now)
+  @scanner.follow_definitions(digests, planned(setup), inbox.newest_run(), now)
   prove every file in runs { is_news(file, @scanner) == is_news(file, old @scanner) }
   prove every file in runs {
     if @scanner.counts(file.number) { (old @scanner).counts(file.number) }
@@ -88,55 +92,47 @@ pub fn Station.follow(
   }
 
   prove if @status() is :passed { has_earned_pass(followed, @scanner, plan, runs) }
-  prove if @status() is :passed { not is_changed((old @scanner).basis, files, planned(setup)) }
+  prove if @status() is :passed {
+    not is_changed((old @scanner).basis, digests, planned(setup))
+  }
+
   prove if @status() is :passed { has_earned_pass(old @scanner, @scanner, plan, runs) }
 }
 
 // All that one look may do to a scanner, and what it has to.
-pub spec fn has_followed(
-  before: Scanner,
-  after: Station,
-  setup: Setup,
-  decks: Decks,
-  files: Digests,
-  inbox: Inbox,
-) -> Bool {
+pub spec fn has_followed(before: Scanner, after: Station, briefing: Briefing) -> Bool {
   opaque
 
-  (runs, misnamed) = (inbox.runs, inbox.misnamed.first())
+  Briefing { setup, decks, digests, inbox, .. } = briefing
+  runs = inbox.runs
   after.scanner.continues(before)
     and after.scanner.keeps_findings_of(before)
     and (if after.status() is :passed {
       setup is :ready(plan) and has_earned_pass(before, after.scanner, plan, runs)
     })
-    and hides_no_run(before, after, setup, decks, runs, misnamed)
+    and hides_no_run(before, after, briefing)
     and judges_only_news(before, after.scanner, setup, decks, runs)
-    and if is_changed(before.basis, files, planned(setup)) {
+    and if is_changed(before.basis, digests, planned(setup)) {
       starts_over(after.scanner, runs)
     } else {
       only_runs_matter(before, after.scanner, setup, runs) and judges_new_run(before, after, runs)
     }
 }
 
-// A scanner is held until every one of its files has been judged, and no longer.
-pub spec fn hides_no_run(
-  before: Scanner,
-  after: Station,
-  setup: Setup,
-  decks: Decks,
-  runs: [Run],
-  misnamed: Text?,
-) -> Bool {
-  (after.setup is :ready(_))
-      == (setup is :ready(_) and misnamed is none and are_all_judged(runs, after.scanner))
-    and (if setup is :ready(_) and misnamed is not none { after.status() is :on_hold })
-    and (if setup is :ready(_)
-        and misnamed is none
-        and runs.all(file => file.content is :settled(_)) {
-          after.status() is not :on_hold
-        })
+// A scanner whose deck is valid is held until every one of its runs has been judged and none of its
+// files is misnamed, and no longer. A misnamed file shows ON HOLD, and a run that's waiting
+// doesn't.
+spec fn hides_no_run(before: Scanner, after: Station, briefing: Briefing) -> Bool {
+  Briefing { setup, decks, inbox, .. } = briefing
+  can_judge = setup is :ready(_) and inbox.misnamed.is_empty()
+  (after.setup is :ready(_)) == (can_judge and are_all_judged(inbox.runs, after.scanner))
+    and (if setup is :ready(_) and not inbox.misnamed.is_empty() { after.status() is :on_hold })
+    and (if can_judge and inbox.runs.all(file => file.content is :settled(_)) {
+      after.status() is not :on_hold
+    })
     and if after.setup is :ready(plan) {
-      identical(after.setup, setup) and has_judged_all(before, after.scanner, plan, decks, runs)
+      identical(after.setup, setup)
+        and has_judged_all(before, after.scanner, plan, decks, inbox.runs)
     }
 }
 

@@ -4,7 +4,7 @@ import ./definitions { Hold, Roster, is_current }
 import ./inbox { Inboxes }
 import ./layout
 import ./scanner { Digests, Scanner }
-import ./station { Setup, Station, has_earned_pass, has_followed }
+import ./station { Briefing, Setup, Station, has_earned_pass, has_followed }
 import ./totals { Decks }
 import ./watch { Files, Look, ResultFile }
 
@@ -52,8 +52,8 @@ pub fn Wall.follow(edit self, look: Look, now: Moment, has_time: fn() -> Bool) {
     }
   }
 
-  // A PASSED tile rests on the scanner's highest run, judged against the deck that the roster in
-  // this look gives it, as that deck and its ballots are now.
+  // A PASSED tile has the deck that the roster in this look gives it, as that deck and its ballots
+  // are now.
   claim every id, after in @stations {
     if after.status() is :passed {
       @trouble is none
@@ -61,13 +61,13 @@ pub fn Wall.follow(edit self, look: Look, now: Moment, has_time: fn() -> Bool) {
         and @setups.get(after.deck) is some(:ready(plan))
         and plan.basis.has(layout.deck(after.deck))
         and is_current(plan.basis, look.definitions)
-        and inboxes_in(look.results, @roster, old @backlog).of(id).misnamed.is_empty()
-        and has_earned_pass(
-          scanner_in(old @stations, id),
-          after.scanner,
-          plan,
-          inboxes_in(look.results, @roster, old @backlog).of(id).runs,
-        )
+    }
+  }
+
+  // It rests on the scanner's highest run, judged against that deck, and no file is misnamed.
+  claim every id, after in @stations {
+    if after.status() is :passed {
+      @survey(look, old @backlog).bears_out_pass(id, scanner_in(old @stations, id), after)
     }
   }
 
@@ -89,89 +89,99 @@ pub fn Wall.follow(edit self, look: Look, now: Moment, has_time: fn() -> Bool) {
 
   // A change sets aside the runs of each scanner that it concerns, and leaves the others alone.
   claim every id, after in @stations {
-    has_followed(
-      scanner_in(old @stations, id),
-      after,
-      setup_for(id, @trouble, @roster, @setups),
-      ready_decks(@setups),
-      look.digests(),
-      inboxes_in(look.results, @roster, old @backlog).of(id),
-    )
+    has_followed(scanner_in(old @stations, id), after, @survey(look, old @backlog).briefing(id))
   }
 
   @read_roster(look.definitions)
   @setups = setups_for(@roster, look, @setups)
-  found = inbox.sort(look.results, @roster)
-  inboxes = @backlog.ahead_of(found)
-  @strays = @strays_in(look.results, inboxes)
-  follow_each(edit @stations, @trouble, @roster, @setups, look, inboxes, now, has_time)
-  @backlog.update(found, @stations)
-}
-
-// What there is for each scanner, among these files and the results that are waiting.
-pub fn Wall.inboxes(self, results: [ResultFile]) -> Inboxes {
-  inboxes_in(results, @roster, @backlog)
-}
-
-fn inboxes_in(results: [ResultFile], roster: Roster, backlog: Backlog) -> Inboxes {
-  backlog.ahead_of(inbox.sort(results, roster))
+  survey = @survey(look, @backlog)
+  @strays = @strays_in(look.results, survey.inboxes)
+  follow_each(edit @stations, survey, now, has_time)
+  @backlog.update(survey.found, @stations)
 }
 
 spec fn scanner_in(stations: Map<Text, Station>, id: Text) -> Scanner {
   if stations.get(id) is some(known) { known.scanner } else { Scanner.new() }
 }
 
-fn follow_each(
-  edit stations: Map<Text, Station>,
+// One look at the folder, with all that the scanners need worked out once.
+type Survey {
   trouble: Hold?,
   roster: Roster,
   setups: Map<Text, Setup>,
-  look: Look,
+  decks: Decks,
+  digests: Digests,
+  // What's in results/, and then the same with the results that are waiting.
+  found: Inboxes,
   inboxes: Inboxes,
+}
+
+// The backlog is a parameter so that the claims of `follow` can name the one that it began with.
+fn Wall.survey(self, look: Look, backlog: Backlog) -> Survey {
+  found = inbox.sort(look.results, @roster)
+  Survey {
+    trouble: @trouble,
+    roster: @roster,
+    setups: @setups,
+    decks: ready_decks(@setups),
+    digests: look.digests(),
+    inboxes: backlog.ahead_of(found),
+    found,
+  }
+}
+
+fn Survey.briefing(self, id: Str) -> Briefing {
+  Briefing { id, setup: @setup_for(id), decks: @decks, digests: @digests, inbox: @inboxes.of(id) }
+}
+
+fn Survey.setup_for(self, id: Str) -> Setup {
+  if @trouble is some(hold) { return :held(hold) }
+  deck = @roster.get(id) else return :held(:broken("it's no longer in {layout.roster}"))
+  @setups[deck]
+}
+
+spec fn Survey.bears_out_pass(self, id: Text, before: Scanner, after: Station) -> Bool {
+  opaque
+
+  @setups.get(after.deck) is some(:ready(plan))
+    and @inboxes.of(id).misnamed.is_empty()
+    and has_earned_pass(before, after.scanner, plan, @inboxes.of(id).runs)
+}
+
+spec fn Survey.agrees_on_deck(self, id: Text, station: Station) -> Bool {
+  if @trouble is none and @roster.get(id) is some(deck) { station.deck == deck }
+}
+
+fn follow_each(
+  edit stations: Map<Text, Station>,
+  survey: Survey,
   now: Moment,
   has_time: fn() -> Bool,
 ) {
+  proved require every _, deck in survey.roster { survey.setups.has(deck) }
   claim every id: Text { stations.has(id) == (old stations).has(id) }
   claim every id, after in stations {
-    has_followed(
-      (old stations)[id].scanner,
-      after,
-      setup_for(id, trouble, roster, setups),
-      ready_decks(setups),
-      look.digests(),
-      inboxes.of(id),
-    ) and (if trouble is none and roster.get(id) is some(deck) { after.deck == deck })
+    has_followed((old stations)[id].scanner, after, survey.briefing(id))
+      and survey.agrees_on_deck(id, after)
   }
 
-  digests = look.digests()
-  decks = ready_decks(setups)
+  claim every id, after in stations {
+    if after.status() is :passed { survey.bears_out_pass(id, (old stations)[id].scanner, after) }
+  }
+
   for id, edit station in stations {
     invariant every other, after in stations {
       (old stations).get(other) is some(before)
         and if _rest.has(other) {
           identical(after, before)
         } else {
-          has_followed(
-            before.scanner,
-            after,
-            setup_for(other, trouble, roster, setups),
-            decks,
-            digests,
-            inboxes.of(other),
-          ) and (if trouble is none and roster.get(other) is some(deck) { after.deck == deck })
+          has_followed(before.scanner, after, survey.briefing(other))
+            and survey.agrees_on_deck(other, after)
         }
     }
 
-    if trouble is none and roster.get(id) is some(deck) { station.deck = deck }
-    station.follow(
-      id,
-      setup_for(id, trouble, roster, setups),
-      decks,
-      digests,
-      inboxes.of(id),
-      now,
-      has_time,
-    )
+    if survey.trouble is none and survey.roster.get(id) is some(deck) { station.deck = deck }
+    station.follow(survey.briefing(id), now, has_time)
   }
 }
 
@@ -190,12 +200,6 @@ fn ready_decks(setups: Map<Text, Setup>) -> Decks {
   decks
 }
 
-fn setup_for(id: Str, trouble: Hold?, roster: Roster, setups: Map<Text, Setup>) -> Setup {
-  if trouble is some(hold) { return :held(hold) }
-  deck = roster.get(id) else return :held(:broken("it's no longer in {layout.roster}"))
-  setups[deck]
-}
-
 // For when the folder can't be looked at.
 pub fn Wall.hold_all(edit self, hold: Hold) {
   claim every id, station in @stations {
@@ -211,6 +215,11 @@ pub fn Wall.acknowledge(edit self, id: Str, seen: Size, now: Moment) -> Size {
   claim every other, before in old @stations { other == id or identical(@stations[other], before) }
 
   @stations[id].scanner.acknowledge(seen, now)
+}
+
+// What there is for each scanner, among these files and the results that are waiting.
+pub fn Wall.inboxes(self, results: [ResultFile]) -> Inboxes {
+  @backlog.ahead_of(inbox.sort(results, @roster))
 }
 
 pub fn Wall.order_run(edit self, id: Str, newest_run: Size, now: Moment) -> Bool {
