@@ -3,17 +3,14 @@
 // Once a record is on file, the wall keeps it up to date. Otherwise it would go on showing a pass
 // that had been withdrawn. The earlier results are still there, in its history.
 import io
-import printf
 import zone { Zone }
 import ./definitions { Hold, Roster }
 import ./layout
 import ./manifest
-import ./report
+import ./record_layout
 import ./scanner { Digests, Scanner }
 import ./station { Station }
 import ./wall { Wall }
-
-const title = "BALLOT SCANNER TEST RECORD"
 
 // A record has to be worded again only if one of these has changed. A history only grows, so its
 // size stands for all of it.
@@ -29,7 +26,7 @@ pub fn Records.has(self, id: Str) -> Bool { @on_file.has(id) }
 
 pub fn Records.save(edit self, folder: io.Folder, id: Str, station: Station, times: Zone) {
   folder.make_folders(layout.records)
-  folder.save(layout.record(id), record_text(id, station, times))
+  folder.save(layout.record(id), record_layout.text(id, station, times))
   @on_file.add(id)
 }
 
@@ -67,7 +64,7 @@ fn Records.keep_current(edit self, folder: io.Folder, id: Str, station: Station,
   }
 
   if @wordings.get(id)?.stamp != some(stamp) {
-    @wordings[id] = Wording { stamp, text: record_text(id, station, times) }
+    @wordings[id] = Wording { stamp, text: record_layout.text(id, station, times) }
   }
 
   path = layout.record(id)
@@ -94,7 +91,7 @@ pub fn are_any_in(folder: io.Folder, roster: Roster) -> Bool {
   entries.any(entry => {
     id = entry.name.strip_suffix(".txt") else return false
     if roster.has(id) { return entry.stat.kind is :file | :link }
-    entry.stat.kind is :file and folder.read(layout.record(id)).contains(title)
+    entry.stat.kind is :file and record_layout.has_title(folder.read(layout.record(id)))
   })
 }
 
@@ -114,7 +111,9 @@ pub fn ahead_of(folder: io.Folder, scanners: Map<Text, Scanner>, roster: Roster)
     id = entry.name.strip_suffix(".txt") else continue
     if entry.stat.kind is not :file or not (scanners.has(id) or roster.has(id)) { continue }
     known = if scanners.get(id) is some(tested) { tested.history.size } else { 0 }
-    if report.entries_in(folder.read(layout.record(id)).utf8_lossy()) > known { ids.push(id) }
+    if record_layout.entries_in(folder.read(layout.record(id)).utf8_lossy()) > known {
+      ids.push(id)
+    }
   }
 
   ids
@@ -127,19 +126,5 @@ fn disown(folder: io.Folder, id: Str) {
   path = layout.record(id)
   if folder.stat(path)?.kind != some(:file) { return }
   text = folder.read(path).into_text() else return
-  pass = report.passed_line.text
-  if text.starts_with("{title}\n\n{report.scanner_line(id).text}\n") and text.contains(pass) {
-    folder.save(path, text.replace(pass, report.not_passed_line("unknown to the wall").text))
-  }
-}
-
-fn record_text(id: Str, station: Station, times: Zone) -> Text {
-  var text = "{title}\n\n"
-
-  // A name in a result file mustn't be able to add a line of its own.
-  for line in report.details(id, station, times) {
-    text.add("{printf.replace_control_chars(line.text)}\n")
-  }
-
-  text + "\nChecked by: ______________________________  Date: ______________\n"
+  if record_layout.without_pass(id, text) is some(edited) { folder.save(path, edited) }
 }

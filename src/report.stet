@@ -1,17 +1,12 @@
-// Says in words how a scanner stands.
-import unicode
-import zone { Zone }
+// Says in words how a scanner stands, and what has happened to it.
 import ./explain { Tie }
 import ./layout
 import ./peers { SameMistake }
-import ./results { Difference }
 import ./scanner { Event, Scanner }
 import ./station { Station }
-import ./totals { Expected }
 import ./verdict { Mismatch, Verdict }
 
 const max_named_scanners = 5
-const history_title = "History"
 
 pub type Tone = plain | heading | good | bad | advice
 
@@ -73,79 +68,7 @@ fn earlier_findings(tested: Scanner, before: Size) -> List<Line> {
   })
 }
 
-pub fn scanner_line(id: Str) -> Line { Line { text: "Scanner: {id}", tone: :heading } }
-
-pub const passed_line = Line { text: "Result:  PASSED", tone: :good }
-
-pub fn not_passed_line(reason: Str) -> Line {
-  Line { text: "Result:  NOT PASSED ({reason})", tone: :bad }
-}
-
-// Everything that's known about a scanner.
-pub fn details(id: Str, station: Station, times: Zone) -> List<Line> {
-  status = station.status()
-  var lines: List<Line> = [
-    scanner_line(id),
-    Line { text: "Deck:    {station.deck}" },
-    if status is :passed { passed_line } else { not_passed_line(status.label.lower_ascii()) },
-    Line { text: "Findings to acknowledge: {station.scanner.open_findings()}" },
-  ]
-
-  match station.setup {
-    :held(hold) => lines += section("On hold", [Line { text: hold.describe(), tone: :bad }])
-    :ready(plan) => {
-      lines += section("Totals", totals_table(plan.expected, station.scanner.current_differences()))
-      lines += section("Limits of this deck", blind_spots(plan.ties))
-      lines += section(
-        "Definitions",
-        plan.basis.map((path, digest) => fingerprint(path, digest)).flat_map(pair => pair),
-      )
-    }
-  }
-
-  lines + section(history_title, history(id, station.scanner, times))
-}
-
-fn section(title: Str, body: [Line]) -> List<Line> {
-  if body.is_empty() { return [] }
-  var lines: List<Line> = [Line { text: "" }, Line { text: title, tone: :heading }]
-  lines.extend(body)
-  lines
-}
-
-fn fingerprint(path: Str, digest: Str) -> List<Line> {
-  [Line { text: "  {path}" }, Line { text: "    SHA-256 {digest}" }]
-}
-
-fn totals_table(expected: Expected, differences: [Difference]?) -> List<Line> {
-  wrong = Map.of(differences else [], difference => (difference.total, difference.reported))
-  var cells: List<List<Text>> = [["", "Expected", "Reported", ""]]
-  for total, count in expected.totals {
-    cells.push(
-      if wrong.get(total) is some(reported) {
-        [total.label(), "{count}", count_text(reported), "WRONG"]
-      } else {
-        [total.label(), "{count}", if differences is none { "-" } else { "{count}" }, ""]
-      }
-    )
-  }
-
-  for total, reported in wrong {
-    if not expected.totals.has(total) {
-      cells.push([total.label(), "-", count_text(reported), "WRONG"])
-    }
-  }
-
-  unicode.format_table(cells, [:left, :right, :right]).lines().map(row => {
-    Line { text: "  {row}", tone: if row.ends_with("WRONG") { :bad } else { :plain } }
-  })
-}
-
-fn count_text(count: Size?) -> Text {
-  if count is some(number) { "{number}" } else { "-" }
-}
-
-fn blind_spots(ties: [Tie]) -> List<Line> {
+pub fn blind_spots(ties: [Tie]) -> List<Line> {
   ties.map(tie => {
     names = tie.candidates.join(", ")
     place = if tie.ballot is some(name) { " on ballot {name} alone" } else { "" }
@@ -154,41 +77,7 @@ fn blind_spots(ties: [Tie]) -> List<Line> {
   })
 }
 
-fn history(id: Str, tested: Scanner, times: Zone) -> List<Line> {
-  var lines = List<Line>()
-  for entry in tested.history {
-    first = headline(entry.event)
-    time = times.format("%Y-%m-%d %H:%M:%S %Z", entry.time)
-    lines.push(Line { ..first, text: "  {time}  {first.text}" })
-
-    var below = particulars(entry.event)
-    if entry.event is :judged(run, digest, _) | :uncounted(run, digest, _, _) {
-      below += fingerprint(layout.result_file(id, run), digest)
-    }
-
-    lines += below.map(line => Line { ..line, text: "    {line.text}" })
-  }
-
-  lines
-}
-
-// How many entries of a history there are in a record, which staff may have added to. Above the
-// history, a line could begin with any name from a result file.
-pub fn entries_in(record: Str) -> Size {
-  lines = record.lines()
-  start = lines.find(history_title) else return 0
-  lines[start..].count(line => begins_entry(line))
-}
-
-fn begins_entry(line: Str) -> Bool {
-  // Each 0 stands for any digit.
-  shape = "  0000-00-00 00:00:00 "
-  line.size > shape.size
-    and line.bytes[..shape.size].map(byte => if byte.is_digit() { '0' } else { byte })
-      == shape.bytes
-}
-
-fn headline(event: Event) -> Line {
+pub fn headline(event: Event) -> Line {
   match event {
     :judged(run, _, outcome) => verdict_line("Run {run}", outcome)
     :uncounted(run, _, outcome, took_pass) => {
@@ -228,7 +117,7 @@ fn verdict_line(run: Str, outcome: Verdict) -> Line {
   }
 }
 
-fn particulars(event: Event) -> List<Line> {
+pub fn particulars(event: Event) -> List<Line> {
   :judged(_, _, :mismatch(found)) | :uncounted(_, _, :mismatch(found), _) = event else return []
   causes(found) + found.differences.map(difference => Line { text: "  {difference.describe()}" })
 }

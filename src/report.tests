@@ -1,3 +1,5 @@
+import zone { Zone }
+import ./record_layout
 import ./samples { look_with }
 import ./wall { Wall }
 
@@ -7,5 +9,5 @@ test "any history that wall.json can hold can be put in words" (saved: Scanner) 
   wall.follow(look_with([]), Moment.epoch(), () => true)
   station = wall.stations["N1"]
   expect not summary("N1", station).is_empty()
-  expect details("N1", station, Zone.new_utc()).size > saved.history.size
+  expect record_layout.details("N1", station, Zone.new_utc()).size > saved.history.size
 }

@@ -4,6 +4,7 @@ import extra/term_ui as ui
 import extra/tui { Color, Run, Style }
 import ./layout
 import ./peers
+import ./record_layout
 import ./report { Line, Tone }
 import ./sightings { Marks, Sightings }
 import ./station { Station, Status }
@@ -94,7 +95,7 @@ fn overview(edit screen: Screen, warehouse: Warehouse) {
 
 fn details(edit screen: Screen, warehouse: Warehouse) {
   id = screen.selected
-  lines = report.details(id, warehouse.wall.stations[id], warehouse.times)
+  lines = record_layout.details(id, warehouse.wall.stations[id], warehouse.times)
   ui.panel(id, height: :fill, padding: (1, 0), () => {
     ui.scroll_list("details of {id}", lines.size, at => show_line(lines[at]))
   })
