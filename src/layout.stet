@@ -22,6 +22,9 @@ pub fn record(scanner: Str) -> Text {
   "{records}/{scanner}.txt"
 }
 
+// The scanner whose record would have this name. Staff's own files can have such names too.
+pub fn parse_record_name(name: Str) -> Text? { Text(try name.strip_suffix(".txt")) }
+
 pub fn result_file(scanner: Str, run: Int) -> Text { "{results}/{scanner}.run{run}.csv" }
 
 // Returns the scanner and the run that a result file is for. A run has only one spelling, so two

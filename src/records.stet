@@ -12,6 +12,8 @@ import ./scanner { Digests, Scanner }
 import ./station { Station }
 import ./wall { Wall }
 
+// Saving the records, and keeping them up to date
+
 // A record has to be worded again only if one of these has changed. A history only grows, so its
 // size stands for all of it.
 data Stamp { entries: Size, basis: Digests, deck: Text, hold: Hold? }
@@ -37,12 +39,15 @@ pub fn save_manifest(folder: io.Folder, wall: Wall) {
 
 // One record that can't be written doesn't keep the others back. This then fails with its error.
 pub fn Records.update(edit self, folder: io.Folder, wall: Wall, times: Zone) {
+  // This runs at every look, so it lists just the names, which is quicker than `candidates`. The
+  // folder is missing until a record is saved. Any other error has to show as "Not saved", even a
+  // file in its place, since the records may have been moved aside with their passes.
   names = folder.list_names(layout.records) catch io.Error { reason: :missing, .. } { [] }
   @on_file = Set()
   var failure: io.Error? = none
   keep_manifest_current(folder, wall) catch e { failure = e }
   for name in names {
-    id = name.strip_suffix(".txt") else continue
+    id = layout.parse_record_name(name) else continue
     if wall.stations.get(id) is some(station) {
       @on_file.add(id)
       @keep_current(folder, id, station, times) catch e { failure = e }
@@ -83,42 +88,6 @@ fn has_manifest(folder: io.Folder) -> Bool {
   folder.stat(layout.manifest)?.kind is some(:file | :link)
 }
 
-// Whether records/ holds a record: the manifest, a file that has a record's title, or a file or a
-// link in the place of a listed scanner's.
-pub fn are_any_in(folder: io.Folder, roster: Roster) -> Bool {
-  if has_manifest(folder) { return true }
-  entries = folder.list(layout.records) catch io.Error { reason: :missing | :not_folder, .. } { [] }
-  entries.any(entry => {
-    id = entry.name.strip_suffix(".txt") else return false
-    if roster.has(id) { return entry.stat.kind is :file | :link }
-    entry.stat.kind is :file and record_layout.has_title(folder.read(layout.record(id)))
-  })
-}
-
-// The scanners whose records have more history than `scanners` has for them, so that writing those
-// records again would wipe some of it. A listed scanner that isn't among them would start with
-// none.
-pub fn ahead_of(folder: io.Folder, scanners: Map<Text, Scanner>, roster: Roster) -> List<Text> {
-  entries = folder.list(layout.records) catch io.Error {
-    reason: :missing | :not_folder | :link,
-    ..,
-  } {
-    []
-  }
-
-  var ids = List<Text>()
-  for entry in entries {
-    id = entry.name.strip_suffix(".txt") else continue
-    if entry.stat.kind is not :file or not (scanners.has(id) or roster.has(id)) { continue }
-    known = if scanners.get(id) is some(tested) { tested.history.size } else { 0 }
-    if record_layout.entries_in(folder.read(layout.record(id)).utf8_lossy()) > known {
-      ids.push(id)
-    }
-  }
-
-  ids
-}
-
 // Takes the pass off a record whose scanner has no history, as after an older wall.json is
 // restored. The rest stays, since it may be all that's left of that history. Staff may keep other
 // files here too.
@@ -127,4 +96,46 @@ fn disown(folder: io.Folder, id: Str) {
   if folder.stat(path)?.kind != some(:file) { return }
   text = folder.read(path).into_text() else return
   if record_layout.without_pass(id, text) is some(edited) { folder.save(path, edited) }
+}
+
+// Checking the records before the wall starts
+
+// A file in records/ that has the name of this scanner's record, whatever it holds.
+data Candidate { id: Text, is_file: Bool, is_link: Bool }
+
+// There can be no record if records/ is missing or isn't a folder. Any other error may hide one.
+fn candidates(folder: io.Folder) -> List<Candidate> {
+  entries = folder.list(layout.records) catch io.Error { reason: :missing | :not_folder, .. } { [] }
+  entries.filter_map(entry => Candidate {
+    id: try layout.parse_record_name(entry.name),
+    is_file: entry.stat.kind is :file,
+    is_link: entry.stat.kind is :link,
+  })
+}
+
+// Whether records/ holds a record: the manifest, a file that has a record's title, or a file or a
+// link in the place of a listed scanner's. It fails if records/ itself is a link, since staff can
+// read records behind that and the wall can't.
+pub fn are_any_in(folder: io.Folder, roster: Roster) -> Bool {
+  has_manifest(folder) or candidates(folder).any(found => {
+    if roster.has(found.id) { return found.is_file or found.is_link }
+    found.is_file and record_layout.has_title(folder.read(layout.record(found.id)))
+  })
+}
+
+// The scanners whose records have more history than `scanners` has for them, so that writing those
+// records again would wipe some of it. A listed scanner that isn't among them would start with
+// none.
+pub fn ahead_of(folder: io.Folder, scanners: Map<Text, Scanner>, roster: Roster) -> List<Text> {
+  // The wall never writes through a link, so it can wipe nothing behind one.
+  found = candidates(folder) catch io.Error { reason: :link, .. } { [] }
+  var ids = List<Text>()
+  for Candidate { id, is_file, .. } in found {
+    if not is_file or not (scanners.has(id) or roster.has(id)) { continue }
+    known = if scanners.get(id) is some(tested) { tested.history.size } else { 0 }
+    written = record_layout.entries_in(folder.read(layout.record(id)).utf8_lossy())
+    if written > known { ids.push(id) }
+  }
+
+  ids
 }

@@ -268,6 +268,13 @@ test "a result file can't write an entry into the record, and so keep the wall f
   expect warehouse.open("warehouse").wall.stations["N1"].status() == :mismatch
 }
 
+test "the wall doesn't start if it may not look up the names in records/" {
+  folder = make_warehouse()
+  warehouse.open("warehouse").save_manifest()
+  file_details.set_metadata(folder.subfolder("records"), mode: 0x124)
+  expect warehouse.open("warehouse") fails io.Error { reason: :denied, .. }
+}
+
 test "a record that can't be read may be ahead of wall.json, so the wall doesn't start" {
   folder = make_warehouse()
   _ = recorded(folder, north_result)
