@@ -81,7 +81,7 @@ fn Model.manifest_cells(self) -> Text {
   status_and_run = match @standing {
     :passed => "PASSED,{@runs_done}"
     :mismatch => "MISMATCH,{@runs_done}"
-    :unreadable => "BAD FILE,{@runs_done}"
+    :bad_file => "BAD FILE,{@runs_done}"
     :ordered => "RUN AGAIN,"
     :withdrawn => "WITHDRAWN,"
     :outdated => "OUTDATED,"
@@ -121,7 +121,7 @@ fn Model.judge(edit self, run: Int, output: Output) {
   if not matches { @findings += 1 }
   if counts {
     @runs_done = run
-    @standing = if matches { :passed } else if output is :garbled { :unreadable } else { :mismatch }
+    @standing = if matches { :passed } else if output is :garbled { :bad_file } else { :mismatch }
   } else if not matches and @standing is :passed {
     @standing = :ordered
   }

@@ -40,7 +40,7 @@ spec fn agrees_with_tile(row: Row, station: Station) -> Bool {
   row.deck == station.deck
     and row.status == station.status()
     and row.findings == station.scanner.open_findings()
-    and (row.run is not none) == (row.status is :passed | :mismatch | :unreadable)
+    and (row.run is not none) == (row.status is :passed | :mismatch | :bad_file)
     and if row.run is some(run) {
       run == station.scanner.last_run and station.scanner.counts(run)
     }
@@ -52,7 +52,7 @@ fn row_for(id: Str, station: Station) -> Row {
     scanner: id,
     deck: station.deck,
     status,
-    run: if status is :passed | :mismatch | :unreadable { station.scanner.last_run } else { none },
+    run: if status is :passed | :mismatch | :bad_file { station.scanner.last_run } else { none },
     findings: station.scanner.open_findings(),
   }
 }

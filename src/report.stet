@@ -110,7 +110,7 @@ fn verdict_line(run: Str, outcome: Verdict) -> Line {
       wrong = found.differences.size.with_noun("total is", "totals are")
       Line { text: "{run}: {wrong} wrong.", tone: :bad }
     }
-    :unreadable(reason) => Line {
+    :bad_file(reason) => Line {
       text: "{run}: the result file can't be used: {reason}.",
       tone: :bad,
     }

@@ -22,11 +22,13 @@ pub table Standing | is_judged: Bool {
   untested         | false
   passed           | true
   mismatch         | true
-  unreadable       | true
+  bad_file         | true
   ordered          | false
   withdrawn        | false
   outdated         | false
 }
+
+pub Standing is Json { bad_file as "unreadable" }
 
 pub type Event =
   | judged(run: Size, digest: Digest, verdict: Verdict)
@@ -112,7 +114,7 @@ pub fn Scanner.read_run(
   @standing = match outcome {
     :exact => :passed
     :mismatch(_) => :mismatch
-    :unreadable(_) => :unreadable
+    :bad_file(_) => :bad_file
   }
 
   (@last_run, @last_digest) = (run, digest)

@@ -25,7 +25,7 @@ fn wrong_result() -> Text { north_result.replace("Ada,2", "Ada,3") }
 test "a run passes, differs or can't be read" {
   expect after_run(north_result).standing == :passed
   expect after_run(wrong_result()).standing == :mismatch
-  expect after_run("Ada won").standing == :unreadable
+  expect after_run("Ada won").standing == :bad_file
 }
 
 test "a change withdraws the pass, and changing back doesn't restore it" {

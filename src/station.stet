@@ -13,7 +13,7 @@ pub type Setup = ready(Frozen<Plan>) | held(Hold)
 pub table Status | label: Str {
   passed         | "PASSED"
   mismatch       | "MISMATCH"
-  unreadable     | "BAD FILE"
+  bad_file       | "BAD FILE"
   withdrawn      | "WITHDRAWN"
   outdated       | "OUTDATED"
   on_hold        | "ON HOLD"
@@ -42,7 +42,7 @@ pub fn Station.status(self) -> Status {
       :untested => :untested
       :passed => :passed
       :mismatch => :mismatch
-      :unreadable => :unreadable
+      :bad_file => :bad_file
       :ordered => :ordered
       :withdrawn => :withdrawn
       :outdated => :outdated

@@ -1,11 +1,14 @@
 // Judges one run of a scanner.
+import json { Json }
 import ./diagnosis { Cause, Diagnosis }
 import ./explain { Fault, would_report }
 import ./results { Difference }
 import ./rows { Invalid }
 import ./totals { Decks, Expected, Totals }
 
-pub type Verdict = exact | mismatch(Mismatch) | unreadable(reason: Text)
+pub type Verdict = exact | mismatch(Mismatch) | bad_file(reason: Text)
+
+pub Verdict is Json { bad_file as "unreadable" }
 
 // `left_out` says how many more explanations there are by two feeding slips.
 pub data Mismatch { differences: List<Difference>, explanations: List<Text>, left_out: Size = 0 }
@@ -20,7 +23,7 @@ pub fn read_report(contents: [u8]) -> Report {
 // `decks` are those that the scanner might have been fed by mistake. They only ever explain.
 pub fn judge(expected: Expected, decks: Decks, report: Report) -> Verdict {
   claim (result is :exact) == matches_exactly(expected, report)
-  claim (result is :unreadable(_)) == (report is :invalid(_))
+  claim (result is :bad_file(_)) == (report is :invalid(_))
 
   claim if result is :mismatch(found) and report is :counted(reported) {
     results.lists_differences(found.differences, expected.totals, reported)
@@ -57,7 +60,7 @@ pub fn judge(expected: Expected, decks: Decks, report: Report) -> Verdict {
   }
 
   match report {
-    :invalid(problem) => :unreadable(problem.reason)
+    :invalid(problem) => :bad_file(problem.reason)
     :counted(reported) => {
       differences = results.differences(expected.totals, reported)
       if differences.is_empty() { return :exact }

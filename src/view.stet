@@ -35,12 +35,12 @@ const warning = Style { color: :yellow }
 const alarm = Style { color: :white, background: :red, bold: true }
 
 table color(status: Status) -> Color {
-  :passed                  => :green
-  :mismatch or :unreadable => :red
-  :withdrawn or :outdated  => :magenta
-  :on_hold                 => :yellow
-  :ordered                 => :cyan
-  :reading or :untested    => :usual
+  :passed                 => :green
+  :mismatch or :bad_file  => :red
+  :withdrawn or :outdated => :magenta
+  :on_hold                => :yellow
+  :ordered                => :cyan
+  :reading or :untested   => :usual
 }
 
 fn badge(status: Status) -> Style {

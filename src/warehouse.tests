@@ -59,6 +59,14 @@ test "a history reads back the same, even with the largest numbers and odd names
   expect site.wall.stations.all((id, station) => saved_scanners(folder)[id] == station.scanner)
 }
 
+test "wall.json calls a bad file unreadable" {
+  folder = make_warehouse()
+  folder.save("results/N1.run1.csv", "garbled")
+  _ = open("warehouse")
+  expect folder.read_text("wall.json").contains(each(`"standing":"unreadable"`, `{"unreadable":"`))
+  expect saved_scanners(folder)["N1"].standing == :bad_file
+}
+
 // A wall.json that can't be used
 
 test "a history that shows a pass with no run behind it is damaged" {

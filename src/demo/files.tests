@@ -88,7 +88,7 @@ test "rows of empty cells spoil no file, and still count as lines" {
   expect saved_manifest() == tiles
 
   demo.receive("S-05.run2", ",\ncontest,choice,count\nMayor,Ada Okafor\n")
-  expect demo.tile("S-05") == (:unreadable, 1) and demo.press("S-05").contains("line 3: ")
+  expect demo.tile("S-05") == (:bad_file, 1) and demo.press("S-05").contains("line 3: ")
 }
 
 test "adding a row of empty cells to a ballot or a deck is still a change" {
