@@ -4,82 +4,84 @@ import ./samples {
   change_ballot, make_warehouse, north_result, result_text, settle, statuses, status,
   swapped_result, tested_warehouse, Machine,
 }
-import ./warehouse { Warehouse }
+import ./running_wall { RunningWall }
 
 with Fs, Disk, FileInfo, FileControl = FakeDisk.new()
 
 // This wall has time for just one result at each look.
-fn busy_wall() -> Warehouse { warehouse.open("warehouse", judging_time: 0s) }
+fn busy_wall() -> RunningWall { running_wall.open("warehouse", judging_time: 0s) }
 
 test "results that there's no time for show READING, and are judged later, even after a restart" {
   folder = tested_warehouse()
-  var site = busy_wall()
+  var running = busy_wall()
   for id in ["N1", "N2", "S1"] { folder.save("results/{id}.run2.csv", swapped_result()) }
-  settle(edit site)
-  expect statuses(site) == [:mismatch, :reading, :reading]
+  settle(edit running)
+  expect statuses(running) == [:mismatch, :reading, :reading]
   if each(false, true) {
-    _ = take site
-    site = busy_wall()
+    _ = take running
+    running = busy_wall()
   } else {
-    site.refresh()
+    running.refresh()
   }
 
-  expect statuses(site) == [:mismatch, :mismatch, :reading]
-  site.refresh()
-  expect statuses(site) == [:mismatch, :mismatch, :mismatch]
+  expect statuses(running) == [:mismatch, :mismatch, :reading]
+  running.refresh()
+  expect statuses(running) == [:mismatch, :mismatch, :mismatch]
 }
 
 test "a withdrawal doesn't wait for the results ahead of it" {
   folder = tested_warehouse()
   folder.save("results/S1.run1.csv", samples.south_result)
-  var site = busy_wall()
-  site.save_manifest()
+  var running = busy_wall()
+  running.save_warehouse_record()
   for run in 2..9 { folder.save("results/N1.run{run}.csv", swapped_result()) }
-  settle(edit site)
+  settle(edit running)
   change_ballot(folder, "south")
-  settle(edit site)
-  expect statuses(site) == [:reading, :mismatch, :withdrawn]
+  settle(edit running)
+  expect statuses(running) == [:reading, :mismatch, :withdrawn]
   expect not folder.read_text("records/warehouse.csv").contains("PASSED")
 }
 
 test "a wrong result that's waiting is judged even if its file is removed or overwritten" {
   folder = tested_warehouse()
-  var site = busy_wall()
+  var running = busy_wall()
   for run in 2..6 { folder.save("results/N1.run{run}.csv", swapped_result()) }
   folder.save("results/N2.run2.csv", swapped_result())
-  settle(edit site)
+  settle(edit running)
   if each(false, true) {
     folder.remove("results/N2.run2.csv")
   } else {
     folder.save("results/N2.run2.csv", north_result)
   }
 
-  for _ in 0..6 { site.refresh() }
-  expect site.wall.stations["N2"].scanner.history[1].event is :judged(2, _, :mismatch(_))
+  for _ in 0..6 { running.refresh() }
+  expect running.wall.stations["N2"].scanner.history[1].event is :judged(2, _, :mismatch(_))
 }
 
 test "a scanner shows READING until the look after a result that has gone is judged" {
   folder = tested_warehouse()
-  var site = busy_wall()
+  var running = busy_wall()
   for id in ["N1", "N2"] { folder.save("results/{id}.run2.csv", north_result) }
-  settle(edit site)
+  settle(edit running)
   folder.remove("results/N2.run2.csv")
-  site.refresh()
-  expect status(site, "N2") == :reading and site.wall.stations["N2"].scanner.standing == :passed
-  site.refresh()
-  expect status(site, "N2") == :passed
+  running.refresh()
+  expect status(running, "N2") == :reading
+    and running.wall.stations["N2"].scanner.standing == :passed
+  running.refresh()
+  expect status(running, "N2") == :passed
 }
 
 test "an order sets aside a waiting result whose file has gone" {
   folder = tested_warehouse()
-  var site = busy_wall()
+  var running = busy_wall()
   for id in ["N1", "N2"] { folder.save("results/{id}.run2.csv", north_result) }
-  settle(edit site)
+  settle(edit running)
   folder.remove("results/N2.run2.csv")
-  expect site.order_run("N2")
-  settle(edit site)
-  expect status(site, "N2") == :ordered
-  expect site.wall.stations["N2"].scanner.history.last()?.event is some(:uncounted(2, _, :exact, _))
+  expect running.order_run("N2")
+  settle(edit running)
+  expect status(running, "N2") == :ordered
+  expect running.wall.stations["N2"].scanner.history.last()?.event
+    is some(:uncounted(2, _, :exact, _))
 }
 
 type RunNumber = Int where 1 <= it <= 3
@@ -91,7 +93,7 @@ type Batch = List<Delivery> where it.size <= 6
 type Batches = List<Batch> where it.size <= 4
 
 // Every verdict so far, by scanner and run, and whether it was a match.
-fn Warehouse.verdicts(self) -> Map<(Text, Int), List<Bool>> {
+fn RunningWall.verdicts(self) -> Map<(Text, Int), List<Bool>> {
   var found = Map<(Text, Int), List<Bool>>()
   for id, station in @wall.stations {
     for entry in station.scanner.history {
@@ -107,7 +109,9 @@ test "however far behind the wall is, every result that settles gets one verdict
   batches: Batches,
 ) {
   folder = make_warehouse()
-  var site = busy_wall(), files = Map<(Text, Int), Bool>(), wanted = Map<(Text, Int), List<Bool>>()
+  var running = busy_wall()
+  var files = Map<(Text, Int), Bool>()
+  var wanted = Map<(Text, Int), List<Bool>>()
   for batch in batches {
     for Delivery { machine, run, is_correct } in batch {
       path = "results/{machine.id}.run{run}.csv"
@@ -125,13 +129,13 @@ test "however far behind the wall is, every result that settles gets one verdict
       if versions.last() != some(matches) { versions.push(matches) }
     }
 
-    settle(edit site)
-    judged = site.verdicts()
+    settle(edit running)
+    judged = running.verdicts()
     for (id, run), versions in wanted {
-      if judged.get((id, run)) != some(versions) { expect status(site, id) == :reading }
+      if judged.get((id, run)) != some(versions) { expect status(running, id) == :reading }
     }
   }
 
-  for _ in 0..wanted.values().sum(versions => versions.size) { site.refresh() }
-  expect site.verdicts() == wanted and not statuses(site).has(:reading)
+  for _ in 0..wanted.values().sum(versions => versions.size) { running.refresh() }
+  expect running.verdicts() == wanted and not statuses(running).has(:reading)
 }

@@ -2,7 +2,7 @@
 import io
 import system { FakeDisk }
 import ./samples { make_warehouse, result_text, settle, status, Machine }
-import ./warehouse { Warehouse }
+import ./running_wall { RunningWall }
 
 with Fs, Disk, FileInfo, FileControl = FakeDisk.new()
 
@@ -27,7 +27,7 @@ fn toggle_ballot(folder: io.Folder, name: Str) {
   )
 }
 
-fn take_step(edit site: Warehouse, folder: io.Folder, edit models: [Model], step: Step) {
+fn take_step(edit running: RunningWall, folder: io.Folder, edit models: [Model], step: Step) {
   match step {
     :run(machine, is_correct) => {
       edit model = models[Int(machine)]
@@ -46,11 +46,11 @@ fn take_step(edit site: Warehouse, folder: io.Folder, edit models: [Model], step
       }
     }
     :order(machine) => {
-      _ = site.order_run(machine.id)
+      _ = running.order_run(machine.id)
       models[Int(machine)].last_result = none
     }
     :acknowledge(machine) => {
-      _ = site.acknowledge(machine.id, samples.all_entries)
+      _ = running.acknowledge(machine.id, samples.all_entries)
       models[Int(machine)].findings = 0
     }
     :restart => {}
@@ -59,21 +59,21 @@ fn take_step(edit site: Warehouse, folder: io.Folder, edit models: [Model], step
 
 test "through any day, the wall and its records agree with a plain model" (day: Day) {
   folder = make_warehouse()
-  var site = warehouse.open("warehouse"), models = [Model {}; 3]
-  for machine in Machine.all { site.save_record(machine.id) }
+  var running = running_wall.open("warehouse"), models = [Model {}; 3]
+  for machine in Machine.all { running.save_record(machine.id) }
   for step in day {
     if step is :restart {
-      _ = take site
-      site = warehouse.open("warehouse")
+      _ = take running
+      running = running_wall.open("warehouse")
     }
 
-    take_step(edit site, folder, edit models, step)
-    settle(edit site)
+    take_step(edit running, folder, edit models, step)
+    settle(edit running)
     for machine in Machine.all {
       model = models[Int(machine)]
       has_passed = model.last_result == some(true)
-      expect (status(site, machine.id) == :passed) == has_passed
-      expect site.wall.stations[machine.id].scanner.open_findings() == model.findings
+      expect (status(running, machine.id) == :passed) == has_passed
+      expect running.wall.stations[machine.id].scanner.open_findings() == model.findings
       expect folder.read_text("records/{machine.id}.txt").contains("Result:  PASSED") == has_passed
     }
   }

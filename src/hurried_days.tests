@@ -6,7 +6,7 @@ import json { Json }
 import system { FakeDisk }
 import ./samples
 import ./scanner { Scanner, Standing }
-import ./warehouse { Warehouse }
+import ./running_wall { RunningWall }
 
 with Fs, Disk, FileInfo, FileControl = FakeDisk.new()
 
@@ -36,8 +36,8 @@ type Action =
   | acknowledge(Machine)
   | spoil_history(Mishap)
   | forge_record(Machine)
-  | save_manifest
-  | forge_manifest
+  | save_warehouse_record
+  | forge_warehouse_record
   | quit_and_start
   | kill_and_start
 
@@ -77,7 +77,7 @@ fn Model.shows_pass(self) -> Bool { not @is_held and @standing is :passed }
 fn Model.is_waiting(self) -> Bool { @standing is :ordered | :withdrawn | :outdated }
 
 // The status, run and findings in the warehouse record, unless the machine is on hold.
-fn Model.manifest_cells(self) -> Text {
+fn Model.warehouse_cells(self) -> Text {
   status_and_run = match @standing {
     :passed => "PASSED,{@runs_done}"
     :mismatch => "MISMATCH,{@runs_done}"
@@ -191,12 +191,12 @@ fn World.forge_record(self, machine: Machine) {
   file_details.set_metadata(@folder, path, modified: before.modified)
 }
 
-fn World.refresh(edit self, edit site: Warehouse) {
-  site.refresh()
+fn World.refresh(edit self, edit running: RunningWall) {
+  running.refresh()
   @look()
 }
 
-fn World.act(edit self, take site: Warehouse, action: Action) -> Warehouse {
+fn World.act(edit self, take running: RunningWall, action: Action) -> RunningWall {
   match action {
     :run(machine, output) => @put_run(machine, @contents.runs[Int(machine)].size + 1, output)
     :overwrite_last_run(machine, output) =>
@@ -211,43 +211,44 @@ fn World.act(edit self, take site: Warehouse, action: Action) -> Warehouse {
       @write_roster()
     }
     :order(machine) => {
-      _ = site.order_run(machine.name)
+      _ = running.order_run(machine.name)
       edit model = @models[Int(machine)]
       model.runs_done = max(model.runs_done, @contents.newest_run(machine))
       model.standing = :ordered
     }
     :acknowledge(machine) => {
-      expect site.acknowledge(machine.name, samples.all_entries) == @models[Int(machine)].findings
+      expect running.acknowledge(machine.name, samples.all_entries)
+        == @models[Int(machine)].findings
       @models[Int(machine)].findings = 0
     }
-    :save_manifest => site.save_manifest()
+    :save_warehouse_record => running.save_warehouse_record()
     // One look has to put these right, so the model takes no notice of them.
     :spoil_history(mishap) => {
       @spoil_history(mishap)
-      @refresh(edit site)
+      @refresh(edit running)
     }
     :forge_record(machine) => {
       @forge_record(machine)
-      @refresh(edit site)
+      @refresh(edit running)
     }
-    :forge_manifest => {
+    :forge_warehouse_record => {
       @folder.save("records/warehouse.csv", "first,north,PASSED,1,0\nsecond,north,PASSED,1,0\n")
-      @refresh(edit site)
+      @refresh(edit running)
     }
     :quit_and_start | :kill_and_start => {
       @last_seen = @contents
       @look()
       if action is :quit_and_start {
-        site.finish()
-        @check(site)
+        running.finish()
+        @check(running)
       }
 
-      _ = take site
-      return warehouse.open("warehouse")
+      _ = take running
+      return running_wall.open("warehouse")
     }
   }
 
-  site
+  running
 }
 
 data History { scanners: Map<Text, Scanner> }
@@ -265,14 +266,14 @@ fn rulings_in(record: Str) -> List<Ruling> {
   })
 }
 
-fn World.check(self, site: Warehouse) {
+fn World.check(self, running: RunningWall) {
   history = json.decode_strict<History>(@folder.read("wall.json"))
-  manifest = @folder.read_text("records/warehouse.csv")
-  rows = manifest.lines()[1..]
+  warehouse_text = @folder.read_text("records/warehouse.csv")
+  rows = warehouse_text.lines()[1..]
   expect rows.size == Machine.all.size
   for machine in Machine.all {
     model = @models[Int(machine)]
-    station = site.wall.stations[machine.name]
+    station = running.wall.stations[machine.name]
     record = @folder.read_text("records/{machine.name}.txt")
     expect (station.status() is :passed) == model.shows_pass()
     expect (station.status() is :reading | :on_hold) == model.is_held
@@ -285,7 +286,7 @@ fn World.check(self, site: Warehouse) {
       == if model.is_held {
         "{machine.name},{station.deck},{station.status().label},,{model.findings}"
       } else {
-        "{machine.name},{model.ward.name},{model.manifest_cells()}"
+        "{machine.name},{model.ward.name},{model.warehouse_cells()}"
       }
   }
 }
@@ -294,17 +295,17 @@ test "however hurried the day, the wall and its records agree with a plain model
   var world = World { folder: samples.make_warehouse() }
   world.write_roster()
   for machine in Machine.all { world.put_run(machine, 1, Output.right_for(:north)) }
-  var site = warehouse.open("warehouse")
-  for machine in Machine.all { site.save_record(machine.name) }
-  site.save_manifest()
+  var running = running_wall.open("warehouse")
+  for machine in Machine.all { running.save_record(machine.name) }
+  running.save_warehouse_record()
   world.morning_history = world.folder.read_text("wall.json")
 
   for step in day {
-    site = world.act(site, step.action)
-    world.check(site)
+    running = world.act(running, step.action)
+    world.check(running)
     for _ in 0..step.then {
-      world.refresh(edit site)
-      world.check(site)
+      world.refresh(edit running)
+      world.check(running)
     }
   }
 }

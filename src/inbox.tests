@@ -2,7 +2,7 @@ import system { FakeDisk }
 import ./samples {
   make_warehouse, north_result, settle, statuses, status, swapped_result, tested_warehouse,
 }
-import ./warehouse
+import ./running_wall
 import ./watch { Watch }
 
 with Fs, Disk, FileInfo, FileControl = FakeDisk.new()
@@ -59,35 +59,35 @@ test "every file that's named like a scanner's result is judged or holds it, and
   name = "{owner.part}{middle.part}{ending.part}"
   folder = tested_warehouse()
   folder.save("results/{name}", swapped_result())
-  var site = warehouse.open("warehouse")
+  var running = running_wall.open("warehouse")
   if name == "N1.run2.csv" {
-    expect status(site, "N1") == :mismatch
+    expect status(running, "N1") == :mismatch
     return
   }
 
   is_like = owner.is_like and middle.is_like and ending.is_like
-  expect statuses(site) == [if is_like { :on_hold } else { :passed }, :mismatch, :untested]
-  expect site.wall.strays.has("results/{name}") == (not is_like and owner is not :hidden)
-  if site.wall.stations["N1"].setup is :held(hold) { expect hold.describe().contains(name) }
+  expect statuses(running) == [if is_like { :on_hold } else { :passed }, :mismatch, :untested]
+  expect running.wall.strays.has("results/{name}") == (not is_like and owner is not :hidden)
+  if running.wall.stations["N1"].setup is :held(hold) { expect hold.describe().contains(name) }
 
   folder.remove("results/{name}")
-  site.refresh()
-  expect status(site, "N1") == :passed and site.wall.stations["N1"].scanner.history.size == 1
+  running.refresh()
+  expect status(running, "N1") == :passed and running.wall.stations["N1"].scanner.history.size == 1
 }
 
 test "a misnamed result keeps the scanner's other runs waiting, but not a withdrawal" {
   folder = tested_warehouse()
   folder.save("results/N1.run02.csv", swapped_result())
   folder.save("results/N1.run3.csv", north_result)
-  var site = warehouse.open("warehouse")
-  expect site.wall.stations["N1"].scanner.history.size == 1
+  var running = running_wall.open("warehouse")
+  expect running.wall.stations["N1"].scanner.history.size == 1
 
   for deck in ["south", "north"] {
     folder.save("scanners.csv", "scanner,deck\nN1,{deck}")
-    settle(edit site)
+    settle(edit running)
   }
 
   folder.remove("results/N1.run02.csv")
-  settle(edit site)
-  expect status(site, "N1") == :withdrawn
+  settle(edit running)
+  expect status(running, "N1") == :withdrawn
 }

@@ -5,7 +5,7 @@ pub const ballots = "ballots"
 pub const decks = "decks"
 pub const results = "results"
 pub const records = "records"
-pub const manifest = "{records}/warehouse.csv"
+pub const warehouse_record = "{records}/warehouse.csv"
 pub const history = "wall.json"
 
 pub fn ballot(name: Str) -> Text { "{ballots}/{name}.csv" }
@@ -17,7 +17,7 @@ pub fn parse_deck_path(path: Str) -> Text? {
 }
 
 pub fn record(scanner: Str) -> Text {
-  claim result != manifest
+  claim result != warehouse_record
 
   "{records}/{scanner}.txt"
 }

@@ -9,7 +9,7 @@ import terminal
 import zone
 import extra/term_ui as ui
 import ./view { Screen }
-import ./warehouse { Refusal, Warehouse }
+import ./running_wall { Refusal, RunningWall }
 
 // Checks the scanners in FOLDER/scanners.csv against their test decks, as their results arrive.
 data Options { folder: cli.File }
@@ -32,21 +32,21 @@ const old_history_advice: LogLine =
   "Restore a later wall.json, or else move those records away and order fresh runs."
 
 // Takes over the terminal, runs the view until it ends, and then puts the terminal back.
-fn run_on_screen(edit site: Warehouse) -> ui.Ending {
+fn run_on_screen(edit running: RunningWall) -> ui.Ending {
   var screen = Screen {}, is_look_due = false
   (ending, received) = terminal.full_screen(time_to_stop, tty => with ScreenIo = tty.io() {
     // Undoing an event couldn't undo what it has written to the folder.
     ui.run_without_undo(
       ui.Options { theme: view.theme },
       (edit provider) => with ui.View = edit provider {
-        view.show(edit screen, edit site)
+        view.show(edit screen, edit running)
 
         // A steady beat could bring a late look so close to the next that a half-copied file
         // settled.
         if not is_look_due and ui.after("look", look_interval) { is_look_due = true }
         if is_look_due and ui.after("keys", time_for_keys) {
           is_look_due = false
-          site.refresh()
+          running.refresh()
         }
       },
     )
@@ -60,7 +60,7 @@ fn run_on_screen(edit site: Warehouse) -> ui.Ending {
 pub fn main() -> u8 {
   options = cli.read<Options>("testwall") catch e { return cli.report(e) }
   times = zone.local(system.time_zone()) catch e { return io.report(2, "testwall: {e}") }
-  var site = warehouse.open(options.folder.path(), times) catch e {
+  var running = running_wall.open(options.folder.path(), times) catch e {
     return io.report(1, match e {
       io.Error(reason) => "testwall: {reason}"
       Refusal(:in_use) => "testwall: another wall is already running on that folder"
@@ -74,12 +74,12 @@ pub fn main() -> u8 {
     })
   }
 
-  ending = run_on_screen(edit site) catch e {
+  ending = run_on_screen(edit running) catch e {
     return io.report(1, "testwall: can't use the terminal: {e}")
   }
 
-  site.finish()
-  if site.save_failure is some(reason) {
+  running.finish()
+  if running.save_failure is some(reason) {
     return io.report(1, "testwall: the latest changes weren't saved: {reason}")
   }
 

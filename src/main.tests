@@ -53,9 +53,9 @@ test "a damaged history is refused, and left alone" {
 test "records without a history are refused, with what to do about it" {
   run_as_written()
   folder = make_warehouse()
-  var site = warehouse.open("warehouse")
-  site.save_record("N1")
-  _ = take site
+  var running = running_wall.open("warehouse")
+  running.save_record("N1")
+  _ = take running
   folder.remove("wall.json")
   Stdin.after(2s, "q")
   expect main() == 1
@@ -68,11 +68,11 @@ test "records that are ahead of wall.json are refused by name, with what to do a
   run_as_written()
   folder = make_warehouse()
   for id in ["N1", "N2", "S1"] { folder.save("results/{id}.run1.csv", samples.north_result) }
-  var site = warehouse.open("warehouse")
-  for id in ["N1", "N2", "S1"] { site.save_record(id) }
+  var running = running_wall.open("warehouse")
+  for id in ["N1", "N2", "S1"] { running.save_record(id) }
   earlier = folder.read("wall.json")
-  expect site.order_run("N1") and site.order_run("S1")
-  _ = take site
+  expect running.order_run("N1") and running.order_run("S1")
+  _ = take running
   folder.save("wall.json", earlier)
   Stdin.after(2s, "q")
   expect main() == 1

@@ -1,4 +1,4 @@
-// The records that staff save: one for each machine, and the manifest for the whole warehouse.
+// The records that staff save: one for each machine, and one for the whole warehouse.
 //
 // Once a record is on file, the wall keeps it up to date. Otherwise it would go on showing a pass
 // that had been withdrawn. The earlier results are still there, in its history.
@@ -6,7 +6,7 @@ import io
 import zone { Zone }
 import ./definitions { Hold, Roster }
 import ./layout
-import ./manifest
+import ./warehouse_record
 import ./record_layout
 import ./scanner { Digests, Scanner }
 import ./station { Station }
@@ -32,9 +32,9 @@ pub fn Records.save(edit self, folder: io.Folder, id: Str, station: Station, tim
   @on_file.add(id)
 }
 
-pub fn save_manifest(folder: io.Folder, wall: Wall) {
+pub fn save_warehouse_record(folder: io.Folder, wall: Wall) {
   folder.make_folders(layout.records)
-  folder.save(layout.manifest, manifest.csv_text(wall))
+  folder.save(layout.warehouse_record, warehouse_record.csv_text(wall))
 }
 
 // One record that can't be written doesn't keep the others back. This then fails with its error.
@@ -45,7 +45,7 @@ pub fn Records.update(edit self, folder: io.Folder, wall: Wall, times: Zone) {
   names = folder.list_names(layout.records) catch io.Error { reason: :missing, .. } { [] }
   @on_file = Set()
   var failure: io.Error? = none
-  keep_manifest_current(folder, wall) catch e { failure = e }
+  keep_warehouse_record_current(folder, wall) catch e { failure = e }
   for name in names {
     id = layout.parse_record_name(name) else continue
     if wall.stations.get(id) is some(station) {
@@ -77,15 +77,17 @@ fn Records.keep_current(edit self, folder: io.Folder, id: Str, station: Station,
   if folder.read(path) != text.bytes { folder.save(path, text) }
 }
 
-fn keep_manifest_current(folder: io.Folder, wall: Wall) {
-  if not has_manifest(folder) { return }
-  text = manifest.csv_text(wall)
-  if folder.read(layout.manifest) != text.bytes { folder.save(layout.manifest, text) }
+fn keep_warehouse_record_current(folder: io.Folder, wall: Wall) {
+  if not has_warehouse_record(folder) { return }
+  text = warehouse_record.csv_text(wall)
+  if folder.read(layout.warehouse_record) != text.bytes {
+    folder.save(layout.warehouse_record, text)
+  }
 }
 
 // Staff can read a record through a link, so that counts. The wall can't, and has to say so.
-fn has_manifest(folder: io.Folder) -> Bool {
-  folder.stat(layout.manifest)?.kind is some(:file | :link)
+fn has_warehouse_record(folder: io.Folder) -> Bool {
+  folder.stat(layout.warehouse_record)?.kind is some(:file | :link)
 }
 
 // Takes the pass off a record whose scanner has no history, as after an older wall.json is
@@ -113,11 +115,11 @@ fn candidates(folder: io.Folder) -> List<Candidate> {
   })
 }
 
-// Whether records/ holds a record: the manifest, a file that has a record's title, or a file or a
-// link in the place of a listed scanner's. It fails if records/ itself is a link, since staff can
-// read records behind that and the wall can't.
+// Whether records/ holds a record: the warehouse record, a file that has a record's title, or a
+// file or a link in the place of a listed scanner's. It fails if records/ itself is a link, since
+// staff can read records behind that and the wall can't.
 pub fn are_any_in(folder: io.Folder, roster: Roster) -> Bool {
-  has_manifest(folder) or candidates(folder).any(found => {
+  has_warehouse_record(folder) or candidates(folder).any(found => {
     if roster.has(found.id) { return found.is_file or found.is_link }
     found.is_file and record_layout.has_title(folder.read(layout.record(found.id)))
   })

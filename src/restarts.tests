@@ -6,7 +6,7 @@ import ./samples {
   change_ballot, make_warehouse, north_ballot, north_result, recorded, results_in, settle, snapshot,
   swapped_result,
 }
-import ./warehouse { Refusal }
+import ./running_wall { Refusal }
 
 with Fs, Disk, FileInfo, FileControl = FakeDisk.new()
 
@@ -32,7 +32,7 @@ fn Upset.happen(self, folder: io.Folder) {
 fn expect_refusal(folder: io.Folder, reason: Refusal = :missing_history) {
   before = snapshot(folder)
   refusal: Refusal? = {
-    _ = warehouse.open("warehouse")
+    _ = running_wall.open("warehouse")
     none
   } catch Refusal(e) {
     some(e)
@@ -48,21 +48,21 @@ test "a change while the wall was off reaches the records when it starts" {
   folder = make_warehouse()
   _ = recorded(folder, north_result)
   change_ballot(folder, "north")
-  _ = warehouse.open("warehouse")
+  _ = running_wall.open("warehouse")
   expect results_in(folder, "N1") == ["Result:  NOT PASSED (withdrawn)"]
 }
 
 test "a restart by itself changes nothing in a record" (upsets: Upsets, is_correct: Bool) {
   folder = make_warehouse()
-  var site = recorded(folder, if is_correct { Text(north_result) } else { swapped_result() })
+  var running = recorded(folder, if is_correct { Text(north_result) } else { swapped_result() })
   for upset in upsets {
     upset.happen(folder)
-    settle(edit site)
+    settle(edit running)
   }
 
   before = ["N1", "N2"].map(id => folder.read_text("records/{id}.txt"))
-  _ = take site
-  _ = warehouse.open("warehouse")
+  _ = take running
+  _ = running_wall.open("warehouse")
   expect ["N1", "N2"].map(id => folder.read_text("records/{id}.txt")) == before
 }
 
@@ -70,7 +70,7 @@ test "the record of a scanner that has left the roster still names its deck afte
   folder = make_warehouse()
   _ = recorded(folder, north_result)
   folder.save("scanners.csv", "scanner,deck\nN2,north")
-  _ = warehouse.open("warehouse")
+  _ = running_wall.open("warehouse")
   expect folder.read_text("records/N1.txt").contains("Deck:    north\n")
 }
 
@@ -81,7 +81,7 @@ test "a record loses its pass if the wall no longer knows its scanner" {
   Upset.history_emptied.happen(folder)
   folder.remove("records/N2.txt")
   folder.save("scanners.csv", "scanner,deck\nN2,north")
-  _ = warehouse.open("warehouse")
+  _ = running_wall.open("warehouse")
   expect folder.read_text("records/N1.txt")
     == earlier.replace("Result:  PASSED", "Result:  NOT PASSED (unknown to the wall)")
 }
@@ -109,31 +109,31 @@ test "whatever the wall starts with, a record passes only with its tile, and no 
       folder.save("wall.json", backup)
     }
 
-    site = warehouse.open("warehouse")
+    running = running_wall.open("warehouse")
     for id in ["N1", "N2"] {
-      shows_pass = site.wall.stations.get(id) is some(station) and station.status() is :passed
+      shows_pass = running.wall.stations.get(id) is some(station) and station.status() is :passed
       expect (results_in(folder, id) == ["Result:  PASSED"]) == shows_pass
     }
 
-    expect site.save_failure is none and folder.read_text("records/N1-signed.txt") == signed
+    expect running.save_failure is none and folder.read_text("records/N1-signed.txt") == signed
   }
 }
 
 // A wall.json that's lost
 
 // What may be in records/ when wall.json has gone.
-table Leftover        | is_record: Bool {
-  intact              | true
-  emptied             | true
-  of_unlisted_scanner | true
-  with_note_on_top    | true
-  manifest            | true
-  notes               | false
-  empty_notes         | false
-  subfolder           | false
-  manifest_link       | true
-  record_link         | true
-  other_link          | false
+table Leftover          | is_record: Bool {
+  intact                | true
+  emptied               | true
+  of_unlisted_scanner   | true
+  with_note_on_top      | true
+  warehouse_record      | true
+  notes                 | false
+  empty_notes           | false
+  subfolder             | false
+  warehouse_record_link | true
+  record_link           | true
+  other_link            | false
 }
 
 fn Leftover.put(self, folder: io.Folder, record: Str) {
@@ -142,11 +142,11 @@ fn Leftover.put(self, folder: io.Folder, record: Str) {
     :emptied => folder.save("records/N2.txt", "")
     :of_unlisted_scanner => folder.save("records/X1.txt", record.replace("N1", "X1"))
     :with_note_on_top => folder.save("records/X2.txt", "Sold.\r\n{record.replace("N1", "X2")}")
-    :manifest => folder.save("records/warehouse.csv", "scanner,deck,status,run,findings\n")
+    :warehouse_record => folder.save("records/warehouse.csv", "scanner,deck,status,run,findings\n")
     :notes => folder.save("records/notes.txt", "Print these on Friday.")
     :empty_notes => folder.save("records/todo.txt", "")
     :subfolder => folder.make_folders("records/S1.txt")
-    :manifest_link => link_to_nowhere("warehouse.csv")
+    :warehouse_record_link => link_to_nowhere("warehouse.csv")
     :record_link => link_to_nowhere("N2.txt")
     :other_link => link_to_nowhere("rota.txt")
   }
@@ -173,8 +173,8 @@ test "without its history, the wall starts only if there's no record to lose" (
   for leftover in leftovers.sorted_by(leftover => Int(leftover)) { leftover.put(folder, record) }
 
   if leftovers.any(leftover => leftover.is_record) { return expect_refusal(folder) }
-  site = warehouse.open("warehouse")
-  expect (site.wall.stations["N1"].status() is :passed) == keeps_results
+  running = running_wall.open("warehouse")
+  expect (running.wall.stations["N1"].status() is :passed) == keeps_results
 }
 
 // A wall.json that's behind the records
@@ -213,32 +213,33 @@ test "on any earlier wall.json, a restart keeps each record's history or refuses
 ) {
   folder = make_warehouse()
   Upset.both_listed.happen(folder)
-  var site = recorded(folder, north_result), backup = folder.read("wall.json")
-  var backed_up = site.wall.stations.map((id, station) => (id, station.scanner.history.size))
+  var running = recorded(folder, north_result), backup = folder.read("wall.json")
+  var backed_up = running.wall.stations.map((id, station) => (id, station.scanner.history.size))
   for at, (machine, happening) in happenings {
     id = machine.name.upper_ascii()
-    is_known = site.wall.stations.has(id)
+    is_known = running.wall.stations.has(id)
     match happening {
       :run(is_correct) => folder.save(
         "results/{id}.run{at + 2}.csv",
         if is_correct { Text(north_result) } else { swapped_result() },
       )
-      :order => if is_known { _ = site.order_run(id) }
-      :acknowledge => if is_known { _ = site.acknowledge(id, samples.all_entries) }
+      :order => if is_known { _ = running.order_run(id) }
+      :acknowledge => if is_known { _ = running.acknowledge(id, samples.all_entries) }
       :change_ballot => change_ballot(folder, "north")
-      :save_record => if is_known { site.save_record(id) }
+      :save_record => if is_known { running.save_record(id) }
       :list_s1 => folder.save("scanners.csv", "scanner,deck\nN1,north\nN2,north\nS1,south")
       :back_up => {
         backup = folder.read("wall.json")
-        backed_up = site.wall.stations.map((name, station) => (name, station.scanner.history.size))
+        backed_up =
+          running.wall.stations.map((name, station) => (name, station.scanner.history.size))
       }
     }
 
-    settle(edit site)
+    settle(edit running)
   }
 
-  ids = site.wall.roster.keys().filter(id => site.records.has(id))
-  _ = take site
+  ids = running.wall.roster.keys().filter(id => running.records.has(id))
+  _ = take running
   folder.save("wall.json", backup)
   entries = Map.of(ids, id => (id, entries_in(folder, id)))
   for id in ids {
@@ -247,7 +248,7 @@ test "on any earlier wall.json, a restart keeps each record's history or refuses
 
   before = snapshot(folder)
   has_started = {
-    _ = warehouse.open("warehouse")
+    _ = running_wall.open("warehouse")
     true
   } catch _ {
     false
@@ -265,19 +266,19 @@ test "a result file can't write an entry into the record, and so keep the wall f
   folder = make_warehouse()
   entry = "2027-01-07 12:00:00 UTC  A fresh run was ordered"
   _ = recorded(folder, "{north_result}\n{each(entry, "\"x\nHistory\n  {entry}\"")},x,1")
-  expect warehouse.open("warehouse").wall.stations["N1"].status() == :mismatch
+  expect running_wall.open("warehouse").wall.stations["N1"].status() == :mismatch
 }
 
 test "the wall doesn't start if it may not look up the names in records/" {
   folder = make_warehouse()
-  warehouse.open("warehouse").save_manifest()
+  running_wall.open("warehouse").save_warehouse_record()
   file_details.set_metadata(folder.subfolder("records"), mode: 0x124)
-  expect warehouse.open("warehouse") fails io.Error { reason: :denied, .. }
+  expect running_wall.open("warehouse") fails io.Error { reason: :denied, .. }
 }
 
 test "a record that can't be read may be ahead of wall.json, so the wall doesn't start" {
   folder = make_warehouse()
   _ = recorded(folder, north_result)
   Fs.denied.push("warehouse/records/N1.txt")
-  expect warehouse.open("warehouse") fails io.Error { reason: :denied, .. }
+  expect running_wall.open("warehouse") fails io.Error { reason: :denied, .. }
 }

@@ -4,7 +4,7 @@ import ./ballot
 import ./deck { Deck }
 import ./station { Status }
 import ./totals { Expected }
-import ./warehouse { Warehouse }
+import ./running_wall { RunningWall }
 import ./watch { Content, File, Files, Look, NamedRun, ResultFile }
 
 pub const north_ballot = """
@@ -69,16 +69,16 @@ pub fn tested_warehouse() -> io.Folder {
   folder = make_warehouse()
   folder.save("results/N1.run1.csv", north_result)
   folder.save("results/N2.run1.csv", swapped_result())
-  _ = warehouse.open("warehouse")
+  _ = running_wall.open("warehouse")
   folder
 }
 
 // N1 and N2 both have this result, and a record of it.
-pub fn recorded(folder: io.Folder, result: Str) -> Warehouse {
+pub fn recorded(folder: io.Folder, result: Str) -> RunningWall {
   for id in ["N1", "N2"] { folder.save("results/{id}.run1.csv", result) }
-  var site = warehouse.open("warehouse")
-  for id in ["N1", "N2"] { site.save_record(id) }
-  site
+  var running = running_wall.open("warehouse")
+  for id in ["N1", "N2"] { running.save_record(id) }
+  running
 }
 
 pub const warehouse_files: [(Str, Str); 5] = [
@@ -139,15 +139,15 @@ pub fn look_with(results: [(Str, Str)]) -> Look {
 }
 
 // A file counts only once two looks have agreed on it.
-pub fn settle(edit site: Warehouse) {
-  site.refresh()
-  site.refresh()
+pub fn settle(edit running: RunningWall) {
+  running.refresh()
+  running.refresh()
 }
 
-pub fn status(site: Warehouse, id: Str) -> Status { site.wall.stations[id].status() }
+pub fn status(running: RunningWall, id: Str) -> Status { running.wall.stations[id].status() }
 
-pub fn statuses(site: Warehouse) -> List<Status> {
-  Machine.all.map(machine => status(site, machine.id))
+pub fn statuses(running: RunningWall) -> List<Status> {
+  Machine.all.map(machine => status(running, machine.id))
 }
 
 // The same ballot in other bytes, which is enough to withdraw a pass.

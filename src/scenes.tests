@@ -100,8 +100,8 @@ test "whatever fails during a withdrawal, no pass survives it and no finding is 
     }
 
     expect read_file("warehouse/records/N1.txt") is some(record) and record.contains("NOT PASSED")
-    expect read_file("warehouse/records/warehouse.csv") is some(manifest)
-      and manifest.contains("N1,north,WITHDRAWN,,1")
+    expect read_file("warehouse/records/warehouse.csv") is some(rows)
+      and rows.contains("N1,north,WITHDRAWN,,1")
     last.type_text("n")
     expect comes_to_show(last, "Earlier: Run 1: 2 totals are wrong.")
     last.type_text("q")

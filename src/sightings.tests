@@ -8,7 +8,7 @@ test "a leaves a finding open that came while it was being pressed, and says so"
   var rig = Rig.new()
   _ = rig.press("ns")
   rig.folder.save("results/N2.run2.csv", swapped_result())
-  rig.site.finish()
+  rig.running.finish()
   _ = rig.paint()
   expect rig.press("a").contains("Acknowledged 1 finding for N2. 1 new one stays open.")
   expect rig.folder.read_text("records/N2.txt").contains(
@@ -77,7 +77,7 @@ test "a acknowledges just the findings that the tile had shown before the key wa
       rig.folder.save("results/T{at}.run{found[at]}.csv", swapped_result())
     }
 
-    settle(edit rig.site)
+    settle(edit rig.running)
     first = rig.paint()
     rig.session.advance(1s)
     for move in spell.moves { rig.session.send_keys(move.key) }
@@ -86,7 +86,7 @@ test "a acknowledges just the findings that the tile had shown before the key wa
     selected = ids.find(rig.screen.selected) else panic("a tile is selected")
     if spell.acknowledges { acknowledged[selected] = seen[selected] }
     for at in frames.flat_map(frame => marked_tiles(frame)) { seen[at] = found[at] }
-    expect ids.map(id => rig.site.wall.stations[id].scanner.open_findings())
+    expect ids.map(id => rig.running.wall.stations[id].scanner.open_findings())
       == List.filled_by(6, at => found[at] - acknowledged[at])
   }
 }

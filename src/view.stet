@@ -9,7 +9,7 @@ import ./report { Line, Tone }
 import ./sightings { Marks, Sightings }
 import ./station { Station, Status }
 import ./wall { Wall }
-import ./warehouse { Warehouse }
+import ./running_wall { RunningWall }
 
 const tile_width = 15
 const tile_height = 3
@@ -55,47 +55,47 @@ table tone_style(tone: Tone) -> Style {
   :advice  => Style { color: :yellow }
 }
 
-// This runs again after every key or timer, so it changes the warehouse only inside a handler.
-pub fn show(edit screen: Screen, edit warehouse: Warehouse) {
-  heading(warehouse.wall)
-  if not warehouse.wall.roster.has(screen.selected) { screen.shows_details = false }
+// This runs again after every key or timer, so it changes the wall only inside a handler.
+pub fn show(edit screen: Screen, edit running: RunningWall) {
+  heading(running.wall)
+  if not running.wall.roster.has(screen.selected) { screen.shows_details = false }
   if screen.shows_details {
     screen.sightings.draw(Map())
-    details(edit screen, warehouse)
+    details(edit screen, running)
   } else {
-    overview(edit screen, warehouse)
+    overview(edit screen, running)
   }
 
   id = copy screen.selected
-  if warehouse.wall.roster.has(id) { scanner_keys(edit screen, edit warehouse, id) }
+  if running.wall.roster.has(id) { scanner_keys(edit screen, edit running, id) }
 
-  if ui.is_pressed(:char('w'), help: "warehouse") { screen.notice = save_manifest(warehouse) }
+  if ui.is_pressed(:char('w'), help: "warehouse") { screen.notice = save_warehouse_record(running) }
 
-  warnings(warehouse.wall)
-  if warehouse.save_failure is some(reason) { ui.label("Not saved: {reason}", style: alarm) }
-  if ui.is_pressed(:char('n'), help: "finding") { select_next_finding(edit screen, warehouse.wall) }
+  warnings(running.wall)
+  if running.save_failure is some(reason) { ui.label("Not saved: {reason}", style: alarm) }
+  if ui.is_pressed(:char('n'), help: "finding") { select_next_finding(edit screen, running.wall) }
 
   if ui.is_pressed(:char('q'), help: "quit") { ui.quit() }
   notice(edit screen)
   ui.key_help()
-  if screen.confirming is some(asked) { confirm_order(edit screen, edit warehouse, asked) }
+  if screen.confirming is some(asked) { confirm_order(edit screen, edit running, asked) }
   if screen.sightings.needs_tick() and ui.every("sightings", 1ms) { screen.sightings.tick() }
 }
 
-fn overview(edit screen: Screen, warehouse: Warehouse) {
+fn overview(edit screen: Screen, running: RunningWall) {
   ui.with_size((columns, rows) => {
     summary_height = min(max_summary_height, rows / 2)
-    tiles(edit screen, warehouse, columns, rows - summary_height)
+    tiles(edit screen, running, columns, rows - summary_height)
     id = screen.selected
-    if warehouse.wall.roster.has(id) { summary(id, warehouse.wall, columns, summary_height) }
+    if running.wall.roster.has(id) { summary(id, running.wall, columns, summary_height) }
   })
 
   if ui.is_pressed(:enter, help: "details") { screen.shows_details = true }
 }
 
-fn details(edit screen: Screen, warehouse: Warehouse) {
+fn details(edit screen: Screen, running: RunningWall) {
   id = screen.selected
-  lines = record_layout.details(id, warehouse.wall.stations[id], warehouse.times)
+  lines = record_layout.details(id, running.wall.stations[id], running.times)
   ui.panel(id, height: :fill, padding: (1, 0), () => {
     ui.scroll_list("details of {id}", lines.size, at => show_line(lines[at]))
   })
@@ -103,27 +103,27 @@ fn details(edit screen: Screen, warehouse: Warehouse) {
   if ui.is_pressed(:escape, help: "back") or ui.is_pressed(:enter) { screen.shows_details = false }
 }
 
-fn scanner_keys(edit screen: Screen, edit warehouse: Warehouse, id: Str) {
+fn scanner_keys(edit screen: Screen, edit running: RunningWall, id: Str) {
   if ui.is_pressed(:char('a'), help: "acknowledge") {
-    screen.notice = acknowledge(edit warehouse, id, screen.sightings.entries_seen(id))
+    screen.notice = acknowledge(edit running, id, screen.sightings.entries_seen(id))
   }
 
   if ui.is_pressed(:char('r'), help: "rerun") {
-    if warehouse.wall.stations[id].scanner.standing is :passed {
+    if running.wall.stations[id].scanner.standing is :passed {
       screen.confirming = id
     } else {
-      order_run(edit screen, edit warehouse, id)
+      order_run(edit screen, edit running, id)
     }
   }
 
-  if ui.is_pressed(:char('s'), help: "record") { screen.notice = save_record(edit warehouse, id) }
+  if ui.is_pressed(:char('s'), help: "record") { screen.notice = save_record(edit running, id) }
 }
 
 // Returns what to tell the staff.
-fn acknowledge(edit warehouse: Warehouse, id: Str, seen: Size) -> Text {
-  findings = warehouse.acknowledge(id, seen)
+fn acknowledge(edit running: RunningWall, id: Str, seen: Size) -> Text {
+  findings = running.acknowledge(id, seen)
   done = "Acknowledged {findings.with_noun("finding", "findings")} for {id}."
-  match (findings, warehouse.wall.stations[id].scanner.open_findings()) {
+  match (findings, running.wall.stations[id].scanner.open_findings()) {
     (0, 0) => "{id} has nothing to acknowledge."
     (0, _) => "{id} has a new finding. Look at its tile, and then press a."
     (_, 0) => done
@@ -132,24 +132,27 @@ fn acknowledge(edit warehouse: Warehouse, id: Str, seen: Size) -> Text {
 }
 
 // Returns what to tell the staff.
-fn save_record(edit warehouse: Warehouse, id: Str) -> Text {
-  warehouse.save_record(id) catch e { return "The record was NOT saved: {e.unquoted()}" }
+fn save_record(edit running: RunningWall, id: Str) -> Text {
+  running.save_record(id) catch e { return "The record was NOT saved: {e.unquoted()}" }
   "Saved {layout.record(id)}. The wall will keep it up to date."
 }
 
 // Returns what to tell the staff.
-fn save_manifest(warehouse: Warehouse) -> Text {
-  warehouse.save_manifest() catch e { return "The warehouse record was NOT saved: {e.unquoted()}" }
-  wall = warehouse.wall
+fn save_warehouse_record(running: RunningWall) -> Text {
+  running.save_warehouse_record() catch e {
+    return "The warehouse record was NOT saved: {e.unquoted()}"
+  }
+
+  wall = running.wall
   passed = wall.roster.count((id, _) => wall.stations[id].status() is :passed)
-  "Saved {layout.manifest}: {passed} of {wall.roster.size} passed. It will be kept up to date."
+  "Saved {layout.warehouse_record}: {passed} of {wall.roster.size} passed. It will be kept up to date."
 }
 
-fn confirm_order(edit screen: Screen, edit warehouse: Warehouse, id: Str) {
+fn confirm_order(edit screen: Screen, edit running: RunningWall, id: Str) {
   ui.dialog("order", "Order a fresh run of {id}?", gap: 1, () => {
     ui.text("It will lose its pass until the new run matches.")
     if ui.is_pressed(:char('y'), help: "order it") {
-      order_run(edit screen, edit warehouse, id)
+      order_run(edit screen, edit running, id)
       screen.confirming = none
     }
 
@@ -161,8 +164,8 @@ fn confirm_order(edit screen: Screen, edit warehouse: Warehouse, id: Str) {
   })
 }
 
-fn order_run(edit screen: Screen, edit warehouse: Warehouse, id: Str) {
-  is_ordered = warehouse.order_run(id) catch e {
+fn order_run(edit screen: Screen, edit running: RunningWall, id: Str) {
+  is_ordered = running.order_run(id) catch e {
     screen.notice = "The run was NOT ordered: {e.unquoted()}"
     return
   }
@@ -206,8 +209,8 @@ fn heading(wall: Wall) {
   })
 }
 
-fn tiles(edit screen: Screen, warehouse: Warehouse, columns: Size, rows: Size) {
-  wall = warehouse.wall
+fn tiles(edit screen: Screen, running: RunningWall, columns: Size, rows: Size) {
+  wall = running.wall
   ids = wall.roster.keys()
   if ids.is_empty() {
     ui.text("There are no scanners to show. List them in scanners.csv.")
@@ -221,7 +224,7 @@ fn tiles(edit screen: Screen, warehouse: Warehouse, columns: Size, rows: Size) {
   // A row of tiles that had room for just its border would count as visible.
   height = if rows % tile_height == 1 { rows - 1 } else { rows }
   chosen = ui.grid("scanners", ids.size, current, across, height: :fixed(height), at => {
-    tile(ids[at], wall.stations[ids[at]], warehouse.records.has(ids[at]), at == current)
+    tile(ids[at], wall.stations[ids[at]], running.records.has(ids[at]), at == current)
   })
 
   ui.spacer()

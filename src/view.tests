@@ -7,14 +7,24 @@ with Fs, Disk, FileInfo, FileControl = FakeDisk.new()
 
 const right = "\x1b[C"
 
-pub data Rig { folder: io.Folder, site: Warehouse, screen: Screen = Screen {}, session: ui.Session }
+pub data Rig {
+  folder: io.Folder,
+  running: RunningWall,
+  screen: Screen = Screen {},
+  session: ui.Session,
+}
 
 // N1 has passed, N2 has two candidates swapped, and S1 hasn't been run.
 pub fn Rig.new(size: (Int, Int) = (80, 24)) -> Rig {
   folder = make_warehouse()
   folder.save("results/N1.run1.csv", north_result)
   folder.save("results/N2.run1.csv", swapped_result())
-  var rig = Rig { folder, site: warehouse.open("warehouse"), session: ui.Session.new(size, theme) }
+  var rig = Rig {
+    folder,
+    running: running_wall.open("warehouse"),
+    session: ui.Session.new(size, theme),
+  }
+
   _ = rig.press("")
   rig
 }
@@ -27,7 +37,7 @@ pub fn Rig.press(edit self, keys: Str) -> Text {
 
 pub fn Rig.paint(edit self) -> Text {
   @session
-    .render((edit provider) => with ui.View = edit provider { show(edit @screen, edit @site) })
+    .render((edit provider) => with ui.View = edit provider { show(edit @screen, edit @running) })
     .text()
 }
 
@@ -42,7 +52,7 @@ pub fn Rig.paints(edit self) -> List<Text> {
 
 pub fn Rig.write(edit self, path: Str, text: Str) -> Text {
   @folder.save(path, text)
-  settle(edit @site)
+  settle(edit @running)
   @press("")
 }
 
@@ -229,7 +239,7 @@ test "a misnamed result is pointed out" {
 test "no pass is shown while the results can't be listed" {
   var rig = Rig.new()
   rig.folder.rename("results", "elsewhere")
-  rig.site.refresh()
+  rig.running.refresh()
   expect rig.press("").contains("0 of 3 passed") and rig.press("").contains("All on hold")
 
   rig.folder.rename("elsewhere", "results")
@@ -280,7 +290,7 @@ test "r says that it ordered nothing if the results can't be listed" {
   var rig = Rig.new()
   rig.folder.rename("results", "elsewhere")
   expect rig.press("nr").contains("The run was NOT ordered")
-  expect rig.site.wall.stations["N2"].scanner.standing == :mismatch
+  expect rig.running.wall.stations["N2"].scanner.standing == :mismatch
 }
 
 test "a pass is given up only after y" {
@@ -296,7 +306,7 @@ test "y orders a run of the scanner that was asked about, even if the roster has
   _ = rig.press("r")
   _ = rig.write("scanners.csv", "scanner,deck\nN2,north")
   expect rig.press("y").contains("Ordered a fresh run of N1.")
-  expect rig.site.wall.stations["N2"].status() == :mismatch
+  expect rig.running.wall.stations["N2"].status() == :mismatch
 }
 
 test "s saves a record and marks the tile, or says that it couldn't" {
@@ -324,7 +334,7 @@ test "no keys or clicks pass a scanner whose totals are wrong" (choices: List<u8
     events = rig.session.active_events()
     rig.session.send_event(events[choice % events.size])
     _ = rig.press("")
-    expect rig.site.wall.stations["N2"].status() is :mismatch | :ordered
-    expect rig.site.wall.roster.has(rig.screen.selected)
+    expect rig.running.wall.stations["N2"].status() is :mismatch | :ordered
+    expect rig.running.wall.roster.has(rig.screen.selected)
   }
 }

@@ -56,6 +56,6 @@ test "a saved acknowledgment of the older finding leaves the newer one open" {
   folder().save("wall.json", saved_history)
   folder().save("results/S-02.run2.csv", unexplained)
   var demo = start()
-  demo.site.save_record("S-02")
+  demo.running.save_record("S-02")
   expect_one_finding_left(edit demo)
 }

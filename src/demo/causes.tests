@@ -161,14 +161,14 @@ test "every vote-for that the contest could have been counted with is named" {
 test "another deck explains a mismatch, and the verdict outlasts that deck" {
   var demo = start_fresh()
   demo.receive("S-05.run1", ward_2_right)
-  demo.site.save_record("S-05")
+  demo.running.save_record("S-05")
   saved = record("S-05")
   cause = "These are the totals of deck ward-2."
   expect demo.tile("S-05") == (:mismatch, 1) and demo.causes("S-05") == [cause]
 
   demo.change_ballot("ward-2")
   folder().remove("decks/ward-2.csv")
-  settle(edit demo.site)
+  settle(edit demo.running)
   if each(false, true) {
     quit(demo)
     demo = start()
@@ -247,7 +247,7 @@ test "after five pairs of slips, the screen and the record say how many more the
       """,
   )
 
-  demo.site.save_record("S-05")
+  demo.running.save_record("S-05")
   quit(demo)
   demo = start()
   expect demo.causes("S-05")

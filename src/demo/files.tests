@@ -2,8 +2,8 @@
 import system { FakeDisk }
 import ../samples { settle }
 import ./rig {
-  folder, manifest_with, mixed_right, saved_manifest, sheet_4_missed, start_fresh, ward_1_right,
-  ward_2_right,
+  folder, warehouse_record_with, mixed_right, saved_warehouse_record, sheet_4_missed, start_fresh,
+  ward_1_right, ward_2_right,
 }
 
 with Fs, Disk, FileInfo, FileControl = FakeDisk.new()
@@ -18,7 +18,7 @@ test "a result under a slightly wrong name holds its scanner, until it's renamed
   ]
 
   for (_, path, text) in misnamed { folder().save(path, text) }
-  settle(edit demo.site)
+  settle(edit demo.running)
   for (id, path, _) in misnamed {
     shown = demo.press(id)
     expect demo.tile(id) == (:on_hold, 0)
@@ -26,13 +26,13 @@ test "a result under a slightly wrong name holds its scanner, until it's renamed
       and not shown.contains("Ignoring")
   }
 
-  expect saved_manifest().lines()[1] == "S-01,ward-1,ON HOLD,,0"
+  expect saved_warehouse_record().lines()[1] == "S-01,ward-1,ON HOLD,,0"
 
   folder().rename("results/S-01.run02.csv", "results/S-01.run2.csv")
   for (_, path, _) in misnamed[1..] { folder().remove(path) }
-  settle(edit demo.site)
+  settle(edit demo.running)
   expect demo.causes("S-01") == ["Sheet 4 was missed."]
-  expect saved_manifest() == manifest_with(["S-01,ward-1,MISMATCH,2,1"])
+  expect saved_warehouse_record() == warehouse_record_with(["S-01,ward-1,MISMATCH,2,1"])
 }
 
 test "a result whose scanner's name has the wrong case holds it, and its other runs wait" {
@@ -44,7 +44,7 @@ test "a result whose scanner's name has the wrong case holds it, and its other r
   expect shown.contains("results/s-01.run2.csv isn't named") and not shown.contains("Ignoring")
 
   folder().remove("results/s-01.run2.csv")
-  settle(edit demo.site)
+  settle(edit demo.running)
   expect demo.tile("S-01") == (:mismatch, 1) and demo.causes("S-01") == ["Sheet 4 was missed."]
   expect demo.press("S-01").contains("Run 3: 4 totals are wrong.")
 }
@@ -55,7 +55,7 @@ test "a hold names the first misnamed file, which is ignored once its scanner is
   expect demo.press("S-01").contains("S-01.run02.csv") and not demo.press("S-01").contains("run03")
 
   folder().rename("decks/ward-1.csv", "away.csv")
-  settle(edit demo.site)
+  settle(edit demo.running)
   shown = demo.press("S-01")
   expect shown.contains("decks/ward-1.csv is missing") and not shown.contains("run02")
 
@@ -71,8 +71,8 @@ test "any other misnamed file is only pointed out" {
     folder().save("results/{name}", sheet_4_missed)
   }
 
-  settle(edit demo.site)
-  expect saved_manifest() == manifest_with([])
+  settle(edit demo.running)
+  expect saved_warehouse_record() == warehouse_record_with([])
   expect demo.press("S-01").contains("Ignoring results/README.txt and 3 more: not SCANNER.runN.csv")
 }
 
@@ -81,11 +81,11 @@ test "rows of empty cells spoil no file, and still count as lines" {
   demo.receive("S-05.run1", ",,\n{ward_1_right}   \n")
   demo.receive("S-10.run1", "{mixed_right},\n")
   _ = demo.press("S-01", "w")
-  tiles = manifest_with(["S-05,ward-1,PASSED,1,0", "S-10,early-voting,PASSED,1,0"])
-  expect saved_manifest() == tiles
+  tiles = warehouse_record_with(["S-05,ward-1,PASSED,1,0", "S-10,early-voting,PASSED,1,0"])
+  expect saved_warehouse_record() == tiles
 
   demo.write("scanners.csv", ",,,\n{folder().read_text("scanners.csv")}")
-  expect saved_manifest() == tiles
+  expect saved_warehouse_record() == tiles
 
   demo.receive("S-05.run2", ",\ncontest,choice,count\nMayor,Ada Okafor\n")
   expect demo.tile("S-05") == (:bad_file, 1) and demo.press("S-05").contains("line 3: ")

@@ -4,24 +4,24 @@ import system { FakeDisk }
 import tasks
 import ../samples { history_entries }
 import ../station { Status }
-import ../warehouse
+import ../running_wall
 import ./rig { copy_demo, folder, quit, record, sheet_4_missed, start, start_fresh, ward_1_right }
 
 with Fs, Disk, FileInfo, FileControl = FakeDisk.new()
 
 test "removing wall.json doesn't bring back a withdrawn pass" {
   var demo = start_fresh()
-  demo.site.save_record("S-01")
+  demo.running.save_record("S-01")
   samples.change_ballot(folder(), "ward-1")
   quit(demo)
   withdrawn = record("S-01")
   folder().remove("wall.json")
-  expect start() fails warehouse.Refusal.missing_history
+  expect start() fails running_wall.Refusal.missing_history
   expect record("S-01") == withdrawn and withdrawn.contains("NOT PASSED (withdrawn)")
   expect not folder().exists("wall.json")
 
   for name in ["records", "results"] { io.rename("demo/{name}", "old-{name}") }
-  expect start().site.wall.stations.map((_, station) => station.status())
+  expect start().running.wall.stations.map((_, station) => station.status())
     == List.filled(10, Status.untested)
 }
 
@@ -34,7 +34,7 @@ test "an older wall.json can't undo an order that's in a record" {
   later = folder().read("wall.json")
   folder().save("wall.json", earlier)
   before = samples.snapshot(folder())
-  expect start() fails warehouse.Refusal.old_history(["S-03"])
+  expect start() fails running_wall.Refusal.old_history(["S-03"])
   expect samples.snapshot(folder()) == before
 
   folder().save("wall.json", later)
@@ -51,11 +51,11 @@ test "a scanner that wall.json lacks stops the start if it's listed, and starts 
   folder().save("scanners.csv", "{roster}S-11,ward-1\n")
   folder().save("results/S-11.run1.csv", ward_1_right)
   var demo = start()
-  demo.site.save_record("S-11")
+  demo.running.save_record("S-11")
   quit(demo)
   first = record("S-11")
   folder().save("wall.json", earlier)
-  expect start() fails warehouse.Refusal.old_history(["S-11"])
+  expect start() fails running_wall.Refusal.old_history(["S-11"])
 
   folder().save("scanners.csv", roster)
   demo = start()

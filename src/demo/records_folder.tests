@@ -24,7 +24,7 @@ fn first_screen() -> Text {
 test "with a link in place of records/, the wall warns, and won't start without wall.json" {
   run_as_written()
   var demo = start_fresh()
-  demo.site.save_record("S-01")
+  demo.running.save_record("S-01")
   quit(demo)
   io.rename("demo/records", "share")
   file_details.make_symlink("../share", "demo/records")

@@ -4,7 +4,7 @@ import extra/term_ui as ui
 import ../samples
 import ../station { Status }
 import ../view { Screen }
-import ../warehouse { Warehouse }
+import ../running_wall { RunningWall }
 
 const demo_files = embed "../../demo/"
 
@@ -26,9 +26,9 @@ pub fn folder() -> io.Folder { io.Folder.open_to_edit("demo") }
 
 pub fn record(id: Str) -> Text { folder().read_text("records/{id}.txt") }
 
-pub fn saved_manifest() -> Text { folder().read_text("records/warehouse.csv") }
+pub fn saved_warehouse_record() -> Text { folder().read_text("records/warehouse.csv") }
 
-const first_manifest = """
+const first_warehouse_record = """
   scanner,deck,status,run,findings
   S-01,ward-1,PASSED,1,0
   S-02,ward-1,MISMATCH,1,1
@@ -43,9 +43,9 @@ const first_manifest = """
   """
 
 // The warehouse record of a fresh copy, with these rows in place of their scanners' first ones.
-pub fn manifest_with(rows: [Str]) -> Text {
+pub fn warehouse_record_with(rows: [Str]) -> Text {
   var text = ""
-  for first in first_manifest.lines() {
+  for first in first_warehouse_record.lines() {
     text.add("{rows.first_where(row => row.cut(',').0 == first.cut(',').0) else first}\n")
   }
 
@@ -53,32 +53,32 @@ pub fn manifest_with(rows: [Str]) -> Text {
 }
 
 // The wall, running on the copy.
-pub data Demo { site: Warehouse }
+pub data Demo { running: RunningWall }
 
-pub fn start() -> Demo { Demo { site: warehouse.open("demo") } }
+pub fn start() -> Demo { Demo { running: running_wall.open("demo") } }
 
 pub fn start_fresh() -> Demo {
   copy_demo()
   start()
 }
 
-pub fn quit(take demo: Demo) { demo.site.finish() }
+pub fn quit(take demo: Demo) { demo.running.finish() }
 
 pub fn Demo.write(edit self, path: Str, text: Str) {
   folder().save(path, text)
-  samples.settle(edit @site)
+  samples.settle(edit @running)
 }
 
 pub fn Demo.receive(edit self, name: Str, text: Str) { @write("results/{name}.csv", text) }
 
 pub fn Demo.change_ballot(edit self, name: Str) {
   samples.change_ballot(folder(), name)
-  samples.settle(edit @site)
+  samples.settle(edit @running)
 }
 
 // The tile's status, and the number of open findings.
 pub fn Demo.tile(self, id: Str) -> (Status, Size) {
-  station = @site.wall.stations[id]
+  station = @running.wall.stations[id]
   (station.status(), station.scanner.open_findings())
 }
 
@@ -99,7 +99,7 @@ pub fn Demo.press_on(edit self, edit display: Display, keys: Str) -> Text {
     display.session.send_keys(typed)
     shown = display.session
       .render((edit provider) => with ui.View = edit provider {
-        view.show(edit display.screen, edit @site)
+        view.show(edit display.screen, edit @running)
       })
       .text()
   }

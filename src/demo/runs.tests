@@ -27,7 +27,7 @@ test "a matching run with a lower number only goes into the history" {
 test "a failed run can't hide behind a pass with a higher number" {
   var demo = start_fresh()
   demo.receive("S-05.run11", ward_1_right)
-  demo.site.save_record("S-05")
+  demo.running.save_record("S-05")
   demo.receive("S-05.run2", sheet_4_missed)
   expect demo.tile("S-05") == (:ordered, 1)
   expect record("S-05").contains("Result:  NOT PASSED (run again)")
@@ -63,7 +63,7 @@ test "a wrong run gives a finding even if an order sets it aside first" {
   var demo = start_fresh()
   folder().save("results/S-01.run2.csv", sheet_4_missed)
   _ = demo.press("S-01", "ry")
-  settle(edit demo.site)
+  settle(edit demo.running)
   expect demo.tile("S-01") == (:ordered, 1)
   expect demo.press("S-01").contains("Run 2 (doesn't count): 4 totals are wrong.")
   expect demo.press("S-01").contains("Waiting for results/S-01.run3.csv.")

@@ -20,7 +20,7 @@ fn Demo.note(edit self, id: Str) -> List<Text> {
 
 test "scanners with the same mistake name each other, for as long as their tiles show it" {
   var demo = start_fresh()
-  demo.site.save_record("S-04")
+  demo.running.save_record("S-04")
   saved = record("S-04")
   demo.receive("S-05.run1", reversed_rows(unexplained))
   for keys in ["", "a"] {

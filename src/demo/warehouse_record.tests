@@ -3,9 +3,10 @@ import file_details
 import io
 import system { FakeDisk }
 import ../samples { settle }
-import ../warehouse
+import ../running_wall
 import ./rig {
-  folder, manifest_with, quit, record, saved_manifest, start, start_fresh, ward_1_right,
+  folder, warehouse_record_with, quit, record, saved_warehouse_record, start, start_fresh,
+  ward_1_right,
 }
 
 with Fs, Disk, FileInfo, FileControl = FakeDisk.new()
@@ -19,13 +20,13 @@ const rows_after_change: [Str; 4] = [
 
 test "w saves one record for the whole warehouse, and nothing else" {
   var demo = start_fresh()
-  settle(edit demo.site)
+  settle(edit demo.running)
   expect not folder().exists("records/warehouse.csv")
 
   history = folder().read("wall.json")
   expect demo.press("S-01", "w").contains("Saved records/warehouse.csv: 4 of 10 passed.")
-  settle(edit demo.site)
-  expect saved_manifest() == manifest_with([])
+  settle(edit demo.running)
+  expect saved_warehouse_record() == warehouse_record_with([])
   expect not demo.press("S-01").contains("R│") and folder().read("wall.json") == history
   expect folder().list_names("records") == ["warehouse.csv"]
 }
@@ -36,7 +37,7 @@ test "w replaces the warehouse record, from the details too" {
   demo.receive("S-05.run1", ward_1_right)
   shown = demo.press("S-02", "\rw")
   expect shown.contains("Scanner: S-02") and shown.contains("warehouse.csv: 5 of 10 passed.")
-  expect saved_manifest() == manifest_with(["S-05,ward-1,PASSED,1,0"])
+  expect saved_warehouse_record() == warehouse_record_with(["S-05,ward-1,PASSED,1,0"])
 }
 
 test "the warehouse record has the run that counts, and the findings that are open" {
@@ -49,7 +50,7 @@ test "the warehouse record has the run that counts, and the findings that are op
   }
 
   _ = demo.press("S-01", "w")
-  expect saved_manifest() == manifest_with([
+  expect saved_warehouse_record() == warehouse_record_with([
     "S-02,ward-1,MISMATCH,1,0",
     "S-04,ward-1,RUN AGAIN,,1",
     "S-05,ward-1,BAD FILE,1,1",
@@ -61,7 +62,7 @@ test "the warehouse record has no run that a change has set aside" {
   var demo = start_fresh()
   demo.change_ballot("ward-2")
   expect demo.press("S-01", "w").contains("warehouse.csv: 2 of 10 passed.")
-  expect saved_manifest() == manifest_with(rows_after_change)
+  expect saved_warehouse_record() == warehouse_record_with(rows_after_change)
 }
 
 test "the warehouse record follows the roster, and leaves a scanner named warehouse alone" {
@@ -70,9 +71,9 @@ test "the warehouse record follows the roster, and leaves a scanner named wareho
   _ = demo.press("warehouse", "s")
   own = record("warehouse")
   expect demo.press("warehouse", "w").contains("warehouse.csv: 1 of 3 passed.")
-  settle(edit demo.site)
+  settle(edit demo.running)
   expect record("warehouse") == own
-    and saved_manifest().lines() == [
+    and saved_warehouse_record().lines() == [
       "scanner,deck,status,run,findings",
       "S-06,ward-2,PASSED,1,0",
       "S-02,ward-1,MISMATCH,1,1",
@@ -89,7 +90,7 @@ test "the warehouse record loses a pass when the scanner does, without another w
   }
 
   demo.change_ballot("ward-2")
-  expect saved_manifest() == manifest_with(rows_after_change)
+  expect saved_warehouse_record() == warehouse_record_with(rows_after_change)
 }
 
 test "if the warehouse record can't be written, the wall says so and carries on" {
@@ -97,11 +98,11 @@ test "if the warehouse record can't be written, the wall says so and carries on"
   folder().make_folders("records/warehouse.csv")
   expect demo.press("S-01", "w").contains("The warehouse record was NOT saved")
   demo.receive("S-05.run1", ward_1_right)
-  expect demo.tile("S-05") == (:passed, 0) and demo.site.save_failure is none
+  expect demo.tile("S-05") == (:passed, 0) and demo.running.save_failure is none
 
   folder().remove("records/warehouse.csv")
   _ = demo.press("S-01", "w")
-  expect saved_manifest() == manifest_with(["S-05,ward-1,PASSED,1,0"])
+  expect saved_warehouse_record() == warehouse_record_with(["S-05,ward-1,PASSED,1,0"])
 }
 
 test "a warehouse record that's a link is reported and left alone, and counts as a record" {
@@ -112,16 +113,16 @@ test "a warehouse record that's a link is reported and left alone, and counts as
   demo.change_ballot("ward-1")
   expect demo.press("S-01").contains("Not saved: records/warehouse.csv")
   expect demo.press("S-01", "w").contains("The warehouse record was NOT saved")
-  demo.site.finish()
-  expect demo.site.save_failure is not none
+  demo.running.finish()
+  expect demo.running.save_failure is not none
   expect folder().stat("records/warehouse.csv")?.kind == some(:link)
-  expect io.read_text("share.csv") == manifest_with([])
+  expect io.read_text("share.csv") == warehouse_record_with([])
 
   _ = take demo
   folder().remove("wall.json")
-  expect start() fails warehouse.Refusal.missing_history
+  expect start() fails running_wall.Refusal.missing_history
   folder().rename("records/warehouse.csv", "records/S-01.txt")
-  expect start() fails warehouse.Refusal.missing_history
+  expect start() fails running_wall.Refusal.missing_history
 }
 
 test "losing wall.json can't turn the warehouse record's withdrawals back into passes" {
@@ -130,6 +131,6 @@ test "losing wall.json can't turn the warehouse record's withdrawals back into p
   _ = demo.press("S-01", "w")
   quit(demo)
   folder().remove("wall.json")
-  expect start() fails warehouse.Refusal.missing_history
-  expect saved_manifest() == manifest_with(rows_after_change)
+  expect start() fails running_wall.Refusal.missing_history
+  expect saved_warehouse_record() == warehouse_record_with(rows_after_change)
 }

@@ -1,4 +1,4 @@
-// Connects the wall to its folder.
+// The wall while it runs: connected to its folder, and saving its history there.
 import io
 import json { Json }
 import tasks
@@ -21,7 +21,7 @@ Saved is Json { is_saved = true }
 // A history, and the bytes that stand for it in wall.json.
 data HistoryFile { saved: Saved, bytes: List<u8> }
 
-pub type Warehouse {
+pub type RunningWall {
   pub readonly wall: Wall,
   pub readonly times: Zone,
   // Why the last save failed. Testing goes on, and each refresh tries again.
@@ -46,7 +46,7 @@ pub fn open(
   path: Path,
   take times: Zone = Zone.new_utc(),
   judging_time: Duration = 1s,
-) -> Warehouse {
+) -> RunningWall {
   place = home.open(path)
   folder = place.folder()
 
@@ -65,7 +65,7 @@ pub fn open(
   if not ahead.is_empty() { fail Refusal.old_history(ahead) }
   folder.make_folders(layout.results)
 
-  var warehouse = Warehouse {
+  var running = RunningWall {
     wall: Wall.new(history_file.saved.scanners),
     times,
     home: place,
@@ -75,15 +75,15 @@ pub fn open(
     history_file,
   }
 
-  _ = warehouse.look()
+  _ = running.look()
   _ = tasks.sleep(settling_time)
-  warehouse.refresh()
-  warehouse
+  running.refresh()
+  running
 }
 
 // Acts on whatever has changed since the last refresh, or was still being read then. Otherwise a
 // pass would outlast a ballot that was changed just before the wall stopped.
-pub fn Warehouse.finish(edit self) {
+pub fn RunningWall.finish(edit self) {
   // This look may come right after another, so only the next one says that a file has settled.
   _ = @look() catch _ {}
   _ = tasks.sleep(settling_time)
@@ -107,13 +107,13 @@ fn read_history(folder: io.Folder) -> List<u8>? {
   folder.read(layout.history) catch io.Error { reason: :missing, .. } { none }
 }
 
-pub fn Warehouse.refresh(edit self) {
+pub fn RunningWall.refresh(edit self) {
   @follow_files()
   @save()
 }
 
 // Acknowledges the findings among the first `seen` entries of the history, and returns how many.
-pub fn Warehouse.acknowledge(edit self, id: Str, seen: Size) -> Size {
+pub fn RunningWall.acknowledge(edit self, id: Str, seen: Size) -> Size {
   findings = @wall.acknowledge(id, seen, Clock.now())
   @save()
   findings
@@ -121,7 +121,7 @@ pub fn Warehouse.acknowledge(edit self, id: Str, seen: Size) -> Size {
 
 // Returns false if there was no run to replace. It fails, and orders nothing, if the results can't
 // be listed, since an old one couldn't then be told from the fresh one.
-pub fn Warehouse.order_run(edit self, id: Str) -> Bool {
+pub fn RunningWall.order_run(edit self, id: Str) -> Bool {
   // The last look won't do, since a result may have arrived after it.
   inboxes = @wall.inboxes(watch.list_results(@home.folder()))
   is_ordered = @wall.order_run(id, inboxes.of(id).newest_run(), Clock.now())
@@ -129,27 +129,27 @@ pub fn Warehouse.order_run(edit self, id: Str) -> Bool {
   is_ordered
 }
 
-pub fn Warehouse.save_record(edit self, id: Str) {
+pub fn RunningWall.save_record(edit self, id: Str) {
   @records.save(@home.folder(), id, @wall.stations[id], @times)
 }
 
-pub fn Warehouse.save_manifest(self) {
+pub fn RunningWall.save_warehouse_record(self) {
   // It saves that one file, and so no scanner's own record.
-  claim before io.Folder.save(path: path) { path == layout.manifest }
+  claim before io.Folder.save(path: path) { path == layout.warehouse_record }
   claim never uses files except [files.read, io.Folder.make_folders, io.Folder.save]
 
-  records.save_manifest(@home.folder(), @wall)
+  records.save_warehouse_record(@home.folder(), @wall)
 }
 
 // Saves whatever has changed since the last time. A record may be showing a withdrawn pass, so the
 // records are updated even if the history can't be saved.
-fn Warehouse.save(edit self) {
+fn RunningWall.save(edit self) {
   @save_failure = none
   @save_history() catch e { @save_failure = @home.describe(e) }
   @records.update(@home.folder(), @wall, @times) catch e { @save_failure = @home.describe(e) }
 }
 
-fn Warehouse.save_history(edit self) {
+fn RunningWall.save_history(edit self) {
   if @is_history_saved() { return }
   saved = Saved {
     scanners: Map.of_pairs(@wall.stations.map((id, station) => (id, station.scanner))),
@@ -162,19 +162,19 @@ fn Warehouse.save_history(edit self) {
 }
 
 // This reads wall.json every time, since someone else may have removed or replaced it.
-fn Warehouse.is_history_saved(self) -> Bool {
+fn RunningWall.is_history_saved(self) -> Bool {
   @history_file is some(file)
     and @wall.stations.all((id, station) => file.saved.scanners.get(id) == some(station.scanner))
     and read_history(@home.folder()) == some(file.bytes)
 }
 
-fn Warehouse.follow_files(edit self) {
+fn RunningWall.follow_files(edit self) {
   var allowance = Allowance { deadline: Clock.monotonic() + @judging_time }
   look = @look() catch e { return @wall.hold_all(:broken(e.unquoted())) }
   @wall.follow(look, Clock.now(), () => allowance.grant(Clock.monotonic()))
 }
 
-fn Warehouse.look(edit self) -> Look { @watch.look(@home.folder()) }
+fn RunningWall.look(edit self) -> Look { @watch.look(@home.folder()) }
 
 // The time that one refresh has for judging results.
 type Allowance { deadline: MonotonicTime, has_granted: Bool = false }

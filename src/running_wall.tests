@@ -18,9 +18,10 @@ fn saved_scanners(folder: io.Folder) -> Map<Text, Scanner> {
 test "passes and findings outlive the wall, and even their result files" {
   folder = tested_warehouse()
   folder.remove("results/N2.run1.csv")
-  site = open("warehouse")
-  expect status(site, "N1") == :passed and site.wall.stations["N1"].scanner.history.size == 1
-  expect status(site, "N2") == :mismatch and site.wall.stations["N2"].scanner.open_findings() == 1
+  running = open("warehouse")
+  expect status(running, "N1") == :passed and running.wall.stations["N1"].scanner.history.size == 1
+  expect status(running, "N2") == :mismatch
+    and running.wall.stations["N2"].scanner.open_findings() == 1
 }
 
 test "a ballot that's changed while the wall is off withdraws the pass for good" {
@@ -39,9 +40,9 @@ test "a ballot that's changed while the wall is off withdraws the pass for good"
 test "a finding that wasn't seen is still open after a restart" {
   folder = tested_warehouse()
   folder.save("results/N2.run2.csv", swapped_result())
-  var site = open("warehouse")
-  expect site.acknowledge("N2", 1) == 1
-  _ = take site
+  var running = open("warehouse")
+  expect running.acknowledge("N2", 1) == 1
+  _ = take running
   expect open("warehouse").wall.stations["N2"].scanner.open_finding_positions() == [1]
 }
 
@@ -51,12 +52,13 @@ test "a history reads back the same, even with the largest numbers and odd names
   odd_row = "Mayor,\"\\ \"\" \x00\x1b\n é 🗳\",{largest}"
   folder.save("results/N2.run{largest}.csv", "{north_result}\n{odd_row}")
   folder.save("results/S1.run1.csv", [0xff, 0xfe])
-  var site = open("warehouse")
-  expect status(site, "N2") == :mismatch and site.wall.stations["N2"].scanner.last_run == largest
-  expect site.acknowledge("S1", samples.all_entries) == 1 and site.order_run("N2")
+  var running = open("warehouse")
+  expect status(running, "N2") == :mismatch
+    and running.wall.stations["N2"].scanner.last_run == largest
+  expect running.acknowledge("S1", samples.all_entries) == 1 and running.order_run("N2")
   change_ballot(folder, "north")
-  settle(edit site)
-  expect site.wall.stations.all((id, station) => saved_scanners(folder)[id] == station.scanner)
+  settle(edit running)
+  expect running.wall.stations.all((id, station) => saved_scanners(folder)[id] == station.scanner)
 }
 
 test "wall.json calls a bad file unreadable" {
@@ -94,46 +96,46 @@ test "a history that can't be read isn't taken for an empty one" {
 
 test "an acknowledgment and an order are each saved at once" {
   folder = tested_warehouse()
-  var site = open("warehouse")
-  expect site.acknowledge("N2", samples.all_entries) == 1
+  var running = open("warehouse")
+  expect running.acknowledge("N2", samples.all_entries) == 1
     and saved_scanners(folder)["N2"].open_findings() == 0
-  expect site.order_run("N1") and saved_scanners(folder)["N1"].standing == :ordered
+  expect running.order_run("N1") and saved_scanners(folder)["N1"].standing == :ordered
 }
 
 test "a save that fails is tried again" {
   folder = tested_warehouse()
-  var site = open("warehouse")
+  var running = open("warehouse")
   folder.save("results/N2.run2.csv", north_result)
   room = Fs.free_bytes
   Fs.free_bytes = 0
-  settle(edit site)
-  expect status(site, "N2") == :passed and site.save_failure is not none
+  settle(edit running)
+  expect status(running, "N2") == :passed and running.save_failure is not none
 
   Fs.free_bytes = room
-  site.refresh()
-  expect site.save_failure is none and saved_scanners(folder)["N2"].standing == :passed
+  running.refresh()
+  expect running.save_failure is none and saved_scanners(folder)["N2"].standing == :passed
 }
 
 test "what wasn't saved is named without the folder's path" {
   folder = tested_warehouse()
-  var site = open(each<Path>("warehouse", "warehouse/", "./warehouse", "/here/warehouse"))
+  var running = open(each<Path>("warehouse", "warehouse/", "./warehouse", "/here/warehouse"))
   folder.make_folders("records/N1.txt")
-  site.refresh()
-  expect site.save_failure is some(reason) and reason.starts_with("records/N1.txt: ")
+  running.refresh()
+  expect running.save_failure is some(reason) and reason.starts_with("records/N1.txt: ")
 }
 
 test "whatever the disk does, an order and an acknowledgment last unless the wall says not" {
   folder = tested_warehouse()
-  var site = open("warehouse")
+  var running = open("warehouse")
   folder.save("results/N1.run2.csv", north_result)
   var is_ordered = false
   simulate(() => {
-    is_ordered = site.order_run("N1") catch _ { false }
-    _ = site.acknowledge("N2", samples.all_entries)
+    is_ordered = running.order_run("N1") catch _ { false }
+    _ = running.acknowledge("N2", samples.all_entries)
   })
 
-  is_saved = site.save_failure is none
-  _ = take site
+  is_saved = running.save_failure is none
+  _ = take running
   Disk.restart(Sim.below(9))
   restarted = open("warehouse")
   expect restarted.wall.stations["N2"].scanner.history[0].event is :judged(1, _, :mismatch(_))
@@ -146,12 +148,12 @@ test "whatever the disk does, an order and an acknowledgment last unless the wal
 test "an order lasts even if an older wall.json is put back while the wall runs" {
   folder = tested_warehouse()
   backup = folder.read("wall.json")
-  var site = open("warehouse")
-  expect site.order_run("N1")
+  var running = open("warehouse")
+  expect running.order_run("N1")
   folder.save("wall.json", backup)
-  site.finish()
-  expect site.save_failure is none
-  _ = take site
+  running.finish()
+  expect running.save_failure is none
+  _ = take running
   expect status(open("warehouse"), "N1") == :ordered
 }
 
@@ -159,32 +161,32 @@ test "an order lasts even if an older wall.json is put back while the wall runs"
 
 test "an order sets aside a result that hasn't been judged, whether or not the wall has seen it" {
   folder = tested_warehouse()
-  var site = open("warehouse")
+  var running = open("warehouse")
   (id, run, result) = each(("N2", 2, north_result), ("S1", 1, samples.south_result))
   folder.save("results/{id}.run{run}.csv", result)
-  if each(false, true) { site.refresh() }
-  expect site.order_run(id)
-  settle(edit site)
-  expect status(site, id) == :ordered
+  if each(false, true) { running.refresh() }
+  expect running.order_run(id)
+  settle(edit running)
+  expect status(running, id) == :ordered
 
   folder.save("results/{id}.run{run + 1}.csv", result)
-  settle(edit site)
-  expect status(site, id) == :passed
+  settle(edit running)
+  expect status(running, id) == :passed
 }
 
 test "an order sets aside a result that's waiting for its ballot, even after an earlier order" {
   folder = tested_warehouse()
-  var site = open("warehouse")
-  if each(false, true) { expect site.order_run("N2") }
+  var running = open("warehouse")
+  if each(false, true) { expect running.order_run("N2") }
   folder.remove("ballots/north.csv")
   folder.save("results/N2.run2.csv", north_result)
-  settle(edit site)
-  expect site.order_run("N2")
+  settle(edit running)
+  expect running.order_run("N2")
 
   folder.save("ballots/north.csv", north_ballot)
-  settle(edit site)
-  expect status(site, "N2") == :ordered
-  _ = take site
+  settle(edit running)
+  expect status(running, "N2") == :ordered
+  _ = take running
   expect status(open("warehouse"), "N2") == :ordered
 }
 
@@ -198,24 +200,24 @@ test "only one wall at a time can have the folder" {
 
 test "no pass is shown from a folder that has been replaced by a copy" {
   _ = tested_warehouse()
-  var site = open("warehouse")
+  var running = open("warehouse")
   io.rename("warehouse", "backup")
   change_ballot(make_warehouse(), "north")
-  settle(edit site)
-  expect status(site, "N1") == :on_hold
+  settle(edit running)
+  expect status(running, "N1") == :on_hold
 }
 
 // What's at the wall's path once its folder has been moved away.
 type StandIn = nothing | file | other_folder | link_to_other_folder
 
-type Use = look | order | acknowledge | save_record | save_manifest | finish
+type Use = look | order | acknowledge | save_record | save_warehouse_record | finish
 
 test "while its path leads elsewhere, the wall vouches for nothing, and then it carries on" (
   stand_in: StandIn,
   uses_while_away: List<Use>,
 ) {
   folder = tested_warehouse()
-  var site = open("warehouse")
+  var running = open("warehouse")
   io.rename("warehouse", "moved")
   match stand_in {
     :nothing => {}
@@ -231,22 +233,22 @@ test "while its path leads elsewhere, the wall vouches for nothing, and then it 
   for use in uses_while_away.first_items(8) {
     match use {
       :look | :finish => {
-        if use is :look { site.refresh() } else { site.finish() }
-        expect status(site, "N1") == :on_hold and site.save_failure is not none
+        if use is :look { running.refresh() } else { running.finish() }
+        expect status(running, "N1") == :on_hold and running.save_failure is not none
       }
-      :order => expect site.order_run("N1") fails _
-      :save_record => expect site.save_record("N1") fails _
-      :save_manifest => expect site.save_manifest() fails _
+      :order => expect running.order_run("N1") fails _
+      :save_record => expect running.save_record("N1") fails _
+      :save_warehouse_record => expect running.save_warehouse_record() fails _
       :acknowledge => {
-        _ = site.acknowledge("N2", samples.all_entries)
-        expect site.save_failure is not none
+        _ = running.acknowledge("N2", samples.all_entries)
+        expect running.save_failure is not none
       }
     }
   }
 
   if stand_in is not :nothing { io.rename("warehouse", "stand-in") }
   io.rename("moved", "warehouse")
-  settle(edit site)
-  expect status(site, "N1") == :passed and site.save_failure is none
-  expect saved_scanners(folder)["N2"] == site.wall.stations["N2"].scanner
+  settle(edit running)
+  expect status(running, "N1") == :passed and running.save_failure is none
+  expect saved_scanners(folder)["N2"] == running.wall.stations["N2"].scanner
 }
