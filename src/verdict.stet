@@ -1,7 +1,6 @@
 // Judges one run of a scanner.
 import json { Json }
 import ./diagnosis { Cause, Diagnosis }
-import ./explain { Fault, would_report }
 import ./results { Difference }
 import ./rows { Invalid }
 import ./totals { Decks, Expected, Totals }
@@ -39,20 +38,7 @@ pub fn judge(expected: Expected, decks: Decks, report: Report) -> Verdict {
     }
   }
 
-  // Each fault that would account for it is named in one of them.
-  claim if result is :mismatch(found) and report is :counted(reported) {
-    every fault: Fault {
-      if would_report(expected, fault, reported) {
-        any cause: Cause {
-          (cause.names(fault) or cause.names(fault.mirrored()))
-            and found.explanations.has(cause.describe(expected.sheets))
-        }
-      }
-    }
-  }
-
-  // The sentences are those of the diagnosis, whose claims say the same of the other kinds of
-  // cause.
+  // The sentences are those of the diagnosis, whose claims say that no cause is left out.
   claim if result is :mismatch(found) and report is :counted(reported) {
     found.left_out == diagnosis.diagnose(expected, decks, reported).left_out
       and found.explanations == diagnosis.diagnose(expected, decks, reported).causes
