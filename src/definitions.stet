@@ -2,10 +2,10 @@
 // give.
 import ./ballot
 import ./deck
-import ./explain
 import ./layout
 import ./rows { Invalid }
 import ./scanner { Digests, Plan }
+import ./ties
 import ./totals { Expected }
 import ./watch { File, Files, digest_of }
 
@@ -70,7 +70,7 @@ pub fn read_plan(files: Files, deck_name: Str) -> Plan {
   }
 
   expected = Expected.new(stack)
-  Plan { basis, ties: explain.ties(expected), expected: Frozen.of(expected) }
+  Plan { basis, ties: ties.find(expected), expected: Frozen.of(expected) }
 }
 
 // Every file in the basis is there now, with the same contents.

@@ -1,7 +1,7 @@
 // Gathers the possible causes of a mismatch, and puts each in a sentence.
 import ./ballot { VoteFor }
 import ./deck { Sheet }
-import ./explain { Fault, Swap, would_report }
+import ./miscounts { Miscount, Swap, would_report }
 import ./misreads { Misreading, Oval }
 import ./slips { Pair, TwoSlips }
 import ./totals { Choice, Decks, Expected, Total, Totals }
@@ -23,8 +23,8 @@ pub type Cause =
 // On any one of these sheets, the contest was counted as `gained` and not as `lost`.
 pub data Misread { contest: Text, sheets: List<Size>, lost: List<Choice>, gained: List<Choice> }
 
-pub spec fn Cause.names(self, fault: Fault) -> Bool {
-  match fault {
+pub spec fn Cause.names(self, miscount: Miscount) -> Bool {
+  match miscount {
     :missed(at) => self is :missed(positions) and positions.has(at)
     :doubled(at) => self is :doubled(positions) and positions.has(at)
     :stack_doubled => self is :stack_doubled
@@ -54,8 +54,8 @@ pub spec fn Cause.accounts_for_all(
 ) -> Bool {
   match self {
     :missed(_) | :doubled(_) | :stack_doubled | :swapped(_) => not @is_empty()
-      and every fault: Fault {
-        if @names(fault) { would_report(expected, fault, reported) }
+      and every miscount: Miscount {
+        if @names(miscount) { would_report(expected, miscount, reported) }
       }
     :misread(found) => found.accounts_for_all(expected, reported)
     :stuck(oval) => misreads.would_report(expected, :stuck(oval), reported)
@@ -86,7 +86,7 @@ spec fn is_below(lower: Totals, higher: Totals, total: Total) -> Bool {
 
 // Some fault other than two feeding slips would give the reported totals.
 spec fn has_single_cause(expected: Expected, decks: Decks, reported: Totals) -> Bool {
-  (any fault: Fault { would_report(expected, fault, reported) })
+  (any miscount: Miscount { would_report(expected, miscount, reported) })
     or (any misreading: Misreading { misreads.would_report(expected, misreading, reported) })
     or any _, other in decks { other.totals == reported }
 }
@@ -100,9 +100,9 @@ pub fn diagnose(expected: Expected, decks: Decks, reported: Totals) -> Diagnosis
   claim every cause in result.causes { cause.accounts_for_all(expected, decks, reported) }
 
   // No single fault that fits is left out.
-  claim every fault: Fault {
-    if is_mismatch and would_report(expected, fault, reported) {
-      any cause in result.causes { cause.names(fault) or cause.names(fault.mirrored()) }
+  claim every miscount: Miscount {
+    if is_mismatch and would_report(expected, miscount, reported) {
+      any cause in result.causes { cause.names(miscount) or cause.names(miscount.mirrored()) }
     }
   }
 
@@ -153,9 +153,9 @@ fn single_causes(expected: Expected, decks: Decks, reported: Totals) -> List<Cau
   }
 
   claim result.is_empty() == not has_single_cause(expected, decks, reported)
-  claim every fault: Fault {
-    if would_report(expected, fault, reported) {
-      any cause in result { cause.names(fault) or cause.names(fault.mirrored()) }
+  claim every miscount: Miscount {
+    if would_report(expected, miscount, reported) {
+      any cause in result { cause.names(miscount) or cause.names(miscount.mirrored()) }
     }
   }
 
@@ -169,10 +169,10 @@ fn single_causes(expected: Expected, decks: Decks, reported: Totals) -> List<Cau
     if other.totals == reported { result.has(:other_deck(name)) }
   }
 
-  faults = explain.explanations(expected, reported)
-  grouped = group(faults)
+  fitting = miscounts.find(expected, reported)
+  grouped = group(fitting)
   prove every cause in grouped { cause.accounts_for_all(expected, decks, reported) }
-  prove if faults.size > 0 { would_report(expected, faults[0], reported) }
+  prove if fitting.size > 0 { would_report(expected, fitting[0], reported) }
   grouped + misreadings(expected, reported) + other_decks(decks, reported)
 }
 
@@ -256,20 +256,20 @@ fn misreadings(expected: Expected, reported: Totals) -> List<Cause> {
   found
 }
 
-pub fn group(faults: [Fault]) -> List<Cause> {
-  claim every fault: Fault {
-    faults.has(fault) == any cause in result { cause.names(fault) }
+pub fn group(fitting: [Miscount]) -> List<Cause> {
+  claim every miscount: Miscount {
+    fitting.has(miscount) == any cause in result { cause.names(miscount) }
   }
 
   claim every cause in result {
     cause is :missed(_) | :doubled(_) | :stack_doubled | :swapped(_) and not cause.is_empty()
   }
 
-  claim result.is_empty() == faults.is_empty()
+  claim result.is_empty() == fitting.is_empty()
 
   var found = List<Cause>(), missed = List<Size>(), doubled = List<Size>()
-  for fault in faults {
-    match fault {
+  for miscount in fitting {
+    match miscount {
       :missed(at) => missed.push(at)
       :doubled(at) => doubled.push(at)
       :stack_doubled => found.push(:stack_doubled)

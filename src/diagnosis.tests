@@ -220,11 +220,10 @@ fn model_pairs(papers: [Paper], reported: Totals) -> List<Cause> {
   found
 }
 
-// A missed sheet, a doubled sheet, a doubled stack and a swap come from the real code here, since
-// explain.tests checks those by itself.
+// The miscounts come from the real code here, since miscounts.tests checks those by itself.
 fn model(papers: [Paper], reported: Totals) -> Diagnosis {
   if reported == scan(papers, []) { return Diagnosis { causes: [] } }
-  causes = group(explain.explanations(expected_of(papers), reported))
+  causes = group(miscounts.find(expected_of(papers), reported))
     + model_misreads(papers, reported)
     + model_ovals(papers, reported)
     + model_limits(papers, reported)

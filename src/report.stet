@@ -1,9 +1,9 @@
 // Says in words how a scanner stands, and what has happened to it.
-import ./explain { Tie }
 import ./layout
 import ./peers { SameMistake }
 import ./scanner { Event, Scanner }
 import ./station { Station }
+import ./ties { Tie }
 import ./verdict { Mismatch, Verdict }
 
 const max_named_scanners = 5

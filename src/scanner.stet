@@ -1,8 +1,8 @@
 // Where one scanner stands in its test, and how it got there. There are no ports here, so the
 // caller says what time it is.
 import json { Json }
-import ./explain { Tie }
 import ./results { Difference }
+import ./ties { Tie }
 import ./totals { Decks, Expected }
 import ./verdict { Report, Verdict, matches_exactly }
 

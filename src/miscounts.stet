@@ -1,4 +1,5 @@
-// Looks for a simple mistake that would produce exactly the totals that a scanner reported.
+// Looks for a miscount that would produce exactly the totals that a scanner reported. In a miscount
+// every mark is read rightly, but is counted too often, not at all or for another candidate.
 import ./deck { Sheet }
 import ./totals { Expected, Total, Totals, adds_to }
 
@@ -7,41 +8,41 @@ import ./totals { Expected, Total, Totals, adds_to }
 pub data Swap { contest: Text, first: Text, second: Text, ballot: Text? = none }
 
 // A sheet is given by its position in the deck.
-pub type Fault = missed(sheet: Size) | doubled(sheet: Size) | stack_doubled | swapped(Swap)
+pub type Miscount = missed(sheet: Size) | doubled(sheet: Size) | stack_doubled | swapped(Swap)
 
-// Returns the faults that each account for the whole difference by themselves.
-pub fn explanations(expected: Expected, reported: Totals) -> List<Fault> {
-  claim every fault in result { would_report(expected, fault, reported) }
+// Returns the miscounts that each account for the whole difference by themselves.
+pub fn find(expected: Expected, reported: Totals) -> List<Miscount> {
+  claim every miscount in result { would_report(expected, miscount, reported) }
   claim if expected.totals == reported { result.is_empty() }
   claim if expected.totals != reported {
-    every fault: Fault {
-      if would_report(expected, fault, reported) { is_among(result, fault) }
+    every miscount: Miscount {
+      if would_report(expected, miscount, reported) { is_among(result, miscount) }
     }
   }
 
   if expected.totals == reported { return [] }
-  prove every fault: Fault {
-    if would_report(expected, fault, reported) {
-      would_report(expected, fault.mirrored(), reported)
+  prove every miscount: Miscount {
+    if would_report(expected, miscount, reported) {
+      would_report(expected, miscount.mirrored(), reported)
     }
   }
 
   guesses = suspects(expected, reported)
-  prove every fault: Fault {
-    if would_report(expected, fault, reported) { is_among(guesses, fault) }
+  prove every miscount: Miscount {
+    if would_report(expected, miscount, reported) { is_among(guesses, miscount) }
   } by {
-    if fault is :missed(at) | :doubled(at) { prove at < expected.sheets.size }
+    if miscount is :missed(at) | :doubled(at) { prove at < expected.sheets.size }
   }
 
-  guesses.filter(fault => accounts_for(expected, fault, reported))
+  guesses.filter(miscount => accounts_for(expected, miscount, reported))
 }
 
-spec fn is_among(faults: [Fault], fault: Fault) -> Bool {
-  faults.has(fault) or faults.has(fault.mirrored())
+spec fn is_among(miscounts: [Miscount], miscount: Miscount) -> Bool {
+  miscounts.has(miscount) or miscounts.has(miscount.mirrored())
 }
 
-// A swap is the same fault whichever candidate comes first.
-pub spec fn Fault.mirrored(self) -> Fault {
+// A swap is the same miscount whichever candidate comes first.
+pub spec fn Miscount.mirrored(self) -> Miscount {
   if self is :swapped(swap) {
     :swapped(Swap { ..swap, first: swap.second, second: swap.first })
   } else {
@@ -50,60 +51,62 @@ pub spec fn Fault.mirrored(self) -> Fault {
 }
 
 // These are only guesses, and `accounts_for` decides.
-fn suspects(expected: Expected, reported: Totals) -> List<Fault> {
+fn suspects(expected: Expected, reported: Totals) -> List<Miscount> {
   claim result.has(:stack_doubled)
   claim every at in 0..expected.sheets.size { result.has(:missed(at)) and result.has(:doubled(at)) }
-  claim every fault: Fault {
-    if is_visible_swap(expected, fault, reported) { is_among(result, fault) }
+  claim every miscount: Miscount {
+    if is_visible_swap(expected, miscount, reported) { is_among(result, miscount) }
   }
 
-  var faults: List<Fault> = [:stack_doubled] + suspected_swaps(expected, reported)
+  var miscounts: List<Miscount> = [:stack_doubled] + suspected_swaps(expected, reported)
   for at in 0..expected.sheets.size {
-    faults.push(:missed(at))
-    faults.push(:doubled(at))
+    miscounts.push(:missed(at))
+    miscounts.push(:doubled(at))
   }
 
-  faults
+  miscounts
 }
 
-spec fn is_visible_swap(expected: Expected, fault: Fault, reported: Totals) -> Bool {
-  fault is :swapped(_) and expected.totals != reported and would_report(expected, fault, reported)
+spec fn is_visible_swap(expected: Expected, miscount: Miscount, reported: Totals) -> Bool {
+  miscount is :swapped(_)
+    and expected.totals != reported
+    and would_report(expected, miscount, reported)
 }
 
-fn suspected_swaps(expected: Expected, reported: Totals) -> List<Fault> {
-  claim every fault: Fault {
-    if is_visible_swap(expected, fault, reported) { is_among(result, fault) }
+fn suspected_swaps(expected: Expected, reported: Totals) -> List<Miscount> {
+  claim every miscount: Miscount {
+    if is_visible_swap(expected, miscount, reported) { is_among(result, miscount) }
   }
 
   swap = suspected_swap(expected, reported) else return []
   ballots = deck.ballots_sharing(expected.sheets, swap.contest)
-  [Fault.swapped(swap)] + ballots.map(ballot => Fault.swapped(Swap { ..swap, ballot }))
+  [Miscount.swapped(swap)] + ballots.map(ballot => Miscount.swapped(Swap { ..swap, ballot }))
 }
 
 // Says which candidates, and leaves open on which ballots.
 fn suspected_swap(expected: Expected, reported: Totals) -> Swap? {
   claim if result is some(found) { found.ballot is none }
-  claim every fault: Fault {
-    if fault is :swapped(swap) and is_visible_swap(expected, fault, reported) {
+  claim every miscount: Miscount {
+    if miscount is :swapped(swap) and is_visible_swap(expected, miscount, reported) {
       result is some(found)
-        and (fault == :swapped(Swap { ..found, ballot: swap.ballot })
-          or fault.mirrored() == :swapped(Swap { ..found, ballot: swap.ballot }))
+        and (miscount == :swapped(Swap { ..found, ballot: swap.ballot })
+          or miscount.mirrored() == :swapped(Swap { ..found, ballot: swap.ballot }))
     }
   }
 
   wrong = expected.totals.keys().filter(total => reported.get(total) != expected.totals.get(total))
 
   // A swap that shows at all makes its two totals wrong, and no other.
-  prove every fault: Fault {
-    if fault is :swapped(Swap { contest, first, second, .. })
-        and is_visible_swap(expected, fault, reported) {
+  prove every miscount: Miscount {
+    if miscount is :swapped(Swap { contest, first, second, .. })
+        and is_visible_swap(expected, miscount, reported) {
       wrong.size == 2
         and wrong.has(:contest(contest, :candidate(first)))
         and wrong.has(:contest(contest, :candidate(second)))
         and first != second
     }
   } by {
-    if fault is :swapped(swap) {
+    if miscount is :swapped(swap) {
       spec one = Total.contest(swap.contest, :candidate(swap.first))
       spec other = Total.contest(swap.contest, :candidate(swap.second))
       only_moves_votes(expected.sheets, swap)
@@ -136,19 +139,19 @@ proof fn only_moves_votes(sheets: [Sheet], swap: Swap) {
   }
 }
 
-fn accounts_for(expected: Expected, fault: Fault, reported: Totals) -> Bool {
-  claim result == would_report(expected, fault, reported)
+fn accounts_for(expected: Expected, miscount: Miscount, reported: Totals) -> Bool {
+  claim result == would_report(expected, miscount, reported)
 
-  is_possible(expected, fault)
+  is_possible(expected, miscount)
     and expected.totals.all(
       (total, _) => reported.get(total) is some(count)
-        and count == count_after(expected, fault, total)
+        and count == count_after(expected, miscount, total)
     )
     and reported.all((total, _) => expected.totals.has(total))
 }
 
-fn is_possible(expected: Expected, fault: Fault) -> Bool {
-  match fault {
+fn is_possible(expected: Expected, miscount: Miscount) -> Bool {
+  match miscount {
     :missed(at) | :doubled(at) => at < expected.sheets.size
     :stack_doubled => true
     :swapped(swap) => is_possible_swap(expected, swap)
@@ -165,12 +168,12 @@ fn is_possible_swap(expected: Expected, swap: Swap) -> Bool {
 }
 
 // Adjusts the expected count, which is much quicker than counting the deck again for each suspect.
-fn count_after(expected: Expected, fault: Fault, total: Total) -> Int {
-  proved require is_possible(expected, fault) and expected.totals.has(total)
-  claim result == recount(expected.sheets, fault, total)
+fn count_after(expected: Expected, miscount: Miscount, total: Total) -> Int {
+  proved require is_possible(expected, miscount) and expected.totals.has(total)
+  claim result == recount(expected.sheets, miscount, total)
 
   count = expected.totals[total]
-  match fault {
+  match miscount {
     :missed(at) => if adds_to(expected.sheets[at], total) { count - 1 } else { count }
     :doubled(at) => if adds_to(expected.sheets[at], total) { count + 1 } else { count }
     :stack_doubled => 2 * count
@@ -185,29 +188,29 @@ fn count_after(expected: Expected, fault: Fault, total: Total) -> Int {
   }
 }
 
-// Whether a scanner with this fault would report exactly these totals, no more and no fewer.
-pub spec fn would_report(expected: Expected, fault: Fault, reported: Totals) -> Bool {
-  is_about(expected, fault)
+// Whether a scanner with this miscount would report exactly these totals, no more and no fewer.
+pub spec fn would_report(expected: Expected, miscount: Miscount, reported: Totals) -> Bool {
+  is_about(expected, miscount)
     and (every total, _ in reported { expected.totals.has(total) })
     and every total, _ in expected.totals {
-      reported.get(total) is some(count) and count == recount(expected.sheets, fault, total)
+      reported.get(total) is some(count) and count == recount(expected.sheets, miscount, total)
     }
 }
 
-// The fault names no sheet or candidate that the deck doesn't have. The claims don't rely on
-// `is_possible` for this, or a slip there could drop a whole kind of fault unnoticed.
-spec fn is_about(expected: Expected, fault: Fault) -> Bool {
-  (if fault is :missed(at) | :doubled(at) { expected.sheets.get(at) is not none })
-    and if fault is :swapped(Swap { contest, first, second, ballot }) {
+// The miscount names no sheet or candidate that the deck doesn't have. The claims don't rely on
+// `is_possible` for this, or a slip there could drop a whole kind of miscount unnoticed.
+spec fn is_about(expected: Expected, miscount: Miscount) -> Bool {
+  (if miscount is :missed(at) | :doubled(at) { expected.sheets.get(at) is not none })
+    and if miscount is :swapped(Swap { contest, first, second, ballot }) {
       expected.totals.get(:contest(contest, :candidate(first))) is not none
         and expected.totals.get(:contest(contest, :candidate(second))) is not none
         and if ballot is some(name) { deck.shares(expected.sheets, name, contest) }
     }
 }
 
-// Counts the sheets one by one, as they'd really go through the scanner with this fault.
-spec fn recount(sheets: [Sheet], fault: Fault, total: Total) -> Int {
-  match fault {
+// Counts the sheets one by one, as they'd really go through the scanner with this miscount.
+spec fn recount(sheets: [Sheet], miscount: Miscount, total: Total) -> Int {
+  match miscount {
     :missed(at) if at < sheets.size => tally(sheets[..at] + sheets[at + 1..], total)
     :doubled(at) if at < sheets.size => tally(sheets + [sheets[at]], total)
     :missed(_) | :doubled(_) => tally(sheets, total)
@@ -229,34 +232,3 @@ spec fn source_of(total: Total, swap: Swap, sheet: Sheet) -> Total {
 }
 
 spec fn tally(sheets: [Sheet], total: Total) -> Int { sheets.count(sheet => adds_to(sheet, total)) }
-
-// Candidates in one contest who expect the same count, so that swapping them wouldn't show. That's
-// in the whole deck, unless `ballot` names one of several that have the contest.
-pub data Tie { contest: Text, ballot: Text? = none, count: Size, candidates: List<Text> }
-
-// Those in the whole deck come first.
-pub fn ties(expected: Expected) -> List<Tie> {
-  var groups = Map<(Text, Text?, Size), Tie>()
-  for total, whole in expected.totals {
-    :contest(contest, :candidate(name)) = total else continue
-    var counts = Map<Text?, Size>()
-    for ballot in deck.ballots_sharing(expected.sheets, contest) { counts[some(ballot)] = 0 }
-    if not counts.is_empty() {
-      for sheet in expected.sheets {
-        if adds_to(sheet, total) { counts[some(sheet.ballot)] += 1 }
-      }
-    }
-
-    counts[none] = whole
-    for ballot, count in counts {
-      groups.get_or_insert((contest, ballot, count), Tie {
-        contest,
-        ballot,
-        count,
-        candidates: [],
-      }).candidates.push(name)
-    }
-  }
-
-  groups.values().filter(tie => tie.candidates.size > 1).sorted_by(tie => tie.ballot is not none)
-}

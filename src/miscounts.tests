@@ -9,7 +9,7 @@ fn totals_of(deck_text: Str) -> Totals { Expected.new(parse_deck(deck_text)).tot
 
 fn explain(deck_text: Str, reported: Totals) -> List<Text> {
   expected = Expected.new(parse_deck(deck_text))
-  group(explanations(expected, reported)).map(cause => cause.describe(expected.sheets))
+  group(find(expected, reported)).map(cause => cause.describe(expected.sheets))
 }
 
 fn explain_file(text: Str) -> List<Text> { explain(north_deck, results.parse(text)) }
@@ -59,7 +59,7 @@ test "counts that are exchanged between contests, or with the blanks, aren't swa
 
 test "a correct result has no explanation" { expect explain_file(north_result) == [] }
 
-data Vote { ada: Bool, ben: Bool, cy: Bool, di: Bool, ed: Bool }
+pub data Vote { ada: Bool, ben: Bool, cy: Bool, di: Bool, ed: Bool }
 
 fn cell(marks: [(Bool, Str)]) -> Text { marks.filter(mark => mark.0).map(mark => mark.1).join(";") }
 
@@ -77,23 +77,23 @@ test "in any deck, a swap that changes a total is found" (first: Vote, others: L
   votes = [first] + others
   expected = Expected.new(parse_deck(deck_of(votes)))
   reported = totals_of(deck_of(votes.map(vote => Vote { ..vote, cy: vote.ed, ed: vote.cy })))
-  expect explanations(expected, reported)
+  expect find(expected, reported)
     == if reported == expected.totals {
       []
     } else {
-      [Fault.swapped(Swap { contest: "Council", first: "Cy", second: "Ed" })]
+      [Miscount.swapped(Swap { contest: "Council", first: "Cy", second: "Ed" })]
     }
 }
 
 // Each has Mayor, and only north has Council.
-type Ward = north | south | west
+pub type Ward = north | south | west
 
-data Paper { ward: Ward, vote: Vote }
+pub data Paper { ward: Ward, vote: Vote }
 
-type Papers = List<Paper> where 1 <= it.size <= 8
+pub type Papers = List<Paper> where 1 <= it.size <= 8
 
 // A scanner reads Ada as Ben, and Ben as Ada, on the ballots of the `swapped` wards.
-fn mixed_deck(papers: [Paper], swapped: [Ward] = []) -> Expected {
+pub fn mixed_deck(papers: [Paper], swapped: [Ward] = []) -> Expected {
   var text = Text(heading)
   for index, Paper { ward, vote } in papers {
     (ada, ben) = if swapped.has(ward) { (vote.ben, vote.ada) } else { (vote.ada, vote.ben) }
@@ -106,7 +106,7 @@ fn mixed_deck(papers: [Paper], swapped: [Ward] = []) -> Expected {
   }))
 }
 
-fn wards_in(papers: [Paper]) -> List<Ward> {
+pub fn wards_in(papers: [Paper]) -> List<Ward> {
   Ward.all.filter(ward => papers.any(paper => paper.ward == ward))
 }
 
@@ -130,7 +130,7 @@ test "in a mixed deck, the swaps that are named are those that give the reported
     }
   }
 
-  sentences = group(explanations(expected, reported)).map(cause => cause.describe(expected.sheets))
+  sentences = group(find(expected, reported)).map(cause => cause.describe(expected.sheets))
   expect sentences
       .map(sentence => Text(sentence.cut_text(" are swapped in ").1 else sentence))
       .sorted()
@@ -145,26 +145,4 @@ test "a contest that's on only one ballot of a mixed deck is explained without n
 
 test "two missed sheets are never blamed on one" (first: Vote, second: Vote, third: Vote) {
   expect explain(deck_of([first, second, third]), totals_of(deck_of([second]))) == []
-}
-
-test "ties are found within a contest, and not across contests" {
-  expect ties(north_expected()) == []
-  expect ties(Expected.new(parse_deck("{heading}1,north,Ada,Cy")))
-    == [Tie { contest: "Council", count: 0, candidates: ["Di", "Ed"] }]
-}
-
-test "in a mixed deck, a tie is found for just the swaps that wouldn't show" (papers: Papers) {
-  expected = mixed_deck(papers)
-  wards = wards_in(papers)
-  var hidden = List<Text?>()
-  if mixed_deck(papers, wards).totals == expected.totals { hidden.push(none) }
-  for ward in wards {
-    if wards.size > 1 and mixed_deck(papers, [ward]).totals == expected.totals {
-      hidden.push(Text(ward.name))
-    }
-  }
-
-  found = ties(expected).filter(tie => tie.contest == "Mayor").map(tie => tie.ballot)
-  expect found.size == hidden.size and Set.of(found) == Set.of(hidden)
-  expect ties(expected).all(tie => tie.contest == "Mayor" or tie.ballot is none)
 }
