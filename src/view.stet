@@ -1,18 +1,17 @@
 // What the screen shows, and what each key does.
 import printf
 import extra/term_ui as ui
-import extra/tui { Color, Run, Style }
+import extra/tui { Run, Style }
 import ./layout
 import ./peers
 import ./record_layout
 import ./report { Line, Tone }
-import ./sightings { Marks, Sightings }
-import ./station { Station, Status }
-import ./wall { Wall }
 import ./running_wall { RunningWall }
+import ./sightings { Sightings }
+import ./station { Status }
+import ./tiles { Grid, muted }
+import ./wall { Wall }
 
-const tile_width = 15
-const tile_height = 3
 const max_summary_height = 10
 const notice_time = 5s
 
@@ -30,22 +29,8 @@ pub data Screen {
 // A tile shows that it's selected by itself, so that its color isn't lost.
 pub const theme = ui.Theme { selection: Style {}, inactive_selection: Style {} }
 
-const muted = Style { dim: true }
 const warning = Style { color: :yellow }
 const alarm = Style { color: :white, background: :red, bold: true }
-
-table color(status: Status) -> Color {
-  :passed                 => :green
-  :mismatch or :bad_file  => :red
-  :withdrawn or :outdated => :magenta
-  :on_hold                => :yellow
-  :ordered                => :cyan
-  :reading or :untested   => :usual
-}
-
-fn badge(status: Status) -> Style {
-  if color(status) is :usual { muted } else { Style { color: :black, background: color(status) } }
-}
 
 table tone_style(tone: Tone) -> Style {
   :plain   => Style {}
@@ -59,12 +44,8 @@ table tone_style(tone: Tone) -> Style {
 pub fn show(edit screen: Screen, edit running: RunningWall) {
   heading(running.wall)
   if not running.wall.roster.has(screen.selected) { screen.shows_details = false }
-  if screen.shows_details {
-    screen.sightings.draw(Map())
-    details(edit screen, running)
-  } else {
-    overview(edit screen, running)
-  }
+  in_view = tiles_or_details(edit screen, running)
+  screen.sightings.follow(running.wall, in_view)
 
   id = copy screen.selected
   if running.wall.roster.has(id) { scanner_keys(edit screen, edit running, id) }
@@ -79,18 +60,40 @@ pub fn show(edit screen: Screen, edit running: RunningWall) {
   notice(edit screen)
   ui.key_help()
   if screen.confirming is some(asked) { confirm_order(edit screen, edit running, asked) }
-  if screen.sightings.needs_tick() and ui.every("sightings", 1ms) { screen.sightings.tick() }
 }
 
-fn overview(edit screen: Screen, running: RunningWall) {
+// Returns the scanners whose tiles staff can see.
+fn tiles_or_details(edit screen: Screen, running: RunningWall) -> List<Text> {
+  if screen.shows_details {
+    details(edit screen, running)
+    return []
+  }
+
+  in_view = overview(edit screen, running)
+
+  // The dialog may cover any of the tiles.
+  if screen.confirming is none { in_view } else { [] }
+}
+
+// Returns the scanners whose tiles aren't scrolled away.
+fn overview(edit screen: Screen, running: RunningWall) -> List<Text> {
+  var in_view = List<Text>()
   ui.with_size((columns, rows) => {
+    if running.wall.roster.is_empty() {
+      ui.text("There are no scanners to show. List them in scanners.csv.")
+      return ui.spacer()
+    }
+
     summary_height = min(max_summary_height, rows / 2)
-    tiles(edit screen, running, columns, rows - summary_height)
-    id = screen.selected
-    if running.wall.roster.has(id) { summary(id, running.wall, columns, summary_height) }
+    grid = Grid.new(running.wall.roster, columns, rows - summary_height)
+    screen.selected = grid.show(running, screen.selected)
+    in_view = grid.in_view()
+    ui.spacer()
+    summary(screen.selected, running.wall, columns, summary_height)
   })
 
   if ui.is_pressed(:enter, help: "details") { screen.shows_details = true }
+  in_view
 }
 
 fn details(edit screen: Screen, running: RunningWall) {
@@ -199,71 +202,13 @@ fn heading(wall: Wall) {
     if status is :passed or count == 0 { continue }
     runs.push(Run {
       text: "{count} {status.label.lower_ascii()}  ",
-      style: Style { color: color(status) },
+      style: Style { color: tiles.color(status) },
     })
   }
 
   ui.row(height: :fixed(1), gap: 1, () => {
     ui.styled_text(runs, wraps: false, width: :fill)
     ui.label("! finding  R record", style: muted)
-  })
-}
-
-fn tiles(edit screen: Screen, running: RunningWall, columns: Size, rows: Size) {
-  wall = running.wall
-  ids = wall.roster.keys()
-  if ids.is_empty() {
-    ui.text("There are no scanners to show. List them in scanners.csv.")
-    return ui.spacer()
-  }
-
-  width = max(tile_width, (ids.map(id => id.size).max() else 0) + 6)
-  current = ids.find(screen.selected) else 0
-  across = (columns / (width + 1)).clamp(1, 1 << 16)
-
-  // A row of tiles that had room for just its border would count as visible.
-  height = if rows % tile_height == 1 { rows - 1 } else { rows }
-  chosen = ui.grid("scanners", ids.size, current, across, height: :fixed(height), at => {
-    tile(ids[at], wall.stations[ids[at]], running.records.has(ids[at]), at == current)
-  })
-
-  ui.spacer()
-  screen.selected = ids[chosen]
-
-  // The dialog may cover any of the tiles.
-  (first_row, end_row) = if screen.confirming is none {
-    ui.visible_items("scanners")
-  } else {
-    (0, 0)
-  }
-
-  var marks = Marks()
-  for at, id in ids {
-    tested = wall.stations[id].scanner
-    if first_row <= at / across < end_row and tested.open_findings() > 0 {
-      marks[id] = tested.history.size
-    }
-  }
-
-  screen.sightings.draw(marks)
-}
-
-fn tile(id: Str, station: Station, has_record: Bool, is_selected: Bool) {
-  status = station.status()
-  border = if is_selected { Style { color: :cyan, bold: true } } else { muted }
-  ui.panel(if is_selected { "▶{id}" } else { id }, border_style: border, () => {
-    ui.row(() => {
-      ui.label(if station.scanner.open_findings() > 0 { "!" } else { " " }, style: Style {
-        ..warning,
-        bold: true,
-      })
-
-      ui.row(width: :fill, style: badge(status), () => {
-        ui.label(status.label, style: badge(status), align: :center, width: :fill)
-      })
-
-      ui.label(if has_record { "R" } else { " " }, style: Style { bold: true })
-    })
   })
 }
 
