@@ -1,10 +1,10 @@
 // Results that have to wait their turn.
 import system { FakeDisk }
+import ./running_wall { RunningWall }
 import ./samples {
   change_ballot, make_warehouse, north_result, result_text, settle, statuses, status,
   swapped_result, tested_warehouse, Machine,
 }
-import ./running_wall { RunningWall }
 
 with Fs, Disk, FileInfo, FileControl = FakeDisk.new()
 

@@ -1,8 +1,8 @@
 // Generated days in which the wall settles after each step.
 import io
 import system { FakeDisk }
-import ./samples { make_warehouse, result_text, settle, status, Machine }
 import ./running_wall { RunningWall }
+import ./samples { make_warehouse, result_text, settle, status, Machine }
 
 with Fs, Disk, FileInfo, FileControl = FakeDisk.new()
 

@@ -4,9 +4,9 @@ import file_details
 import io
 import json { Json }
 import system { FakeDisk }
+import ./running_wall { RunningWall }
 import ./samples
 import ./scanner { Scanner, Standing }
-import ./running_wall { RunningWall }
 
 with Fs, Disk, FileInfo, FileControl = FakeDisk.new()
 

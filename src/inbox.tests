@@ -1,8 +1,8 @@
 import system { FakeDisk }
+import ./running_wall
 import ./samples {
   make_warehouse, north_result, settle, statuses, status, swapped_result, tested_warehouse,
 }
-import ./running_wall
 import ./watch { Watch }
 
 with Fs, Disk, FileInfo, FileControl = FakeDisk.new()

@@ -8,8 +8,8 @@ import system
 import terminal
 import zone
 import extra/term_ui as ui
-import ./view { Screen }
 import ./running_wall { Refusal, RunningWall }
+import ./view { Screen }
 
 // Checks the scanners in FOLDER/scanners.csv against their test decks, as their results arrive.
 data Options { folder: cli.File }

@@ -6,11 +6,11 @@ import io
 import zone { Zone }
 import ./definitions { Hold, Roster }
 import ./layout
-import ./warehouse_record
 import ./record_layout
 import ./scanner { Digests, Scanner }
 import ./station { Station }
 import ./wall { Wall }
+import ./warehouse_record
 
 // Saving the records, and keeping them up to date
 

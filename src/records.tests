@@ -1,10 +1,10 @@
 import file_details
 import system { FakeDisk }
+import ./running_wall
 import ./samples {
   change_ballot, make_warehouse, north_ballot, north_result, recorded, results_in, settle,
   swapped_result,
 }
-import ./running_wall
 
 with Fs, Disk, FileInfo, FileControl = FakeDisk.new()
 

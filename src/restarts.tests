@@ -2,11 +2,11 @@
 import file_details
 import io
 import system { FakeDisk }
+import ./running_wall { Refusal }
 import ./samples {
   change_ballot, make_warehouse, north_ballot, north_result, recorded, results_in, settle, snapshot,
   swapped_result,
 }
-import ./running_wall { Refusal }
 
 with Fs, Disk, FileInfo, FileControl = FakeDisk.new()
 

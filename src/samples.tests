@@ -2,9 +2,9 @@
 import io
 import ./ballot
 import ./deck { Deck }
+import ./running_wall { RunningWall }
 import ./station { Status }
 import ./totals { Expected }
-import ./running_wall { RunningWall }
 import ./watch { Content, File, Files, Look, NamedRun, ResultFile }
 
 pub const north_ballot = """

@@ -2,9 +2,9 @@
 import io
 import system { FakeDisk }
 import tasks
+import ../running_wall
 import ../samples { history_entries }
 import ../station { Status }
-import ../running_wall
 import ./rig { copy_demo, folder, quit, record, sheet_4_missed, start, start_fresh, ward_1_right }
 
 with Fs, Disk, FileInfo, FileControl = FakeDisk.new()

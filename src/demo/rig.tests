@@ -1,10 +1,10 @@
 // The tests in this folder show what staff would see with a copy of demo/. These are their helpers.
 import io
 import extra/term_ui as ui
+import ../running_wall { RunningWall }
 import ../samples
 import ../station { Status }
 import ../view { Screen }
-import ../running_wall { RunningWall }
 
 const demo_files = embed "../../demo/"
 

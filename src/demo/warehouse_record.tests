@@ -2,8 +2,8 @@
 import file_details
 import io
 import system { FakeDisk }
-import ../samples { settle }
 import ../running_wall
+import ../samples { settle }
 import ./rig {
   folder, warehouse_record_with, quit, record, saved_warehouse_record, start, start_fresh,
   ward_1_right,
