@@ -118,6 +118,11 @@ type Survey {
 
 // The backlog is a parameter so that the claims of `follow` can name the one that it began with.
 fn Wall.survey(self, look: Look, backlog: Backlog) -> Survey {
+  // Those claims speak of the survey, so it mustn't differ from the wall and the look.
+  claim identical((result.trouble, result.roster, result.setups), (@trouble, @roster, @setups))
+  claim identical(result.decks, ready_decks(@setups)) and result.digests == look.digests()
+  claim identical(result.inboxes, backlog.ahead_of(inbox.sort(look.results, @roster)))
+
   found = inbox.sort(look.results, @roster)
   Survey {
     trouble: @trouble,
@@ -131,6 +136,9 @@ fn Wall.survey(self, look: Look, backlog: Backlog) -> Survey {
 }
 
 fn Survey.briefing(self, id: Str) -> Briefing {
+  claim identical(result.setup, @setup_for(id)) and identical(result.inbox, @inboxes.of(id))
+  claim identical(result.decks, @decks) and result.digests == @digests
+
   Briefing { id, setup: @setup_for(id), decks: @decks, digests: @digests, inbox: @inboxes.of(id) }
 }
 
@@ -140,6 +148,7 @@ fn Survey.setup_for(self, id: Str) -> Setup {
   @setups[deck]
 }
 
+// It's opaque so that `Wall.follow` takes it from `follow_each` without proving it again.
 spec fn Survey.bears_out_pass(self, id: Text, before: Scanner, after: Station) -> Bool {
   opaque
 

@@ -22,8 +22,8 @@ pub spec fn has_followed(before: Scanner, after: Station, briefing: Briefing) ->
 }
 
 // A scanner whose deck is valid is held until every one of its runs has been judged and none of its
-// files is misnamed, and no longer. A misnamed file shows ON HOLD, and a run that's waiting
-// doesn't.
+// files is misnamed, and no longer. It shows ON HOLD for a misnamed file, but never just because a
+// run is waiting.
 spec fn hides_no_run(before: Scanner, after: Station, briefing: Briefing) -> Bool {
   Briefing { setup, decks, inbox, .. } = briefing
   can_judge = setup is :ready(_) and inbox.misnamed.is_empty()
